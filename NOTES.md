@@ -1,0 +1,20 @@
+# Notes
+
+## Open questions about the spec
+- **What is a subdivision?** SPEC.md doesn't say. Here it's the subject and one more character, so
+  51 has 510 to 519. ASCII spaces and punctuation are passed over on the way to that character, so
+  512 has 512.5 and 512.7, and not just "512.". A subject's own loans are those whose shelf mark
+  has no such character after the subject.
+- **Is a subject anything more than a prefix?** Here it isn't. Marks are compared byte by byte, so
+  qa isn't QA, and QA7 covers QA76, though the Library of Congress keeps those two apart.
+- **What does "ranks" mean?** It could be a league table, or a wavelet trie's rank, which counts
+  the loans before a position in the list. The package gives both.
+- **Do "two dates" include both?** Here they do.
+
+## Rules that must always hold
+1. I get back exactly the loans that I put in, with their dates and in their order.
+2. A count has every loan of that subject in that period, and no other.
+3. A subject's count equals its own loans plus those of its subdivisions.
+4. No subdivision that's left off the busiest list is busier than one on it.
+5. The nth loan of a subject is the one that I'd reach by counting through the list by hand.
+6. A loan that's out of date order is refused, and leaves the list as it was.

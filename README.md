@@ -1,0 +1,3 @@
+# borrowing
+
+A Stet package that counts and ranks a library's loans by subject and period. See SPEC.md.
