@@ -1,0 +1,48 @@
+import random
+
+// Writes the bits in pieces of the given size, so that the pieces straddle words.
+fn vector_of(bits: [Bool], piece_size: Int) -> BitVector {
+  var writer = BitWriter.new()
+  for piece in bits.chunks(piece_size) {
+    var word: u64 = 0
+    for at, bit in piece {
+      if bit { word |= u64(1) << at }
+    }
+
+    writer.add(word, piece.size)
+  }
+
+  writer.finish()
+}
+
+fn expect_same_as_list(bits: [Bool], piece_size: Int) {
+  vector = vector_of(bits, piece_size)
+  expect vector.size == bits.size
+  var ones = 0
+  for at, bit in bits {
+    expect vector.is_one(at) == bit
+    expect vector.ones_before(at) == ones
+    if bit { ones += 1 }
+  }
+
+  expect vector.ones_before(bits.size) == ones
+}
+
+type PieceSize = Int where 1 <= it <= 64
+
+test "a vector agrees with a list of Bools" (seed: u32, size: u8, piece_size: PieceSize) {
+  var rng = random.new(seed)
+  expect_same_as_list(List.filled_by(3 * Int(size), _ => rng.below(2) == 1), piece_size)
+}
+
+test "a vector can end at the edge of a word, a block or a page" {
+  size = each(0, 1, 63, 64, 65, 127, 128, 129, 65_535, 65_536, 65_537)
+  expect_same_as_list(List.filled(size, each(false, true)), 64)
+}
+
+test "counts carry across pages, however rare the ones or the zeros are" {
+  var rng = random.new(7)
+  one_in = each(2, 50, 30_000)
+  rare = each(false, true)
+  expect_same_as_list(List.filled_by(200_000, _ => (rng.below(one_in) == 0) == rare), 37)
+}
