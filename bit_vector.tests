@@ -22,6 +22,7 @@ fn expect_same_as_list(bits: [Bool], piece_size: Int) {
   for at, bit in bits {
     expect vector.is_one(at) == bit
     expect vector.ones_before(at) == ones
+    expect vector.find_nth(bit, if bit { ones } else { at - ones }) == at
     if bit { ones += 1 }
   }
 
@@ -40,7 +41,7 @@ test "a vector can end at the edge of a word, a block or a page" {
   expect_same_as_list(List.filled(size, each(false, true)), 64)
 }
 
-test "counts carry across pages, however rare the ones or the zeros are" {
+test "counts and searches carry across pages, however rare the ones or the zeros are" {
   var rng = random.new(7)
   one_in = each(2, 50, 30_000)
   rare = each(false, true)
