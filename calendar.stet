@@ -1,0 +1,45 @@
+// The dates of a time-ordered list. Each date is stored once, with the position of its first loan,
+// which is enough to turn any period into one run of positions.
+import time { Date, DayNumber }
+
+// The positions from `start` up to, but not including, `end`.
+pub data Span { start: Size, end: Size } where start <= end
+
+pub inline fn Span.size(self) -> Size { @end - @start }
+
+// A day on which something was borrowed, and the position of its first loan.
+type Day { number: DayNumber, start: Size }
+
+pub type Calendar { days: List<Day> = [], pub readonly size: Size = 0 }
+
+pub fn Calendar.new() -> Calendar { Calendar {} }
+
+pub fn Calendar.last_date(self) -> Date? { Date.from_day_number((try @days.last()).number) }
+
+// Records the date of one more loan. Returns false, and records nothing, if it's before the last.
+pub fn Calendar.add(edit self, date: Date) -> Bool {
+  number = date.day_number()
+  latest = @days.last()?.number
+  if latest is some(last) and number < last { return false }
+  if latest != number { @days.push(Day { number, start: @size }) }
+  @size += 1
+  true
+}
+
+pub fn Calendar.date_at(self, position: Size) -> Date {
+  require position < @size
+
+  Date.from_day_number(@days[@days.partition_point(day => day.start <= position) - 1].number)
+}
+
+// Returns the positions of the loans from the first date to the last, including both.
+pub fn Calendar.span(self, first: Date, last: Date) -> Span {
+  require first <= last
+
+  Span { start: @loans_before(first.day_number()), end: @loans_before(last.day_number() + 1) }
+}
+
+fn Calendar.loans_before(self, number: Int) -> Size {
+  next = @days.partition_point(day => day.number < number)
+  if next < @days.size { @days[next].start } else { @size }
+}
