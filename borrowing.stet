@@ -1,3 +1,62 @@
 // Counts and ranks a library's loans by subject and period.
+//
+// Add the loans to a Builder in date order, and finish it to get a History. A subject is any
+// beginning of a shelf mark, and "" is the whole library. Positions count from 0.
 
 pub module
+
+import time { Date }
+import ./calendar { Calendar }
+import ./trie { Trie, TrieBuilder }
+
+// A loan and its position in the whole list. The mark is borrowed from the History.
+pub data Loan { position: Size, date: Date, mark: Str }
+
+pub type Refusal =
+  | out_of_order(date: Date, latest: Date)
+  // A history can have 2^32 - 1 different shelf marks, and any number of loans.
+  | too_many_marks
+
+Refusal is Shown {
+  fn text(self) -> Text {
+    match self {
+      :out_of_order(date, latest) => "a loan on {date} can't follow one on {latest}"
+      :too_many_marks => "a history can't have more than {u32.max_value()} different shelf marks"
+    }
+  }
+}
+
+pub type Builder { calendar: Calendar, marks: TrieBuilder }
+
+pub fn Builder.new() -> Builder {
+  Builder { calendar: Calendar.new(), marks: TrieBuilder.new() }
+}
+
+// Adds a loan, which can't be dated before the last one. A loan that's refused changes nothing.
+pub fn Builder.add(edit self, date: Date, mark: Str) fails Refusal {
+  claim if fails { identical(self, old self) }
+
+  if not @marks.has_room_for(mark) { fail :too_many_marks }
+  if not @calendar.add(date) {
+    fail :out_of_order(date, @calendar.last_date() else panic("only a later loan refuses a date"))
+  }
+
+  @marks.add(mark)
+}
+
+pub fn Builder.finish(take self) -> History {
+  Builder { calendar, marks } = take self
+  History { calendar, trie: marks.finish() }
+}
+
+// A list of loans in time order, which no longer changes.
+pub type History { calendar: Calendar, trie: Trie }
+
+// The number of loans.
+pub fn History.size(self) -> Size { @calendar.size }
+
+// Returns the loan at a position, or none if there's no such position.
+pub fn History.get(self, position: Int) -> Loan? {
+  if not 0 <= position < @size() { return none }
+  Loan { position, date: @calendar.date_at(position), mark: @trie.mark_at(position) }
+}

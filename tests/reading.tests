@@ -1,0 +1,40 @@
+import borrowing { Builder, Loan }
+import ./samples { Draft, Entry, autumn, day, entries_of, history_of, long_list }
+
+fn expect_read_back(entries: [Entry]) {
+  history = history_of(entries)
+  expect history.size() == entries.size
+  for position, entry in entries {
+    expect history.get(position) == Loan { position, date: entry.date, mark: entry.mark }
+  }
+
+  expect history.get(-1) is none and history.get(entries.size) is none
+}
+
+test "the loans are read back as they were added" (drafts: List<Draft>) {
+  expect_read_back(entries_of(drafts))
+}
+
+test "a long list is read back" (seed: u16) { expect_read_back(long_list(seed, 1000)) }
+
+test "a list with no loans, one mark or an empty mark is read back" {
+  expect_read_back([])
+  expect_read_back(autumn())
+  expect_read_back(List.filled(each(1, 200), Entry { date: day(1), mark: each("", "512") }))
+}
+
+test "a loan that's out of order is refused, and leaves no trace" {
+  var builder = Builder.new()
+  builder.add(day(5), "512")
+  expect builder.add(day(4), "823") fails :out_of_order(_, _)
+  builder.add(day(5), "516")
+  history = builder.finish()
+  expect history.size() == 2 and history.get(0)?.mark == "512" and history.get(1)?.mark == "516"
+}
+
+test "a refusal names both dates" {
+  var builder = Builder.new(), message = ""
+  builder.add(day(5), "512")
+  builder.add(day(3), "823") catch e { message = "{e}" }
+  expect message == "a loan on 2027-01-03 can't follow one on 2027-01-05"
+}

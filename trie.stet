@@ -1,0 +1,80 @@
+// A wavelet trie over a list of shelf marks.
+//
+// The leaves are the different marks, in shelf order. A fork stands where the marks below it stop
+// agreeing, and has one bit for each of their loans, in time order, which says whether that loan
+// goes left or right. So counting a fork's ones turns a position among its loans into a position
+// among a child's.
+//
+// A trie can be as deep as its marks are long, so nothing here recurses.
+part building
+
+import ./bit_vector { BitVector, BitWriter }
+
+// Says which of the different marks a loan has.
+type MarkNumber = u32
+
+pub type Trie {
+  shelf: Shelf,
+  // Each fork is followed by all those on its left and then all those on its right. A tree of n
+  // marks has n - 1 forks, so a child is found by arithmetic.
+  forks: List<Fork>,
+  // The bits of all the forks, end to end.
+  bits: BitVector,
+}
+
+// Each different mark once, in byte order. A fork's shared beginning is read from here.
+type Shelf {
+  text: Text,
+  // Where each mark starts in the text, and then where the last one ends.
+  starts: List<Size>,
+}
+
+type Fork {
+  // Where its bits start, and how many ones come before them.
+  start: Size,
+  ones_before: Size,
+  // The number of bytes that all its marks begin with.
+  shared: Size,
+  // A mark goes right if its next byte is at least this. One with no next byte goes left.
+  pivot: u8,
+  left_marks: u32,
+}
+
+// A fork or a leaf, and the marks below it. A leaf has one mark, and its `fork` means nothing.
+type Node { fork: Size, first_mark: Size, marks: Size }
+
+fn Shelf.size(self) -> Size { @starts.size - 1 }
+
+inline fn Shelf.mark(self, number: Size) -> Str { @text[@starts[number]..@starts[number + 1]] }
+
+fn Shelf.root(self) -> Node { Node { fork: 0, first_mark: 0, marks: @size() } }
+
+inline fn Node.is_fork(self) -> Bool { @marks > 1 }
+
+inline fn Node.child(self, fork: Fork, is_right: Bool) -> Node {
+  left_marks = Int(fork.left_marks)
+  Node {
+    fork: @fork + if is_right { left_marks } else { 1 },
+    first_mark: @first_mark + if is_right { left_marks } else { 0 },
+    marks: if is_right { @marks - left_marks } else { left_marks },
+  }
+}
+
+// Of a fork's loans before a position, counts those that go to one side.
+inline fn Trie.loans_before(self, fork: Fork, is_right: Bool, position: Size) -> Size {
+  ones = @bits.ones_before(fork.start + position) - fork.ones_before
+  if is_right { ones } else { position - ones }
+}
+
+// Returns the shelf mark of the loan at a position, which has to be in the list.
+pub fn Trie.mark_at(self, position: Size) -> Str {
+  var node = @shelf.root(), at = position
+  while node.is_fork() {
+    fork = @forks[node.fork]
+    is_right = @bits.is_one(fork.start + at)
+    at = @loans_before(fork, is_right, at)
+    node = node.child(fork, is_right)
+  }
+
+  @shelf.mark(node.first_mark)
+}
