@@ -6,11 +6,34 @@
 pub module
 
 import time { Date }
-import ./calendar { Calendar }
+import ./calendar { Calendar, Span }
 import ./trie { Trie, TrieBuilder }
 
 // A loan and its position in the whole list. The mark is borrowed from the History.
 pub data Loan { position: Size, date: Date, mark: Str }
+
+// The days from `first` to `last`, including both.
+pub data Period { first: Date, last: Date } where first <= last
+
+pub const all_time: Period = Period {
+  first: Date { year: 0, month: 1, day: 1 },
+  last: Date { year: 9999, month: 12, day: 31 },
+}
+
+// Dates that were swapped would otherwise look like a period in which nothing was borrowed.
+pub data BackwardPeriod { first: Date, last: Date }
+
+BackwardPeriod is Shown {
+  fn text(self) -> Text { "a period can't start on {@first} and end on {@last}" }
+}
+
+pub fn Period.new(first: Date, last: Date) -> Period fails BackwardPeriod {
+  claim fails == (last < first)
+  claim if succeeds { result.first == first and result.last == last }
+
+  if last < first { fail BackwardPeriod { first, last } }
+  Period { first, last }
+}
 
 pub type Refusal =
   | out_of_order(date: Date, latest: Date)
@@ -60,3 +83,17 @@ pub fn History.get(self, position: Int) -> Loan? {
   if not 0 <= position < @size() { return none }
   Loan { position, date: @calendar.date_at(position), mark: @trie.mark_at(position) }
 }
+
+// Counts the period's loans whose shelf marks begin with the subject.
+pub fn History.count(self, subject: Str, period: Period = all_time) -> Size {
+  @trie.count(subject, @span(period))
+}
+
+// Counts the subject's loans that come before a position, which may be the end of the list.
+pub fn History.rank(self, subject: Str, position: Int) -> Size {
+  require 0 <= position <= @size()
+
+  @trie.count(subject, Span { start: 0, end: position })
+}
+
+fn History.span(self, period: Period) -> Span { @calendar.span(period.first, period.last) }

@@ -9,6 +9,7 @@
 part building
 
 import ./bit_vector { BitVector, BitWriter }
+import ./calendar { Span }
 
 // Says which of the different marks a loan has.
 type MarkNumber = u32
@@ -43,6 +44,9 @@ type Fork {
 // A fork or a leaf, and the marks below it. A leaf has one mark, and its `fork` means nothing.
 type Node { fork: Size, first_mark: Size, marks: Size }
 
+// A node, and the positions among its own loans of those that fall in some period.
+type Branch { node: Node, span: Span }
+
 fn Shelf.size(self) -> Size { @starts.size - 1 }
 
 inline fn Shelf.mark(self, number: Size) -> Str { @text[@starts[number]..@starts[number + 1]] }
@@ -64,6 +68,33 @@ inline fn Node.child(self, fork: Fork, is_right: Bool) -> Node {
 inline fn Trie.loans_before(self, fork: Fork, is_right: Bool, position: Size) -> Size {
   ones = @bits.ones_before(fork.start + position) - fork.ones_before
   if is_right { ones } else { position - ones }
+}
+
+inline fn Trie.descend(self, branch: Branch, is_right: Bool) -> Branch {
+  fork = @forks[branch.node.fork]
+  start = @loans_before(fork, is_right, branch.span.start)
+  end = @loans_before(fork, is_right, branch.span.end)
+  Branch { node: branch.node.child(fork, is_right), span: Span { start, end } }
+}
+
+// Returns the branch whose marks are exactly those that begin with the subject, or none if the span
+// has no loans of it. Only the bytes at the forks are compared on the way down, so the rest are
+// checked at the end.
+fn Trie.find(self, subject: Str, span: Span) -> Branch? {
+  var branch = Branch { node: @shelf.root(), span }
+  while branch.span.size() > 0 and branch.node.is_fork() {
+    fork = @forks[branch.node.fork]
+    if fork.shared >= subject.size { break }
+    branch = @descend(branch, subject[fork.shared] >= fork.pivot)
+  }
+
+  if branch.span.size() == 0 { return none }
+  if @shelf.mark(branch.node.first_mark).starts_with(subject) { branch } else { none }
+}
+
+// Counts the loans in a span of the list whose marks begin with the subject.
+pub fn Trie.count(self, subject: Str, span: Span) -> Size {
+  if @find(subject, span) is some(branch) { branch.span.size() } else { 0 }
 }
 
 // Returns the shelf mark of the loan at a position, which has to be in the list.

@@ -1,5 +1,5 @@
 import borrowing { Builder, Loan }
-import ./samples { Draft, Entry, autumn, day, entries_of, history_of, long_list }
+import ./samples { Draft, Entry, january, day, entries_of, history_of, long_list }
 
 fn expect_read_back(entries: [Entry]) {
   history = history_of(entries)
@@ -19,7 +19,7 @@ test "a long list is read back" (seed: u16) { expect_read_back(long_list(seed, 1
 
 test "a list with no loans, one mark or an empty mark is read back" {
   expect_read_back([])
-  expect_read_back(autumn())
+  expect_read_back(january())
   expect_read_back(List.filled(each(1, 200), Entry { date: day(1), mark: each("", "512") }))
 }
 

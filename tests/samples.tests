@@ -1,5 +1,5 @@
 // Lists of loans for the tests, and a way to make a History of one.
-import borrowing { Builder, History }
+import borrowing { Builder, History, Period }
 import random
 import time { Date }
 
@@ -20,7 +20,10 @@ pub fn day(number: Int) -> Date {
     else panic("day {number} is too far off")
 }
 
-pub fn autumn() -> List<Entry> {
+// The period between two days, whichever is given first.
+pub fn days(a: Int, b: Int) -> Period { Period { first: day(min(a, b)), last: day(max(a, b)) } }
+
+pub fn january() -> List<Entry> {
   [
     Entry { date: day(1), mark: "512.5" },
     Entry { date: day(1), mark: "823" },
@@ -65,4 +68,18 @@ pub fn long_list(seed: Int, size: Size) -> List<Entry> {
     mark = List.filled_by(rng.below(5), _ => Symbol.all[rng.below(1 + rng.below(Symbol.all.size))])
     Draft { day: rng.below(8), mark }
   }))
+}
+
+// Every beginning of every mark, and beside each a subject that may be in none.
+pub fn subjects_near(entries: [Entry]) -> List<Text> {
+  var subjects = Set.of([Text(""), "0", "~"])
+  for entry in entries {
+    for length in 1..=entry.mark.char_count() {
+      subjects.add(entry.mark.first_chars(length))
+      subjects.add("{entry.mark.first_chars(length - 1)}ê")
+      subjects.add("{entry.mark.first_chars(length)}3")
+    }
+  }
+
+  subjects.keys()
 }
