@@ -96,4 +96,12 @@ pub fn History.rank(self, subject: Str, position: Int) -> Size {
   @trie.count(subject, Span { start: 0, end: position })
 }
 
+// Returns the subject's nth loan in the period, counting from 0, or none if there's no such loan.
+pub fn History.nth(self, subject: Str, n: Int, period: Period = all_time) -> Loan? {
+  from self
+
+  (position, mark) = try @trie.nth(subject, @span(period), n)
+  Loan { position, date: @calendar.date_at(position), mark }
+}
+
 fn History.span(self, period: Period) -> Span { @calendar.span(period.first, period.last) }

@@ -47,6 +47,9 @@ type Node { fork: Size, first_mark: Size, marks: Size }
 // A node, and the positions among its own loans of those that fall in some period.
 type Branch { node: Node, span: Span }
 
+// One step down the tree.
+type Turn { fork: Size, is_right: Bool }
+
 fn Shelf.size(self) -> Size { @starts.size - 1 }
 
 inline fn Shelf.mark(self, number: Size) -> Str { @text[@starts[number]..@starts[number + 1]] }
@@ -70,6 +73,13 @@ inline fn Trie.loans_before(self, fork: Fork, is_right: Bool, position: Size) ->
   if is_right { ones } else { position - ones }
 }
 
+// Given a loan's position among a child's loans, returns its position among the fork's.
+inline fn Trie.climb(self, turn: Turn, position: Size) -> Size {
+  fork = @forks[turn.fork]
+  earlier = if turn.is_right { fork.ones_before } else { fork.start - fork.ones_before }
+  @bits.find_nth(turn.is_right, earlier + position) - fork.start
+}
+
 inline fn Trie.descend(self, branch: Branch, is_right: Bool) -> Branch {
   fork = @forks[branch.node.fork]
   start = @loans_before(fork, is_right, branch.span.start)
@@ -80,26 +90,46 @@ inline fn Trie.descend(self, branch: Branch, is_right: Bool) -> Branch {
 // Returns the branch whose marks are exactly those that begin with the subject, or none if the span
 // has no loans of it. Only the bytes at the forks are compared on the way down, so the rest are
 // checked at the end.
-fn Trie.find(self, subject: Str, span: Span) -> Branch? {
+fn Trie.find(self, subject: Str, span: Span, on_turn: fn(Turn) = ignore_turn) -> Branch? {
   var branch = Branch { node: @shelf.root(), span }
   while branch.span.size() > 0 and branch.node.is_fork() {
     fork = @forks[branch.node.fork]
     if fork.shared >= subject.size { break }
-    branch = @descend(branch, subject[fork.shared] >= fork.pivot)
+    is_right = subject[fork.shared] >= fork.pivot
+    on_turn(Turn { fork: branch.node.fork, is_right })
+    branch = @descend(branch, is_right)
   }
 
   if branch.span.size() == 0 { return none }
   if @shelf.mark(branch.node.first_mark).starts_with(subject) { branch } else { none }
 }
 
+fn ignore_turn(_turn: Turn) {}
+
 // Counts the loans in a span of the list whose marks begin with the subject.
 pub fn Trie.count(self, subject: Str, span: Span) -> Size {
   if @find(subject, span) is some(branch) { branch.span.size() } else { 0 }
 }
 
+// Returns the position and the mark of the subject's loan that has n before it in the span.
+pub fn Trie.nth(self, subject: Str, span: Span, n: Int) -> (Size, Str)? {
+  from self
+
+  var path = List<Turn>()
+  branch = try @find(subject, span, turn => path.push(turn))
+  if not 0 <= n < branch.span.size() { return none }
+
+  var position = branch.span.start + n
+  mark = @mark_below(branch.node, position)
+  for turn in reverse path { position = @climb(turn, position) }
+  (position, mark)
+}
+
 // Returns the shelf mark of the loan at a position, which has to be in the list.
-pub fn Trie.mark_at(self, position: Size) -> Str {
-  var node = @shelf.root(), at = position
+pub fn Trie.mark_at(self, position: Size) -> Str { @mark_below(@shelf.root(), position) }
+
+fn Trie.mark_below(self, top: Node, position: Size) -> Str {
+  var node = top, at = position
   while node.is_fork() {
     fork = @forks[node.fork]
     is_right = @bits.is_one(fork.start + at)
