@@ -12,6 +12,9 @@ import ./trie { Trie, TrieBuilder }
 // A loan and its position in the whole list. The mark is borrowed from the History.
 pub data Loan { position: Size, date: Date, mark: Str }
 
+pub type Subdivision = trie.Subdivision
+pub type Breakdown = trie.Breakdown
+
 // The days from `first` to `last`, including both.
 pub data Period { first: Date, last: Date } where first <= last
 
@@ -102,6 +105,16 @@ pub fn History.nth(self, subject: Str, n: Int, period: Period = all_time) -> Loa
 
   (position, mark) = try @trie.nth(subject, @span(period), n)
   Loan { position, date: @calendar.date_at(position), mark }
+}
+
+// Divides the subject's loans in the period into its own and those of each subdivision.
+//
+// A subdivision is the subject and one more character, after any ASCII spaces or punctuation. So
+// 51 has 512, and that has 512.5. A loan is the subject's own if its mark has no such character.
+pub fn History.breakdown(self, subject: Str, period: Period = all_time) -> Breakdown {
+  from self
+
+  @trie.breakdown(subject, @span(period))
 }
 
 fn History.span(self, period: Period) -> Span { @calendar.span(period.first, period.last) }

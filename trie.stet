@@ -6,7 +6,7 @@
 // among a child's.
 //
 // A trie can be as deep as its marks are long, so nothing here recurses.
-part building
+part building, subdividing
 
 import ./bit_vector { BitVector, BitWriter }
 import ./calendar { Span }

@@ -13,3 +13,37 @@ pub fn positions(entries: [Entry], subject: Str, period: Period) -> List<Int> {
 
   found
 }
+
+// The subdivision that a mark is in, some levels below a subject that it begins with.
+pub fn subdivision_of(mark: Str, subject: Str, levels: Int) -> Text? {
+  var name: Text = subject, passed = 0
+  for c in mark[subject.size..].chars {
+    name.push_char(c)
+    if c is '0'..='9' | 'A'..='Z' | 'a'..='z' or Int(c) > 127 { passed += 1 }
+    if passed == levels { return name }
+  }
+
+  none
+}
+
+// Each subdivision that has loans in the period, with their number, in shelf order.
+pub fn subdivisions(
+  entries: [Entry],
+  subject: Str,
+  period: Period,
+  levels: Int,
+) -> List<(Text, Int)> {
+  var loans = Map<Text, Int>()
+  for position in positions(entries, subject, period) {
+    if subdivision_of(entries[position].mark, subject, levels) is some(name) {
+      loans.increment(name)
+    }
+  }
+
+  loans.into_list().sorted()
+}
+
+pub fn own_loans(entries: [Entry], subject: Str, period: Period) -> Int {
+  positions(entries, subject, period)
+    .count(position => subdivision_of(entries[position].mark, subject, 1) is none)
+}

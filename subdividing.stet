@@ -1,0 +1,69 @@
+// Divides a subject's loans among its subdivisions.
+//
+// The forks have two sides and fall between bytes, while a subject has any number of subdivisions
+// that are named by whole characters. So a branch is split until its marks agree on such a name.
+part of trie
+
+// A narrower subject, and its loans in some period. The name is borrowed from the History.
+pub data Subdivision { subject: Str, loans: Size }
+
+pub data Breakdown {
+  // The loans that are in none of the subdivisions.
+  own: Size,
+  // Those that have loans in the period, in shelf order.
+  subdivisions: List<Subdivision>,
+}
+
+pub fn Trie.breakdown(self, subject: Str, span: Span) -> Breakdown {
+  from self
+
+  var own = 0, subdivisions = List<Subdivision>(), waiting = List<Branch>()
+  if @find(subject, span) is some(top) { waiting.push(top) }
+  while waiting.pop() is some(branch) {
+    if @subdivision_at(branch, subject) is some(subdivision) {
+      subdivisions.push(subdivision)
+    } else if branch.node.is_fork() {
+      @split(branch, child => waiting.push(child))
+    } else {
+      own += branch.span.size()
+    }
+  }
+
+  Breakdown { own, subdivisions }
+}
+
+// Visits the right child and then the left one, leaving out one that has no loans in the period.
+inline fn Trie.split(self, branch: Branch, visit: fn(Branch)) {
+  right = @descend(branch, true)
+  left = Branch {
+    node: branch.node.child(@forks[branch.node.fork], false),
+    span: Span {
+      start: branch.span.start - right.span.start,
+      end: branch.span.end - right.span.end,
+    },
+  }
+
+  if right.span.size() > 0 { visit(right) }
+  if left.span.size() > 0 { visit(left) }
+}
+
+// Returns the subdivision that all of a branch's marks are in, if there is one. On the way down
+// from the subject, the first branch to have one holds all of that subdivision's loans.
+fn Trie.subdivision_at(self, branch: Branch, subject: Str) -> Subdivision? {
+  from self
+
+  mark = @shelf.mark(branch.node.first_mark)
+  shared = if branch.node.is_fork() { @forks[branch.node.fork].shared } else { mark.size }
+  end = try level_end(mark.bytes[..shared], subject.size)
+  Subdivision { subject: mark[..end], loans: branch.span.size() }
+}
+
+const punctuation = ascii_set_where(c => not c.is_digit() and not c.is_letter())
+
+// Returns where the next level of a subject's name ends, which is after one character that isn't
+// ASCII spacing or punctuation. Returns none if the bytes run out first.
+fn level_end(beginning: [u8], start: Size) -> Size? {
+  at = beginning.skip(start, punctuation)
+  (_, size) = try beginning.decode_char(at)
+  at + size
+}
