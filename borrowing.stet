@@ -117,4 +117,19 @@ pub fn History.breakdown(self, subject: Str, period: Period = all_time) -> Break
   @trie.breakdown(subject, @span(period))
 }
 
+// Lists up to `limit` of the subject's subdivisions that have loans in the period, busiest first,
+// with ties in shelf order. With `levels: 2` it lists their subdivisions instead, and so on.
+pub fn History.busiest(
+  self,
+  subject: Str,
+  limit: Size,
+  period: Period = all_time,
+  levels: Size = 1,
+) -> List<Subdivision> {
+  from self
+  require levels >= 1
+
+  @trie.busiest(subject, @span(period), limit, levels)
+}
+
 fn History.span(self, period: Period) -> Span { @calendar.span(period.first, period.last) }

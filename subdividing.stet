@@ -20,7 +20,7 @@ pub fn Trie.breakdown(self, subject: Str, span: Span) -> Breakdown {
   var own = 0, subdivisions = List<Subdivision>(), waiting = List<Branch>()
   if @find(subject, span) is some(top) { waiting.push(top) }
   while waiting.pop() is some(branch) {
-    if @subdivision_at(branch, subject) is some(subdivision) {
+    if @subdivision_at(branch, subject, 1) is some(subdivision) {
       subdivisions.push(subdivision)
     } else if branch.node.is_fork() {
       @split(branch, child => waiting.push(child))
@@ -30,6 +30,37 @@ pub fn Trie.breakdown(self, subject: Str, span: Span) -> Breakdown {
   }
 
   Breakdown { own, subdivisions }
+}
+
+// Always splits the busiest branch that's waiting. No part of a branch can be busier than the
+// whole, so the subdivisions come out in order, and quiet branches are never opened.
+pub fn Trie.busiest(
+  self,
+  subject: Str,
+  span: Span,
+  limit: Size,
+  levels: Size,
+) -> List<Subdivision> {
+  from self
+
+  var found = List<Subdivision>(), waiting = Heap<Branch>()
+  if @find(subject, span) is some(top) { waiting.push(top, is_ahead) }
+  while found.size < limit {
+    branch = waiting.pop(is_ahead) else break
+    if @subdivision_at(branch, subject, levels) is some(subdivision) {
+      found.push(subdivision)
+    } else if branch.node.is_fork() {
+      @split(branch, child => waiting.push(child, is_ahead))
+    }
+  }
+
+  found
+}
+
+// Ties go by shelf order.
+fn is_ahead(a: Branch, b: Branch) -> Bool {
+  if a.span.size() != b.span.size() { return a.span.size() > b.span.size() }
+  a.node.first_mark < b.node.first_mark
 }
 
 // Visits the right child and then the left one, leaving out one that has no loans in the period.
@@ -49,12 +80,13 @@ inline fn Trie.split(self, branch: Branch, visit: fn(Branch)) {
 
 // Returns the subdivision that all of a branch's marks are in, if there is one. On the way down
 // from the subject, the first branch to have one holds all of that subdivision's loans.
-fn Trie.subdivision_at(self, branch: Branch, subject: Str) -> Subdivision? {
+fn Trie.subdivision_at(self, branch: Branch, subject: Str, levels: Size) -> Subdivision? {
   from self
 
   mark = @shelf.mark(branch.node.first_mark)
   shared = if branch.node.is_fork() { @forks[branch.node.fork].shared } else { mark.size }
-  end = try level_end(mark.bytes[..shared], subject.size)
+  var end = subject.size
+  for _ in 0..levels { end = try level_end(mark.bytes[..shared], end) }
   Subdivision { subject: mark[..end], loans: branch.span.size() }
 }
 

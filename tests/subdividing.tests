@@ -57,3 +57,56 @@ test "a count is the subject's own loans plus its subdivisions'" (
 test "breakdowns agree with a long list" (seed: u16, a: DayNumber, b: DayNumber) {
   expect_same_breakdowns(long_list(seed, 300), days(a, b))
 }
+
+test "the busiest subdivisions come first, and ties go by shelf order" {
+  history = history_of(january())
+  expect pairs(history.busiest("", 1)) == [("5", 6)]
+  expect pairs(history.busiest("", 9, levels: 3))
+    == [("512", 4), ("823", 2), ("516", 1), ("530", 1)]
+  expect pairs(history.busiest("", 2, days(7, 9))) == [("5", 1), ("8", 1)]
+  expect history.busiest("", 0) == [] and history.busiest("7", 9) == []
+  expect history.busiest("", 9, levels: 1 << 56) == []
+}
+
+test "a subject's own loans don't take a subdivision's place on the list" {
+  history = history_of(on_one_day(["51", "51", "51", "512", "516", "516"]))
+  expect pairs(history.busiest("51", 2)) == [("516", 2), ("512", 1)]
+}
+
+test "a busy subdivision is found on the quieter side of a fork" {
+  history = history_of(on_one_day(["1", "2", "3", "4", "9", "9", "9"]))
+  expect pairs(history.busiest("", 1)) == [("9", 3)]
+}
+
+data Question { first: DayNumber, last: DayNumber, limit: Limit, levels: Levels }
+type Limit = Int where 0 <= it <= 6
+type Levels = Int where 1 <= it <= 3
+
+fn expect_busiest(entries: [Entry], question: Question) {
+  history = history_of(entries)
+  period = days(question.first, question.last)
+  for subject in subjects_near(entries) {
+    listed = pairs(history.busiest(subject, question.limit, period, question.levels))
+    all = model.subdivisions(entries, subject, period, question.levels)
+    expect listed == all.sorted_by(((_, loans)) => -loans).first_items(question.limit)
+
+    // The spec's rule, by the package's own counts and with no sorting.
+    for (name, loans) in listed { expect history.count(name, period) == loans }
+    for (name, loans) in all {
+      if not listed.has((name, loans)) {
+        expect listed.all(((_, least)) => history.count(name, period) <= least)
+      }
+    }
+  }
+}
+
+test "no omitted subdivision is busier than one on the list" (
+  drafts: List<Draft>,
+  question: Question,
+) {
+  expect_busiest(entries_of(drafts), question)
+}
+
+test "the busiest agree with a long list" (seed: u16, question: Question) {
+  expect_busiest(long_list(seed, 300), question)
+}
