@@ -7,7 +7,7 @@ pub module
 
 import time { Date }
 import ./calendar { Calendar, Span }
-import ./trie { Trie, TrieBuilder }
+import ./trie { MarkNumber, Trie, TrieBuilder }
 
 // A loan and its position in the whole list. The mark is borrowed from the History.
 pub data Loan { position: Size, date: Date, mark: Str }
@@ -132,4 +132,38 @@ pub fn History.busiest(
   @trie.busiest(subject, @span(period), limit, levels)
 }
 
+// Reads back all of the period's loans in time order. This is the only question that unpacks any of
+// the list. It takes eight bytes for each of those loans at first, and then keeps four.
+pub fn History.loans(self, period: Period = all_time) -> Loans {
+  from self
+
+  span = @span(period)
+  Loans { history: self, marks: @trie.unpack(span), start: span.start, position: span.start }
+}
+
 fn History.span(self, period: Period) -> Span { @calendar.span(period.first, period.last) }
+
+// Go through these with `for`, or call `list()`.
+pub type Loans {
+  history: read History,
+  marks: List<MarkNumber>,
+  start: Size,
+  position: Size,
+  // The last loan's date, and the position at which a later date takes over.
+  date: Date = all_time.first,
+  date_ends: Size = 0,
+}
+
+pub Loans is Iterator {
+  fn next(edit self) -> Loan? {
+    position = @position
+    number = try @marks.get(position - @start)
+    if position >= @date_ends {
+      @date = @history.calendar.date_at(position)
+      @date_ends = @history.calendar.span(@date, @date).end
+    }
+
+    @position += 1
+    Loan { position, date: @date, mark: @history.trie.mark(number) }
+  }
+}

@@ -65,15 +65,7 @@ fn is_ahead(a: Branch, b: Branch) -> Bool {
 
 // Visits the right child and then the left one, leaving out one that has no loans in the period.
 inline fn Trie.split(self, branch: Branch, visit: fn(Branch)) {
-  right = @descend(branch, true)
-  left = Branch {
-    node: branch.node.child(@forks[branch.node.fork], false),
-    span: Span {
-      start: branch.span.start - right.span.start,
-      end: branch.span.end - right.span.end,
-    },
-  }
-
+  (left, right) = @children(branch)
   if right.span.size() > 0 { visit(right) }
   if left.span.size() > 0 { visit(left) }
 }

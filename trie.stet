@@ -6,13 +6,13 @@
 // among a child's.
 //
 // A trie can be as deep as its marks are long, so nothing here recurses.
-part building, subdividing
+part building, subdividing, unpacking
 
 import ./bit_vector { BitVector, BitWriter }
 import ./calendar { Span }
 
 // Says which of the different marks a loan has.
-type MarkNumber = u32
+pub type MarkNumber = u32
 
 pub type Trie {
   shelf: Shelf,
@@ -85,6 +85,20 @@ inline fn Trie.descend(self, branch: Branch, is_right: Bool) -> Branch {
   start = @loans_before(fork, is_right, branch.span.start)
   end = @loans_before(fork, is_right, branch.span.end)
   Branch { node: branch.node.child(fork, is_right), span: Span { start, end } }
+}
+
+// The loans that don't go right go left, so one pair of counts serves both sides.
+inline fn Trie.children(self, branch: Branch) -> (Branch, Branch) {
+  right = @descend(branch, true)
+  left = Branch {
+    node: branch.node.child(@forks[branch.node.fork], false),
+    span: Span {
+      start: branch.span.start - right.span.start,
+      end: branch.span.end - right.span.end,
+    },
+  }
+
+  (left, right)
 }
 
 // Returns the branch whose marks are exactly those that begin with the subject, or none if the span

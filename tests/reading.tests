@@ -1,5 +1,6 @@
-import borrowing { Builder, Loan }
-import ./samples { Draft, Entry, january, day, entries_of, history_of, long_list }
+import borrowing { Builder, Loan, Period }
+import ./model
+import ./samples { DayNumber, Draft, Entry, day, days, january, entries_of, history_of, long_list }
 
 fn expect_read_back(entries: [Entry]) {
   history = history_of(entries)
@@ -8,6 +9,7 @@ fn expect_read_back(entries: [Entry]) {
     expect history.get(position) == Loan { position, date: entry.date, mark: entry.mark }
   }
 
+  expect history.loans().map(loan => Entry { date: loan.date, mark: loan.mark }) == entries
   expect history.get(-1) is none and history.get(entries.size) is none
 }
 
@@ -21,6 +23,21 @@ test "a list with no loans, one mark or an empty mark is read back" {
   expect_read_back([])
   expect_read_back(january())
   expect_read_back(List.filled(each(1, 200), Entry { date: day(1), mark: each("", "512") }))
+}
+
+fn expect_period_read_back(entries: [Entry], period: Period) {
+  history = history_of(entries)
+  expected = model.positions(entries, "", period)
+    .map(position => Loan { position, date: entries[position].date, mark: entries[position].mark })
+  expect history.loans(period).list() == expected
+}
+
+test "a period's loans are read back" (drafts: List<Draft>, a: DayNumber, b: DayNumber) {
+  expect_period_read_back(entries_of(drafts), days(a, b))
+}
+
+test "a period of a long list is read back" (seed: u16, a: DayNumber, b: DayNumber) {
+  expect_period_read_back(long_list(seed, 1000), days(a, b))
 }
 
 test "a loan that's out of order is refused, and leaves no trace" {
