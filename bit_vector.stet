@@ -85,6 +85,12 @@ pub inline fn BitVector.ones_before(self, at: Size) -> Int {
   @ones_before_block(block) + in_earlier_word + ones_below(@words[at / 64], at % 64)
 }
 
+// Starts loading what `ones_before` will read for this position.
+pub inline fn BitVector.prefetch(self, at: Size) {
+  @words.prefetch(at / 64)
+  @block_ones.prefetch(at / block_bits)
+}
+
 // Returns the position of the bit with this value that has n like it before it. There has to be
 // one.
 pub fn BitVector.find_nth(self, bit: Bool, n: Size) -> Size {

@@ -66,8 +66,20 @@ fn is_ahead(a: Branch, b: Branch) -> Bool {
 // Visits the right child and then the left one, leaving out one that has no loans in the period.
 inline fn Trie.split(self, branch: Branch, visit: fn(Branch)) {
   (left, right) = @children(branch)
-  if right.span.size() > 0 { visit(right) }
-  if left.span.size() > 0 { visit(left) }
+  for child in [right, left] {
+    if child.span.size() == 0 { continue }
+    @prefetch(child)
+    visit(child)
+  }
+}
+
+// Nearly all of a search's time goes on waiting for bits. A branch usually waits for its turn, so
+// its own can be on their way meanwhile.
+inline fn Trie.prefetch(self, branch: Branch) {
+  if not branch.node.is_fork() { return }
+  start = @forks[branch.node.fork].start
+  @bits.prefetch(start + branch.span.start)
+  @bits.prefetch(start + branch.span.end)
 }
 
 // Returns the subdivision that all of a branch's marks are in, if there is one. On the way down
@@ -75,8 +87,12 @@ inline fn Trie.split(self, branch: Branch, visit: fn(Branch)) {
 fn Trie.subdivision_at(self, branch: Branch, subject: Str, levels: Size) -> Subdivision? {
   from self
 
+  // A level is at least a byte, which rules out most forks without loading a mark.
+  fork_shared = if branch.node.is_fork() { @forks[branch.node.fork].shared } else { none }
+  if fork_shared is some(size) and size - subject.size < levels { return none }
+
   mark = @shelf.mark(branch.node.first_mark)
-  shared = if branch.node.is_fork() { @forks[branch.node.fork].shared } else { mark.size }
+  shared = fork_shared else mark.size
   var end = subject.size
   for _ in 0..levels { end = try level_end(mark.bytes[..shared], end) }
   Subdivision { subject: mark[..end], loans: branch.span.size() }
