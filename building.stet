@@ -34,6 +34,8 @@ pub fn TrieBuilder.finish(take self) -> Trie {
     renumbered[number] = MarkNumber(place)
   }
 
+  shelf.text.shrink_to_fit()
+  shelf.starts.shrink_to_fit()
   var marks = sequence
   for edit number in marks { number = renumbered[number] }
   grow(shelf, loans_before, marks)
