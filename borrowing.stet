@@ -60,7 +60,13 @@ pub fn Builder.new() -> Builder {
 
 // Adds a loan, which can't be dated before the last one. A loan that's refused changes nothing.
 pub fn Builder.add(edit self, date: Date, mark: Str) fails Refusal {
+  spec is_early = (old @calendar).last_date() is some(latest) and date < latest
+
+  claim fails == (is_early or not (old @marks).has_room_for(mark))
   claim if fails { identical(self, old self) }
+  claim if succeeds {
+    @calendar.size == old @calendar.size + 1 and @calendar.last_date() == date
+  }
 
   if not @marks.has_room_for(mark) { fail :too_many_marks }
   if not @calendar.add(date) {
