@@ -11,6 +11,13 @@ pub inline fn Span.size(self) -> Size { @end - @start }
 type Day { number: DayNumber, start: Size }
 
 pub type Calendar { days: List<Day> = [], pub readonly size: Size = 0 }
+  claim if @days.is_empty() { @size == 0 } else { @days[0].start == 0 }
+  claim every day in @days { day.start < @size }
+  claim every i in 0..@days.size {
+    every j in 0..i {
+      @days[j].number < @days[i].number and @days[j].start < @days[i].start
+    }
+  }
 
 pub fn Calendar.new() -> Calendar { Calendar {} }
 
@@ -18,6 +25,9 @@ pub fn Calendar.last_date(self) -> Date? { Date.from_day_number((try @days.last(
 
 // Records the date of one more loan. Returns false, and records nothing, if it's before the last.
 pub fn Calendar.add(edit self, date: Date) -> Bool {
+  claim if result { @size == old @size + 1 and @date_at(old @size) == date }
+  claim every position in 0..old @size { @date_at(position) == (old self).date_at(position) }
+
   number = date.day_number()
   latest = @days.last()?.number
   if latest is some(last) and number < last { return false }
@@ -35,6 +45,10 @@ pub fn Calendar.date_at(self, position: Size) -> Date {
 // Returns the positions of the loans from the first date to the last, including both.
 pub fn Calendar.span(self, first: Date, last: Date) -> Span {
   require first <= last
+  claim result.end <= @size
+  claim every position in 0..@size {
+    (result.start <= position < result.end) == (first <= @date_at(position) <= last)
+  }
 
   Span { start: @loans_before(first.day_number()), end: @loans_before(last.day_number() + 1) }
 }
