@@ -18,3 +18,11 @@
 4. No subdivision that's left off the busiest list is busier than one on it.
 5. The nth loan of a subject is the one that I'd reach by counting through the list by hand.
 6. A loan that's out of date order is refused, and leaves the list as it was.
+
+## Other rules
+- Loans on the same day keep the order in which they were added.
+- A shelf mark is any text, and is kept as it's given. An empty one is an own loan of the subject "".
+- A subdivision with no loans in the period is never listed, so a list may be shorter than its limit.
+- A subject's own loans don't take a place on its busiest list. Nor, with `levels` above 1, do the
+  loans whose marks end before that level.
+- Shelf order is the order of the marks' UTF-8 bytes.
