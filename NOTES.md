@@ -25,4 +25,5 @@
 - A subdivision with no loans in the period is never listed, so a list may be shorter than its limit.
 - A subject's own loans don't take a place on its busiest list. Nor, with `levels` above 1, do the
   loans whose marks end before that level.
+- An ASCII control character counts as punctuation. Any character beyond ASCII is a level of its own.
 - Shelf order is the order of the marks' UTF-8 bytes.

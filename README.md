@@ -2,7 +2,7 @@
 
 A Stet package that says which subjects a library lent in any stretch of time. A loan is a date and
 a shelf mark, and a subject is any beginning of a mark. The list is stored as a wavelet trie, so a
-question takes a few steps down a tree, however many loans the period has.
+question takes only a walk through a tree, however many loans the period has.
 
 Add it with `stet add PATH/TO/THIS/FOLDER library/borrowing`, and then:
 

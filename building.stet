@@ -11,6 +11,8 @@ pub fn TrieBuilder.new() -> TrieBuilder { TrieBuilder {} }
 
 // Whether `add` can be called, which it can unless the marks have used up their 32-bit numbers.
 pub fn TrieBuilder.has_room_for(self, mark: Str) -> Bool {
+  claim result == (@loans.size + 1 < 1 << 32 or @loans.has(mark))
+
   @loans.size < u32.max_value() or @loans.has(mark)
 }
 

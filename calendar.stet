@@ -19,7 +19,11 @@ pub type Calendar { days: List<Day> = [], pub readonly size: Size = 0 }
     }
   }
 
-pub fn Calendar.new() -> Calendar { Calendar {} }
+pub fn Calendar.new() -> Calendar {
+  claim result.size == 0 and result.last_date() is none
+
+  Calendar {}
+}
 
 pub fn Calendar.last_date(self) -> Date? { Date.from_day_number((try @days.last()).number) }
 
