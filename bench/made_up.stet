@@ -10,16 +10,22 @@ pub data Entry { date: Date, title: Size }
 // Loans refer to titles by their positions in `marks`.
 pub data Library { marks: List<Text>, loans: List<Entry> }
 
+// Each title has its own mark, and goes out at least once.
 pub fn Library.new(edit rng: random.Rng, titles: Size, loans: Size) -> Library {
-  marks = List.filled_by(titles, _ => dewey_mark(edit rng))
+  require titles <= loans
 
-  // A title's popularity is inversely proportional to its place in the list, as in Zipf's law.
-  entries = List.filled_by(loans, position => {
-    place = F64(titles).pow(rng.float()).to_int_clamped(1, titles)
-    Entry { date: day(position * days / loans), title: place - 1 }
-  })
+  var classes = List.filled_by(1000, number => number), marks = Set<Text>()
+  rng.shuffle(edit classes)
+  while marks.size < titles {
+    marks.add(dewey_mark(edit rng, classes[zipf(edit rng, 1000)]))
+  }
 
-  Library { marks, loans: entries }
+  var borrowed = List.filled_by(loans, n => if n < titles { n } else { zipf(edit rng, titles) })
+  rng.shuffle(edit borrowed)
+  Library {
+    marks: marks.keys(),
+    loans: List.filled_by(loans, n => Entry { date: day(n * days / loans), title: borrowed[n] }),
+  }
 }
 
 pub fn Library.history(self) -> History {
@@ -33,22 +39,30 @@ pub fn Library.any_subject(self, edit rng: random.Rng, length: Size) -> Text {
   @marks[@loans[rng.below(@loans.size)].title].first_bytes(length)
 }
 
-// Twelve weeks.
-pub fn any_term(edit rng: random.Rng) -> Period {
-  first = rng.below(days - 83)
-  Period { first: day(first), last: day(first + 83) }
+// From a week to a year.
+pub fn any_period(edit rng: random.Rng) -> Period {
+  length = rng.between(7, 365)
+  first = rng.below(days - length + 1)
+  Period { first: day(first), last: day(first + length - 1) }
 }
 
-// A mark such as 512.94 KQA.
-fn dewey_mark(edit rng: random.Rng) -> Text {
-  var mark = rng.below(1000).zero_pad(3)
-  decimals = rng.below(4)
-  if decimals > 0 {
-    mark.add(".{rng.below(10.pow(decimals)).zero_pad(decimals)}")
-  }
+// Chooses a place in a list, with a chance that's inversely proportional to it, as in Zipf's law.
+fn zipf(edit rng: random.Rng, size: Size) -> Size {
+  F64(size + 1).pow(rng.float()).to_int_clamped(1, size) - 1
+}
 
+// A mark of 7 to 20 characters, such as 823.914 ROW or 512.94 KQA 2019b.
+fn dewey_mark(edit rng: random.Rng, class: Int) -> Text {
+  var mark = class.zero_pad(3)
+  decimals = rng.below(7)
+  if decimals > 0 { mark.push('.') }
+  for _ in 0..decimals { mark.add_int(9 - zipf(edit rng, 10)) }
   mark.push(' ')
   for _ in 0..3 { mark.push_char(Char(u8('A' + rng.below(26)))) }
+  if rng.chance(0.2) {
+    mark.add(" {rng.between(1950, 2026)}{Char(u8('a' + rng.below(3)))}")
+  }
+
   mark
 }
 

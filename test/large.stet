@@ -31,7 +31,7 @@ fn check_a_large_library() {
       library,
       history,
       library.any_subject(edit rng, length),
-      made_up.any_term(edit rng),
+      made_up.any_period(edit rng),
     )
   }
 }
