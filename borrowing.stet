@@ -7,7 +7,8 @@ pub module
 
 import time { Date }
 import ./calendar { Calendar, Span }
-import ./trie { MarkNumber, Trie, TrieBuilder }
+import ./catalog { Catalog, MarkNumber }
+import ./trie { Trie }
 
 // A loan and its position in the whole list. The mark is borrowed from the History.
 pub data Loan { position: Size, date: Date, mark: Str }
@@ -52,11 +53,9 @@ Refusal is Shown {
   }
 }
 
-pub type Builder { calendar: Calendar, marks: TrieBuilder }
+pub type Builder { calendar: Calendar, marks: Catalog }
 
-pub fn Builder.new() -> Builder {
-  Builder { calendar: Calendar.new(), marks: TrieBuilder.new() }
-}
+pub fn Builder.new() -> Builder { Builder { calendar: Calendar.new(), marks: Catalog.new() } }
 
 // Adds a loan, which can't be dated before the last one. A loan that's refused changes nothing.
 pub fn Builder.add(edit self, date: Date, mark: Str) fails Refusal {
@@ -78,7 +77,7 @@ pub fn Builder.add(edit self, date: Date, mark: Str) fails Refusal {
 
 pub fn Builder.finish(take self) -> History {
   Builder { calendar, marks } = take self
-  History { calendar, trie: marks.finish() }
+  History { calendar, trie: Trie(marks.finish()) }
 }
 
 // A list of loans in time order, which no longer changes.

@@ -1,46 +1,9 @@
 // Builds a trie from the top down, by dealing each fork's loans out to its two children.
 part of trie
 
-pub type TrieBuilder {
-  // The number of loans of each mark. Until `finish`, a mark's number is its position here.
-  loans: Map<Text, Size> = Map(),
-  sequence: List<MarkNumber> = [],
-}
-
-pub fn TrieBuilder.new() -> TrieBuilder { TrieBuilder {} }
-
-// Whether `add` can be called, which it can unless the marks have used up their 32-bit numbers.
-pub fn TrieBuilder.has_room_for(self, mark: Str) -> Bool {
-  claim result == (@loans.size + 1 < 1 << 32 or @loans.has(mark))
-
-  @loans.size < u32.max_value() or @loans.has(mark)
-}
-
-pub fn TrieBuilder.add(edit self, mark: Str) {
-  number = @loans.position_or_insert(mark, 0)
-  @loans.value_at(number) += 1
-  @sequence.push(MarkNumber(number))
-}
-
-pub fn TrieBuilder.finish(take self) -> Trie {
-  TrieBuilder { loans, sequence } = take self
-  var in_order = List.filled_by(loans.size, number => MarkNumber(number))
-  in_order.sort_by(number => loans.key_at(number)[..])
-
-  var shelf = Shelf { text: "", starts: [0] }
-  var loans_before: List<Size> = [0], renumbered = List.filled(loans.size, MarkNumber(0))
-  for place, number in in_order {
-    shelf.text.add(loans.key_at(number))
-    shelf.starts.push(shelf.text.size)
-    loans_before.push(loans_before[place] + loans.value_at(number))
-    renumbered[number] = MarkNumber(place)
-  }
-
-  shelf.text.shrink_to_fit()
-  shelf.starts.shrink_to_fit()
-  var marks = sequence
-  for edit number in marks { number = renumbered[number] }
-  grow(shelf, loans_before, marks)
+pub fn Trie.new(take shelved: Shelved) -> Trie {
+  Shelved { text, starts, loans_before, sequence } = take shelved
+  grow(Shelf { text, starts }, loans_before, sequence)
 }
 
 // `loans_before[m]` counts the loans of all the marks before m. That's also where a node whose

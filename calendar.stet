@@ -10,7 +10,8 @@ pub inline fn Span.size(self) -> Size { @end - @start }
 // A day on which something was borrowed, and the position of its first loan.
 type Day { number: DayNumber, start: Size }
 
-pub type Calendar { days: List<Day> = [], pub readonly size: Size = 0 }
+pub type Calendar { days: List<Day> = [], latest: Date? = none, pub readonly size: Size = 0 }
+  claim @latest?.day_number() == @days.last()?.number
   claim if @days.is_empty() { @size == 0 } else { @days[0].start == 0 }
   claim every day in @days { day.start < @size }
   claim every i in 0..@days.size {
@@ -25,17 +26,19 @@ pub fn Calendar.new() -> Calendar {
   Calendar {}
 }
 
-pub fn Calendar.last_date(self) -> Date? { Date.from_day_number((try @days.last()).number) }
+pub fn Calendar.last_date(self) -> Date? { @latest }
 
 // Records the date of one more loan. Returns false, and records nothing, if it's before the last.
-pub fn Calendar.add(edit self, date: Date) -> Bool {
+pub inline fn Calendar.add(edit self, date: Date) -> Bool {
   claim if result { @size == old @size + 1 and @date_at(old @size) == date }
   claim every position in 0..old @size { @date_at(position) == (old self).date_at(position) }
 
-  number = date.day_number()
-  latest = @days.last()?.number
-  if latest is some(last) and number < last { return false }
-  if latest != number { @days.push(Day { number, start: @size }) }
+  if @latest != date {
+    if @latest is some(last) and date < last { return false }
+    @days.push(Day { number: date.day_number(), start: @size })
+    @latest = date
+  }
+
   @size += 1
   true
 }

@@ -10,9 +10,7 @@ part building, subdividing, unpacking
 
 import ./bit_vector { BitVector, BitWriter }
 import ./calendar { Span }
-
-// Says which of the different marks a loan has.
-pub type MarkNumber = u32
+import ./catalog { MarkNumber, Shelved }
 
 pub type Trie {
   shelf: Shelf,

@@ -1,0 +1,230 @@
+// Gives each different shelf mark a number, and keeps the list of loans as those numbers.
+//
+// A large library's marks don't fit in the processor's caches, so looking up one at a time would be
+// nearly all waiting. They're collected instead, and looked up a batch at a time on all cores.
+part shelving
+
+import parallel
+
+// Says which of the different marks a loan has.
+pub type MarkNumber = u32
+
+// No mark has this number, so it's also the most marks that there can be.
+const unknown: MarkNumber = u32.max_value()
+
+// This many lookups wait for memory together.
+const group_size = 128
+
+// A mark in a form that's compared and hashed without a loop. A short one has its bytes, then
+// zeros, and its size in the last byte. A long one has its first 16 bytes, its position among the
+// long marks, and then `long_tag`.
+type Key = [u8; 24]
+
+const blank_key: Key = [0; 24]
+const longest_short = 23
+const long_tag: u8 = 255
+
+pub type Catalog {
+  index: Index = Index {},
+  long_marks: Map<Text, ()> = Map(),
+  numbered: List<MarkNumber> = [],
+  // The first `waiting` of these are loans that haven't been looked up yet, and the rest are blank.
+  // It's never larger than the room that's left for new marks, so `has_room_for` can ignore it.
+  batch: List<Key>,
+  waiting: Size = 0,
+  largest_batch: Size,
+}
+
+// A hash table of keys, which are numbered in the order that they came.
+type Index {
+  keys: List<Key> = [],
+  // A power of two of them, and at most half are used. An empty one is 0. Any other has a key's
+  // number plus 1, and part of its hash in the bits that no number needs yet.
+  slots: List<u32> = [0],
+}
+
+pub fn Catalog.new(largest_batch: Size = 65_536) -> Catalog {
+  require largest_batch >= 1
+
+  Catalog { batch: List.filled(min(32, largest_batch), blank_key), largest_batch }
+}
+
+// Whether `add` can be called, which it can unless the marks have used up their 32-bit numbers.
+pub inline fn Catalog.has_room_for(self, mark: Str) -> Bool {
+  tested claim result == (@index.keys.size + 1 < 1 << 32 or @has_numbered(mark))
+
+  @index.keys.size < unknown or @has_numbered(mark)
+}
+
+fn Catalog.has_numbered(self, mark: Str) -> Bool {
+  if mark.size > longest_short { return @long_marks.has(mark) }
+  var key = blank_key
+  write_short_key(mark, edit key)
+  @index.slots[@index.place_of(key)] != 0
+}
+
+// A caller often waits for memory to fetch each mark. The shorter this is, the more of those waits
+// overlap.
+pub inline fn Catalog.add(edit self, mark: Str) {
+  if mark.size <= longest_short {
+    write_short_key(mark, edit @batch[@waiting])
+  } else {
+    @batch[@waiting] = long_key(mark, @long_marks.position_or_insert(mark, ()))
+  }
+
+  @waiting += 1
+  if @waiting == @batch.size { @start_next_batch() }
+}
+
+fn Catalog.start_next_batch(edit self) {
+  @number_waiting()
+  room = unknown - @index.keys.size
+  size = min(2 * @batch.size, @largest_batch)
+  @batch.clear()
+  @batch.grow_by(max(min(size, room), 1), blank_key)
+}
+
+fn Catalog.number_waiting(edit self) {
+  start = @numbered.size
+  @numbered.grow_by(@waiting, unknown)
+  edit numbers = @numbered[start..]
+  if start > 0 { @index.number_known(@batch[..@waiting], edit numbers) }
+  @index.number_the_rest(@batch[..@waiting], edit numbers)
+  @waiting = 0
+}
+
+// Finds the numbers of nearly all the keys that are here already.
+fn Index.number_known(self, keys: [Key], edit numbers: [MarkNumber]) {
+  numbers.parallel_chunks(16 * group_size, (start, edit chunk) => {
+    for at in 0..chunk.size by group_size {
+      end = min(at + group_size, chunk.size)
+      @number_group(keys[start + at..start + end], edit chunk[at..end])
+    }
+  })
+}
+
+// Each loop starts loading what the next one reads.
+fn Index.number_group(self, keys: [Key], edit numbers: [MarkNumber]) {
+  require keys.size == numbers.size, keys.size <= group_size
+
+  var hashes = [u64(0); group_size]
+  for at, key in keys {
+    hashes[at] = hash_of(key)
+    @slots.prefetch(@home(hashes[at]))
+  }
+
+  for at in 0..keys.size {
+    numbers[at] = @number_at(@search(hashes[at], _ => true))
+    @keys.prefetch(numbers[at])
+  }
+
+  for at, key in keys {
+    if numbers[at] != unknown and not is_same(@keys[numbers[at]], key) { numbers[at] = unknown }
+  }
+}
+
+// Numbers the keys that are still unknown, and adds those that are new.
+fn Index.number_the_rest(edit self, keys: [Key], edit numbers: [MarkNumber]) {
+  var group = [0; group_size], next = 0
+  while next < keys.size {
+    var size = 0
+    while next < keys.size and size < group_size {
+      group[size] = next
+      size += Int(numbers[next] == unknown)
+      next += 1
+    }
+
+    if 2 * (@keys.size + size) > @slots.size { @make_room(@keys.size + size) }
+    for at in group[..size] { @slots.prefetch(@home(hash_of(keys[at]))) }
+    for at in group[..size] {
+      place = @place_of(keys[at])
+      if @slots[place] == 0 {
+        @slots[place] = @slot_for(hash_of(keys[at]), @keys.size)
+        @keys.push(keys[at])
+      }
+
+      numbers[at] = @number_at(place)
+    }
+  }
+}
+
+fn Index.make_room(edit self, keys: Size) {
+  @slots = List.filled(1 << (2 * keys - 1).bit_width(), u32(0))
+  for number, key in @keys {
+    if @keys.get(number + 32) is some(later) { @slots.prefetch(@home(hash_of(later))) }
+    hash = hash_of(key)
+    place = @search(hash, _ => false)
+    @slots[place] = @slot_for(hash, number)
+  }
+}
+
+// Returns the place of the key's slot, or of the empty one where it would go.
+inline fn Index.place_of(self, key: Key) -> Size {
+  @search(hash_of(key), number => is_same(@keys[number], key))
+}
+
+// Returns the place of the first slot that agrees with the hash and is wanted, or is empty.
+inline fn Index.search(self, hash: u64, is_wanted: fn(MarkNumber) -> Bool) -> Size {
+  var place = @home(hash)
+  while @slots[place] != 0 {
+    if (@slots[place] ^ u32(hash >> 32)) <= @number_mask() and is_wanted(@number_at(place)) {
+      break
+    }
+
+    place = (place + 1) & (@slots.size - 1)
+  }
+
+  place
+}
+
+inline fn Index.home(self, hash: u64) -> Size { Int.wrap(hash) & (@slots.size - 1) }
+
+inline fn Index.number_mask(self) -> u32 { u32(min(@slots.size - 1, u32.max_value())) }
+
+inline fn Index.slot_for(self, hash: u64, number: Size) -> u32 {
+  (u32(hash >> 32) & ~@number_mask()) | u32(number + 1)
+}
+
+// An empty slot's number wraps round to `unknown`.
+inline fn Index.number_at(self, place: Size) -> MarkNumber { (@slots[place] & @number_mask()) -% 1 }
+
+// The key has to be blank.
+inline fn write_short_key(mark: [u8], edit key: Key) {
+  require mark.size <= longest_short
+
+  if mark.size < 4 {
+    key[..mark.size].copy_from(mark)
+  } else {
+    // The pieces overlap as much as they need to, since a branch on the size can't be predicted.
+    for piece in 0..6 {
+      at = min(4 * piece, mark.size - 4)
+      key.store_le32(at, mark.load_le32(at))
+    }
+  }
+
+  key[23] = u8(mark.size)
+}
+
+fn long_key(mark: [u8], position: Size) -> Key {
+  var key = blank_key
+  key[..16].copy_from(mark[..16])
+  key.store_be64(16, (u64(position) << 8) | long_tag)
+  key
+}
+
+inline fn is_same(a: Key, b: Key) -> Bool {
+  var differences: u64 = 0
+  for word in 0..3 { differences |= a.load_le64(8 * word) ^ b.load_le64(8 * word) }
+  differences == 0
+}
+
+inline fn hash_of(key: Key) -> u64 {
+  var hash: u64 = 0
+  for word in 0..3 { hash = scrambled(hash ^ key.load_le64(8 * word)) }
+  hash
+}
+
+inline fn scrambled(n: u64) -> u64 {
+  multiplier: u64 = 0x9e37_79b9_7f4a_7c15
+  (n *% multiplier) ^ n.mul_high(multiplier)
+}

@@ -1,0 +1,55 @@
+import random
+
+// Marks of every size up to well past the longest short one, which often differ only at the end.
+fn similar_marks(edit rng: random.Rng, size: Size) -> List<Text> {
+  List.filled_by(size, _ => {
+    var mark = "7".repeat(rng.below(28))
+    for _ in 0..rng.below(4) { mark.add(["7", "8", "\u{0}", "é"][rng.below(4)]) }
+    mark
+  })
+}
+
+fn expect_shelved(marks: [Text], batch_size: Size) {
+  var catalog = Catalog.new(batch_size)
+  for mark in marks {
+    expect catalog.has_room_for(mark)
+    catalog.add(mark)
+  }
+
+  Shelved { text, starts, loans_before, sequence } = catalog.finish()
+  shelf = List.filled_by(starts.size - 1, number => Text(text[starts[number]..starts[number + 1]]))
+  expect shelf == Set.of(marks).keys().sorted()
+  expect sequence.map(number => shelf[number]) == marks
+
+  in_order = marks.sorted()
+  for number, mark in shelf {
+    expect loans_before[number] == in_order.partition_point(other => other < mark)
+  }
+
+  expect loans_before.last() == marks.size
+}
+
+test "each mark is shelved once and in order, however the loans are batched" (
+  seed: u32,
+  size: u8,
+  batch_size: u8,
+) {
+  var rng = random.new(seed)
+  expect_shelved(similar_marks(edit rng, 2 * Int(size)), 1 + Int(batch_size))
+}
+
+test "any text can be a mark" (marks: List<Text>) { expect_shelved(marks + marks, 3) }
+
+test "a batch can have many groups of lookups" {
+  var rng = random.new(3)
+  expect_shelved(List.filled_by(16_000, _ => "{rng.below(4000)}"), 5000)
+}
+
+test "a full catalog would still know the marks that it has" (seed: u32) {
+  var rng = random.new(seed), catalog = Catalog.new(1), added = Set<Text>()
+  for mark in similar_marks(edit rng, 100) {
+    expect catalog.has_numbered(mark) == added.has(mark)
+    catalog.add(mark)
+    added.add(mark)
+  }
+}
