@@ -34,7 +34,7 @@ pub type BitWriter {
 pub fn BitWriter.new() -> BitWriter { BitWriter {} }
 
 // Adds the lowest `count` bits of a word, lowest first. Its other bits have to be zeros.
-pub fn BitWriter.add(edit self, word: u64, count: Int) {
+pub inline fn BitWriter.add(edit self, word: u64, count: Int) {
   require 0 <= count <= 64, word.bit_width() <= count
 
   used = @size % 64
@@ -45,6 +45,11 @@ pub fn BitWriter.add(edit self, word: u64, count: Int) {
   }
 
   @size += count
+}
+
+pub fn BitWriter.append(edit self, more: BitWriter) {
+  for word in more.words { @add(word, 64) }
+  @add(more.pending, more.size % 64)
 }
 
 pub fn BitWriter.finish(take self) -> BitVector {
@@ -83,6 +88,12 @@ pub inline fn BitVector.ones_before(self, at: Size) -> Int {
   // A product and not an `if`, since which half of its block a position is in can't be predicted.
   in_earlier_word = @words[2 * block].count_ones() * (at / 64 % 2)
   @ones_before_block(block) + in_earlier_word + ones_below(@words[at / 64], at % 64)
+}
+
+// Counts the bits with this value before a position, which may be the end.
+pub inline fn BitVector.count_before(self, bit: Bool, at: Size) -> Size {
+  ones = @ones_before(at)
+  if bit { ones } else { at - ones }
 }
 
 // Starts loading what `ones_before` will read for this position.

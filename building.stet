@@ -1,117 +1,178 @@
 // Builds a trie from the top down, by dealing each fork's loans out to its two children.
 part of trie
 
-pub fn Trie.new(take shelved: Shelved) -> Trie {
-  Shelved { text, starts, loans_before, sequence } = take shelved
-  grow(Shelf { text, starts }, loans_before, sequence)
+// What the shape of the tree is worked out from.
+type Plan {
+  // For each mark, the loans of all the marks before it, and then the total.
+  loans_before: List<Size>,
+  // For each mark but the first, the number of bytes that it shares with the one before.
+  shared: List<Size>,
 }
 
-// `loans_before[m]` counts the loans of all the marks before m. That's also where a node whose
-// first mark is m keeps its loans, in one of two lists that the levels of the tree use by turns.
-fn grow(take shelf: Shelf, loans_before: [Size], take sequence: List<MarkNumber>) -> Trie {
-  var forks = List<Fork>(), writer = BitWriter.new(), ones = 0
-  var at_odd_depth = List.filled(sequence.size, MarkNumber(0)), at_even_depth = sequence
-  var waiting: List<(Node, Bool)> = [(shelf.root(), true)]
-  while waiting.pop() is some((node, is_even)) {
-    if not node.is_fork() { continue }
-    last_mark = node.first_mark + node.marks - 1
-    shared = shelf.mark(node.first_mark).bytes.common_prefix(shelf.mark(last_mark).bytes).size
-    divide = fairest_divide(shelf, loans_before, node, shared)
-    fork = Fork {
-      start: writer.size,
-      ones_before: ones,
-      shared,
-      pivot: shelf.mark(divide)[shared],
-      left_marks: u32(divide - node.first_mark),
-    }
+// Some forks that follow each other in the trie: their bits, and each one's marks on the left.
+type Run { bits: BitWriter, left_marks: List<u32> }
 
-    start = loans_before[node.first_mark]
-    end = loans_before[last_mark + 1]
-    left_loans = loans_before[divide] - start
-    first_right = MarkNumber(divide)
-    if is_even {
-      deal(
-        at_even_depth[start..end],
-        first_right,
-        left_loans,
-        edit at_odd_depth[start..end],
-        edit writer,
-      )
-    } else {
-      deal(
-        at_odd_depth[start..end],
-        first_right,
-        left_loans,
-        edit at_even_depth[start..end],
-        edit writer,
-      )
-    }
+// A node with over `task_size` loans may have its two sides built on different cores.
+pub fn Trie.new(take shelved: Shelved, task_size: Size = 65_536) -> Trie {
+  Shelved { text, starts, loans_before, sequence } = take shelved
+  shelf = Shelf(text, take starts)
+  shared: List<Size> = parallel.filled_by(shelf.size, mark => {
+    shelf.bytes(max(mark - 1, 0)).common_prefix(shelf.bytes(mark)).size
+  })
 
-    ones += end - loans_before[divide]
-    forks.push(fork)
-    waiting.push((node.child(fork, true), not is_even))
-    waiting.push((node.child(fork, false), not is_even))
+  plan = Plan { loans_before, shared }
+  var writer = BitWriter.new(), left_marks = List<u32>()
+  for run in take plan.grow_all(root_of(shelf), sequence, task_size) {
+    writer.append(run.bits)
+    left_marks.extend(run.left_marks)
   }
 
-  forks.shrink_to_fit()
-  Trie { shelf, forks, bits: writer.finish() }
+  bits = writer.finish()
+  Trie { forks: plan.forks(shelf, left_marks, bits.size), shelf, bits }
 }
 
-// Returns the first mark of a fork's right side. The divide has to fall between two marks whose
-// bytes differ just after the shared beginning. Taking the one that's nearest to halving the loans
+fn Plan.grow_all(self, root: Node, take sequence: List<MarkNumber>, task_size: Size) -> List<Run> {
+  var loans = sequence
+  @grow_on_cores(root, edit loans, task_size, parallel_levels)
+}
+
+// Makes the forks below a node, given its loans in time order, which it leaves in shelf order.
+fn Plan.grow_on_cores(
+  self,
+  node: Node,
+  edit loans: [MarkNumber],
+  task_size: Size,
+  levels: Size,
+) -> List<Run> {
+  if levels == 0 or loans.size <= task_size or not node.is_fork() {
+    return [@grow(node, edit loans)]
+  }
+
+  var run = Run { bits: BitWriter.new(), left_marks: [] }, spare = List<MarkNumber>()
+  (left, right) = @add_fork(node, edit loans, edit spare, edit run)
+  _ = take spare  // The sides need the memory.
+  bounds = [0, @loans_of(left), loans.size]
+  sides = parallel.map_parts(edit loans, bounds, (side, edit its_loans) => {
+    @grow_on_cores(if side == 0 { left } else { right }, edit its_loans, task_size, levels - 1)
+  })
+
+  var runs: List<Run> = [run]
+  for below in take sides { runs.append(below) }
+  runs
+}
+
+fn Plan.grow(self, top: Node, edit loans: [MarkNumber]) -> Run {
+  var run = Run { bits: BitWriter.new(), left_marks: [] }
+  var spare = List<MarkNumber>(), waiting = List<Node>()
+  if top.is_fork() { waiting.push(top) }
+  while waiting.pop() is some(node) {
+    start = @loans_before[node.first_mark] - @loans_before[top.first_mark]
+    (left, right) =
+      @add_fork(node, edit loans[start..start + @loans_of(node)], edit spare, edit run)
+    if right.is_fork() { waiting.push(right) }
+    if left.is_fork() { waiting.push(left) }
+  }
+
+  run
+}
+
+// Adds a fork to the run, moves its left child's loans to the front, and returns the two children.
+inline fn Plan.add_fork(
+  self,
+  node: Node,
+  edit loans: [MarkNumber],
+  edit spare: List<MarkNumber>,
+  edit run: Run,
+) -> (Node, Node) {
+  left_marks = @fairest_divide(node) - node.first_mark
+  right = node.child(left_marks, true)
+  spare.grow_to(@loans_of(right) + 1, 0)
+  deal(edit loans, MarkNumber(right.first_mark), edit spare, edit run.bits)
+  run.left_marks.push(u32(left_marks))
+  (node.child(left_marks, false), right)
+}
+
+inline fn Plan.loans_of(self, node: Node) -> Size {
+  @loans_before[node.first_mark + node.marks] - @loans_before[node.first_mark]
+}
+
+// Returns the first mark of a fork's right side. The divide has to fall between two marks that
+// share no more than all the fork's marks do. Taking the one that's nearest to halving the loans
 // keeps busy subjects near the root, so that they take fewer bits and fewer steps.
-fn fairest_divide(shelf: Shelf, loans_before: [Size], node: Node, shared: Size) -> Size {
+inline fn Plan.fairest_divide(self, node: Node) -> Size {
   first = node.first_mark
   end = first + node.marks
-  half = (loans_before[first] + loans_before[end]) / 2
-  middle = first + loans_before[first + 1..end].partition_point(loans => loans <= half)
-
-  // The marks from `low` up to `high` have the same byte there as the middle loan has.
-  byte = shelf.byte_or_end(middle, shared)
-  low = shelf.first_reaching(byte, shared, first, middle)
-  high = shelf.first_reaching(byte + 1, shared, middle, end)
-  if low == first { return high }
-  if high == end { return low }
-  if half - loans_before[low] <= loans_before[high] - half { low } else { high }
-}
-
-// Returns a byte of a mark, or -1 just after its end, which is how marks sort.
-fn Shelf.byte_or_end(self, number: Size, at: Size) -> Int {
-  mark = @mark(number)
-  if at == mark.size { -1 } else { Int(mark[at]) }
-}
-
-// Among marks that agree before `at`, finds the first whose byte there is at least the given one.
-fn Shelf.first_reaching(self, byte: Int, at: Size, first: Size, end: Size) -> Size {
-  var low = first, high = end
-  while low < high {
-    middle = low + (high - low) / 2
-    if @byte_or_end(middle, at) < byte { low = middle + 1 } else { high = middle }
+  twice_half = @loans_before[first] + @loans_before[end]
+  var best = first + 1, least_shared = Int.max_value(), least_unfair = 0
+  for mark in first + 1..end {
+    shared = @shared[mark]
+    if shared > least_shared { continue }
+    unfair = (2 * @loans_before[mark] - twice_half).abs()
+    if shared < least_shared or unfair < least_unfair {
+      (best, least_shared, least_unfair) = (mark, shared, unfair)
+    }
   }
 
-  low
+  best
 }
 
-// Writes a fork's bits, and copies its loans to `sides`, with the left child's first.
-fn deal(
-  loans: [MarkNumber],
+// Writes a fork's bits, and puts the left child's loans before the right child's. `spare` needs
+// room for one more than the right child's.
+inline fn deal(
+  edit loans: [MarkNumber],
   first_right: MarkNumber,
-  left_loans: Size,
-  edit sides: [MarkNumber],
+  edit spare: [MarkNumber],
   edit writer: BitWriter,
 ) {
-  var left = 0, right = left_loans
-  for group in loans.chunks(64) {
+  var right = 0
+  for start in 0..loans.size by 64 {
+    count = min(64, loans.size - start)
     var word: u64 = 0
-    for at, mark in group {
-      // The side can't be predicted, so it's used as a number and not in a branch.
+    for at in start..start + count {
+      // The side can't be predicted, so the loan is written to both, and only one of them keeps it.
+      mark = loans[at]
       side = Int(mark >= first_right)
-      word |= u64(side) << at
-      sides[left + side * (right - left)] = mark
-      left += 1 - side
+      word = (word | u64(side)).rotate_right(1)
+      loans[at - right] = mark
+      spare[right] = mark
       right += side
     }
 
-    writer.add(word, group.size)
+    writer.add(word >> (64 - count), count)
   }
+
+  loans[loans.size - right..].copy_from(spare[..right])
+}
+
+// Makes the table of forks, given the marks on the left of each, and the size of all their bits.
+fn Plan.forks(self, shelf: Shelf, left_marks: [u32], bits: Size) -> Table<5> {
+  var shifts = List.filled(left_marks.size, Size(0))
+  var first_marks = List.filled(left_marks.size, MarkNumber(0))
+  var marks = List.filled(left_marks.size, u32(shelf.size))
+
+  // A fork comes before its children, and fills in what they need from it.
+  var start = 0, ones = 0
+  for fork, on_left in left_marks {
+    node = Node { fork, first_mark: first_marks[fork], marks: marks[fork] }
+    shifts[fork] = start - shifts[fork]
+    for is_right in [false, true] {
+      child = node.child(on_left, is_right)
+      if not child.is_fork() { continue }
+      shifts[child.fork] = if is_right { ones } else { start - ones }
+      first_marks[child.fork] = MarkNumber(child.first_mark)
+      marks[child.fork] = u32(child.marks)
+    }
+
+    start += @loans_of(node)
+    ones += @loans_of(node.child(on_left, true))
+  }
+
+  // A shared beginning may end inside a character, which makes its first byte spare too.
+  largest: [Size; 5] = [u8.max_value(), bits, shelf.size, shelf.longest, shelf.most_spare + 1]
+  Table<5>.filled_by(left_marks.size, largest, fork => {
+    divide = Int(first_marks[fork]) + left_marks[fork]
+    mark = shelf.bytes(divide)
+    shared = @shared[divide]
+    [mark[shared], shifts[fork], left_marks[fork], shared, shared - levels_in(mark[..shared])]
+  })
 }

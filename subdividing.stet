@@ -77,7 +77,7 @@ inline fn Trie.split(self, branch: Branch, visit: fn(Branch)) {
 // its own can be on their way meanwhile.
 inline fn Trie.prefetch(self, branch: Branch) {
   if not branch.node.is_fork() { return }
-  start = @forks[branch.node.fork].start
+  start = @shift(branch.node.fork)
   @bits.prefetch(start + branch.span.start)
   @bits.prefetch(start + branch.span.end)
 }
@@ -88,7 +88,7 @@ fn Trie.subdivision_at(self, branch: Branch, subject: Str, levels: Size) -> Subd
   from self
 
   // A level is at least a byte, which rules out most forks without loading a mark.
-  fork_shared = if branch.node.is_fork() { @forks[branch.node.fork].shared } else { none }
+  fork_shared = if branch.node.is_fork() { @shared(branch.node.fork) } else { none }
   if fork_shared is some(size) and size - subject.size < levels { return none }
 
   mark = @shelf.mark(branch.node.first_mark)

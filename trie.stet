@@ -5,59 +5,59 @@
 // goes left or right. So counting a fork's ones turns a position among its loans into a position
 // among a child's.
 //
-// A trie can be as deep as its marks are long, so nothing here recurses.
+// A trie can be as deep as its marks are long, so nothing here recurses, except to share out work.
 part building, subdividing, unpacking
 
+import parallel
 import ./bit_vector { BitVector, BitWriter }
 import ./calendar { Span }
 import ./catalog { MarkNumber, Shelved }
+import ./packed { Table }
+import ./shelf { Shelf, levels_in }
+
+// Building hands the two sides of a fork to different cores, down to this level.
+const parallel_levels = 7
 
 pub type Trie {
   shelf: Shelf,
   // Each fork is followed by all those on its left and then all those on its right. A tree of n
   // marks has n - 1 forks, so a child is found by arithmetic.
-  forks: List<Fork>,
+  forks: Table<5>,
   // The bits of all the forks, end to end.
   bits: BitVector,
-}
-
-// Each different mark once, in byte order. A fork's shared beginning is read from here.
-type Shelf {
-  text: Text,
-  // Where each mark starts in the text, and then where the last one ends.
-  starts: List<Size>,
-}
-
-type Fork {
-  // Where its bits start, and how many ones come before them.
-  start: Size,
-  ones_before: Size,
-  // The number of bytes that all its marks begin with.
-  shared: Size,
-  // A mark goes right if its next byte is at least this. One with no next byte goes left.
-  pivot: u8,
-  left_marks: u32,
 }
 
 // A fork or a leaf, and the marks below it. A leaf has one mark, and its `fork` means nothing.
 type Node { fork: Size, first_mark: Size, marks: Size }
 
-// A node, and the positions among its own loans of those that fall in some period.
+// A node, and the places of its loans that fall in some period. At the root, a loan's place is its
+// position in the list. Below that, it's the number of bits like its own that come before it in the
+// parent, counting those of all earlier forks too.
 type Branch { node: Node, span: Span }
 
 // One step down the tree.
 type Turn { fork: Size, is_right: Bool }
 
-fn Shelf.size(self) -> Size { @starts.size - 1 }
+// A mark goes right if the byte after the shared beginning is at least this. One with no such byte
+// goes left.
+inline fn Trie.pivot(self, fork: Size) -> Size { @forks.get(fork, 0) }
 
-inline fn Shelf.mark(self, number: Size) -> Str { @text[@starts[number]..@starts[number + 1]] }
+// Adding this to a loan's place gives the position of its bit.
+inline fn Trie.shift(self, fork: Size) -> Size { @forks.get(fork, 1) }
 
-fn Shelf.root(self) -> Node { Node { fork: 0, first_mark: 0, marks: @size() } }
+inline fn Trie.left_marks(self, fork: Size) -> Size { @forks.get(fork, 2) }
+
+// The number of bytes that all of a fork's marks begin with.
+inline fn Trie.shared(self, fork: Size) -> Size { @forks.get(fork, 3) }
+
+// The number of levels in that beginning. What's stored is the spare bytes, which are fewer.
+inline fn Trie.shared_levels(self, fork: Size) -> Size { @shared(fork) - @forks.get(fork, 4) }
+
+fn root_of(shelf: Shelf) -> Node { Node { fork: 0, first_mark: 0, marks: shelf.size } }
 
 inline fn Node.is_fork(self) -> Bool { @marks > 1 }
 
-inline fn Node.child(self, fork: Fork, is_right: Bool) -> Node {
-  left_marks = Int(fork.left_marks)
+inline fn Node.child(self, left_marks: Size, is_right: Bool) -> Node {
   Node {
     fork: @fork + if is_right { left_marks } else { 1 },
     first_mark: @first_mark + if is_right { left_marks } else { 0 },
@@ -65,34 +65,29 @@ inline fn Node.child(self, fork: Fork, is_right: Bool) -> Node {
   }
 }
 
-// Of a fork's loans before a position, counts those that go to one side.
-inline fn Trie.loans_before(self, fork: Fork, is_right: Bool, position: Size) -> Size {
-  ones = @bits.ones_before(fork.start + position) - fork.ones_before
-  if is_right { ones } else { position - ones }
-}
-
-// Given a loan's position among a child's loans, returns its position among the fork's.
-inline fn Trie.climb(self, turn: Turn, position: Size) -> Size {
-  fork = @forks[turn.fork]
-  earlier = if turn.is_right { fork.ones_before } else { fork.start - fork.ones_before }
-  @bits.find_nth(turn.is_right, earlier + position) - fork.start
+// Given a loan's place in a child, returns its place in the fork.
+inline fn Trie.climb(self, turn: Turn, place: Size) -> Size {
+  @bits.find_nth(turn.is_right, place) - @shift(turn.fork)
 }
 
 inline fn Trie.descend(self, branch: Branch, is_right: Bool) -> Branch {
-  fork = @forks[branch.node.fork]
-  start = @loans_before(fork, is_right, branch.span.start)
-  end = @loans_before(fork, is_right, branch.span.end)
-  Branch { node: branch.node.child(fork, is_right), span: Span { start, end } }
+  Branch { node, span } = branch
+  shift = @shift(node.fork)
+  start = @bits.count_before(is_right, shift + span.start)
+  end = @bits.count_before(is_right, shift + span.end)
+  Branch { node: node.child(@left_marks(node.fork), is_right), span: Span { start, end } }
 }
 
 // The loans that don't go right go left, so one pair of counts serves both sides.
 inline fn Trie.children(self, branch: Branch) -> (Branch, Branch) {
+  Branch { node, span } = branch
+  shift = @shift(node.fork)
   right = @descend(branch, true)
   left = Branch {
-    node: branch.node.child(@forks[branch.node.fork], false),
+    node: node.child(@left_marks(node.fork), false),
     span: Span {
-      start: branch.span.start - right.span.start,
-      end: branch.span.end - right.span.end,
+      start: shift + span.start - right.span.start,
+      end: shift + span.end - right.span.end,
     },
   }
 
@@ -103,12 +98,12 @@ inline fn Trie.children(self, branch: Branch) -> (Branch, Branch) {
 // has no loans of it. Only the bytes at the forks are compared on the way down, so the rest are
 // checked at the end.
 fn Trie.find(self, subject: Str, span: Span, on_turn: fn(Turn) = ignore_turn) -> Branch? {
-  var branch = Branch { node: @shelf.root(), span }
+  var branch = Branch { node: root_of(@shelf), span }
   while branch.span.size() > 0 and branch.node.is_fork() {
-    fork = @forks[branch.node.fork]
-    if fork.shared >= subject.size { break }
-    is_right = subject[fork.shared] >= fork.pivot
-    on_turn(Turn { fork: branch.node.fork, is_right })
+    fork = branch.node.fork
+    if @shared(fork) >= subject.size { break }
+    is_right = subject[@shared(fork)] >= @pivot(fork)
+    on_turn(Turn { fork, is_right })
     branch = @descend(branch, is_right)
   }
 
@@ -138,15 +133,15 @@ pub fn Trie.nth(self, subject: Str, span: Span, n: Int) -> (Size, Str)? {
 }
 
 // Returns the shelf mark of the loan at a position, which has to be in the list.
-pub fn Trie.mark_at(self, position: Size) -> Str { @mark_below(@shelf.root(), position) }
+pub fn Trie.mark_at(self, position: Size) -> Str { @mark_below(root_of(@shelf), position) }
 
 fn Trie.mark_below(self, top: Node, position: Size) -> Str {
   var node = top, at = position
   while node.is_fork() {
-    fork = @forks[node.fork]
-    is_right = @bits.is_one(fork.start + at)
-    at = @loans_before(fork, is_right, at)
-    node = node.child(fork, is_right)
+    at += @shift(node.fork)
+    is_right = @bits.is_one(at)
+    at = @bits.count_before(is_right, at)
+    node = node.child(@left_marks(node.fork), is_right)
   }
 
   @shelf.mark(node.first_mark)

@@ -15,7 +15,7 @@ type Job {
 pub fn Trie.unpack(self, span: Span) -> List<MarkNumber> {
   var at_even_depth = List.filled(span.size(), MarkNumber(0))
   var at_odd_depth = List.filled(span.size(), MarkNumber(0))
-  root = Branch { node: @shelf.root(), span }
+  root = Branch { node: root_of(@shelf), span }
   var waiting: List<Job> = [Job { branch: root, start: 0, is_even: true }]
   while waiting.pop() is some(job) {
     Job { branch, start, is_even, .. } = job
@@ -51,7 +51,7 @@ fn Trie.merge(
   left_loans: Size,
   edit merged: [MarkNumber],
 ) {
-  first_bit = @forks[branch.node.fork].start + branch.span.start
+  first_bit = @shift(branch.node.fork) + branch.span.start
   var left = 0, right = left_loans
   for at in 0..merged.size {
     side = Int(@bits.is_one(first_bit + at))

@@ -1,0 +1,58 @@
+// Each different shelf mark once, in byte order.
+import parallel
+import ./packed { Table }
+
+pub type Shelf {
+  text: Text,
+  // A row for each mark, and then one for where the last of them ends.
+  rows: Table<2>,
+  pub readonly size: Size,
+  pub readonly longest: Size,
+  // The most bytes that any mark has beyond one for each of its levels.
+  pub readonly most_spare: Size,
+}
+
+// Where a mark starts in the text, and how many levels it has.
+const start_column = 0
+const levels_column = 1
+
+// `starts` has where each mark starts in the text, and then where the last one ends.
+pub fn Shelf.new(take text: Text, starts: [Size]) -> Shelf {
+  size = starts.size - 1
+  levels = parallel.filled_by(size, at => levels_in(text.bytes[starts[at]..starts[at + 1]]))
+  var longest = 0, most_spare = 0
+  for at in 0..size {
+    longest = max(longest, starts[at + 1] - starts[at])
+    most_spare = max(most_spare, starts[at + 1] - starts[at] - levels[at])
+  }
+
+  rows = Table<2>.filled_by(starts.size, [text.size, longest], at => {
+    [starts[at], if at < size { levels[at] } else { 0 }]
+  })
+
+  Shelf { text, rows, size, longest, most_spare }
+}
+
+pub inline fn Shelf.mark(self, number: Size) -> Str { @text[@start(number)..@start(number + 1)] }
+
+// The same as `mark`, without reading the text to see that it's cut between characters.
+pub inline fn Shelf.bytes(self, number: Size) -> [u8] {
+  @text.bytes[@start(number)..@start(number + 1)]
+}
+
+pub inline fn Shelf.levels(self, number: Size) -> Size { @rows.get(number, levels_column) }
+
+inline fn Shelf.start(self, number: Size) -> Size { @rows.get(number, start_column) }
+
+// Counts the levels of a subject's name. Each ends with a character that isn't ASCII spacing or
+// punctuation. A character that's cut short isn't counted.
+pub fn levels_in(beginning: [u8]) -> Size {
+  var levels = 0
+  for byte in beginning.trim_partial_char() { levels += starts_level[byte] }
+  levels
+}
+
+// It's 1 for a digit, a letter, or the first byte of a character beyond ASCII.
+const starts_level: List<u8> = List.filled_by(256, byte => {
+  u8(Int(u8(byte).is_digit() or u8(byte).is_letter() or byte >= 0xc0))
+})
