@@ -1,25 +1,21 @@
 // A fixed row of bits that counts the ones before any position in constant time, and finds the nth
 // one or zero by a short search. These are usually called rank and select.
 
-// The counts are kept at two levels, so that the lower one fits in 16 bits and adds only an eighth
-// to the size of the bits.
-const block_bits = 128
-const page_bits = 65_536
-
-// A search starts between two signposts, which are this many ones apart, or this many zeros.
-const signpost_gap = 2048
+// A block is one cache line. The counts are kept at two levels, so that the lower one fits in 16
+// bits. That's a 32nd of the size of the bits, and often stays in the cache when they don't.
+const block_shift = 9
+const block_bits = 1 << block_shift
+const block_words = block_bits / 64
+const page_blocks = 128
 
 pub type BitVector {
   // The first bit is the lowest of the first word. Zeros fill out the last block, and there's
   // always at least one of them, so that `size` itself is a position that can be looked up.
   words: List<u64>,
-  // The ones before each block, counted from the start of its page.
+  // The ones before each block, and then before the end of the last, counted from its page's start.
   block_ones: List<u16>,
   // The ones before each page.
   page_ones: List<Size>,
-  // For the zeros and then the ones, the block that has every `signpost_gap`th of them. Each list
-  // ends with the last block.
-  signposts: [List<Size>; 2],
   pub readonly size: Size,
 }
 
@@ -55,39 +51,42 @@ pub fn BitWriter.append(edit self, more: BitWriter) {
 pub fn BitWriter.finish(take self) -> BitVector {
   var words = take @words
   words.push(@pending)
-  if words.size % 2 == 1 { words.push(0) }
+  words.grow_to(words.size.round_up(block_words), 0)
   words.shrink_to_fit()
 
-  var block_ones = List.filled(words.size / 2, u16(0)), page_ones = List<Size>()
-  var zero_posts = List<Size>(), one_posts = List<Size>()
-  var ones = 0, ones_before_page = 0
-  for block in 0..block_ones.size {
-    if block % (page_bits / block_bits) == 0 {
-      page_ones.push(ones)
-      ones_before_page = ones
+  blocks = words.size / block_words
+  var block_ones = List.filled(blocks + 1, u16(0))
+  var page_ones = List.filled(blocks / page_blocks + 1, Size(0))
+  var ones = 0
+  for block in 0..=blocks {
+    if block % page_blocks == 0 { page_ones[block / page_blocks] = ones }
+    block_ones[block] = u16(ones - page_ones[block / page_blocks])
+    if block < blocks {
+      ones += words.chunk(block, block_words).sum(word => word.count_ones())
     }
-
-    block_ones[block] = u16(ones - ones_before_page)
-    ones += words[2 * block].count_ones() + words[2 * block + 1].count_ones()
-    zeros = (block + 1) * block_bits - ones
-    if zeros > zero_posts.size * signpost_gap { zero_posts.push(block) }
-    if ones > one_posts.size * signpost_gap { one_posts.push(block) }
   }
 
-  zero_posts.push(block_ones.size - 1)
-  one_posts.push(block_ones.size - 1)
-  BitVector { words, block_ones, page_ones, signposts: [zero_posts, one_posts], size: @size }
+  BitVector { words, block_ones, page_ones, size: @size }
 }
 
 pub inline fn BitVector.is_one(self, at: Size) -> Bool { ((@words[at / 64] >> (at % 64)) & 1) == 1 }
 
-// Counts the ones before a position, which may be the end.
-pub inline fn BitVector.ones_before(self, at: Size) -> Int {
-  block = at / block_bits
+// Counts the ones before a position, which may be the end. It starts from the nearer edge of the
+// block, so it reads only half of that.
+pub inline fn BitVector.ones_before(self, at: Size) -> Size {
+  half = at / (block_bits / 2)
+  words = @words.chunk(half, 4)
+  word = at / 64 % 4
 
-  // A product and not an `if`, since which half of its block a position is in can't be predicted.
-  in_earlier_word = @words[2 * block].count_ones() * (at / 64 % 2)
-  @ones_before_block(block) + in_earlier_word + ones_below(@words[at / 64], at % 64)
+  // The compiler chooses among these without branches, which couldn't be predicted.
+  in_one = words[0].count_ones()
+  in_two = in_one + words[1].count_ones()
+  in_three = in_two + words[2].count_ones()
+  in_half = in_three + words[3].count_ones()
+  if_early = if word == 0 { 0 } else { in_one }
+  if_late = if word == 2 { in_two } else { in_three }
+  from_half = (if word < 2 { if_early } else { if_late }) + ones_below(words[word], at % 64)
+  @ones_before_block((half + 1) / 2) + from_half - in_half * (half % 2)
 }
 
 // Counts the bits with this value before a position, which may be the end.
@@ -96,30 +95,59 @@ pub inline fn BitVector.count_before(self, bit: Bool, at: Size) -> Size {
   if bit { ones } else { at - ones }
 }
 
-// Starts loading what `ones_before` will read for this position.
-pub inline fn BitVector.prefetch(self, at: Size) {
-  @words.prefetch(at / 64)
-  @block_ones.prefetch(at / block_bits)
+// Guesses at `ones_before` without reading any bits, as if the block's ones were evenly spread. A
+// position that's itself a guess may be anywhere.
+pub inline fn BitVector.guess_ones_before(self, at: Int) -> Int {
+  block = (at >> block_shift).clamp(0, @block_ones.size - 2)
+  before = @ones_before_block(block)
+  before + (((@ones_before_block(block + 1) - before) * (at & (block_bits - 1))) >> block_shift)
 }
 
-// Returns the position of the bit with this value that has n like it before it. There has to be
-// one.
-pub fn BitVector.find_nth(self, bit: Bool, n: Size) -> Size {
-  posts = @signposts[Int(bit)]
-  var block = posts[n / signpost_gap]
-  var candidates = posts[n / signpost_gap + 1] - block + 1
-  while candidates > 1 {
-    half = candidates / 2
-    block += half * Int(@count_before_block(bit, block + half) <= n)
-    candidates -= half
-  }
+// Starts loading the bits at a position, which may be anywhere.
+pub inline fn BitVector.prefetch(self, at: Int) { @words.prefetch(at >> 6) }
 
+// Starts loading the count that goes with them.
+pub inline fn BitVector.prefetch_count(self, at: Int) { @block_ones.prefetch(at >> block_shift) }
+
+// Returns the position of the bit with this value that has n like it before it. There has to be
+// one. `near` may be anywhere, but the closer it is, the shorter the search.
+pub inline fn BitVector.find_nth(self, bit: Bool, n: Size, near: Int) -> Size {
+  block = @block_with(bit, n, near)
+  words = @words.chunk(block, block_words)
   flip = if bit { 0 } else { u64.max_value() }
   in_block = n - @count_before_block(bit, block)
-  in_first_word = (@words[2 * block] ^ flip).count_ones()
-  words_skipped = Int(in_block >= in_first_word)
-  word = 2 * block + words_skipped
-  64 * word + find_nth_one(@words[word] ^ flip, in_block - in_first_word * words_skipped)
+  var word = 0, before_word = 0, seen = 0
+  for at in 0..block_words - 1 {
+    seen += (words[at] ^ flip).count_ones()
+    word += Int(seen <= in_block)
+    before_word = if seen <= in_block { seen } else { before_word }
+  }
+
+  block * block_bits + 64 * word + find_nth_one(words[word] ^ flip, in_block - before_word)
+}
+
+// Guesses at `find_nth` without reading any bits. Here n may be a guess too.
+pub inline fn BitVector.guess_nth(self, bit: Bool, n: Int, near: Int) -> Int {
+  block = @block_with(bit, n, near)
+  before = @count_before_block(bit, block)
+  in_block = @count_before_block(bit, block + 1) - before
+  block * block_bits + (n - before).clamp(0, block_bits) * block_bits / max(in_block, 1)
+}
+
+// Returns the last block with at most n of these bits before it, or else the first block. The steps
+// away from `near` double until they pass it, and then halve.
+inline fn BitVector.block_with(self, bit: Bool, n: Int, near: Int) -> Size {
+  blocks = @block_ones.size - 1
+  var low = (near >> block_shift).clamp(0, blocks - 1), high = low + 1, step = 1
+  while low > 0 and @count_before_block(bit, low) > n {
+    (low, high, step) = (max(low - step, 0), low, 2 * step)
+  }
+
+  while high < blocks and @count_before_block(bit, high) <= n {
+    (low, high, step) = (high, min(high + step, blocks), 2 * step)
+  }
+
+  low + (high - low - 1).partition_point(later => @count_before_block(bit, low + 1 + later) <= n)
 }
 
 inline fn BitVector.count_before_block(self, bit: Bool, block: Size) -> Int {
@@ -128,7 +156,7 @@ inline fn BitVector.count_before_block(self, bit: Bool, block: Size) -> Int {
 }
 
 inline fn BitVector.ones_before_block(self, block: Size) -> Int {
-  @page_ones[block / (page_bits / block_bits)] + Int(@block_ones[block])
+  @page_ones[block / page_blocks] + Int(@block_ones[block])
 }
 
 inline fn ones_below(word: u64, bit: Int) -> Int {

@@ -22,7 +22,14 @@ fn expect_same_as_list(bits: [Bool], piece_size: Int) {
   for at, bit in bits {
     expect vector.is_one(at) == bit
     expect vector.ones_before(at) == ones
-    expect vector.find_nth(bit, if bit { ones } else { at - ones }) == at
+    n = if bit { ones } else { at - ones }
+    expect vector.count_before(bit, at) == n
+
+    // A search may start anywhere, even outside the vector.
+    near = (at * 7919) % (2 * bits.size) - bits.size / 2
+    expect vector.find_nth(bit, n, near) == at
+    expect (vector.guess_nth(bit, n, near) - at).abs() < block_bits
+    expect (vector.guess_ones_before(at) - ones).abs() <= block_bits / 4
     if bit { ones += 1 }
   }
 
@@ -33,11 +40,11 @@ type PieceSize = Int where 1 <= it <= 64
 
 test "a vector agrees with a list of Bools" (seed: u32, size: u8, piece_size: PieceSize) {
   var rng = random.new(seed)
-  expect_same_as_list(List.filled_by(3 * Int(size), _ => rng.below(2) == 1), piece_size)
+  expect_same_as_list(List.filled_by(5 * Int(size), _ => rng.below(2) == 1), piece_size)
 }
 
 test "a vector can end at the edge of a word, a block or a page" {
-  size = each(0, 1, 63, 64, 65, 127, 128, 129, 65_535, 65_536, 65_537)
+  size = each(0, 1, 63, 64, 65, 127, 128, 129, 255, 256, 257, 511, 512, 513, 65_535, 65_536, 65_537)
   expect_same_as_list(List.filled(size, each(false, true)), 64)
 }
 

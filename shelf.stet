@@ -42,6 +42,17 @@ pub inline fn Shelf.bytes(self, number: Size) -> [u8] {
 
 pub inline fn Shelf.levels(self, number: Size) -> Size { @rows.get(number, levels_column) }
 
+// Starts loading the rows of some marks that are next to each other.
+pub inline fn Shelf.prefetch_rows(self, first: Size, marks: Size) {
+  @rows.prefetch_all(first, first + marks)
+}
+
+// Starts loading their text, which has to wait for their rows. It stops after a few cache lines.
+pub inline fn Shelf.prefetch_text(self, first: Size, marks: Size) {
+  start = @start(first)
+  for at in start..min(@start(first + marks) + 63, start + 512) by 64 { @text.bytes.prefetch(at) }
+}
+
 inline fn Shelf.start(self, number: Size) -> Size { @rows.get(number, start_column) }
 
 // Counts the levels of a subject's name. Each ends with a character that isn't ASCII spacing or

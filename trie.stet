@@ -6,7 +6,7 @@
 // among a child's.
 //
 // A trie can be as deep as its marks are long, so nothing here recurses, except to share out work.
-part building, subdividing, unpacking
+part building, fetching, subdividing, unpacking
 
 import parallel
 import ./bit_vector { BitVector, BitWriter }
@@ -35,9 +35,6 @@ type Node { fork: Size, first_mark: Size, marks: Size }
 // parent, counting those of all earlier forks too.
 type Branch { node: Node, span: Span }
 
-// One step down the tree.
-type Turn { fork: Size, is_right: Bool }
-
 // A mark goes right if the byte after the shared beginning is at least this. One with no such byte
 // goes left.
 inline fn Trie.pivot(self, fork: Size) -> Size { @forks.get(fork, 0) }
@@ -65,11 +62,6 @@ inline fn Node.child(self, left_marks: Size, is_right: Bool) -> Node {
   }
 }
 
-// Given a loan's place in a child, returns its place in the fork.
-inline fn Trie.climb(self, turn: Turn, place: Size) -> Size {
-  @bits.find_nth(turn.is_right, place) - @shift(turn.fork)
-}
-
 inline fn Trie.descend(self, branch: Branch, is_right: Bool) -> Branch {
   Branch { node, span } = branch
   shift = @shift(node.fork)
@@ -95,54 +87,57 @@ inline fn Trie.children(self, branch: Branch) -> (Branch, Branch) {
 }
 
 // Returns the branch whose marks are exactly those that begin with the subject, or none if the span
-// has no loans of it. Only the bytes at the forks are compared on the way down, so the rest are
-// checked at the end.
-fn Trie.find(self, subject: Str, span: Span, on_turn: fn(Turn) = ignore_turn) -> Branch? {
+// has no loans of it. `on_turn` is given each branch above that, and the side that was taken.
+inline fn Trie.find(
+  self,
+  subject: Str,
+  span: Span,
+  on_turn: fn(Branch, Bool) = ignore_turn,
+) -> Branch? {
+  if span.size() == 0 { return none }
+  target = try @scout(subject, span)
   var branch = Branch { node: root_of(@shelf), span }
-  while branch.span.size() > 0 and branch.node.is_fork() {
-    fork = branch.node.fork
-    if @shared(fork) >= subject.size { break }
-    is_right = subject[@shared(fork)] >= @pivot(fork)
-    on_turn(Turn { fork, is_right })
+  while branch.node.marks > target.marks {
+    is_right = target.first_mark >= branch.node.first_mark + @left_marks(branch.node.fork)
+    on_turn(branch, is_right)
     branch = @descend(branch, is_right)
   }
 
-  if branch.span.size() == 0 { return none }
-  if @shelf.mark(branch.node.first_mark).starts_with(subject) { branch } else { none }
+  if branch.span.size() > 0 { branch } else { none }
 }
 
-fn ignore_turn(_turn: Turn) {}
+fn ignore_turn(_branch: Branch, _is_right: Bool) {}
+
+// Returns the node whose marks are exactly those that begin with the subject, if there are any.
+// Only the bytes at the forks are compared on the way down, so the rest are checked at the end.
+//
+// Following the span down would wait for memory at each fork in turn. So this guesses where the
+// span will be, and starts loading the bits of all the forks at once. A bad guess only costs time.
+inline fn Trie.scout(self, subject: Str, span: Span) -> Node? {
+  var node = root_of(@shelf), start: Int = span.start, end: Int = span.end
+  while node.is_fork() {
+    start += @shift(node.fork)
+    end += @shift(node.fork)
+    shared = @shared(node.fork)
+    if shared >= subject.size { break }
+    @bits.prefetch(start)
+    @bits.prefetch(end)
+    is_right = subject[shared] >= @pivot(node.fork)
+    start = @guess_place(start, is_right)
+    end = @guess_place(end, is_right)
+    node = node.child(@left_marks(node.fork), is_right)
+  }
+
+  if @shelf.bytes(node.first_mark).starts_with(subject) { node } else { none }
+}
+
+// Guesses what place a position among the bits leads to, in the child on one side.
+inline fn Trie.guess_place(self, at: Int, is_right: Bool) -> Int {
+  ones = @bits.guess_ones_before(at)
+  if is_right { ones } else { at - ones }
+}
 
 // Counts the loans in a span of the list whose marks begin with the subject.
 pub fn Trie.count(self, subject: Str, span: Span) -> Size {
   if @find(subject, span) is some(branch) { branch.span.size() } else { 0 }
-}
-
-// Returns the position and the mark of the subject's loan that has n before it in the span.
-pub fn Trie.nth(self, subject: Str, span: Span, n: Int) -> (Size, Str)? {
-  from self
-
-  var path = List<Turn>()
-  branch = try @find(subject, span, turn => path.push(turn))
-  if not 0 <= n < branch.span.size() { return none }
-
-  var position = branch.span.start + n
-  mark = @mark_below(branch.node, position)
-  for turn in reverse path { position = @climb(turn, position) }
-  (position, mark)
-}
-
-// Returns the shelf mark of the loan at a position, which has to be in the list.
-pub fn Trie.mark_at(self, position: Size) -> Str { @mark_below(root_of(@shelf), position) }
-
-fn Trie.mark_below(self, top: Node, position: Size) -> Str {
-  var node = top, at = position
-  while node.is_fork() {
-    at += @shift(node.fork)
-    is_right = @bits.is_one(at)
-    at = @bits.count_before(is_right, at)
-    node = node.child(@left_marks(node.fork), is_right)
-  }
-
-  @shelf.mark(node.first_mark)
 }
