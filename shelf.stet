@@ -42,6 +42,12 @@ pub inline fn Shelf.bytes(self, number: Size) -> [u8] {
 
 pub inline fn Shelf.levels(self, number: Size) -> Size { @rows.get(number, levels_column) }
 
+// Starts loading what says where a mark is.
+pub inline fn Shelf.prefetch_row(self, number: Size) { @rows.prefetch(number) }
+
+// Starts loading a mark's text, which has to wait for its row.
+pub inline fn Shelf.prefetch_mark(self, number: Size) { @text.bytes.prefetch(@start(number)) }
+
 // Starts loading the rows of some marks that are next to each other.
 pub inline fn Shelf.prefetch_rows(self, first: Size, marks: Size) {
   @rows.prefetch_all(first, first + marks)
@@ -61,6 +67,18 @@ pub fn levels_in(beginning: [u8]) -> Size {
   var levels = 0
   for byte in beginning.trim_partial_char() { levels += starts_level[byte] }
   levels
+}
+
+// Returns a mark's first `start` bytes and then some more levels, which it has to have.
+pub inline fn with_more_levels(mark: Str, start: Size, levels: Size) -> Str {
+  var end = start, passed = 0
+  while passed < levels {
+    passed += starts_level[mark[end]]
+    end += 1
+  }
+
+  while not mark.is_boundary(end) { end += 1 }
+  mark[..end]
 }
 
 // It's 1 for a digit, a letter, or the first byte of a character beyond ASCII.

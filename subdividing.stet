@@ -14,26 +14,27 @@ pub data Breakdown {
   subdivisions: List<Subdivision>,
 }
 
+// A subdivision that hasn't been named yet.
+type Tally { first_mark: Size, loans: Size }
+
 pub fn Trie.breakdown(self, subject: Str, span: Span) -> Breakdown {
   from self
 
-  var own = 0, subdivisions = List<Subdivision>(), waiting = List<Branch>()
-  if @find(subject, span) is some(top) { waiting.push(top) }
-  while waiting.pop() is some(branch) {
-    if @subdivision_at(branch, subject, 1) is some(subdivision) {
-      subdivisions.push(subdivision)
-    } else if branch.node.is_fork() {
-      @split(branch, child => waiting.push(child))
-    } else {
-      own += branch.span.size()
-    }
-  }
+  top = @find(subject, span) else return Breakdown { own: 0, subdivisions: [] }
+  var tallies = List<Tally>()
+  tallies.reserve(16)
+  @search(top, levels_in(subject) + 1, tally => {
+    tallies.push(tally)
+    1
+  })
 
-  Breakdown { own, subdivisions }
+  tallies.sort_by(tally => tally.first_mark)
+  own = top.span.size() - tallies.sum(tally => tally.loans)
+  Breakdown { own, subdivisions: @named(tallies, subject, 1) }
 }
 
-// Always splits the busiest branch that's waiting. No part of a branch can be busier than the
-// whole, so the subdivisions come out in order, and quiet branches are never opened.
+// No part of a branch can be busier than the whole. So once the list is full, a branch that's
+// quieter than the last on it is never opened.
 pub fn Trie.busiest(
   self,
   subject: Str,
@@ -43,67 +44,88 @@ pub fn Trie.busiest(
 ) -> List<Subdivision> {
   from self
 
-  var found = List<Subdivision>(), waiting = Heap<Branch>()
-  if @find(subject, span) is some(top) { waiting.push(top, is_ahead) }
-  while found.size < limit {
-    branch = waiting.pop(is_ahead) else break
-    if @subdivision_at(branch, subject, levels) is some(subdivision) {
-      found.push(subdivision)
-    } else if branch.node.is_fork() {
-      @split(branch, child => waiting.push(child, is_ahead))
+  if limit == 0 { return [] }
+  top = @find(subject, span) else return []
+  var best = Heap<Tally>()
+  @search(top, levels_in(subject) + levels, tally => {
+    if best.size < limit {
+      best.push(tally, is_behind)
+    } else if best.peek() is some(last) and is_behind(last, tally) {
+      _ = best.replace_first(tally, is_behind)
     }
-  }
 
-  found
+    if best.size == limit and best.peek() is some(last) { last.loans } else { 1 }
+  })
+
+  @named(best.unordered().sorted_by(tally => (-tally.loans, tally.first_mark)), subject, levels)
 }
 
 // Ties go by shelf order.
-fn is_ahead(a: Branch, b: Branch) -> Bool {
-  if a.span.size() != b.span.size() { return a.span.size() > b.span.size() }
-  a.node.first_mark < b.node.first_mark
+inline fn is_behind(a: Tally, b: Tally) -> Bool {
+  (a.loans < b.loans) | ((a.loans == b.loans) & (a.first_mark > b.first_mark))
 }
 
-// Visits the right child and then the left one, leaving out one that has no loans in the period.
-inline fn Trie.split(self, branch: Branch, visit: fn(Branch)) {
-  (left, right) = @children(branch)
-  for child in [right, left] {
-    if child.span.size() == 0 { continue }
-    @prefetch(child)
-    visit(child)
+// Finds the subdivisions in a branch whose names have this many levels. The first node on the way
+// down whose marks agree on that many holds all of a subdivision's loans. `on_found` is given each,
+// and returns the fewest loans that are still of interest.
+//
+// It goes across the tree a row at a time, so that a whole row's bits are loaded together. Busy
+// subjects are near the root, so they also tend to be found first.
+inline fn Trie.search(self, top: Branch, levels: Int, on_found: fn(Tally) -> Size) {
+  var row = List<Branch>(), splitting = List<Branch>(), least = 1
+  row.reserve(64)
+  splitting.reserve(32)
+  row.push(top)
+  while not row.is_empty() {
+    for branch in row {
+      Branch { node, span } = branch
+      if span.size() < least { continue }
+      if @levels_of(node) >= levels {
+        @shelf.prefetch_row(node.first_mark)
+        least = on_found(Tally { first_mark: node.first_mark, loans: span.size() })
+      } else if node.is_fork() {
+        @prefetch_split(branch)
+        splitting.push(branch)
+      }
+    }
+
+    row.clear()
+    for branch in splitting {
+      if branch.span.size() < least { continue }
+      (left, right) = @children(branch)
+      row.push(left)
+      row.push(right)
+    }
+
+    splitting.clear()
   }
 }
 
-// Nearly all of a search's time goes on waiting for bits. A branch usually waits for its turn, so
-// its own can be on their way meanwhile.
-inline fn Trie.prefetch(self, branch: Branch) {
-  if not branch.node.is_fork() { return }
-  start = @shift(branch.node.fork)
-  @bits.prefetch(start + branch.span.start)
-  @bits.prefetch(start + branch.span.end)
+// The number of levels that all of a node's marks agree on.
+inline fn Trie.levels_of(self, node: Node) -> Size {
+  if node.is_fork() { @shared_levels(node.fork) } else { @shelf.levels(node.first_mark) }
 }
 
-// Returns the subdivision that all of a branch's marks are in, if there is one. On the way down
-// from the subject, the first branch to have one holds all of that subdivision's loans.
-fn Trie.subdivision_at(self, branch: Branch, subject: Str, levels: Size) -> Subdivision? {
+// Starts loading what it takes to split a fork, and then to look at its children.
+inline fn Trie.prefetch_split(self, branch: Branch) {
+  Branch { node, span } = branch
+  for place in [span.start, span.end] {
+    @bits.prefetch(@shift(node.fork) + place)
+    @bits.prefetch_count(@shift(node.fork) + place)
+  }
+
+  right = node.child(@left_marks(node.fork), true)
+  @forks.prefetch(node.fork + 1)
+  @forks.prefetch(right.fork)
+  @shelf.prefetch_row(right.first_mark)
+}
+
+fn Trie.named(self, tallies: [Tally], subject: Str, levels: Size) -> List<Subdivision> {
   from self
 
-  // A level is at least a byte, which rules out most forks without loading a mark.
-  fork_shared = if branch.node.is_fork() { @shared(branch.node.fork) } else { none }
-  if fork_shared is some(size) and size - subject.size < levels { return none }
-
-  mark = @shelf.mark(branch.node.first_mark)
-  shared = fork_shared else mark.size
-  var end = subject.size
-  for _ in 0..levels { end = try level_end(mark.bytes[..shared], end) }
-  Subdivision { subject: mark[..end], loans: branch.span.size() }
-}
-
-const punctuation = ascii_set_where(c => not c.is_digit() and not c.is_letter())
-
-// Returns where the next level of a subject's name ends, which is after one character that isn't
-// ASCII spacing or punctuation. Returns none if the bytes run out first.
-fn level_end(beginning: [u8], start: Size) -> Size? {
-  at = beginning.skip(start, punctuation)
-  (_, size) = try beginning.decode_char(at)
-  at + size
+  for tally in tallies { @shelf.prefetch_mark(tally.first_mark) }
+  tallies.map(tally => {
+    name = with_more_levels(@shelf.mark(tally.first_mark), subject.size, levels)
+    Subdivision { subject: name, loans: tally.loans }
+  })
 }

@@ -13,7 +13,7 @@ import ./bit_vector { BitVector, BitWriter }
 import ./calendar { Span }
 import ./catalog { MarkNumber, Shelved }
 import ./packed { Table }
-import ./shelf { Shelf, levels_in }
+import ./shelf { Shelf, levels_in, with_more_levels }
 
 // Building hands the two sides of a fork to different cores, down to this level.
 const parallel_levels = 7
