@@ -71,6 +71,12 @@ pub fn BitWriter.finish(take self) -> BitVector {
 
 pub inline fn BitVector.is_one(self, at: Size) -> Bool { ((@words[at / 64] >> (at % 64)) & 1) == 1 }
 
+// Returns the 64 bits that start at a position, lowest first, with zeros for any past the end.
+pub inline fn BitVector.word_at(self, at: Size) -> u64 {
+  next = @words.get(at / 64 + 1) else 0
+  (@words[at / 64] >> (at % 64)) | (next <<% 1 <<% (63 - at % 64))
+}
+
 // Counts the ones before a position, which may be the end. It starts from the nearer edge of the
 // block, so it reads only half of that.
 pub inline fn BitVector.ones_before(self, at: Size) -> Size {

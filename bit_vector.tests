@@ -22,6 +22,8 @@ fn expect_same_as_list(bits: [Bool], piece_size: Int) {
   for at, bit in bits {
     expect vector.is_one(at) == bit
     expect vector.ones_before(at) == ones
+    later = at % 61 + at % 4
+    expect (((vector.word_at(at) >> later) & 1) == 1) == (bits.get(at + later) else false)
     n = if bit { ones } else { at - ones }
     expect vector.count_before(bit, at) == n
 

@@ -138,7 +138,7 @@ pub fn History.busiest(
 }
 
 // Reads back all of the period's loans in time order. This is the only question that unpacks any of
-// the list. It takes eight bytes for each of those loans at first, and then keeps four.
+// the list. It takes up to eight bytes for each of those loans at first, and then keeps four.
 pub fn History.loans(self, period: Period = all_time) -> Loans {
   from self
 
@@ -160,15 +160,15 @@ pub type Loans {
 }
 
 pub Loans is Iterator {
-  fn next(edit self) -> Loan? {
+  inline fn next(edit self) -> Loan? {
     position = @position
-    number = try @marks.get(position - @start)
+    if position - @start == @marks.size { return none }
     if position >= @date_ends {
       @date = @history.calendar.date_at(position)
       @date_ends = @history.calendar.span(@date, @date).end
     }
 
     @position += 1
-    Loan { position, date: @date, mark: @history.trie.mark(number) }
+    Loan { position, date: @date, mark: @history.trie.mark_in_turn(@marks, position - @start) }
   }
 }

@@ -1,9 +1,24 @@
 import random
 import ./catalog { Catalog }
 
-test "a trie is the same however its building is shared out" (seed: u32, size: u8, task_size: u8) {
+fn any_loans(seed: Int, size: Size) -> Shelved {
   var rng = random.new(seed), catalog = Catalog.new()
-  for _ in 0..3 * Int(size) { catalog.add("{rng.below(1 + rng.below(300))}") }
-  shelved = catalog.finish()
+  for _ in 0..size { catalog.add("{rng.below(1 + rng.below(300))}") }
+  catalog.finish()
+}
+
+test "a trie is the same however its building is shared out" (seed: u32, size: u8, task_size: u8) {
+  shelved = any_loans(seed, 3 * Int(size))
   expect Trie(shelved, task_size) == Trie(shelved)
+}
+
+test "a span is read back however its unpacking is shared out" (
+  seed: u32,
+  start: u8,
+  size: u8,
+  task_size: u8,
+) {
+  shelved = any_loans(seed, 800)
+  span = Span { start, end: start + 2 * Int(size) }
+  expect Trie(shelved).unpack(span, task_size) == shelved.sequence[span.start..span.end]
 }

@@ -2,61 +2,118 @@
 // goes through memory in order, so it's much faster than walking down the tree for each loan.
 part of trie
 
-// A branch, and where its marks go in one of two lists that the levels of the tree use by turns.
-type Job {
-  branch: Branch,
-  start: Size,
-  is_even: Bool,
-  // A fork is visited twice. This is set for the second time, when both its sides are ready.
-  left_loans: Size? = none,
+// A branch, and where its marks go in the list.
+type Job { branch: Branch, start: Size }
+
+// A fork whose loans are to be put back in time order, once both its sides are.
+type Merge { first_bit: Size, start: Size, left_loans: Size, loans: Size }
+
+// A caller that reads marks in turn has the text loaded this far ahead, and the rows twice as far.
+const marks_ahead = 24
+
+// Returns the number of each mark in a span of the list. A branch with over `task_size` loans may
+// have its two sides unpacked on different cores.
+pub fn Trie.unpack(self, span: Span, task_size: Size = 65_536) -> List<MarkNumber> {
+  var marks = List.filled(span.size(), MarkNumber(0))
+  @unpack_on_cores(Branch { node: root_of(@shelf), span }, edit marks, task_size, parallel_levels)
+  marks
 }
 
-// Returns the number of each mark in a span of the list.
-pub fn Trie.unpack(self, span: Span) -> List<MarkNumber> {
-  var at_even_depth = List.filled(span.size(), MarkNumber(0))
-  var at_odd_depth = List.filled(span.size(), MarkNumber(0))
-  root = Branch { node: root_of(@shelf), span }
-  var waiting: List<Job> = [Job { branch: root, start: 0, is_even: true }]
-  while waiting.pop() is some(job) {
-    Job { branch, start, is_even, .. } = job
-    end = start + branch.span.size()
-    if start == end { continue }
-    if not branch.node.is_fork() {
-      edit marks = if is_even { at_even_depth } else { at_odd_depth }
-      marks[start..end].fill(MarkNumber(branch.node.first_mark))
-    } else if job.left_loans is some(left_loans) {
-      if is_even {
-        @merge(branch, at_odd_depth[start..end], left_loans, edit at_even_depth[start..end])
-      } else {
-        @merge(branch, at_even_depth[start..end], left_loans, edit at_odd_depth[start..end])
-      }
-    } else {
-      (left, right) = @children(branch)
-      waiting.push(Job { ..job, left_loans: left.span.size() })
-      waiting.push(Job { branch: right, start: start + left.span.size(), is_even: not is_even })
-      waiting.push(Job { branch: left, start, is_even: not is_even })
-    }
+// Returns one of the marks that were unpacked, and starts loading those that come soon after it.
+pub inline fn Trie.mark_in_turn(self, marks: [MarkNumber], at: Size) -> Str {
+  from self
+
+  if at + 2 * marks_ahead < marks.size {
+    @shelf.prefetch_row(marks[at + 2 * marks_ahead])
+    @shelf.prefetch_mark(marks[at + marks_ahead])
   }
 
-  at_even_depth
+  @shelf.mark(marks[at])
 }
 
-pub fn Trie.mark(self, number: MarkNumber) -> Str { @shelf.mark(number) }
-
-// Puts a fork's loans back in time order. `sides` has the left child's and then the right child's.
-fn Trie.merge(
+fn Trie.unpack_on_cores(
   self,
   branch: Branch,
-  sides: [MarkNumber],
-  left_loans: Size,
-  edit merged: [MarkNumber],
+  edit marks: [MarkNumber],
+  task_size: Size,
+  levels: Size,
 ) {
-  first_bit = @shift(branch.node.fork) + branch.span.start
+  if levels == 0 or marks.size <= task_size or not branch.node.is_fork() {
+    return @unpack_branch(branch, edit marks)
+  }
+
+  (left, right) = @children(branch)
+  parallel.parts(edit marks, [0, left.span.size(), marks.size], (side, edit its_marks) => {
+    @unpack_on_cores(if side == 0 { left } else { right }, edit its_marks, task_size, levels - 1)
+  })
+
+  var spare = List<MarkNumber>()
+  @merge(@first_bit(branch), left.span.size(), edit marks, edit spare)
+}
+
+fn Trie.unpack_branch(self, top: Branch, edit marks: [MarkNumber]) {
+  var waiting = List<Job>(), merges = List<Merge>(), spare = List<MarkNumber>()
+  if not marks.is_empty() { waiting.push(Job { branch: top, start: 0 }) }
+  while waiting.pop() is some(job) {
+    Job { branch, start } = job
+    loans = branch.span.size()
+    if branch.node.is_fork() {
+      (left, right) = @children(branch)
+      left_loans = left.span.size()
+      if left_loans < loans {
+        waiting.push(Job { branch: right, start: start + left_loans })
+      }
+
+      if left_loans > 0 { waiting.push(Job { branch: left, start }) }
+      if 0 < left_loans < loans {
+        merges.push(Merge { first_bit: @first_bit(branch), start, left_loans, loans })
+      }
+
+      continue
+    }
+
+    // The leaves are reached from left to right, so this finishes each fork that ends here.
+    end = start + loans
+    marks[start..end].fill(MarkNumber(branch.node.first_mark))
+    while merges.last() is some(merge) and merge.start + merge.loans == end {
+      @merge(merge.first_bit, merge.left_loans, edit marks[merge.start..end], edit spare)
+      merges.pop()
+    }
+  }
+}
+
+inline fn Trie.first_bit(self, branch: Branch) -> Size {
+  @shift(branch.node.fork) + branch.span.start
+}
+
+// Puts a fork's loans back in time order, given the left child's and then the right child's.
+inline fn Trie.merge(
+  self,
+  first_bit: Size,
+  left_loans: Size,
+  edit marks: [MarkNumber],
+  edit spare: List<MarkNumber>,
+) {
+  spare.clear()
+  spare.extend(marks[..left_loans])
+
+  // The right side's loans only move toward the front, so none is overwritten before it's read.
   var left = 0, right = left_loans
-  for at in 0..merged.size {
-    side = Int(@bits.is_one(first_bit + at))
-    merged[at] = sides[left + side * (right - left)]
-    left += 1 - side
-    right += side
+  for start in 0..marks.size by 64 {
+    edit rest = marks[start..]
+    word = @bits.word_at(first_bit + start)
+    used = u64.max_value() >> max(64 - rest.size, 0)
+    var ones = word & used, zeros = ~word & used
+    while ones != 0 {
+      rest[ones.trailing_zeros()] = rest[right - start]
+      right += 1
+      ones &= ones - 1
+    }
+
+    while zeros != 0 {
+      rest[zeros.trailing_zeros()] = spare[left]
+      left += 1
+      zeros &= zeros - 1
+    }
   }
 }
