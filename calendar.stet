@@ -60,7 +60,19 @@ pub fn Calendar.span(self, first: Date, last: Date) -> Span {
   Span { start: @loans_before(first.day_number()), end: @loans_before(last.day_number() + 1) }
 }
 
-fn Calendar.loans_before(self, number: Int) -> Size {
-  next = @days.partition_point(day => day.number < number)
+inline fn Calendar.loans_before(self, number: Int) -> Size {
+  (low, high) = @days_around(number)
+  next = low + @days[low..high].partition_point(day => day.number < number)
   if next < @days.size { @days[next].start } else { @size }
+}
+
+// Narrows the search for a day. All those before the range are earlier, and none after it is. A
+// library's open days are spread evenly, so a few days around a guess are nearly always enough.
+inline fn Calendar.days_around(self, number: Int) -> (Size, Size) {
+  if @days.size < 8 { return (0, @days.size) }
+  first = @days[0].number
+  guess = (number - first) * @days.size / (@days[@days.size - 1].number - first + 1)
+  low = (guess - 3).clamp(1, @days.size - 7)
+  high = low + 6
+  if @days[low - 1].number < number <= @days[high].number { (low, high) } else { (0, @days.size) }
 }

@@ -1,3 +1,5 @@
+import random
+
 // Few enough days that loans share them, and periods begin and end on them. They cross a leap day.
 type Offset = Int where 0 <= it < 8
 
@@ -32,4 +34,19 @@ test "the earliest and latest dates can be used" {
   expect calendar.span(earliest, latest) == Span { start: 0, end: 2 }
   expect calendar.span(latest, latest) == Span { start: 1, end: 2 }
   expect calendar.date_at(0) == earliest and calendar.date_at(1) == latest
+}
+
+test "a period is found however unevenly the days are spread" (seed: u32, size: u8) {
+  var rng = random.new(seed), calendar = Calendar.new(), numbers = List<Int>(), number = 0
+  for _ in 0..size {
+    number += if rng.chance(0.02) { rng.below(500) } else { rng.below(3) }
+    expect calendar.add(Date.from_day_number(number))
+    numbers.push(number)
+  }
+
+  for day in -2..number + 3 {
+    span = calendar.span(Date.from_day_number(day), Date.from_day_number(day + 1))
+    expect span.start == numbers.count(other => other < day)
+    expect span.end == numbers.count(other => other <= day + 1)
+  }
 }
