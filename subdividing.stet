@@ -14,6 +14,8 @@ pub data Breakdown {
   subdivisions: List<Subdivision>,
 }
 
+const scouted_forks = 24
+
 // A subdivision that hasn't been named yet.
 type Tally { first_mark: Size, loans: Size }
 
@@ -75,6 +77,7 @@ inline fn Trie.search(self, top: Branch, levels: Int, on_found: fn(Tally) -> Siz
   var row = List<Branch>(), splitting = List<Branch>(), least = 1
   row.reserve(64)
   splitting.reserve(32)
+  @scout_below(top, levels)
   row.push(top)
   while not row.is_empty() {
     for branch in row {
@@ -98,6 +101,29 @@ inline fn Trie.search(self, top: Branch, levels: Int, on_found: fn(Tally) -> Siz
     }
 
     splitting.clear()
+  }
+}
+
+// The first rows have too few branches to keep the memory busy. So this guesses at the spans in the
+// first forks that a search may split, and starts loading all their bits.
+fn Trie.scout_below(self, top: Branch, levels: Int) {
+  var forks = [(top.node, Int(top.span.start), Int(top.span.end)); scouted_forks + 2]
+  var next = 0, size = Int(top.node.is_fork())
+  while next < min(size, scouted_forks) {
+    (node, start, end) = forks[next]
+    next += 1
+    if @shared_levels(node.fork) >= levels { continue }
+    first = @shift(node.fork) + start
+    last = @shift(node.fork) + end
+    @bits.prefetch(first)
+    @bits.prefetch(last)
+    if size >= scouted_forks { continue }
+    for is_right in [false, true] {
+      child = node.child(@left_marks(node.fork), is_right)
+      @forks.prefetch(child.fork)
+      forks[size] = (child, @guess_place(first, is_right), @guess_place(last, is_right))
+      size += Int(child.is_fork())
+    }
   }
 }
 
