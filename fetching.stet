@@ -11,13 +11,13 @@ const levels_up = 4
 const inner = (1 << (levels_down - 1)) - 1
 
 // A node with this few marks has all its forks in a few cache lines.
-const few_marks = 32
+const few_marks = 64
 
 // A step down from a fork: where the span's bits are there, and where that led in the child.
 type Turn { is_right: Bool, shift: Size, bits: Span, child_start: Size }
 
 // A node that a loan may pass through, and roughly what its place there would be.
-type Guess { fork: Size, marks: Size, place: Int }
+type Guess { fork: Int, marks: Int, place: Int }
 
 // Returns the position and the mark of the subject's loan that has n before it in the span.
 pub fn Trie.nth(self, subject: Str, span: Span, n: Int) -> (Size, Str)? {

@@ -3,12 +3,12 @@
 pub type Table<n> {
   // The rows, and then some spare bytes, so that any number can be read by loading a word.
   bytes: List<u8>,
-  row_size: Size,
+  row_size: Int where 1 <= it <= 255,
   columns: [Column; n],
 }
 
 // Where a column starts in its row, and which bits from there are its own.
-type Column { byte: u8, bit: BitInByte, mask: Int where it >= 0 }
+type Column { byte: u8, bit: BitInByte, mask: Int where 0 <= it < 1 << 57 }
 type BitInByte = Int where 0 <= it < 8
 
 const rows_per_task = 8192
@@ -54,7 +54,7 @@ inline fn pack<n>(numbers: [Size; n], largest: [Size; n], edit row: [u8]) {
   if bits > 0 { row[at] = u8(pending) }
 }
 
-pub inline fn Table.get(self, row: Size, column: Size) -> Size {
+pub inline fn Table.get(self, row: Int, column: Size) -> Int {
   Column { byte, bit, mask } = @columns[column]
   Int.wrap(@bytes.load_le64(row * @row_size + byte) >> bit) & mask
 }

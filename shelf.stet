@@ -33,20 +33,20 @@ pub fn Shelf.new(take text: Text, starts: [Size]) -> Shelf {
   Shelf { text, rows, size, longest, most_spare }
 }
 
-pub inline fn Shelf.mark(self, number: Size) -> Str { @text[@start(number)..@start(number + 1)] }
+pub inline fn Shelf.mark(self, number: Int) -> Str { @text[@start(number)..@start(number + 1)] }
 
 // The same as `mark`, without reading the text to see that it's cut between characters.
-pub inline fn Shelf.bytes(self, number: Size) -> [u8] {
+pub inline fn Shelf.bytes(self, number: Int) -> [u8] {
   @text.bytes[@start(number)..@start(number + 1)]
 }
 
-pub inline fn Shelf.levels(self, number: Size) -> Size { @rows.get(number, levels_column) }
+pub inline fn Shelf.levels(self, number: Int) -> Int { @rows.get(number, levels_column) }
 
 // Starts loading what says where a mark is.
-pub inline fn Shelf.prefetch_row(self, number: Size) { @rows.prefetch(number) }
+pub inline fn Shelf.prefetch_row(self, number: Int) { @rows.prefetch(number) }
 
 // Starts loading a mark's text, which has to wait for its row.
-pub inline fn Shelf.prefetch_mark(self, number: Size) { @text.bytes.prefetch(@start(number)) }
+pub inline fn Shelf.prefetch_mark(self, number: Int) { @text.bytes.prefetch(@start(number)) }
 
 // Starts loading the rows of some marks that are next to each other.
 pub inline fn Shelf.prefetch_rows(self, first: Size, marks: Size) {
@@ -59,7 +59,7 @@ pub inline fn Shelf.prefetch_text(self, first: Size, marks: Size) {
   for at in start..min(@start(first + marks) + 63, start + 512) by 64 { @text.bytes.prefetch(at) }
 }
 
-inline fn Shelf.start(self, number: Size) -> Size { @rows.get(number, start_column) }
+inline fn Shelf.start(self, number: Int) -> Int { @rows.get(number, start_column) }
 
 // Counts the levels of a subject's name. Each ends with a character that isn't ASCII spacing or
 // punctuation. A character that's cut short isn't counted.

@@ -28,7 +28,7 @@ pub type Trie {
 }
 
 // A fork or a leaf, and the marks below it. A leaf has one mark, and its `fork` means nothing.
-type Node { fork: Size, first_mark: Size, marks: Size }
+type Node { fork: Int, first_mark: Int, marks: Int }
 
 // A node, and the places of its loans that fall in some period. At the root, a loan's place is its
 // position in the list. Below that, it's the number of bits like its own that come before it in the
@@ -37,24 +37,24 @@ type Branch { node: Node, span: Span }
 
 // A mark goes right if the byte after the shared beginning is at least this. One with no such byte
 // goes left.
-inline fn Trie.pivot(self, fork: Size) -> Size { @forks.get(fork, 0) }
+inline fn Trie.pivot(self, fork: Int) -> Int { @forks.get(fork, 0) }
 
 // Adding this to a loan's place gives the position of its bit.
-inline fn Trie.shift(self, fork: Size) -> Size { @forks.get(fork, 1) }
+inline fn Trie.shift(self, fork: Int) -> Int { @forks.get(fork, 1) }
 
-inline fn Trie.left_marks(self, fork: Size) -> Size { @forks.get(fork, 2) }
+inline fn Trie.left_marks(self, fork: Int) -> Int { @forks.get(fork, 2) }
 
 // The number of bytes that all of a fork's marks begin with.
-inline fn Trie.shared(self, fork: Size) -> Size { @forks.get(fork, 3) }
+inline fn Trie.shared(self, fork: Int) -> Int { @forks.get(fork, 3) }
 
 // The number of levels in that beginning. What's stored is the spare bytes, which are fewer.
-inline fn Trie.shared_levels(self, fork: Size) -> Size { @shared(fork) - @forks.get(fork, 4) }
+inline fn Trie.shared_levels(self, fork: Int) -> Int { @shared(fork) - @forks.get(fork, 4) }
 
 fn root_of(shelf: Shelf) -> Node { Node { fork: 0, first_mark: 0, marks: shelf.size } }
 
 inline fn Node.is_fork(self) -> Bool { @marks > 1 }
 
-inline fn Node.child(self, left_marks: Size, is_right: Bool) -> Node {
+inline fn Node.child(self, left_marks: Int, is_right: Bool) -> Node {
   Node {
     fork: @fork + if is_right { left_marks } else { 1 },
     first_mark: @first_mark + if is_right { left_marks } else { 0 },
@@ -95,7 +95,8 @@ inline fn Trie.find(
   on_turn: fn(Branch, Bool) = ignore_turn,
 ) -> Branch? {
   if span.size() == 0 { return none }
-  target = try @scout(subject, span)
+  target = @scout(subject, span)
+  @shelf.prefetch_mark(target.first_mark)
   var branch = Branch { node: root_of(@shelf), span }
   while branch.node.marks > target.marks {
     is_right = target.first_mark >= branch.node.first_mark + @left_marks(branch.node.fork)
@@ -103,17 +104,18 @@ inline fn Trie.find(
     branch = @descend(branch, is_right)
   }
 
-  if branch.span.size() > 0 { branch } else { none }
+  if branch.span.size() == 0 { return none }
+  if @shelf.bytes(target.first_mark).starts_with(subject) { branch } else { none }
 }
 
 fn ignore_turn(_branch: Branch, _is_right: Bool) {}
 
 // Returns the node whose marks are exactly those that begin with the subject, if there are any.
-// Only the bytes at the forks are compared on the way down, so the rest are checked at the end.
+// Only the bytes at the forks are compared on the way down, so the caller has to check the rest.
 //
 // Following the span down would wait for memory at each fork in turn. So this guesses where the
 // span will be, and starts loading the bits of all the forks at once. A bad guess only costs time.
-inline fn Trie.scout(self, subject: Str, span: Span) -> Node? {
+inline fn Trie.scout(self, subject: Str, span: Span) -> Node {
   var node = root_of(@shelf), start: Int = span.start, end: Int = span.end
   while node.is_fork() {
     start += @shift(node.fork)
@@ -128,7 +130,7 @@ inline fn Trie.scout(self, subject: Str, span: Span) -> Node? {
     node = node.child(@left_marks(node.fork), is_right)
   }
 
-  if @shelf.bytes(node.first_mark).starts_with(subject) { node } else { none }
+  node
 }
 
 // Guesses what place a position among the bits leads to, in the child on one side.
