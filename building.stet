@@ -37,7 +37,7 @@ fn Plan.grow_all(self, root: Node, take sequence: List<MarkNumber>, task_size: S
 }
 
 // Makes the forks below a node, given its loans in time order, which it leaves in shelf order.
-fn Plan.grow_on_cores(
+simd fn Plan.grow_on_cores(
   self,
   node: Node,
   edit loans: [MarkNumber],
@@ -61,7 +61,7 @@ fn Plan.grow_on_cores(
   runs
 }
 
-fn Plan.grow(self, top: Node, edit loans: [MarkNumber]) -> Run {
+simd fn Plan.grow(self, top: Node, edit loans: [MarkNumber]) -> Run {
   var run = Run { bits: BitWriter.new(), left_marks: [] }
   var spare = List<MarkNumber>(), waiting = List<Node>()
   if top.is_fork() { waiting.push(top) }
@@ -124,23 +124,39 @@ inline fn deal(
   edit spare: [MarkNumber],
   edit writer: BitWriter,
 ) {
-  var right = 0
-  for start in 0..loans.size by 64 {
-    count = min(64, loans.size - start)
-    var word: u64 = 0
-    for at in start..start + count {
-      // The side can't be predicted, so the loan is written to both, and only one of them keeps it.
-      mark = loans[at]
-      side = Int(mark >= first_right)
-      word = (word | u64(side)).rotate_right(1)
-      loans[at - right] = mark
-      spare[right] = mark
-      right += side
+  var left = 0, right = 0
+  while left + right + 64 <= loans.size {
+    start = left + right
+    group = loans[start..start + 64]
+    word = masks.bitmask_x64(at => group[at] >= first_right)
+    writer.add(word, 64)
+    var ones = word, zeros = ~word
+    while ones != 0 {
+      spare[right] = group[ones.trailing_zeros()]
+      right += 1
+      ones &= ones - 1
     }
 
-    writer.add(word >> (64 - count), count)
+    while zeros != 0 {
+      loans[left] = loans[start + zeros.trailing_zeros()]
+      left += 1
+      zeros &= zeros - 1
+    }
   }
 
+  start = left + right
+  var word: u64 = 0
+  for at in start..loans.size {
+    // The side can't be predicted, so the loan is written to both, and only one of them keeps it.
+    mark = loans[at]
+    side = Int(mark >= first_right)
+    word |= u64(side) <<% (at - start)
+    loans[at - right] = mark
+    spare[right] = mark
+    right += side
+  }
+
+  writer.add(word, loans.size - start)
   loans[loans.size - right..].copy_from(spare[..right])
 }
 

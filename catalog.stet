@@ -192,16 +192,7 @@ inline fn Index.number_at(self, place: Size) -> MarkNumber { (@slots[place] & @n
 inline fn write_short_key(mark: [u8], edit key: Key) {
   require mark.size <= longest_short
 
-  if mark.size < 4 {
-    key[..mark.size].copy_from(mark)
-  } else {
-    // The pieces overlap as much as they need to, since a branch on the size can't be predicted.
-    for piece in 0..6 {
-      at = min(4 * piece, mark.size - 4)
-      key.store_le32(at, mark.load_le32(at))
-    }
-  }
-
+  key[..mark.size].copy_from(mark)
   key[23] = u8(mark.size)
 }
 

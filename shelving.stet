@@ -12,50 +12,80 @@ pub data Shelved {
   sequence: List<MarkNumber>,
 }
 
-// A mark to be sorted. Its first eight bytes settle most comparisons.
-type Card { beginning: u64, number: MarkNumber }
+// A mark to be sorted. Its first twelve bytes settle most comparisons.
+type Card { first: u64, second: u32, number: MarkNumber }
 
 pub fn Catalog.finish(take self) -> Shelved {
   var catalog = self
   catalog.number_waiting()
   Catalog { index, long_marks, numbered, .. } = take catalog
   Index { keys, .. } = take index
-  cards = sorted_cards(keys, long_marks)
 
-  var bytes = List<u8>(), starts = List.filled(keys.size + 1, Size(0))
-  var renumbered = List.filled(keys.size, MarkNumber(0))
+  // The marks and the loans are worked on side by side, since each has a part for only one core.
+  (loans, cards) = parallel.both_complete(
+    () => loans_of_each(keys.size, numbered),
+    () => sorted_cards(keys, long_marks),
+  )
+
+  var sequence = numbered
+  ((text, starts), loans_before) = parallel.both_complete(
+    () => spelled_out(cards, keys, long_marks),
+    () => {
+      renumber(edit sequence, cards)
+      running_totals(cards, loans)
+    },
+  )
+
+  Shelved { text, starts, loans_before, sequence }
+}
+
+fn loans_of_each(marks: Size, sequence: [MarkNumber]) -> List<Size> {
+  var loans = List.filled(marks, Size(0))
+  for number in sequence { loans[number] += 1 }
+  loans
+}
+
+fn sorted_cards(keys: [Key], long_marks: Map<Text, ()>) -> List<Card> {
+  var cards = parallel.filled_by(keys.size, at => {
+    Card { first: keys[at].load_be64(0), second: keys[at].load_be32(8), number: MarkNumber(at) }
+  })
+
+  parallel.sort_with(edit cards, (a, b) => {
+    if (a.first == b.first) & (a.second == b.second) {
+      return spelling(keys[a.number], long_marks).less(spelling(keys[b.number], long_marks))
+    }
+
+    (a.first < b.first) | ((a.first == b.first) & (a.second < b.second))
+  })
+
+  cards
+}
+
+// Returns the marks end to end, and where each starts.
+fn spelled_out(cards: [Card], keys: [Key], long_marks: Map<Text, ()>) -> (Text, List<Size>) {
+  var bytes = List<u8>(), starts = List.filled(cards.size + 1, Size(0))
+  bytes.reserve_exact(keys.sum(key => spelling(key, long_marks).size))
   for place, card in cards {
     if cards.get(place + 32) is some(later) { keys.prefetch(later.number) }
     bytes.extend(spelling(keys[card.number], long_marks))
     starts[place + 1] = bytes.size
-    renumbered[card.number] = MarkNumber(place)
   }
 
-  bytes.shrink_to_fit()
-  text = bytes.into_text() else panic("each mark was text")
-
-  var sequence = numbered
-  sequence.parallel_chunks(65_536, (_, edit chunk) => {
-    for edit number in chunk { number = renumbered[number] }
-  })
-
-  var loans_before = List.filled(keys.size + 1, Size(0))
-  for number in sequence { loans_before[number + 1] += 1 }
-  for number in 0..keys.size { loans_before[number + 1] += loans_before[number] }
-  Shelved { text, starts, loans_before, sequence }
+  (bytes.into_text() else panic("each mark was text"), starts)
 }
 
-fn sorted_cards(keys: [Key], long_marks: Map<Text, ()>) -> List<Card> {
-  var cards = List.filled_by(keys.size, number => {
-    Card { beginning: keys[number].load_be64(0), number: MarkNumber(number) }
+fn renumber(edit sequence: [MarkNumber], cards: [Card]) {
+  var places = List.filled(cards.size, MarkNumber(0))
+  for place, card in cards { places[card.number] = MarkNumber(place) }
+  sequence.parallel_chunks(65_536, (_, edit chunk) => {
+    for edit number in chunk { number = places[number] }
   })
+}
 
-  parallel.sort_with(edit cards, (a, b) => {
-    if a.beginning != b.beginning { return a.beginning < b.beginning }
-    spelling(keys[a.number], long_marks).less(spelling(keys[b.number], long_marks))
-  })
-
-  cards
+fn running_totals(cards: [Card], loans: [Size]) -> List<Size> {
+  var totals = List.filled(cards.size + 1, Size(0))
+  for place, card in cards { totals[place + 1] = totals[place] + loans[card.number] }
+  totals
 }
 
 inline fn spelling(key: read Key, long_marks: Map<Text, ()>) -> [u8] {

@@ -8,6 +8,7 @@
 // A trie can be as deep as its marks are long, so nothing here recurses, except to share out work.
 part building, fetching, subdividing, unpacking
 
+import masks
 import parallel
 import ./bit_vector { BitVector, BitWriter }
 import ./calendar { Span }
