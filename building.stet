@@ -16,7 +16,7 @@ type Run { bits: BitWriter, left_marks: List<u32> }
 pub fn Trie.new(take shelved: Shelved, task_size: Size = 65_536) -> Trie {
   Shelved { text, starts, loans_before, sequence } = take shelved
   shelf = Shelf(text, take starts)
-  shared: List<Size> = parallel.filled_by(shelf.size, mark => {
+  shared = spreading.sizes(shelf.size, mark => {
     shelf.bytes(max(mark - 1, 0)).common_prefix(shelf.bytes(mark)).size
   })
 

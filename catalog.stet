@@ -5,6 +5,7 @@
 part shelving
 
 import parallel
+import ./spreading
 
 // Says which of the different marks a loan has.
 pub type MarkNumber = u32

@@ -1,6 +1,6 @@
 // Each different shelf mark once, in byte order.
-import parallel
 import ./packed { Table }
+import ./spreading
 
 pub type Shelf {
   text: Text,
@@ -19,7 +19,7 @@ const levels_column = 1
 // `starts` has where each mark starts in the text, and then where the last one ends.
 pub fn Shelf.new(take text: Text, starts: [Size]) -> Shelf {
   size = starts.size - 1
-  levels = parallel.filled_by(size, at => levels_in(text.bytes[starts[at]..starts[at + 1]]))
+  levels = spreading.sizes(size, at => levels_in(text.bytes[starts[at]..starts[at + 1]]))
   var longest = 0, most_spare = 0
   for at in 0..size {
     longest = max(longest, starts[at + 1] - starts[at])
@@ -63,17 +63,13 @@ inline fn Shelf.start(self, number: Int) -> Int { @rows.get(number, start_column
 
 // Counts the levels of a subject's name. Each ends with a character that isn't ASCII spacing or
 // punctuation. A character that's cut short isn't counted.
-pub fn levels_in(beginning: [u8]) -> Size {
-  var levels = 0
-  for byte in beginning.trim_partial_char() { levels += starts_level[byte] }
-  levels
-}
+pub fn levels_in(beginning: [u8]) -> Size { beginning.trim_partial_char().count(starts_level) }
 
 // Returns a mark's first `start` bytes and then some more levels, which it has to have.
 pub inline fn with_more_levels(mark: Str, start: Size, levels: Size) -> Str {
   var end = start, passed = 0
   while passed < levels {
-    passed += starts_level[mark[end]]
+    passed += Int(starts_level(mark[end]))
     end += 1
   }
 
@@ -81,7 +77,5 @@ pub inline fn with_more_levels(mark: Str, start: Size, levels: Size) -> Str {
   mark[..end]
 }
 
-// It's 1 for a digit, a letter, or the first byte of a character beyond ASCII.
-const starts_level: List<u8> = List.filled_by(256, byte => {
-  u8(Int(u8(byte).is_digit() or u8(byte).is_letter() or byte >= 0xc0))
-})
+// Whether it's a digit, a letter, or the first byte of a character beyond ASCII.
+inline fn starts_level(byte: u8) -> Bool { byte.is_digit() | byte.is_letter() | (byte >= 0xc0) }

@@ -21,20 +21,22 @@ pub fn Catalog.finish(take self) -> Shelved {
   Catalog { index, long_marks, numbered, .. } = take catalog
   Index { keys, .. } = take index
 
-  // The marks and the loans are worked on side by side, since each has a part for only one core.
-  (loans, cards) = parallel.both_complete(
+  (loans, cards) = spreading.both(
+    numbered.size,
     () => loans_of_each(keys.size, numbered),
     () => sorted_cards(keys, long_marks),
   )
 
-  var sequence = numbered
-  ((text, starts), loans_before) = parallel.both_complete(
+  ((text, starts), (places, loans_before)) = spreading.both(
+    cards.size,
     () => spelled_out(cards, keys, long_marks),
-    () => {
-      renumber(edit sequence, cards)
-      running_totals(cards, loans)
-    },
+    () => (places_of(cards), running_totals(cards, loans)),
   )
+
+  var sequence = numbered
+  sequence.parallel_chunks(65_536, (_, edit chunk) => {
+    for edit number in chunk { number = places[number] }
+  })
 
   Shelved { text, starts, loans_before, sequence }
 }
@@ -46,7 +48,7 @@ fn loans_of_each(marks: Size, sequence: [MarkNumber]) -> List<Size> {
 }
 
 fn sorted_cards(keys: [Key], long_marks: Map<Text, ()>) -> List<Card> {
-  var cards = parallel.filled_by(keys.size, at => {
+  var cards = List.filled_by(keys.size, at => {
     Card { first: keys[at].load_be64(0), second: keys[at].load_be32(8), number: MarkNumber(at) }
   })
 
@@ -74,12 +76,11 @@ fn spelled_out(cards: [Card], keys: [Key], long_marks: Map<Text, ()>) -> (Text, 
   (bytes.into_text() else panic("each mark was text"), starts)
 }
 
-fn renumber(edit sequence: [MarkNumber], cards: [Card]) {
+// Returns each mark's new number, by its old one.
+fn places_of(cards: [Card]) -> List<MarkNumber> {
   var places = List.filled(cards.size, MarkNumber(0))
   for place, card in cards { places[card.number] = MarkNumber(place) }
-  sequence.parallel_chunks(65_536, (_, edit chunk) => {
-    for edit number in chunk { number = places[number] }
-  })
+  places
 }
 
 fn running_totals(cards: [Card], loans: [Size]) -> List<Size> {

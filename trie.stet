@@ -15,6 +15,7 @@ import ./calendar { Span }
 import ./catalog { MarkNumber, Shelved }
 import ./packed { Table }
 import ./shelf { Shelf, levels_in, with_more_levels }
+import ./spreading
 
 // Building hands the two sides of a fork to different cores, down to this level.
 const parallel_levels = 7

@@ -1,0 +1,24 @@
+// Parallel loops that keep a small job on the caller's core, since waking the others would take
+// longer than the job does.
+import parallel
+
+const items_per_task = 8192
+
+// Returns the list of `size_at(0)` to `size_at(count - 1)`.
+pub inline fn sizes(count: Size, size_at: pure fn(Size) -> Size) -> List<Size> {
+  var list = List.filled(count, Size(0))
+  list.parallel_chunks(items_per_task, (start, edit chunk) => {
+    for at in 0..chunk.size { chunk[at] = size_at(start + at) }
+  })
+
+  list
+}
+
+// Does two jobs, which between them go through about this many items.
+pub inline fn both<A: Owned, B: Owned>(
+  items: Size,
+  first: pure fn() -> A,
+  second: pure fn() -> B,
+) -> (A, B) {
+  if items > items_per_task { parallel.both_complete(first, second) } else { (first(), second()) }
+}
