@@ -48,6 +48,11 @@ pub fn BitWriter.append(edit self, more: BitWriter) {
   @add(more.pending, more.size % 64)
 }
 
+// Makes exactly the room that a vector of this many more bits will need, so that it's never moved.
+pub fn BitWriter.reserve(edit self, more: Size) {
+  @words.reserve_exact(((@size + more) / 64 + 1).round_up(block_words) - @words.size)
+}
+
 pub fn BitWriter.finish(take self) -> BitVector {
   var words = take @words
   words.push(@pending)

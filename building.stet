@@ -21,14 +21,22 @@ pub fn Trie.new(take shelved: Shelved, task_size: Size = 65_536) -> Trie {
   })
 
   plan = Plan { loans_before, shared }
-  var writer = BitWriter.new(), left_marks = List<u32>()
-  for run in take plan.grow_all(root_of(shelf), sequence, task_size) {
-    writer.append(run.bits)
-    left_marks.extend(run.left_marks)
-  }
+  runs = plan.grow_all(root_of(shelf), sequence, task_size)
+  size = runs.sum(run => run.bits.size)
+  (forks, bits) = spreading.both(
+    shelf.size,
+    () => plan.forks(shelf, runs.flat_map(run => run.left_marks), size),
+    () => joined_bits(runs, size),
+  )
 
-  bits = writer.finish()
-  Trie { forks: plan.forks(shelf, left_marks, bits.size), shelf, bits }
+  Trie { shelf, forks, bits }
+}
+
+fn joined_bits(runs: [Run], size: Size) -> BitVector {
+  var writer = BitWriter.new()
+  writer.reserve(size)
+  for run in runs { writer.append(run.bits) }
+  writer.finish()
 }
 
 fn Plan.grow_all(self, root: Node, take sequence: List<MarkNumber>, task_size: Size) -> List<Run> {
@@ -37,6 +45,7 @@ fn Plan.grow_all(self, root: Node, take sequence: List<MarkNumber>, task_size: S
 }
 
 // Makes the forks below a node, given its loans in time order, which it leaves in shelf order.
+// allow(may-not-terminate): `levels` falls by one with each call, and stops it at 0.
 simd fn Plan.grow_on_cores(
   self,
   node: Node,
@@ -49,6 +58,7 @@ simd fn Plan.grow_on_cores(
   }
 
   var run = Run { bits: BitWriter.new(), left_marks: [] }, spare = List<MarkNumber>()
+  run.bits.reserve(loans.size)
   (left, right) = @add_fork(node, edit loans, edit spare, edit run)
   _ = take spare  // The sides need the memory.
   bounds = [0, @loans_of(left), loans.size]
@@ -64,6 +74,7 @@ simd fn Plan.grow_on_cores(
 simd fn Plan.grow(self, top: Node, edit loans: [MarkNumber]) -> Run {
   var run = Run { bits: BitWriter.new(), left_marks: [] }
   var spare = List<MarkNumber>(), waiting = List<Node>()
+  run.left_marks.reserve_exact(top.marks - 1)
   if top.is_fork() { waiting.push(top) }
   while waiting.pop() is some(node) {
     start = @loans_before[node.first_mark] - @loans_before[top.first_mark]

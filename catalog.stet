@@ -52,7 +52,7 @@ pub fn Catalog.new(largest_batch: Size = 65_536) -> Catalog {
 
 // Whether `add` can be called, which it can unless the marks have used up their 32-bit numbers.
 pub inline fn Catalog.has_room_for(self, mark: Str) -> Bool {
-  tested claim result == (@index.keys.size + 1 < 1 << 32 or @has_numbered(mark))
+  claim result == (@index.keys.size + 1 < 1 << 32 or @has_numbered(mark))
 
   @index.keys.size < unknown or @has_numbered(mark)
 }

@@ -21,10 +21,10 @@ pub fn Catalog.finish(take self) -> Shelved {
   Catalog { index, long_marks, numbered, .. } = take catalog
   Index { keys, .. } = take index
 
-  (loans, cards) = spreading.both(
+  (cards, loans) = spreading.both(
     numbered.size,
-    () => loans_of_each(keys.size, numbered),
     () => sorted_cards(keys, long_marks),
+    () => loans_of_each(keys.size, numbered),
   )
 
   ((text, starts), (places, loans_before)) = spreading.both(

@@ -14,7 +14,8 @@ pub inline fn sizes(count: Size, size_at: pure fn(Size) -> Size) -> List<Size> {
   list
 }
 
-// Does two jobs, which between them go through about this many items.
+// Does two jobs, which between them go through about this many items. Put first the one that needs
+// more scratch memory, since it stays on the caller's core, and other cores keep what they free.
 pub inline fn both<A: Owned, B: Owned>(
   items: Size,
   first: pure fn() -> A,

@@ -31,6 +31,7 @@ pub inline fn Trie.mark_in_turn(self, marks: [MarkNumber], at: Size) -> Str {
   @shelf.mark(marks[at])
 }
 
+// allow(may-not-terminate): `levels` falls by one with each call, and stops it at 0.
 fn Trie.unpack_on_cores(
   self,
   branch: Branch,
