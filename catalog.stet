@@ -1,7 +1,7 @@
 // Gives each different shelf mark a number, and keeps the list of loans as those numbers.
 //
 // A large library's marks don't fit in the processor's caches, so looking up one at a time would be
-// nearly all waiting. They're collected instead, and looked up a batch at a time on all cores.
+// nearly all waiting. They're collected instead, and looked up a batch at a time.
 part shelving
 
 import parallel
@@ -10,11 +10,10 @@ import ./spreading
 // Says which of the different marks a loan has.
 pub type MarkNumber = u32
 
-// No mark has this number, so it's also the most marks that there can be.
-const unknown: MarkNumber = u32.max_value()
+const most_marks = (1 << 32) - 1
 
 // This many lookups wait for memory together.
-const group_size = 128
+const largest_batch = 128
 
 // A mark in a form that's compared and hashed without a loop. A short one has its bytes, then
 // zeros, and its size in the last byte. A long one has its first 16 bytes, its position among the
@@ -31,9 +30,8 @@ pub type Catalog {
   numbered: List<MarkNumber> = [],
   // The first `waiting` of these are loans that haven't been looked up yet, and the rest are blank.
   // It's never larger than the room that's left for new marks, so `has_room_for` can ignore it.
-  batch: List<Key>,
+  batch: List<Key> = List.filled(32, blank_key),
   waiting: Size = 0,
-  largest_batch: Size,
 }
 
 // A hash table of keys, which are numbered in the order that they came.
@@ -44,24 +42,20 @@ type Index {
   slots: List<u32> = [0],
 }
 
-pub fn Catalog.new(largest_batch: Size = 65_536) -> Catalog {
-  require largest_batch >= 1
-
-  Catalog { batch: List.filled(min(32, largest_batch), blank_key), largest_batch }
-}
+pub fn Catalog.new() -> Catalog { Catalog {} }
 
 // Whether `add` can be called, which it can unless the marks have used up their 32-bit numbers.
 pub inline fn Catalog.has_room_for(self, mark: Str) -> Bool {
   claim result == (@index.keys.size + 1 < 1 << 32 or @has_numbered(mark))
 
-  @index.keys.size < unknown or @has_numbered(mark)
+  @index.keys.size < most_marks or @has_numbered(mark)
 }
 
 fn Catalog.has_numbered(self, mark: Str) -> Bool {
   if mark.size > longest_short { return @long_marks.has(mark) }
   var key = blank_key
   write_short_key(mark, edit key)
-  @index.slots[@index.place_of(key)] != 0
+  @index.slots[@index.place_of(key, hash_of(key))] != 0
 }
 
 // A caller often waits for memory to fetch each mark. The shorter this is, the more of those waits
@@ -79,36 +73,26 @@ pub inline fn Catalog.add(edit self, mark: Str) {
 
 fn Catalog.start_next_batch(edit self) {
   @number_waiting()
-  room = unknown - @index.keys.size
-  size = min(2 * @batch.size, @largest_batch)
+  room = most_marks - @index.keys.size
+  size = min(2 * @batch.size, largest_batch)
   @batch.clear()
   @batch.grow_by(max(min(size, room), 1), blank_key)
 }
 
 fn Catalog.number_waiting(edit self) {
   start = @numbered.size
-  @numbered.grow_by(@waiting, unknown)
-  edit numbers = @numbered[start..]
-  if start > 0 { @index.number_known(@batch[..@waiting], edit numbers) }
-  @index.number_the_rest(@batch[..@waiting], edit numbers)
+  @numbered.grow_by(@waiting, 0)
+  @index.number(@batch[..@waiting], edit @numbered[start..])
   @waiting = 0
 }
 
-// Finds the numbers of nearly all the keys that are here already.
-fn Index.number_known(self, keys: [Key], edit numbers: [MarkNumber]) {
-  numbers.parallel_chunks(16 * group_size, (start, edit chunk) => {
-    for at in 0..chunk.size by group_size {
-      end = min(at + group_size, chunk.size)
-      @number_group(keys[start + at..start + end], edit chunk[at..end])
-    }
-  })
-}
+// Finds each key's number, and adds those that are new. Each loop starts loading what the next one
+// reads.
+fn Index.number(edit self, keys: [Key], edit numbers: [MarkNumber]) {
+  require keys.size == numbers.size, keys.size <= largest_batch
 
-// Each loop starts loading what the next one reads.
-fn Index.number_group(self, keys: [Key], edit numbers: [MarkNumber]) {
-  require keys.size == numbers.size, keys.size <= group_size
-
-  var hashes = [u64(0); group_size]
+  if 2 * (@keys.size + keys.size) > @slots.size { @make_room(@keys.size + keys.size) }
+  var hashes = [u64(0); largest_batch]
   for at, key in keys {
     hashes[at] = hash_of(key)
     @slots.prefetch(@home(hashes[at]))
@@ -120,32 +104,14 @@ fn Index.number_group(self, keys: [Key], edit numbers: [MarkNumber]) {
   }
 
   for at, key in keys {
-    if numbers[at] != unknown and not is_same(@keys[numbers[at]], key) { numbers[at] = unknown }
-  }
-}
-
-// Numbers the keys that are still unknown, and adds those that are new.
-fn Index.number_the_rest(edit self, keys: [Key], edit numbers: [MarkNumber]) {
-  var group = [0; group_size], next = 0
-  while next < keys.size {
-    var size = 0
-    while next < keys.size and size < group_size {
-      group[size] = next
-      size += Int(numbers[next] == unknown)
-      next += 1
+    if @keys.get(numbers[at]) is some(likely) and is_same(likely, key) { continue }
+    place = @place_of(key, hashes[at])
+    if @slots[place] == 0 {
+      @slots[place] = @slot_for(hashes[at], @keys.size)
+      @keys.push(key)
     }
 
-    if 2 * (@keys.size + size) > @slots.size { @make_room(@keys.size + size) }
-    for at in group[..size] { @slots.prefetch(@home(hash_of(keys[at]))) }
-    for at in group[..size] {
-      place = @place_of(keys[at])
-      if @slots[place] == 0 {
-        @slots[place] = @slot_for(hash_of(keys[at]), @keys.size)
-        @keys.push(keys[at])
-      }
-
-      numbers[at] = @number_at(place)
-    }
+    numbers[at] = @number_at(place)
   }
 }
 
@@ -160,8 +126,8 @@ fn Index.make_room(edit self, keys: Size) {
 }
 
 // Returns the place of the key's slot, or of the empty one where it would go.
-inline fn Index.place_of(self, key: Key) -> Size {
-  @search(hash_of(key), number => is_same(@keys[number], key))
+inline fn Index.place_of(self, key: Key, hash: u64) -> Size {
+  @search(hash, number => is_same(@keys[number], key))
 }
 
 // Returns the place of the first slot that agrees with the hash and is wanted, or is empty.
@@ -186,7 +152,7 @@ inline fn Index.slot_for(self, hash: u64, number: Size) -> u32 {
   (u32(hash >> 32) & ~@number_mask()) | u32(number + 1)
 }
 
-// An empty slot's number wraps round to `unknown`.
+// An empty slot's number wraps round to one that no key has.
 inline fn Index.number_at(self, place: Size) -> MarkNumber { (@slots[place] & @number_mask()) -% 1 }
 
 // The key has to be blank.

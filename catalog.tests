@@ -9,8 +9,8 @@ fn similar_marks(edit rng: random.Rng, size: Size) -> List<Text> {
   })
 }
 
-fn expect_shelved(marks: [Text], batch_size: Size) {
-  var catalog = Catalog.new(batch_size)
+fn expect_shelved(marks: [Text]) {
+  var catalog = Catalog.new()
   for mark in marks {
     expect catalog.has_room_for(mark)
     catalog.add(mark)
@@ -29,27 +29,24 @@ fn expect_shelved(marks: [Text], batch_size: Size) {
   expect loans_before.last() == marks.size
 }
 
-test "each mark is shelved once and in order, however the loans are batched" (
-  seed: u32,
-  size: u8,
-  batch_size: u8,
-) {
+test "each mark is shelved once, and in order" (seed: u32, size: u8) {
   var rng = random.new(seed)
-  expect_shelved(similar_marks(edit rng, 2 * Int(size)), 1 + Int(batch_size))
+  expect_shelved(similar_marks(edit rng, 2 * Int(size)))
 }
 
-test "any text can be a mark" (marks: List<Text>) { expect_shelved(marks + marks, 3) }
+test "any text can be a mark" (marks: List<Text>) { expect_shelved(marks + marks) }
 
-test "a batch can have many groups of lookups" {
+test "the loans can end at the edge of a batch, or fill many" {
   var rng = random.new(3)
-  expect_shelved(List.filled_by(16_000, _ => "{rng.below(4000)}"), 5000)
+  expect_shelved(List.filled_by(each(31, 32, 33, 96, 16_000), _ => "{rng.below(12_000)}"))
 }
 
 test "a full catalog would still know the marks that it has" (seed: u32) {
-  var rng = random.new(seed), catalog = Catalog.new(1), added = Set<Text>()
+  var rng = random.new(seed), catalog = Catalog.new(), added = Set<Text>()
   for mark in similar_marks(edit rng, 100) {
     expect catalog.has_numbered(mark) == added.has(mark)
     catalog.add(mark)
+    catalog.start_next_batch()
     added.add(mark)
   }
 }
