@@ -42,11 +42,17 @@ pub inline fn Shelf.bytes(self, number: Int) -> [u8] {
 
 pub inline fn Shelf.levels(self, number: Int) -> Int { @rows.get(number, levels_column) }
 
-// Starts loading what says where a mark is.
-pub inline fn Shelf.prefetch_row(self, number: Int) { @rows.prefetch(number) }
+// Starts loading the two rows that say where a mark is. They may be in two cache lines.
+pub inline fn Shelf.prefetch_row(self, number: Int) {
+  @rows.prefetch(number)
+  @rows.prefetch(number + 2)
+}
 
-// Starts loading a mark's text, which has to wait for its row.
-pub inline fn Shelf.prefetch_mark(self, number: Int) { @text.bytes.prefetch(@start(number)) }
+// Starts loading both ends of a mark's text, which has to wait for its rows.
+pub inline fn Shelf.prefetch_mark(self, number: Int) {
+  @text.bytes.prefetch(@start(number))
+  @text.bytes.prefetch(@start(number + 1))
+}
 
 // Starts loading the rows of some marks that are next to each other.
 pub inline fn Shelf.prefetch_rows(self, first: Size, marks: Size) {
