@@ -4,7 +4,7 @@
 // A block is one cache line. The counts are kept at two levels, so that the lower one fits in 16
 // bits. That's a 32nd of the size of the bits, and often stays in the cache when they don't.
 const block_shift = 9
-const block_bits = 1 << block_shift
+pub const block_bits = 1 << block_shift
 const block_words = block_bits / 64
 const page_blocks = 128
 

@@ -8,16 +8,14 @@ part of trie
 // up, their errors do.
 const levels_down = 3
 const levels_up = 4
-const inner = (1 << (levels_down - 1)) - 1
+
+const guessed_forks = (1 << levels_down) - 1
 
 // A node with this few marks has all its forks in a few cache lines.
 const few_marks = 64
 
-// A step down from a fork: where the span's bits are there, and where that led in the child.
-type Turn { is_right: Bool, shift: Size, bits: Span, child_start: Size }
-
-// A node that a loan may pass through, and roughly what its place there would be.
-type Guess { fork: Int, marks: Int, place: Int }
+// A node that a loan passes through, and its place there.
+type Stop { node: Node, place: Int }
 
 // Returns the position and the mark of the subject's loan that has n before it in the span.
 pub fn Trie.nth(self, subject: Str, span: Span, n: Int) -> (Size, Str)? {
@@ -25,32 +23,15 @@ pub fn Trie.nth(self, subject: Str, span: Span, n: Int) -> (Size, Str)? {
 
   var path = List<Turn>()
   path.reserve(32)
-  branch = try @find(subject, span, (above, is_right) => {
-    shift = @shift(above.node.fork)
-    if edit path.last() is some(turn) { turn.child_start = above.span.start }
-    bits = Span { start: shift + above.span.start, end: shift + above.span.end }
-    path.push(Turn { is_right, shift, bits, child_start: 0 })
-  })
-
+  branch = try @find(subject, span, turn => path.push(turn))
   if not 0 <= n < branch.span.size() { return none }
-  if edit path.last() is some(turn) { turn.child_start = branch.span.start }
 
-  var place = branch.span.start + n, loans = branch.span.size()
-  var node = branch.node, below = place
-  var guesses = [0; levels_up]
+  // The loan is followed up and down by turns, so that the two ways wait for memory together.
+  var place = branch.span.start + n, below = Stop { node: branch.node, place }
   while not path.is_empty() {
     turns = path.last_items(levels_up)
-    var guess: Int = place
-    for at, turn in reverse turns {
-      share = F64(guess - turn.child_start) / F64(loans)
-      near = turn.bits.start + (share * F64(turn.bits.size())).to_int_clamped(0, 1 << 56)
-      guesses[at] = @bits.guess_nth(turn.is_right, guess, near)
-      @bits.prefetch(guesses[at])
-      guess = guesses[at] - turn.shift
-      loans = turn.bits.size()
-    }
-
-    if node.marks > few_marks { (node, below) = @follow_some(node, below) }
+    guesses = @guess_climb(turns, place)
+    if below.node.is_fork() { below = @follow_some(below) }
     for at, turn in reverse turns {
       place = @bits.find_nth(turn.is_right, place, guesses[at]) - turn.shift
     }
@@ -58,59 +39,85 @@ pub fn Trie.nth(self, subject: Str, span: Span, n: Int) -> (Size, Str)? {
     path.truncate(path.size - turns.size)
   }
 
-  (place, @mark_below(node, below))
+  (place, @mark_below(below))
+}
+
+// Given a loan's place after the last of some turns, guesses where its bit is at each of them, and
+// starts loading those.
+inline fn Trie.guess_climb(self, turns: [Turn], place: Size) -> [Int; levels_up] {
+  var guesses = [0; levels_up], guess: Int = place
+  for at, turn in reverse turns {
+    share = F64(guess - turn.after.start) / F64(turn.after.size())
+    passed = (share * F64(turn.before.size())).to_int_clamped(0, turn.before.size())
+    near = turn.shift + turn.before.start + passed
+    guesses[at] = @bits.guess_nth(turn.is_right, guess, near)
+    @bits.prefetch(guesses[at] - block_bits / 4)
+    @bits.prefetch(guesses[at] + block_bits / 4)
+    guess = guesses[at] - turn.shift
+  }
+
+  guesses
 }
 
 // Returns the shelf mark of the loan at a position, which has to be in the list.
-pub fn Trie.mark_at(self, position: Size) -> Str { @mark_below(root_of(@shelf), position) }
-
-fn Trie.mark_below(self, top: Node, top_place: Size) -> Str {
-  var node = top, place = top_place
-  while node.marks > few_marks { (node, place) = @follow_some(node, place) }
-  if node.is_fork() {
-    @forks.prefetch_all(node.fork, node.fork + node.marks - 2)
-    @shelf.prefetch_rows(node.first_mark, node.marks)
-    at = @shift(node.fork) + place
-    for line in 0..3 { @bits.prefetch(at + 512 * line) }
-    @shelf.prefetch_text(node.first_mark, node.marks)
-  }
-
-  while node.is_fork() { (node, place) = @follow(node, place) }
-  @shelf.mark(node.first_mark)
+pub fn Trie.mark_at(self, position: Size) -> Str {
+  @mark_below(Stop { node: root_of(@shelf), place: position })
 }
 
-// Follows a loan down a few levels from a fork.
-inline fn Trie.follow_some(self, top: Node, top_place: Size) -> (Node, Size) {
-  var guesses = [Guess { fork: top.fork, marks: top.marks, place: top_place }; 2 * inner + 1]
-  for at in 0..2 * inner + 1 {
-    Guess { fork, marks, place } = guesses[at]
-    bit = @shift(fork) + place
+inline fn Trie.mark_below(self, top: Stop) -> Str {
+  var stop = top
+  while stop.node.is_fork() { stop = @follow_some(stop) }
+  @shelf.mark(stop.node.first_mark)
+}
+
+// Follows a loan down from a fork, as far as can be loaded at once.
+fn Trie.follow_some(self, top: Stop) -> Stop {
+  is_small = top.node.marks <= few_marks
+  if is_small { @prefetch_all(top) } else { @prefetch_guesses(top) }
+
+  var stop = top
+  for _ in 0..if is_small { few_marks } else { levels_down } {
+    at = @shift(stop.node.fork) + stop.place
+    is_right = @bits.is_one(at)
+    node = stop.node.child(@left_marks(stop.node.fork), is_right)
+    stop = Stop { node, place: @bits.count_before(is_right, at) }
+    if not node.is_fork() { break }
+  }
+
+  stop
+}
+
+// Starts loading all that's below a small fork. Its marks are seldom borrowed as a rule, and then
+// their bits closely follow its own.
+inline fn Trie.prefetch_all(self, top: Stop) {
+  Stop { node, place } = top
+  @forks.prefetch_all(node.fork, node.fork + node.marks - 2)
+  @shelf.prefetch_rows(node.first_mark, node.marks)
+  for line in 0..3 {
+    @bits.prefetch(@shift(node.fork) + place + line * block_bits)
+  }
+
+  @shelf.prefetch_text(node.first_mark, node.marks)
+}
+
+// Starts loading the bits that a loan would have at each fork of the next few levels.
+inline fn Trie.prefetch_guesses(self, top: Stop) {
+  var guesses = [top; guessed_forks]
+  for at in 0..guessed_forks {
+    Stop { node, place } = guesses[at]
+    bit = @shift(node.fork) + place
     @bits.prefetch(bit)
-    left_marks = @left_marks(fork)
-    @forks.prefetch(fork + left_marks)
-    if at < inner {
-      ones = @bits.guess_ones_before(bit)
-      left = Guess { fork: fork + 1, marks: left_marks, place: bit - ones }
-      right = Guess { fork: fork + left_marks, marks: marks - left_marks, place: ones }
-      guesses[2 * at + 1] = if left.marks > 1 { left } else { guesses[at] }
-      guesses[2 * at + 2] = if right.marks > 1 { right } else { guesses[at] }
-    } else {
+    @forks.prefetch(node.fork + @left_marks(node.fork))
+    if 2 * at + 1 >= guessed_forks {
       @bits.prefetch_count(bit)
+      continue
+    }
+
+    // A leaf has no bits, so its parent's guess is repeated in its place.
+    for is_right in [false, true] {
+      child = node.child(@left_marks(node.fork), is_right)
+      guess = Stop { node: child, place: @guess_place(bit, is_right) }
+      guesses[2 * at + 1 + Int(is_right)] = if child.is_fork() { guess } else { guesses[at] }
     }
   }
-
-  var node = top, place = top_place
-  for _ in 0..levels_down {
-    if not node.is_fork() { break }
-    (node, place) = @follow(node, place)
-  }
-
-  (node, place)
-}
-
-// Returns the child that a loan goes to, and its place there.
-inline fn Trie.follow(self, node: Node, place: Size) -> (Node, Size) {
-  at = @shift(node.fork) + place
-  is_right = @bits.is_one(at)
-  (node.child(@left_marks(node.fork), is_right), @bits.count_before(is_right, at))
 }

@@ -10,7 +10,7 @@ part building, fetching, subdividing, unpacking
 
 import masks
 import parallel
-import ./bit_vector { BitVector, BitWriter }
+import ./bit_vector { BitVector, BitWriter, block_bits }
 import ./calendar { Span }
 import ./catalog { MarkNumber, Shelved }
 import ./packed { Table }
@@ -36,6 +36,9 @@ type Node { fork: Int, first_mark: Int, marks: Int }
 // position in the list. Below that, it's the number of bits like its own that come before it in the
 // parent, counting those of all earlier forks too.
 type Branch { node: Node, span: Span }
+
+// One step down the tree: the side taken, the fork's shift, and the places in it and in the child.
+type Turn { is_right: Bool, shift: Int, before: Span, after: Span }
 
 // A mark goes right if the byte after the shared beginning is at least this. One with no such byte
 // goes left.
@@ -89,28 +92,30 @@ inline fn Trie.children(self, branch: Branch) -> (Branch, Branch) {
 }
 
 // Returns the branch whose marks are exactly those that begin with the subject, or none if the span
-// has no loans of it. `on_turn` is given each branch above that, and the side that was taken.
-inline fn Trie.find(
-  self,
-  subject: Str,
-  span: Span,
-  on_turn: fn(Branch, Bool) = ignore_turn,
-) -> Branch? {
+// has no loans of it. `on_turn` is given each step on the way there.
+inline fn Trie.find(self, subject: Str, span: Span, on_turn: fn(Turn) = ignore_turn) -> Branch? {
   if span.size() == 0 { return none }
   target = @scout(subject, span)
   @shelf.prefetch_mark(target.first_mark)
   var branch = Branch { node: root_of(@shelf), span }
   while branch.node.marks > target.marks {
     is_right = target.first_mark >= branch.node.first_mark + @left_marks(branch.node.fork)
-    on_turn(branch, is_right)
-    branch = @descend(branch, is_right)
+    child = @descend(branch, is_right)
+    on_turn(Turn {
+      is_right,
+      shift: @shift(branch.node.fork),
+      before: branch.span,
+      after: child.span,
+    })
+
+    branch = child
   }
 
   if branch.span.size() == 0 { return none }
   if @shelf.bytes(target.first_mark).starts_with(subject) { branch } else { none }
 }
 
-fn ignore_turn(_branch: Branch, _is_right: Bool) {}
+fn ignore_turn(_turn: Turn) {}
 
 // Returns the node whose marks are exactly those that begin with the subject, if there are any.
 // Only the bytes at the forks are compared on the way down, so the caller has to check the rest.
