@@ -53,7 +53,14 @@ fn check_question(library: Library, history: History, subject: Str, period: Peri
   }
 
   insist(history.count(subject, period) == n, "{subject} is counted")
-  expected = subdivisions.into_list().sorted_by(((name, loans)) => (-loans, name[..]))
+  in_order = subdivisions.into_list().sorted()
+  parts = history.breakdown(subject, period).subdivisions
+  insist(
+    parts.map(found => (Text(found.subject), Int(found.loans))) == in_order,
+    "it's broken down",
+  )
+
+  expected = in_order.sorted_by(((name, loans)) => (-loans, name[..]))
   listed = history.busiest(subject, 5, period).map(found => (Text(found.subject), Int(found.loans)))
   insist(listed == expected.first_items(5), "the busiest under {subject} are listed")
 }
