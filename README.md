@@ -57,32 +57,37 @@ A subdivision is the subject and one more character, after any ASCII spaces or p
 has 512, and that has 512.5. A loan whose mark has no such character is the subject's own.
 
 ## Speed and size
-bench/main.stet makes up ten million loans of half a million titles, over ten years. Their History
-takes 47 MB, or under 5 bytes a loan, where the text of the marks alone is 91 MB. These times are for
-random three-digit subjects and twelve-week periods, on one core of a server where a cache miss
-takes 150 ns. Most of a question's time is those misses.
+bench/main.stet makes up ten million loans of a million titles, over ten years, and asks a million
+mixed questions on subjects of up to 6 characters and periods from a week to a year. The History
+takes 49 MB, or under 5 bytes a loan. These times are from a shared four-core server, where a cache
+miss takes nearly 200 ns. Most of a question's time is those misses.
 
 | Job | Time |
 |-|-|
-| Building | 2.4 s |
-| Reading everything back | 0.5 s |
-| `count` | 1.4 µs |
-| `get` | 3 µs |
-| `nth`, `breakdown`, or `busiest` 5 | 4 to 6 µs |
-| The busiest 10 of all 1,000 three-digit subjects | 14 µs |
+| Adding the loans | 0.6 s |
+| `finish` | 0.2 s |
+| The million questions | 1.3 s |
+| Reading everything back | 0.2 s |
+| `count` or `rank` | 0.5 µs |
+| `get`, `nth` or `breakdown` | 1.5 to 2.3 µs |
+| The `busiest` 10, one to three levels down | 4.3 µs |
+
+`finish` and `loans` use all the cores for a large list, and take about twice as long on one.
+Everything else stays on the caller's core. bench/unusual.stet times tiny and odd libraries.
 
 ## What's proved, and what's tested
 Proved:
 - A builder refuses a loan only for the two reasons above, always refuses one that's out of order,
-  and is left as it was by a refusal.
+  and is left as it was by a refusal. Its count of different marks, which decides the second
+  reason, is only tested, and not at the limit itself.
 - A period is refused exactly when it ends before it starts.
 - The calendar keeps each loan's date, and turns a period into the positions of exactly the loans
   that fall in it.
 - The search for the nth one within a single word of bits finds the right bit.
 
-The trie and the rest of its bit vector are only tested, and so are all the answers that come from
-them: that the marks are read back exactly, that counts and nth loans are right, that a count is the
-subject's own loans plus its subdivisions', and that no omitted subdivision is busier than one on
-the list. The tests compare them with a plain list on generated loans. test/large.stet also reads
-back and questions two million loans, and a trie that's 10,000 levels deep. Indexes and sums that
-the compiler can't prove safe are checked at run time.
+The numbering and sorting of marks, the trie and the rest of its bit vector are only tested, and so
+are all the answers that come from them: that the marks are read back exactly, that counts and nth
+loans are right, that a count is the subject's own loans plus its subdivisions', and that no omitted
+subdivision is busier than one on the list. The tests compare them with a plain list on generated
+loans. test/large.stet also reads back and questions two million loans, and a trie that's 10,000
+levels deep. Indexes and sums that the compiler can't prove safe are checked at run time.
