@@ -39,6 +39,7 @@ fn joined_bits(runs: [Run], size: Size) -> BitVector {
   writer.finish()
 }
 
+// It takes the sequence, so that its memory is freed before the runs are joined.
 fn Plan.grow_all(self, root: Node, take sequence: List<MarkNumber>, task_size: Size) -> List<Run> {
   var loans = sequence
   @grow_on_cores(root, edit loans, task_size, parallel_levels)
@@ -172,6 +173,7 @@ inline fn deal(
 }
 
 // Makes the table of forks, given the marks on the left of each, and the size of all their bits.
+// Its columns are read by `Trie.pivot` and the functions after that.
 fn Plan.forks(self, shelf: Shelf, left_marks: [u32], bits: Size) -> Table<5> {
   var shifts = List.filled(left_marks.size, Size(0))
   var first_marks = List.filled(left_marks.size, MarkNumber(0))

@@ -176,6 +176,7 @@ inline fn is_same(a: Key, b: Key) -> Bool {
   differences == 0
 }
 
+// It has no secret seed, so marks that were made to collide would slow a build.
 inline fn hash_of(key: Key) -> u64 {
   var hash: u64 = 0
   for word in 0..3 { hash = scrambled(hash ^ key.load_le64(8 * word)) }
