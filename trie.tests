@@ -7,9 +7,13 @@ fn any_loans(seed: Int, size: Size) -> Shelved {
   catalog.finish()
 }
 
+fn bits_of(trie: Trie) -> List<Bool> { List.filled_by(trie.bits.size, at => trie.bits.is_one(at)) }
+
 test "a trie is the same however its building is shared out" (seed: u32, size: u8, task_size: u8) {
   shelved = any_loans(seed, 3 * Int(size))
-  expect Trie(shelved, task_size) == Trie(shelved)
+  (shared_out, whole) = (Trie(shelved, task_size), Trie(shelved))
+  expect shared_out.shelf == whole.shelf and shared_out.forks == whole.forks
+  expect bits_of(shared_out) == bits_of(whole)
 }
 
 test "a span is read back however its unpacking is shared out" (
