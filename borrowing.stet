@@ -7,7 +7,7 @@ pub module
 
 import time { Date }
 import ./calendar { Calendar, Span }
-import ./catalog { Catalog, MarkNumber }
+import ./catalog { Catalog, MarkNumber, different }
 import ./trie { Trie }
 
 // A loan and its position in the whole list. The mark is borrowed from the History.
@@ -53,19 +53,40 @@ Refusal is Shown {
   }
 }
 
-pub type Builder { calendar: Calendar, marks: Catalog }
+// A loan as it was given to `add`. The claims describe every answer by a plain list of these, which
+// only proofs keep.
+pub data Entry { date: Date, mark: Text }
 
-pub fn Builder.new() -> Builder { Builder { calendar: Calendar.new(), marks: Catalog.new() } }
+pub type Builder {
+  calendar: Calendar,
+  marks: Catalog,
+  pub readonly entries: ProofOnly<List<Entry>>,
+}
+  claim has_dates(@calendar, @entries), @marks.capacity == u32.max_value()
+  claim @marks.added == @entries.map(entry => entry.mark)
+  claim @calendar.last_date() == @entries.last()?.date
+
+spec fn has_dates(calendar: Calendar, entries: [Entry]) -> Bool {
+  calendar.size == entries.size
+    and every position in 0..entries.size { calendar.date_at(position) == entries[position].date }
+}
+
+pub fn Builder.new() -> Builder {
+  claim result.entries == []
+
+  Builder { calendar: Calendar.new(), marks: Catalog.new(), entries: proof_only([]) }
+}
 
 // Adds a loan, which can't be dated before the last one. A loan that's refused changes nothing.
 pub fn Builder.add(edit self, date: Date, mark: Str) fails Refusal {
-  spec is_early = (old @calendar).last_date() is some(latest) and date < latest
+  spec is_early = (old @entries).last() is some(latest) and date < latest.date
+  spec marks = (old @entries).map(entry => entry.mark)
+  spec is_one_too_many = not marks.has(mark) and different(marks).size >= (1 << 32) - 1
 
-  claim fails == (is_early or not (old @marks).has_room_for(mark))
+  claim fails == (is_early or is_one_too_many)
+  claim if fails :too_many_marks { is_one_too_many }
   claim if fails { identical(self, old self) }
-  claim if succeeds {
-    @calendar.size == old @calendar.size + 1 and @calendar.last_date() == date
-  }
+  claim if succeeds { @entries == old @entries + [Entry { date, mark }] }
 
   if not @marks.has_room_for(mark) { fail :too_many_marks }
   if not @calendar.add(date) {
@@ -73,10 +94,11 @@ pub fn Builder.add(edit self, date: Date, mark: Str) fails Refusal {
   }
 
   @marks.add(mark)
+  @entries = proof_only(@entries + [Entry { date, mark }])
 }
 
 pub fn Builder.finish(take self) -> History {
-  Builder { calendar, marks } = take self
+  Builder { calendar, marks, .. } = take self
   History { calendar, trie: Trie(marks.finish()) }
 }
 

@@ -2,7 +2,7 @@
 //
 // A large library's marks don't fit in the processor's caches, so looking up one at a time would be
 // nearly all waiting. They're collected instead, and looked up a batch at a time.
-part shelving
+part shelving, proofs/catalog
 
 import parallel
 import ./spreading
@@ -10,7 +10,8 @@ import ./spreading
 // Says which of the different marks a loan has.
 pub type MarkNumber = u32
 
-const most_marks = (1 << 32) - 1
+// How many different marks a catalog can hold. Only tests ask for fewer than the numbers allow.
+pub type Capacity = Int where 1 <= it <= u32.max_value()
 
 // This many lookups wait for memory together.
 const largest_batch = 128
@@ -25,13 +26,38 @@ const longest_short = 23
 const long_tag: u8 = 255
 
 pub type Catalog {
+  pub readonly capacity: Capacity,
   index: Index = Index {},
   long_marks: Map<Text, ()> = Map(),
   numbered: List<MarkNumber> = [],
   // The first `waiting` of these are loans that haven't been looked up yet, and the rest are blank.
-  // It's never larger than the room that's left for new marks, so `has_room_for` can ignore it.
-  batch: List<Key> = List.filled(32, blank_key),
+  batch: List<Key>,
   waiting: Size = 0,
+  // Each loan's mark, in time order.
+  pub readonly added: ProofOnly<List<Text>> = proof_only([]),
+}
+  // Each loan has its mark's number, or else its mark's key in the batch.
+  claim @added.size == @numbered.size + @waiting, @waiting < @batch.size <= largest_batch
+  claim @index.is_valid(), @index.has_numbers(@numbered)
+  claim are_keys_of(@index.seen, @added[..@numbered.size], @long_marks)
+  claim are_keys_of(@batch[..@waiting], @added[@numbered.size..], @long_marks)
+  claim every at in @waiting..@batch.size { @batch[at] == blank_key }
+  claim every mark, _ in @long_marks { @added.has(mark) }
+  // The batch is never larger than the room that's left, so `has_room_for` can ignore it.
+  claim @index.keys.size <= @capacity, @batch.size <= max(@capacity - @index.keys.size, 1)
+
+// Each item once, in the order that they first come.
+pub spec fn different<T: Exact>(items: [T]) -> List<T> {
+  decreases items.size
+  claim every item in items { result.has(item) }
+  claim every item in result { items.has(item) }
+  claim every j in 0..result.size {
+    every i in 0..j { result[i] != result[j] }
+  }
+
+  last = items.last() else return []
+  earlier = items[..items.size - 1]
+  if earlier.has(last) { different(earlier) } else { different(earlier) + [last] }
 }
 
 // A hash table of keys, which are numbered in the order that they came.
@@ -40,60 +66,115 @@ type Index {
   // A power of two of them, and at most half are used. An empty one is 0. Any other has a key's
   // number plus 1, and part of its hash in the bits that no number needs yet.
   slots: List<u32> = [0],
+  // Every key that has been looked up, and the place of each different one's slot.
+  seen: ProofOnly<List<Key>> = proof_only([]),
+  places: ProofOnly<List<Int>> = proof_only([]),
 }
 
-pub fn Catalog.new() -> Catalog { Catalog {} }
+spec fn Index.has_numbers(self, numbers: [MarkNumber]) -> Bool {
+  numbers.size == @seen.size and every at in 0..numbers.size { @keys.get(numbers[at]) == @seen[at] }
+}
 
-// Whether `add` can be called, which it can unless the marks have used up their 32-bit numbers.
+pub fn Catalog.new(capacity: Capacity = u32.max_value()) -> Catalog {
+  claim result.added == [] and result.capacity == capacity
+
+  Catalog { capacity, batch: List.filled(min(32, capacity), blank_key) }
+}
+
+// Whether `add` can be called, which it can unless the marks have used up their numbers.
 pub inline fn Catalog.has_room_for(self, mark: Str) -> Bool {
-  claim result == (@index.keys.size + 1 < 1 << 32 or @has_numbered(mark))
+  claim result == (different(@added).size < @capacity or @added.has(mark))
 
-  @index.keys.size < most_marks or @has_numbered(mark)
+  proof different_keys(@index.seen, @added[..@numbered.size], @long_marks)
+  proof different_grows(@added, @numbered.size)
+  @index.keys.size < @capacity or @has_numbered(mark)
 }
 
 fn Catalog.has_numbered(self, mark: Str) -> Bool {
+  claim if @waiting == 0 { result == @added.has(mark) }
+
+  prove every at in 0..@numbered.size {
+    @added[at].size <= longest_short or @long_marks.has(@added[at])
+  } by {
+    unfold is_key_of(@index.seen[at], @added[at], @long_marks)
+  }
+
   if mark.size > longest_short { return @long_marks.has(mark) }
   var key = blank_key
   write_short_key(mark, edit key)
+  proof key_is_among(key, mark, @index.seen, @added[..@numbered.size], @long_marks)
   @index.slots[@index.place_of(key, hash_of(key))] != 0
 }
 
 // A caller often waits for memory to fetch each mark. The shorter this is, the more of those waits
 // overlap.
 pub inline fn Catalog.add(edit self, mark: Str) {
+  proved require different(@added).size < @capacity or @added.has(mark)
+  claim @added == old @added + [mark] and @capacity == old @capacity
+
   if mark.size <= longest_short {
     write_short_key(mark, edit @batch[@waiting])
   } else {
     @batch[@waiting] = long_key(mark, @long_marks.position_or_insert(mark, ()))
   }
 
+  prove is_key_of(@batch[@waiting], mark, @long_marks)
+  prove (old @long_marks).entry_list().is_prefix_of(@long_marks.entry_list())
+  prove every at in 0..@numbered.size { is_key_of(@index.seen[at], @added[at], @long_marks) } by {
+    key_outlasts_insert(@index.seen[at], @added[at], old @long_marks, @long_marks)
+  }
+
+  prove every at in 0..@waiting {
+    is_key_of(@batch[at], @added[@numbered.size + at], @long_marks)
+  } by {
+    key_outlasts_insert(@batch[at], @added[@numbered.size + at], old @long_marks, @long_marks)
+  }
+
+  proof different_keys(@index.seen, @added[..@numbered.size], @long_marks)
+  proof different_grows(@added, @numbered.size)
+  @added = proof_only(@added + [mark])
   @waiting += 1
-  if @waiting == @batch.size { @start_next_batch() }
+  prove different(@added).size <= @capacity
+  prove are_keys_of(@index.seen + @batch[..@waiting], @added, @long_marks)
+  if @waiting == @batch.size {
+    proof different_keys(@index.seen + @batch, @added, @long_marks)
+    @index.number_more(@batch, edit @numbered)
+    renew(edit @batch, @capacity - @index.keys.size)
+    @waiting = 0
+  }
 }
 
-fn Catalog.start_next_batch(edit self) {
-  @number_waiting()
-  room = most_marks - @index.keys.size
-  size = min(2 * @batch.size, largest_batch)
-  @batch.clear()
-  @batch.grow_by(max(min(size, room), 1), blank_key)
+fn renew(edit batch: List<Key>, room: Int) {
+  claim if old batch.size > 0 { 0 < batch.size <= min(max(room, 1), largest_batch) }
+  claim every key in batch { key == blank_key }
+
+  size = min(2 * batch.size, largest_batch)
+  batch.clear()
+  batch.grow_by(max(min(size, room), 1), blank_key)
 }
 
-fn Catalog.number_waiting(edit self) {
-  start = @numbered.size
-  @numbered.grow_by(@waiting, 0)
-  @index.number(@batch[..@waiting], edit @numbered[start..])
-  @waiting = 0
+fn Index.number_more(edit self, keys: [Key], edit numbered: List<MarkNumber>) {
+  proved require @is_valid(), @has_numbers(numbered)
+  claim @is_valid(), @has_numbers(numbered), @seen == old @seen + keys
+
+  start = numbered.size
+  numbered.grow_by(keys.size, 0)
+  @number(keys, edit numbered[start..])
 }
 
 // Finds each key's number, and adds those that are new. Each loop starts loading what the next one
 // reads.
 fn Index.number(edit self, keys: [Key], edit numbers: [MarkNumber]) {
   require keys.size == numbers.size, keys.size <= largest_batch
+  proved require @is_valid()
+  claim @is_valid(), @seen == old @seen + keys, (old @keys).is_prefix_of(@keys)
+  claim every at in 0..keys.size { @keys.get(numbers[at]) == keys[at] }
 
   if 2 * (@keys.size + keys.size) > @slots.size { @make_room(@keys.size + keys.size) }
   var hashes = [u64(0); largest_batch]
   for at, key in keys {
+    invariant every done in 0..at { hashes[done] == hashed(keys[done]) }
+
     hashes[at] = hash_of(key)
     @slots.prefetch(@home(hashes[at]))
   }
@@ -104,11 +185,18 @@ fn Index.number(edit self, keys: [Key], edit numbers: [MarkNumber]) {
   }
 
   for at, key in keys {
+    invariant @is_valid() and @seen == old @seen + keys[..at] and (old @keys).is_prefix_of(@keys)
+    invariant 2 * (@keys.size + keys.size - at) <= @slots.size
+    invariant every done in 0..at { @keys.get(numbers[done]) == keys[done] }
+
+    prove different(@seen + [key]) == if @keys.has(key) { @keys } else { @keys + [key] }
+    @seen = proof_only(@seen + [key])
     if @keys.get(numbers[at]) is some(likely) and is_same(likely, key) { continue }
     place = @place_of(key, hashes[at])
     if @slots[place] == 0 {
       @slots[place] = @slot_for(hashes[at], @keys.size)
       @keys.push(key)
+      @places = proof_only(@places + [place])
     }
 
     numbers[at] = @number_at(place)
@@ -116,24 +204,64 @@ fn Index.number(edit self, keys: [Key], edit numbers: [MarkNumber]) {
 }
 
 fn Index.make_room(edit self, keys: Size) {
+  proved require @keys.size <= keys, 0 < keys <= 1 << 48
+  claim is_power_of_two(@slots.size), 2 * keys <= @slots.size
+  claim @keys == old @keys, @seen == old @seen, @places.size == @keys.size
+  claim every number in 0..@keys.size { @can_find(number) }
+
+  proof room_for_keys(keys)
   @slots = List.filled(1 << (2 * keys - 1).bit_width(), u32(0))
+  @places = proof_only([])
   for number, key in @keys {
+    invariant @places.size == number and every done in 0..number { @can_find(done) }
+
     if @keys.get(number + 32) is some(later) { @slots.prefetch(@home(hash_of(later))) }
     hash = hash_of(key)
     place = @search(hash, _ => false)
     @slots[place] = @slot_for(hash, number)
+    @places = proof_only(@places + [place])
   }
 }
 
 // Returns the place of the key's slot, or of the empty one where it would go.
 inline fn Index.place_of(self, key: Key, hash: u64) -> Size {
+  proved require is_power_of_two(@slots.size), hash == hashed(key)
+  proved require every number in 0..@keys.size { @can_find(number) }
+  claim result < @slots.size, (@slots[result] != 0) == @keys.has(key)
+  claim @slots[result] == 0 or @keys.get(number_in(@slots[result], @slots.size)) == key
+  claim every passed in 0..@slots.size {
+    if is_between(home_of(hash, @slots.size), passed, result) { @slots[passed] != 0 }
+  }
+
   @search(hash, number => is_same(@keys[number], key))
 }
 
 // Returns the place of the first slot that agrees with the hash and is wanted, or is empty.
 inline fn Index.search(self, hash: u64, is_wanted: fn(MarkNumber) -> Bool) -> Size {
+  proved require is_power_of_two(@slots.size)
+  claim result < @slots.size
+  claim @slots[result] == 0 or is_wanted(number_in(@slots[result], @slots.size))
+  claim every passed in 0..@slots.size {
+    if is_between(home_of(hash, @slots.size), passed, result) {
+      @slots[passed] != 0
+        and not (agrees(@slots[passed], hash, @slots.size)
+          and is_wanted(number_in(@slots[passed], @slots.size)))
+    }
+  }
+
   var place = @home(hash)
   while @slots[place] != 0 {
+    invariant 0 <= place < @slots.size
+    invariant every passed in 0..@slots.size {
+      if is_between(home_of(hash, @slots.size), passed, place) {
+        @slots[passed] != 0
+          and not (agrees(@slots[passed], hash, @slots.size)
+            and is_wanted(number_in(@slots[passed], @slots.size)))
+      }
+    }
+
+    proof unfold agrees(@slots[place], hash, @slots.size)
+    proof next_place(place, @slots.size)
     if (@slots[place] ^ u32(hash >> 32)) <= @number_mask() and is_wanted(@number_at(place)) {
       break
     }
@@ -144,33 +272,57 @@ inline fn Index.search(self, hash: u64, is_wanted: fn(MarkNumber) -> Bool) -> Si
   place
 }
 
-inline fn Index.home(self, hash: u64) -> Size { Int.wrap(hash) & (@slots.size - 1) }
+inline fn Index.home(self, hash: u64) -> Size {
+  claim if @slots.size > 0 { result == home_of(hash, @slots.size) }
+
+  Int.wrap(hash) & (@slots.size - 1)
+}
 
 inline fn Index.number_mask(self) -> u32 { u32(min(@slots.size - 1, u32.max_value())) }
 
 inline fn Index.slot_for(self, hash: u64, number: Size) -> u32 {
+  proved require is_power_of_two(@slots.size), number + 1 < @slots.size
+  claim result != 0, agrees(result, hash, @slots.size), number_in(result, @slots.size) == number
+
+  proof if number < u32.max_value() { slot_reads_back(hash, u32(number + 1), @slots.size) }
   (u32(hash >> 32) & ~@number_mask()) | u32(number + 1)
 }
 
 // An empty slot's number wraps round to one that no key has.
-inline fn Index.number_at(self, place: Size) -> MarkNumber { (@slots[place] & @number_mask()) -% 1 }
+inline fn Index.number_at(self, place: Size) -> MarkNumber {
+  claim place < @slots.size and result == number_in(@slots[place], @slots.size)
 
-// The key has to be blank.
+  (@slots[place] & @number_mask()) -% 1
+}
+
 inline fn write_short_key(mark: [u8], edit key: Key) {
   require mark.size <= longest_short
+  proved require key == blank_key
+  claim is_short_key(key, mark)
 
   key[..mark.size].copy_from(mark)
   key[23] = u8(mark.size)
 }
 
 fn long_key(mark: [u8], position: Size) -> Key {
+  claim if position < 1 << 56 { is_long_key(result, mark, position) }
+
   var key = blank_key
   key[..16].copy_from(mark[..16])
   key.store_be64(16, (u64(position) << 8) | long_tag)
+  proof last_word_of(key)
   key
 }
 
 inline fn is_same(a: Key, b: Key) -> Bool {
+  claim result == (a == b)
+
+  proof {
+    loads_same(a, 0, b, 0)
+    loads_same(a, 8, b, 8)
+    loads_same(a, 16, b, 16)
+  }
+
   var differences: u64 = 0
   for word in 0..3 { differences |= a.load_le64(8 * word) ^ b.load_le64(8 * word) }
   differences == 0

@@ -41,12 +41,26 @@ test "the loans can end at the edge of a batch, or fill many" {
   expect_shelved(List.filled_by(each(31, 32, 33, 96, 16_000), _ => "{rng.below(12_000)}"))
 }
 
-test "a full catalog would still know the marks that it has" (seed: u32) {
-  var rng = random.new(seed), catalog = Catalog.new(), added = Set<Text>()
-  for mark in similar_marks(edit rng, 100) {
-    expect catalog.has_numbered(mark) == added.has(mark)
-    catalog.add(mark)
-    catalog.start_next_batch()
-    added.add(mark)
+test "a catalog fills up at exactly its capacity, and still takes the marks that it has" (
+  seed: u32,
+  size: u8,
+) {
+  capacity = 1 + Int(size)
+  var rng = random.new(seed), catalog = Catalog.new(capacity), added = List<Text>()
+  var known = Set<Text>()
+
+  // Each mark is offered twice, since a known one has to be found once the catalog is full.
+  marks = similar_marks(edit rng, 3 * capacity)
+  for mark in marks + marks {
+    has_room = known.size < capacity or known.has(mark)
+    expect catalog.has_room_for(mark) == has_room
+    if has_room {
+      catalog.add(mark)
+      added.push(mark)
+      known.add(mark)
+    }
   }
+
+  Shelved { text, starts, sequence, .. } = catalog.finish()
+  expect sequence.map(number => Text(text[starts[number]..starts[number + 1]])) == added
 }

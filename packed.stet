@@ -1,10 +1,22 @@
 // A fixed table of numbers, in which each column takes only the bits that its largest number needs.
+part proofs/packed
+
+import ./bit_lists { bit_at, lowest_bits, no_bits_past_width, shifted_up, word_holds }
 
 pub type Table<n> {
   // The rows, and then some spare bytes, so that any number can be read by loading a word.
   bytes: List<u8>,
   row_size: Int where 1 <= it <= 255,
   columns: [Column; n],
+}
+
+// The number in a row and a column, for claims.
+pub spec fn Table.cell(self, row: Int, column: Int) -> Int {
+  opaque
+
+  claim 0 <= result < 1 << 57
+
+  if 0 <= column < n { field(@bytes, row * @row_size, @columns[column]) } else { 0 }
 }
 
 // Where a column starts in its row, and which bits from there are its own.
@@ -19,31 +31,87 @@ pub inline fn Table.filled_by(
   largest: [Size; n],
   row_at: pure fn(Size) -> [Size; n],
 ) -> Table<n> {
+  claim every row in 0..rows {
+    every column in 0..n { result.cell(row, column) == row_at(row)[column] }
+  }
+
   var columns = [Column { byte: 0, bit: 0, mask: 0 }; n], bits = 0
   for at, number in largest {
+    invariant bits == width_before(largest, at)
+    invariant every done in 0..at { is_column(columns[done], largest, done) }
+
     columns[at] = Column { byte: u8(bits / 8), bit: bits % 8, mask: (1 << number.bit_width()) - 1 }
     bits += number.bit_width()
   }
 
   row_size = max(bits.ceil_div(8), 1)
+  prove width_before(largest, n) <= 8 * row_size
   var bytes = List.filled(rows * row_size + 9, u8(0))
   bytes[..rows * row_size].parallel_chunks(rows_per_task * row_size, (start, edit chunk) => {
+    invariant every done in 0..rows {
+      if done * row_size < start { has_row(bytes, row_size, done, row_at(done), largest) }
+    }
+
     first = start / row_size
     for row in 0..chunk.size / row_size {
+      invariant every done in 0..row {
+        has_row(chunk, row_size, done, row_at(first + done), largest)
+      }
+
       pack(row_at(first + row), largest, edit chunk.chunk(row, row_size))
     }
   })
+
+  prove every row in 0..rows { has_row(bytes, row_size, row, row_at(row), largest) }
+  prove every row in 0..rows {
+    every at in 0..n { field(bytes, row * row_size, columns[at]) == row_at(row)[at] }
+  } by {
+    row_reads_back(bytes, rows, row, row_size, row_at(row), largest, columns[at], at)
+  }
 
   Table { bytes, row_size, columns }
 }
 
 inline fn pack<n>(numbers: [Size; n], largest: [Size; n], edit row: [u8]) {
+  claim has_packed(row, numbers, largest)
+
   var pending: u64 = 0, bits = 0, at = 0
   for column, number in numbers {
+    invariant 0 <= bits < 8
+      and 0 <= at <= row.size
+      and 8 * at + bits == width_before(largest, column)
+    invariant every done in 0..column { numbers[done] <= largest[done] }
+    invariant every k in 0..8 * at { byte_bit(row, k) == row_bits(numbers, largest, column)[k] }
+    invariant word_holds(pending, row_bits(numbers, largest, column), 8 * at)
+
     if number > largest[column] { panic("a number is too large for its column") }
+    spec longer = row_bits(numbers, largest, column + 1)
+    proof fits_width(number, largest[column])
+    prove every k in largest[column].bit_width()..64 { not has_bit(u64(number), k) } by {
+      no_bits_past_width(u64(number), k)
+    }
+
+    prove every k in 0..64 {
+      has_bit(pending | (u64(number) <<% bits), k) == bit_at(longer, 8 * at + k)
+    } by {
+      shifted_up(pending, u64(number), bits, k)
+    }
+
     pending |= u64(number) <<% bits
     bits += largest[column].bit_width()
     while bits >= 8 {
+      invariant 0 <= bits <= 64 and 0 <= at <= row.size and 8 * at + bits == longer.size
+      invariant every k in 0..8 * at { byte_bit(row, k) == longer[k] }
+      invariant word_holds(pending, longer, 8 * at)
+
+      prove every k in 0..8 { has_bit(u8.wrap(pending), k) == longer[8 * at + k] } by {
+        bit_of_low_byte(pending, k)
+      }
+
+      prove every k in 0..64 { has_bit(pending >> 8, k) == bit_at(longer, 8 * at + 8 + k) } by {
+        bit_of_low_byte(pending, k)
+      }
+
       row[at] = u8.wrap(pending)
       pending >>= 8
       bits -= 8
@@ -52,9 +120,12 @@ inline fn pack<n>(numbers: [Size; n], largest: [Size; n], edit row: [u8]) {
   }
 
   if bits > 0 { row[at] = u8(pending) }
+  proof unfold has_packed(row, numbers, largest)
 }
 
 pub inline fn Table.get(self, row: Int, column: Size) -> Int {
+  claim result == @cell(row, column)
+
   Column { byte, bit, mask } = @columns[column]
   Int.wrap(@bytes.load_le64(row * @row_size + byte) >> bit) & mask
 }

@@ -17,7 +17,7 @@ type Card { first: u64, second: u32, number: MarkNumber }
 
 pub fn Catalog.finish(take self) -> Shelved {
   var catalog = self
-  catalog.number_waiting()
+  catalog.index.number_more(catalog.batch[..catalog.waiting], edit catalog.numbered)
   Catalog { index, long_marks, numbered, .. } = take catalog
   Index { keys, .. } = take index
 
