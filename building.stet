@@ -14,7 +14,7 @@ type Run { bits: BitWriter, left_marks: List<u32> }
 
 // A node with over `task_size` loans may have its two sides built on different cores.
 pub fn Trie.new(take shelved: Shelved, task_size: Size = 65_536) -> Trie {
-  Shelved { text, starts, loans_before, sequence } = take shelved
+  Shelved { text, starts, loans_before, sequence, .. } = take shelved
   shelf = Shelf(text, take starts)
   shared = spreading.sizes(shelf.size, mark => {
     shelf.bytes(max(mark - 1, 0)).common_prefix(shelf.bytes(mark)).size

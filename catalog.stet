@@ -2,7 +2,7 @@
 //
 // A large library's marks don't fit in the processor's caches, so looking up one at a time would be
 // nearly all waiting. They're collected instead, and looked up a batch at a time.
-part shelving, proofs/catalog
+part shelving, proofs/catalog, proofs/shelving
 
 import parallel
 import ./spreading
@@ -43,6 +43,7 @@ pub type Catalog {
   claim are_keys_of(@batch[..@waiting], @added[@numbered.size..], @long_marks)
   claim every at in @waiting..@batch.size { @batch[at] == blank_key }
   claim every mark, _ in @long_marks { @added.has(mark) }
+  claim different(@added).size <= @capacity
   // The batch is never larger than the room that's left, so `has_room_for` can ignore it.
   claim @index.keys.size <= @capacity, @batch.size <= max(@capacity - @index.keys.size, 1)
 

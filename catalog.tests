@@ -16,7 +16,7 @@ fn expect_shelved(marks: [Text]) {
     catalog.add(mark)
   }
 
-  Shelved { text, starts, loans_before, sequence } = catalog.finish()
+  Shelved { text, starts, loans_before, sequence, .. } = catalog.finish()
   shelf = List.filled_by(starts.size - 1, number => Text(text[starts[number]..starts[number + 1]]))
   expect shelf == Set.of(marks).keys().sorted()
   expect sequence.map(number => shelf[number]) == marks

@@ -10,64 +10,206 @@ pub data Shelved {
   loans_before: List<Size>,
   // Each loan's mark, in time order.
   sequence: List<MarkNumber>,
+  marks: ProofOnly<List<Text>>,
+}
+
+pub spec fn Shelved.is_valid(self) -> Bool {
+  spells(@text, @starts, @marks)
+    and is_in_shelf_order(@marks)
+    and @marks.size <= u32.max_value()
+    and (every number in @sequence { number < @marks.size })
+    and @loans_before.size == @marks.size + 1
+    and every mark in 0..@loans_before.size { @loans_before[mark] == loans_below(@sequence, mark) }
+}
+
+pub spec fn spells(text: [u8], starts: [Size], marks: [Text]) -> Bool {
+  starts.size == marks.size + 1 and every at in 0..marks.size {
+    starts[at] <= starts[at + 1] <= text.size
+      and text[starts[at]..starts[at + 1]] == marks[at].bytes
+  }
+}
+
+// No mark comes twice, either.
+pub spec fn is_in_shelf_order(marks: [Text]) -> Bool {
+  opaque
+
+  every j in 0..marks.size {
+    every i in 0..j { marks[i].bytes.less(marks[j].bytes) }
+  }
+}
+
+pub spec fn loans_below(sequence: [MarkNumber], mark: Int) -> Int {
+  sequence.count(each => each < mark)
 }
 
 // A mark to be sorted. Its first twelve bytes settle most comparisons.
 type Card { first: u64, second: u32, number: MarkNumber }
 
 pub fn Catalog.finish(take self) -> Shelved {
-  var catalog = self
-  catalog.index.number_more(catalog.batch[..catalog.waiting], edit catalog.numbered)
-  Catalog { index, long_marks, numbered, .. } = take catalog
+  claim result.is_valid(), result.sequence.size == @added.size
+  claim every at in 0..@added.size { result.marks[result.sequence[at]] == @added[at] }
+
+  spec added = @added
+  marks: ProofOnly<List<Text>> = proof_only(different(added))
+  spec seen = @index.seen + @batch[..@waiting]
+  prove are_keys_of(seen, added, @long_marks)
+  proof different_keys(seen, added, @long_marks)
+  proof different_grows(seen, @numbered.size)
+  var index = take @index, numbered = take @numbered
+  index.number_more(@batch[..@waiting], edit numbered)
+  long_marks = take @long_marks
   Index { keys, .. } = take index
+  prove every at in 0..added.size { marks.get(numbered[at]) == added[at] } by {
+    keys_match_marks(keys[numbered[at]], marks[numbered[at]], seen[at], added[at], long_marks)
+  }
 
   (cards, loans) = spreading.both(
     numbered.size,
-    () => sorted_cards(keys, long_marks),
+    () => sorted_cards(keys, long_marks, marks),
     () => loans_of_each(keys.size, numbered),
   )
 
   ((text, starts), (places, loans_before)) = spreading.both(
     cards.size,
-    () => spelled_out(cards, keys, long_marks),
+    () => spelled_out(cards, keys, long_marks, marks),
     () => (places_of(cards), running_totals(cards, loans)),
   )
 
-  var sequence = numbered
+  spec before = numbered
+  sequence = renumbered(numbered, places)
+  prove every at in 0..before.size {
+    sequence[at] < cards.size and cards[sequence[at]].number == before[at]
+  }
+
+  prove every at in 0..cards.size {
+    loans[cards[at].number] == sequence.count(each => each == at)
+  } by {
+    renumbering_keeps_counts(before, sequence, cards[at].number, at)
+  }
+
+  prove every mark in 0..loans_before.size {
+    loans_before[mark] == loans_below(sequence, mark)
+  } by {
+    totals_count_loans(loans_before, sequence, mark)
+  }
+
+  Shelved { text, starts, loans_before, sequence, marks: proof_only(marks_on(cards, marks)) }
+}
+
+fn renumbered(take numbers: List<MarkNumber>, places: [MarkNumber]) -> List<MarkNumber> {
+  claim result.size == numbers.size
+  claim every at in 0..numbers.size { places.get(numbers[at]) == result[at] }
+
+  var sequence = numbers
   sequence.parallel_chunks(65_536, (_, edit chunk) => {
     for edit number in chunk { number = places[number] }
   })
 
-  Shelved { text, starts, loans_before, sequence }
+  sequence
 }
 
 fn loans_of_each(marks: Size, sequence: [MarkNumber]) -> List<Size> {
+  claim result.size == marks
+  claim every mark in 0..marks { result[mark] == sequence.count(each => each == mark) }
+
   var loans = List.filled(marks, Size(0))
-  for number in sequence { loans[number] += 1 }
+  for at, number in sequence {
+    invariant every mark in 0..marks { loans[mark] == sequence[..at].count(each => each == mark) }
+
+    loans[number] += 1
+  }
+
   loans
 }
 
-fn sorted_cards(keys: [Key], long_marks: Map<Text, ()>) -> List<Card> {
+fn sorted_cards(
+  keys: [Key],
+  long_marks: Map<Text, ()>,
+  marks: ProofOnly<List<Text>>,
+) -> List<Card> {
+  proved require are_keys_of(keys, marks, long_marks), keys.size <= u32.max_value()
+  proved require every j in 0..marks.size {
+    every i in 0..j { marks[i] != marks[j] }
+  }
+
+  claim result.size == keys.size, is_deck(result), is_in_shelf_order(marks_on(result, marks))
+
   var cards = List.filled_by(keys.size, at => {
     Card { first: keys[at].load_be64(0), second: keys[at].load_be32(8), number: MarkNumber(at) }
   })
 
-  parallel.sort_with(edit cards, (a, b) => {
-    if (a.first == b.first) & (a.second == b.second) {
-      return spelling(keys[a.number], long_marks).less(spelling(keys[b.number], long_marks))
+  spec unsorted = cards
+  prove every card in cards { is_card_for(card, keys) }
+  prove every a in cards {
+    every b in cards {
+      is_before(a, b, keys, long_marks, marks) == marks[a.number].bytes.less(marks[b.number].bytes)
     }
+  }
 
-    (a.first < b.first) | ((a.first == b.first) & (a.second < b.second))
-  })
+  prove is_strict_weak_order(cards, (a, b) => marks[a.number].bytes.less(marks[b.number].bytes))
+  prove is_strict_weak_order(cards, (a, b) => is_before(a, b, keys, long_marks, marks))
+  parallel.sort_with(edit cards, (a, b) => is_before(a, b, keys, long_marks, marks))
+  proof permutation_has_same_items(cards, unsorted)
+  proof permutation_distinct(cards, unsorted, card => card.number)
+  prove every card in cards { is_card_for(card, keys) }
+  prove every number in 0..cards.size {
+    any card in cards { card.number == number }
+  } by {
+    prove unsorted[number].number == number
+  }
+
+  prove is_deck(cards)
+  prove every j in 0..cards.size {
+    every i in 0..j {
+      not marks[cards[j].number].bytes.less(marks[cards[i].number].bytes)
+    }
+  }
 
   cards
 }
 
+inline fn is_before(
+  a: Card,
+  b: Card,
+  keys: [Key],
+  long_marks: Map<Text, ()>,
+  marks: ProofOnly<List<Text>>,
+) -> Bool {
+  claim if are_keys_of(keys, marks, long_marks) and is_card_for(a, keys) and is_card_for(b, keys) {
+    result == marks[a.number].bytes.less(marks[b.number].bytes)
+  }
+
+  proof if are_keys_of(keys, marks, long_marks) and is_card_for(a, keys) and is_card_for(b, keys) {
+    cards_keep_order(keys[a.number], marks[a.number], keys[b.number], marks[b.number], long_marks)
+  }
+
+  if (a.first == b.first) & (a.second == b.second) {
+    return spelling(keys[a.number], long_marks).less(spelling(keys[b.number], long_marks))
+  }
+
+  (a.first < b.first) | ((a.first == b.first) & (a.second < b.second))
+}
+
 // Returns the marks end to end, and where each starts.
-fn spelled_out(cards: [Card], keys: [Key], long_marks: Map<Text, ()>) -> (Text, List<Size>) {
+fn spelled_out(
+  cards: [Card],
+  keys: [Key],
+  long_marks: Map<Text, ()>,
+  marks: ProofOnly<List<Text>>,
+) -> (Text, List<Size>) {
+  proved require are_keys_of(keys, marks, long_marks),
+    every card in cards { card.number < marks.size }
+  claim spells(result.0, result.1, marks_on(cards, marks))
+
   var bytes = List<u8>(), starts = List.filled(cards.size + 1, Size(0))
   bytes.reserve_exact(keys.sum(key => spelling(key, long_marks).size))
   for place, card in cards {
+    invariant starts[place] == bytes.size and starts.size == cards.size + 1
+    invariant every at in 0..place {
+      starts[at] <= starts[at + 1] <= bytes.size
+        and bytes[starts[at]..starts[at + 1]] == marks[cards[at].number].bytes
+    }
+
     if cards.get(place + 32) is some(later) { keys.prefetch(later.number) }
     bytes.extend(spelling(keys[card.number], long_marks))
     starts[place + 1] = bytes.size
@@ -78,18 +220,37 @@ fn spelled_out(cards: [Card], keys: [Key], long_marks: Map<Text, ()>) -> (Text, 
 
 // Returns each mark's new number, by its old one.
 fn places_of(cards: [Card]) -> List<MarkNumber> {
+  proved require is_deck(cards)
+  claim result.size == cards.size
+  claim every place in 0..cards.size { result[cards[place].number] == place }
+
   var places = List.filled(cards.size, MarkNumber(0))
-  for place, card in cards { places[card.number] = MarkNumber(place) }
+  for place, card in cards {
+    invariant every done in 0..place { places[cards[done].number] == done }
+
+    places[card.number] = MarkNumber(place)
+  }
+
   places
 }
 
 fn running_totals(cards: [Card], loans: [Size]) -> List<Size> {
+  claim result.size == cards.size + 1, result[0] == 0
+  claim every place in 0..cards.size {
+    loans.get(cards[place].number) == result[place + 1] - result[place]
+  }
+
   var totals = List.filled(cards.size + 1, Size(0))
   for place, card in cards { totals[place + 1] = totals[place] + loans[card.number] }
   totals
 }
 
 inline fn spelling(key: read Key, long_marks: Map<Text, ()>) -> [u8] {
+  claim every mark: Text {
+    if is_key_of(key, mark, long_marks) { result == mark.bytes }
+  }
+
+  proof last_word_of(key)
   if key[23] != long_tag { return key[..key[23]] }
   long_marks.key_at(Int(key.load_be64(16) >> 8)).bytes
 }
