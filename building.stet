@@ -14,8 +14,10 @@ type Run { bits: BitWriter, left_marks: List<u32> }
 
 // A node with over `task_size` loans may have its two sides built on different cores.
 pub fn Trie.new(take shelved: Shelved, task_size: Size = 65_536) -> Trie {
-  Shelved { text, starts, loans_before, sequence, .. } = take shelved
-  shelf = Shelf(text, take starts)
+  proved require shelved.is_valid()
+
+  Shelved { text, starts, loans_before, sequence, marks } = take shelved
+  shelf = Shelf(text, take starts, marks)
   shared = spreading.sizes(shelf.size, mark => {
     shelf.bytes(max(mark - 1, 0)).common_prefix(shelf.bytes(mark)).size
   })
@@ -199,9 +201,13 @@ fn Plan.forks(self, shelf: Shelf, left_marks: [u32], bits: Size) -> Table<5> {
   // A shared beginning may end inside a character, which makes its first byte spare too.
   largest: [Size; 5] = [u8.max_value(), bits, shelf.size, shelf.longest, shelf.most_spare + 1]
   Table<5>.filled_by(left_marks.size, largest, fork => {
-    divide = Int(first_marks[fork]) + left_marks[fork]
-    mark = shelf.bytes(divide)
-    shared = @shared[divide]
-    [mark[shared], shifts[fork], left_marks[fork], shared, shared - levels_in(mark[..shared])]
+    @row(shelf, first_marks[fork], left_marks[fork], shifts[fork])
   })
+}
+
+fn Plan.row(self, shelf: Shelf, first_mark: MarkNumber, left_marks: u32, shift: Size) -> [Size; 5] {
+  divide = Int(first_mark) + left_marks
+  mark = shelf.bytes(divide)
+  shared = @shared[divide]
+  [mark[shared], shift, left_marks, shared, shared - levels_before(mark, shared)]
 }

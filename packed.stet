@@ -19,6 +19,14 @@ pub spec fn Table.cell(self, row: Int, column: Int) -> Int {
   if 0 <= column < n { field(@bytes, row * @row_size, @columns[column]) } else { 0 }
 }
 
+pub spec fn Table.row(self, row: Int) -> List<Int> {
+  opaque
+
+  claim result.size == n, every column in 0..n { result[column] == @cell(row, column) }
+
+  range_list(0, n).map(column => @cell(row, column))
+}
+
 // Where a column starts in its row, and which bits from there are its own.
 type Column { byte: u8, bit: BitInByte, mask: Int where 0 <= it < 1 << 57 }
 type BitInByte = Int where 0 <= it < 8
@@ -31,9 +39,7 @@ pub inline fn Table.filled_by(
   largest: [Size; n],
   row_at: pure fn(Size) -> [Size; n],
 ) -> Table<n> {
-  claim every row in 0..rows {
-    every column in 0..n { result.cell(row, column) == row_at(row)[column] }
-  }
+  claim every row in 0..rows { result.row(row) == row_at(row) }
 
   var columns = [Column { byte: 0, bit: 0, mask: 0 }; n], bits = 0
   for at, number in largest {
@@ -62,14 +68,16 @@ pub inline fn Table.filled_by(
     }
   })
 
-  prove every row in 0..rows { has_row(bytes, row_size, row, row_at(row), largest) }
+  packed = Table { bytes, row_size, columns }
   prove every row in 0..rows {
-    every at in 0..n { field(bytes, row * row_size, columns[at]) == row_at(row)[at] }
+    every numbers: List<Int> {
+      if has_row(packed.bytes, row_size, row, numbers, largest) { packed.row(row) == numbers }
+    }
   } by {
-    row_reads_back(bytes, rows, row, row_size, row_at(row), largest, columns[at], at)
+    rows_read_back(packed, rows, row, numbers, largest)
   }
 
-  Table { bytes, row_size, columns }
+  packed
 }
 
 inline fn pack<n>(numbers: [Size; n], largest: [Size; n], edit row: [u8]) {

@@ -1,4 +1,6 @@
 // Each different shelf mark once, in byte order.
+import ./catalog { spells }
+import ./levels { level_count, levels_in }
 import ./packed { Table }
 import ./spreading
 
@@ -10,6 +12,18 @@ pub type Shelf {
   pub readonly longest: Size,
   // The most bytes that any mark has beyond one for each of its levels.
   pub readonly most_spare: Size,
+  pub readonly marks: ProofOnly<List<Text>>,
+}
+  claim @size == @marks.size
+  claim every number in 0..@size { has_mark(@text, @rows, number, @marks[number]) }
+
+spec fn has_mark(text: [u8], rows: Table<2>, number: Int, mark: [u8]) -> Bool {
+  opaque
+
+  (start, end) = (rows.cell(number, start_column), rows.cell(number + 1, start_column))
+  start <= end <= text.size
+    and text[start..end] == mark
+    and rows.cell(number, levels_column) == level_count(mark)
 }
 
 // Where a mark starts in the text, and how many levels it has.
@@ -17,7 +31,10 @@ const start_column = 0
 const levels_column = 1
 
 // `starts` has where each mark starts in the text, and then where the last one ends.
-pub fn Shelf.new(take text: Text, starts: [Size]) -> Shelf {
+pub fn Shelf.new(take text: Text, starts: [Size], marks: ProofOnly<List<Text>>) -> Shelf {
+  proved require spells(text, starts, marks)
+  claim result.marks == marks
+
   size = starts.size - 1
   levels = spreading.sizes(size, at => levels_in(text.bytes[starts[at]..starts[at + 1]]))
   var longest = 0, most_spare = 0
@@ -30,17 +47,36 @@ pub fn Shelf.new(take text: Text, starts: [Size]) -> Shelf {
     [starts[at], if at < size { levels[at] } else { 0 }]
   })
 
-  Shelf { text, rows, size, longest, most_spare }
+  prove every at in 0..size { levels[at] == level_count(marks[at]) }
+  prove every at in 0..size + 1 { rows.cell(at, start_column) == starts[at] } by {
+    prove rows.row(at)[0] == starts[at]
+  }
+
+  prove every at in 0..size { rows.cell(at, levels_column) == levels[at] } by {
+    prove rows.row(at)[1] == levels[at]
+  }
+
+  Shelf { text, rows, size, longest, most_spare, marks }
 }
 
-pub inline fn Shelf.mark(self, number: Int) -> Str { @text[@start(number)..@start(number + 1)] }
+pub inline fn Shelf.mark(self, number: Int) -> Str {
+  claim if 0 <= number < @size { result == @marks[number] }
+
+  @text[@start(number)..@start(number + 1)]
+}
 
 // The same as `mark`, without reading the text to see that it's cut between characters.
 pub inline fn Shelf.bytes(self, number: Int) -> [u8] {
+  claim if 0 <= number < @size { result == @marks[number].bytes }
+
   @text.bytes[@start(number)..@start(number + 1)]
 }
 
-pub inline fn Shelf.levels(self, number: Int) -> Int { @rows.get(number, levels_column) }
+pub inline fn Shelf.levels(self, number: Int) -> Int {
+  claim if 0 <= number < @size { result == level_count(@marks[number]) }
+
+  @rows.get(number, levels_column)
+}
 
 // Starts loading the two rows that say where a mark is. They may be in two cache lines.
 pub inline fn Shelf.prefetch_row(self, number: Int) {
@@ -66,22 +102,3 @@ pub inline fn Shelf.prefetch_text(self, first: Size, marks: Size) {
 }
 
 inline fn Shelf.start(self, number: Int) -> Int { @rows.get(number, start_column) }
-
-// Counts the levels of a subject's name. Each ends with a character that isn't ASCII spacing or
-// punctuation. A character that's cut short isn't counted.
-pub fn levels_in(beginning: [u8]) -> Size { beginning.trim_partial_char().count(starts_level) }
-
-// Returns a mark's first `start` bytes and then some more levels, which it has to have.
-pub inline fn with_more_levels(mark: Str, start: Size, levels: Size) -> Str {
-  var end = start, passed = 0
-  while passed < levels {
-    passed += Int(starts_level(mark[end]))
-    end += 1
-  }
-
-  while not mark.is_boundary(end) { end += 1 }
-  mark[..end]
-}
-
-// Whether it's a digit, a letter, or the first byte of a character beyond ASCII.
-inline fn starts_level(byte: u8) -> Bool { byte.is_digit() | byte.is_letter() | (byte >= 0xc0) }

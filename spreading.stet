@@ -6,6 +6,8 @@ const items_per_task = 8192
 
 // Returns the list of `size_at(0)` to `size_at(count - 1)`.
 pub inline fn sizes(count: Size, size_at: pure fn(Size) -> Size) -> List<Size> {
+  claim result.size == count, every at in 0..count { result[at] == size_at(at) }
+
   var list = List.filled(count, Size(0))
   list.parallel_chunks(items_per_task, (start, edit chunk) => {
     for at in 0..chunk.size { chunk[at] = size_at(start + at) }

@@ -13,8 +13,9 @@ import parallel
 import ./bit_vector { BitVector, BitWriter, block_bits }
 import ./calendar { Span }
 import ./catalog { MarkNumber, Shelved }
+import ./levels { levels_before, levels_in, with_more_levels }
 import ./packed { Table }
-import ./shelf { Shelf, levels_in, with_more_levels }
+import ./shelf { Shelf }
 import ./spreading
 
 // Building hands the two sides of a fork to different cores, down to this level.

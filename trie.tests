@@ -7,13 +7,17 @@ fn any_loans(seed: Int, size: Size) -> Shelved {
   catalog.finish()
 }
 
+fn marks_of(trie: Trie) -> List<(Text, Int)> {
+  List.filled_by(trie.shelf.size, at => (Text(trie.shelf.mark(at)), trie.shelf.levels(at)))
+}
+
 fn bits_of(trie: Trie) -> List<Bool> { List.filled_by(trie.bits.size, at => trie.bits.is_one(at)) }
 
 test "a trie is the same however its building is shared out" (seed: u32, size: u8, task_size: u8) {
   shelved = any_loans(seed, 3 * Int(size))
   (shared_out, whole) = (Trie(shelved, task_size), Trie(shelved))
-  expect shared_out.shelf == whole.shelf and shared_out.forks == whole.forks
-  expect bits_of(shared_out) == bits_of(whole)
+  expect marks_of(shared_out) == marks_of(whole)
+  expect shared_out.forks == whole.forks and bits_of(shared_out) == bits_of(whole)
 }
 
 test "a span is read back however its unpacking is shared out" (

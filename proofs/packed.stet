@@ -151,3 +151,30 @@ proof fn row_reads_back<n>(
 
   masked_bits(word, column.bit, width, numbers[at])
 }
+
+proof fn rows_read_back<n>(
+  packed: Table<n>,
+  rows: Int,
+  row: Int,
+  numbers: [Int],
+  largest: [Size; n],
+) {
+  require 0 <= row < rows, rows * packed.row_size + 8 <= packed.bytes.size
+  require width_before(largest, n) <= 8 * packed.row_size
+  require has_row(packed.bytes, packed.row_size, row, numbers, largest)
+  require every at in 0..n { is_column(packed.columns[at], largest, at) }
+  claim packed.row(row) == numbers
+
+  prove every at in 0..n { numbers.get(at) == packed.cell(row, at) } by {
+    row_reads_back(
+      packed.bytes,
+      rows,
+      row,
+      packed.row_size,
+      numbers,
+      largest,
+      packed.columns[at],
+      at,
+    )
+  }
+}

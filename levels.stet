@@ -1,0 +1,101 @@
+// The levels of a subject's name. Each ends with a character that isn't ASCII spacing or
+// punctuation, so 512.5 has four.
+part proofs/levels
+
+// The number of letters, digits and characters beyond ASCII.
+pub spec fn level_count(name: [u8]) -> Int {
+  name.count(byte => byte is '0'..='9' | 'A'..='Z' | 'a'..='z' | 0xc0..=0xff)
+}
+
+// The name has this many levels, and would have fewer without its last character.
+pub spec fn is_name(name: [u8], levels: Int) -> Bool {
+  opaque
+
+  is_utf8(name) and level_count(name) == levels and every end in 0..name.size {
+    if name.is_boundary(end) { level_count(name[..end]) < levels }
+  }
+}
+
+// The beginning of a mark that has this many levels, or all of it if it has fewer.
+pub spec fn name_in(mark: [u8], levels: Int) -> [u8] {
+  opaque
+
+  claim result.is_prefix_of(mark)
+
+  mark[..name_end(mark, levels, 0)]
+}
+
+// The levels in the whole characters among a mark's first bytes.
+pub spec fn whole_levels(mark: [u8], end: Int) -> Int {
+  require 0 <= end <= mark.size
+  decreases end
+  claim 0 <= result <= end
+
+  if end == 0 or mark.is_boundary(end) {
+    level_count(mark[..end])
+  } else {
+    whole_levels(mark, end - 1)
+  }
+}
+
+pub fn levels_in(name: [u8]) -> Size {
+  claim result == level_count(name)
+
+  name.count(starts_level)
+}
+
+// Counts the levels in a mark's first bytes. A character that's cut short isn't counted.
+pub inline fn levels_before(mark: [u8], end: Size) -> Size {
+  require end < mark.size
+  claim result == whole_levels(mark, end)
+
+  var whole = end
+  while whole > 0 and mark[whole] is 0x80..=0xbf {
+    invariant whole <= end and whole_levels(mark, whole) == whole_levels(mark, end)
+
+    whole -= 1
+  }
+
+  levels_in(mark[..whole])
+}
+
+// Returns a mark's first `start` bytes and then some more levels, which it has to have.
+pub inline fn with_more_levels(mark: Str, start: Size, levels: Size) -> Str {
+  spec wanted = level_count(mark.bytes[..min(start, mark.size)]) + levels
+
+  claim if start <= mark.size and levels > 0 { result.bytes == name_in(mark, wanted) }
+
+  var end = start, passed = 0
+  while passed < levels {
+    invariant start <= end and 0 <= passed <= levels
+    invariant if start <= mark.size {
+      end <= mark.size and level_count(mark.bytes[..end]) == wanted - levels + passed
+    }
+
+    invariant if start <= mark.size and levels > 0 {
+      name_end(mark, wanted, 0) == name_end(mark, wanted, end)
+    } by {
+      if end == start and start <= mark.size and levels > 0 {
+        name_is_longer(mark, wanted, 0, start)
+      }
+    }
+
+    passed += Int(starts_level(mark[end]))
+    end += 1
+  }
+
+  while not mark.is_boundary(end) {
+    invariant if start <= mark.size and levels > 0 {
+      0 <= end <= mark.size
+        and level_count(mark.bytes[..end]) == wanted
+        and name_end(mark, wanted, 0) == name_end(mark, wanted, end)
+    }
+
+    end += 1
+  }
+
+  mark[..end]
+}
+
+// Whether it's a digit, a letter, or the first byte of a character beyond ASCII.
+inline fn starts_level(byte: u8) -> Bool { byte.is_digit() | byte.is_letter() | (byte >= 0xc0) }
