@@ -138,38 +138,89 @@ inline fn deal(
   edit spare: [MarkNumber],
   edit writer: BitWriter,
 ) {
+  spec before = old loans
+
+  claim loans == parted(before, first_right)
+  claim writer.list == old writer.list + sides_of(before, first_right)
+
   var left = 0, right = 0
   while left + right + 64 <= loans.size {
+    invariant 0 <= left and 0 <= right <= spare.size and left + right <= loans.size
+    invariant loans[..left] == dealt(before, first_right, false, left + right)
+    invariant spare[..right] == dealt(before, first_right, true, left + right)
+    invariant loans[left + right..] == before[left + right..]
+    invariant writer.list == old writer.list + sides_of(before, first_right)[..left + right]
+
     start = left + right
     group = loans[start..start + 64]
     word = masks.bitmask_x64(at => group[at] >= first_right)
+    prove every k in 0..64 { has_bit(word, k) == (before[start + k] >= first_right) }
+    prove every k in 0..64 { has_bit(~word, k) == (before[start + k] < first_right) } by {
+      inverted(word, k)
+    }
+
+    prove lowest_bits(word, 64) == sides_of(before, first_right)[start..start + 64]
     writer.add(word, 64)
     var ones = word, zeros = ~word
+    spec var passed = 0
     while ones != 0 {
+      invariant 0 <= passed <= 64 and are_to_come(ones, before, first_right, true, start, passed)
+      invariant 0 <= right <= spare.size
+        and spare[..right] == dealt(before, first_right, true, start + passed)
+
+      proof next_to_come(ones, before, first_right, true, start, passed)
+      spec passed = ones.trailing_zeros() + 1
       spare[right] = group[ones.trailing_zeros()]
       right += 1
       ones &= ones - 1
     }
 
+    proof none_to_come(before, first_right, true, start, passed)
+    spec passed = 0
     while zeros != 0 {
+      invariant 0 <= passed <= 64 and are_to_come(zeros, before, first_right, false, start, passed)
+      invariant 0 <= left <= start + passed
+        and loans[..left] == dealt(before, first_right, false, start + passed)
+      invariant loans[start + passed..] == before[start + passed..]
+
+      proof next_to_come(zeros, before, first_right, false, start, passed)
+      spec passed = zeros.trailing_zeros() + 1
       loans[left] = loans[start + zeros.trailing_zeros()]
       left += 1
       zeros &= zeros - 1
     }
+
+    proof none_to_come(before, first_right, false, start, passed)
+    proof all_are_dealt(before, first_right, start + 64)
   }
 
   start = left + right
   var word: u64 = 0
   for at in start..loans.size {
+    invariant 0 <= right <= min(at, spare.size)
+      and loans[..at - right] == dealt(before, first_right, false, at)
+    invariant spare[..right] == dealt(before, first_right, true, at) and loans[at..] == before[at..]
+    invariant every k in 0..64 {
+      has_bit(word, k) == (k < at - start and before[start + k] >= first_right)
+    }
+
     // The side can't be predicted, so the loan is written to both, and only one of them keeps it.
     mark = loans[at]
     side = Int(mark >= first_right)
+    prove every k in 0..64 {
+      has_bit(word | (u64(side) <<% (at - start)), k)
+        == (has_bit(word, k) or (k == at - start and side == 1))
+    } by {
+      with_bit(word, at - start, side, k)
+    }
+
     word |= u64(side) <<% (at - start)
     loans[at - right] = mark
     spare[right] = mark
     right += side
   }
 
+  prove lowest_bits(word, loans.size - start) == sides_of(before, first_right)[start..]
   writer.add(word, loans.size - start)
   loans[loans.size - right..].copy_from(spare[..right])
 }

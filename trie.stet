@@ -7,9 +7,11 @@
 //
 // A trie can be as deep as its marks are long, so nothing here recurses, except to share out work.
 part building, fetching, subdividing, unpacking
+part proofs/dealing
 
 import masks
 import parallel
+import ./bit_lists { lowest_bits }
 import ./bit_vector { BitVector, BitWriter, block_bits }
 import ./calendar { Span }
 import ./catalog { MarkNumber, Shelved }
