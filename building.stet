@@ -7,7 +7,12 @@ type Plan {
   loans_before: List<Size>,
   // For each mark but the first, the number of bytes that it shares with the one before.
   shared: List<Size>,
+  marks: ProofOnly<List<Text>>,
+  sequence: ProofOnly<List<MarkNumber>>,
 }
+  claim @loans_before.size == @marks.size + 1, @shared.size == @marks.size <= u32.max_value()
+  claim every mark in 0..@loans_before.size { @loans_before[mark] == loans_below(@sequence, mark) }
+  claim every mark in 1..@marks.size { share(@marks[mark - 1], @marks[mark], @shared[mark]) }
 
 // Some forks that follow each other in the trie: their bits, and each one's marks on the left.
 type Run { bits: BitWriter, left_marks: List<u32> }
@@ -15,6 +20,10 @@ type Run { bits: BitWriter, left_marks: List<u32> }
 // A node with over `task_size` loans may have its two sides built on different cores.
 pub fn Trie.new(take shelved: Shelved, task_size: Size = 65_536) -> Trie {
   proved require shelved.is_valid()
+  claim result.sequence == shelved.sequence
+  claim every at in 0..shelved.sequence.size {
+    result.marks()[at] == shelved.marks[shelved.sequence[at]]
+  }
 
   Shelved { text, starts, loans_before, sequence, marks } = take shelved
   shelf = Shelf(text, take starts, marks)
@@ -22,33 +31,72 @@ pub fn Trie.new(take shelved: Shelved, task_size: Size = 65_536) -> Trie {
     shelf.bytes(max(mark - 1, 0)).common_prefix(shelf.bytes(mark)).size
   })
 
-  plan = Plan { loans_before, shared }
+  plan = Plan { loans_before, shared, marks, sequence: proof_only(sequence) }
+  proof root_has_all_loans(root_of(shelf), sequence, sequence.size)
   runs = plan.grow_all(root_of(shelf), sequence, task_size)
   size = runs.sum(run => run.bits.size)
+  proof whole_run(plan, left_marks_in(runs), bits_in(runs))
   (forks, bits) = spreading.both(
     shelf.size,
     () => plan.forks(shelf, runs.flat_map(run => run.left_marks), size),
     () => joined_bits(runs, size),
   )
 
-  Trie { shelf, forks, bits }
+  prove every fork in 0..plan.nodes().size {
+    is_stored(marks, plan.sequence, forks, bits.list, plan.nodes(), plan.starts(), fork)
+      and plan.start(fork) <= bits.size
+  } by {
+    fork_is_stored(plan, forks, fork)
+    fork_has_its_bits(plan, fork)
+    unfold has_sides(
+      plan.bits(),
+      plan.start(fork),
+      plan.nodes()[fork].all_loans(plan.sequence),
+      plan.divide(plan.nodes()[fork]),
+    )
+  }
+
+  proof if shelf.size > 1 { fork_is_stored(plan, forks, 0) }
+  Trie {
+    shelf,
+    forks,
+    bits,
+    sequence: plan.sequence,
+    nodes: proof_only(plan.nodes()),
+    starts: proof_only(plan.starts()),
+  }
 }
 
 fn joined_bits(runs: [Run], size: Size) -> BitVector {
+  claim result.list == bits_in(runs)
+
   var writer = BitWriter.new()
   writer.reserve(size)
-  for run in runs { writer.append(run.bits) }
+  for at, run in runs {
+    invariant writer.list == bits_in(runs[..at])
+
+    writer.append(run.bits)
+  }
+
   writer.finish()
 }
 
 // It takes the sequence, so that its memory is freed before the runs are joined.
-fn Plan.grow_all(self, root: Node, take sequence: List<MarkNumber>, task_size: Size) -> List<Run> {
+inline fn Plan.grow_all(
+  self,
+  root: Node,
+  take sequence: List<MarkNumber>,
+  task_size: Size,
+) -> List<Run> {
+  proved require root.fits(@marks.size), sequence == root.all_loans(@sequence)
+  claim @is_run_of(left_marks_in(result), bits_in(result), @forks_from(root))
+
   var loans = sequence
   @grow_on_cores(root, edit loans, task_size, parallel_levels)
 }
 
 // Makes the forks below a node, given its loans in time order, which it leaves in shelf order.
-// allow(may-not-terminate): `levels` falls by one with each call, and stops it at 0.
+// allow(deep-input): `levels` starts at `parallel_levels`.
 simd fn Plan.grow_on_cores(
   self,
   node: Node,
@@ -56,6 +104,10 @@ simd fn Plan.grow_on_cores(
   task_size: Size,
   levels: Size,
 ) -> List<Run> {
+  proved require node.fits(@marks.size), loans == node.all_loans(@sequence)
+  claim @is_run_of(left_marks_in(result), bits_in(result), @forks_from(node))
+  decreases (levels, 0)
+
   if levels == 0 or loans.size <= task_size or not node.is_fork() {
     return [@grow(node, edit loans)]
   }
@@ -63,28 +115,113 @@ simd fn Plan.grow_on_cores(
   var run = Run { bits: BitWriter.new(), left_marks: [] }, spare = List<MarkNumber>()
   run.bits.reserve(loans.size)
   (left, right) = @add_fork(node, edit loans, edit spare, edit run)
+  proof loans_are_counted(left, @sequence, @sequence.size)
   _ = take spare  // The sides need the memory.
-  bounds = [0, @loans_of(left), loans.size]
-  sides = parallel.map_parts(edit loans, bounds, (side, edit its_loans) => {
-    @grow_on_cores(if side == 0 { left } else { right }, edit its_loans, task_size, levels - 1)
-  })
+  middle = @loans_of(left)
+  (on_left, on_right) =
+    @grow_sides(left, edit loans[..middle], right, edit loans[middle..], task_size, levels - 1)
+
+  spec first = run
+  proof {
+    prove @is_run_of(left_marks_in(on_left), bits_in(on_left), @forks_from(left))
+    prove @is_run_of(left_marks_in(on_right), bits_in(on_right), @forks_from(right))
+    run_of_one(self, node)
+    runs_join(
+      self,
+      run.left_marks,
+      run.bits.list,
+      [node],
+      left_marks_in(on_left),
+      bits_in(on_left),
+      @forks_from(left),
+    )
+    runs_join(
+      self,
+      run.left_marks + left_marks_in(on_left),
+      run.bits.list + bits_in(on_left),
+      [node] + @forks_from(left),
+      left_marks_in(on_right),
+      bits_in(on_right),
+      @forks_from(right),
+    )
+  }
 
   var runs: List<Run> = [run]
-  for below in take sides { runs.append(below) }
+  runs.append(on_left)
+  runs.append(on_right)
   runs
 }
 
+fn Plan.grow_sides(
+  self,
+  left: Node,
+  edit left_loans: [MarkNumber],
+  right: Node,
+  edit right_loans: [MarkNumber],
+  task_size: Size,
+  levels: Size,
+) -> (List<Run>, List<Run>) {
+  proved require left.fits(@marks.size), left_loans == left.all_loans(@sequence)
+  proved require right.fits(@marks.size), right_loans == right.all_loans(@sequence)
+  claim @is_run_of(left_marks_in(result.0), bits_in(result.0), @forks_from(left))
+  claim @is_run_of(left_marks_in(result.1), bits_in(result.1), @forks_from(right))
+  decreases (levels, 1)
+
+  parallel.both_complete(
+    () => @grow_on_cores(left, edit left_loans, task_size, levels),
+    () => @grow_on_cores(right, edit right_loans, task_size, levels),
+  )
+}
+
 simd fn Plan.grow(self, top: Node, edit loans: [MarkNumber]) -> Run {
+  proved require top.fits(@marks.size), loans == top.all_loans(@sequence)
+  claim @is_run_of(result.left_marks, result.bits.list, @forks_from(top))
+
   var run = Run { bits: BitWriter.new(), left_marks: [] }
   var spare = List<MarkNumber>(), waiting = List<Node>()
   run.left_marks.reserve_exact(top.marks - 1)
   if top.is_fork() { waiting.push(top) }
+  spec var done = List<Node>()
+  proof loans_are_counted(top, @sequence, @sequence.size)
+  proof run_of_one(self, top)
   while waiting.pop() is some(node) {
+    invariant done + @forks_to_come(waiting) == @forks_from(top)
+    invariant @is_run_of(run.left_marks, run.bits.list, done)
+    invariant every other in waiting { @is_fork(other) and @is_ready(top, other, loans) }
+    invariant every j in 0..waiting.size {
+      every i in 0..j {
+        waiting[j].first_mark + waiting[j].marks <= waiting[i].first_mark
+      }
+    }
+
+    spec (before, earlier) = (loans, run)
+    proof unfold @is_ready(top, node, loans)
     start = @loans_before[node.first_mark] - @loans_before[top.first_mark]
     (left, right) =
       @add_fork(node, edit loans[start..start + @loans_of(node)], edit spare, edit run)
+    proof {
+      run_of_one(self, node)
+      runs_join(
+        self,
+        earlier.left_marks,
+        earlier.bits.list,
+        done,
+        [@on_left(node)],
+        @bits_of(node),
+        [node],
+      )
+      sides_are_ready(self, top, node, before, loans)
+      prove every other in waiting { @is_ready(top, other, loans) } by {
+        stays_ready(self, top, other, node.first_mark + node.marks, before, loans)
+      }
+    }
+
+    spec done = done + [node]
+    spec rest = @forks_to_come(waiting)
     if right.is_fork() { waiting.push(right) }
+    prove @forks_to_come(waiting) == @forks_from(right) + rest
     if left.is_fork() { waiting.push(left) }
+    prove @forks_to_come(waiting) == @forks_from(left) + @forks_from(right) + rest
   }
 
   run
@@ -98,7 +235,19 @@ inline fn Plan.add_fork(
   edit spare: List<MarkNumber>,
   edit run: Run,
 ) -> (Node, Node) {
+  proved require @is_fork(node), loans == node.all_loans(@sequence)
+  claim result == (@side(node, false), @side(node, true))
+  claim loans == result.0.all_loans(@sequence) + result.1.all_loans(@sequence)
+  claim run.left_marks == old run.left_marks + [@on_left(node)]
+  claim run.bits.list == old run.bits.list + @bits_of(node)
+
   left_marks = @fairest_divide(node) - node.first_mark
+  prove left_marks == @on_left(node)
+  proof {
+    child_is_dealt(node, @side(node, false), @divide(node), false, @sequence, @sequence.size)
+    child_is_dealt(node, @side(node, true), @divide(node), true, @sequence, @sequence.size)
+  }
+
   right = node.child(left_marks, true)
   spare.grow_to(@loans_of(right) + 1, 0)
   deal(edit loans, MarkNumber(right.first_mark), edit spare, edit run.bits)
@@ -114,11 +263,23 @@ inline fn Plan.loans_of(self, node: Node) -> Size {
 // share no more than all the fork's marks do. Taking the one that's nearest to halving the loans
 // keeps busy subjects near the root, so that they take fewer bits and fewer steps.
 inline fn Plan.fairest_divide(self, node: Node) -> Size {
+  proved require @is_fork(node)
+  claim never panics
+  claim terminates
+  claim node.first_mark < result < node.first_mark + node.marks
+  claim every mark in node.first_mark + 1..node.first_mark + node.marks {
+    @shared[result] <= @shared[mark]
+  }
+
   first = node.first_mark
   end = first + node.marks
   twice_half = @loans_before[first] + @loans_before[end]
   var best = first + 1, least_shared = Int.max_value(), least_unfair = 0
   for mark in first + 1..end {
+    invariant first < best < end
+      and least_shared == if mark == first + 1 { Int.max_value() } else { @shared[best] }
+    invariant every other in first + 1..mark { least_shared <= @shared[other] }
+
     shared = @shared[mark]
     if shared > least_shared { continue }
     unfair = (2 * @loans_before[mark] - twice_half).abs()
@@ -228,16 +389,71 @@ inline fn deal(
 // Makes the table of forks, given the marks on the left of each, and the size of all their bits.
 // Its columns are read by `Trie.pivot` and the functions after that.
 fn Plan.forks(self, shelf: Shelf, left_marks: [u32], bits: Size) -> Table<5> {
+  proved require shelf.marks == @marks, is_in_shelf_order(@marks), left_marks.size == @nodes().size
+  proved require every fork in 0..left_marks.size { left_marks[fork] == @on_left(@nodes()[fork]) }
+  claim @has_rows(result)
+
   var shifts = List.filled(left_marks.size, Size(0))
   var first_marks = List.filled(left_marks.size, MarkNumber(0))
   var marks = List.filled(left_marks.size, u32(shelf.size))
 
   // A fork comes before its children, and fills in what they need from it.
   var start = 0, ones = 0
+  prove every fork in 0..left_marks.size {
+    -1 <= @parent(fork).0 < fork and (@parent(fork).0 == -1) == (fork == 0)
+  } by {
+    fork_has_parent(self, fork)
+  }
+
+  proof if left_marks.size > 0 { fork_is_in_tree(self, 0) }
   for fork, on_left in left_marks {
+    invariant start == @start(fork) and ones == ones_until(@bits(), start)
+    invariant every done in 0..fork {
+      first_marks[done] == @nodes()[done].first_mark and shifts[done] == @start(done) - @base(done)
+    }
+
+    invariant every later in fork..left_marks.size {
+      if @parent(later).0 < fork {
+        first_marks[later] == @nodes()[later].first_mark
+          and marks[later] == @nodes()[later].marks
+          and shifts[later] == @base(later)
+      }
+    }
+
+    spec planned = @nodes()[fork]
+    proof {
+      fork_is_in_tree(self, fork)
+      fork_has_its_bits(self, fork)
+      loans_are_counted(planned, @sequence, @sequence.size)
+      loans_are_counted(@side(planned, true), @sequence, @sequence.size)
+      prove every later in 0..left_marks.size {
+        if @parent(later).0 == fork {
+          @side(planned, @parent(later).1).fork == later
+            and @side(planned, @parent(later).1).marks > 1
+        }
+      } by {
+        fork_has_parent(self, later)
+      }
+    }
+
     node = Node { fork, first_mark: first_marks[fork], marks: marks[fork] }
+    prove node == planned
     shifts[fork] = start - shifts[fork]
-    for is_right in [false, true] {
+    for side, is_right in [false, true] {
+      invariant every done in 0..fork + 1 {
+        first_marks[done] == @nodes()[done].first_mark
+          and shifts[done] == @start(done) - @base(done)
+      }
+
+      invariant every later in fork + 1..left_marks.size {
+        if @parent(later).0 < fork or (@parent(later).0 == fork and Int(@parent(later).1) < side) {
+          first_marks[later] == @nodes()[later].first_mark
+            and marks[later] == @nodes()[later].marks
+            and shifts[later] == @base(later)
+        }
+      }
+
+      prove is_right == (side == 1) and @is_parent(node, is_right)
       child = node.child(on_left, is_right)
       if not child.is_fork() { continue }
       shifts[child.fork] = if is_right { ones } else { start - ones }
@@ -251,12 +467,25 @@ fn Plan.forks(self, shelf: Shelf, left_marks: [u32], bits: Size) -> Table<5> {
 
   // A shared beginning may end inside a character, which makes its first byte spare too.
   largest: [Size; 5] = [u8.max_value(), bits, shelf.size, shelf.longest, shelf.most_spare + 1]
+  prove every fork in 0..left_marks.size {
+    first_marks[fork] + left_marks[fork] < @marks.size
+      and @shared[first_marks[fork] + left_marks[fork]]
+        < @marks[first_marks[fork] + left_marks[fork]].size
+  } by {
+    node = @nodes()[fork]
+    fork_is_in_tree(self, fork)
+    fork_divides_its_marks(self, node)
+    unfold node.divides(@marks, @divide(node), @shared[@divide(node)])
+  }
+
   Table<5>.filled_by(left_marks.size, largest, fork => {
     @row(shelf, first_marks[fork], left_marks[fork], shifts[fork])
   })
 }
 
 fn Plan.row(self, shelf: Shelf, first_mark: MarkNumber, left_marks: u32, shift: Size) -> [Size; 5] {
+  claim if shelf.marks == @marks { @is_row(result, first_mark, left_marks, shift) }
+
   divide = Int(first_mark) + left_marks
   mark = shelf.bytes(divide)
   shared = @shared[divide]

@@ -48,6 +48,8 @@ pub fn levels_in(name: [u8]) -> Size {
 pub inline fn levels_before(mark: [u8], end: Size) -> Size {
   require end < mark.size
   claim result == whole_levels(mark, end)
+  claim never panics
+  claim terminates
 
   var whole = end
   while whole > 0 and mark[whole] is 0x80..=0xbf {

@@ -9,6 +9,11 @@ pub type Table<n> {
   row_size: Int where 1 <= it <= 255,
   columns: [Column; n],
 }
+  claim every column in @columns { column.byte <= @row_size }
+
+pub spec fn Table.has(self, row: Int) -> Bool {
+  0 <= row and 0 <= row * @row_size and row * @row_size + @row_size + 8 <= @bytes.size
+}
 
 // The number in a row and a column, for claims.
 pub spec fn Table.cell(self, row: Int, column: Int) -> Int {
@@ -27,6 +32,15 @@ pub spec fn Table.row(self, row: Int) -> List<Int> {
   range_list(0, n).map(column => @cell(row, column))
 }
 
+// The row was packed from these numbers, so it reads back as them.
+pub spec fn Table.holds(self, row: Int, numbers: [Int], largest: [Size; n]) -> Bool {
+  claim if result { @has(row) and @row(row) == numbers } by {
+    rows_read_back(self, row, numbers, largest)
+  }
+
+  @is_laid_out(row, largest) and has_row(@bytes, @row_size, row, numbers, largest)
+}
+
 // Where a column starts in its row, and which bits from there are its own.
 type Column { byte: u8, bit: BitInByte, mask: Int where 0 <= it < 1 << 57 }
 type BitInByte = Int where 0 <= it < 8
@@ -39,7 +53,7 @@ pub inline fn Table.filled_by(
   largest: [Size; n],
   row_at: pure fn(Size) -> [Size; n],
 ) -> Table<n> {
-  claim every row in 0..rows { result.row(row) == row_at(row) }
+  claim every row in 0..rows { result.has(row) and result.row(row) == row_at(row) }
 
   var columns = [Column { byte: 0, bit: 0, mask: 0 }; n], bits = 0
   for at, number in largest {
@@ -68,15 +82,10 @@ pub inline fn Table.filled_by(
     }
   })
 
+  prove every at in 0..n { columns[at].byte <= row_size } by { column_in_row([], largest, at, n) }
   packed = Table { bytes, row_size, columns }
-  prove every row in 0..rows {
-    every numbers: List<Int> {
-      if has_row(packed.bytes, row_size, row, numbers, largest) { packed.row(row) == numbers }
-    }
-  } by {
-    rows_read_back(packed, rows, row, numbers, largest)
-  }
-
+  prove every row in 0..rows { packed.is_laid_out(row, largest) }
+  prove every row in 0..rows { packed.holds(row, row_at(row), largest) }
   packed
 }
 

@@ -14,7 +14,7 @@ pub type Shelf {
   pub readonly most_spare: Size,
   pub readonly marks: ProofOnly<List<Text>>,
 }
-  claim @size == @marks.size
+  claim @size == @marks.size, every row in 0..@size + 1 { @rows.has(row) }
   claim every number in 0..@size { has_mark(@text, @rows, number, @marks[number]) }
 
 spec fn has_mark(text: [u8], rows: Table<2>, number: Int, mark: [u8]) -> Bool {
@@ -48,7 +48,7 @@ pub fn Shelf.new(take text: Text, starts: [Size], marks: ProofOnly<List<Text>>) 
   })
 
   prove every at in 0..size { levels[at] == level_count(marks[at]) }
-  prove every at in 0..size + 1 { rows.cell(at, start_column) == starts[at] } by {
+  prove every at in 0..size + 1 { rows.has(at) and rows.cell(at, start_column) == starts[at] } by {
     prove rows.row(at)[0] == starts[at]
   }
 

@@ -7,15 +7,15 @@
 //
 // A trie can be as deep as its marks are long, so nothing here recurses, except to share out work.
 part building, fetching, subdividing, unpacking
-part proofs/dealing
+part proofs/dealing, proofs/growing, proofs/linking, proofs/nodes
 
 import masks
 import parallel
-import ./bit_lists { lowest_bits }
+import ./bit_lists { count_until, lowest_bits, ones_until }
 import ./bit_vector { BitVector, BitWriter, block_bits }
 import ./calendar { Span }
-import ./catalog { MarkNumber, Shelved }
-import ./levels { levels_before, levels_in, with_more_levels }
+import ./catalog { MarkNumber, Shelved, is_in_shelf_order, loans_below }
+import ./levels { levels_before, levels_in, whole_levels, with_more_levels }
 import ./packed { Table }
 import ./shelf { Shelf }
 import ./spreading
@@ -30,6 +30,24 @@ pub type Trie {
   forks: Table<5>,
   // The bits of all the forks, end to end.
   bits: BitVector,
+  // Each loan's mark, in time order. Then each fork, and the position of its first bit.
+  pub readonly sequence: ProofOnly<List<MarkNumber>>,
+  nodes: ProofOnly<List<Node>>,
+  starts: ProofOnly<List<Int>>,
+}
+  claim is_in_shelf_order(@shelf.marks), @shelf.size <= u32.max_value()
+  claim every mark in @sequence { mark < @shelf.size }
+  claim is_linked(@forks, @nodes, @starts, root_of(@shelf), 0)
+  claim every fork in 0..@nodes.size {
+    is_stored(@shelf.marks, @sequence, @forks, @bits.list, @nodes, @starts, fork)
+  }
+
+// Each loan's mark, in time order.
+pub spec fn Trie.marks(self) -> List<Text> {
+  claim result.size == @sequence.size
+  claim every at in 0..result.size { result[at] == @shelf.marks[@sequence[at]] }
+
+  @sequence.map(mark => @shelf.marks[mark])
 }
 
 // A fork or a leaf, and the marks below it. A leaf has one mark, and its `fork` means nothing.

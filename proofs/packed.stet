@@ -152,23 +152,25 @@ proof fn row_reads_back<n>(
   masked_bits(word, column.bit, width, numbers[at])
 }
 
-proof fn rows_read_back<n>(
-  packed: Table<n>,
-  rows: Int,
-  row: Int,
-  numbers: [Int],
-  largest: [Size; n],
-) {
-  require 0 <= row < rows, rows * packed.row_size + 8 <= packed.bytes.size
-  require width_before(largest, n) <= 8 * packed.row_size
-  require has_row(packed.bytes, packed.row_size, row, numbers, largest)
-  require every at in 0..n { is_column(packed.columns[at], largest, at) }
-  claim packed.row(row) == numbers
+spec fn Table.is_laid_out(self, row: Int, largest: [Size; n]) -> Bool {
+  opaque
 
+  0 <= row
+    and (row + 1) * @row_size + 8 <= @bytes.size
+    and width_before(largest, n) <= 8 * @row_size
+    and every at in 0..n { is_column(@columns[at], largest, at) }
+}
+
+proof fn rows_read_back<n>(packed: Table<n>, row: Int, numbers: [Int], largest: [Size; n]) {
+  require packed.is_laid_out(row, largest),
+    has_row(packed.bytes, packed.row_size, row, numbers, largest)
+  claim packed.has(row), packed.row(row) == numbers
+
+  unfold packed.is_laid_out(row, largest)
   prove every at in 0..n { numbers.get(at) == packed.cell(row, at) } by {
     row_reads_back(
       packed.bytes,
-      rows,
+      row + 1,
       row,
       packed.row_size,
       numbers,
