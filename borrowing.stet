@@ -5,10 +5,12 @@
 
 pub module
 
+part proofs/borrowing
+
 import time { Date }
 import ./calendar { Calendar, Span }
 import ./catalog { Catalog, MarkNumber, different }
-import ./trie { Trie }
+import ./trie { Trie, loans_until }
 
 // A loan and its position in the whole list. The mark is borrowed from the History.
 pub data Loan { position: Size, date: Date, mark: Str }
@@ -98,15 +100,32 @@ pub fn Builder.add(edit self, date: Date, mark: Str) fails Refusal {
 }
 
 pub fn Builder.finish(take self) -> History {
-  Builder { calendar, marks, .. } = take self
-  History { calendar, trie: Trie(marks.finish()) }
+  claim result.entries == @entries
+
+  Builder { calendar, marks, entries } = take self
+  History { calendar, trie: Trie(marks.finish()), entries }
 }
 
 // A list of loans in time order, which no longer changes.
-pub type History { calendar: Calendar, trie: Trie }
+pub type History { calendar: Calendar, trie: Trie, pub readonly entries: ProofOnly<List<Entry>> }
+  claim has_dates(@calendar, @entries), @trie.sequence.size == @entries.size
+  claim every position in 0..@entries.size { @trie.marks()[position] == @entries[position].mark }
+
+pub spec fn Entry.is_in(self, subject: [u8], period: Period) -> Bool {
+  subject.is_prefix_of(@mark.bytes) and period.first <= @date <= period.last
+}
+
+// Counts a subject's loans in a period by hand.
+pub spec fn count_in(entries: [Entry], subject: [u8], period: Period) -> Int {
+  entries.count(entry => entry.is_in(subject, period))
+}
 
 // The number of loans.
-pub fn History.size(self) -> Size { @calendar.size }
+pub fn History.size(self) -> Size {
+  claim result == @entries.size
+
+  @calendar.size
+}
 
 // Returns the loan at a position, or none if there's no such position.
 pub fn History.get(self, position: Int) -> Loan? {
@@ -116,13 +135,19 @@ pub fn History.get(self, position: Int) -> Loan? {
 
 // Counts the period's loans whose shelf marks begin with the subject.
 pub fn History.count(self, subject: Str, period: Period = all_time) -> Size {
-  @trie.count(subject, @span(period))
+  claim result == count_in(@entries, subject, period)
+
+  span = @span(period)
+  proof period_is_counted(self, subject, period, span, @entries.size)
+  @trie.count(subject, span)
 }
 
 // Counts the subject's loans that come before a position, which may be the end of the list.
 pub fn History.rank(self, subject: Str, position: Int) -> Size {
   require 0 <= position <= @size()
+  claim result == @entries[..position].count(entry => subject.bytes.is_prefix_of(entry.mark.bytes))
 
+  proof start_is_counted(self, subject, position)
   @trie.count(subject, Span { start: 0, end: position })
 }
 
@@ -168,7 +193,11 @@ pub fn History.loans(self, period: Period = all_time) -> Loans {
   Loans { history: self, marks: @trie.unpack(span), start: span.start, position: span.start }
 }
 
-fn History.span(self, period: Period) -> Span { @calendar.span(period.first, period.last) }
+fn History.span(self, period: Period) -> Span {
+  claim @is_span_of(result, period)
+
+  @calendar.span(period.first, period.last)
+}
 
 // Go through these with `for`, or call `list()`.
 pub type Loans {

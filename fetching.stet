@@ -20,10 +20,11 @@ type Stop { node: Node, place: Int }
 // Returns the position and the mark of the subject's loan that has n before it in the span.
 pub fn Trie.nth(self, subject: Str, span: Span, n: Int) -> (Size, Str)? {
   from self
+  proved require span.end <= @sequence.size
 
   var path = List<Turn>()
   path.reserve(32)
-  branch = try @find(subject, span, turn => path.push(turn))
+  branch = try @find_way(subject, span, true, edit path)
   if not 0 <= n < branch.span.size() { return none }
 
   // The loan is followed up and down by turns, so that the two ways wait for memory together.

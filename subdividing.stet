@@ -21,6 +21,7 @@ type Tally { first_mark: Size, loans: Size }
 
 pub fn Trie.breakdown(self, subject: Str, span: Span) -> Breakdown {
   from self
+  proved require span.end <= @sequence.size
 
   top = @find(subject, span) else return Breakdown { own: 0, subdivisions: [] }
   var tallies = List<Tally>()
@@ -45,6 +46,7 @@ pub fn Trie.busiest(
   levels: Size,
 ) -> List<Subdivision> {
   from self
+  proved require span.end <= @sequence.size
 
   if limit == 0 { return [] }
   top = @find(subject, span) else return []

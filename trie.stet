@@ -7,7 +7,7 @@
 //
 // A trie can be as deep as its marks are long, so nothing here recurses, except to share out work.
 part building, fetching, subdividing, unpacking
-part proofs/dealing, proofs/growing, proofs/linking, proofs/nodes
+part proofs/dealing, proofs/growing, proofs/linking, proofs/nodes, proofs/walking
 
 import masks
 import parallel
@@ -50,6 +50,20 @@ pub spec fn Trie.marks(self) -> List<Text> {
   @sequence.map(mark => @shelf.marks[mark])
 }
 
+// How many of the first few loans have marks that begin with the subject.
+pub spec fn loans_until(marks: [Text], subject: [u8], end: Int) -> Int {
+  decreases end
+  claim result >= 0
+
+  if end <= 0 { return 0 }
+  loans_until(marks, subject, end - 1)
+    + Int(end <= marks.size and subject.is_prefix_of(marks[end - 1].bytes))
+}
+
+pub spec fn Trie.loans_in(self, subject: [u8], span: Span) -> Int {
+  loans_until(@marks(), subject, span.end) - loans_until(@marks(), subject, span.start)
+}
+
 // A fork or a leaf, and the marks below it. A leaf has one mark, and its `fork` means nothing.
 type Node { fork: Int, first_mark: Int, marks: Int }
 
@@ -89,6 +103,19 @@ inline fn Node.child(self, left_marks: Int, is_right: Bool) -> Node {
 }
 
 inline fn Trie.descend(self, branch: Branch, is_right: Bool) -> Branch {
+  claim every whole: Span {
+    if @is_branch(branch, whole) and branch.node.marks > 1 {
+      @is_branch(result, whole) and result.node == @side(branch.node, is_right)
+    }
+  } by {
+    if @is_branch(branch, whole) and branch.node.marks > 1 {
+      branch_divides(self, branch, whole, is_right)
+    }
+  }
+
+  claim result.span.start
+    == count_until(@bits.list, is_right, @forks.cell(branch.node.fork, 1) + branch.span.start)
+
   Branch { node, span } = branch
   shift = @shift(node.fork)
   start = @bits.count_before(is_right, shift + span.start)
@@ -98,6 +125,20 @@ inline fn Trie.descend(self, branch: Branch, is_right: Bool) -> Branch {
 
 // The loans that don't go right go left, so one pair of counts serves both sides.
 inline fn Trie.children(self, branch: Branch) -> (Branch, Branch) {
+  claim every whole: Span {
+    if @is_branch(branch, whole) and branch.node.marks > 1 {
+      @is_branch(result.0, whole)
+        and result.0.node == @side(branch.node, false)
+        and @is_branch(result.1, whole)
+        and result.1.node == @side(branch.node, true)
+    }
+  } by {
+    if @is_branch(branch, whole) and branch.node.marks > 1 {
+      branch_divides(self, branch, whole, false)
+      branch_divides(self, branch, whole, true)
+    }
+  }
+
   Branch { node, span } = branch
   shift = @shift(node.fork)
   right = @descend(branch, true)
@@ -113,30 +154,89 @@ inline fn Trie.children(self, branch: Branch) -> (Branch, Branch) {
 }
 
 // Returns the branch whose marks are exactly those that begin with the subject, or none if the span
-// has no loans of it. `on_turn` is given each step on the way there.
-inline fn Trie.find(self, subject: Str, span: Span, on_turn: fn(Turn) = ignore_turn) -> Branch? {
+// has no loans of it.
+inline fn Trie.find(self, subject: Str, span: Span) -> Branch? {
+  proved require span.end <= @sequence.size
+  claim @is_found(result, subject, span)
+
+  var unused = List<Turn>()
+  @find_way(subject, span, false, edit unused)
+}
+
+spec fn Trie.is_found(self, found: Branch?, subject: [u8], span: Span) -> Bool {
+  branch = found else return @loans_in(subject, span) == 0
+  @is_branch(branch, span)
+    and @is_subject(branch.node, subject)
+    and branch.span.end - branch.span.start == @loans_in(subject, span)
+    and branch.span.start < branch.span.end
+}
+
+// The same, and it can also list each step on the way there.
+inline fn Trie.find_way(
+  self,
+  subject: Str,
+  span: Span,
+  keeps_path: Bool,
+  edit path: List<Turn>,
+) -> Branch? {
+  proved require span.end <= @sequence.size, path.size == 0
+  claim @is_found(result, subject, span)
+  claim if keeps_path and result is some(branch) { @is_path(path, branch, span) }
+
   if span.size() == 0 { return none }
+  proof {
+    root_counts_all(self, span.start)
+    root_counts_all(self, span.end)
+  }
+
   target = @scout(subject, span)
   @shelf.prefetch_mark(target.first_mark)
   var branch = Branch { node: root_of(@shelf), span }
+  prove every position in span.start..span.end { @rank(branch.node, position) == position } by {
+    root_counts_all(self, position)
+  }
+
   while branch.node.marks > target.marks {
+    invariant @is_branch(branch, span) and @leads_to(branch.node, target)
+    invariant if keeps_path { @is_path(path, branch, span) }
+
+    proof fork_has_children(self, branch.node)
     is_right = target.first_mark >= branch.node.first_mark + @left_marks(branch.node.fork)
     child = @descend(branch, is_right)
-    on_turn(Turn {
-      is_right,
-      shift: @shift(branch.node.fork),
-      before: branch.span,
-      after: child.span,
-    })
+    if keeps_path {
+      turn = Turn {
+        is_right,
+        shift: @shift(branch.node.fork),
+        before: branch.span,
+        after: child.span,
+      }
+
+      proof path_goes_on(self, path, turn, branch, child, span)
+      path.push(turn)
+    }
 
     branch = child
+  }
+
+  spec marks = if subject.bytes.is_prefix_of(@shelf.marks[target.first_mark].bytes) {
+    target
+  } else {
+    no_marks()
+  }
+
+  proof {
+    subject_is_counted(self, marks, subject, span.start)
+    subject_is_counted(self, marks, subject, span.end)
+  }
+
+  proof {
+    loans_are_counted(no_marks(), @sequence, span.start)
+    loans_are_counted(no_marks(), @sequence, span.end)
   }
 
   if branch.span.size() == 0 { return none }
   if @shelf.bytes(target.first_mark).starts_with(subject) { branch } else { none }
 }
-
-fn ignore_turn(_turn: Turn) {}
 
 // Returns the node whose marks are exactly those that begin with the subject, if there are any.
 // Only the bytes at the forks are compared on the way down, so the caller has to check the rest.
@@ -144,8 +244,25 @@ fn ignore_turn(_turn: Turn) {}
 // Following the span down would wait for memory at each fork in turn. So this guesses where the
 // span will be, and starts loading the bits of all the forks at once. A bad guess only costs time.
 inline fn Trie.scout(self, subject: Str, span: Span) -> Node {
+  proved require @has_node(root_of(@shelf))
+  claim @has_node(result), @leads_to(root_of(@shelf), result)
+  claim @is_subject(
+    if subject.bytes.is_prefix_of(@shelf.marks[result.first_mark].bytes) {
+      result
+    } else {
+      no_marks()
+    },
+    subject,
+  )
+
   var node = root_of(@shelf), start: Int = span.start, end: Int = span.end
   while node.is_fork() {
+    invariant @has_node(node) and @leads_to(root_of(@shelf), node)
+    invariant every mark in 0..@shelf.size {
+      if subject.bytes.is_prefix_of(@shelf.marks[mark].bytes) { node.has(mark) }
+    }
+
+    proof fork_has_children(self, node)
     start += @shift(node.fork)
     end += @shift(node.fork)
     shared = @shared(node.fork)
@@ -153,9 +270,23 @@ inline fn Trie.scout(self, subject: Str, span: Span) -> Node {
     @bits.prefetch(start)
     @bits.prefetch(end)
     is_right = subject[shared] >= @pivot(node.fork)
+    proof leads_on(self, root_of(@shelf), node, is_right)
+    prove every mark in 0..@shelf.size {
+      if subject.bytes.is_prefix_of(@shelf.marks[mark].bytes) { @side(node, is_right).has(mark) }
+    } by {
+      subject_goes_one_way(self, node, subject, mark)
+    }
+
     start = @guess_place(start, is_right)
     end = @guess_place(end, is_right)
     node = node.child(@left_marks(node.fork), is_right)
+  }
+
+  prove every mark in node.first_mark..node.first_mark + node.marks {
+    subject.bytes.is_prefix_of(@shelf.marks[mark].bytes)
+      == subject.bytes.is_prefix_of(@shelf.marks[node.first_mark].bytes)
+  } by {
+    marks_agree(self, node, subject, mark, node.first_mark)
   }
 
   node
@@ -169,5 +300,8 @@ inline fn Trie.guess_place(self, at: Int, is_right: Bool) -> Int {
 
 // Counts the loans in a span of the list whose marks begin with the subject.
 pub fn Trie.count(self, subject: Str, span: Span) -> Size {
+  proved require span.end <= @sequence.size
+  claim result == @loans_in(subject, span)
+
   if @find(subject, span) is some(branch) { branch.span.size() } else { 0 }
 }

@@ -1,0 +1,29 @@
+// Why the trie's answers about a span of positions are answers about a period's loans.
+part of borrowing
+
+spec fn History.is_span_of(self, span: Span, period: Period) -> Bool {
+  span.end <= @entries.size and every position in 0..@entries.size {
+    (span.start <= position < span.end) == (period.first <= @entries[position].date <= period.last)
+  }
+}
+
+proof fn period_is_counted(history: History, subject: [u8], period: Period, span: Span, end: Int) {
+  require history.is_span_of(span, period), 0 <= end <= history.entries.size
+  decreases end
+
+  spec marks = history.trie.marks()
+  claim count_in(history.entries[..end], subject, period)
+    == loans_until(marks, subject, end.clamp(span.start, span.end))
+      - loans_until(marks, subject, span.start)
+
+  if end > 0 { period_is_counted(history, subject, period, span, end - 1) }
+}
+
+proof fn start_is_counted(history: History, subject: [u8], end: Int) {
+  require 0 <= end <= history.entries.size
+  decreases end
+  claim history.entries[..end].count(entry => subject.is_prefix_of(entry.mark.bytes))
+    == loans_until(history.trie.marks(), subject, end)
+
+  if end > 0 { start_is_counted(history, subject, end - 1) }
+}
