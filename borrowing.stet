@@ -115,6 +115,11 @@ pub spec fn Entry.is_in(self, subject: [u8], period: Period) -> Bool {
   subject.is_prefix_of(@mark.bytes) and period.first <= @date <= period.last
 }
 
+// The list has this loan, with this date and mark, at this position.
+pub spec fn Loan.is_from(self, entries: [Entry]) -> Bool {
+  entries.get(@position) is some(entry) and entry.date == @date and entry.mark == @mark
+}
+
 // Counts a subject's loans in a period by hand.
 pub spec fn count_in(entries: [Entry], subject: [u8], period: Period) -> Int {
   entries.count(entry => entry.is_in(subject, period))
@@ -129,6 +134,9 @@ pub fn History.size(self) -> Size {
 
 // Returns the loan at a position, or none if there's no such position.
 pub fn History.get(self, position: Int) -> Loan? {
+  claim (result is not none) == (0 <= position < @entries.size)
+  claim if result is some(loan) { loan.position == position and loan.is_from(@entries) }
+
   if not 0 <= position < @size() { return none }
   Loan { position, date: @calendar.date_at(position), mark: @trie.mark_at(position) }
 }
@@ -154,8 +162,17 @@ pub fn History.rank(self, subject: Str, position: Int) -> Size {
 // Returns the subject's nth loan in the period, counting from 0, or none if there's no such loan.
 pub fn History.nth(self, subject: Str, n: Int, period: Period = all_time) -> Loan? {
   from self
+  claim (result is not none) == (0 <= n < count_in(@entries, subject, period))
+  claim if result is some(loan) {
+    loan.is_from(@entries)
+      and @entries[loan.position].is_in(subject, period)
+      and count_in(@entries[..loan.position], subject, period) == n
+  }
 
-  (position, mark) = try @trie.nth(subject, @span(period), n)
+  span = @span(period)
+  proof period_is_counted(self, subject, period, span, @entries.size)
+  (position, mark) = try @trie.nth(subject, span, n)
+  proof period_is_counted(self, subject, period, span, position)
   Loan { position, date: @calendar.date_at(position), mark }
 }
 

@@ -21,26 +21,53 @@ type Stop { node: Node, place: Int }
 pub fn Trie.nth(self, subject: Str, span: Span, n: Int) -> (Size, Str)? {
   from self
   proved require span.end <= @sequence.size
+  claim (result is not none) == (0 <= n < @loans_in(subject, span))
+  claim if result is some((position, mark)) {
+    span.start <= position < span.end
+      and mark == @marks()[position]
+      and subject.bytes.is_prefix_of(mark.bytes)
+      and loans_until(@marks(), subject, position) - loans_until(@marks(), subject, span.start) == n
+  }
 
   var path = List<Turn>()
   path.reserve(32)
   branch = try @find_way(subject, span, true, edit path)
   if not 0 <= n < branch.span.size() { return none }
 
+  position: ProofOnly<Int> =
+    proof_only(@position_of(branch.node, @rank(branch.node, span.start) + n, span.end))
+  proof {
+    if position < span.start {
+      loans_only_grow(branch.node, @sequence, position + 1, span.start)
+    }
+
+    prove span.start <= position < span.end
+    subject_is_counted(self, branch.node, subject, span.start)
+    subject_is_counted(self, branch.node, subject, position)
+    unfold @is_subject(branch.node, subject)
+    unfold @is_path(path, branch, span)
+    prove subject.bytes.is_prefix_of(@marks()[position].bytes)
+  }
+
   // The loan is followed up and down by turns, so that the two ways wait for memory together.
   var place = branch.span.start + n, below = Stop { node: branch.node, place }
   while not path.is_empty() {
+    invariant 0 <= place == place_after(@bits.list, path, position) and @is_stop(below, position)
+
     turns = path.last_items(levels_up)
     guesses = @guess_climb(turns, place)
-    if below.node.is_fork() { below = @follow_some(below) }
+    if below.node.is_fork() { below = @follow_some(below, position) }
     for at, turn in reverse turns {
+      invariant 0 <= place == place_after(@bits.list, path[..path.size - turns.size + at], position)
+
+      proof climbing(@bits.list, path, path.size - turns.size + at + 1, position)
       place = @bits.find_nth(turn.is_right, place, guesses[at]) - turn.shift
     }
 
     path.truncate(path.size - turns.size)
   }
 
-  (place, @mark_below(below))
+  (place, @mark_below(below, position))
 }
 
 // Given a loan's place after the last of some turns, guesses where its bit is at each of them, and
@@ -60,24 +87,47 @@ inline fn Trie.guess_climb(self, turns: [Turn], place: Size) -> [Int; levels_up]
   guesses
 }
 
-// Returns the shelf mark of the loan at a position, which has to be in the list.
+// Returns the shelf mark of the loan at a position.
 pub fn Trie.mark_at(self, position: Size) -> Str {
-  @mark_below(Stop { node: root_of(@shelf), place: position })
+  proved require position < @sequence.size
+  claim result == @marks()[position]
+
+  proof root_counts_all(self, position)
+  @mark_below(Stop { node: root_of(@shelf), place: position }, proof_only(position))
 }
 
-inline fn Trie.mark_below(self, top: Stop) -> Str {
+inline fn Trie.mark_below(self, top: Stop, position: ProofOnly<Int>) -> Str {
+  proved require @is_stop(top, position)
+  claim result == @marks()[position]
+
   var stop = top
-  while stop.node.is_fork() { stop = @follow_some(stop) }
+  while stop.node.is_fork() {
+    invariant @is_stop(stop, position)
+
+    stop = @follow_some(stop, position)
+  }
+
   @shelf.mark(stop.node.first_mark)
 }
 
 // Follows a loan down from a fork, as far as can be loaded at once.
-fn Trie.follow_some(self, top: Stop) -> Stop {
+fn Trie.follow_some(self, top: Stop, position: ProofOnly<Int>) -> Stop {
+  proved require @is_stop(top, position), top.node.marks > 1
+  claim @is_stop(result, position), result.node.marks < top.node.marks
+
   is_small = top.node.marks <= few_marks
   if is_small { @prefetch_all(top) } else { @prefetch_guesses(top) }
 
   var stop = top
-  for _ in 0..if is_small { few_marks } else { levels_down } {
+  for level in 0..if is_small { few_marks } else { levels_down } {
+    invariant @is_stop(stop, position) and 1 < stop.node.marks <= top.node.marks - level
+
+    proof {
+      fork_has_children(self, stop.node)
+      one_step(self, stop.node, false, position)
+      one_step(self, stop.node, true, position)
+    }
+
     at = @shift(stop.node.fork) + stop.place
     is_right = @bits.is_one(at)
     node = stop.node.child(@left_marks(stop.node.fork), is_right)

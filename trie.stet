@@ -7,11 +7,11 @@
 //
 // A trie can be as deep as its marks are long, so nothing here recurses, except to share out work.
 part building, fetching, subdividing, unpacking
-part proofs/dealing, proofs/growing, proofs/linking, proofs/nodes, proofs/walking
+part proofs/dealing, proofs/fetching, proofs/growing, proofs/linking, proofs/nodes, proofs/walking
 
 import masks
 import parallel
-import ./bit_lists { count_until, lowest_bits, ones_until }
+import ./bit_lists { count_until, lowest_bits, ones_grow, ones_until }
 import ./bit_vector { BitVector, BitWriter, block_bits }
 import ./calendar { Span }
 import ./catalog { MarkNumber, Shelved, is_in_shelf_order, loans_below }
