@@ -205,8 +205,12 @@ pub fn History.busiest(
 // the list. It takes up to eight bytes for each of those loans at first, and then keeps four.
 pub fn History.loans(self, period: Period = all_time) -> Loans {
   from self
+  claim result.is_valid(), result.entries() == @entries
+  claim result.remaining()
+    == range_list(0, @entries.size).filter(at => @entries[at].is_in("", period))
 
   span = @span(period)
+  proof span_is_listed(self, period, span, @entries.size)
   Loans { history: self, marks: @trie.unpack(span), start: span.start, position: span.start }
 }
 
@@ -227,8 +231,32 @@ pub type Loans {
   date_ends: Size = 0,
 }
 
+// `loans` returns one that's valid, and `next` keeps it so.
+pub spec fn Loans.is_valid(self) -> Bool {
+  @start <= @position <= @start + @marks.size <= @history.entries.size
+    and @marks == @history.trie.sequence[@start..@start + @marks.size]
+    and every at in @position..min(@date_ends, @history.entries.size) {
+      @history.entries[at].date == @date
+    }
+}
+
+// The whole list, and the positions in it that are still to come.
+pub spec fn Loans.entries(self) -> List<Entry> { @history.entries }
+
+pub spec fn Loans.remaining(self) -> List<Int> { range_list(@position, @start + @marks.size) }
+
 pub Loans is Iterator {
   inline fn next(edit self) -> Loan? {
+    claim if (old self).is_valid() {
+      @is_valid()
+        and @entries() == (old self).entries()
+        and if result is some(loan) {
+          (old self).remaining() == [loan.position] + @remaining() and loan.is_from(@entries())
+        } else {
+          (old self).remaining() == [] and @remaining() == []
+        }
+    }
+
     position = @position
     if position - @start == @marks.size { return none }
     if position >= @date_ends {

@@ -82,35 +82,26 @@ fn joined_bits(runs: [Run], size: Size) -> BitVector {
 }
 
 // It takes the sequence, so that its memory is freed before the runs are joined.
-inline fn Plan.grow_all(
-  self,
-  root: Node,
-  take sequence: List<MarkNumber>,
-  task_size: Size,
-) -> List<Run> {
+fn Plan.grow_all(self, root: Node, take sequence: List<MarkNumber>, task_size: Size) -> List<Run> {
   proved require root.fits(@marks.size), sequence == root.all_loans(@sequence)
   claim @is_run_of(left_marks_in(result), bits_in(result), @forks_from(root))
 
   var loans = sequence
-  @grow_on_cores(root, edit loans, task_size, parallel_levels)
+  @grow_on_cores<parallel_levels>(root, edit loans, task_size)
 }
 
 // Makes the forks below a node, given its loans in time order, which it leaves in shelf order.
-// allow(deep-input): `levels` starts at `parallel_levels`.
-simd fn Plan.grow_on_cores(
+simd fn Plan.grow_on_cores<depth>(
   self,
   node: Node,
   edit loans: [MarkNumber],
   task_size: Size,
-  levels: Size,
 ) -> List<Run> {
   proved require node.fits(@marks.size), loans == node.all_loans(@sequence)
   claim @is_run_of(left_marks_in(result), bits_in(result), @forks_from(node))
-  decreases (levels, 0)
 
-  if levels == 0 or loans.size <= task_size or not node.is_fork() {
-    return [@grow(node, edit loans)]
-  }
+  if depth == 0 { return [@grow(node, edit loans)] }
+  if loans.size <= task_size or not node.is_fork() { return [@grow(node, edit loans)] }
 
   var run = Run { bits: BitWriter.new(), left_marks: [] }, spare = List<MarkNumber>()
   run.bits.reserve(loans.size)
@@ -118,8 +109,12 @@ simd fn Plan.grow_on_cores(
   proof loans_are_counted(left, @sequence, @sequence.size)
   _ = take spare  // The sides need the memory.
   middle = @loans_of(left)
-  (on_left, on_right) =
-    @grow_sides(left, edit loans[..middle], right, edit loans[middle..], task_size, levels - 1)
+  (on_left, on_right) = spreading.both_parts(
+    edit loans[..middle],
+    edit loans[middle..],
+    (edit its_loans) => @grow_on_cores<depth - 1>(left, edit its_loans, task_size),
+    (edit its_loans) => @grow_on_cores<depth - 1>(right, edit its_loans, task_size),
+  )
 
   spec first = run
   proof {
@@ -150,27 +145,6 @@ simd fn Plan.grow_on_cores(
   runs.append(on_left)
   runs.append(on_right)
   runs
-}
-
-fn Plan.grow_sides(
-  self,
-  left: Node,
-  edit left_loans: [MarkNumber],
-  right: Node,
-  edit right_loans: [MarkNumber],
-  task_size: Size,
-  levels: Size,
-) -> (List<Run>, List<Run>) {
-  proved require left.fits(@marks.size), left_loans == left.all_loans(@sequence)
-  proved require right.fits(@marks.size), right_loans == right.all_loans(@sequence)
-  claim @is_run_of(left_marks_in(result.0), bits_in(result.0), @forks_from(left))
-  claim @is_run_of(left_marks_in(result.1), bits_in(result.1), @forks_from(right))
-  decreases (levels, 1)
-
-  parallel.both_complete(
-    () => @grow_on_cores(left, edit left_loans, task_size, levels),
-    () => @grow_on_cores(right, edit right_loans, task_size, levels),
-  )
 }
 
 simd fn Plan.grow(self, top: Node, edit loans: [MarkNumber]) -> Run {

@@ -50,6 +50,7 @@ pub type Catalog {
 // Each item once, in the order that they first come.
 pub spec fn different<T: Exact>(items: [T]) -> List<T> {
   decreases items.size
+  claim result.size <= items.size
   claim every item in items { result.has(item) }
   claim every item in result { items.has(item) }
   claim every j in 0..result.size {

@@ -25,3 +25,13 @@ pub inline fn both<A: Owned, B: Owned>(
 ) -> (A, B) {
   if items > items_per_task { parallel.both_complete(first, second) } else { (first(), second()) }
 }
+
+// Does two jobs at once, each on its own part of a list.
+pub inline fn both_parts<T: Any, R: Owned>(
+  edit front: [T],
+  edit back: [T],
+  first: pure fn(edit [T]) -> R,
+  second: pure fn(edit [T]) -> R,
+) -> (R, R) {
+  parallel.both_complete(() => first(edit front), () => second(edit back))
+}

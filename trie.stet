@@ -7,11 +7,16 @@
 //
 // A trie can be as deep as its marks are long, so nothing here recurses, except to share out work.
 part building, fetching, subdividing, unpacking
-part proofs/dealing, proofs/fetching, proofs/growing, proofs/linking, proofs/nodes, proofs/walking
+part proofs/dealing
+part proofs/fetching
+part proofs/growing
+part proofs/linking
+part proofs/nodes
+part proofs/unpacking
+part proofs/walking
 
 import masks
-import parallel
-import ./bit_lists { count_until, lowest_bits, ones_grow, ones_until }
+import ./bit_lists { count_until, lowest_bits, ones_grow, ones_until, word_holds }
 import ./bit_vector { BitVector, BitWriter, block_bits }
 import ./calendar { Span }
 import ./catalog { MarkNumber, Shelved, is_in_shelf_order, loans_below }
@@ -20,7 +25,8 @@ import ./packed { Table }
 import ./shelf { Shelf }
 import ./spreading
 
-// Building hands the two sides of a fork to different cores, down to this level.
+// Building hands the two sides of a fork to different cores, down to this level. Each level
+// is its own instance of a generic function, since proofs can't follow a recursion across cores.
 const parallel_levels = 7
 
 pub type Trie {

@@ -27,3 +27,12 @@ proof fn start_is_counted(history: History, subject: [u8], end: Int) {
 
   if end > 0 { start_is_counted(history, subject, end - 1) }
 }
+
+proof fn span_is_listed(history: History, period: Period, span: Span, end: Int) {
+  require history.is_span_of(span, period), 0 <= end <= history.entries.size
+  decreases end
+  claim range_list(0, end).filter(at => history.entries[at].is_in("", period))
+    == range_list(span.start, min(end, span.end))
+
+  if end > 0 { span_is_listed(history, period, span, end - 1) }
+}

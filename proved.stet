@@ -1,0 +1,31 @@
+// The rules that take several calls to state. Each is proved of the package's public calls alone.
+import ./borrowing { Builder, Entry, Refusal }
+
+// The loans are read back exactly as they were added, in the same order.
+pub fn read_back(entries: [Entry]) -> List<Entry> fails Refusal {
+  spec is_in_order = every at in 1..entries.size { entries[at - 1].date <= entries[at].date }
+
+  claim if succeeds { is_in_order and result == entries }
+  claim if is_in_order and entries.size < 1 << 32 { succeeds }
+
+  var builder = Builder.new()
+  for at, entry in entries {
+    invariant builder.entries == entries[..at]
+    invariant every done in 1..at { entries[done - 1].date <= entries[done].date }
+
+    builder.add(entry.date, entry.mark)
+  }
+
+  history = builder.finish()
+  var loans = history.loans(), found = List<Entry>()
+  prove loans.remaining() == range_list(0, entries.size)
+  while loans.next() is some(loan) {
+    invariant loans.is_valid() and loans.entries() == entries
+    invariant found.is_prefix_of(entries)
+      and loans.remaining() == range_list(found.size, entries.size)
+
+    found.push(Entry { date: loan.date, mark: loan.mark })
+  }
+
+  found
+}
