@@ -15,29 +15,19 @@ pub data Breakdown {
 }
 
 const scouted_forks = 24
-
-// A subdivision that hasn't been named yet.
-type Tally { first_mark: Size, loans: Size }
+const no_limit = 1 << 56
 
 pub fn Trie.breakdown(self, subject: Str, span: Span) -> Breakdown {
   from self
   proved require span.end <= @sequence.size
 
   top = @find(subject, span) else return Breakdown { own: 0, subdivisions: [] }
-  var tallies = List<Tally>()
-  tallies.reserve(16)
-  @search(top, levels_in(subject) + 1, tally => {
-    tallies.push(tally)
-    1
-  })
-
+  var tallies = @search(top, levels_in(subject) + 1, no_limit).into_list()
   tallies.sort_by(tally => tally.first_mark)
   own = top.span.size() - tallies.sum(tally => tally.loans)
   Breakdown { own, subdivisions: @named(tallies, subject, 1) }
 }
 
-// No part of a branch can be busier than the whole. So once the list is full, a branch that's
-// quieter than the last on it is never opened.
 pub fn Trie.busiest(
   self,
   subject: Str,
@@ -50,33 +40,19 @@ pub fn Trie.busiest(
 
   if limit == 0 { return [] }
   top = @find(subject, span) else return []
-  var best = Heap<Tally>()
-  @search(top, levels_in(subject) + levels, tally => {
-    if best.size < limit {
-      best.push(tally, is_behind)
-    } else if best.peek() is some(last) and is_behind(last, tally) {
-      _ = best.replace_first(tally, is_behind)
-    }
-
-    if best.size == limit and best.peek() is some(last) { last.loans } else { 1 }
-  })
-
-  @named(best.unordered().sorted_by(tally => (-tally.loans, tally.first_mark)), subject, levels)
+  var tallies = @search(top, levels_in(subject) + levels, limit).into_list()
+  tallies.sort_by(tally => (-tally.loans, tally.first_mark))
+  @named(tallies, subject, levels)
 }
 
-// Ties go by shelf order.
-inline fn is_behind(a: Tally, b: Tally) -> Bool {
-  (a.loans < b.loans) | ((a.loans == b.loans) & (a.first_mark > b.first_mark))
-}
-
-// Finds the subdivisions in a branch whose names have this many levels. The first node on the way
-// down whose marks agree on that many holds all of a subdivision's loans. `on_found` is given each,
-// and returns the fewest loans that are still of interest.
+// Finds the busiest subdivisions in a branch whose names have this many levels. The first node on
+// the way down whose marks agree on that many holds all of a subdivision's loans. No part of a
+// branch can be busier than the whole, so one that's too quiet for the list is never opened.
 //
 // It goes across the tree a row at a time, so that a whole row's bits are loaded together. Busy
 // subjects are near the root, so they also tend to be found first.
-inline fn Trie.search(self, top: Branch, levels: Int, on_found: fn(Tally) -> Size) {
-  var row = List<Branch>(), splitting = List<Branch>(), least = 1
+inline fn Trie.search(self, top: Branch, levels: Int, limit: Size) -> Shortlist {
+  var best = Shortlist(limit), row = List<Branch>(), splitting = List<Branch>(), least = 1
   row.reserve(64)
   splitting.reserve(32)
   @scout_below(top, levels)
@@ -87,7 +63,8 @@ inline fn Trie.search(self, top: Branch, levels: Int, on_found: fn(Tally) -> Siz
       if span.size() < least { continue }
       if @levels_of(node) >= levels {
         @shelf.prefetch_row(node.first_mark)
-        least = on_found(Tally { first_mark: node.first_mark, loans: span.size() })
+        best.offer(Tally { first_mark: node.first_mark, loans: span.size() })
+        least = best.least()
       } else if node.is_fork() {
         @prefetch_split(branch)
         splitting.push(branch)
@@ -104,6 +81,8 @@ inline fn Trie.search(self, top: Branch, levels: Int, on_found: fn(Tally) -> Siz
 
     splitting.clear()
   }
+
+  best
 }
 
 // The first rows have too few branches to keep the memory busy. So this guesses at the spans in the

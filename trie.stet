@@ -23,6 +23,7 @@ import ./catalog { MarkNumber, Shelved, is_in_shelf_order, loans_below }
 import ./levels { levels_before, levels_in, whole_levels, with_more_levels }
 import ./packed { Table }
 import ./shelf { Shelf }
+import ./shortlist { Shortlist, Tally }
 import ./spreading
 
 // Building hands the two sides of a fork to different cores, down to this level. Each level

@@ -1,0 +1,99 @@
+// Keeps the busiest few of the subdivisions that it's offered.
+
+// A subdivision that hasn't been named yet.
+pub data Tally { first_mark: Size, loans: Size }
+
+// The tallies only go into a heap once there are `limit` of them, since until then all are kept.
+pub type Shortlist { pub readonly limit: Size, filling: List<Tally>, best: Heap<Tally> }
+  claim (@best.size == 0 and @filling.size < @limit)
+    or (@filling.size == 0 and @best.size == @limit > 0)
+  claim is_heap(@best.items(), is_behind)
+
+pub spec fn Shortlist.tallies(self) -> List<Tally> {
+  if @best.size == 0 { @filling } else { @best.items() }
+}
+
+// The tally is on the list, or else the list is full of others that aren't behind it.
+pub spec fn Shortlist.accounts_for(self, tally: Tally) -> Bool {
+  @tallies().has(tally)
+    or (@tallies().size == @limit and every kept in @tallies() { not is_behind(kept, tally) })
+}
+
+pub inline fn Shortlist.new(limit: Size) -> Shortlist {
+  require limit > 0
+  claim result.limit == limit, result.tallies() == []
+
+  var filling = List<Tally>()
+  filling.reserve(16)
+  Shortlist { limit, filling, best: Heap() }
+}
+
+pub inline fn Shortlist.offer(edit self, tally: Tally) {
+  spec before = (old self).tallies()
+
+  claim @limit == old @limit, @tallies().size == min(before.size + 1, @limit)
+  claim every other: Tally {
+    if other == tally or (old self).accounts_for(other) { @accounts_for(other) }
+  }
+
+  claim every kept in @tallies() { kept == tally or before.has(kept) }
+  claim every mark: Size {
+    @tallies().count(kept => kept.first_mark == mark)
+      <= before.count(kept => kept.first_mark == mark) + Int(tally.first_mark == mark)
+  }
+
+  claim if before.size < @limit {
+    @tallies().sum(kept => kept.loans) == before.sum(kept => kept.loans) + tally.loans
+  }
+
+  proof last_is_first(@best.items())
+  if @best.is_empty() {
+    @filling.push(tally)
+    if @filling.size == @limit { @best = Heap.of(replace(edit @filling, []), is_behind) }
+  } else if @best.peek() is some(last) and is_behind(last, tally) {
+    _ = @best.replace_first(tally, is_behind)
+    proof permutation_has_same_items(@best.items(), before.with_item_at(0, tally))
+    prove before.with_item_at(0, tally)[0] == tally
+    prove every at in 1..before.size { @best.items().has(before[at]) } by {
+      prove before.with_item_at(0, tally)[at] == before[at]
+    }
+  }
+}
+
+// The fewest loans that could still earn a place.
+pub inline fn Shortlist.least(self) -> Size {
+  claim result >= 1, if @tallies().size < @limit { result == 1 }
+  claim every tally: Tally {
+    if 0 < tally.loans < result { @accounts_for(tally) }
+  }
+
+  proof last_is_first(@best.items())
+  if @best.peek() is some(last) { max(last.loans, 1) } else { 1 }
+}
+
+pub inline fn Shortlist.into_list(take self) -> List<Tally> {
+  claim result == @tallies()
+
+  if @best.is_empty() { take @filling } else { @best.into_list() }
+}
+
+// Ties go by shelf order.
+pub inline fn is_behind(a: Tally, b: Tally) -> Bool {
+  (a.loans < b.loans) | ((a.loans == b.loans) & (a.first_mark > b.first_mark))
+}
+
+// The top of the heap is the one that's furthest behind.
+proof fn last_is_first(heap: [Tally]) {
+  require is_heap(heap, is_behind)
+  claim every at in 0..heap.size { not is_behind(heap[at], heap[0]) }
+
+  prove every at in 0..heap.size { not is_behind(heap[at], heap[0]) } by { is_below_top(heap, at) }
+}
+
+proof fn is_below_top(heap: [Tally], at: Int) {
+  require is_heap(heap, is_behind), 0 <= at < heap.size
+  decreases at
+  claim not is_behind(heap[at], heap[0])
+
+  if at > 0 { is_below_top(heap, (at - 1) / 2) }
+}
