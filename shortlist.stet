@@ -19,6 +19,30 @@ pub spec fn Shortlist.accounts_for(self, tally: Tally) -> Bool {
     or (@tallies().size == @limit and every kept in @tallies() { not is_behind(kept, tally) })
 }
 
+// This is what becomes of an earlier list when it's offered a tally.
+pub spec fn Shortlist.was_offered(self, tally: Tally, earlier: Shortlist) -> Bool {
+  (before, after) = (earlier.tallies(), @tallies())
+  @limit == earlier.limit
+    and after.size == min(before.size + 1, @limit)
+    and (every other: Tally {
+      if other == tally or earlier.accounts_for(other) { @accounts_for(other) }
+    })
+    and (every kept in after { kept == tally or before.has(kept) })
+    and (every mark: Size {
+      after.count(kept => kept.first_mark == mark)
+        <= before.count(kept => kept.first_mark == mark) + Int(tally.first_mark == mark)
+    })
+    and (before.size == @limit
+      or after.sum(kept => kept.loans) == before.sum(kept => kept.loans) + tally.loans)
+}
+
+// A tally with fewer loans than this would be left off.
+pub spec fn Shortlist.is_least(self, loans: Int) -> Bool {
+  loans >= 1 and (@tallies().size == @limit or loans == 1) and every tally: Tally {
+    if 0 < tally.loans < loans { @accounts_for(tally) }
+  }
+}
+
 pub inline fn Shortlist.new(limit: Size) -> Shortlist {
   require limit > 0
   claim result.limit == limit, result.tallies() == []
@@ -29,23 +53,9 @@ pub inline fn Shortlist.new(limit: Size) -> Shortlist {
 }
 
 pub inline fn Shortlist.offer(edit self, tally: Tally) {
-  spec before = (old self).tallies()
+  claim @was_offered(tally, old self)
 
-  claim @limit == old @limit, @tallies().size == min(before.size + 1, @limit)
-  claim every other: Tally {
-    if other == tally or (old self).accounts_for(other) { @accounts_for(other) }
-  }
-
-  claim every kept in @tallies() { kept == tally or before.has(kept) }
-  claim every mark: Size {
-    @tallies().count(kept => kept.first_mark == mark)
-      <= before.count(kept => kept.first_mark == mark) + Int(tally.first_mark == mark)
-  }
-
-  claim if before.size < @limit {
-    @tallies().sum(kept => kept.loans) == before.sum(kept => kept.loans) + tally.loans
-  }
-
+  spec before = @tallies()
   proof last_is_first(@best.items())
   if @best.is_empty() {
     @filling.push(tally)
@@ -62,10 +72,7 @@ pub inline fn Shortlist.offer(edit self, tally: Tally) {
 
 // The fewest loans that could still earn a place.
 pub inline fn Shortlist.least(self) -> Size {
-  claim result >= 1, if @tallies().size < @limit { result == 1 }
-  claim every tally: Tally {
-    if 0 < tally.loans < result { @accounts_for(tally) }
-  }
+  claim @is_least(result)
 
   proof last_is_first(@best.items())
   if @best.peek() is some(last) { max(last.loans, 1) } else { 1 }

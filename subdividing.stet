@@ -22,7 +22,8 @@ pub fn Trie.breakdown(self, subject: Str, span: Span) -> Breakdown {
   proved require span.end <= @sequence.size
 
   top = @find(subject, span) else return Breakdown { own: 0, subdivisions: [] }
-  var tallies = @search(top, levels_in(subject) + 1, no_limit).into_list()
+  proof subject_is_closed(self, top.node, subject, level_count(subject) + 1)
+  var tallies = @search(top, levels_in(subject) + 1, no_limit, proof_only(span)).into_list()
   tallies.sort_by(tally => tally.first_mark)
   own = top.span.size() - tallies.sum(tally => tally.loans)
   Breakdown { own, subdivisions: @named(tallies, subject, 1) }
@@ -36,11 +37,12 @@ pub fn Trie.busiest(
   levels: Size,
 ) -> List<Subdivision> {
   from self
-  proved require span.end <= @sequence.size
+  proved require span.end <= @sequence.size, levels > 0
 
   if limit == 0 { return [] }
   top = @find(subject, span) else return []
-  var tallies = @search(top, levels_in(subject) + levels, limit).into_list()
+  proof subject_is_closed(self, top.node, subject, level_count(subject) + levels)
+  var tallies = @search(top, levels_in(subject) + levels, limit, proof_only(span)).into_list()
   tallies.sort_by(tally => (-tally.loans, tally.first_mark))
   @named(tallies, subject, levels)
 }
@@ -51,32 +53,77 @@ pub fn Trie.busiest(
 //
 // It goes across the tree a row at a time, so that a whole row's bits are loaded together. Busy
 // subjects are near the root, so they also tend to be found first.
-inline fn Trie.search(self, top: Branch, levels: Int, limit: Size) -> Shortlist {
+inline fn Trie.search(
+  self,
+  top: Branch,
+  levels: Int,
+  limit: Size,
+  whole: ProofOnly<Span>,
+) -> Shortlist {
+  spec goal = Goal { top: top.node, levels, whole }
+
+  proved require @is_branch(top, whole), @is_closed(top.node, levels), levels > 0, limit > 0
+  claim @is_searching([], result, goal), result.limit == limit
+
   var best = Shortlist(limit), row = List<Branch>(), splitting = List<Branch>(), least = 1
   row.reserve(64)
   splitting.reserve(32)
   @scout_below(top, levels)
   row.push(top)
+  proof search_starts(self, top, best, goal)
   while not row.is_empty() {
-    for branch in row {
+    invariant @is_searching(row, best, goal) and splitting == []
+    invariant best.is_least(least) and best.limit == limit
+
+    for at, branch in row {
+      invariant @is_searching(row[at..] + splitting, best, goal)
+      invariant best.is_least(least) and best.limit == limit
+      invariant every fork in splitting {
+        fork.node.marks > 1 and @agreed_levels(fork.node) < levels
+      }
+
+      spec (rest, before) = (row[at + 1..] + splitting, best)
+      prove row[at..] + splitting == [branch] + rest
+      proof head_of_queue(self, branch, rest, best, goal)
       Branch { node, span } = branch
-      if span.size() < least { continue }
+      if span.size() < least {
+        proof quiet_branch_is_skipped(self, branch, rest, best, goal, least)
+        continue
+      }
+
       if @levels_of(node) >= levels {
         @shelf.prefetch_row(node.first_mark)
-        best.offer(Tally { first_mark: node.first_mark, loans: span.size() })
+        tally = Tally { first_mark: node.first_mark, loans: span.size() }
+        best.offer(tally)
+        proof branch_is_tallied(self, branch, rest, before, best, tally, goal)
         least = best.least()
       } else if node.is_fork() {
         @prefetch_split(branch)
         splitting.push(branch)
+        proof branch_goes_to_the_back(self, branch, rest, best, goal)
+        prove row[at + 1..] + splitting == rest + [branch]
+      } else {
+        proof short_mark_is_skipped(self, branch, rest, best, goal)
       }
     }
 
     row.clear()
-    for branch in splitting {
-      if branch.span.size() < least { continue }
+    for at, branch in splitting {
+      invariant @is_searching(splitting[at..] + row, best, goal)
+
+      spec rest = splitting[at + 1..] + row
+      prove splitting[at..] + row == [branch] + rest
+      proof head_of_queue(self, branch, rest, best, goal)
+      if branch.span.size() < least {
+        proof quiet_branch_is_skipped(self, branch, rest, best, goal, least)
+        continue
+      }
+
       (left, right) = @children(branch)
       row.push(left)
       row.push(right)
+      proof branch_is_split(self, branch, left, right, rest, best, goal)
+      prove splitting[at + 1..] + row == rest + [left, right]
     }
 
     splitting.clear()
@@ -110,6 +157,8 @@ fn Trie.scout_below(self, top: Branch, levels: Int) {
 
 // The number of levels that all of a node's marks agree on.
 inline fn Trie.levels_of(self, node: Node) -> Size {
+  claim if @has_node(node) { result == @agreed_levels(node) }
+
   if node.is_fork() { @shared_levels(node.fork) } else { @shelf.levels(node.first_mark) }
 }
 

@@ -7,20 +7,18 @@
 //
 // A trie can be as deep as its marks are long, so nothing here recurses, except to share out work.
 part building, fetching, subdividing, unpacking
-part proofs/dealing
-part proofs/fetching
-part proofs/growing
-part proofs/linking
-part proofs/nodes
-part proofs/unpacking
-part proofs/walking
+part proofs/dealing, proofs/fetching, proofs/growing, proofs/linking, proofs/nodes
+part proofs/searching, proofs/unpacking, proofs/walking
 
 import masks
 import ./bit_lists { count_until, lowest_bits, ones_grow, ones_until, word_holds }
 import ./bit_vector { BitVector, BitWriter, block_bits }
 import ./calendar { Span }
 import ./catalog { MarkNumber, Shelved, is_in_shelf_order, loans_below }
-import ./levels { levels_before, levels_in, whole_levels, with_more_levels }
+import ./levels {
+  is_name, level_count, levels_before, levels_in, name_extends, name_in, name_in_is_name,
+  name_is_not_shared, name_is_only_one, name_is_shared, whole_levels, with_more_levels,
+}
 import ./packed { Table }
 import ./shelf { Shelf }
 import ./shortlist { Shortlist, Tally }

@@ -1,0 +1,410 @@
+// Why a search finds each subdivision once, with all of its loans. Its subdivisions have names with
+// some number of levels, and each is known by the first mark that begins with its name.
+part of trie
+
+spec fn Trie.is_deep(self, mark: Int, levels: Int) -> Bool {
+  0 <= mark < @shelf.size and level_count(@shelf.marks[mark]) >= levels
+}
+
+spec fn Trie.name(self, mark: Int, levels: Int) -> [u8] {
+  if 0 <= mark < @shelf.size { name_in(@shelf.marks[mark], levels) } else { [] }
+}
+
+spec fn Trie.begins(self, mark: Int, name: [u8]) -> Bool {
+  0 <= mark < @shelf.size and name.is_prefix_of(@shelf.marks[mark].bytes)
+}
+
+// It has a subdivision's first mark, and all of its loans in the span, of which there are some.
+spec fn Trie.is_tally(self, tally: Tally, levels: Int, whole: Span) -> Bool {
+  opaque
+
+  name = @name(tally.first_mark, levels)
+  @is_deep(tally.first_mark, levels)
+    and (every earlier in 0..tally.first_mark { not @begins(earlier, name) })
+    and 0 < tally.loans == @loans_in(name, whole)
+}
+
+// No subdivision is partly in the node and partly outside it.
+spec fn Trie.is_closed(self, node: Node, levels: Int) -> Bool {
+  opaque
+
+  every mark in node.first_mark..node.first_mark + node.marks {
+    every other in 0..@shelf.size {
+      if @is_deep(mark, levels) and @begins(other, @name(mark, levels)) { node.has(other) }
+    }
+  }
+}
+
+// The levels that all of the node's marks agree on.
+spec fn Trie.agreed_levels(self, node: Node) -> Int {
+  if node.marks > 1 { return @forks.cell(node.fork, 3) - @forks.cell(node.fork, 4) }
+  if 0 <= node.first_mark < @shelf.size { level_count(@shelf.marks[node.first_mark]) } else { 0 }
+}
+
+// The node's loans, from `start` to `end`, that are in some subdivision.
+spec fn Trie.deep_loans(self, node: Node, levels: Int, start: Int, end: Int) -> Int {
+  decreases end
+  claim result >= 0
+
+  if not 0 <= start < end <= @sequence.size { return 0 }
+  @deep_loans(node, levels, start, end - 1)
+    + Int(node.has(@sequence[end - 1]) and @is_deep(@sequence[end - 1], levels))
+}
+
+// What a search is for.
+spec data Goal { top: Node, levels: Int, whole: Span }
+
+spec fn Trie.deep_in(self, node: Node, goal: Goal) -> Int {
+  @deep_loans(node, goal.levels, goal.whole.start, goal.whole.end)
+}
+
+spec fn Trie.is_wanted(self, tally: Tally, goal: Goal) -> Bool {
+  @is_tally(tally, goal.levels, goal.whole) and goal.top.has(tally.first_mark)
+}
+
+spec fn Trie.is_unsearched(self, branch: Branch, goal: Goal) -> Bool {
+  @is_branch(branch, goal.whole)
+    and @is_closed(branch.node, goal.levels)
+    and goal.top.first_mark <= branch.node.first_mark
+    and branch.node.first_mark + branch.node.marks <= goal.top.first_mark + goal.top.marks
+}
+
+spec fn holding(branches: [Branch], mark: Int) -> Int {
+  branches.count(branch => branch.node.has(mark))
+}
+
+spec fn Trie.deep_in_all(self, branches: [Branch], goal: Goal) -> Int {
+  branches.sum(branch => @deep_in(branch.node, goal))
+}
+
+// The shortlist accounts for every subdivision that isn't in one of the branches that are queued.
+spec fn Trie.is_searching(self, queue: [Branch], best: Shortlist, goal: Goal) -> Bool {
+  opaque
+
+  goal.levels > 0
+    and (every branch in queue { @is_unsearched(branch, goal) })
+    and (every tally in best.tallies() { @is_wanted(tally, goal) })
+    and (every mark: Size {
+      holding(queue, mark) + best.tallies().count(kept => kept.first_mark == mark) <= 1
+    })
+    and (every tally: Tally {
+      if @is_wanted(tally, goal) {
+        best.accounts_for(tally) or holding(queue, tally.first_mark) > 0
+      }
+    })
+    and (best.tallies().size == best.limit
+      or best.tallies().sum(kept => kept.loans) + @deep_in_all(queue, goal)
+        == @deep_in(goal.top, goal))
+}
+
+proof fn deep_loans_divide(trie: Trie, node: Node, levels: Int, start: Int, end: Int) {
+  require trie.has_node(node), node.marks > 1
+  decreases end
+  claim trie.deep_loans(node, levels, start, end)
+    == trie.deep_loans(trie.side(node, false), levels, start, end)
+      + trie.deep_loans(trie.side(node, true), levels, start, end)
+
+  fork_has_children(trie, node)
+  if 0 <= start < end { deep_loans_divide(trie, node, levels, start, end - 1) }
+}
+
+proof fn deep_loans_are_bounded(trie: Trie, node: Node, levels: Int, start: Int, end: Int) {
+  require 0 <= start <= end <= trie.sequence.size
+  decreases end
+
+  spec (deep, all) =
+    (trie.deep_loans(node, levels, start, end), trie.rank(node, end) - trie.rank(node, start))
+  claim deep <= all
+  claim if every mark in 0..trie.shelf.size {
+    if node.has(mark) { trie.is_deep(mark, levels) }
+  } {
+    deep == all
+  }
+
+  claim if every mark in 0..trie.shelf.size {
+    if node.has(mark) { not trie.is_deep(mark, levels) }
+  } {
+    deep == 0
+  }
+
+  if start < end { deep_loans_are_bounded(trie, node, levels, start, end - 1) }
+}
+
+proof fn part_is_no_busier(trie: Trie, node: Node, name: [u8], start: Int, end: Int) {
+  require 0 <= start <= end <= trie.sequence.size
+  require every mark in 0..trie.shelf.size {
+    if trie.begins(mark, name) { node.has(mark) }
+  }
+
+  decreases end
+  claim 0
+    <= loans_until(trie.marks(), name, end) - loans_until(trie.marks(), name, start)
+    <= trie.rank(node, end) - trie.rank(node, start)
+
+  if start < end { part_is_no_busier(trie, node, name, start, end - 1) }
+}
+
+proof fn mark_has_name(trie: Trie, mark: Int, levels: Int) {
+  require trie.is_deep(mark, levels), levels > 0
+  claim is_name(trie.name(mark, levels), levels), trie.begins(mark, trie.name(mark, levels))
+
+  name_in_is_name(trie.shelf.marks[mark], levels)
+}
+
+proof fn mark_has_one_name(trie: Trie, mark: Int, name: [u8], levels: Int) {
+  require trie.begins(mark, name), is_name(name, levels), levels > 0
+  claim trie.is_deep(mark, levels), trie.name(mark, levels) == name
+
+  name_is_only_one(trie.shelf.marks[mark], name, levels)
+}
+
+// A fork whose marks don't yet agree on a name doesn't come between two marks that have one.
+proof fn name_stays_on_one_side(trie: Trie, node: Node, levels: Int, mark: Int, other: Int) {
+  require trie.has_node(node), node.marks > 1, trie.agreed_levels(node) < levels, levels > 0
+  require node.has(mark),
+    node.has(other),
+    trie.is_deep(mark, levels),
+    trie.begins(other, trie.name(mark, levels))
+  claim trie.side(node, true).has(mark) == trie.side(node, true).has(other)
+
+  (name, shared) = (trie.name(mark, levels), trie.forks.cell(node.fork, 3))
+  middle = trie.shelf.marks[trie.side(node, true).first_mark].bytes
+  fork_has_children(trie, node)
+  fork_has_text(trie, node)
+  mark_has_name(trie, mark, levels)
+  name_is_not_shared(middle, shared, name, levels)
+  prove middle[..shared] == trie.shelf.marks[mark].bytes[..shared]
+  prove name.size > shared
+  subject_goes_one_way(trie, node, name, mark)
+  subject_goes_one_way(trie, node, name, other)
+}
+
+proof fn side_is_closed(trie: Trie, node: Node, levels: Int, is_right: Bool) {
+  require trie.has_node(node), node.marks > 1, trie.agreed_levels(node) < levels, levels > 0
+  require trie.is_closed(node, levels)
+  claim trie.is_closed(trie.side(node, is_right), levels)
+
+  child = trie.side(node, is_right)
+  fork_has_children(trie, node)
+  unfold trie.is_closed(node, levels)
+  prove every mark in child.first_mark..child.first_mark + child.marks {
+    every other in 0..trie.shelf.size {
+      if trie.is_deep(mark, levels) and trie.begins(other, trie.name(mark, levels)) {
+        child.has(other)
+      }
+    }
+  } by {
+    name_stays_on_one_side(trie, node, levels, mark, other)
+  }
+}
+
+// A node whose marks agree on a name is that subdivision.
+proof fn node_is_subdivision(trie: Trie, node: Node, levels: Int) {
+  require trie.has_node(node), trie.is_closed(node, levels), trie.agreed_levels(node) >= levels > 0
+
+  spec name = trie.name(node.first_mark, levels)
+  claim every mark in 0..trie.shelf.size { node.has(mark) == trie.begins(mark, name) }
+  claim every mark in 0..trie.shelf.size {
+    if node.has(mark) {
+      trie.is_deep(mark, levels) and trie.name(mark, levels) == name
+    }
+  }
+
+  divide = if node.marks > 1 { trie.side(node, true).first_mark } else { node.first_mark }
+  if node.marks > 1 {
+    fork_has_text(trie, node)
+    name_is_shared(trie.shelf.marks[divide], trie.forks.cell(node.fork, 3), levels)
+  }
+
+  prove trie.is_deep(divide, levels) and node.has(divide)
+  mark_has_name(trie, divide, levels)
+  prove every mark in 0..trie.shelf.size {
+    if node.has(mark) {
+      trie.begins(mark, trie.name(divide, levels))
+        and trie.is_deep(mark, levels)
+        and trie.name(mark, levels) == trie.name(divide, levels)
+    }
+  } by {
+    marks_agree(trie, node, trie.name(divide, levels), mark, divide)
+    mark_has_one_name(trie, mark, trie.name(divide, levels), levels)
+  }
+
+  unfold trie.is_closed(node, levels)
+}
+
+proof fn search_starts(trie: Trie, top: Branch, best: Shortlist, goal: Goal) {
+  require goal.top == top.node, goal.levels > 0, best.tallies() == []
+  require trie.is_branch(top, goal.whole), trie.is_closed(top.node, goal.levels)
+  claim trie.is_searching([top], best, goal)
+}
+
+// What's known of the branch at the head of the queue, and of the queue without it.
+proof fn head_of_queue(trie: Trie, branch: Branch, rest: [Branch], best: Shortlist, goal: Goal) {
+  require trie.is_searching([branch] + rest, best, goal)
+  claim goal.levels > 0,
+    trie.is_unsearched(branch, goal),
+    every other in rest { trie.is_unsearched(other, goal) }
+  claim every mark: Size {
+    holding([branch] + rest, mark) == Int(branch.node.has(mark)) + holding(rest, mark)
+  }
+
+  claim trie.deep_in_all([branch] + rest, goal)
+    == trie.deep_in(branch.node, goal) + trie.deep_in_all(rest, goal)
+
+  unfold trie.is_searching([branch] + rest, best, goal)
+  prove ([branch] + rest)[0] == branch
+  prove every at in 0..rest.size { ([branch] + rest)[at + 1] == rest[at] }
+}
+
+proof fn quiet_branch_is_skipped(
+  trie: Trie,
+  branch: Branch,
+  rest: [Branch],
+  best: Shortlist,
+  goal: Goal,
+  least: Int,
+) {
+  require trie.is_searching([branch] + rest, best, goal),
+    branch.span.end - branch.span.start < least
+  require best.is_least(least)
+  claim trie.is_searching(rest, best, goal)
+
+  head_of_queue(trie, branch, rest, best, goal)
+  deep_loans_are_bounded(trie, branch.node, goal.levels, goal.whole.start, goal.whole.end)
+  prove every tally: Tally {
+    if trie.is_wanted(tally, goal) and branch.node.has(tally.first_mark) { 0 < tally.loans < least }
+  } by {
+    unfold trie.is_tally(tally, goal.levels, goal.whole)
+    unfold trie.is_closed(branch.node, goal.levels)
+    part_is_no_busier(
+      trie,
+      branch.node,
+      trie.name(tally.first_mark, goal.levels),
+      goal.whole.start,
+      goal.whole.end,
+    )
+  }
+
+  unfold trie.is_searching([branch] + rest, best, goal)
+  unfold trie.is_searching(rest, best, goal)
+}
+
+proof fn short_mark_is_skipped(
+  trie: Trie,
+  branch: Branch,
+  rest: [Branch],
+  best: Shortlist,
+  goal: Goal,
+) {
+  require trie.is_searching([branch] + rest, best, goal)
+  require branch.node.marks <= 1, trie.agreed_levels(branch.node) < goal.levels
+  claim trie.is_searching(rest, best, goal)
+
+  head_of_queue(trie, branch, rest, best, goal)
+  deep_loans_are_bounded(trie, branch.node, goal.levels, goal.whole.start, goal.whole.end)
+  prove every tally: Tally {
+    if trie.is_wanted(tally, goal) { not branch.node.has(tally.first_mark) }
+  } by {
+    unfold trie.is_tally(tally, goal.levels, goal.whole)
+  }
+
+  unfold trie.is_searching([branch] + rest, best, goal)
+  unfold trie.is_searching(rest, best, goal)
+}
+
+proof fn branch_is_tallied(
+  trie: Trie,
+  branch: Branch,
+  rest: [Branch],
+  before: Shortlist,
+  after: Shortlist,
+  tally: Tally,
+  goal: Goal,
+) {
+  require trie.is_searching([branch] + rest, before, goal),
+    trie.agreed_levels(branch.node) >= goal.levels
+  require tally.first_mark == branch.node.first_mark,
+    0 < tally.loans == branch.span.end - branch.span.start
+  require after.was_offered(tally, before)
+  claim trie.is_searching(rest, after, goal)
+
+  (node, name) = (branch.node, trie.name(tally.first_mark, goal.levels))
+  head_of_queue(trie, branch, rest, before, goal)
+  node_is_subdivision(trie, node, goal.levels)
+  deep_loans_are_bounded(trie, node, goal.levels, goal.whole.start, goal.whole.end)
+  prove trie.is_subject(node, name)
+  subject_is_counted(trie, node, name, goal.whole.start)
+  subject_is_counted(trie, node, name, goal.whole.end)
+  prove trie.is_tally(tally, goal.levels, goal.whole)
+  prove every other: Tally {
+    if trie.is_wanted(other, goal) and node.has(other.first_mark) { other == tally }
+  } by {
+    unfold trie.is_tally(other, goal.levels, goal.whole)
+    prove trie.begins(tally.first_mark, trie.name(other.first_mark, goal.levels))
+  }
+
+  unfold trie.is_searching([branch] + rest, before, goal)
+  unfold trie.is_searching(rest, after, goal)
+}
+
+proof fn branch_goes_to_the_back(
+  trie: Trie,
+  branch: Branch,
+  rest: [Branch],
+  best: Shortlist,
+  goal: Goal,
+) {
+  require trie.is_searching([branch] + rest, best, goal)
+  claim trie.is_searching(rest + [branch], best, goal)
+
+  head_of_queue(trie, branch, rest, best, goal)
+  prove every mark: Size {
+    holding(rest + [branch], mark) == holding([branch] + rest, mark)
+  }
+
+  unfold trie.is_searching([branch] + rest, best, goal)
+  unfold trie.is_searching(rest + [branch], best, goal)
+}
+
+proof fn branch_is_split(
+  trie: Trie,
+  branch: Branch,
+  left: Branch,
+  right: Branch,
+  rest: [Branch],
+  best: Shortlist,
+  goal: Goal,
+) {
+  require trie.is_searching([branch] + rest, best, goal)
+  require branch.node.marks > 1, trie.agreed_levels(branch.node) < goal.levels
+  require trie.is_branch(left, goal.whole), left.node == trie.side(branch.node, false)
+  require trie.is_branch(right, goal.whole), right.node == trie.side(branch.node, true)
+  claim trie.is_searching(rest + [left, right], best, goal)
+
+  head_of_queue(trie, branch, rest, best, goal)
+  fork_has_children(trie, branch.node)
+  side_is_closed(trie, branch.node, goal.levels, false)
+  side_is_closed(trie, branch.node, goal.levels, true)
+  deep_loans_divide(trie, branch.node, goal.levels, goal.whole.start, goal.whole.end)
+  prove trie.is_unsearched(left, goal) and trie.is_unsearched(right, goal)
+  prove every mark: Size {
+    holding(rest + [left, right], mark) == holding([branch] + rest, mark)
+  }
+
+  prove trie.deep_in_all(rest + [left, right], goal) == trie.deep_in_all([branch] + rest, goal)
+  unfold trie.is_searching([branch] + rest, best, goal)
+  unfold trie.is_searching(rest + [left, right], best, goal)
+}
+
+// A subject's subdivisions are all inside it.
+proof fn subject_is_closed(trie: Trie, node: Node, subject: [u8], levels: Int) {
+  require trie.has_node(node), trie.is_subject(node, subject), level_count(subject) < levels
+  claim trie.is_closed(node, levels)
+
+  unfold trie.is_subject(node, subject)
+  prove every mark in node.first_mark..node.first_mark + node.marks {
+    subject.is_prefix_of(trie.name(mark, levels))
+  } by {
+    name_extends(trie.shelf.marks[mark], subject, levels)
+  }
+}
