@@ -10,7 +10,8 @@ part proofs/borrowing
 import time { Date }
 import ./calendar { Calendar, Span }
 import ./catalog { Catalog, MarkNumber, different }
-import ./trie { Trie, loans_until }
+import ./levels { is_own, is_subdivision }
+import ./trie { Trie, can_stand_for, loans_until, own_loans }
 
 // A loan and its position in the whole list. The mark is borrowed from the History.
 pub data Loan { position: Size, date: Date, mark: Str }
@@ -182,8 +183,31 @@ pub fn History.nth(self, subject: Str, n: Int, period: Period = all_time) -> Loa
 // 51 has 512, and that has 512.5. A loan is the subject's own if its mark has no such character.
 pub fn History.breakdown(self, subject: Str, period: Period = all_time) -> Breakdown {
   from self
+  claim result.own + result.subdivisions.sum(found => found.loans)
+    == count_in(@entries, subject, period)
+  claim result.own
+    == @entries.count(entry => entry.is_in(subject, period) and is_own(entry.mark, subject))
+  claim every found in result.subdivisions {
+    is_subdivision(found.subject, subject, 1)
+      and 0 < found.loans == count_in(@entries, found.subject, period)
+  }
 
-  @trie.breakdown(subject, @span(period))
+  claim every name: Text {
+    if is_subdivision(name, subject, 1) and count_in(@entries, name, period) > 0 {
+      any found in result.subdivisions { found.subject == name }
+    }
+  }
+
+  claim every j in 0..result.subdivisions.size {
+    every i in 0..j {
+      result.subdivisions[i].subject.bytes.less(result.subdivisions[j].subject.bytes)
+    }
+  }
+
+  span = @span(period)
+  proof every_subject_is_counted(self, period, span)
+  proof own_loans_are_counted(self, subject, period, span, @entries.size)
+  @trie.breakdown(subject, span)
 }
 
 // Lists up to `limit` of the subject's subdivisions that have loans in the period, busiest first,
@@ -197,8 +221,25 @@ pub fn History.busiest(
 ) -> List<Subdivision> {
   from self
   require levels >= 1
+  claim result.size <= limit
+  claim every found in result {
+    is_subdivision(found.subject, subject, levels)
+      and 0 < found.loans == count_in(@entries, found.subject, period)
+  }
 
-  @trie.busiest(subject, @span(period), limit, levels)
+  claim every name: Text {
+    if is_subdivision(name, subject, levels) and count_in(@entries, name, period) > 0 {
+      can_stand_for(result, limit, name, count_in(@entries, name, period))
+    }
+  }
+
+  claim every j in 0..result.size {
+    every i in 0..j { result[i].is_ahead_of(result[j].subject, result[j].loans) }
+  }
+
+  span = @span(period)
+  proof every_subject_is_counted(self, period, span)
+  @trie.busiest(subject, span, limit, levels)
 }
 
 // Reads back all of the period's loans in time order. This is the only question that unpacks any of

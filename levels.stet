@@ -16,6 +16,16 @@ pub spec fn is_name(name: [u8], levels: Int) -> Bool {
   }
 }
 
+// The name is the subject and this many more levels.
+pub spec fn is_subdivision(name: [u8], subject: [u8], levels: Int) -> Bool {
+  subject.is_prefix_of(name) and is_name(name, level_count(subject) + levels)
+}
+
+// The mark is the subject and no more levels.
+pub spec fn is_own(mark: [u8], subject: [u8]) -> Bool {
+  subject.is_prefix_of(mark) and level_count(mark[subject.size..]) == 0
+}
+
 // The beginning of a mark that has this many levels, or all of it if it has fewer.
 pub spec fn name_in(mark: [u8], levels: Int) -> [u8] {
   opaque

@@ -1,5 +1,6 @@
 // The rules that take several calls to state. Each is proved of the package's public calls alone.
-import ./borrowing { Builder, Entry, Refusal }
+import ./borrowing { Builder, Entry, History, Period, Refusal }
+import ./levels { is_subdivision }
 
 // The loans are read back exactly as they were added, in the same order.
 pub fn read_back(entries: [Entry]) -> List<Entry> fails Refusal {
@@ -28,4 +29,41 @@ pub fn read_back(entries: [Entry]) -> List<Entry> fails Refusal {
   }
 
   found
+}
+
+// A subject's count equals its own loans plus the counts of its subdivisions.
+pub fn counts_add_up(history: History, subject: Str, period: Period) -> Bool {
+  claim result
+
+  breakdown = history.breakdown(subject, period)
+  var total = Int(breakdown.own)
+  for at, found in breakdown.subdivisions {
+    invariant total == breakdown.own + breakdown.subdivisions[..at].sum(each => each.loans)
+
+    total += history.count(found.subject, period)
+  }
+
+  total == history.count(subject, period)
+}
+
+// No subdivision that's left off the busiest list is busier than one on it.
+pub fn omits_none_busier(
+  history: History,
+  subject: Str,
+  limit: Size,
+  period: Period,
+  levels: Size,
+  name: Text,
+) -> Bool {
+  require levels >= 1
+  claim if is_subdivision(name, subject, levels) { result }
+
+  listed = history.busiest(subject, limit, period, levels)
+  if listed.any(found => found.subject == name) { return true }
+  loans = history.count(name, period)
+  for found in listed {
+    if loans > history.count(found.subject, period) { return false }
+  }
+
+  true
 }

@@ -14,19 +14,82 @@ pub data Breakdown {
   subdivisions: List<Subdivision>,
 }
 
+// It has more loans than the other, or as many and is earlier on the shelf.
+pub spec fn Subdivision.is_ahead_of(self, other: [u8], loans: Int) -> Bool {
+  @loans > loans or (@loans == loans and @subject.bytes.less(other))
+}
+
+// The list has this subdivision, or else it's full of others that are ahead of it.
+pub spec fn can_stand_for(listed: [Subdivision], limit: Int, name: Text, loans: Int) -> Bool {
+  (any found in listed { found.subject == name })
+    or (listed.size == limit and every found in listed { found.is_ahead_of(name, loans) })
+}
+
+// These are the subject's busiest subdivisions in the span, in any order.
+pub spec fn Trie.are_busiest(
+  self,
+  listed: [Subdivision],
+  subject: [u8],
+  levels: Int,
+  limit: Int,
+  span: Span,
+) -> Bool {
+  listed.size <= limit
+    and (every found in listed {
+      is_subdivision(found.subject, subject, levels)
+        and 0 < found.loans == @loans_in(found.subject, span)
+    })
+    and every name: Text {
+      if is_subdivision(name, subject, levels) and @loans_in(name, span) > 0 {
+        can_stand_for(listed, limit, name, @loans_in(name, span))
+      }
+    }
+}
+
+// The subject's own loans from `start` to `end`.
+pub spec fn own_loans(marks: [Text], subject: [u8], start: Int, end: Int) -> Int {
+  decreases end
+
+  if not 0 <= start < end { return 0 }
+  own_loans(marks, subject, start, end - 1)
+    + Int(end <= marks.size and is_own(marks[end - 1], subject))
+}
+
 const scouted_forks = 24
-const no_limit = 1 << 56
+pub const no_limit = 1 << 56
 
 pub fn Trie.breakdown(self, subject: Str, span: Span) -> Breakdown {
   from self
   proved require span.end <= @sequence.size
+  claim result.own == own_loans(@marks(), subject, span.start, span.end)
+  claim result.own + result.subdivisions.sum(found => found.loans) == @loans_in(subject, span)
+  claim @are_busiest(result.subdivisions, subject, 1, no_limit, span),
+    result.subdivisions.size < no_limit
+  claim every j in 0..result.subdivisions.size {
+    every i in 0..j {
+      result.subdivisions[i].subject.bytes.less(result.subdivisions[j].subject.bytes)
+    }
+  }
 
+  proof own_loans_are_counted(@marks(), subject, span.start, span.end)
+  proof if @loans_in(subject, span) == 0 { nothing_is_listed(self, subject, 1, no_limit, span) }
   top = @find(subject, span) else return Breakdown { own: 0, subdivisions: [] }
+  spec goal = Goal { top: top.node, levels: level_count(subject) + 1, whole: span }
   proof subject_is_closed(self, top.node, subject, level_count(subject) + 1)
-  var tallies = @search(top, levels_in(subject) + 1, no_limit, proof_only(span)).into_list()
+  best = @search(top, levels_in(subject) + 1, no_limit, proof_only(span))
+  spec found = best
+  var tallies = best.into_list()
   tallies.sort_by(tally => tally.first_mark)
+  proof search_has_ended(self, found, tallies, goal)
+  proof own_loans_are_the_rest(self, top.node, subject, span.start, span.end)
   own = top.span.size() - tallies.sum(tally => tally.loans)
-  Breakdown { own, subdivisions: @named(tallies, subject, 1) }
+  subdivisions = @named(tallies, subject, 1)
+  prove every tally in tallies { @begins(tally.first_mark, subject) } by {
+    tally_is_subdivision(self, tally, subject, 1, goal)
+  }
+
+  proof tallies_are_listed(self, tallies, subdivisions, subject, 1, no_limit, goal)
+  Breakdown { own, subdivisions }
 }
 
 pub fn Trie.busiest(
@@ -38,13 +101,31 @@ pub fn Trie.busiest(
 ) -> List<Subdivision> {
   from self
   proved require span.end <= @sequence.size, levels > 0
+  claim @are_busiest(result, subject, levels, limit, span)
+  claim every j in 0..result.size {
+    every i in 0..j { result[i].is_ahead_of(result[j].subject, result[j].loans) }
+  }
+
+  proof if limit == 0 or @loans_in(subject, span) == 0 {
+    nothing_is_listed(self, subject, levels, limit, span)
+  }
 
   if limit == 0 { return [] }
   top = @find(subject, span) else return []
+  spec goal = Goal { top: top.node, levels: level_count(subject) + levels, whole: span }
   proof subject_is_closed(self, top.node, subject, level_count(subject) + levels)
-  var tallies = @search(top, levels_in(subject) + levels, limit, proof_only(span)).into_list()
+  best = @search(top, levels_in(subject) + levels, limit, proof_only(span))
+  spec found = best
+  var tallies = best.into_list()
   tallies.sort_by(tally => (-tally.loans, tally.first_mark))
-  @named(tallies, subject, levels)
+  proof search_has_ended(self, found, tallies, goal)
+  listed = @named(tallies, subject, levels)
+  prove every tally in tallies { @begins(tally.first_mark, subject) } by {
+    tally_is_subdivision(self, tally, subject, levels, goal)
+  }
+
+  proof tallies_are_listed(self, tallies, listed, subject, levels, limit, goal)
+  listed
 }
 
 // Finds the busiest subdivisions in a branch whose names have this many levels. The first node on
@@ -178,10 +259,21 @@ inline fn Trie.prefetch_split(self, branch: Branch) {
 
 fn Trie.named(self, tallies: [Tally], subject: Str, levels: Size) -> List<Subdivision> {
   from self
+  claim if levels > 0 and every tally in tallies { @begins(tally.first_mark, subject) } {
+    @has_names(result, tallies, level_count(subject) + levels)
+  }
 
   for tally in tallies { @shelf.prefetch_mark(tally.first_mark) }
-  tallies.map(tally => {
+  var listed = List<Subdivision>()
+  listed.reserve_exact(tallies.size)
+  for at, tally in tallies {
+    invariant if levels > 0 and every other in tallies { @begins(other.first_mark, subject) } {
+      @has_names(listed, tallies[..at], level_count(subject) + levels)
+    }
+
     name = with_more_levels(@shelf.mark(tally.first_mark), subject.size, levels)
-    Subdivision { subject: name, loans: tally.loans }
-  })
+    listed.push(Subdivision { subject: name, loans: tally.loans })
+  }
+
+  listed
 }

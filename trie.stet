@@ -8,7 +8,7 @@
 // A trie can be as deep as its marks are long, so nothing here recurses, except to share out work.
 part building, fetching, subdividing, unpacking
 part proofs/dealing, proofs/fetching, proofs/growing, proofs/linking, proofs/nodes
-part proofs/searching, proofs/unpacking, proofs/walking
+part proofs/listing, proofs/searching, proofs/unpacking, proofs/walking
 
 import masks
 import ./bit_lists { count_until, lowest_bits, ones_grow, ones_until, word_holds }
@@ -16,12 +16,13 @@ import ./bit_vector { BitVector, BitWriter, block_bits }
 import ./calendar { Span }
 import ./catalog { MarkNumber, Shelved, is_in_shelf_order, loans_below }
 import ./levels {
-  is_name, level_count, levels_before, levels_in, name_extends, name_in, name_in_is_name,
-  name_is_not_shared, name_is_only_one, name_is_shared, whole_levels, with_more_levels,
+  is_name, is_own, is_subdivision, levels_grow, level_count, levels_before, levels_in, name_extends,
+  name_in, name_in_is_name, name_is_not_shared, name_is_only_one, name_is_shared, whole_levels,
+  with_more_levels,
 }
 import ./packed { Table }
 import ./shelf { Shelf }
-import ./shortlist { Shortlist, Tally }
+import ./shortlist { Shortlist, Tally, is_behind }
 import ./spreading
 
 // Building hands the two sides of a fork to different cores, down to this level. Each level

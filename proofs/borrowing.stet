@@ -36,3 +36,30 @@ proof fn span_is_listed(history: History, period: Period, span: Span, end: Int) 
 
   if end > 0 { span_is_listed(history, period, span, end - 1) }
 }
+
+proof fn every_subject_is_counted(history: History, period: Period, span: Span) {
+  require history.is_span_of(span, period)
+  claim every subject: Text {
+    count_in(history.entries, subject, period) == history.trie.loans_in(subject, span)
+  } by {
+    period_is_counted(history, subject, period, span, history.entries.size)
+  }
+}
+
+proof fn own_loans_are_counted(
+  history: History,
+  subject: [u8],
+  period: Period,
+  span: Span,
+  end: Int,
+) {
+  require history.is_span_of(span, period), 0 <= end <= history.entries.size
+  decreases end
+  claim history.entries[..end].count(
+    entry => entry.is_in(subject, period) and is_own(entry.mark, subject)
+  ) == own_loans(history.trie.marks(), subject, span.start, min(end, span.end))
+
+  if end > 0 {
+    own_loans_are_counted(history, subject, period, span, end - 1)
+  }
+}

@@ -1,0 +1,244 @@
+// Why the tallies that a search finds, once they're named, are the subject's subdivisions.
+part of trie
+
+spec fn Trie.has_names(self, listed: [Subdivision], tallies: [Tally], levels: Int) -> Bool {
+  listed.size == tallies.size and every at in 0..listed.size {
+    listed[at].subject.bytes == @name(tallies[at].first_mark, levels)
+      and listed[at].loans == tallies[at].loans
+  }
+}
+
+// The first mark, from `mark` on, that begins with the name.
+spec fn Trie.first_with(self, name: [u8], mark: Size) -> Size {
+  decreases @shelf.size - mark
+  claim mark <= result, result >= @shelf.size or @begins(result, name)
+  claim every earlier in mark..result { not @begins(earlier, name) }
+
+  if mark >= @shelf.size or @begins(mark, name) { mark } else { @first_with(name, mark + 1) }
+}
+
+spec fn Trie.tally_for(self, name: [u8], whole: Span) -> Tally {
+  Tally { first_mark: @first_with(name, 0), loans: @loans_in(name, whole).clamp(0, whole.end) }
+}
+
+proof fn beginnings_keep_order(a: [u8], a_name: [u8], b: [u8], b_name: [u8]) {
+  require a.less(b), a_name.is_prefix_of(a), b_name.is_prefix_of(b)
+  require not a_name.is_prefix_of(b), not b_name.is_prefix_of(a)
+  claim a_name.less(b_name)
+
+  size = min(a_name.size, b_name.size)
+  prove a_name[..size] == a[..size] and b_name[..size] == b[..size]
+  less_before(a, b, size)
+  less_before(a_name, b_name, size)
+}
+
+proof fn names_are_in_order(trie: Trie, a: Tally, b: Tally, goal: Goal) {
+  require trie.is_wanted(a, goal), trie.is_wanted(b, goal), goal.levels > 0
+
+  spec (a_name, b_name) =
+    (trie.name(a.first_mark, goal.levels), trie.name(b.first_mark, goal.levels))
+  claim if a.first_mark < b.first_mark { a_name.less(b_name) }
+
+  unfold trie.is_tally(a, goal.levels, goal.whole)
+  unfold trie.is_tally(b, goal.levels, goal.whole)
+  if a.first_mark < b.first_mark {
+    mark_has_name(trie, a.first_mark, goal.levels)
+    mark_has_name(trie, b.first_mark, goal.levels)
+    if trie.begins(b.first_mark, a_name) {
+      mark_has_one_name(trie, b.first_mark, a_name, goal.levels)
+    }
+
+    prove not trie.begins(a.first_mark, b_name)
+    unfold is_in_shelf_order(trie.shelf.marks)
+    beginnings_keep_order(
+      trie.shelf.marks[a.first_mark],
+      a_name,
+      trie.shelf.marks[b.first_mark],
+      b_name,
+    )
+  }
+}
+
+proof fn tally_is_subdivision(trie: Trie, tally: Tally, subject: [u8], levels: Int, goal: Goal) {
+  require trie.is_wanted(tally, goal), trie.is_subject(goal.top, subject)
+  require levels > 0, goal.levels == level_count(subject) + levels
+
+  spec name = trie.name(tally.first_mark, goal.levels)
+  claim is_subdivision(name, subject, levels), 0 < tally.loans == trie.loans_in(name, goal.whole)
+  claim trie.begins(tally.first_mark, subject), trie.is_deep(tally.first_mark, goal.levels)
+
+  unfold trie.is_tally(tally, goal.levels, goal.whole)
+  unfold trie.is_subject(goal.top, subject)
+  mark_has_name(trie, tally.first_mark, goal.levels)
+  name_extends(trie.shelf.marks[tally.first_mark], subject, goal.levels)
+}
+
+// A narrower subject has no more loans than a wider one.
+proof fn name_is_no_busier(marks: [Text], name: [u8], subject: [u8], start: Int, end: Int) {
+  require 0 <= start <= end, subject.is_prefix_of(name)
+  decreases end
+  claim 0
+    <= loans_until(marks, name, end) - loans_until(marks, name, start)
+    <= loans_until(marks, subject, end) - loans_until(marks, subject, start)
+    <= end - start
+
+  if start < end { name_is_no_busier(marks, name, subject, start, end - 1) }
+}
+
+proof fn subdivision_has_tally(trie: Trie, name: [u8], subject: [u8], levels: Int, goal: Goal) {
+  require is_subdivision(name, subject, levels), trie.loans_in(name, goal.whole) > 0
+  require trie.is_subject(goal.top, subject), goal.whole.end <= trie.sequence.size
+  require levels > 0, goal.levels == level_count(subject) + levels
+
+  spec tally = trie.tally_for(name, goal.whole)
+  claim trie.is_wanted(tally, goal), trie.name(tally.first_mark, goal.levels) == name
+  claim tally.loans == trie.loans_in(name, goal.whole)
+
+  name_is_no_busier(trie.marks(), name, subject, goal.whole.start, goal.whole.end)
+  if tally.first_mark >= trie.shelf.size {
+    part_is_no_busier(trie, no_marks(), name, goal.whole.start, goal.whole.end)
+    loans_are_counted(no_marks(), trie.sequence, goal.whole.end)
+  }
+
+  prove trie.begins(tally.first_mark, name)
+  mark_has_one_name(trie, tally.first_mark, name, goal.levels)
+  prefix_on(subject, name, trie.shelf.marks[tally.first_mark].bytes)
+  unfold trie.is_subject(goal.top, subject)
+  unfold trie.is_tally(tally, goal.levels, goal.whole)
+}
+
+// What a finished search says of its tallies, in whatever order they're put.
+spec fn Trie.are_found(self, tallies: [Tally], limit: Int, goal: Goal) -> Bool {
+  tallies.size <= limit
+    and (every tally in tallies { @is_wanted(tally, goal) })
+    and (every j in 0..tallies.size {
+      every i in 0..j { tallies[i].first_mark != tallies[j].first_mark }
+    })
+    and (every tally: Tally {
+      if @is_wanted(tally, goal) {
+        tallies.has(tally)
+          or (tallies.size == limit and every kept in tallies { not is_behind(kept, tally) })
+      }
+    })
+    and (tallies.size == limit or tallies.sum(tally => tally.loans) == @deep_in(goal.top, goal))
+}
+
+proof fn counted_twice(tallies: [Tally], i: Int, j: Int, mark: Size) {
+  require 0 <= i < j < tallies.size, tallies[i].first_mark == mark, tallies[j].first_mark == mark
+  claim tallies.count(kept => kept.first_mark == mark) >= 2
+
+  prove tallies == tallies[..j] + tallies[j..]
+  prove tallies[..j][i].first_mark == mark and tallies[j..][0].first_mark == mark
+
+  count_range(tallies[..j], kept => kept.first_mark == mark)
+  count_range(tallies[j..], kept => kept.first_mark == mark)
+}
+
+proof fn search_has_ended(trie: Trie, best: Shortlist, tallies: [Tally], goal: Goal) {
+  require trie.is_searching([], best, goal), is_permutation(tallies, best.tallies())
+  claim trie.are_found(tallies, best.limit, goal)
+
+  unfold trie.is_searching([], best, goal)
+  permutation_has_same_items(tallies, best.tallies())
+  permutation_size(tallies, best.tallies())
+  permutation_sum(tallies, best.tallies(), tally => tally.loans)
+  prove every j in 0..tallies.size {
+    every i in 0..j { tallies[i].first_mark != tallies[j].first_mark }
+  } by {
+    mark = tallies[i].first_mark
+    counted_twice(tallies, i, j, mark)
+    permutation_filter(tallies, best.tallies(), kept => kept.first_mark == mark)
+    prove holding([], mark) == 0
+      and tallies.count(kept => kept.first_mark == mark)
+        == best.tallies().count(kept => kept.first_mark == mark)
+  }
+}
+
+proof fn tallies_are_listed(
+  trie: Trie,
+  tallies: [Tally],
+  listed: [Subdivision],
+  subject: [u8],
+  levels: Int,
+  limit: Int,
+  goal: Goal,
+) {
+  require trie.are_found(tallies, limit, goal), trie.has_names(listed, tallies, goal.levels)
+  require trie.is_subject(goal.top, subject), goal.whole.end <= trie.sequence.size
+  require levels > 0, goal.levels == level_count(subject) + levels
+  claim trie.are_busiest(listed, subject, levels, limit, goal.whole)
+  claim every j in 0..listed.size {
+    every i in 0..j {
+      if tallies[i].first_mark < tallies[j].first_mark {
+        listed[i].subject.bytes.less(listed[j].subject.bytes)
+      }
+    }
+  } by {
+    names_are_in_order(trie, tallies[i], tallies[j], goal)
+  }
+
+  claim listed.sum(found => found.loans) == tallies.sum(tally => tally.loans)
+
+  prove listed.map(found => Int(found.loans)) == tallies.map(tally => Int(tally.loans))
+  prove every at in 0..listed.size {
+    is_subdivision(listed[at].subject, subject, levels)
+      and 0 < listed[at].loans == trie.loans_in(listed[at].subject, goal.whole)
+  } by {
+    tally_is_subdivision(trie, tallies[at], subject, levels, goal)
+  }
+
+  prove every name: Text {
+    if is_subdivision(name, subject, levels) and trie.loans_in(name, goal.whole) > 0 {
+      can_stand_for(listed, limit, name, trie.loans_in(name, goal.whole))
+    }
+  } by {
+    tally = trie.tally_for(name, goal.whole)
+    subdivision_has_tally(trie, name, subject, levels, goal)
+    if tallies.find(tally) is some(at) {
+      prove listed[at].subject == name
+    } else {
+      prove every at in 0..listed.size { listed[at].is_ahead_of(name, tally.loans) } by {
+        prove tallies[at] != tally and not is_behind(tallies[at], tally)
+        names_are_in_order(trie, tallies[at], tally, goal)
+      }
+    }
+  }
+}
+
+proof fn nothing_is_listed(trie: Trie, subject: [u8], levels: Int, limit: Int, span: Span) {
+  require 0 <= limit, limit == 0 or trie.loans_in(subject, span) == 0
+  claim trie.are_busiest([], subject, levels, limit, span)
+
+  prove every name: Text {
+    if is_subdivision(name, subject, levels) {
+      trie.loans_in(name, span) <= trie.loans_in(subject, span)
+    }
+  } by {
+    name_is_no_busier(trie.marks(), name, subject, span.start, span.end)
+  }
+}
+
+proof fn own_loans_are_the_rest(trie: Trie, node: Node, subject: [u8], start: Int, end: Int) {
+  require trie.is_subject(node, subject), 0 <= start <= end <= trie.sequence.size
+  decreases end
+  claim own_loans(trie.marks(), subject, start, end)
+      + trie.deep_loans(node, level_count(subject) + 1, start, end)
+    == loans_until(trie.marks(), subject, end) - loans_until(trie.marks(), subject, start)
+
+  unfold trie.is_subject(node, subject)
+  if start < end {
+    mark = trie.marks()[end - 1].bytes
+    own_loans_are_the_rest(trie, node, subject, start, end - 1)
+    if subject.is_prefix_of(mark) { levels_grow(mark, subject.size, mark.size) }
+  }
+}
+
+proof fn own_loans_are_counted(marks: [Text], subject: [u8], start: Int, end: Int) {
+  require 0 <= start <= end
+  decreases end
+  claim 0
+    <= own_loans(marks, subject, start, end)
+    <= loans_until(marks, subject, end) - loans_until(marks, subject, start)
+
+  if start < end { own_loans_are_counted(marks, subject, start, end - 1) }
+}
