@@ -139,6 +139,8 @@ pub fn BitWriter.finish(take self) -> BitVector {
 }
 
 pub inline fn BitVector.is_one(self, at: Size) -> Bool {
+  proved require at <= @size
+  claim never panics
   claim result == bit_at(@list, at)
 
   ((@words[at / 64] >> (at % 64)) & 1) == 1
@@ -146,6 +148,8 @@ pub inline fn BitVector.is_one(self, at: Size) -> Bool {
 
 // Returns the 64 bits that start at a position, lowest first, with zeros for any past the end.
 pub inline fn BitVector.word_at(self, at: Size) -> u64 {
+  proved require at <= @size
+  claim never panics
   claim word_holds(result, @list, at)
 
   next = @words.get(at / 64 + 1) else 0
@@ -161,6 +165,8 @@ pub inline fn BitVector.word_at(self, at: Size) -> u64 {
 // Counts the ones before a position, which may be the end. It starts from the nearer edge of the
 // block, so it reads only half of that.
 pub inline fn BitVector.ones_before(self, at: Size) -> Size {
+  proved require at <= @size
+  claim never panics
   claim result == ones_until(@list, at)
 
   half = at / (block_bits / 2)
@@ -189,6 +195,8 @@ pub inline fn BitVector.ones_before(self, at: Size) -> Size {
 
 // Counts the bits with this value before a position, which may be the end.
 pub inline fn BitVector.count_before(self, bit: Bool, at: Size) -> Size {
+  proved require at <= @size
+  claim never panics
   claim result == count_until(@list, bit, at)
 
   ones = @ones_before(at)
@@ -198,7 +206,10 @@ pub inline fn BitVector.count_before(self, bit: Bool, at: Size) -> Size {
 // Guesses at `ones_before` without reading any bits, as if the block's ones were evenly spread. A
 // position that's itself a guess may be anywhere.
 pub inline fn BitVector.guess_ones_before(self, at: Int) -> Int {
+  claim never panics
+
   block = (at >> block_shift).clamp(0, @block_ones.size - 2)
+  proof ones_grow(@list, block * block_bits, (block + 1) * block_bits)
   before = @ones_before_block(block)
   before + (((@ones_before_block(block + 1) - before) * (at & (block_bits - 1))) >> block_shift)
 }
@@ -212,14 +223,13 @@ pub inline fn BitVector.prefetch_count(self, at: Int) { @block_ones.prefetch(at 
 // Returns the position of the bit with this value that has n like it before it. There has to be
 // one. `near` may be anywhere, but the closer it is, the shorter the search.
 pub inline fn BitVector.find_nth(self, bit: Bool, n: Size, near: Int) -> Size {
-  claim if n < count_until(@list, bit, @size) {
-    result < @size and @list[result] == bit and count_until(@list, bit, result) == n
-  }
+  proved require n < count_until(@list, bit, @size)
+  claim never panics
+  claim result < @size and @list[result] == bit and count_until(@list, bit, result) == n
 
-  spec exists = n < count_until(@list, bit, @size)
   block = @block_with(bit, n, near)
   proof ones_grow(@list, @size, 64 * @words.size)
-  prove if exists { n < count_until(@list, bit, (block + 1) * block_bits) }
+  prove n < count_until(@list, bit, (block + 1) * block_bits)
   words = @words.chunk(block, block_words)
   flip = if bit { 0 } else { u64.max_value() }
   in_block = n - @count_before_block(bit, block)
@@ -240,6 +250,8 @@ pub inline fn BitVector.find_nth(self, bit: Bool, n: Size, near: Int) -> Size {
     before_word = if seen <= in_block { seen } else { before_word }
   }
 
+  proof ones_in_word(@words, @list, block * block_words + word)
+  proof flipping(words[word], 0)
   in_word = find_nth_one(words[word] ^ flip, in_block - before_word)
   spec found = start + 64 * word + in_word
   proof {
@@ -255,15 +267,18 @@ pub inline fn BitVector.find_nth(self, bit: Bool, n: Size, near: Int) -> Size {
 
 // Guesses at `find_nth` without reading any bits. Here n may be a guess too.
 pub inline fn BitVector.guess_nth(self, bit: Bool, n: Int, near: Int) -> Int {
+  claim never panics
+
   block = @block_with(bit, n, near)
   before = @count_before_block(bit, block)
   in_block = @count_before_block(bit, block + 1) - before
-  block * block_bits + (n - before).clamp(0, block_bits) * block_bits / max(in_block, 1)
+  block * block_bits + (n -% before).clamp(0, block_bits) * block_bits / max(in_block, 1)
 }
 
 // Returns the last block with at most n of these bits before it, or else the first block. The steps
 // away from `near` double until they pass it, and then halve.
 inline fn BitVector.block_with(self, bit: Bool, n: Int, near: Int) -> Size {
+  claim never panics
   claim result < @block_ones.size - 1
   claim result == 0 or count_until(@list, bit, result * block_bits) <= n
   claim result == @block_ones.size - 2 or n < count_until(@list, bit, (result + 1) * block_bits)
@@ -272,6 +287,9 @@ inline fn BitVector.block_with(self, bit: Bool, n: Int, near: Int) -> Size {
   var low = (near >> block_shift).clamp(0, blocks - 1), high = low + 1, step = 1
   while low > 0 and @count_before_block(bit, low) > n {
     invariant 0 <= low < high <= blocks and step >= 1
+    invariant step <= 2 * blocks and (low == 0 or step <= blocks - low)
+    invariant step == 1 or count_until(@list, bit, high * block_bits) > n
+    decreases low
 
     (low, high, step) = (max(low - step, 0), low, 2 * step)
   }
@@ -279,6 +297,9 @@ inline fn BitVector.block_with(self, bit: Bool, n: Int, near: Int) -> Size {
   while high < blocks and @count_before_block(bit, high) <= n {
     invariant 0 <= low < high <= blocks and step >= 1
     invariant low == 0 or count_until(@list, bit, low * block_bits) <= n
+    invariant step <= 2 * blocks
+      and (high == blocks or step <= high or count_until(@list, bit, high * block_bits) > n)
+    decreases blocks - high
 
     (low, high, step) = (high, min(high + step, blocks), 2 * step)
   }
@@ -287,6 +308,8 @@ inline fn BitVector.block_with(self, bit: Bool, n: Int, near: Int) -> Size {
 }
 
 inline fn BitVector.count_before_block(self, bit: Bool, block: Size) -> Int {
+  proved require block < @block_ones.size
+  claim never panics
   claim result == count_until(@list, bit, block * block_bits)
 
   ones = @ones_before_block(block)
@@ -294,6 +317,8 @@ inline fn BitVector.count_before_block(self, bit: Bool, block: Size) -> Int {
 }
 
 inline fn BitVector.ones_before_block(self, block: Size) -> Int {
+  proved require block < @block_ones.size
+  claim never panics
   claim result == ones_until(@list, block * block_bits)
 
   @page_ones[block / page_blocks] + Int(@block_ones[block])

@@ -56,3 +56,11 @@ test "counts and searches carry across pages, however rare the ones or the zeros
   rare = each(false, true)
   expect_same_as_list(List.filled_by(200_000, _ => (rng.below(one_in) == 0) == rare), 37)
 }
+
+test "the wildest guess still finds the right bit" {
+  vector = vector_of(List.filled_by(2000, at => at % 3 == 0), 64)
+  wild = each(Int.min_value(), -1, 2000, Int.max_value())
+  expect vector.find_nth(true, 500, wild) == 1500 and vector.find_nth(false, 0, wild) == 1
+  expect vector.guess_nth(each(false, true), wild, wild) >= 0
+  expect 0 <= vector.guess_ones_before(wild) <= 667
+}

@@ -135,6 +135,8 @@ pub fn History.size(self) -> Size {
 
 // Returns the loan at a position, or none if there's no such position.
 pub fn History.get(self, position: Int) -> Loan? {
+  claim never panics
+  claim terminates
   claim (result is not none) == (0 <= position < @entries.size)
   claim if result is some(loan) { loan.position == position and loan.is_from(@entries) }
 
@@ -144,6 +146,8 @@ pub fn History.get(self, position: Int) -> Loan? {
 
 // Counts the period's loans whose shelf marks begin with the subject.
 pub fn History.count(self, subject: Str, period: Period = all_time) -> Size {
+  claim never panics
+  claim terminates
   claim result == count_in(@entries, subject, period)
 
   span = @span(period)
@@ -154,6 +158,8 @@ pub fn History.count(self, subject: Str, period: Period = all_time) -> Size {
 // Counts the subject's loans that come before a position, which may be the end of the list.
 pub fn History.rank(self, subject: Str, position: Int) -> Size {
   require 0 <= position <= @size()
+  claim never panics
+  claim terminates
   claim result == @entries[..position].count(entry => subject.bytes.is_prefix_of(entry.mark.bytes))
 
   proof start_is_counted(self, subject, position)
@@ -163,6 +169,8 @@ pub fn History.rank(self, subject: Str, position: Int) -> Size {
 // Returns the subject's nth loan in the period, counting from 0, or none if there's no such loan.
 pub fn History.nth(self, subject: Str, n: Int, period: Period = all_time) -> Loan? {
   from self
+  claim never panics
+  claim terminates
   claim (result is not none) == (0 <= n < count_in(@entries, subject, period))
   claim if result is some(loan) {
     loan.is_from(@entries)
@@ -183,6 +191,8 @@ pub fn History.nth(self, subject: Str, n: Int, period: Period = all_time) -> Loa
 // 51 has 512, and that has 512.5. A loan is the subject's own if its mark has no such character.
 pub fn History.breakdown(self, subject: Str, period: Period = all_time) -> Breakdown {
   from self
+  claim never panics
+  claim terminates
   claim result.own + result.subdivisions.sum(found => found.loans)
     == count_in(@entries, subject, period)
   claim result.own
@@ -221,6 +231,8 @@ pub fn History.busiest(
 ) -> List<Subdivision> {
   from self
   require levels >= 1
+  claim never panics
+  claim terminates
   claim result.size <= limit
   claim every found in result {
     is_subdivision(found.subject, subject, levels)
@@ -246,7 +258,9 @@ pub fn History.busiest(
 // the list. It takes up to eight bytes for each of those loans at first, and then keeps four.
 pub fn History.loans(self, period: Period = all_time) -> Loans {
   from self
-  claim result.is_valid(), result.entries() == @entries
+  claim never panics
+  claim terminates
+  claim result.entries() == @entries
   claim result.remaining()
     == range_list(0, @entries.size).filter(at => @entries[at].is_in("", period))
 
@@ -271,15 +285,11 @@ pub type Loans {
   date: Date = all_time.first,
   date_ends: Size = 0,
 }
-
-// `loans` returns one that's valid, and `next` keeps it so.
-pub spec fn Loans.is_valid(self) -> Bool {
-  @start <= @position <= @start + @marks.size <= @history.entries.size
-    and @marks == @history.trie.sequence[@start..@start + @marks.size]
-    and every at in @position..min(@date_ends, @history.entries.size) {
-      @history.entries[at].date == @date
-    }
-}
+  claim @start <= @position <= @start + @marks.size <= @history.entries.size
+  claim @marks == @history.trie.sequence[@start..@start + @marks.size]
+  claim every at in @position..min(@date_ends, @history.entries.size) {
+    @history.entries[at].date == @date
+  }
 
 // The whole list, and the positions in it that are still to come.
 pub spec fn Loans.entries(self) -> List<Entry> { @history.entries }
@@ -288,14 +298,13 @@ pub spec fn Loans.remaining(self) -> List<Int> { range_list(@position, @start + 
 
 pub Loans is Iterator {
   inline fn next(edit self) -> Loan? {
-    claim if (old self).is_valid() {
-      @is_valid()
-        and @entries() == (old self).entries()
-        and if result is some(loan) {
-          (old self).remaining() == [loan.position] + @remaining() and loan.is_from(@entries())
-        } else {
-          (old self).remaining() == [] and @remaining() == []
-        }
+    claim never panics
+    claim terminates
+    claim @entries() == (old self).entries()
+    claim if result is some(loan) {
+      (old self).remaining() == [loan.position] + @remaining() and loan.is_from(@entries())
+    } else {
+      (old self).remaining() == [] and @remaining() == []
     }
 
     position = @position

@@ -71,8 +71,8 @@ inline fn Calendar.loans_before(self, number: Int) -> Size {
 inline fn Calendar.days_around(self, number: Int) -> (Size, Size) {
   if @days.size < 8 { return (0, @days.size) }
   first = @days[0].number
-  guess = (number - first) * @days.size / (@days[@days.size - 1].number - first + 1)
-  low = (guess - 3).clamp(1, @days.size - 7)
+  guess = (number -% first) *% @days.size / (@days[@days.size - 1].number - first + 1)
+  low = (guess -% 3).clamp(1, @days.size - 7)
   high = low + 6
   if @days[low - 1].number < number <= @days[high].number { (low, high) } else { (0, @days.size) }
 }

@@ -21,6 +21,7 @@ type Stop { node: Node, place: Int }
 pub fn Trie.nth(self, subject: Str, span: Span, n: Int) -> (Size, Str)? {
   from self
   proved require span.end <= @sequence.size
+  claim never panics
   claim (result is not none) == (0 <= n < @loans_in(subject, span))
   claim if result is some((position, mark)) {
     span.start <= position < span.end
@@ -53,6 +54,7 @@ pub fn Trie.nth(self, subject: Str, span: Span, n: Int) -> (Size, Str)? {
   var place = branch.span.start + n, below = Stop { node: branch.node, place }
   while not path.is_empty() {
     invariant 0 <= place == place_after(@bits.list, path, position) and @is_stop(below, position)
+    decreases path.size
 
     turns = path.last_items(levels_up)
     guesses = @guess_climb(turns, place)
@@ -73,15 +75,18 @@ pub fn Trie.nth(self, subject: Str, span: Span, n: Int) -> (Size, Str)? {
 // Given a loan's place after the last of some turns, guesses where its bit is at each of them, and
 // starts loading those.
 inline fn Trie.guess_climb(self, turns: [Turn], place: Size) -> [Int; levels_up] {
+  proved require turns.size <= levels_up
+  claim never panics
+
   var guesses = [0; levels_up], guess: Int = place
   for at, turn in reverse turns {
-    share = F64(guess - turn.after.start) / F64(turn.after.size())
+    share = F64(guess -% turn.after.start) / F64(turn.after.size())
     passed = (share * F64(turn.before.size())).to_int_clamped(0, turn.before.size())
-    near = turn.shift + turn.before.start + passed
+    near = turn.shift +% turn.before.start +% passed
     guesses[at] = @bits.guess_nth(turn.is_right, guess, near)
-    @bits.prefetch(guesses[at] - block_bits / 4)
-    @bits.prefetch(guesses[at] + block_bits / 4)
-    guess = guesses[at] - turn.shift
+    @bits.prefetch(guesses[at] -% block_bits / 4)
+    @bits.prefetch(guesses[at] +% block_bits / 4)
+    guess = guesses[at] -% turn.shift
   }
 
   guesses
@@ -90,6 +95,7 @@ inline fn Trie.guess_climb(self, turns: [Turn], place: Size) -> [Int; levels_up]
 // Returns the shelf mark of the loan at a position.
 pub fn Trie.mark_at(self, position: Size) -> Str {
   proved require position < @sequence.size
+  claim never panics
   claim result == @marks()[position]
 
   proof root_counts_all(self, position)
@@ -98,11 +104,13 @@ pub fn Trie.mark_at(self, position: Size) -> Str {
 
 inline fn Trie.mark_below(self, top: Stop, position: ProofOnly<Int>) -> Str {
   proved require @is_stop(top, position)
+  claim never panics
   claim result == @marks()[position]
 
   var stop = top
   while stop.node.is_fork() {
     invariant @is_stop(stop, position)
+    decreases stop.node.marks
 
     stop = @follow_some(stop, position)
   }
@@ -113,6 +121,7 @@ inline fn Trie.mark_below(self, top: Stop, position: ProofOnly<Int>) -> Str {
 // Follows a loan down from a fork, as far as can be loaded at once.
 fn Trie.follow_some(self, top: Stop, position: ProofOnly<Int>) -> Stop {
   proved require @is_stop(top, position), top.node.marks > 1
+  claim never panics
   claim @is_stop(result, position), result.node.marks < top.node.marks
 
   is_small = top.node.marks <= few_marks
@@ -128,6 +137,8 @@ fn Trie.follow_some(self, top: Stop, position: ProofOnly<Int>) -> Stop {
       one_step(self, stop.node, true, position)
     }
 
+    prove @forks.has(stop.node.fork)
+      and 0 <= @forks.cell(stop.node.fork, 1) + stop.place < @bits.size
     at = @shift(stop.node.fork) + stop.place
     is_right = @bits.is_one(at)
     node = stop.node.child(@left_marks(stop.node.fork), is_right)
@@ -141,11 +152,15 @@ fn Trie.follow_some(self, top: Stop, position: ProofOnly<Int>) -> Stop {
 // Starts loading all that's below a small fork. Its marks are seldom borrowed as a rule, and then
 // their bits closely follow its own.
 inline fn Trie.prefetch_all(self, top: Stop) {
+  proved require @has_node(top.node), top.node.marks > 1
+  claim never panics
+
   Stop { node, place } = top
+  proof fork_has_children(self, node)
   @forks.prefetch_all(node.fork, node.fork + node.marks - 2)
   @shelf.prefetch_rows(node.first_mark, node.marks)
   for line in 0..3 {
-    @bits.prefetch(@shift(node.fork) + place + line * block_bits)
+    @bits.prefetch(@shift(node.fork) +% place +% line * block_bits)
   }
 
   @shelf.prefetch_text(node.first_mark, node.marks)
@@ -153,10 +168,16 @@ inline fn Trie.prefetch_all(self, top: Stop) {
 
 // Starts loading the bits that a loan would have at each fork of the next few levels.
 inline fn Trie.prefetch_guesses(self, top: Stop) {
+  proved require @has_node(top.node), top.node.marks > 1
+  claim never panics
+
   var guesses = [top; guessed_forks]
   for at in 0..guessed_forks {
+    invariant every guess in guesses { @has_node(guess.node) and guess.node.marks > 1 }
+
     Stop { node, place } = guesses[at]
-    bit = @shift(node.fork) + place
+    proof fork_has_children(self, node)
+    bit = @shift(node.fork) +% place
     @bits.prefetch(bit)
     @forks.prefetch(node.fork + @left_marks(node.fork))
     if 2 * at + 1 >= guessed_forks {
@@ -166,6 +187,8 @@ inline fn Trie.prefetch_guesses(self, top: Stop) {
 
     // A leaf has no bits, so its parent's guess is repeated in its place.
     for is_right in [false, true] {
+      invariant every other in guesses { @has_node(other.node) and other.node.marks > 1 }
+
       child = node.child(@left_marks(node.fork), is_right)
       guess = Stop { node: child, place: @guess_place(bit, is_right) }
       guesses[2 * at + 1 + Int(is_right)] = if child.is_fork() { guess } else { guesses[at] }

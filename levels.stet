@@ -71,37 +71,30 @@ pub inline fn levels_before(mark: [u8], end: Size) -> Size {
   levels_in(mark[..whole])
 }
 
-// Returns a mark's first `start` bytes and then some more levels, which it has to have.
+// Returns a mark's first `start` bytes and then some more levels.
 pub inline fn with_more_levels(mark: Str, start: Size, levels: Size) -> Str {
-  spec wanted = level_count(mark.bytes[..min(start, mark.size)]) + levels
+  spec wanted = level_count(mark.bytes[..start]) + levels
 
-  claim if start <= mark.size and levels > 0 { result.bytes == name_in(mark, wanted) }
+  proved require start <= mark.size, levels > 0, wanted <= level_count(mark)
+  claim never panics
+  claim result.bytes == name_in(mark, wanted)
 
+  proof name_is_longer(mark, wanted, 0, start)
   var end = start, passed = 0
   while passed < levels {
-    invariant start <= end and 0 <= passed <= levels
-    invariant if start <= mark.size {
-      end <= mark.size and level_count(mark.bytes[..end]) == wanted - levels + passed
-    }
-
-    invariant if start <= mark.size and levels > 0 {
-      name_end(mark, wanted, 0) == name_end(mark, wanted, end)
-    } by {
-      if end == start and start <= mark.size and levels > 0 {
-        name_is_longer(mark, wanted, 0, start)
-      }
-    }
+    invariant start <= end <= mark.size and 0 <= passed <= levels
+    invariant level_count(mark.bytes[..end]) == wanted - levels + passed
+    invariant name_end(mark, wanted, 0) == name_end(mark, wanted, end)
+    decreases mark.size - end
 
     passed += Int(starts_level(mark[end]))
     end += 1
   }
 
   while not mark.is_boundary(end) {
-    invariant if start <= mark.size and levels > 0 {
-      0 <= end <= mark.size
-        and level_count(mark.bytes[..end]) == wanted
-        and name_end(mark, wanted, 0) == name_end(mark, wanted, end)
-    }
+    invariant 0 <= end <= mark.size and level_count(mark.bytes[..end]) == wanted
+    invariant name_end(mark, wanted, 0) == name_end(mark, wanted, end)
+    decreases mark.size - end
 
     end += 1
   }

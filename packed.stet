@@ -152,5 +152,8 @@ pub inline fn Table.prefetch(self, row: Int) { @bytes.prefetch(row *% @row_size)
 
 // Starts loading the rows from `first` to `last`, including both.
 pub inline fn Table.prefetch_all(self, first: Size, last: Size) {
+  proved require first <= last < 1 << 48
+  claim never panics
+
   for line in first * @row_size / 64..=(last * @row_size + 7) / 64 { @bytes.prefetch(64 * line) }
 }

@@ -21,7 +21,7 @@ pub fn read_back(entries: [Entry]) -> List<Entry> fails Refusal {
   var loans = history.loans(), found = List<Entry>()
   prove loans.remaining() == range_list(0, entries.size)
   while loans.next() is some(loan) {
-    invariant loans.is_valid() and loans.entries() == entries
+    invariant loans.entries() == entries
     invariant found.is_prefix_of(entries)
       and loans.remaining() == range_list(found.size, entries.size)
 

@@ -23,6 +23,8 @@ spec fn has_mark(text: [u8], rows: Table<2>, number: Int, mark: [u8]) -> Bool {
   (start, end) = (rows.cell(number, start_column), rows.cell(number + 1, start_column))
   start <= end <= text.size
     and text[start..end] == mark
+    and text.is_boundary(start)
+    and text.is_boundary(end)
     and rows.cell(number, levels_column) == level_count(mark)
 }
 
@@ -56,11 +58,17 @@ pub fn Shelf.new(take text: Text, starts: [Size], marks: ProofOnly<List<Text>>) 
     prove rows.row(at)[1] == levels[at]
   }
 
+  prove every at in 0..size + 1 { text.is_boundary(starts[at]) } by {
+    marks_are_whole(text, starts, marks, at)
+  }
+
   Shelf { text, rows, size, longest, most_spare, marks }
 }
 
 pub inline fn Shelf.mark(self, number: Int) -> Str {
-  claim if 0 <= number < @size { result == @marks[number] }
+  proved require 0 <= number < @size
+  claim never panics
+  claim result == @marks[number]
 
   @text[@start(number)..@start(number + 1)]
 }
@@ -73,7 +81,9 @@ pub inline fn Shelf.bytes(self, number: Int) -> [u8] {
 }
 
 pub inline fn Shelf.levels(self, number: Int) -> Int {
-  claim if 0 <= number < @size { result == level_count(@marks[number]) }
+  proved require 0 <= number < @size
+  claim never panics
+  claim result == level_count(@marks[number])
 
   @rows.get(number, levels_column)
 }
@@ -86,19 +96,39 @@ pub inline fn Shelf.prefetch_row(self, number: Int) {
 
 // Starts loading both ends of a mark's text, which has to wait for its rows.
 pub inline fn Shelf.prefetch_mark(self, number: Int) {
+  proved require 0 <= number < @size
+  claim never panics
+
   @text.bytes.prefetch(@start(number))
   @text.bytes.prefetch(@start(number + 1))
 }
 
 // Starts loading the rows of some marks that are next to each other.
 pub inline fn Shelf.prefetch_rows(self, first: Size, marks: Size) {
+  proved require first + marks < 1 << 48
+  claim never panics
+
   @rows.prefetch_all(first, first + marks)
 }
 
 // Starts loading their text, which has to wait for their rows. It stops after a few cache lines.
 pub inline fn Shelf.prefetch_text(self, first: Size, marks: Size) {
+  proved require first + marks <= @size
+  claim never panics
+
   start = @start(first)
   for at in start..min(@start(first + marks) + 63, start + 512) by 64 { @text.bytes.prefetch(at) }
 }
 
 inline fn Shelf.start(self, number: Int) -> Int { @rows.get(number, start_column) }
+
+proof fn marks_are_whole(text: Text, starts: [Size], marks: [Text], at: Int) {
+  require spells(text, starts, marks), 0 <= at < starts.size
+  decreases at
+  claim text.bytes.is_boundary(starts[at])
+
+  if at > 0 {
+    marks_are_whole(text, starts, marks, at - 1)
+    utf8_match(text, marks[at - 1], starts[at - 1])
+  }
+}

@@ -23,7 +23,7 @@ pub spec fn Shelved.is_valid(self) -> Bool {
 }
 
 pub spec fn spells(text: [u8], starts: [Size], marks: [Text]) -> Bool {
-  starts.size == marks.size + 1 and every at in 0..marks.size {
+  starts.size == marks.size + 1 and starts[0] == 0 and every at in 0..marks.size {
     starts[at] <= starts[at + 1] <= text.size
       and text[starts[at]..starts[at + 1]] == marks[at].bytes
   }
@@ -204,7 +204,7 @@ fn spelled_out(
   var bytes = List<u8>(), starts = List.filled(cards.size + 1, Size(0))
   bytes.reserve_exact(keys.sum(key => spelling(key, long_marks).size))
   for place, card in cards {
-    invariant starts[place] == bytes.size and starts.size == cards.size + 1
+    invariant starts[0] == 0 and starts[place] == bytes.size and starts.size == cards.size + 1
     invariant every at in 0..place {
       starts[at] <= starts[at + 1] <= bytes.size
         and bytes[starts[at]..starts[at + 1]] == marks[cards[at].number].bytes

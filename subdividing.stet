@@ -61,6 +61,7 @@ pub const no_limit = 1 << 56
 pub fn Trie.breakdown(self, subject: Str, span: Span) -> Breakdown {
   from self
   proved require span.end <= @sequence.size
+  claim never panics
   claim result.own == own_loans(@marks(), subject, span.start, span.end)
   claim result.own + result.subdivisions.sum(found => found.loans) == @loans_in(subject, span)
   claim @are_busiest(result.subdivisions, subject, 1, no_limit, span),
@@ -82,11 +83,15 @@ pub fn Trie.breakdown(self, subject: Str, span: Span) -> Breakdown {
   tallies.sort_by(tally => tally.first_mark)
   proof search_has_ended(self, found, tallies, goal)
   proof own_loans_are_the_rest(self, top.node, subject, span.start, span.end)
+  proof own_loans_are_counted(@marks(), subject, span.start, span.end)
   own = top.span.size() - tallies.sum(tally => tally.loans)
-  subdivisions = @named(tallies, subject, 1)
-  prove every tally in tallies { @begins(tally.first_mark, subject) } by {
+  prove every tally in tallies {
+    @begins(tally.first_mark, subject) and @is_deep(tally.first_mark, goal.levels)
+  } by {
     tally_is_subdivision(self, tally, subject, 1, goal)
   }
+
+  subdivisions = @named(tallies, subject, 1)
 
   proof tallies_are_listed(self, tallies, subdivisions, subject, 1, no_limit, goal)
   Breakdown { own, subdivisions }
@@ -101,6 +106,7 @@ pub fn Trie.busiest(
 ) -> List<Subdivision> {
   from self
   proved require span.end <= @sequence.size, levels > 0
+  claim never panics
   claim @are_busiest(result, subject, levels, limit, span)
   claim every j in 0..result.size {
     every i in 0..j { result[i].is_ahead_of(result[j].subject, result[j].loans) }
@@ -119,10 +125,13 @@ pub fn Trie.busiest(
   var tallies = best.into_list()
   tallies.sort_by(tally => (-tally.loans, tally.first_mark))
   proof search_has_ended(self, found, tallies, goal)
-  listed = @named(tallies, subject, levels)
-  prove every tally in tallies { @begins(tally.first_mark, subject) } by {
+  prove every tally in tallies {
+    @begins(tally.first_mark, subject) and @is_deep(tally.first_mark, goal.levels)
+  } by {
     tally_is_subdivision(self, tally, subject, levels, goal)
   }
+
+  listed = @named(tallies, subject, levels)
 
   proof tallies_are_listed(self, tallies, listed, subject, levels, limit, goal)
   listed
@@ -144,6 +153,7 @@ inline fn Trie.search(
   spec goal = Goal { top: top.node, levels, whole }
 
   proved require @is_branch(top, whole), @is_closed(top.node, levels), levels > 0, limit > 0
+  claim never panics
   claim @is_searching([], result, goal), result.limit == limit
 
   var best = Shortlist(limit), row = List<Branch>(), splitting = List<Branch>(), least = 1
@@ -151,16 +161,19 @@ inline fn Trie.search(
   splitting.reserve(32)
   @scout_below(top, levels)
   row.push(top)
+  spec var widest = top.node.marks
   proof search_starts(self, top, best, goal)
   while not row.is_empty() {
     invariant @is_searching(row, best, goal) and splitting == []
     invariant best.is_least(least) and best.limit == limit
+    invariant every branch in row { 0 < branch.node.marks <= widest }
+    decreases widest
 
     for at, branch in row {
       invariant @is_searching(row[at..] + splitting, best, goal)
       invariant best.is_least(least) and best.limit == limit
       invariant every fork in splitting {
-        fork.node.marks > 1 and @agreed_levels(fork.node) < levels
+        1 < fork.node.marks <= widest and @agreed_levels(fork.node) < levels
       }
 
       spec (rest, before) = (row[at + 1..] + splitting, best)
@@ -191,6 +204,7 @@ inline fn Trie.search(
     row.clear()
     for at, branch in splitting {
       invariant @is_searching(splitting[at..] + row, best, goal)
+      invariant every child in row { 0 < child.node.marks < widest }
 
       spec rest = splitting[at + 1..] + row
       prove splitting[at..] + row == [branch] + rest
@@ -200,7 +214,8 @@ inline fn Trie.search(
         continue
       }
 
-      (left, right) = @children(branch)
+      proof fork_has_children(self, branch.node)
+      (left, right) = @children(branch, whole)
       row.push(left)
       row.push(right)
       proof branch_is_split(self, branch, left, right, rest, best, goal)
@@ -208,6 +223,7 @@ inline fn Trie.search(
     }
 
     splitting.clear()
+    spec widest -= 1
   }
 
   best
@@ -216,18 +232,29 @@ inline fn Trie.search(
 // The first rows have too few branches to keep the memory busy. So this guesses at the spans in the
 // first forks that a search may split, and starts loading all their bits.
 fn Trie.scout_below(self, top: Branch, levels: Int) {
+  proved require @has_node(top.node)
+  claim never panics
+
   var forks = [(top.node, Int(top.span.start), Int(top.span.end)); scouted_forks + 2]
   var next = 0, size = Int(top.node.is_fork())
   while next < min(size, scouted_forks) {
+    invariant 0 <= next and 0 <= size <= scouted_forks + 1
+    invariant every at in 0..size { @has_node(forks[at].0) and forks[at].0.marks > 1 }
+    decreases scouted_forks - next
+
     (node, start, end) = forks[next]
+    proof fork_has_children(self, node)
     next += 1
     if @shared_levels(node.fork) >= levels { continue }
-    first = @shift(node.fork) + start
-    last = @shift(node.fork) + end
+    first = @shift(node.fork) +% start
+    last = @shift(node.fork) +% end
     @bits.prefetch(first)
     @bits.prefetch(last)
     if size >= scouted_forks { continue }
-    for is_right in [false, true] {
+    for side, is_right in [false, true] {
+      invariant 0 <= size < scouted_forks + side
+      invariant every at in 0..size { @has_node(forks[at].0) and forks[at].0.marks > 1 }
+
       child = node.child(@left_marks(node.fork), is_right)
       @forks.prefetch(child.fork)
       forks[size] = (child, @guess_place(first, is_right), @guess_place(last, is_right))
@@ -238,14 +265,25 @@ fn Trie.scout_below(self, top: Branch, levels: Int) {
 
 // The number of levels that all of a node's marks agree on.
 inline fn Trie.levels_of(self, node: Node) -> Size {
-  claim if @has_node(node) { result == @agreed_levels(node) }
+  proved require @has_node(node)
+  claim never panics
+  claim result == @agreed_levels(node)
+
+  proof if node.marks > 1 {
+    fork_has_children(self, node)
+    fork_has_text(self, node)
+  }
 
   if node.is_fork() { @shared_levels(node.fork) } else { @shelf.levels(node.first_mark) }
 }
 
 // Starts loading what it takes to split a fork, and then to look at its children.
 inline fn Trie.prefetch_split(self, branch: Branch) {
+  proved require @has_node(branch.node), branch.node.marks > 1
+  claim never panics
+
   Branch { node, span } = branch
+  proof fork_has_children(self, node)
   for place in [span.start, span.end] {
     @bits.prefetch(@shift(node.fork) + place)
     @bits.prefetch_count(@shift(node.fork) + place)
@@ -259,17 +297,19 @@ inline fn Trie.prefetch_split(self, branch: Branch) {
 
 fn Trie.named(self, tallies: [Tally], subject: Str, levels: Size) -> List<Subdivision> {
   from self
-  claim if levels > 0 and every tally in tallies { @begins(tally.first_mark, subject) } {
-    @has_names(result, tallies, level_count(subject) + levels)
+  proved require levels > 0
+  proved require every tally in tallies {
+    @begins(tally.first_mark, subject) and @is_deep(tally.first_mark, level_count(subject) + levels)
   }
+
+  claim never panics
+  claim @has_names(result, tallies, level_count(subject) + levels)
 
   for tally in tallies { @shelf.prefetch_mark(tally.first_mark) }
   var listed = List<Subdivision>()
   listed.reserve_exact(tallies.size)
   for at, tally in tallies {
-    invariant if levels > 0 and every other in tallies { @begins(other.first_mark, subject) } {
-      @has_names(listed, tallies[..at], level_count(subject) + levels)
-    }
+    invariant @has_names(listed, tallies[..at], level_count(subject) + levels)
 
     name = with_more_levels(@shelf.mark(tally.first_mark), subject.size, levels)
     listed.push(Subdivision { subject: name, loans: tally.loans })

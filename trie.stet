@@ -86,9 +86,19 @@ type Turn { is_right: Bool, shift: Int, before: Span, after: Span }
 inline fn Trie.pivot(self, fork: Int) -> Int { @forks.get(fork, 0) }
 
 // Adding this to a loan's place gives the position of its bit.
-inline fn Trie.shift(self, fork: Int) -> Int { @forks.get(fork, 1) }
+inline fn Trie.shift(self, fork: Int) -> Int {
+  proved require @forks.has(fork)
+  claim never panics
 
-inline fn Trie.left_marks(self, fork: Int) -> Int { @forks.get(fork, 2) }
+  @forks.get(fork, 1)
+}
+
+inline fn Trie.left_marks(self, fork: Int) -> Int {
+  proved require @forks.has(fork)
+  claim never panics
+
+  @forks.get(fork, 2)
+}
 
 // The number of bytes that all of a fork's marks begin with.
 inline fn Trie.shared(self, fork: Int) -> Int { @forks.get(fork, 3) }
@@ -108,20 +118,14 @@ inline fn Node.child(self, left_marks: Int, is_right: Bool) -> Node {
   }
 }
 
-inline fn Trie.descend(self, branch: Branch, is_right: Bool) -> Branch {
-  claim every whole: Span {
-    if @is_branch(branch, whole) and branch.node.marks > 1 {
-      @is_branch(result, whole) and result.node == @side(branch.node, is_right)
-    }
-  } by {
-    if @is_branch(branch, whole) and branch.node.marks > 1 {
-      branch_divides(self, branch, whole, is_right)
-    }
-  }
-
+inline fn Trie.descend(self, branch: Branch, is_right: Bool, whole: ProofOnly<Span>) -> Branch {
+  proved require @is_branch(branch, whole), branch.node.marks > 1
+  claim never panics
+  claim @is_branch(result, whole), result.node == @side(branch.node, is_right)
   claim result.span.start
     == count_until(@bits.list, is_right, @forks.cell(branch.node.fork, 1) + branch.span.start)
 
+  proof branch_divides(self, branch, whole, is_right)
   Branch { node, span } = branch
   shift = @shift(node.fork)
   start = @bits.count_before(is_right, shift + span.start)
@@ -130,24 +134,20 @@ inline fn Trie.descend(self, branch: Branch, is_right: Bool) -> Branch {
 }
 
 // The loans that don't go right go left, so one pair of counts serves both sides.
-inline fn Trie.children(self, branch: Branch) -> (Branch, Branch) {
-  claim every whole: Span {
-    if @is_branch(branch, whole) and branch.node.marks > 1 {
-      @is_branch(result.0, whole)
-        and result.0.node == @side(branch.node, false)
-        and @is_branch(result.1, whole)
-        and result.1.node == @side(branch.node, true)
-    }
-  } by {
-    if @is_branch(branch, whole) and branch.node.marks > 1 {
-      branch_divides(self, branch, whole, false)
-      branch_divides(self, branch, whole, true)
-    }
+inline fn Trie.children(self, branch: Branch, whole: ProofOnly<Span>) -> (Branch, Branch) {
+  proved require @is_branch(branch, whole), branch.node.marks > 1
+  claim never panics
+  claim @is_branch(result.0, whole), result.0.node == @side(branch.node, false)
+  claim @is_branch(result.1, whole), result.1.node == @side(branch.node, true)
+
+  proof {
+    branch_divides(self, branch, whole, false)
+    branch_divides(self, branch, whole, true)
   }
 
   Branch { node, span } = branch
   shift = @shift(node.fork)
-  right = @descend(branch, true)
+  right = @descend(branch, true, whole)
   left = Branch {
     node: node.child(@left_marks(node.fork), false),
     span: Span {
@@ -163,6 +163,7 @@ inline fn Trie.children(self, branch: Branch) -> (Branch, Branch) {
 // has no loans of it.
 inline fn Trie.find(self, subject: Str, span: Span) -> Branch? {
   proved require span.end <= @sequence.size
+  claim never panics
   claim @is_found(result, subject, span)
 
   var unused = List<Turn>()
@@ -186,6 +187,7 @@ inline fn Trie.find_way(
   edit path: List<Turn>,
 ) -> Branch? {
   proved require span.end <= @sequence.size, path.size == 0
+  claim never panics
   claim @is_found(result, subject, span)
   claim if keeps_path and result is some(branch) { @is_path(path, branch, span) }
 
@@ -205,10 +207,11 @@ inline fn Trie.find_way(
   while branch.node.marks > target.marks {
     invariant @is_branch(branch, span) and @leads_to(branch.node, target)
     invariant if keeps_path { @is_path(path, branch, span) }
+    decreases branch.node.marks
 
     proof fork_has_children(self, branch.node)
     is_right = target.first_mark >= branch.node.first_mark + @left_marks(branch.node.fork)
-    child = @descend(branch, is_right)
+    child = @descend(branch, is_right, proof_only(span))
     if keeps_path {
       turn = Turn {
         is_right,
@@ -251,6 +254,7 @@ inline fn Trie.find_way(
 // span will be, and starts loading the bits of all the forks at once. A bad guess only costs time.
 inline fn Trie.scout(self, subject: Str, span: Span) -> Node {
   proved require @has_node(root_of(@shelf))
+  claim never panics
   claim @has_node(result), @leads_to(root_of(@shelf), result)
   claim @is_subject(
     if subject.bytes.is_prefix_of(@shelf.marks[result.first_mark].bytes) {
@@ -268,9 +272,11 @@ inline fn Trie.scout(self, subject: Str, span: Span) -> Node {
       if subject.bytes.is_prefix_of(@shelf.marks[mark].bytes) { node.has(mark) }
     }
 
+    decreases node.marks
+
     proof fork_has_children(self, node)
-    start += @shift(node.fork)
-    end += @shift(node.fork)
+    start +%= @shift(node.fork)
+    end +%= @shift(node.fork)
     shared = @shared(node.fork)
     if shared >= subject.size { break }
     @bits.prefetch(start)
@@ -300,13 +306,16 @@ inline fn Trie.scout(self, subject: Str, span: Span) -> Node {
 
 // Guesses what place a position among the bits leads to, in the child on one side.
 inline fn Trie.guess_place(self, at: Int, is_right: Bool) -> Int {
+  claim never panics
+
   ones = @bits.guess_ones_before(at)
-  if is_right { ones } else { at - ones }
+  if is_right { ones } else { at -% ones }
 }
 
 // Counts the loans in a span of the list whose marks begin with the subject.
 pub fn Trie.count(self, subject: Str, span: Span) -> Size {
   proved require span.end <= @sequence.size
+  claim never panics
   claim result == @loans_in(subject, span)
 
   if @find(subject, span) is some(branch) { branch.span.size() } else { 0 }

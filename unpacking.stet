@@ -15,6 +15,7 @@ const marks_ahead = 24
 // have its two sides unpacked on different cores.
 pub fn Trie.unpack(self, span: Span, task_size: Size = 65_536) -> List<MarkNumber> {
   proved require span.end <= @sequence.size
+  claim never panics
   claim result == @sequence[span.start..span.end]
 
   if span.size() == 0 { return [] }
@@ -28,6 +29,7 @@ pub fn Trie.unpack(self, span: Span, task_size: Size = 65_536) -> List<MarkNumbe
 // Returns one of the marks that were unpacked, and starts loading those that come soon after it.
 pub inline fn Trie.mark_in_turn(self, marks: [MarkNumber], at: Size) -> Str {
   from self
+  proved require at < marks.size, every mark in marks { mark < @shelf.size }
   claim every position in 0..@sequence.size {
     if marks.get(at) == @sequence[position] { result == @marks()[position] }
   }
@@ -48,6 +50,7 @@ fn Trie.unpack_on_cores<depth>(
   whole: ProofOnly<Span>,
 ) {
   proved require @is_branch(branch, whole), marks.size == branch.span.size()
+  claim never panics
   claim marks == @loans_of(branch.node, whole)
 
   if depth == 0 { return @unpack_branch(branch, edit marks, whole) }
@@ -55,7 +58,7 @@ fn Trie.unpack_on_cores<depth>(
     return @unpack_branch(branch, edit marks, whole)
   }
 
-  (left, right) = @children(branch)
+  (left, right) = @children(branch, whole)
   proof {
     fork_can_merge(self, branch, whole)
     branch_has_its_loans(self, branch, whole)
@@ -78,6 +81,7 @@ fn Trie.unpack_branch(self, top: Branch, edit marks: [MarkNumber], whole: ProofO
   spec goal = @loans_of(top.node, whole)
 
   proved require @is_branch(top, whole), marks.size == top.span.size()
+  claim never panics
   claim marks == goal
 
   proof branch_has_its_loans(self, top, whole)
@@ -86,6 +90,7 @@ fn Trie.unpack_branch(self, top: Branch, edit marks: [MarkNumber], whole: ProofO
   if not marks.is_empty() { waiting.push(Job { branch: top, start: 0 }) }
   while waiting.pop() is some(job) {
     invariant marks.size == goal.size
+    decreases waiting.sum(later => max(2 * later.branch.node.marks - 1, 1))
     invariant if waiting.last() is some(next) {
       next.start <= marks.size
         and @is_branch(next.branch, whole)
@@ -116,8 +121,9 @@ fn Trie.unpack_branch(self, top: Branch, edit marks: [MarkNumber], whole: ProofO
     )
     loans = branch.span.size()
     if branch.node.is_fork() {
-      (left, right) = @children(branch)
+      (left, right) = @children(branch, whole)
       proof {
+        fork_has_children(self, branch.node)
         fork_can_merge(self, branch, whole)
         branch_has_its_loans(self, left, whole)
         branch_has_its_loans(self, right, whole)
@@ -206,8 +212,10 @@ inline fn Trie.merge(
   spec divide = @side(node, true).first_mark
 
   proved require @can_merge(node, whole, first_bit, left_loans), marks == parted(loans, divide)
+  claim never panics
   claim marks == loans
 
+  proof unfold has_sides(@bits.list, first_bit, loans, divide)
   spare.clear()
   spare.extend(marks[..left_loans])
 
@@ -241,6 +249,8 @@ inline fn Trie.merge(
 
       invariant every k in right - start..rest.size { rest[k] == parted(loans, divide)[start + k] }
 
+      decreases 64 - passed
+
       proof next_to_put_back(ones, loans, divide, true, start, passed)
       spec passed = ones.trailing_zeros() + 1
       rest[ones.trailing_zeros()] = rest[right - start]
@@ -264,6 +274,8 @@ inline fn Trie.merge(
       }
 
       invariant every k in right - start..rest.size { rest[k] == parted(loans, divide)[start + k] }
+
+      decreases 64 - passed
 
       proof next_to_put_back(zeros, loans, divide, false, start, passed)
       spec passed = zeros.trailing_zeros() + 1

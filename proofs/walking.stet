@@ -247,6 +247,7 @@ proof fn branch_divides(trie: Trie, branch: Branch, whole: Span, is_right: Bool)
   )
   claim trie.has_node(child), 0 < trie.forks.cell(branch.node.fork, 2) < branch.node.marks
   claim trie.forks.has(branch.node.fork), last <= bits.size
+  claim count_until(bits, is_right, first) <= count_until(bits, is_right, last)
   claim trie.is_place(child, whole.start, count_until(bits, is_right, first))
   claim count_until(bits, is_right, last) - count_until(bits, is_right, first)
     == trie.rank(child, whole.end) - trie.rank(child, whole.start)
@@ -254,4 +255,5 @@ proof fn branch_divides(trie: Trie, branch: Branch, whole: Span, is_right: Bool)
   fork_has_children(trie, branch.node)
   one_step(trie, branch.node, is_right, whole.start)
   one_step(trie, branch.node, is_right, whole.end)
+  ones_grow(bits, first, last)
 }
