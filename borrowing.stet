@@ -11,7 +11,7 @@ import time { Date }
 import ./calendar { Calendar, Span }
 import ./catalog { Catalog, MarkNumber, different }
 import ./levels { is_own, is_subdivision }
-import ./trie { Trie, can_stand_for, loans_until, own_loans }
+import ./trie { Trie, has_or_outranks, loans_until, own_loans }
 
 // A loan and its position in the whole list. The mark is borrowed from the History.
 pub data Loan { position: Size, date: Date, mark: Str }
@@ -241,7 +241,7 @@ pub fn History.busiest(
 
   claim every name: Text {
     if is_subdivision(name, subject, levels) and count_in(@entries, name, period) > 0 {
-      can_stand_for(result, limit, name, count_in(@entries, name, period))
+      has_or_outranks(result, limit, name, count_in(@entries, name, period))
     }
   }
 

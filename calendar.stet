@@ -30,6 +30,7 @@ pub fn Calendar.last_date(self) -> Date? { @latest }
 
 // Records the date of one more loan. Returns false, and records nothing, if it's before the last.
 pub inline fn Calendar.add(edit self, date: Date) -> Bool {
+  claim result == not ((old self).last_date() is some(last) and date < last)
   claim if result { @size == old @size + 1 and @date_at(old @size) == date }
   claim every position in 0..old @size { @date_at(position) == (old self).date_at(position) }
 

@@ -67,3 +67,12 @@ pub fn omits_none_busier(
 
   true
 }
+
+// The claims mean by a subdivision what README.md does.
+pub proof fn subdivisions_by_example() {
+  claim is_subdivision("512", "51", 1),
+    is_subdivision("512.5", "512", 1),
+    is_subdivision("512.5", "51", 2)
+  claim not is_subdivision("512.", "512", 1), not is_subdivision("512.5 ", "512", 1)
+  claim not is_subdivision("512.55", "512", 1), not is_subdivision("612", "51", 1)
+}

@@ -20,7 +20,7 @@ pub spec fn Subdivision.is_ahead_of(self, other: [u8], loans: Int) -> Bool {
 }
 
 // The list has this subdivision, or else it's full of others that are ahead of it.
-pub spec fn can_stand_for(listed: [Subdivision], limit: Int, name: Text, loans: Int) -> Bool {
+pub spec fn has_or_outranks(listed: [Subdivision], limit: Int, name: Text, loans: Int) -> Bool {
   (any found in listed { found.subject == name })
     or (listed.size == limit and every found in listed { found.is_ahead_of(name, loans) })
 }
@@ -41,7 +41,7 @@ pub spec fn Trie.are_busiest(
     })
     and every name: Text {
       if is_subdivision(name, subject, levels) and @loans_in(name, span) > 0 {
-        can_stand_for(listed, limit, name, @loans_in(name, span))
+        has_or_outranks(listed, limit, name, @loans_in(name, span))
       }
     }
 }

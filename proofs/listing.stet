@@ -189,7 +189,7 @@ proof fn tallies_are_listed(
 
   prove every name: Text {
     if is_subdivision(name, subject, levels) and trie.loans_in(name, goal.whole) > 0 {
-      can_stand_for(listed, limit, name, trie.loans_in(name, goal.whole))
+      has_or_outranks(listed, limit, name, trie.loans_in(name, goal.whole))
     }
   } by {
     tally = trie.tally_for(name, goal.whole)
