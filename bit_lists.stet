@@ -34,16 +34,6 @@ pub proof fn ones_grow(bits: [Bool], start: Int, end: Int) {
   if start < end { ones_grow(bits, start, end - 1) }
 }
 
-// The bits that a word has where it's been shifted across the edge between two others.
-pub proof fn shifted_up(pending: u64, word: u64, used: Int, k: Int) {
-  require 0 <= used < 64, 0 <= k < 64
-  claim has_bit(pending | (word <<% used), k)
-    == (has_bit(pending, k) or has_bit(word, k - used)) by bits
-  claim if used > 0 {
-    has_bit(word >> (64 - used), k) == has_bit(word, k + 64 - used)
-  } by bits
-}
-
 pub proof fn no_bits_past_width(word: u64, k: Int) {
   require 0 <= k < 64
   claim if k >= word.bit_width() { not has_bit(word, k) } by bits

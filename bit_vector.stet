@@ -3,8 +3,7 @@
 part proofs/bit_vector
 
 import ./bit_lists {
-  bit_at, count_until, lowest_bits, no_bits_past_width, ones_grow, ones_until, shifted_up,
-  word_holds,
+  bit_at, count_until, lowest_bits, no_bits_past_width, ones_grow, ones_until, word_holds,
 }
 
 // A block is one cache line. The counts are kept at two levels, so that the lower one fits in 16
@@ -53,31 +52,8 @@ pub inline fn BitWriter.add(edit self, word: u64, count: Int) {
 
   used = @size % 64
   spec longer = @list + lowest_bits(word, count)
-  spec start = 64 * @words.size
-  prove every k in count..64 { not has_bit(word, k) } by { no_bits_past_width(word, k) }
-  prove every at in start..start + 128 {
-    bit_at(longer, at) == (bit_at(@list, at) or has_bit(word, at - @size))
-  }
+  prove every k in count..64 { not has_bit(word, k) }
 
-  prove every k in 0..64 {
-    has_bit(@pending | (word <<% used), k) == bit_at(longer, start + k)
-  } by {
-    shifted_up(@pending, word, used, k)
-  }
-
-  prove if used > 0 {
-    every k in 0..64 {
-      has_bit(word >> (64 - used), k) == bit_at(longer, start + 64 + k)
-    }
-  } by {
-    prove every k in 0..64 {
-      has_bit(word >> (64 - used), k) == has_bit(word, k + 64 - used)
-    } by {
-      shifted_up(@pending, word, used, k)
-    }
-  }
-
-  prove words_hold(@words, longer)
   @pending |= word <<% used
   if used + count >= 64 {
     @words.push(@pending)
@@ -94,11 +70,9 @@ pub fn BitWriter.append(edit self, more: BitWriter) {
   for at, word in more.words {
     invariant @list == old @list + more.list[..64 * at]
 
-    prove lowest_bits(word, 64) == more.list[64 * at..64 * at + 64]
     @add(word, 64)
   }
 
-  prove lowest_bits(more.pending, more.size % 64) == more.list[64 * more.words.size..]
   @add(more.pending, more.size % 64)
 }
 
@@ -118,14 +92,12 @@ pub fn BitWriter.finish(take self) -> BitVector {
   words.grow_to(words.size.round_up(block_words), 0)
   words.shrink_to_fit()
 
-  prove words_hold(words, list)
   blocks = words.size / block_words
   var block_ones = List.filled(blocks + 1, u16(0))
   var page_ones = List.filled(blocks / page_blocks + 1, Size(0))
   var ones = 0
   for block in 0..blocks + 1 {
     invariant ones == ones_until(list, min(block, blocks) * block_bits)
-    invariant every done in 0..block { is_counted(page_ones, block_ones, list, done) }
 
     if block % page_blocks == 0 { page_ones[block / page_blocks] = ones }
     block_ones[block] = u16(ones - page_ones[block / page_blocks])
@@ -153,13 +125,7 @@ pub inline fn BitVector.word_at(self, at: Size) -> u64 {
   claim word_holds(result, @list, at)
 
   next = @words.get(at / 64 + 1) else 0
-  word = (@words[at / 64] >> (at % 64)) | (next <<% 1 <<% (63 - at % 64))
-  prove word_holds(next, @list, 64 * (at / 64 + 1))
-  prove every k in 0..64 { has_bit(word, k) == bit_at(@list, at + k) } by {
-    shifted_down(@words[at / 64], next, at % 64, k)
-  }
-
-  word
+  (@words[at / 64] >> (at % 64)) | (next <<% 1 <<% (63 - at % 64))
 }
 
 // Counts the ones before a position, which may be the end. It starts from the nearer edge of the
@@ -188,8 +154,6 @@ pub inline fn BitVector.ones_before(self, at: Size) -> Size {
   if_early = if word == 0 { 0 } else { in_one }
   if_late = if word == 2 { in_two } else { in_three }
   from_half = (if word < 2 { if_early } else { if_late }) + ones_below(words[word], at % 64)
-  prove in_half == ones_until(@list, 256 * half + 256) - ones_until(@list, 256 * half)
-  prove from_half == ones_until(@list, at) - ones_until(@list, 256 * half) by { cases word }
   @ones_before_block((half + 1) / 2) + from_half - in_half * (half % 2)
 }
 
@@ -228,7 +192,6 @@ pub inline fn BitVector.find_nth(self, bit: Bool, n: Size, near: Int) -> Size {
   claim result < @size and @list[result] == bit and count_until(@list, bit, result) == n
 
   block = @block_with(bit, n, near)
-  proof ones_grow(@list, @size, 64 * @words.size)
   prove n < count_until(@list, bit, (block + 1) * block_bits)
   words = @words.chunk(block, block_words)
   flip = if bit { 0 } else { u64.max_value() }
@@ -288,14 +251,12 @@ inline fn BitVector.block_with(self, bit: Bool, n: Int, near: Int) -> Size {
   while low > 0 and @count_before_block(bit, low) > n {
     invariant 0 <= low < high <= blocks and step >= 1
     invariant step <= 2 * blocks and (low == 0 or step <= blocks - low)
-    invariant step == 1 or count_until(@list, bit, high * block_bits) > n
     decreases low
 
     (low, high, step) = (max(low - step, 0), low, 2 * step)
   }
 
   while high < blocks and @count_before_block(bit, high) <= n {
-    invariant 0 <= low < high <= blocks and step >= 1
     invariant low == 0 or count_until(@list, bit, low * block_bits) <= n
     invariant step <= 2 * blocks
       and (high == blocks or step <= high or count_until(@list, bit, high * block_bits) > n)

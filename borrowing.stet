@@ -162,7 +162,6 @@ pub fn History.rank(self, subject: Str, position: Int) -> Size {
   claim terminates
   claim result == @entries[..position].count(entry => subject.bytes.is_prefix_of(entry.mark.bytes))
 
-  proof start_is_counted(self, subject, position)
   @trie.count(subject, Span { start: 0, end: position })
 }
 

@@ -48,12 +48,6 @@ pub fn Trie.new(take shelved: Shelved, task_size: Size = 65_536) -> Trie {
   } by {
     fork_is_stored(plan, forks, fork)
     fork_has_its_bits(plan, fork)
-    unfold has_sides(
-      plan.bits(),
-      plan.start(fork),
-      plan.nodes()[fork].all_loans(plan.sequence),
-      plan.divide(plan.nodes()[fork]),
-    )
   }
 
   proof if shelf.size > 1 { fork_is_stored(plan, forks, 0) }
@@ -72,12 +66,7 @@ fn joined_bits(runs: [Run], size: Size) -> BitVector {
 
   var writer = BitWriter.new()
   writer.reserve(size)
-  for at, run in runs {
-    invariant writer.list == bits_in(runs[..at])
-
-    writer.append(run.bits)
-  }
-
+  for run in runs { writer.append(run.bits) }
   writer.finish()
 }
 
@@ -91,6 +80,7 @@ fn Plan.grow_all(self, root: Node, take sequence: List<MarkNumber>, task_size: S
 }
 
 // Makes the forks below a node, given its loans in time order, which it leaves in shelf order.
+// It shares out `depth` more levels.
 simd fn Plan.grow_on_cores<depth>(
   self,
   node: Node,
@@ -116,31 +106,7 @@ simd fn Plan.grow_on_cores<depth>(
     (edit its_loans) => @grow_on_cores<depth - 1>(right, edit its_loans, task_size),
   )
 
-  spec first = run
-  proof {
-    prove @is_run_of(left_marks_in(on_left), bits_in(on_left), @forks_from(left))
-    prove @is_run_of(left_marks_in(on_right), bits_in(on_right), @forks_from(right))
-    run_of_one(self, node)
-    runs_join(
-      self,
-      run.left_marks,
-      run.bits.list,
-      [node],
-      left_marks_in(on_left),
-      bits_in(on_left),
-      @forks_from(left),
-    )
-    runs_join(
-      self,
-      run.left_marks + left_marks_in(on_left),
-      run.bits.list + bits_in(on_left),
-      [node] + @forks_from(left),
-      left_marks_in(on_right),
-      bits_in(on_right),
-      @forks_from(right),
-    )
-  }
-
+  proof run_of_one(self, node)
   var runs: List<Run> = [run]
   runs.append(on_left)
   runs.append(on_right)
@@ -160,6 +126,8 @@ simd fn Plan.grow(self, top: Node, edit loans: [MarkNumber]) -> Run {
   proof run_of_one(self, top)
   while waiting.pop() is some(node) {
     invariant done + @forks_to_come(waiting) == @forks_from(top)
+
+    // The run has the bits and the divides of the forks that are done.
     invariant @is_run_of(run.left_marks, run.bits.list, done)
     invariant every other in waiting { @is_fork(other) and @is_ready(top, other, loans) }
     invariant every j in 0..waiting.size {
@@ -174,7 +142,6 @@ simd fn Plan.grow(self, top: Node, edit loans: [MarkNumber]) -> Run {
     (left, right) =
       @add_fork(node, edit loans[start..start + @loans_of(node)], edit spare, edit run)
     proof {
-      run_of_one(self, node)
       runs_join(
         self,
         earlier.left_marks,
@@ -216,7 +183,6 @@ inline fn Plan.add_fork(
   claim run.bits.list == old run.bits.list + @bits_of(node)
 
   left_marks = @fairest_divide(node) - node.first_mark
-  prove left_marks == @on_left(node)
   proof {
     child_is_dealt(node, @side(node, false), @divide(node), false, @sequence, @sequence.size)
     child_is_dealt(node, @side(node, true), @divide(node), true, @sequence, @sequence.size)
@@ -252,7 +218,6 @@ inline fn Plan.fairest_divide(self, node: Node) -> Size {
   for mark in first + 1..end {
     invariant first < best < end
       and least_shared == if mark == first + 1 { Int.max_value() } else { @shared[best] }
-    invariant every other in first + 1..mark { least_shared <= @shared[other] }
 
     shared = @shared[mark]
     if shared > least_shared { continue }
@@ -280,7 +245,6 @@ inline fn deal(
 
   var left = 0, right = 0
   while left + right + 64 <= loans.size {
-    invariant 0 <= left and 0 <= right <= spare.size and left + right <= loans.size
     invariant loans[..left] == dealt(before, first_right, false, left + right)
     invariant spare[..right] == dealt(before, first_right, true, left + right)
     invariant loans[left + right..] == before[left + right..]
@@ -289,17 +253,10 @@ inline fn deal(
     start = left + right
     group = loans[start..start + 64]
     word = masks.bitmask_x64(at => group[at] >= first_right)
-    prove every k in 0..64 { has_bit(word, k) == (before[start + k] >= first_right) }
-    prove every k in 0..64 { has_bit(~word, k) == (before[start + k] < first_right) } by {
-      inverted(word, k)
-    }
-
-    prove lowest_bits(word, 64) == sides_of(before, first_right)[start..start + 64]
     writer.add(word, 64)
     var ones = word, zeros = ~word
     spec var passed = 0
     while ones != 0 {
-      invariant 0 <= passed <= 64 and are_to_come(ones, before, first_right, true, start, passed)
       invariant 0 <= right <= spare.size
         and spare[..right] == dealt(before, first_right, true, start + passed)
 
@@ -313,7 +270,6 @@ inline fn deal(
     proof none_to_come(before, first_right, true, start, passed)
     spec passed = 0
     while zeros != 0 {
-      invariant 0 <= passed <= 64 and are_to_come(zeros, before, first_right, false, start, passed)
       invariant 0 <= left <= start + passed
         and loans[..left] == dealt(before, first_right, false, start + passed)
       invariant loans[start + passed..] == before[start + passed..]
@@ -342,20 +298,12 @@ inline fn deal(
     // The side can't be predicted, so the loan is written to both, and only one of them keeps it.
     mark = loans[at]
     side = Int(mark >= first_right)
-    prove every k in 0..64 {
-      has_bit(word | (u64(side) <<% (at - start)), k)
-        == (has_bit(word, k) or (k == at - start and side == 1))
-    } by {
-      with_bit(word, at - start, side, k)
-    }
-
     word |= u64(side) <<% (at - start)
     loans[at - right] = mark
     spare[right] = mark
     right += side
   }
 
-  prove lowest_bits(word, loans.size - start) == sides_of(before, first_right)[start..]
   writer.add(word, loans.size - start)
   loans[loans.size - right..].copy_from(spare[..right])
 }
@@ -379,7 +327,6 @@ fn Plan.forks(self, shelf: Shelf, left_marks: [u32], bits: Size) -> Table<5> {
     fork_has_parent(self, fork)
   }
 
-  proof if left_marks.size > 0 { fork_is_in_tree(self, 0) }
   for fork, on_left in left_marks {
     invariant start == @start(fork) and ones == ones_until(@bits(), start)
     invariant every done in 0..fork {

@@ -126,18 +126,8 @@ pub inline fn Catalog.add(edit self, mark: Str) {
     key_outlasts_insert(@index.seen[at], @added[at], old @long_marks, @long_marks)
   }
 
-  prove every at in 0..@waiting {
-    is_key_of(@batch[at], @added[@numbered.size + at], @long_marks)
-  } by {
-    key_outlasts_insert(@batch[at], @added[@numbered.size + at], old @long_marks, @long_marks)
-  }
-
-  proof different_keys(@index.seen, @added[..@numbered.size], @long_marks)
-  proof different_grows(@added, @numbered.size)
   @added = proof_only(@added + [mark])
   @waiting += 1
-  prove different(@added).size <= @capacity
-  prove are_keys_of(@index.seen + @batch[..@waiting], @added, @long_marks)
   if @waiting == @batch.size {
     proof different_keys(@index.seen + @batch, @added, @long_marks)
     @index.number_more(@batch, edit @numbered)
@@ -175,8 +165,6 @@ fn Index.number(edit self, keys: [Key], edit numbers: [MarkNumber]) {
   if 2 * (@keys.size + keys.size) > @slots.size { @make_room(@keys.size + keys.size) }
   var hashes = [u64(0); largest_batch]
   for at, key in keys {
-    invariant every done in 0..at { hashes[done] == hashed(keys[done]) }
-
     hashes[at] = hash_of(key)
     @slots.prefetch(@home(hashes[at]))
   }
@@ -188,10 +176,11 @@ fn Index.number(edit self, keys: [Key], edit numbers: [MarkNumber]) {
 
   for at, key in keys {
     invariant @is_valid() and @seen == old @seen + keys[..at] and (old @keys).is_prefix_of(@keys)
+
+    // Even if all the rest are new, the table will be at most half full.
     invariant 2 * (@keys.size + keys.size - at) <= @slots.size
     invariant every done in 0..at { @keys.get(numbers[done]) == keys[done] }
 
-    prove different(@seen + [key]) == if @keys.has(key) { @keys } else { @keys + [key] }
     @seen = proof_only(@seen + [key])
     if @keys.get(numbers[at]) is some(likely) and is_same(likely, key) { continue }
     place = @place_of(key, hashes[at])
@@ -211,7 +200,6 @@ fn Index.make_room(edit self, keys: Size) {
   claim @keys == old @keys, @seen == old @seen, @places.size == @keys.size
   claim every number in 0..@keys.size { @can_find(number) }
 
-  proof room_for_keys(keys)
   @slots = List.filled(1 << (2 * keys - 1).bit_width(), u32(0))
   @places = proof_only([])
   for number, key in @keys {
@@ -253,7 +241,6 @@ inline fn Index.search(self, hash: u64, is_wanted: fn(MarkNumber) -> Bool) -> Si
 
   var place = @home(hash)
   while @slots[place] != 0 {
-    invariant 0 <= place < @slots.size
     invariant every passed in 0..@slots.size {
       if is_between(home_of(hash, @slots.size), passed, place) {
         @slots[passed] != 0
@@ -262,7 +249,6 @@ inline fn Index.search(self, hash: u64, is_wanted: fn(MarkNumber) -> Bool) -> Si
       }
     }
 
-    proof unfold agrees(@slots[place], hash, @slots.size)
     proof next_place(place, @slots.size)
     if (@slots[place] ^ u32(hash >> 32)) <= @number_mask() and is_wanted(@number_at(place)) {
       break
@@ -286,7 +272,6 @@ inline fn Index.slot_for(self, hash: u64, number: Size) -> u32 {
   proved require is_power_of_two(@slots.size), number + 1 < @slots.size
   claim result != 0, agrees(result, hash, @slots.size), number_in(result, @slots.size) == number
 
-  proof if number < u32.max_value() { slot_reads_back(hash, u32(number + 1), @slots.size) }
   (u32(hash >> 32) & ~@number_mask()) | u32(number + 1)
 }
 
@@ -312,18 +297,13 @@ fn long_key(mark: [u8], position: Size) -> Key {
   var key = blank_key
   key[..16].copy_from(mark[..16])
   key.store_be64(16, (u64(position) << 8) | long_tag)
-  proof last_word_of(key)
   key
 }
 
 inline fn is_same(a: Key, b: Key) -> Bool {
   claim result == (a == b)
 
-  proof {
-    loads_same(a, 0, b, 0)
-    loads_same(a, 8, b, 8)
-    loads_same(a, 16, b, 16)
-  }
+  proof { loads_same(a, 0, b, 0) }
 
   var differences: u64 = 0
   for word in 0..3 { differences |= a.load_le64(8 * word) ^ b.load_le64(8 * word) }

@@ -109,7 +109,6 @@ inline fn Trie.mark_below(self, top: Stop, position: ProofOnly<Int>) -> Str {
 
   var stop = top
   while stop.node.is_fork() {
-    invariant @is_stop(stop, position)
     decreases stop.node.marks
 
     stop = @follow_some(stop, position)

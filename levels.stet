@@ -62,11 +62,7 @@ pub inline fn levels_before(mark: [u8], end: Size) -> Size {
   claim terminates
 
   var whole = end
-  while whole > 0 and mark[whole] is 0x80..=0xbf {
-    invariant whole <= end and whole_levels(mark, whole) == whole_levels(mark, end)
-
-    whole -= 1
-  }
+  while whole > 0 and mark[whole] is 0x80..=0xbf { whole -= 1 }
 
   levels_in(mark[..whole])
 }
@@ -79,10 +75,8 @@ pub inline fn with_more_levels(mark: Str, start: Size, levels: Size) -> Str {
   claim never panics
   claim result.bytes == name_in(mark, wanted)
 
-  proof name_is_longer(mark, wanted, 0, start)
   var end = start, passed = 0
   while passed < levels {
-    invariant start <= end <= mark.size and 0 <= passed <= levels
     invariant level_count(mark.bytes[..end]) == wanted - levels + passed
     invariant name_end(mark, wanted, 0) == name_end(mark, wanted, end)
     decreases mark.size - end
@@ -92,7 +86,6 @@ pub inline fn with_more_levels(mark: Str, start: Size, levels: Size) -> Str {
   }
 
   while not mark.is_boundary(end) {
-    invariant 0 <= end <= mark.size and level_count(mark.bytes[..end]) == wanted
     invariant name_end(mark, wanted, 0) == name_end(mark, wanted, end)
     decreases mark.size - end
 

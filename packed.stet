@@ -1,7 +1,7 @@
 // A fixed table of numbers, in which each column takes only the bits that its largest number needs.
 part proofs/packed
 
-import ./bit_lists { bit_at, lowest_bits, no_bits_past_width, shifted_up, word_holds }
+import ./bit_lists { bit_at, lowest_bits, no_bits_past_width, word_holds }
 
 pub type Table<n> {
   // The rows, and then some spare bytes, so that any number can be read by loading a word.
@@ -97,21 +97,17 @@ inline fn pack<n>(numbers: [Size; n], largest: [Size; n], edit row: [u8]) {
     invariant 0 <= bits < 8
       and 0 <= at <= row.size
       and 8 * at + bits == width_before(largest, column)
-    invariant every done in 0..column { numbers[done] <= largest[done] }
     invariant every k in 0..8 * at { byte_bit(row, k) == row_bits(numbers, largest, column)[k] }
     invariant word_holds(pending, row_bits(numbers, largest, column), 8 * at)
 
     if number > largest[column] { panic("a number is too large for its column") }
     spec longer = row_bits(numbers, largest, column + 1)
-    proof fits_width(number, largest[column])
     prove every k in largest[column].bit_width()..64 { not has_bit(u64(number), k) } by {
       no_bits_past_width(u64(number), k)
     }
 
     prove every k in 0..64 {
       has_bit(pending | (u64(number) <<% bits), k) == bit_at(longer, 8 * at + k)
-    } by {
-      shifted_up(pending, u64(number), bits, k)
     }
 
     pending |= u64(number) <<% bits
@@ -119,15 +115,6 @@ inline fn pack<n>(numbers: [Size; n], largest: [Size; n], edit row: [u8]) {
     while bits >= 8 {
       invariant 0 <= bits <= 64 and 0 <= at <= row.size and 8 * at + bits == longer.size
       invariant every k in 0..8 * at { byte_bit(row, k) == longer[k] }
-      invariant word_holds(pending, longer, 8 * at)
-
-      prove every k in 0..8 { has_bit(u8.wrap(pending), k) == longer[8 * at + k] } by {
-        bit_of_low_byte(pending, k)
-      }
-
-      prove every k in 0..64 { has_bit(pending >> 8, k) == bit_at(longer, 8 * at + 8 + k) } by {
-        bit_of_low_byte(pending, k)
-      }
 
       row[at] = u8.wrap(pending)
       pending >>= 8
@@ -137,7 +124,6 @@ inline fn pack<n>(numbers: [Size; n], largest: [Size; n], edit row: [u8]) {
   }
 
   if bits > 0 { row[at] = u8(pending) }
-  proof unfold has_packed(row, numbers, largest)
 }
 
 pub inline fn Table.get(self, row: Int, column: Size) -> Int {

@@ -49,18 +49,11 @@ pub fn Shelf.new(take text: Text, starts: [Size], marks: ProofOnly<List<Text>>) 
     [starts[at], if at < size { levels[at] } else { 0 }]
   })
 
-  prove every at in 0..size { levels[at] == level_count(marks[at]) }
-  prove every at in 0..size + 1 { rows.has(at) and rows.cell(at, start_column) == starts[at] } by {
-    prove rows.row(at)[0] == starts[at]
-  }
+  prove every at in 0..size + 1 { rows.has(at) and rows.cell(at, start_column) == starts[at] }
 
-  prove every at in 0..size { rows.cell(at, levels_column) == levels[at] } by {
-    prove rows.row(at)[1] == levels[at]
-  }
+  prove every at in 0..size { rows.cell(at, levels_column) == levels[at] }
 
-  prove every at in 0..size + 1 { text.is_boundary(starts[at]) } by {
-    marks_are_whole(text, starts, marks, at)
-  }
+  prove every at in 0..size + 1 { text.is_boundary(starts[at]) }
 
   Shelf { text, rows, size, longest, most_spare, marks }
 }
@@ -121,14 +114,3 @@ pub inline fn Shelf.prefetch_text(self, first: Size, marks: Size) {
 }
 
 inline fn Shelf.start(self, number: Int) -> Int { @rows.get(number, start_column) }
-
-proof fn marks_are_whole(text: Text, starts: [Size], marks: [Text], at: Int) {
-  require spells(text, starts, marks), 0 <= at < starts.size
-  decreases at
-  claim text.bytes.is_boundary(starts[at])
-
-  if at > 0 {
-    marks_are_whole(text, starts, marks, at - 1)
-    utf8_match(text, marks[at - 1], starts[at - 1])
-  }
-}

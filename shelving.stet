@@ -113,11 +113,7 @@ fn loans_of_each(marks: Size, sequence: [MarkNumber]) -> List<Size> {
   claim every mark in 0..marks { result[mark] == sequence.count(each => each == mark) }
 
   var loans = List.filled(marks, Size(0))
-  for at, number in sequence {
-    invariant every mark in 0..marks { loans[mark] == sequence[..at].count(each => each == mark) }
-
-    loans[number] += 1
-  }
+  for number in sequence { loans[number] += 1 }
 
   loans
 }
@@ -225,11 +221,7 @@ fn places_of(cards: [Card]) -> List<MarkNumber> {
   claim every place in 0..cards.size { result[cards[place].number] == place }
 
   var places = List.filled(cards.size, MarkNumber(0))
-  for place, card in cards {
-    invariant every done in 0..place { places[cards[done].number] == done }
-
-    places[card.number] = MarkNumber(place)
-  }
+  for place, card in cards { places[card.number] = MarkNumber(place) }
 
   places
 }
@@ -250,7 +242,6 @@ inline fn spelling(key: read Key, long_marks: Map<Text, ()>) -> [u8] {
     if is_key_of(key, mark, long_marks) { result == mark.bytes }
   }
 
-  proof last_word_of(key)
   if key[23] != long_tag { return key[..key[23]] }
   long_marks.key_at(Int(key.load_be64(16) >> 8)).bytes
 }

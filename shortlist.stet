@@ -55,18 +55,11 @@ pub inline fn Shortlist.new(limit: Size) -> Shortlist {
 pub inline fn Shortlist.offer(edit self, tally: Tally) {
   claim @was_offered(tally, old self)
 
-  spec before = @tallies()
-  proof last_is_first(@best.items())
   if @best.is_empty() {
     @filling.push(tally)
     if @filling.size == @limit { @best = Heap.of(replace(edit @filling, []), is_behind) }
   } else if @best.peek() is some(last) and is_behind(last, tally) {
     _ = @best.replace_first(tally, is_behind)
-    proof permutation_has_same_items(@best.items(), before.with_item_at(0, tally))
-    prove before.with_item_at(0, tally)[0] == tally
-    prove every at in 1..before.size { @best.items().has(before[at]) } by {
-      prove before.with_item_at(0, tally)[at] == before[at]
-    }
   }
 }
 
@@ -74,7 +67,6 @@ pub inline fn Shortlist.offer(edit self, tally: Tally) {
 pub inline fn Shortlist.least(self) -> Size {
   claim @is_least(result)
 
-  proof last_is_first(@best.items())
   if @best.peek() is some(last) { max(last.loans, 1) } else { 1 }
 }
 
@@ -87,20 +79,4 @@ pub inline fn Shortlist.into_list(take self) -> List<Tally> {
 // Ties go by shelf order.
 pub inline fn is_behind(a: Tally, b: Tally) -> Bool {
   (a.loans < b.loans) | ((a.loans == b.loans) & (a.first_mark > b.first_mark))
-}
-
-// The top of the heap is the one that's furthest behind.
-proof fn last_is_first(heap: [Tally]) {
-  require is_heap(heap, is_behind)
-  claim every at in 0..heap.size { not is_behind(heap[at], heap[0]) }
-
-  prove every at in 0..heap.size { not is_behind(heap[at], heap[0]) } by { is_below_top(heap, at) }
-}
-
-proof fn is_below_top(heap: [Tally], at: Int) {
-  require is_heap(heap, is_behind), 0 <= at < heap.size
-  decreases at
-  claim not is_behind(heap[at], heap[0])
-
-  if at > 0 { is_below_top(heap, (at - 1) / 2) }
 }

@@ -112,10 +112,6 @@ pub fn Trie.busiest(
     every i in 0..j { result[i].is_ahead_of(result[j].subject, result[j].loans) }
   }
 
-  proof if limit == 0 or @loans_in(subject, span) == 0 {
-    nothing_is_listed(self, subject, levels, limit, span)
-  }
-
   if limit == 0 { return [] }
   top = @find(subject, span) else return []
   spec goal = Goal { top: top.node, levels: level_count(subject) + levels, whole: span }
@@ -125,11 +121,6 @@ pub fn Trie.busiest(
   var tallies = best.into_list()
   tallies.sort_by(tally => (-tally.loans, tally.first_mark))
   proof search_has_ended(self, found, tallies, goal)
-  prove every tally in tallies {
-    @begins(tally.first_mark, subject) and @is_deep(tally.first_mark, goal.levels)
-  } by {
-    tally_is_subdivision(self, tally, subject, levels, goal)
-  }
 
   listed = @named(tallies, subject, levels)
 

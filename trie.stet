@@ -16,9 +16,8 @@ import ./bit_vector { BitVector, BitWriter, block_bits }
 import ./calendar { Span }
 import ./catalog { MarkNumber, Shelved, is_in_shelf_order, loans_below }
 import ./levels {
-  is_name, is_own, is_subdivision, levels_grow, level_count, levels_before, levels_in, name_extends,
-  name_in, name_in_is_name, name_is_not_shared, name_is_only_one, name_is_shared, whole_levels,
-  with_more_levels,
+  is_name, is_own, is_subdivision, level_count, levels_before, levels_in, name_in, name_in_is_name,
+  name_is_not_shared, name_is_only_one, name_is_shared, whole_levels, with_more_levels,
 }
 import ./packed { Table }
 import ./shelf { Shelf }
@@ -268,6 +267,8 @@ inline fn Trie.scout(self, subject: Str, span: Span) -> Node {
   var node = root_of(@shelf), start: Int = span.start, end: Int = span.end
   while node.is_fork() {
     invariant @has_node(node) and @leads_to(root_of(@shelf), node)
+
+    // None of the subject's marks has been left behind.
     invariant every mark in 0..@shelf.size {
       if subject.bytes.is_prefix_of(@shelf.marks[mark].bytes) { node.has(mark) }
     }

@@ -215,7 +215,6 @@ inline fn Trie.merge(
   claim never panics
   claim marks == loans
 
-  proof unfold has_sides(@bits.list, first_bit, loans, divide)
   spare.clear()
   spare.extend(marks[..left_loans])
 
@@ -261,7 +260,6 @@ inline fn Trie.merge(
     spec size = min(64, rest.size)
     proof none_to_come(loans, divide, true, start, passed)
     proof {
-      all_are_dealt(loans, divide, start + size)
       dealing_only_grows(loans, divide, false, start + size, loans.size)
     }
 
@@ -285,10 +283,6 @@ inline fn Trie.merge(
     }
 
     proof none_to_come(loans, divide, false, start, passed)
-    prove rest[..size] == loans[start..start + size]
     prove marks[..start] == loans[..start]
-    prove every at in 0..start + size { marks[at] == loans[at] } by {
-      if at >= start { prove marks[start..][at - start] == loans[at] }
-    }
   }
 }

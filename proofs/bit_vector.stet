@@ -27,7 +27,6 @@ proof fn ones_in_part_of_word(word: u64, bits: [Bool], start: Int, count: Int) {
   if count > 0 {
     ones_in_part_of_word(word, bits, start, count - 1)
     one_more_bit(word, count - 1)
-    prove has_bit(word, count - 1) == bit_at(bits, start + count - 1)
   }
 }
 
@@ -37,7 +36,6 @@ proof fn ones_in_word(words: [u64], bits: [Bool], at: Int) {
 
   ones_in_part_of_word(words[at], bits, 64 * at, 63)
   one_more_bit(words[at], 63)
-  prove has_bit(words[at], 63) == bit_at(bits, 64 * at + 63)
 }
 
 proof fn ones_in_words(words: [u64], bits: [Bool], first: Int, end: Int) {
@@ -57,10 +55,4 @@ proof fn flipping(word: u64, at: Int) {
   claim (word ^ u64.max_value()).count_ones() == 64 - word.count_ones() by bits
   claim ones_below(word ^ u64.max_value(), at) == at - ones_below(word, at) by bits
   claim has_bit(word ^ u64.max_value(), at) != has_bit(word, at) by bits
-}
-
-proof fn shifted_down(word: u64, next: u64, by_bits: Int, k: Int) {
-  require 0 <= by_bits < 64, 0 <= k < 64
-  claim has_bit((word >> by_bits) | (next <<% 1 <<% (63 - by_bits)), k)
-    == (has_bit(word, k + by_bits) or has_bit(next, k + by_bits - 64)) by bits
 }

@@ -19,15 +19,6 @@ proof fn period_is_counted(history: History, subject: [u8], period: Period, span
   if end > 0 { period_is_counted(history, subject, period, span, end - 1) }
 }
 
-proof fn start_is_counted(history: History, subject: [u8], end: Int) {
-  require 0 <= end <= history.entries.size
-  decreases end
-  claim history.entries[..end].count(entry => subject.is_prefix_of(entry.mark.bytes))
-    == loans_until(history.trie.marks(), subject, end)
-
-  if end > 0 { start_is_counted(history, subject, end - 1) }
-}
-
 proof fn span_is_listed(history: History, period: Period, span: Span, end: Int) {
   require history.is_span_of(span, period), 0 <= end <= history.entries.size
   decreases end

@@ -99,42 +99,15 @@ proof fn next_place(place: Size, slots: Size) {
   claim (place + 1) & (slots - 1) == if place + 1 == slots { 0 } else { place + 1 } by bits
 }
 
-proof fn slot_reads_back(hash: u64, number: u32, slots: Size) {
-  require is_power_of_two(slots), 0 < number < slots
-
-  spec slot = (u32(hash >> 32) & ~mask_of(slots)) | number
-  claim slot != 0 and (slot & mask_of(slots)) == number by bits
-  claim (slot ^ u32(hash >> 32)) <= mask_of(slots) by bits
-}
-
-proof fn room_for_keys(keys: Size) {
-  require 0 < keys <= 1 << 48
-  claim 2 * keys <= 1 << (2 * keys - 1).bit_width() <= 4 * keys by bits
-  claim is_power_of_two(1 << (2 * keys - 1).bit_width()) by bits
-}
-
 // A mark has only one key, and a key stands for only one mark.
 proof fn keys_match_marks(a: Key, a_mark: Text, b: Key, b_mark: Text, long_marks: Map<Text, ()>) {
   require is_key_of(a, a_mark, long_marks), is_key_of(b, b_mark, long_marks)
   claim (a == b) == (a_mark == b_mark)
-
-  unfold is_key_of(a, a_mark, long_marks)
-  unfold is_key_of(b, b_mark, long_marks)
-  big_endian_order(a[16..23], b[16..23])
-  if a_mark == b_mark {
-    prove every at in 0..24 { a[at] == b[at] }
-  } else if a == b and a_mark.size <= longest_short {
-    prove every at in 0..a_mark.size { a_mark[at] == b_mark[at] }
-  }
 }
 
 proof fn key_is_among(key: Key, mark: Text, keys: [Key], marks: [Text], long_marks: Map<Text, ()>) {
   require is_key_of(key, mark, long_marks), are_keys_of(keys, marks, long_marks)
   claim keys.has(key) == marks.has(mark)
-
-  prove every at in 0..keys.size { (keys[at] == key) == (marks[at] == mark) } by {
-    keys_match_marks(keys[at], marks[at], key, mark, long_marks)
-  }
 }
 
 proof fn different_keys(keys: [Key], marks: [Text], long_marks: Map<Text, ()>) {
@@ -160,13 +133,4 @@ proof fn different_grows<T: Exact>(xs: [T], end: Int) {
 proof fn key_outlasts_insert(key: Key, mark: Text, before: Map<Text, ()>, after: Map<Text, ()>) {
   require is_key_of(key, mark, before), before.entry_list().is_prefix_of(after.entry_list())
   claim is_key_of(key, mark, after)
-
-  unfold is_key_of(key, mark, before)
-  unfold is_key_of(key, mark, after)
-}
-
-proof fn last_word_of(key: Key) {
-  claim key.load_be64(16) == 256 * position_in(key) + key[23]
-
-  unfold big_endian(key[16..23]) 8
 }

@@ -91,12 +91,6 @@ proof fn next_to_come(
     == dealt(loans, first_right, is_right, start + passed) + [loans[start + next]]
   claim are_to_come(ones & (ones - 1), loans, first_right, is_right, start, next + 1)
 
-  unfold are_to_come(ones, loans, first_right, is_right, start, passed)
-  lowest_one(ones, 0)
-  prove every at in start + passed..start + next { (loans[at] >= first_right) != is_right } by {
-    lowest_one(ones, at - start)
-  }
-
   none_is_dealt(loans, first_right, is_right, start + passed, start + next)
   prove every k in 0..64 {
     has_bit(ones & (ones - 1), k) == (has_bit(ones, k) and k > next)
@@ -119,22 +113,4 @@ proof fn none_to_come(
   claim every at in start + passed..end { (loans[at] >= first_right) != is_right }
   claim dealt(loans, first_right, is_right, end)
     == dealt(loans, first_right, is_right, start + passed)
-
-  unfold are_to_come(0, loans, first_right, is_right, start, passed)
-  prove every at in start + passed..end { (loans[at] >= first_right) != is_right } by {
-    prove not has_bit(0, at - start)
-  }
-
-  none_is_dealt(loans, first_right, is_right, start + passed, end)
-}
-
-proof fn inverted(word: u64, k: Int) {
-  require 0 <= k < 64
-  claim has_bit(~word, k) != has_bit(word, k) by bits
-}
-
-proof fn with_bit(word: u64, at: Int, side: Int, k: Int) {
-  require 0 <= at < 64, 0 <= side <= 1, 0 <= k < 64
-  claim has_bit(word | (u64(side) <<% at), k)
-    == (has_bit(word, k) or (k == at and side == 1)) by bits
 }

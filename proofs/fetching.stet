@@ -58,7 +58,5 @@ proof fn climbing(bits: [Bool], path: [Turn], end: Int, position: Int) {
     }
   }
 
-  unfold place_after(bits, path[..end], position)
-  prove path[..end][..end - 1] == path[..end - 1]
   bit_is_the_only_one(bits, turn.is_right, turn.shift + above)
 }

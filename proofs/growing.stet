@@ -83,19 +83,10 @@ proof fn runs_join(
 ) {
   require plan.is_run_of(a_marks, a_bits, a), plan.is_run_of(b_marks, b_bits, b)
   claim plan.is_run_of(a_marks + b_marks, a_bits + b_bits, a + b)
-
-  unfold plan.is_run_of(a_marks, a_bits, a)
-  unfold plan.is_run_of(b_marks, b_bits, b)
-  unfold plan.is_run_of(a_marks + b_marks, a_bits + b_bits, a + b)
 }
 
 proof fn run_of_one(plan: Plan, node: Node) {
   claim plan.is_run_of([], [], []), plan.is_run_of([plan.on_left(node)], plan.bits_of(node), [node])
-}
-
-proof fn later_marks_come_later(sequence: [MarkNumber], a: Int, b: Int) {
-  require a <= b
-  claim loans_below(sequence, a) <= loans_below(sequence, b)
 }
 
 // Dealing a fork's loans leaves its sides ready, and doesn't disturb the marks after it.
@@ -118,7 +109,6 @@ proof fn sides_are_ready(
     plan.is_ready(top, plan.side(node, true), after)
 
   loans_are_counted(plan.side(node, false), plan.sequence, plan.sequence.size)
-  loans_are_counted(plan.side(node, true), plan.sequence, plan.sequence.size)
 }
 
 proof fn stays_ready(
@@ -135,7 +125,4 @@ proof fn stays_ready(
   require 0 <= end <= before.size, after.size == before.size, after[end..] == before[end..]
 
   claim plan.is_ready(top, node, after)
-
-  later_marks_come_later(plan.sequence, changed, node.first_mark)
-  unfold plan.is_ready(top, node, before)
 }

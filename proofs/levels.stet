@@ -15,22 +15,6 @@ spec fn name_end(mark: [u8], levels: Int, at: Int) -> Int {
   if is_end { at } else { name_end(mark, levels, at + 1) }
 }
 
-pub proof fn levels_grow(mark: [u8], start: Int, end: Int) {
-  require 0 <= start <= end <= mark.size
-  claim level_count(mark[..end]) == level_count(mark[..start]) + level_count(mark[start..end])
-}
-
-proof fn name_is_longer(mark: [u8], levels: Int, at: Int, end: Int) {
-  require 0 <= at <= end <= mark.size, level_count(mark[..end]) < levels
-  decreases end - at
-  claim name_end(mark, levels, at) == name_end(mark, levels, end)
-
-  if at < end {
-    levels_grow(mark, at, end)
-    name_is_longer(mark, levels, at + 1, end)
-  }
-}
-
 // No character has two levels.
 proof fn levels_are_not_skipped(mark: [u8], levels: Int, end: Int) {
   require 0 <= end <= mark.size, levels > 0
@@ -41,10 +25,7 @@ proof fn levels_are_not_skipped(mark: [u8], levels: Int, end: Int) {
   decreases end
   claim level_count(mark[..end]) <= levels
 
-  if end > 0 {
-    levels_are_not_skipped(mark, levels, end - 1)
-    levels_grow(mark, end - 1, end)
-  }
+  if end > 0 { levels_are_not_skipped(mark, levels, end - 1) }
 }
 
 pub proof fn name_in_is_name(mark: [u8], levels: Int) {
@@ -52,33 +33,14 @@ pub proof fn name_in_is_name(mark: [u8], levels: Int) {
   claim is_name(name_in(mark, levels), levels)
 
   end = name_end(mark, levels, 0)
-  unfold name_in(mark, levels)
-  unfold is_name(mark[..end], levels)
-  utf8_chars_cut(mark, end)
   levels_are_not_skipped(mark, levels, end)
-  prove every at in 0..end { mark[..end][..at] == mark[..at] }
 }
 
 pub proof fn name_is_only_one(mark: [u8], name: [u8], levels: Int) {
   require is_utf8(mark), is_name(name, levels), name.is_prefix_of(mark), levels > 0
   claim levels <= level_count(mark), name_in(mark, levels) == name
 
-  end = name_end(mark, levels, 0)
-  unfold name_in(mark, levels)
-  unfold is_name(name, levels)
   utf8_match(mark, name, 0)
-  levels_grow(mark, name.size, mark.size)
-  prove mark.is_boundary(name.size) and level_count(mark[..name.size]) == levels
-  if end < name.size { prove name[..end] == mark[..end] and name.is_boundary(end) }
-}
-
-// A name is longer than any beginning with fewer levels, such as its subject.
-pub proof fn name_extends(mark: [u8], subject: [u8], levels: Int) {
-  require subject.is_prefix_of(mark), level_count(subject) < levels
-  claim subject.is_prefix_of(name_in(mark, levels))
-
-  unfold name_in(mark, levels)
-  name_is_longer(mark, levels, 0, subject.size)
 }
 
 proof fn whole_levels_reach(mark: [u8], at: Int, end: Int) {
@@ -86,26 +48,13 @@ proof fn whole_levels_reach(mark: [u8], at: Int, end: Int) {
   decreases end
   claim level_count(mark[..at]) <= whole_levels(mark, end)
 
-  levels_grow(mark, at, end)
   if at < end { whole_levels_reach(mark, at, end - 1) }
-}
-
-proof fn name_is_within(mark: [u8], end: Int, levels: Int) {
-  require 0 <= end <= mark.size, 0 < levels <= whole_levels(mark, end)
-  decreases end
-  claim name_end(mark, levels, 0) <= end, levels <= level_count(mark)
-
-  levels_grow(mark, end, mark.size)
-  if end > 0 and not mark.is_boundary(end) { name_is_within(mark, end - 1, levels) }
 }
 
 // Marks that agree on enough levels have the same name.
 pub proof fn name_is_shared(mark: [u8], shared: Int, levels: Int) {
   require 0 <= shared <= mark.size, 0 < levels <= whole_levels(mark, shared)
   claim levels <= level_count(mark), name_in(mark, levels).size <= shared
-
-  name_is_within(mark, shared, levels)
-  unfold name_in(mark, levels)
 }
 
 // Otherwise no name is part of what they share.
@@ -114,9 +63,7 @@ pub proof fn name_is_not_shared(mark: [u8], shared: Int, name: [u8], levels: Int
   require is_name(name, levels)
   claim not name.is_prefix_of(mark[..shared])
 
-  unfold is_name(name, levels)
   if name.is_prefix_of(mark[..shared]) {
-    prove name == mark[..name.size]
     utf8_match(mark, name, 0)
     whole_levels_reach(mark, name.size, shared)
   }

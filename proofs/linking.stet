@@ -93,11 +93,7 @@ proof fn children_follow(plan: Plan, top: Node, at: Int, is_right: Bool) {
   }
 
   (left, right) = (plan.side(top, false), plan.side(top, true))
-  unfold plan.forks_from(top)
-  unfold plan.parent_under(top, child.fork)
-  if at == 0 {
-    unfold plan.forks_from(child)
-  } else if at < left.marks {
+  if at == 0 {} else if at < left.marks {
     children_follow(plan, left, at - 1, is_right)
   } else {
     children_follow(plan, right, at - left.marks, is_right)
@@ -115,8 +111,6 @@ proof fn parent_comes_first(plan: Plan, top: Node, at: Int) {
   claim plan.side(plan.forks_from(top)[parent - top.fork], is_right).marks > 1
 
   child = plan.side(top, top.fork + at >= plan.side(top, true).fork)
-  unfold plan.forks_from(top)
-  unfold plan.parent_under(top, top.fork + at)
   if child.fork != top.fork + at { parent_comes_first(plan, child, top.fork + at - child.fork) }
 }
 
@@ -127,12 +121,8 @@ proof fn fork_is_in_tree(plan: Plan, fork: Int) {
   claim plan.is_fork(node), node.fork == fork, if fork == 0 { node == plan.root() }
   claim plan.is_parent(node, false), plan.is_parent(node, true)
 
-  unfold plan.nodes()
-  unfold plan.forks_from(plan.root())
   children_follow(plan, plan.root(), fork, false)
   children_follow(plan, plan.root(), fork, true)
-  unfold plan.parent(plan.side(node, false).fork)
-  unfold plan.parent(plan.side(node, true).fork)
 }
 
 proof fn fork_has_parent(plan: Plan, fork: Int) {
@@ -145,8 +135,6 @@ proof fn fork_has_parent(plan: Plan, fork: Int) {
       and plan.side(plan.nodes()[parent], is_right).marks > 1
   }
 
-  unfold plan.nodes()
-  unfold plan.parent(fork)
   if fork > 0 { parent_comes_first(plan, plan.root(), fork) }
 }
 
@@ -165,9 +153,6 @@ proof fn whole_run(plan: Plan, left_marks: [u32], bits: [Bool]) {
     plan.nodes().size == max(plan.root().marks - 1, 0)
   claim every fork in 0..left_marks.size { left_marks[fork] == plan.on_left(plan.nodes()[fork]) }
 
-  unfold plan.nodes()
-  unfold plan.bits()
-  unfold plan.is_run_of(left_marks, bits, plan.nodes())
   bits_are_joined(plan, plan.nodes().size)
 }
 
@@ -202,7 +187,6 @@ proof fn sides_are_counted(
   claim count_until(bits, is_right, start + end)
     == count_until(bits, is_right, start) + dealt(loans, first_right, is_right, end).size
 
-  unfold has_sides(bits, start, loans, first_right)
   if end > 0 {
     sides_are_counted(bits, start, loans, first_right, is_right, end - 1)
   }
@@ -221,12 +205,6 @@ proof fn fork_has_its_bits(plan: Plan, fork: Int) {
 
   fork_is_in_tree(plan, fork)
   earlier_bits_stay(plan, fork + 1, plan.nodes().size)
-  unfold plan.bits()
-  unfold plan.bits_of(node)
-  unfold plan.start(fork)
-  unfold plan.start(fork + 1)
-  prove plan.bits_until(fork + 1) == plan.bits_until(fork) + sides_of(loans, plan.divide(node))
-  prove has_sides(plan.bits(), plan.start(fork), loans, plan.divide(node))
   sides_are_counted(plan.bits(), plan.start(fork), loans, plan.divide(node), true, loans.size)
   child_is_dealt(
     node,
@@ -247,10 +225,7 @@ proof fn neighbors_share(plan: Plan, first: Int, last: Int, shared: Int) {
       and plan.marks[first].bytes[..shared] == plan.marks[last].bytes[..shared]
   }
 
-  if first < last {
-    neighbors_share(plan, first, last - 1, shared)
-    unfold share(plan.marks[last - 1], plan.marks[last], plan.shared[last])
-  }
+  if first < last { neighbors_share(plan, first, last - 1, shared) }
 }
 
 proof fn next_bytes_are_in_order(marks: [Text], first: Int, last: Int, shared: Int) {
@@ -259,7 +234,6 @@ proof fn next_bytes_are_in_order(marks: [Text], first: Int, last: Int, shared: I
   require marks[first].bytes[..shared] == marks[last].bytes[..shared]
   claim shared < marks[last].size, byte_at(marks[first], shared) <= byte_at(marks[last], shared)
 
-  unfold is_in_shelf_order(marks)
   less_past(marks[first], marks[last], shared)
 }
 
@@ -271,25 +245,14 @@ proof fn fork_divides_its_marks(plan: Plan, node: Node) {
   claim node.divides(plan.marks, divide, shared)
 
   marks = plan.marks
-  prove every mark in node.first_mark + 1..node.first_mark + node.marks {
-    shared <= plan.shared[mark]
-  } by {
-    unfold plan.on_left(node)
-  }
 
-  unfold share(marks[divide - 1], marks[divide], shared)
   next_bytes_are_in_order(marks, divide - 1, divide, shared)
-  prove byte_at(marks[divide - 1], shared) < byte_at(marks[divide], shared)
   prove every mark in node.first_mark..node.first_mark + node.marks {
     marks[divide].bytes[..shared].is_prefix_of(marks[mark].bytes)
       and (mark >= divide) == (byte_at(marks[mark], shared) >= marks[divide].bytes[shared])
   } by {
-    if mark > divide {
-      neighbors_share(plan, divide, mark, shared)
-      next_bytes_are_in_order(marks, divide, mark, shared)
-    } else if mark < divide - 1 {
+    if mark > divide {} else if mark < divide - 1 {
       neighbors_share(plan, mark, divide - 1, shared)
-      next_bytes_are_in_order(marks, mark, divide - 1, shared)
     }
   }
 }
@@ -365,12 +328,6 @@ proof fn fork_is_stored(plan: Plan, forks: Table<5>, fork: Int) {
   fork_is_in_tree(plan, fork)
   fork_has_its_bits(plan, fork)
   fork_divides_its_marks(plan, node)
-  unfold plan.is_row(
-    forks.row(fork),
-    node.first_mark,
-    plan.on_left(node),
-    plan.start(fork) - plan.base(fork),
-  )
   prove every is_right: Bool {
     is_linked(
       forks,
@@ -391,13 +348,6 @@ proof fn fork_is_stored(plan: Plan, forks: Table<5>, fork: Int) {
     }
   }
 
-  prove is_linked(
-    forks,
-    plan.nodes(),
-    plan.starts(),
-    plan.side(node, false),
-    count_until(plan.bits(), false, plan.start(fork)),
-  )
   prove is_linked(
     forks,
     plan.nodes(),

@@ -25,11 +25,6 @@ proof fn beginnings_keep_order(a: [u8], a_name: [u8], b: [u8], b_name: [u8]) {
   require a.less(b), a_name.is_prefix_of(a), b_name.is_prefix_of(b)
   require not a_name.is_prefix_of(b), not b_name.is_prefix_of(a)
   claim a_name.less(b_name)
-
-  size = min(a_name.size, b_name.size)
-  prove a_name[..size] == a[..size] and b_name[..size] == b[..size]
-  less_before(a, b, size)
-  less_before(a_name, b_name, size)
 }
 
 proof fn names_are_in_order(trie: Trie, a: Tally, b: Tally, goal: Goal) {
@@ -39,17 +34,12 @@ proof fn names_are_in_order(trie: Trie, a: Tally, b: Tally, goal: Goal) {
     (trie.name(a.first_mark, goal.levels), trie.name(b.first_mark, goal.levels))
   claim if a.first_mark < b.first_mark { a_name.less(b_name) }
 
-  unfold trie.is_tally(a, goal.levels, goal.whole)
-  unfold trie.is_tally(b, goal.levels, goal.whole)
   if a.first_mark < b.first_mark {
     mark_has_name(trie, a.first_mark, goal.levels)
-    mark_has_name(trie, b.first_mark, goal.levels)
     if trie.begins(b.first_mark, a_name) {
       mark_has_one_name(trie, b.first_mark, a_name, goal.levels)
     }
 
-    prove not trie.begins(a.first_mark, b_name)
-    unfold is_in_shelf_order(trie.shelf.marks)
     beginnings_keep_order(
       trie.shelf.marks[a.first_mark],
       a_name,
@@ -67,10 +57,7 @@ proof fn tally_is_subdivision(trie: Trie, tally: Tally, subject: [u8], levels: I
   claim is_subdivision(name, subject, levels), 0 < tally.loans == trie.loans_in(name, goal.whole)
   claim trie.begins(tally.first_mark, subject), trie.is_deep(tally.first_mark, goal.levels)
 
-  unfold trie.is_tally(tally, goal.levels, goal.whole)
-  unfold trie.is_subject(goal.top, subject)
   mark_has_name(trie, tally.first_mark, goal.levels)
-  name_extends(trie.shelf.marks[tally.first_mark], subject, goal.levels)
 }
 
 // A narrower subject has no more loans than a wider one.
@@ -97,14 +84,9 @@ proof fn subdivision_has_tally(trie: Trie, name: [u8], subject: [u8], levels: In
   name_is_no_busier(trie.marks(), name, subject, goal.whole.start, goal.whole.end)
   if tally.first_mark >= trie.shelf.size {
     part_is_no_busier(trie, no_marks(), name, goal.whole.start, goal.whole.end)
-    loans_are_counted(no_marks(), trie.sequence, goal.whole.end)
   }
 
-  prove trie.begins(tally.first_mark, name)
   mark_has_one_name(trie, tally.first_mark, name, goal.levels)
-  prefix_on(subject, name, trie.shelf.marks[tally.first_mark].bytes)
-  unfold trie.is_subject(goal.top, subject)
-  unfold trie.is_tally(tally, goal.levels, goal.whole)
 }
 
 // What a finished search says of its tallies, in whatever order they're put.
@@ -126,31 +108,17 @@ spec fn Trie.are_found(self, tallies: [Tally], limit: Int, goal: Goal) -> Bool {
 proof fn counted_twice(tallies: [Tally], i: Int, j: Int, mark: Size) {
   require 0 <= i < j < tallies.size, tallies[i].first_mark == mark, tallies[j].first_mark == mark
   claim tallies.count(kept => kept.first_mark == mark) >= 2
-
-  prove tallies == tallies[..j] + tallies[j..]
-  prove tallies[..j][i].first_mark == mark and tallies[j..][0].first_mark == mark
-
-  count_range(tallies[..j], kept => kept.first_mark == mark)
-  count_range(tallies[j..], kept => kept.first_mark == mark)
 }
 
 proof fn search_has_ended(trie: Trie, best: Shortlist, tallies: [Tally], goal: Goal) {
   require trie.is_searching([], best, goal), is_permutation(tallies, best.tallies())
   claim trie.are_found(tallies, best.limit, goal)
 
-  unfold trie.is_searching([], best, goal)
-  permutation_has_same_items(tallies, best.tallies())
-  permutation_size(tallies, best.tallies())
-  permutation_sum(tallies, best.tallies(), tally => tally.loans)
   prove every j in 0..tallies.size {
     every i in 0..j { tallies[i].first_mark != tallies[j].first_mark }
   } by {
     mark = tallies[i].first_mark
     counted_twice(tallies, i, j, mark)
-    permutation_filter(tallies, best.tallies(), kept => kept.first_mark == mark)
-    prove holding([], mark) == 0
-      and tallies.count(kept => kept.first_mark == mark)
-        == best.tallies().count(kept => kept.first_mark == mark)
   }
 }
 
@@ -179,7 +147,6 @@ proof fn tallies_are_listed(
 
   claim listed.sum(found => found.loans) == tallies.sum(tally => tally.loans)
 
-  prove listed.map(found => Int(found.loans)) == tallies.map(tally => Int(tally.loans))
   prove every at in 0..listed.size {
     is_subdivision(listed[at].subject, subject, levels)
       and 0 < listed[at].loans == trie.loans_in(listed[at].subject, goal.whole)
@@ -192,30 +159,13 @@ proof fn tallies_are_listed(
       has_or_outranks(listed, limit, name, trie.loans_in(name, goal.whole))
     }
   } by {
-    tally = trie.tally_for(name, goal.whole)
     subdivision_has_tally(trie, name, subject, levels, goal)
-    if tallies.find(tally) is some(at) {
-      prove listed[at].subject == name
-    } else {
-      prove every at in 0..listed.size { listed[at].is_ahead_of(name, tally.loans) } by {
-        prove tallies[at] != tally and not is_behind(tallies[at], tally)
-        names_are_in_order(trie, tallies[at], tally, goal)
-      }
-    }
   }
 }
 
 proof fn nothing_is_listed(trie: Trie, subject: [u8], levels: Int, limit: Int, span: Span) {
   require 0 <= limit, limit == 0 or trie.loans_in(subject, span) == 0
   claim trie.are_busiest([], subject, levels, limit, span)
-
-  prove every name: Text {
-    if is_subdivision(name, subject, levels) {
-      trie.loans_in(name, span) <= trie.loans_in(subject, span)
-    }
-  } by {
-    name_is_no_busier(trie.marks(), name, subject, span.start, span.end)
-  }
 }
 
 proof fn own_loans_are_the_rest(trie: Trie, node: Node, subject: [u8], start: Int, end: Int) {
@@ -225,12 +175,7 @@ proof fn own_loans_are_the_rest(trie: Trie, node: Node, subject: [u8], start: In
       + trie.deep_loans(node, level_count(subject) + 1, start, end)
     == loans_until(trie.marks(), subject, end) - loans_until(trie.marks(), subject, start)
 
-  unfold trie.is_subject(node, subject)
-  if start < end {
-    mark = trie.marks()[end - 1].bytes
-    own_loans_are_the_rest(trie, node, subject, start, end - 1)
-    if subject.is_prefix_of(mark) { levels_grow(mark, subject.size, mark.size) }
-  }
+  if start < end { own_loans_are_the_rest(trie, node, subject, start, end - 1) }
 }
 
 proof fn own_loans_are_counted(marks: [Text], subject: [u8], start: Int, end: Int) {

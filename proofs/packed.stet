@@ -89,19 +89,12 @@ proof fn bit_of_load(bytes: [u8], at: Int, k: Int) {
   require 0 <= at <= bytes.size - 8, 0 <= k < 64
   claim has_bit(bytes.load_le64(at), k) == byte_bit(bytes, 8 * at + k)
 
-  loaded_word_has_bytes(bytes, at)
   bit_of_byte(bytes.load_le64(at), k)
 }
 
 proof fn bit_of_byte(word: u64, k: Int) {
   require 0 <= k < 64
   claim has_bit(word, k) == has_bit(byte_of(word, k / 8), k % 8) by bits
-}
-
-proof fn bit_of_low_byte(word: u64, k: Int) {
-  require 0 <= k < 64
-  claim has_bit(word >> 8, k) == has_bit(word, k + 8) by bits
-  claim if k < 8 { has_bit(u8.wrap(word), k) == has_bit(word, k) } by bits
 }
 
 proof fn masked_bits(word: u64, bit: Int, width: Int, number: Size) {
@@ -111,11 +104,6 @@ proof fn masked_bits(word: u64, bit: Int, width: Int, number: Size) {
   }
 
   claim Int.wrap(word >> bit) & ((1 << width) - 1) == number by bits
-}
-
-proof fn fits_width(number: Size, largest: Size) {
-  require number <= largest
-  claim number < 1 << largest.bit_width(), u64(number).bit_width() <= largest.bit_width() by bits
 }
 
 proof fn row_reads_back<n>(
@@ -135,10 +123,8 @@ proof fn row_reads_back<n>(
   claim numbers.get(at) == field(bytes, row * row_size, column)
 
   start = row * row_size
-  prove start + row_size <= rows * row_size
   unfold has_packed(bytes[start..start + row_size], numbers, largest)
   column_in_row(numbers, largest, at, n)
-  fits_width(numbers[at], largest[at])
   width = largest[at].bit_width()
   word = bytes.load_le64(start + column.byte)
   prove every k in 0..width {
@@ -166,7 +152,6 @@ proof fn rows_read_back<n>(packed: Table<n>, row: Int, numbers: [Int], largest: 
     has_row(packed.bytes, packed.row_size, row, numbers, largest)
   claim packed.has(row), packed.row(row) == numbers
 
-  unfold packed.is_laid_out(row, largest)
   prove every at in 0..n { numbers.get(at) == packed.cell(row, at) } by {
     row_reads_back(
       packed.bytes,

@@ -104,7 +104,6 @@ proof fn deep_loans_divide(trie: Trie, node: Node, levels: Int, start: Int, end:
     == trie.deep_loans(trie.side(node, false), levels, start, end)
       + trie.deep_loans(trie.side(node, true), levels, start, end)
 
-  fork_has_children(trie, node)
   if 0 <= start < end { deep_loans_divide(trie, node, levels, start, end - 1) }
 }
 
@@ -169,14 +168,9 @@ proof fn name_stays_on_one_side(trie: Trie, node: Node, levels: Int, mark: Int, 
 
   (name, shared) = (trie.name(mark, levels), trie.forks.cell(node.fork, 3))
   middle = trie.shelf.marks[trie.side(node, true).first_mark].bytes
-  fork_has_children(trie, node)
   fork_has_text(trie, node)
   mark_has_name(trie, mark, levels)
   name_is_not_shared(middle, shared, name, levels)
-  prove middle[..shared] == trie.shelf.marks[mark].bytes[..shared]
-  prove name.size > shared
-  subject_goes_one_way(trie, node, name, mark)
-  subject_goes_one_way(trie, node, name, other)
 }
 
 proof fn side_is_closed(trie: Trie, node: Node, levels: Int, is_right: Bool) {
@@ -185,8 +179,6 @@ proof fn side_is_closed(trie: Trie, node: Node, levels: Int, is_right: Bool) {
   claim trie.is_closed(trie.side(node, is_right), levels)
 
   child = trie.side(node, is_right)
-  fork_has_children(trie, node)
-  unfold trie.is_closed(node, levels)
   prove every mark in child.first_mark..child.first_mark + child.marks {
     every other in 0..trie.shelf.size {
       if trie.is_deep(mark, levels) and trie.begins(other, trie.name(mark, levels)) {
@@ -216,7 +208,6 @@ proof fn node_is_subdivision(trie: Trie, node: Node, levels: Int) {
     name_is_shared(trie.shelf.marks[divide], trie.forks.cell(node.fork, 3), levels)
   }
 
-  prove trie.is_deep(divide, levels) and node.has(divide)
   mark_has_name(trie, divide, levels)
   prove every mark in 0..trie.shelf.size {
     if node.has(mark) {
@@ -225,11 +216,8 @@ proof fn node_is_subdivision(trie: Trie, node: Node, levels: Int) {
         and trie.name(mark, levels) == trie.name(divide, levels)
     }
   } by {
-    marks_agree(trie, node, trie.name(divide, levels), mark, divide)
     mark_has_one_name(trie, mark, trie.name(divide, levels), levels)
   }
-
-  unfold trie.is_closed(node, levels)
 }
 
 proof fn search_starts(trie: Trie, top: Branch, best: Shortlist, goal: Goal) {
@@ -250,10 +238,6 @@ proof fn head_of_queue(trie: Trie, branch: Branch, rest: [Branch], best: Shortli
 
   claim trie.deep_in_all([branch] + rest, goal)
     == trie.deep_in(branch.node, goal) + trie.deep_in_all(rest, goal)
-
-  unfold trie.is_searching([branch] + rest, best, goal)
-  prove ([branch] + rest)[0] == branch
-  prove every at in 0..rest.size { ([branch] + rest)[at + 1] == rest[at] }
 }
 
 proof fn quiet_branch_is_skipped(
@@ -269,13 +253,10 @@ proof fn quiet_branch_is_skipped(
   require best.is_least(least)
   claim trie.is_searching(rest, best, goal)
 
-  head_of_queue(trie, branch, rest, best, goal)
   deep_loans_are_bounded(trie, branch.node, goal.levels, goal.whole.start, goal.whole.end)
   prove every tally: Tally {
     if trie.is_wanted(tally, goal) and branch.node.has(tally.first_mark) { 0 < tally.loans < least }
   } by {
-    unfold trie.is_tally(tally, goal.levels, goal.whole)
-    unfold trie.is_closed(branch.node, goal.levels)
     part_is_no_busier(
       trie,
       branch.node,
@@ -284,9 +265,6 @@ proof fn quiet_branch_is_skipped(
       goal.whole.end,
     )
   }
-
-  unfold trie.is_searching([branch] + rest, best, goal)
-  unfold trie.is_searching(rest, best, goal)
 }
 
 proof fn short_mark_is_skipped(
@@ -300,16 +278,7 @@ proof fn short_mark_is_skipped(
   require branch.node.marks <= 1, trie.agreed_levels(branch.node) < goal.levels
   claim trie.is_searching(rest, best, goal)
 
-  head_of_queue(trie, branch, rest, best, goal)
   deep_loans_are_bounded(trie, branch.node, goal.levels, goal.whole.start, goal.whole.end)
-  prove every tally: Tally {
-    if trie.is_wanted(tally, goal) { not branch.node.has(tally.first_mark) }
-  } by {
-    unfold trie.is_tally(tally, goal.levels, goal.whole)
-  }
-
-  unfold trie.is_searching([branch] + rest, best, goal)
-  unfold trie.is_searching(rest, best, goal)
 }
 
 proof fn branch_is_tallied(
@@ -332,19 +301,8 @@ proof fn branch_is_tallied(
   head_of_queue(trie, branch, rest, before, goal)
   node_is_subdivision(trie, node, goal.levels)
   deep_loans_are_bounded(trie, node, goal.levels, goal.whole.start, goal.whole.end)
-  prove trie.is_subject(node, name)
   subject_is_counted(trie, node, name, goal.whole.start)
-  subject_is_counted(trie, node, name, goal.whole.end)
   prove trie.is_tally(tally, goal.levels, goal.whole)
-  prove every other: Tally {
-    if trie.is_wanted(other, goal) and node.has(other.first_mark) { other == tally }
-  } by {
-    unfold trie.is_tally(other, goal.levels, goal.whole)
-    prove trie.begins(tally.first_mark, trie.name(other.first_mark, goal.levels))
-  }
-
-  unfold trie.is_searching([branch] + rest, before, goal)
-  unfold trie.is_searching(rest, after, goal)
 }
 
 proof fn branch_goes_to_the_back(
@@ -358,12 +316,6 @@ proof fn branch_goes_to_the_back(
   claim trie.is_searching(rest + [branch], best, goal)
 
   head_of_queue(trie, branch, rest, best, goal)
-  prove every mark: Size {
-    holding(rest + [branch], mark) == holding([branch] + rest, mark)
-  }
-
-  unfold trie.is_searching([branch] + rest, best, goal)
-  unfold trie.is_searching(rest + [branch], best, goal)
 }
 
 proof fn branch_is_split(
@@ -384,27 +336,14 @@ proof fn branch_is_split(
   head_of_queue(trie, branch, rest, best, goal)
   fork_has_children(trie, branch.node)
   side_is_closed(trie, branch.node, goal.levels, false)
-  side_is_closed(trie, branch.node, goal.levels, true)
   deep_loans_divide(trie, branch.node, goal.levels, goal.whole.start, goal.whole.end)
-  prove trie.is_unsearched(left, goal) and trie.is_unsearched(right, goal)
   prove every mark: Size {
     holding(rest + [left, right], mark) == holding([branch] + rest, mark)
   }
-
-  prove trie.deep_in_all(rest + [left, right], goal) == trie.deep_in_all([branch] + rest, goal)
-  unfold trie.is_searching([branch] + rest, best, goal)
-  unfold trie.is_searching(rest + [left, right], best, goal)
 }
 
 // A subject's subdivisions are all inside it.
 proof fn subject_is_closed(trie: Trie, node: Node, subject: [u8], levels: Int) {
   require trie.has_node(node), trie.is_subject(node, subject), level_count(subject) < levels
   claim trie.is_closed(node, levels)
-
-  unfold trie.is_subject(node, subject)
-  prove every mark in node.first_mark..node.first_mark + node.marks {
-    subject.is_prefix_of(trie.name(mark, levels))
-  } by {
-    name_extends(trie.shelf.marks[mark], subject, levels)
-  }
 }

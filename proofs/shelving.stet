@@ -31,46 +31,13 @@ spec fn is_padded(key: [u8], mark: [u8]) -> Bool {
   key.size == 12 and every at in 0..12 { key[at] == (mark.get(at) else 0) }
 }
 
-proof fn key_begins_with_mark(key: Key, mark: Text, long_marks: Map<Text, ()>) {
-  require is_key_of(key, mark, long_marks)
-  claim is_padded(key[..12], mark)
-
-  unfold is_key_of(key, mark, long_marks)
-}
-
 proof fn padding_keeps_order(a_key: [u8], a: [u8], b_key: [u8], b: [u8], same: Int) {
   require is_padded(a_key, a), is_padded(b_key, b), 0 <= same <= 12
   require a_key[..same] == b_key[..same], a_key.less(b_key)
   decreases 12 - same
   claim a.less(b)
 
-  less_past(a_key, b_key, same)
-  if same < 12 and a_key[same] == b_key[same] {
-    padding_keeps_order(a_key, a, b_key, b, same + 1)
-  } else {
-    shared = min(same, a.size)
-    prove same < 12 and same < b.size
-    prove every at in 0..shared { a[at] == b[at] } by { prove a_key[at] == b_key[at] }
-    less_past(a, b, shared)
-  }
-}
-
-proof fn words_keep_order(a: Key, b: Key) {
-  claim (a[..12] == b[..12])
-    == (a.load_be64(0) == b.load_be64(0) and a.load_be32(8) == b.load_be32(8))
-  claim a[..12].less(b[..12])
-    == (a.load_be64(0) < b.load_be64(0)
-      or (a.load_be64(0) == b.load_be64(0) and a.load_be32(8) < b.load_be32(8)))
-
-  big_endian_order(a[..12], b[..12])
-  twelve_bytes(a)
-  twelve_bytes(b)
-}
-
-proof fn twelve_bytes(key: Key) {
-  claim big_endian(key[..12]) == (1 << 32) * key.load_be64(0) + key.load_be32(8)
-
-  unfold big_endian(key[..12]) 13
+  if same < 12 and a_key[same] == b_key[same] { padding_keeps_order(a_key, a, b_key, b, same + 1) }
 }
 
 proof fn cards_keep_order(a: Key, a_mark: Text, b: Key, b_mark: Text, long_marks: Map<Text, ()>) {
@@ -81,16 +48,8 @@ proof fn cards_keep_order(a: Key, a_mark: Text, b: Key, b_mark: Text, long_marks
         or (a.load_be64(0) == b.load_be64(0) and a.load_be32(8) < b.load_be32(8)))
   }
 
-  words_keep_order(a, b)
-  key_begins_with_mark(a, a_mark, long_marks)
-  key_begins_with_mark(b, b_mark, long_marks)
   if a[..12].less(b[..12]) { padding_keeps_order(a[..12], a_mark, b[..12], b_mark, 0) }
   if b[..12].less(a[..12]) { padding_keeps_order(b[..12], b_mark, a[..12], a_mark, 0) }
-}
-
-proof fn one_more_mark(sequence: [MarkNumber], mark: Int) {
-  claim loans_below(sequence, mark + 1)
-    == loans_below(sequence, mark) + sequence.count(each => each == mark)
 }
 
 proof fn renumbering_keeps_counts(before: [MarkNumber], after: [MarkNumber], was: Int, now: Int) {
@@ -113,8 +72,5 @@ proof fn totals_count_loans(totals: [Size], sequence: [MarkNumber], mark: Int) {
   decreases mark
   claim totals[mark] == loans_below(sequence, mark)
 
-  if mark > 0 {
-    totals_count_loans(totals, sequence, mark - 1)
-    one_more_mark(sequence, mark - 1)
-  }
+  if mark > 0 { totals_count_loans(totals, sequence, mark - 1) }
 }

@@ -84,7 +84,6 @@ proof fn branch_has_its_loans(trie: Trie, branch: Branch, whole: Span) {
   claim trie.loans_of(branch.node, whole).size == branch.span.end - branch.span.start
   claim every mark in trie.loans_of(branch.node, whole) { branch.node.has(mark) }
 
-  unfold trie.loans_of(branch.node, whole)
   loans_split(branch.node, trie.sequence, whole.start, whole.end, whole.end - whole.start)
   loans_are_below(branch.node, trie.sequence[whole.start..whole.end], whole.end - whole.start)
 }
@@ -115,8 +114,6 @@ proof fn fork_can_merge(trie: Trie, branch: Branch, whole: Span) {
   all_are_dealt(loans, divide, loans.size)
   loans_split(node, sequence, whole.start, whole.end, size)
   loans_only_grow(node, sequence, whole.end, sequence.size)
-  prove earlier + loans.size <= all.size and loans == all[earlier..earlier + loans.size]
-  unfold has_sides(trie.bits.list, trie.start(node), all, divide)
   prove has_sides(trie.bits.list, trie.start(node) + earlier, loans, divide)
 }
 
@@ -167,14 +164,6 @@ proof fn next_to_put_back(
   all_are_dealt(loans, first_right, start + next + 1)
 }
 
-proof fn masked(word: u64, size: Int, k: Int) {
-  require 0 < size <= 64, 0 <= k < 64
-
-  spec used = u64.max_value() >> (64 - size)
-  claim has_bit(word & used, k) == (k < size and has_bit(word, k)) by bits
-  claim has_bit(~word & used, k) == (k < size and not has_bit(word, k)) by bits
-}
-
 proof fn word_has_sides(
   word: u64,
   bits: [Bool],
@@ -190,14 +179,6 @@ proof fn word_has_sides(
   spec used = u64.max_value() >> (64 - size)
   claim are_to_come(word & used, loans, first_right, true, start, 0)
   claim are_to_come(~word & used, loans, first_right, false, start, 0)
-
-  unfold has_sides(bits, first_bit, loans, first_right)
-  prove every k in 0..64 {
-    has_bit(word & used, k) == (k < size and loans[start + k] >= first_right)
-      and has_bit(~word & used, k) == (k < size and loans[start + k] < first_right)
-  } by {
-    masked(word, size, k)
-  }
 }
 
 proof fn root_is_the_list(trie: Trie, span: Span) {
@@ -205,8 +186,6 @@ proof fn root_is_the_list(trie: Trie, span: Span) {
   claim trie.is_branch(Branch { node: root_of(trie.shelf), span }, span)
   claim trie.loans_of(root_of(trie.shelf), span) == trie.sequence[span.start..span.end]
 
-  root_counts_all(trie, span.start)
-  root_counts_all(trie, span.end)
   root_has_all_loans(
     root_of(trie.shelf),
     trie.sequence[span.start..span.end],
@@ -258,19 +237,5 @@ proof fn right_side_is_next(
       )
   } else {
     marks == goal
-  }
-
-  unfold trie.will_unpack(waiting, merges, forks, marks[..done], marks[done..end], whole, goal)
-  if waiting.last() is some(next) {
-    prove marks[..end][..done] == marks[..done] and marks[..end][done..] == marks[done..end]
-    unfold trie.will_unpack(
-      waiting[..waiting.size - 1],
-      merges,
-      forks,
-      marks[..end],
-      trie.loans_of(next.branch.node, whole),
-      whole,
-      goal,
-    )
   }
 }

@@ -103,7 +103,6 @@ proof fn fork_has_text(trie: Trie, node: Node) {
   unfold is_stored(
     marks, trie.sequence, trie.forks, trie.bits.list, trie.nodes, trie.starts, node.fork,
   )
-  unfold node.divides(marks, divide, shared)
 }
 
 proof fn loans_only_grow(node: Node, sequence: [MarkNumber], start: Int, end: Int) {
@@ -133,12 +132,10 @@ proof fn one_step(trie: Trie, node: Node, is_right: Bool, position: Int) {
   loans_only_grow(node, sequence, position, sequence.size)
   sides_are_counted(bits, trie.start(node), all, divide, is_right, earlier.size)
   child_is_dealt(node, child, divide, is_right, sequence, position)
-  prove all == earlier + all[earlier.size..]
   dealt_ignores_the_rest(earlier, all[earlier.size..], divide, is_right, earlier.size)
   if position < sequence.size and node.has(sequence[position]) {
     loans_only_grow(node, sequence, position + 1, sequence.size)
     prove all.get(earlier.size) == sequence[position]
-    unfold has_sides(bits, trie.start(node), all, divide)
   }
 }
 
@@ -147,9 +144,6 @@ proof fn root_counts_all(trie: Trie, position: Int) {
   claim trie.rank(root_of(trie.shelf), position) == position
   claim trie.is_place(root_of(trie.shelf), position, position)
   claim if trie.sequence.size > 0 { trie.has_node(root_of(trie.shelf)) }
-
-  root_has_all_loans(root_of(trie.shelf), trie.sequence, position)
-  if trie.sequence.size > 0 { prove trie.sequence[0] < trie.shelf.size }
 }
 
 proof fn leads_on(trie: Trie, top: Node, node: Node, is_right: Bool) {
@@ -157,8 +151,6 @@ proof fn leads_on(trie: Trie, top: Node, node: Node, is_right: Bool) {
   decreases top.marks
   claim trie.leads_to(top, trie.side(node, is_right))
 
-  fork_has_children(trie, node)
-  unfold trie.leads_to(top, trie.side(node, is_right)) 2
   if top.marks > node.marks {
     leads_on(
       trie,
@@ -203,7 +195,6 @@ proof fn subject_is_counted(trie: Trie, node: Node, subject: [u8], position: Int
   decreases position
   claim trie.rank(node, position) == loans_until(trie.marks(), subject, position)
 
-  unfold trie.is_subject(node, subject)
   if position > 0 { subject_is_counted(trie, node, subject, position - 1) }
 }
 
@@ -216,7 +207,6 @@ proof fn subject_goes_one_way(trie: Trie, node: Node, subject: [u8], mark: Int) 
 
   claim trie.side(node, subject[shared] >= trie.forks.cell(node.fork, 0)).has(mark)
 
-  fork_has_children(trie, node)
   fork_has_text(trie, node)
 }
 
@@ -227,12 +217,7 @@ proof fn marks_agree(trie: Trie, node: Node, subject: [u8], a: Int, b: Int) {
   claim subject.is_prefix_of(trie.shelf.marks[a].bytes)
     == subject.is_prefix_of(trie.shelf.marks[b].bytes)
 
-  if node.marks > 1 {
-    fork_has_text(trie, node)
-    shared = trie.forks.cell(node.fork, 3)
-    prove trie.shelf.marks[a].bytes[..shared] == trie.shelf.marks[b].bytes[..shared]
-    prove trie.shelf.marks[a].bytes[..subject.size] == trie.shelf.marks[b].bytes[..subject.size]
-  }
+  if node.marks > 1 { fork_has_text(trie, node) }
 }
 
 spec fn no_marks() -> Node { Node { fork: 0, first_mark: 0, marks: 0 } }
