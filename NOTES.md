@@ -18,6 +18,7 @@
 4. No subdivision that's left off the busiest list is busier than one on it.
 5. The nth loan of a subject is the one that I'd reach by counting through the list by hand.
 6. A loan that's out of date order is refused, and leaves the list as it was.
+7. A question that's properly asked always gets an answer, however unevenly the loans are spread.
 
 ## Other rules
 - Loans on the same day keep the order in which they were added.

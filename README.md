@@ -76,18 +76,34 @@ miss takes nearly 200 ns. Most of a question's time is those misses.
 Everything else stays on the caller's core. bench/unusual.stet times tiny and odd libraries.
 
 ## What's proved, and what's tested
-Proved:
-- A builder refuses a loan only for the two reasons above, always refuses one that's out of order,
-  and is left as it was by a refusal. Its count of different marks, which decides the second
-  reason, is only tested, and not at the limit itself.
-- A period is refused exactly when it ends before it starts.
-- The calendar keeps each loan's date, and turns a period into the positions of exactly the loans
-  that fall in it.
-- The search for the nth one within a single word of bits finds the right bit.
+The claims in borrowing.stet describe each call by a plain list of the loans that were added, which
+only proofs keep. proved.stet states the spec's three rules in terms of those calls.
 
-The numbering and sorting of marks, the trie and the rest of its bit vector are only tested, and so
-are all the answers that come from them: that the marks are read back exactly, that counts and nth
-loans are right, that a count is the subject's own loans plus its subdivisions', and that no omitted
-subdivision is busier than one on the list. The tests compare them with a plain list on generated
-loans. test/large.stet also reads back and questions two million loans, and a trie that's 10,000
-levels deep. Indexes and sums that the compiler can't prove safe are checked at run time.
+Proved, for every list of loans:
+- `add` puts exactly that loan at the end of the list, and leaves the earlier ones alone. It refuses
+  a loan exactly when it's out of order, or its mark would be one too many, and then changes nothing.
+- `finish` keeps the list. `get` and `loans` give back its loans exactly, with their dates and
+  positions, and `loans` has all of the period's, in order, and no others.
+- `count`, `rank` and `nth` give what you'd get by counting through the list by hand.
+- `breakdown` lists each subdivision that has loans in the period, once, in shelf order and with its
+  true count. Its own loans are those in no subdivision, and the two add up to the subject's count.
+- `busiest` lists real subdivisions with their true counts, busiest first, with ties in shelf order.
+  It omits one that has loans only if the list is full, and all those on it are busier, or as busy
+  and earlier on the shelf.
+- None of those questions panics or runs forever, given a `position` and `levels` that the table
+  above allows, and enough memory. So a bad guess at where some bits are can only cost time.
+- A period is refused exactly when it ends before it starts.
+
+The proofs go down through the trie, its bit vector and packed rows, the hash table and the sort.
+They take the claims of Stet's standard library as given, and that work which is shared among cores
+gives the result that it would on one.
+
+Only tested:
+- That `add` and `finish` return. What's proved of them is about the calls that do. Their indexes,
+  sums and column widths are checked at run time, so a slip there would panic, and a slip in the
+  hash table could make `add` run forever. tests/odd.tests gives them odd lists, and
+  test/large.stet gives them two million loans, and a trie that's 10,000 levels deep.
+- The dates that a refusal carries, and its wording.
+
+The tests also compare every answer with a plain list, on generated loans. The limit on different
+marks is tested on a catalog that holds at most 256. Speed and memory are only measured, by bench/.
