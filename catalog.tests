@@ -64,3 +64,24 @@ test "a catalog fills up at exactly its capacity, and still takes the marks that
   Shelved { text, starts, sequence, .. } = catalog.finish()
   expect sequence.map(number => Text(text[starts[number]..starts[number + 1]])) == added
 }
+
+fn hash_of_mark(mark: Str) -> u64 {
+  var key = blank_key
+  write_short_key(mark, edit key)
+  hash_of(key)
+}
+
+// If each of these searched past all the earlier ones, the test would run out of time.
+test "marks that were chosen to crowd one part of the table are added quickly" {
+  var catalog = Catalog.new(), tried = 0, added = 0
+  while added < 200_000 {
+    tried += 1
+    mark = "{tried}"
+    if hash_of_mark(mark) % (1 << 19) < 1 << 16 {
+      catalog.add(mark)
+      added += 1
+    }
+  }
+
+  expect catalog.finish().starts.size == added + 1
+}
