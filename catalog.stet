@@ -4,6 +4,7 @@
 // nearly all waiting. They're collected instead, and looked up a batch at a time.
 part shelving, proofs/catalog, proofs/shelving
 
+import cost
 import parallel
 import ./spreading
 
@@ -162,6 +163,11 @@ fn Index.number(edit self, keys: [Key], edit numbers: [MarkNumber]) {
   claim @is_valid(), @seen == old @seen + keys, (old @keys).is_prefix_of(@keys)
   claim every at in 0..keys.size { @keys.get(numbers[at]) == keys[at] }
 
+  // A key takes a fixed amount of work, whichever keys came before it, except when the table grows.
+  // That's paid for by the slots, since there's a power of two of them.
+  claim cost.steps()
+    <= 1000 * (1 + keys.size + if @slots.size > old @slots.size { @slots.size } else { 0 })
+
   if 2 * (@keys.size + keys.size) > @slots.size { @make_room(@keys.size + keys.size) }
   var hashes = [u64(0); largest_batch]
   for at, key in keys {
@@ -196,7 +202,7 @@ fn Index.number(edit self, keys: [Key], edit numbers: [MarkNumber]) {
 
 fn Index.make_room(edit self, keys: Size) {
   proved require @keys.size <= keys, 0 < keys <= 1 << 48
-  claim is_power_of_two(@slots.size), 2 * keys <= @slots.size
+  claim is_power_of_two(@slots.size), 2 * keys <= @slots.size, cost.steps() <= 500 * @slots.size
   claim @keys == old @keys, @seen == old @seen, @places.size == @keys.size
   claim every number in 0..@keys.size { @can_find(number) }
 
