@@ -17,6 +17,9 @@ pub type Capacity = Int where 1 <= it <= u32.max_value()
 // This many lookups wait for memory together.
 const largest_batch = 128
 
+// A search of the table looks at no more slots than this, however the marks collide.
+const longest_search = 32
+
 // A mark in a form that's compared and hashed without a loop. A short one has its bytes, then
 // zeros, and its size in the last byte. A long one has its first 16 bytes, its position among the
 // long marks, and then `long_tag`.
@@ -66,10 +69,14 @@ pub spec fn different<T: Exact>(items: [T]) -> List<T> {
 // A hash table of keys, which are numbered in the order that they came.
 type Index {
   keys: List<Key> = [],
-  // A power of two of them, and at most half are used. An empty one is 0. Any other has a key's
-  // number plus 1, and part of its hash in the bits that no number needs yet.
-  slots: List<u32> = [0],
-  // Every key that has been looked up, and the place of each different one's slot.
+  // A search starts at a key's home. There's a power of two of those, at least two for each key,
+  // and then room for the last one's search. An empty slot is 0. Any other has a key's number plus
+  // 1, and part of its hash in the bits that no number needs yet.
+  slots: List<u32> = List.filled(1 + longest_search, u32(0)),
+  // The keys whose search found no empty slot. They're rare, unless they were made to collide. A
+  // Map's hash has a secret seed, so they won't collide here too.
+  crowded_out: Map<Key, MarkNumber> = Map(),
+  // Every key that has been looked up, and the place where each different one's search ended.
   seen: ProofOnly<List<Key>> = proof_only([]),
   places: ProofOnly<List<Int>> = proof_only([]),
 }
@@ -106,7 +113,7 @@ fn Catalog.has_numbered(self, mark: Str) -> Bool {
   var key = blank_key
   write_short_key(mark, edit key)
   proof key_is_among(key, mark, @index.seen, @added[..@numbered.size], @long_marks)
-  @index.slots[@index.place_of(key, hash_of(key))] != 0
+  @index.number_of(key, hash_of(key)) is not none
 }
 
 // A caller often waits for memory to fetch each mark. The shorter this is, the more of those waits
@@ -168,7 +175,7 @@ fn Index.number(edit self, keys: [Key], edit numbers: [MarkNumber]) {
   claim cost.steps()
     <= 1000 * (1 + keys.size + if @slots.size > old @slots.size { @slots.size } else { 0 })
 
-  if 2 * (@keys.size + keys.size) > @slots.size { @make_room(@keys.size + keys.size) }
+  if 2 * (@keys.size + keys.size) > @homes() { @make_room(@keys.size + keys.size) }
   var hashes = [u64(0); largest_batch]
   for at, key in keys {
     hashes[at] = hash_of(key)
@@ -176,7 +183,7 @@ fn Index.number(edit self, keys: [Key], edit numbers: [MarkNumber]) {
   }
 
   for at in 0..keys.size {
-    numbers[at] = @number_at(@search(hashes[at], _ => true))
+    if @search(hashes[at], _ => true) is some(place) { numbers[at] = @number_at(place) }
     @keys.prefetch(numbers[at])
   }
 
@@ -184,106 +191,109 @@ fn Index.number(edit self, keys: [Key], edit numbers: [MarkNumber]) {
     invariant @is_valid() and @seen == old @seen + keys[..at] and (old @keys).is_prefix_of(@keys)
 
     // Even if all the rest are new, the table will be at most half full.
-    invariant 2 * (@keys.size + keys.size - at) <= @slots.size
+    invariant 2 * (@keys.size + keys.size - at) <= @homes()
     invariant every done in 0..at { @keys.get(numbers[done]) == keys[done] }
 
     @seen = proof_only(@seen + [key])
     if @keys.get(numbers[at]) is some(likely) and is_same(likely, key) { continue }
-    place = @place_of(key, hashes[at])
-    if @slots[place] == 0 {
-      @slots[place] = @slot_for(hashes[at], @keys.size)
+    if @number_of(key, hashes[at]) is some(number) {
+      numbers[at] = number
+    } else {
+      numbers[at] = MarkNumber(@keys.size)
       @keys.push(key)
-      @places = proof_only(@places + [place])
+      @enter(numbers[at], hashes[at])
     }
-
-    numbers[at] = @number_at(place)
   }
 }
 
 fn Index.make_room(edit self, keys: Size) {
-  proved require @keys.size <= keys, 0 < keys <= 1 << 48
-  claim is_power_of_two(@slots.size), 2 * keys <= @slots.size, cost.steps() <= 500 * @slots.size
+  proved require @keys.size <= keys, 0 < keys <= 1 << 48, @keys == different(@seen)
+  claim @is_table(), 2 * keys <= @homes(), cost.steps() <= 500 * @slots.size
   claim @keys == old @keys, @seen == old @seen, @places.size == @keys.size
-  claim every number in 0..@keys.size { @can_find(number) }
 
-  @slots = List.filled(1 << (2 * keys - 1).bit_width(), u32(0))
+  @slots = List.filled((1 << (2 * keys - 1).bit_width()) + longest_search, u32(0))
+  @crowded_out = Map()
   @places = proof_only([])
-  for number, key in @keys {
-    invariant @places.size == number and every done in 0..number { @can_find(done) }
+  for number in 0..@keys.size {
+    invariant @is_table() and @places.size == number
 
     if @keys.get(number + 32) is some(later) { @slots.prefetch(@home(hash_of(later))) }
-    hash = hash_of(key)
-    place = @search(hash, _ => false)
+    @enter(MarkNumber(number), hash_of(@keys[number]))
+  }
+}
+
+// Makes the next of the keys one that `number_of` finds.
+inline fn Index.enter(edit self, number: MarkNumber, hash: u64) {
+  proved require @is_table(), number == @places.size < @keys.size, hash == hashed(@keys[number])
+  proved require 2 * @keys.size <= @homes(), not @keys[..number].has(@keys[number])
+  claim @is_table(), @places.size == number + 1
+  claim @keys == old @keys, @seen == old @seen, @slots.size == old @slots.size
+
+  if @search(hash, _ => false) is some(place) {
     @slots[place] = @slot_for(hash, number)
     @places = proof_only(@places + [place])
+  } else {
+    @crowded_out[@keys[number]] = number
+    @places = proof_only(@places + [home_of(hash, @homes()) + longest_search])
   }
 }
 
-// Returns the place of the key's slot, or of the empty one where it would go.
-inline fn Index.place_of(self, key: Key, hash: u64) -> Size {
-  proved require is_power_of_two(@slots.size), hash == hashed(key)
-  proved require every number in 0..@keys.size { @can_find(number) }
-  claim result < @slots.size, (@slots[result] != 0) == @keys.has(key)
-  claim @slots[result] == 0 or @keys.get(number_in(@slots[result], @slots.size)) == key
-  claim every passed in 0..@slots.size {
-    if is_between(home_of(hash, @slots.size), passed, result) { @slots[passed] != 0 }
-  }
+inline fn Index.number_of(self, key: Key, hash: u64) -> MarkNumber? {
+  proved require @is_table(), @places.size == @keys.size, hash == hashed(key)
+  claim if result is some(number) { @keys.get(number) == key } else { not @keys.has(key) }
 
-  @search(hash, number => is_same(@keys[number], key))
+  place = @search(hash, number => is_same(@keys[number], key)) else return @crowded_out.get(key)
+  if @slots[place] == 0 { none } else { @number_at(place) }
 }
 
-// Returns the place of the first slot that agrees with the hash and is wanted, or is empty.
-inline fn Index.search(self, hash: u64, is_wanted: fn(MarkNumber) -> Bool) -> Size {
-  proved require is_power_of_two(@slots.size)
-  claim result < @slots.size
-  claim @slots[result] == 0 or is_wanted(number_in(@slots[result], @slots.size))
-  claim every passed in 0..@slots.size {
-    if is_between(home_of(hash, @slots.size), passed, result) {
-      @slots[passed] != 0
-        and not (agrees(@slots[passed], hash, @slots.size)
-          and is_wanted(number_in(@slots[passed], @slots.size)))
-    }
+// Returns the place of the first slot that agrees with the hash and is wanted, or is empty. Returns
+// none if there's no such slot near the hash's home.
+inline fn Index.search(self, hash: u64, is_wanted: fn(MarkNumber) -> Bool) -> Size? {
+  spec first = home_of(hash, @homes())
+
+  proved require is_power_of_two(@homes())
+  claim if result is some(place) {
+    first <= place < first + longest_search
+      and (@slots[place] == 0 or is_wanted(number_in(@slots[place], @homes())))
   }
 
-  var place = @home(hash)
-  while @slots[place] != 0 {
-    invariant every passed in 0..@slots.size {
-      if is_between(home_of(hash, @slots.size), passed, place) {
-        @slots[passed] != 0
-          and not (agrees(@slots[passed], hash, @slots.size)
-            and is_wanted(number_in(@slots[passed], @slots.size)))
-      }
-    }
+  claim every passed in first..(result else first + longest_search) {
+    @slots[passed] != 0
+      and not (agrees(@slots[passed], hash, @homes())
+        and is_wanted(number_in(@slots[passed], @homes())))
+  }
 
-    proof next_place(place, @slots.size)
+  home = @home(hash)
+  for place in home..home + longest_search {
+    if @slots[place] == 0 { return place }
     if (@slots[place] ^ u32(hash >> 32)) <= @number_mask() and is_wanted(@number_at(place)) {
-      break
+      return place
     }
-
-    place = (place + 1) & (@slots.size - 1)
   }
 
-  place
+  none
 }
+
+inline fn Index.homes(self) -> Int { @slots.size - longest_search }
 
 inline fn Index.home(self, hash: u64) -> Size {
-  claim if @slots.size > 0 { result == home_of(hash, @slots.size) }
+  claim if @homes() > 0 { result == home_of(hash, @homes()) }
 
-  Int.wrap(hash) & (@slots.size - 1)
+  Int.wrap(hash) & (@homes() - 1)
 }
 
-inline fn Index.number_mask(self) -> u32 { u32(min(@slots.size - 1, u32.max_value())) }
+inline fn Index.number_mask(self) -> u32 { u32(min(@homes() - 1, u32.max_value())) }
 
 inline fn Index.slot_for(self, hash: u64, number: Size) -> u32 {
-  proved require is_power_of_two(@slots.size), number + 1 < @slots.size
-  claim result != 0, agrees(result, hash, @slots.size), number_in(result, @slots.size) == number
+  proved require is_power_of_two(@homes()), number + 1 < @homes()
+  claim result != 0, agrees(result, hash, @homes()), number_in(result, @homes()) == number
 
   (u32(hash >> 32) & ~@number_mask()) | u32(number + 1)
 }
 
 // An empty slot's number wraps round to one that no key has.
 inline fn Index.number_at(self, place: Size) -> MarkNumber {
-  claim place < @slots.size and result == number_in(@slots[place], @slots.size)
+  claim place < @slots.size and result == number_in(@slots[place], @homes())
 
   (@slots[place] & @number_mask()) -% 1
 }
@@ -316,7 +326,7 @@ inline fn is_same(a: Key, b: Key) -> Bool {
   differences == 0
 }
 
-// It has no secret seed, so marks that were made to collide would slow a build.
+// It has no secret seed, since that would take a port that callers have to grant.
 inline fn hash_of(key: Key) -> u64 {
   var hash: u64 = 0
   for word in 0..3 { hash = scrambled(hash ^ key.load_le64(8 * word)) }

@@ -41,16 +41,10 @@ test "the loans can end at the edge of a batch, or fill many" {
   expect_shelved(List.filled_by(each(31, 32, 33, 96, 16_000), _ => "{rng.below(12_000)}"))
 }
 
-test "a catalog fills up at exactly its capacity, and still takes the marks that it has" (
-  seed: u32,
-  size: u8,
-) {
-  capacity = 1 + Int(size)
-  var rng = random.new(seed), catalog = Catalog.new(capacity), added = List<Text>()
-  var known = Set<Text>()
+fn expect_fills_up(capacity: Capacity, marks: [Text]) {
+  var catalog = Catalog.new(capacity), added = List<Text>(), known = Set<Text>()
 
   // Each mark is offered twice, since a known one has to be found once the catalog is full.
-  marks = similar_marks(edit rng, 3 * capacity)
   for mark in marks + marks {
     has_room = known.size < capacity or known.has(mark)
     expect catalog.has_room_for(mark) == has_room
@@ -63,6 +57,15 @@ test "a catalog fills up at exactly its capacity, and still takes the marks that
 
   Shelved { text, starts, sequence, .. } = catalog.finish()
   expect sequence.map(number => Text(text[starts[number]..starts[number + 1]])) == added
+}
+
+test "a catalog fills up at exactly its capacity, and still takes the marks that it has" (
+  seed: u32,
+  size: u8,
+) {
+  var rng = random.new(seed)
+  capacity = 1 + Int(size)
+  expect_fills_up(capacity, similar_marks(edit rng, 3 * capacity))
 }
 
 fn hash_of_mark(mark: Str) -> u64 {
@@ -84,4 +87,21 @@ test "marks that were chosen to crowd one part of the table are added quickly" {
   }
 
   expect catalog.finish().starts.size == added + 1
+}
+
+// These all have the same hash, since each one's second eight bytes cancel its first eight.
+const colliding_marks: List<Text> = List.filled_by(50_000, n => n.zero_pad(8)).filter_map(first => {
+  concat([first, scrambled(first.bytes.load_le64(0)).le_bytes()[..]]).into_text()
+})
+
+test "marks that all have one hash are told apart, and found again" (seed: u32, size: u8) {
+  expect Set.of(colliding_marks.map(mark => hash_of_mark(mark))).size == 1
+  expect colliding_marks.size > 4 * longest_search
+
+  var rng = random.new(seed)
+  var marks = similar_marks(edit rng, size)
+  for _ in 0..2 * Int(size) { marks.push(colliding_marks[rng.below(colliding_marks.size)]) }
+  rng.shuffle(edit marks)
+  expect_shelved(marks + marks)
+  expect_fills_up(1 + Int(size), marks)
 }

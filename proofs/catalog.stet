@@ -41,62 +41,58 @@ spec fn hashed(key: Key) -> u64 {
   hash_of(key)
 }
 
-// Whether a search from `home` passes this place before it comes to `end`.
-spec fn is_between(home: Int, place: Int, end: Int) -> Bool {
-  if home <= end { home <= place < end } else { home <= place or place < end }
-}
+spec fn is_power_of_two(size: Int) -> Bool { size > 0 and size & (size - 1) == 0 }
 
-spec fn is_power_of_two(size: Size) -> Bool { size > 0 and size & (size - 1) == 0 }
-
-// A search for the key with this number would come to its slot before it came to an empty one.
+// A search for the key with this number passes only used slots until it comes to its own. Or else
+// it finds them all used, and the key is among those that were crowded out.
 spec fn Index.can_find(self, number: Int) -> Bool {
-  0 <= number < @keys.size
-    and number < @places.size
-    and is_findable(@slots, hashed(@keys[number]), number, @places[number])
-}
-
-spec fn is_findable(slots: [u32], hash: u64, number: Int, place: Int) -> Bool {
-  0 <= place < slots.size
-    and slots[place] != 0
-    and agrees(slots[place], hash, slots.size)
-    and number_in(slots[place], slots.size) == number
-    and every passed in 0..slots.size {
-      if is_between(home_of(hash, slots.size), passed, place) { slots[passed] != 0 }
+  if not 0 <= number < min(@keys.size, @places.size) { return false }
+  (hash, place) = (hashed(@keys[number]), @places[number])
+  home = home_of(hash, @homes())
+  0 <= home <= place <= home + longest_search <= @slots.size
+    and (every passed in home..place { @slots[passed] != 0 })
+    and if place < home + longest_search {
+      @slots[place] != 0
+        and agrees(@slots[place], hash, @homes())
+        and number_in(@slots[place], @homes()) == number
+    } else {
+      @crowded_out.get(@keys[number]) is some(found) and found == number
     }
 }
 
-spec fn home_of(hash: u64, slots: Int) -> Int {
+spec fn home_of(hash: u64, homes: Int) -> Int {
   opaque
 
-  claim if 0 < slots <= 1 << 48 { 0 <= result < slots }
+  claim if 0 < homes <= 1 << 48 { 0 <= result < homes }
 
-  if 0 < slots <= 1 << 48 { Int.wrap(hash) & (slots - 1) } else { 0 }
+  if 0 < homes <= 1 << 48 { Int.wrap(hash) & (homes - 1) } else { 0 }
 }
 
-spec fn mask_of(slots: Int) -> u32 { u32((slots - 1).clamp(0, u32.max_value())) }
+spec fn mask_of(homes: Int) -> u32 { u32((homes - 1).clamp(0, u32.max_value())) }
 
-spec fn agrees(slot: u32, hash: u64, slots: Int) -> Bool {
+spec fn agrees(slot: u32, hash: u64, homes: Int) -> Bool {
   opaque
 
-  (slot ^ u32(hash >> 32)) <= mask_of(slots)
+  (slot ^ u32(hash >> 32)) <= mask_of(homes)
 }
 
-spec fn number_in(slot: u32, slots: Int) -> u32 {
+spec fn number_in(slot: u32, homes: Int) -> u32 {
   opaque
 
-  (slot & mask_of(slots)) -% 1
+  (slot & mask_of(homes)) -% 1
+}
+
+// Each key that has a place can be found, and the table has no others.
+spec fn Index.is_table(self) -> Bool {
+  is_power_of_two(@homes())
+    and @places.size <= @keys.size
+    and (every number in 0..@places.size { @can_find(number) })
+    and (every slot in @slots { slot == 0 or number_in(slot, @homes()) < @places.size })
+    and every key, number in @crowded_out { number < @places.size and @keys[number] == key }
 }
 
 spec fn Index.is_valid(self) -> Bool {
-  is_power_of_two(@slots.size)
-    and @keys == different(@seen)
-    and @places.size == @keys.size
-    and every number in 0..@keys.size { @can_find(number) }
-}
-
-proof fn next_place(place: Size, slots: Size) {
-  require is_power_of_two(slots), place < slots
-  claim (place + 1) & (slots - 1) == if place + 1 == slots { 0 } else { place + 1 } by bits
+  @is_table() and @keys == different(@seen) and @places.size == @keys.size
 }
 
 // A mark has only one key, and a key stands for only one mark.
