@@ -37,6 +37,7 @@ BackwardPeriod is Shown {
 pub fn Period.new(first: Date, last: Date) -> Period fails BackwardPeriod {
   claim fails == (last < first)
   claim if succeeds { result.first == first and result.last == last }
+  claim if fails BackwardPeriod(refused) { refused.first == first and refused.last == last }
 
   if last < first { fail BackwardPeriod { first, last } }
   Period { first, last }
@@ -88,6 +89,10 @@ pub fn Builder.add(edit self, date: Date, mark: Str) fails Refusal {
 
   claim fails == (is_early or is_one_too_many)
   claim if fails :too_many_marks { is_one_too_many }
+  claim if fails :out_of_order(given, latest) {
+    is_early and given == date and latest == (old @entries).last()?.date
+  }
+
   claim if fails { identical(self, old self) }
   claim if succeeds { @entries == old @entries + [Entry { date, mark }] }
 
