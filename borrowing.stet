@@ -87,6 +87,8 @@ pub fn Builder.add(edit self, date: Date, mark: Str) fails Refusal {
   spec marks = (old @entries).map(entry => entry.mark)
   spec is_one_too_many = not marks.has(mark) and different(marks).size >= (1 << 32) - 1
 
+  claim never panics
+  claim terminates
   claim fails == (is_early or is_one_too_many)
   claim if fails :too_many_marks { is_one_too_many }
   claim if fails :out_of_order(given, latest) {
@@ -96,6 +98,7 @@ pub fn Builder.add(edit self, date: Date, mark: Str) fails Refusal {
   claim if fails { identical(self, old self) }
   claim if succeeds { @entries == old @entries + [Entry { date, mark }] }
 
+  prove @calendar.size == @marks.added.size < 1 << 56
   if not @marks.has_room_for(mark) { fail :too_many_marks }
   if not @calendar.add(date) {
     fail :out_of_order(date, @calendar.last_date() else panic("only a later loan refuses a date"))

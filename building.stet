@@ -115,6 +115,7 @@ simd fn Plan.grow_on_cores<depth>(
 
 simd fn Plan.grow(self, top: Node, edit loans: [MarkNumber]) -> Run {
   proved require top.fits(@marks.size), loans == top.all_loans(@sequence)
+  claim terminates
   claim @is_run_of(result.left_marks, result.bits.list, @forks_from(top))
 
   var run = Run { bits: BitWriter.new(), left_marks: [] }
@@ -135,6 +136,8 @@ simd fn Plan.grow(self, top: Node, edit loans: [MarkNumber]) -> Run {
         waiting[j].first_mark + waiting[j].marks <= waiting[i].first_mark
       }
     }
+
+    decreases @forks_from(top).size - done.size
 
     spec (before, earlier) = (loans, run)
     proof unfold @is_ready(top, node, loans)

@@ -154,7 +154,8 @@ fn renew(edit batch: List<Key>, room: Int) {
 }
 
 fn Index.number_more(edit self, keys: [Key], edit numbered: List<MarkNumber>) {
-  proved require @is_valid(), @has_numbers(numbered)
+  proved require @is_valid(), @has_numbers(numbered), keys.size <= largest_batch
+  proved require different(@seen + keys).size <= u32.max_value()
   claim @is_valid(), @has_numbers(numbered), @seen == old @seen + keys
 
   start = numbered.size
@@ -166,7 +167,8 @@ fn Index.number_more(edit self, keys: [Key], edit numbered: List<MarkNumber>) {
 // reads.
 fn Index.number(edit self, keys: [Key], edit numbers: [MarkNumber]) {
   require keys.size == numbers.size, keys.size <= largest_batch
-  proved require @is_valid()
+  proved require @is_valid(), different(@seen + keys).size <= u32.max_value()
+  claim never panics
   claim @is_valid(), @seen == old @seen + keys, (old @keys).is_prefix_of(@keys)
   claim every at in 0..keys.size { @keys.get(numbers[at]) == keys[at] }
 
@@ -175,9 +177,12 @@ fn Index.number(edit self, keys: [Key], edit numbers: [MarkNumber]) {
   claim cost.steps()
     <= 1000 * (1 + keys.size + if @slots.size > old @slots.size { @slots.size } else { 0 })
 
+  proof different_grows(@seen + keys, @seen.size)
   if 2 * (@keys.size + keys.size) > @homes() { @make_room(@keys.size + keys.size) }
   var hashes = [u64(0); largest_batch]
   for at, key in keys {
+    invariant every done in 0..at { hashes[done] == hashed(keys[done]) }
+
     hashes[at] = hash_of(key)
     @slots.prefetch(@home(hashes[at]))
   }
@@ -194,6 +199,7 @@ fn Index.number(edit self, keys: [Key], edit numbers: [MarkNumber]) {
     invariant 2 * (@keys.size + keys.size - at) <= @homes()
     invariant every done in 0..at { @keys.get(numbers[done]) == keys[done] }
 
+    proof different_grows(old @seen + keys, @seen.size + 1)
     @seen = proof_only(@seen + [key])
     if @keys.get(numbers[at]) is some(likely) and is_same(likely, key) { continue }
     if @number_of(key, hashes[at]) is some(number) {
@@ -207,8 +213,11 @@ fn Index.number(edit self, keys: [Key], edit numbers: [MarkNumber]) {
 }
 
 fn Index.make_room(edit self, keys: Size) {
-  proved require @keys.size <= keys, 0 < keys <= 1 << 48, @keys == different(@seen)
-  claim @is_table(), 2 * keys <= @homes(), cost.steps() <= 500 * @slots.size
+  proved require @keys.size <= min(keys, u32.max_value()), 0 < keys <= 1 << 48
+  proved require @keys == different(@seen)
+  claim never panics
+  claim cost.steps() <= 500 * @slots.size
+  claim @is_table(), 2 * keys <= @homes()
   claim @keys == old @keys, @seen == old @seen, @places.size == @keys.size
 
   @slots = List.filled((1 << (2 * keys - 1).bit_width()) + longest_search, u32(0))
@@ -226,6 +235,7 @@ fn Index.make_room(edit self, keys: Size) {
 inline fn Index.enter(edit self, number: MarkNumber, hash: u64) {
   proved require @is_table(), number == @places.size < @keys.size, hash == hashed(@keys[number])
   proved require 2 * @keys.size <= @homes(), not @keys[..number].has(@keys[number])
+  proved require number < u32.max_value()
   claim @is_table(), @places.size == number + 1
   claim @keys == old @keys, @seen == old @seen, @slots.size == old @slots.size
 
@@ -277,7 +287,8 @@ inline fn Index.search(self, hash: u64, is_wanted: fn(MarkNumber) -> Bool) -> Si
 inline fn Index.homes(self) -> Int { @slots.size - longest_search }
 
 inline fn Index.home(self, hash: u64) -> Size {
-  claim if @homes() > 0 { result == home_of(hash, @homes()) }
+  proved require @homes() > 0
+  claim result == home_of(hash, @homes())
 
   Int.wrap(hash) & (@homes() - 1)
 }
