@@ -98,6 +98,7 @@ pub fn Builder.add(edit self, date: Date, mark: Str) fails Refusal {
   claim if fails { identical(self, old self) }
   claim if succeeds { @entries == old @entries + [Entry { date, mark }] }
 
+  // Each loan takes memory in the catalog, so the calendar's count of them can't overflow.
   prove @calendar.size == @marks.added.size < 1 << 56
   if not @marks.has_room_for(mark) { fail :too_many_marks }
   if not @calendar.add(date) {

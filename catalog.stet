@@ -105,8 +105,6 @@ fn Catalog.has_numbered(self, mark: Str) -> Bool {
 
   prove every at in 0..@numbered.size {
     @added[at].size <= longest_short or @long_marks.has(@added[at])
-  } by {
-    unfold is_key_of(@index.seen[at], @added[at], @long_marks)
   }
 
   if mark.size > longest_short { return @long_marks.has(mark) }
@@ -224,8 +222,6 @@ fn Index.make_room(edit self, keys: Size) {
   @crowded_out = Map()
   @places = proof_only([])
   for number in 0..@keys.size {
-    invariant @is_table() and @places.size == number
-
     if @keys.get(number + 32) is some(later) { @slots.prefetch(@home(hash_of(later))) }
     @enter(MarkNumber(number), hash_of(@keys[number]))
   }

@@ -102,13 +102,7 @@ inline fn pack<n>(numbers: [Size; n], largest: [Size; n], edit row: [u8]) {
 
     if number > largest[column] { panic("a number is too large for its column") }
     spec longer = row_bits(numbers, largest, column + 1)
-    prove every k in largest[column].bit_width()..64 { not has_bit(u64(number), k) } by {
-      no_bits_past_width(u64(number), k)
-    }
-
-    prove every k in 0..64 {
-      has_bit(pending | (u64(number) <<% bits), k) == bit_at(longer, 8 * at + k)
-    }
+    prove every k in largest[column].bit_width()..64 { not has_bit(u64(number), k) }
 
     pending |= u64(number) <<% bits
     bits += largest[column].bit_width()

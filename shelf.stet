@@ -49,8 +49,6 @@ pub fn Shelf.new(take text: Text, starts: [Size], marks: ProofOnly<List<Text>>) 
     [starts[at], if at < size { levels[at] } else { 0 }]
   })
 
-  prove every at in 0..size + 1 { rows.has(at) and rows.cell(at, start_column) == starts[at] }
-
   prove every at in 0..size { rows.cell(at, levels_column) == levels[at] }
 
   prove every at in 0..size + 1 { text.is_boundary(starts[at]) }

@@ -266,8 +266,6 @@ inline fn Trie.scout(self, subject: Str, span: Span) -> Node {
 
   var node = root_of(@shelf), start: Int = span.start, end: Int = span.end
   while node.is_fork() {
-    invariant @has_node(node) and @leads_to(root_of(@shelf), node)
-
     // None of the subject's marks has been left behind.
     invariant every mark in 0..@shelf.size {
       if subject.bytes.is_prefix_of(@shelf.marks[mark].bytes) { node.has(mark) }

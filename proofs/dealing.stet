@@ -66,13 +66,6 @@ proof fn none_is_dealt(
   if start < end { none_is_dealt(loans, first_right, is_right, start, end - 1) }
 }
 
-proof fn lowest_one(ones: u64, k: Int) {
-  require ones != 0, 0 <= k < 64
-  claim ones.trailing_zeros() < 64 and has_bit(ones, ones.trailing_zeros()) by bits
-  claim if k < ones.trailing_zeros() { not has_bit(ones, k) } by bits
-  claim has_bit(ones & (ones - 1), k) == (has_bit(ones, k) and k != ones.trailing_zeros()) by bits
-}
-
 proof fn next_to_come(
   ones: u64,
   loans: [MarkNumber],
@@ -92,11 +85,6 @@ proof fn next_to_come(
   claim are_to_come(ones & (ones - 1), loans, first_right, is_right, start, next + 1)
 
   none_is_dealt(loans, first_right, is_right, start + passed, start + next)
-  prove every k in 0..64 {
-    has_bit(ones & (ones - 1), k) == (has_bit(ones, k) and k > next)
-  } by {
-    lowest_one(ones, k)
-  }
 }
 
 proof fn none_to_come(

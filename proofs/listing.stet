@@ -82,9 +82,6 @@ proof fn subdivision_has_tally(trie: Trie, name: [u8], subject: [u8], levels: In
   claim tally.loans == trie.loans_in(name, goal.whole)
 
   name_is_no_busier(trie.marks(), name, subject, goal.whole.start, goal.whole.end)
-  if tally.first_mark >= trie.shelf.size {
-    part_is_no_busier(trie, no_marks(), name, goal.whole.start, goal.whole.end)
-  }
 
   mark_has_one_name(trie, tally.first_mark, name, goal.levels)
 }

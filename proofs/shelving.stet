@@ -49,7 +49,6 @@ proof fn cards_keep_order(a: Key, a_mark: Text, b: Key, b_mark: Text, long_marks
   }
 
   if a[..12].less(b[..12]) { padding_keeps_order(a[..12], a_mark, b[..12], b_mark, 0) }
-  if b[..12].less(a[..12]) { padding_keeps_order(b[..12], b_mark, a[..12], a_mark, 0) }
 }
 
 proof fn renumbering_keeps_counts(before: [MarkNumber], after: [MarkNumber], was: Int, now: Int) {

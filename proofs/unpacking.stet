@@ -102,19 +102,15 @@ proof fn fork_can_merge(trie: Trie, branch: Branch, whole: Span) {
   (sequence, divide, size) =
     (trie.sequence, trie.side(node, true).first_mark, whole.end - whole.start)
   (some_loans, loans) = (sequence[whole.start..whole.end], trie.loans_of(node, whole))
-  (all, earlier) = (node.all_loans(sequence), trie.rank(node, whole.start))
   unfold is_stored(
     trie.shelf.marks, sequence, trie.forks, trie.bits.list, trie.nodes, trie.starts, node.fork,
   )
   unfold trie.loans_of(node, whole)
-  unfold trie.loans_of(trie.side(node, false), whole)
-  unfold trie.loans_of(trie.side(node, true), whole)
   child_is_dealt(node, trie.side(node, false), divide, false, some_loans, size)
   child_is_dealt(node, trie.side(node, true), divide, true, some_loans, size)
   all_are_dealt(loans, divide, loans.size)
   loans_split(node, sequence, whole.start, whole.end, size)
   loans_only_grow(node, sequence, whole.end, sequence.size)
-  prove has_sides(trie.bits.list, trie.start(node) + earlier, loans, divide)
 }
 
 proof fn dealing_only_grows(
