@@ -263,7 +263,8 @@ pub fn History.busiest(
 }
 
 // Reads back all of the period's loans in time order. This is the only question that unpacks any of
-// the list. It takes up to eight bytes for each of those loans at first, and then keeps four.
+// the list. It keeps four bytes for each of those loans, and at first takes two or three times
+// that.
 pub fn History.loans(self, period: Period = all_time) -> Loans {
   from self
   claim never panics
