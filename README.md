@@ -82,6 +82,10 @@ only proofs keep. proved.stet states the spec's three rules in terms of those ca
 Proved, for every list of loans:
 - `add` puts exactly that loan at the end of the list, and leaves the earlier ones alone. It refuses
   a loan exactly when it's out of order, or its mark would be one too many, and then changes nothing.
+  A refusal gives a true reason, with the right dates. `add` never panics or runs forever, given
+  enough memory.
+- Finding an added loan's mark in the builder's hash table takes a fixed amount of work, apart from
+  growing the table, even if the marks were made to collide.
 - `finish` keeps the list. `get` and `loans` give back its loans exactly, with their dates and
   positions, and `loans` has all of the period's, in order, and no others.
 - `count`, `rank` and `nth` give what you'd get by counting through the list by hand.
@@ -92,18 +96,18 @@ Proved, for every list of loans:
   and earlier on the shelf.
 - None of those questions panics or runs forever, given a `position` and `levels` that the table
   above allows, and enough memory. So a bad guess at where some bits are can only cost time.
-- A period is refused exactly when it ends before it starts.
+- `Period(first, last)` fails exactly when it ends before it starts, and names those dates.
 
 The proofs go down through the trie, its bit vector and packed rows, the hash table and the sort.
-They take the claims of Stet's standard library as given, and that work which is shared among cores
-gives the result that it would on one.
+They take the claims of Stet's standard library as given, that a call on one of its Maps is quick
+whatever the keys, and that work which is shared among cores gives the result that it would on one.
 
 Only tested:
-- That `add` and `finish` return. What's proved of them is about the calls that do. Their indexes,
-  sums and column widths are checked at run time, so a slip there would panic, and a slip in the
-  hash table could make `add` run forever. tests/odd.tests gives them odd lists, and
-  test/large.stet gives them two million loans, and a trie that's 10,000 levels deep.
-- The dates that a refusal carries, and its wording.
+- That `finish` returns. What's proved of it is about the calls that do. Its indexes, sums and
+  column widths are checked at run time, so a slip there would panic. tests/odd.tests gives it odd
+  lists, and test/large.stet gives it two million loans, and a trie that's 10,000 levels deep.
+- A refusal's wording, and that a period or `levels` that's left out means all time or one level.
 
 The tests also compare every answer with a plain list, on generated loans. The limit on different
-marks is tested on a catalog that holds at most 256. Speed and memory are only measured, by bench/.
+marks is tested on a catalog that holds at most 256. Speed and memory are otherwise only measured,
+by bench/.

@@ -1,6 +1,5 @@
-// That `add` and `finish` don't panic is only tested, so these give them odd lists. They also hold
-// the claims' idea of a subdivision to the model's, on more kinds of character than the samples
-// have.
+// That `finish` doesn't panic is only tested, so these give it odd lists. They also hold the
+// claims' idea of a subdivision to the model's, on more kinds of character than the samples have.
 import borrowing { Loan, all_time }
 import time { Date }
 import ./model
