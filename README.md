@@ -84,8 +84,8 @@ Proved, for every list of loans:
   a loan exactly when it's out of order, or its mark would be one too many, and then changes nothing.
   A refusal gives a true reason, with the right dates. `add` never panics or runs forever, given
   enough memory.
-- Finding an added loan's mark in the builder's hash table takes a fixed amount of work, apart from
-  growing the table, even if the marks were made to collide.
+- A search for a mark in the builder's hash table ends within its 32 slots, even if the marks were
+  made to collide. That says where a search stops, and not how long `add` takes.
 - `finish` keeps the list. `get` and `loans` give back its loans exactly, with their dates and
   positions, and `loans` has all of the period's, in order, and no others.
 - `count`, `rank` and `nth` give what you'd get by counting through the list by hand.
@@ -99,10 +99,13 @@ Proved, for every list of loans:
 - `Period(first, last)` fails exactly when it ends before it starts, and names those dates.
 
 The proofs go down through the trie, its bit vector and packed rows, the hash table and the sort.
-They take the claims of Stet's standard library as given, that a call on one of its Maps is quick
-whatever the keys, and that work which is shared among cores gives the result that it would on one.
+They take the claims of Stet's standard library as given, and that work which is shared among cores
+gives the result that it would on one.
 
 Only tested:
+- That nobody can stall the adding of loans by choosing their marks. catalog.tests adds 200,000
+  marks that crowd one part of the table, within a test's time limit. A mark that finds no room in
+  its 32 slots goes in one of Stet's Maps, which is trusted to be quick whatever the keys.
 - That `finish` returns. What's proved of it is about the calls that do. Its indexes, sums and
   column widths are checked at run time, so a slip there would panic. tests/odd.tests gives it odd
   lists, and test/large.stet gives it two million loans, and a trie that's 10,000 levels deep.

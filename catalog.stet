@@ -4,7 +4,6 @@
 // nearly all waiting. They're collected instead, and looked up a batch at a time.
 part shelving, proofs/catalog, proofs/shelving
 
-import cost
 import parallel
 import ./spreading
 
@@ -170,11 +169,6 @@ fn Index.number(edit self, keys: [Key], edit numbers: [MarkNumber]) {
   claim @is_valid(), @seen == old @seen + keys, (old @keys).is_prefix_of(@keys)
   claim every at in 0..keys.size { @keys.get(numbers[at]) == keys[at] }
 
-  // A key takes a fixed amount of work, whichever keys came before it, except when the table grows.
-  // That's paid for by the slots, since there's a power of two of them.
-  claim cost.steps()
-    <= 1000 * (1 + keys.size + if @slots.size > old @slots.size { @slots.size } else { 0 })
-
   proof different_grows(@seen + keys, @seen.size)
   if 2 * (@keys.size + keys.size) > @homes() { @make_room(@keys.size + keys.size) }
   var hashes = [u64(0); largest_batch]
@@ -214,7 +208,6 @@ fn Index.make_room(edit self, keys: Size) {
   proved require @keys.size <= min(keys, u32.max_value()), 0 < keys <= 1 << 48
   proved require @keys == different(@seen)
   claim never panics
-  claim cost.steps() <= 500 * @slots.size
   claim @is_table(), 2 * keys <= @homes()
   claim @keys == old @keys, @seen == old @seen, @places.size == @keys.size
 
