@@ -1,5 +1,5 @@
 // The levels of a subject's name. Each ends with a character that isn't ASCII spacing or
-// punctuation, so 512.5 has four.
+// punctuation, so 512.5 has four. A mark's class is the part before its author's letters.
 part proofs/levels
 
 // The number of letters, digits and characters beyond ASCII.
@@ -14,6 +14,25 @@ pub spec fn is_name(name: [u8], levels: Int) -> Bool {
   is_utf8(name) and level_count(name) == levels and every end in 0..name.size {
     if name.is_boundary(end) { level_count(name[..end]) < levels }
   }
+}
+
+// It has a space somewhere after a digit.
+pub spec fn is_past_class(name: [u8]) -> Bool {
+  opaque
+
+  any space in 0..name.size {
+    name[space] == ' ' and any digit in 0..space { name[digit] is '0'..='9' }
+  }
+}
+
+// All of a mark before the first space that comes after a digit, or all of it if there's none.
+pub spec fn class_of(mark: [u8]) -> [u8] {
+  opaque
+
+  claim result.is_prefix_of(mark), not is_past_class(result)
+  claim result == mark or is_past_class(mark[..result.size + 1])
+
+  mark[..class_end(mark, mark.size)]
 }
 
 // The name is the subject and this many more levels.
@@ -46,6 +65,15 @@ pub spec fn whole_levels(mark: [u8], end: Int) -> Int {
   } else {
     whole_levels(mark, end - 1)
   }
+}
+
+// Returns the bytes of a mark's class.
+pub inline fn class_in(mark: [u8]) -> [u8] {
+  claim never panics
+  claim result == class_of(mark)
+
+  digit = mark.find_where(byte => byte.is_digit()) else return mark
+  mark[..digit + mark[digit..].find_or_end(' ')]
 }
 
 pub fn levels_in(name: [u8]) -> Size {

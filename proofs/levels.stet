@@ -1,4 +1,4 @@
-// Why each mark with enough levels begins with exactly one name.
+// Why each mark with enough levels begins with exactly one name, and when that's within its class.
 part of levels
 
 // The first edge of a character, from `at` on, that has this many levels before it.
@@ -67,4 +67,14 @@ pub proof fn name_is_not_shared(mark: [u8], shared: Int, name: [u8], levels: Int
     utf8_match(mark, name, 0)
     whole_levels_reach(mark, name.size, shared)
   }
+}
+
+// The size of the longest beginning, of up to `end` bytes, that isn't past the class.
+spec fn class_end(mark: [u8], end: Int) -> Int {
+  require 0 <= end <= mark.size
+  decreases end
+  claim 0 <= result <= end, not is_past_class(mark[..result])
+  claim result == end or is_past_class(mark[..result + 1])
+
+  if end > 0 and is_past_class(mark[..end]) { class_end(mark, end - 1) } else { end }
 }
