@@ -196,7 +196,10 @@ pub fn History.nth(self, subject: Str, n: Int, period: Period = all_time) -> Loa
 // Divides the subject's loans in the period into its own and those of each subdivision.
 //
 // A subdivision is the subject and one more character, after any ASCII spaces or punctuation. So
-// 51 has 512, and that has 512.5. A loan is the subject's own if its mark has no such character.
+// 51 has 512, and that has 512.5. A loan is the subject's own if its class has no such character.
+//
+// A mark's class ends at the first space that comes after a digit, so "516 COX" is 516's own. A
+// subject that has such a space itself, as "516 " does, is divided to the end of the mark.
 pub fn History.breakdown(self, subject: Str, period: Period = all_time) -> Breakdown {
   from self
   claim never panics

@@ -35,14 +35,18 @@ pub spec fn class_of(mark: [u8]) -> [u8] {
   mark[..class_end(mark, mark.size)]
 }
 
-// The name is the subject and this many more levels.
+// The name is the subject and this many more levels. It's only past the class if the subject is.
 pub spec fn is_subdivision(name: [u8], subject: [u8], levels: Int) -> Bool {
-  subject.is_prefix_of(name) and is_name(name, level_count(subject) + levels)
+  subject.is_prefix_of(name)
+    and is_name(name, level_count(subject) + levels)
+    and (is_past_class(subject) or not is_past_class(name))
 }
 
-// The mark is the subject and no more levels.
+// The mark's class is the subject and no more levels. For a subject that's past the class, the
+// whole mark is.
 pub spec fn is_own(mark: [u8], subject: [u8]) -> Bool {
-  subject.is_prefix_of(mark) and level_count(mark[subject.size..]) == 0
+  divided = if is_past_class(subject) { mark } else { class_of(mark) }
+  subject.is_prefix_of(divided) and level_count(divided[subject.size..]) == 0
 }
 
 // The beginning of a mark that has this many levels, or all of it if it has fewer.
@@ -74,6 +78,13 @@ pub inline fn class_in(mark: [u8]) -> [u8] {
 
   digit = mark.find_where(byte => byte.is_digit()) else return mark
   mark[..digit + mark[digit..].find_or_end(' ')]
+}
+
+pub inline fn is_all_class(name: [u8]) -> Bool {
+  claim never panics
+  claim result == not is_past_class(name)
+
+  class_in(name).size == name.size
 }
 
 pub fn levels_in(name: [u8]) -> Size {

@@ -1,13 +1,13 @@
 // Each different shelf mark once, in byte order.
 import ./catalog { spells }
-import ./levels { level_count, levels_in }
+import ./levels { class_in, class_of, level_count, levels_in }
 import ./packed { Table }
 import ./spreading
 
 pub type Shelf {
   text: Text,
   // A row for each mark, and then one for where the last of them ends.
-  rows: Table<2>,
+  rows: Table<4>,
   pub readonly size: Size,
   pub readonly longest: Size,
   // The most bytes that any mark has beyond one for each of its levels.
@@ -17,7 +17,7 @@ pub type Shelf {
   claim @size == @marks.size, every row in 0..@size + 1 { @rows.has(row) }
   claim every number in 0..@size { has_mark(@text, @rows, number, @marks[number]) }
 
-spec fn has_mark(text: [u8], rows: Table<2>, number: Int, mark: [u8]) -> Bool {
+spec fn has_mark(text: [u8], rows: Table<4>, number: Int, mark: [u8]) -> Bool {
   opaque
 
   (start, end) = (rows.cell(number, start_column), rows.cell(number + 1, start_column))
@@ -26,11 +26,16 @@ spec fn has_mark(text: [u8], rows: Table<2>, number: Int, mark: [u8]) -> Bool {
     and text.is_boundary(start)
     and text.is_boundary(end)
     and rows.cell(number, levels_column) == level_count(mark)
+    and rows.cell(number, class_column) == class_of(mark).size
+    and rows.cell(number, class_spare_column) == class_of(mark).size - level_count(class_of(mark))
 }
 
-// Where a mark starts in the text, and how many levels it has.
+// Where a mark starts in the text, and how many levels it has. Then the size of its class, and the
+// spare bytes in that, which take fewer bits than its levels would.
 const start_column = 0
 const levels_column = 1
+const class_column = 2
+const class_spare_column = 3
 
 // `starts` has where each mark starts in the text, and then where the last one ends.
 pub fn Shelf.new(take text: Text, starts: [Size], marks: ProofOnly<List<Text>>) -> Shelf {
@@ -45,8 +50,10 @@ pub fn Shelf.new(take text: Text, starts: [Size], marks: ProofOnly<List<Text>>) 
     most_spare = max(most_spare, starts[at + 1] - starts[at] - levels[at])
   }
 
-  rows = Table<2>.filled_by(starts.size, [text.size, longest], at => {
-    [starts[at], if at < size { levels[at] } else { 0 }]
+  rows = Table<4>.filled_by(starts.size, [text.size, longest, longest, most_spare], at => {
+    if at == size { return [starts[at], 0, 0, 0] }
+    class = class_in(text.bytes[starts[at]..starts[at + 1]])
+    [starts[at], levels[at], class.size, class.size - levels_in(class)]
   })
 
   prove every at in 0..size { rows.cell(at, levels_column) == levels[at] }
@@ -77,6 +84,22 @@ pub inline fn Shelf.levels(self, number: Int) -> Int {
   claim result == level_count(@marks[number])
 
   @rows.get(number, levels_column)
+}
+
+pub inline fn Shelf.class_size(self, number: Int) -> Int {
+  proved require 0 <= number < @size
+  claim never panics
+  claim result == class_of(@marks[number]).size
+
+  @rows.get(number, class_column)
+}
+
+pub inline fn Shelf.class_levels(self, number: Int) -> Int {
+  proved require 0 <= number < @size
+  claim never panics
+  claim result == level_count(class_of(@marks[number]))
+
+  @class_size(number) - @rows.get(number, class_spare_column)
 }
 
 // Starts loading the two rows that say where a mark is. They may be in two cache lines.

@@ -2,6 +2,7 @@
 //
 // The forks have two sides and fall between bytes, while a subject has any number of subdivisions
 // that are named by whole characters. So a branch is split until its marks agree on such a name.
+// That name has to be within their class, unless the subject itself goes past it.
 part of trie
 
 // A narrower subject, and its loans in some period. The name is borrowed from the History.
@@ -77,7 +78,7 @@ pub fn Trie.breakdown(self, subject: Str, span: Span) -> Breakdown {
   top = @find(subject, span) else return Breakdown { own: 0, subdivisions: [] }
   spec goal = Goal { top: top.node, levels: level_count(subject) + 1, whole: span }
   proof subject_is_closed(self, top.node, subject, level_count(subject) + 1)
-  best = @search(top, levels_in(subject) + 1, no_limit, proof_only(span))
+  best = @search(top, levels_in(subject) + 1, is_all_class(subject), no_limit, proof_only(span))
   spec found = best
   var tallies = best.into_list()
   tallies.sort_by(tally => tally.first_mark)
@@ -116,7 +117,7 @@ pub fn Trie.busiest(
   top = @find(subject, span) else return []
   spec goal = Goal { top: top.node, levels: level_count(subject) + levels, whole: span }
   proof subject_is_closed(self, top.node, subject, level_count(subject) + levels)
-  best = @search(top, levels_in(subject) + levels, limit, proof_only(span))
+  best = @search(top, levels_in(subject) + levels, is_all_class(subject), limit, proof_only(span))
   spec found = best
   var tallies = best.into_list()
   tallies.sort_by(tally => (-tally.loans, tally.first_mark))
@@ -130,7 +131,8 @@ pub fn Trie.busiest(
 
 // Finds the busiest subdivisions in a branch whose names have this many levels. The first node on
 // the way down whose marks agree on that many holds all of a subdivision's loans. No part of a
-// branch can be busier than the whole, so one that's too quiet for the list is never opened.
+// branch can be busier than the whole, so one that's too quiet for the list is never opened. Nor,
+// if the search keeps to the class, is one whose class has ended with too few levels.
 //
 // It goes across the tree a row at a time, so that a whole row's bits are loaded together. Busy
 // subjects are near the root, so they also tend to be found first.
@@ -138,6 +140,7 @@ inline fn Trie.search(
   self,
   top: Branch,
   levels: Int,
+  keeps_to_class: Bool,
   limit: Size,
   whole: ProofOnly<Span>,
 ) -> Shortlist {
@@ -176,6 +179,7 @@ inline fn Trie.search(
         continue
       }
 
+      if keeps_to_class and @has_short_class(node, levels) { continue }
       if @levels_of(node) >= levels {
         @shelf.prefetch_row(node.first_mark)
         tally = Tally { first_mark: node.first_mark, loans: span.size() }
@@ -266,6 +270,16 @@ inline fn Trie.levels_of(self, node: Node) -> Size {
   }
 
   if node.is_fork() { @shared_levels(node.fork) } else { @shelf.levels(node.first_mark) }
+}
+
+// Whether a node's marks agree past the end of their class, and it has fewer levels than this.
+inline fn Trie.has_short_class(self, node: Node, levels: Int) -> Bool {
+  proved require @has_node(node)
+  claim never panics
+
+  proof if node.marks > 1 { fork_has_children(self, node) }
+  @shelf.class_levels(node.first_mark) < levels
+    and (not node.is_fork() or @shelf.class_size(node.first_mark) < @shared(node.fork))
 }
 
 // Starts loading what it takes to split a fork, and then to look at its children.

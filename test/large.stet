@@ -1,5 +1,5 @@
 // Checks the package at sizes that the generated tests don't reach.
-import borrowing { Builder, History, Loan, Period }
+import borrowing { Builder, History, Loan, Period, all_time }
 import random
 import time { Date }
 import ../bench/made_up { Library }
@@ -34,10 +34,14 @@ fn check_a_large_library() {
       made_up.any_period(edit rng),
     )
   }
+
+  // A class that has loans of its own, and then its authors.
+  class = library.marks[0].cut(' ').0
+  for subject in [Text(class), "{class} "] { check_question(library, history, subject, all_time) }
 }
 
 fn check_question(library: Library, history: History, subject: Str, period: Period) {
-  var n = 0, subdivisions = Map<Text, Int>()
+  var n = 0, own = 0, subdivisions = Map<Text, Int>()
   for position in 0..library.loans.size {
     loan = loan_at(library, position)
     if not period.first <= loan.date <= period.last or not loan.mark.starts_with(subject) {
@@ -47,13 +51,20 @@ fn check_question(library: Library, history: History, subject: Str, period: Peri
     insist(history.nth(subject, n, period) == loan, "loan {n} of {subject} is found")
     n += 1
 
-    // These marks end in a letter, and never have two points or spaces in a row.
+    // These marks begin with a digit, end in a letter, and never have two points or spaces in a
+    // row.
+    if loan.mark[subject.size] == ' ' and not subject.has(' ') {
+      own += 1
+      continue
+    }
+
     length = subject.size + if loan.mark[subject.size] is '.' | ' ' { 2 } else { 1 }
     subdivisions.increment(loan.mark[..length])
   }
 
   insist(history.count(subject, period) == n, "{subject} is counted")
   in_order = subdivisions.into_list().sorted()
+  insist(history.breakdown(subject, period).own == own, "{subject} has its own loans")
   parts = history.breakdown(subject, period).subdivisions
   insist(
     parts.map(found => (Text(found.subject), Int(found.loans))) == in_order,

@@ -14,10 +14,23 @@ pub fn positions(entries: [Entry], subject: Str, period: Period) -> List<Int> {
   found
 }
 
+// All of a mark before the first space that comes anywhere after its first digit.
+fn class_of(mark: Str) -> Text {
+  var class = "", has_digit = false
+  for c in mark.chars {
+    if c == ' ' and has_digit { break }
+    if c is '0'..='9' { has_digit = true }
+    class.push_char(c)
+  }
+
+  class
+}
+
 // The subdivision that a mark is in, some levels below a subject that it begins with.
 pub fn subdivision_of(mark: Str, subject: Str, levels: Int) -> Text? {
+  divided: Text = if class_of(subject) == subject { class_of(mark) } else { mark }
   var name: Text = subject, passed = 0
-  for c in mark[subject.size..].chars {
+  for c in divided[subject.size..].chars {
     name.push_char(c)
     if c is '0'..='9' | 'A'..='Z' | 'a'..='z' or Int(c) > 127 { passed += 1 }
     if passed == levels { return name }

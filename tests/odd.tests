@@ -31,6 +31,11 @@ test "each ASCII character is a level or is passed over" {
   expect_same_answers(on_one_day(List.filled_by(256, n => "{Char(u8(n / 2))}{["", "7"][n % 2]}")))
 }
 
+test "a class may be as long as any mark, or have all of its spare bytes" {
+  class = each("7", ".", "é", " ").repeat(each(0, 1, 2, 3, 6, 7, 254, 255)) + "7"
+  expect_same_answers(on_one_day([class, "{class}{each("", " ", " 7", "7", ". é")}"]))
+}
+
 // The tables' columns are only as wide as the longest mark, and the most spare bytes, call for.
 test "marks may part at any byte of a character, where a column is at its widest" {
   start = each("7", ".", "é").repeat(each(0, 1, 3, 4, 7, 8, 20, 23, 24, 252, 255, 256))

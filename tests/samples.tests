@@ -41,6 +41,7 @@ pub fn january() -> List<Entry> {
 pub table Symbol | spelling: Str {
   one            | "1"
   two            | "2"
+  space          | " "
   letter         | "Q"
   point          | "."
   nul            | "\u{0}"

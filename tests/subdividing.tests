@@ -22,8 +22,8 @@ test "a subdivision is one character longer, and has loans in the period" {
 test "punctuation isn't a subdivision by itself" {
   history = history_of(on_one_day(["512.5", "512", "512.", "512 ART", "512.7", "512.55"]))
   breakdown = history.breakdown("512")
-  expect breakdown.own == 2
-  expect pairs(breakdown.subdivisions) == [("512 A", 1), ("512.5", 2), ("512.7", 1)]
+  expect breakdown.own == 3
+  expect pairs(breakdown.subdivisions) == [("512.5", 2), ("512.7", 1)]
 }
 
 test "a subdivision's name never ends inside a character" {
