@@ -76,14 +76,14 @@ pub fn Trie.breakdown(self, subject: Str, span: Span) -> Breakdown {
   proof own_loans_are_counted(@marks(), subject, span.start, span.end)
   proof if @loans_in(subject, span) == 0 { nothing_is_listed(self, subject, 1, no_limit, span) }
   top = @find(subject, span) else return Breakdown { own: 0, subdivisions: [] }
-  spec goal = Goal { top: top.node, levels: level_count(subject) + 1, whole: span }
+  spec goal = goal_for(subject, 1, top.node, span)
   proof subject_is_closed(self, top.node, subject, level_count(subject) + 1)
   best = @search(top, levels_in(subject) + 1, is_all_class(subject), no_limit, proof_only(span))
   spec found = best
   var tallies = best.into_list()
   tallies.sort_by(tally => tally.first_mark)
   proof search_has_ended(self, found, tallies, goal)
-  proof own_loans_are_the_rest(self, top.node, subject, span.start, span.end)
+  proof own_loans_are_the_rest(self, goal, subject, span.start, span.end)
   proof own_loans_are_counted(@marks(), subject, span.start, span.end)
   own = top.span.size() - tallies.sum(tally => tally.loans)
   prove every tally in tallies {
@@ -115,7 +115,7 @@ pub fn Trie.busiest(
 
   if limit == 0 { return [] }
   top = @find(subject, span) else return []
-  spec goal = Goal { top: top.node, levels: level_count(subject) + levels, whole: span }
+  spec goal = goal_for(subject, levels, top.node, span)
   proof subject_is_closed(self, top.node, subject, level_count(subject) + levels)
   best = @search(top, levels_in(subject) + levels, is_all_class(subject), limit, proof_only(span))
   spec found = best
@@ -144,7 +144,7 @@ inline fn Trie.search(
   limit: Size,
   whole: ProofOnly<Span>,
 ) -> Shortlist {
-  spec goal = Goal { top: top.node, levels, whole }
+  spec goal = Goal { top: top.node, levels, keeps_to_class, whole }
 
   proved require @is_branch(top, whole), @is_closed(top.node, levels), levels > 0, limit > 0
   claim never panics
@@ -179,7 +179,11 @@ inline fn Trie.search(
         continue
       }
 
-      if keeps_to_class and @has_short_class(node, levels) { continue }
+      if keeps_to_class and @has_short_class(node, levels) {
+        proof short_class_is_skipped(self, branch, rest, best, goal)
+        continue
+      }
+
       if @levels_of(node) >= levels {
         @shelf.prefetch_row(node.first_mark)
         tally = Tally { first_mark: node.first_mark, loans: span.size() }
@@ -276,6 +280,7 @@ inline fn Trie.levels_of(self, node: Node) -> Size {
 inline fn Trie.has_short_class(self, node: Node, levels: Int) -> Bool {
   proved require @has_node(node)
   claim never panics
+  claim result == @ends_early(node, levels)
 
   proof if node.marks > 1 { fork_has_children(self, node) }
   @shelf.class_levels(node.first_mark) < levels

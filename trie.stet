@@ -16,7 +16,8 @@ import ./bit_vector { BitVector, BitWriter, block_bits }
 import ./calendar { Span }
 import ./catalog { MarkNumber, Shelved, is_in_shelf_order, loans_below }
 import ./levels {
-  is_all_class, is_name, is_own, is_subdivision, level_count, levels_before, levels_in, name_in,
+  class_has_name, class_is_shared, class_of, class_reaches, is_past_class, is_all_class, is_name,
+  is_own, own_has_no_more_levels, is_subdivision, level_count, levels_before, levels_in, name_in,
   name_in_is_name, name_is_not_shared, name_is_only_one, name_is_shared, whole_levels,
   with_more_levels,
 }

@@ -78,3 +78,40 @@ spec fn class_end(mark: [u8], end: Int) -> Int {
 
   if end > 0 and is_past_class(mark[..end]) { class_end(mark, end - 1) } else { end }
 }
+
+// A beginning of a mark is part of its class exactly if it has no space after a digit.
+pub proof fn class_reaches(mark: [u8], name: [u8]) {
+  require name.is_prefix_of(mark)
+  claim name.is_prefix_of(class_of(mark)) == not is_past_class(name)
+}
+
+// Marks that agree past the end of one's class have the same class.
+pub proof fn class_is_shared(mark: [u8], other: [u8], shared: Int) {
+  require class_of(mark).size < shared <= mark.size, mark[..shared].is_prefix_of(other)
+  claim class_of(other) == class_of(mark)
+
+  class_reaches(other, class_of(mark))
+  class_reaches(other, mark[..class_of(mark).size + 1])
+}
+
+// A mark's name is within its class exactly if the class has that many levels.
+pub proof fn class_has_name(mark: [u8], name: [u8], levels: Int) {
+  require is_utf8(mark), is_name(name, levels), name.is_prefix_of(mark)
+  claim (level_count(class_of(mark)) >= levels) == not is_past_class(name)
+
+  class = class_of(mark)
+  class_reaches(mark, name)
+  if is_past_class(name) {
+    prove mark[class.size] == ' '
+    prove name[..class.size] == class and name.is_boundary(class.size)
+  }
+}
+
+// A mark is a subject's own unless it has a further level, which may have to be in its class.
+pub proof fn own_has_no_more_levels(mark: [u8], subject: [u8]) {
+  spec has_more = level_count(mark) > level_count(subject)
+    and (is_past_class(subject) or level_count(class_of(mark)) > level_count(subject))
+  claim is_own(mark, subject) == (subject.is_prefix_of(mark) and not has_more)
+
+  if subject.is_prefix_of(mark) { class_reaches(mark, subject) }
+}

@@ -51,13 +51,14 @@ proof fn names_are_in_order(trie: Trie, a: Tally, b: Tally, goal: Goal) {
 
 proof fn tally_is_subdivision(trie: Trie, tally: Tally, subject: [u8], levels: Int, goal: Goal) {
   require trie.is_wanted(tally, goal), trie.is_subject(goal.top, subject)
-  require levels > 0, goal.levels == level_count(subject) + levels
+  require levels > 0, goal == goal_for(subject, levels, goal.top, goal.whole)
 
   spec name = trie.name(tally.first_mark, goal.levels)
   claim is_subdivision(name, subject, levels), 0 < tally.loans == trie.loans_in(name, goal.whole)
   claim trie.begins(tally.first_mark, subject), trie.is_deep(tally.first_mark, goal.levels)
 
   mark_has_name(trie, tally.first_mark, goal.levels)
+  class_has_name(trie.shelf.marks[tally.first_mark], name, goal.levels)
 }
 
 // A narrower subject has no more loans than a wider one.
@@ -75,7 +76,7 @@ proof fn name_is_no_busier(marks: [Text], name: [u8], subject: [u8], start: Int,
 proof fn subdivision_has_tally(trie: Trie, name: [u8], subject: [u8], levels: Int, goal: Goal) {
   require is_subdivision(name, subject, levels), trie.loans_in(name, goal.whole) > 0
   require trie.is_subject(goal.top, subject), goal.whole.end <= trie.sequence.size
-  require levels > 0, goal.levels == level_count(subject) + levels
+  require levels > 0, goal == goal_for(subject, levels, goal.top, goal.whole)
 
   spec tally = trie.tally_for(name, goal.whole)
   claim trie.is_wanted(tally, goal), trie.name(tally.first_mark, goal.levels) == name
@@ -84,6 +85,7 @@ proof fn subdivision_has_tally(trie: Trie, name: [u8], subject: [u8], levels: In
   name_is_no_busier(trie.marks(), name, subject, goal.whole.start, goal.whole.end)
 
   mark_has_one_name(trie, tally.first_mark, name, goal.levels)
+  class_has_name(trie.shelf.marks[tally.first_mark], name, goal.levels)
 }
 
 // What a finished search says of its tallies, in whatever order they're put.
@@ -130,7 +132,7 @@ proof fn tallies_are_listed(
 ) {
   require trie.are_found(tallies, limit, goal), trie.has_names(listed, tallies, goal.levels)
   require trie.is_subject(goal.top, subject), goal.whole.end <= trie.sequence.size
-  require levels > 0, goal.levels == level_count(subject) + levels
+  require levels > 0, goal == goal_for(subject, levels, goal.top, goal.whole)
   claim trie.are_busiest(listed, subject, levels, limit, goal.whole)
   claim every j in 0..listed.size {
     every i in 0..j {
@@ -165,14 +167,17 @@ proof fn nothing_is_listed(trie: Trie, subject: [u8], levels: Int, limit: Int, s
   claim trie.are_busiest([], subject, levels, limit, span)
 }
 
-proof fn own_loans_are_the_rest(trie: Trie, node: Node, subject: [u8], start: Int, end: Int) {
-  require trie.is_subject(node, subject), 0 <= start <= end <= trie.sequence.size
+proof fn own_loans_are_the_rest(trie: Trie, goal: Goal, subject: [u8], start: Int, end: Int) {
+  require trie.is_subject(goal.top, subject), 0 <= start <= end <= trie.sequence.size
+  require goal == goal_for(subject, 1, goal.top, goal.whole)
   decreases end
-  claim own_loans(trie.marks(), subject, start, end)
-      + trie.deep_loans(node, level_count(subject) + 1, start, end)
+  claim own_loans(trie.marks(), subject, start, end) + trie.deep_loans(goal.top, goal, start, end)
     == loans_until(trie.marks(), subject, end) - loans_until(trie.marks(), subject, start)
 
-  if start < end { own_loans_are_the_rest(trie, node, subject, start, end - 1) }
+  if start < end {
+    own_loans_are_the_rest(trie, goal, subject, start, end - 1)
+    own_has_no_more_levels(trie.marks()[end - 1], subject)
+  }
 }
 
 proof fn own_loans_are_counted(marks: [Text], subject: [u8], start: Int, end: Int) {

@@ -41,25 +41,45 @@ spec fn Trie.agreed_levels(self, node: Node) -> Int {
   if 0 <= node.first_mark < @shelf.size { level_count(@shelf.marks[node.first_mark]) } else { 0 }
 }
 
+// The node's first mark has a class with fewer levels than this, and the others agree past its end.
+spec fn Trie.ends_early(self, node: Node, levels: Int) -> Bool {
+  if not 0 <= node.first_mark < @shelf.size { return false }
+  class = class_of(@shelf.marks[node.first_mark])
+  level_count(class) < levels and (node.marks <= 1 or class.size < @forks.cell(node.fork, 3))
+}
+
+// The mark is in some subdivision.
+spec fn Trie.reaches(self, mark: Int, goal: Goal) -> Bool {
+  @is_deep(mark, goal.levels)
+    and (not goal.keeps_to_class or level_count(class_of(@shelf.marks[mark])) >= goal.levels)
+}
+
 // The node's loans, from `start` to `end`, that are in some subdivision.
-spec fn Trie.deep_loans(self, node: Node, levels: Int, start: Int, end: Int) -> Int {
+spec fn Trie.deep_loans(self, node: Node, goal: Goal, start: Int, end: Int) -> Int {
   decreases end
   claim result >= 0
 
   if not 0 <= start < end <= @sequence.size { return 0 }
-  @deep_loans(node, levels, start, end - 1)
-    + Int(node.has(@sequence[end - 1]) and @is_deep(@sequence[end - 1], levels))
+  @deep_loans(node, goal, start, end - 1)
+    + Int(node.has(@sequence[end - 1]) and @reaches(@sequence[end - 1], goal))
 }
 
 // What a search is for.
-spec data Goal { top: Node, levels: Int, whole: Span }
+spec data Goal { top: Node, levels: Int, keeps_to_class: Bool, whole: Span }
+
+spec fn goal_for(subject: [u8], levels: Int, top: Node, whole: Span) -> Goal {
+  keeps_to_class = not is_past_class(subject)
+  Goal { top, levels: level_count(subject) + levels, keeps_to_class, whole }
+}
 
 spec fn Trie.deep_in(self, node: Node, goal: Goal) -> Int {
-  @deep_loans(node, goal.levels, goal.whole.start, goal.whole.end)
+  @deep_loans(node, goal, goal.whole.start, goal.whole.end)
 }
 
 spec fn Trie.is_wanted(self, tally: Tally, goal: Goal) -> Bool {
-  @is_tally(tally, goal.levels, goal.whole) and goal.top.has(tally.first_mark)
+  @is_tally(tally, goal.levels, goal.whole)
+    and goal.top.has(tally.first_mark)
+    and @reaches(tally.first_mark, goal)
 }
 
 spec fn Trie.is_unsearched(self, branch: Branch, goal: Goal) -> Bool {
@@ -97,36 +117,36 @@ spec fn Trie.is_searching(self, queue: [Branch], best: Shortlist, goal: Goal) ->
         == @deep_in(goal.top, goal))
 }
 
-proof fn deep_loans_divide(trie: Trie, node: Node, levels: Int, start: Int, end: Int) {
+proof fn deep_loans_divide(trie: Trie, node: Node, goal: Goal, start: Int, end: Int) {
   require trie.has_node(node), node.marks > 1
   decreases end
-  claim trie.deep_loans(node, levels, start, end)
-    == trie.deep_loans(trie.side(node, false), levels, start, end)
-      + trie.deep_loans(trie.side(node, true), levels, start, end)
+  claim trie.deep_loans(node, goal, start, end)
+    == trie.deep_loans(trie.side(node, false), goal, start, end)
+      + trie.deep_loans(trie.side(node, true), goal, start, end)
 
-  if 0 <= start < end { deep_loans_divide(trie, node, levels, start, end - 1) }
+  if 0 <= start < end { deep_loans_divide(trie, node, goal, start, end - 1) }
 }
 
-proof fn deep_loans_are_bounded(trie: Trie, node: Node, levels: Int, start: Int, end: Int) {
+proof fn deep_loans_are_bounded(trie: Trie, node: Node, goal: Goal, start: Int, end: Int) {
   require 0 <= start <= end <= trie.sequence.size
   decreases end
 
   spec (deep, all) =
-    (trie.deep_loans(node, levels, start, end), trie.rank(node, end) - trie.rank(node, start))
+    (trie.deep_loans(node, goal, start, end), trie.rank(node, end) - trie.rank(node, start))
   claim deep <= all
   claim if every mark in 0..trie.shelf.size {
-    if node.has(mark) { trie.is_deep(mark, levels) }
+    if node.has(mark) { trie.reaches(mark, goal) }
   } {
     deep == all
   }
 
   claim if every mark in 0..trie.shelf.size {
-    if node.has(mark) { not trie.is_deep(mark, levels) }
+    if node.has(mark) { not trie.reaches(mark, goal) }
   } {
     deep == 0
   }
 
-  if start < end { deep_loans_are_bounded(trie, node, levels, start, end - 1) }
+  if start < end { deep_loans_are_bounded(trie, node, goal, start, end - 1) }
 }
 
 proof fn part_is_no_busier(trie: Trie, node: Node, name: [u8], start: Int, end: Int) {
@@ -220,6 +240,35 @@ proof fn node_is_subdivision(trie: Trie, node: Node, levels: Int) {
   }
 }
 
+// If a search tallies a node, all of its marks are in the subdivision.
+proof fn class_reaches_subdivision(trie: Trie, node: Node, goal: Goal) {
+  require trie.has_node(node), trie.is_closed(node, goal.levels)
+  require trie.agreed_levels(node) >= goal.levels > 0
+  require not (goal.keeps_to_class and trie.ends_early(node, goal.levels))
+  claim every mark in 0..trie.shelf.size {
+    if node.has(mark) { trie.reaches(mark, goal) }
+  }
+
+  (first, name) = (trie.shelf.marks[node.first_mark].bytes, trie.name(node.first_mark, goal.levels))
+  node_is_subdivision(trie, node, goal.levels)
+  mark_has_name(trie, node.first_mark, goal.levels)
+  class_has_name(first, name, goal.levels)
+  if node.marks > 1 {
+    (divide, shared) = (trie.side(node, true).first_mark, trie.forks.cell(node.fork, 3))
+    fork_has_text(trie, node)
+    name_is_shared(trie.shelf.marks[divide], shared, goal.levels)
+    prove name.size <= shared
+    class_reaches(first, name)
+  }
+
+  prove not (goal.keeps_to_class and is_past_class(name))
+  prove every mark in 0..trie.shelf.size {
+    if node.has(mark) { trie.reaches(mark, goal) }
+  } by {
+    class_has_name(trie.shelf.marks[mark], name, goal.levels)
+  }
+}
+
 proof fn search_starts(trie: Trie, top: Branch, best: Shortlist, goal: Goal) {
   require goal.top == top.node, goal.levels > 0, best.tallies() == []
   require trie.is_branch(top, goal.whole), trie.is_closed(top.node, goal.levels)
@@ -253,7 +302,7 @@ proof fn quiet_branch_is_skipped(
   require best.is_least(least)
   claim trie.is_searching(rest, best, goal)
 
-  deep_loans_are_bounded(trie, branch.node, goal.levels, goal.whole.start, goal.whole.end)
+  deep_loans_are_bounded(trie, branch.node, goal, goal.whole.start, goal.whole.end)
   prove every tally: Tally {
     if trie.is_wanted(tally, goal) and branch.node.has(tally.first_mark) { 0 < tally.loans < least }
   } by {
@@ -278,7 +327,36 @@ proof fn short_mark_is_skipped(
   require branch.node.marks <= 1, trie.agreed_levels(branch.node) < goal.levels
   claim trie.is_searching(rest, best, goal)
 
-  deep_loans_are_bounded(trie, branch.node, goal.levels, goal.whole.start, goal.whole.end)
+  deep_loans_are_bounded(trie, branch.node, goal, goal.whole.start, goal.whole.end)
+}
+
+proof fn short_class_is_skipped(
+  trie: Trie,
+  branch: Branch,
+  rest: [Branch],
+  best: Shortlist,
+  goal: Goal,
+) {
+  require trie.is_searching([branch] + rest, best, goal)
+  require goal.keeps_to_class, trie.ends_early(branch.node, goal.levels)
+  claim trie.is_searching(rest, best, goal)
+
+  node = branch.node
+  head_of_queue(trie, branch, rest, best, goal)
+  prove every mark in 0..trie.shelf.size {
+    if node.has(mark) { not trie.reaches(mark, goal) }
+  } by {
+    if node.marks > 1 {
+      fork_has_text(trie, node)
+      class_is_shared(
+        trie.shelf.marks[node.first_mark],
+        trie.shelf.marks[mark],
+        trie.forks.cell(node.fork, 3),
+      )
+    }
+  }
+
+  deep_loans_are_bounded(trie, node, goal, goal.whole.start, goal.whole.end)
 }
 
 proof fn branch_is_tallied(
@@ -292,6 +370,7 @@ proof fn branch_is_tallied(
 ) {
   require trie.is_searching([branch] + rest, before, goal),
     trie.agreed_levels(branch.node) >= goal.levels
+  require not (goal.keeps_to_class and trie.ends_early(branch.node, goal.levels))
   require tally.first_mark == branch.node.first_mark,
     0 < tally.loans == branch.span.end - branch.span.start
   require after.was_offered(tally, before)
@@ -300,7 +379,8 @@ proof fn branch_is_tallied(
   (node, name) = (branch.node, trie.name(tally.first_mark, goal.levels))
   head_of_queue(trie, branch, rest, before, goal)
   node_is_subdivision(trie, node, goal.levels)
-  deep_loans_are_bounded(trie, node, goal.levels, goal.whole.start, goal.whole.end)
+  class_reaches_subdivision(trie, node, goal)
+  deep_loans_are_bounded(trie, node, goal, goal.whole.start, goal.whole.end)
   subject_is_counted(trie, node, name, goal.whole.start)
   prove trie.is_tally(tally, goal.levels, goal.whole)
 }
@@ -336,7 +416,7 @@ proof fn branch_is_split(
   head_of_queue(trie, branch, rest, best, goal)
   fork_has_children(trie, branch.node)
   side_is_closed(trie, branch.node, goal.levels, false)
-  deep_loans_divide(trie, branch.node, goal.levels, goal.whole.start, goal.whole.end)
+  deep_loans_divide(trie, branch.node, goal, goal.whole.start, goal.whole.end)
   prove every mark: Size {
     holding(rest + [left, right], mark) == holding([branch] + rest, mark)
   }
