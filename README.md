@@ -53,13 +53,30 @@ there would be more than 2^32 - 1 different marks. `finish` gives a `History`, w
 Positions and `n` count from 0. A period includes both its dates, and is all time if it's left out.
 `Period(first, last)` fails if they're the wrong way round.
 
-A subdivision is the subject and one more character, after any ASCII spaces or punctuation. So 51
-has 512, and that has 512.5. A loan whose mark has no such character is the subject's own.
+## Subjects, classes and subdivisions
+A subject is a plain beginning of a mark, compared byte by byte. So QA7 covers QA76, and qa isn't QA.
+
+A mark's class is all of it before the first space that comes anywhere after its first digit, or the
+whole mark if there's no such space. A digit is 0 to 9, and a space is the ordinary ASCII one. So the
+class of "516.3 HAR" is 516.3, and that of "QA 76.73 .P98 2019" is "QA 76.73".
+
+A subdivision is the subject and one more character of the class, after any ASCII spaces or
+punctuation. So 51 has 512, and that has 512.5. A loan whose class has no such character is the
+subject's own, as "516 COX" is 516's. When `busiest` looks several levels down, a loan whose class
+ends before that level takes no place, and uses none of the limit.
+
+To ask about authors, give a subject that itself has a space after a digit. That's divided to the end
+of the mark, so "512 " has "512 A" and "512 L". The other calls always go by the whole mark.
+
+No rule can tell where every library's classes end, and this one has its limits:
+- A mark with no digit, such as "F SMI", or with no space after one, such as "516/COX", is all class.
+  So its author's letters are still subdivisions.
+- A number with a space in it is cut there. The class of "621.381 5 HOR" is 621.381.
 
 ## Speed and size
 bench/main.stet makes up ten million loans of a million titles, over ten years, and asks a million
 mixed questions on subjects of up to 6 characters and periods from a week to a year. The History
-takes 49 MB, or under 5 bytes a loan. These times are from a shared four-core server, where a cache
+takes 50 MB, or about 5 bytes a loan. These times are from a shared four-core server, where a cache
 miss takes nearly 200 ns. Most of a question's time is those misses.
 
 | Job | Time |
@@ -77,7 +94,8 @@ Everything else stays on the caller's core. bench/unusual.stet times tiny and od
 
 ## What's proved, and what's tested
 The claims in borrowing.stet describe each call by a plain list of the loans that were added, which
-only proofs keep. proved.stet states the spec's three rules in terms of those calls.
+only proofs keep. proved.stet states the spec's three rules in terms of those calls, and the rule
+that an author's letters are not a subject.
 
 Proved, for every list of loans:
 - `add` puts exactly that loan at the end of the list, and leaves the earlier ones alone. It refuses
@@ -94,6 +112,7 @@ Proved, for every list of loans:
 - `busiest` lists real subdivisions with their true counts, busiest first, with ties in shelf order.
   It omits one that has loans only if the list is full, and all those on it are busier, or as busy
   and earlier on the shelf.
+- Neither lists anything that comes after a mark's class, unless the subject goes past the class.
 - None of those questions panics or runs forever, given a `position` and `levels` that the table
   above allows, and enough memory. So a bad guess at where some bits are can only cost time.
 - `Period(first, last)` fails exactly when it ends before it starts, and names those dates.
