@@ -56,8 +56,6 @@ pub fn Shelf.new(take text: Text, starts: [Size], marks: ProofOnly<List<Text>>) 
     [starts[at], levels[at], class.size, class.size - levels_in(class)]
   })
 
-  prove every at in 0..size { rows.cell(at, levels_column) == levels[at] }
-
   prove every at in 0..size + 1 { text.is_boundary(starts[at]) }
 
   Shelf { text, rows, size, longest, most_spare, marks }

@@ -282,7 +282,6 @@ inline fn Trie.has_short_class(self, node: Node, levels: Int) -> Bool {
   claim never panics
   claim result == @ends_early(node, levels)
 
-  proof if node.marks > 1 { fork_has_children(self, node) }
   @shelf.class_levels(node.first_mark) < levels
     and (not node.is_fork() or @shelf.class_size(node.first_mark) < @shared(node.fork))
 }

@@ -89,9 +89,6 @@ pub proof fn class_reaches(mark: [u8], name: [u8]) {
 pub proof fn class_is_shared(mark: [u8], other: [u8], shared: Int) {
   require class_of(mark).size < shared <= mark.size, mark[..shared].is_prefix_of(other)
   claim class_of(other) == class_of(mark)
-
-  class_reaches(other, class_of(mark))
-  class_reaches(other, mark[..class_of(mark).size + 1])
 }
 
 // A mark's name is within its class exactly if the class has that many levels.

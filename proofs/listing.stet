@@ -58,6 +58,8 @@ proof fn tally_is_subdivision(trie: Trie, tally: Tally, subject: [u8], levels: I
   claim trie.begins(tally.first_mark, subject), trie.is_deep(tally.first_mark, goal.levels)
 
   mark_has_name(trie, tally.first_mark, goal.levels)
+
+  // The search went by the levels in the class, and the claim goes by the spaces in the name.
   class_has_name(trie.shelf.marks[tally.first_mark], name, goal.levels)
 }
 

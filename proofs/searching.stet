@@ -253,20 +253,9 @@ proof fn class_reaches_subdivision(trie: Trie, node: Node, goal: Goal) {
   node_is_subdivision(trie, node, goal.levels)
   mark_has_name(trie, node.first_mark, goal.levels)
   class_has_name(first, name, goal.levels)
-  if node.marks > 1 {
-    (divide, shared) = (trie.side(node, true).first_mark, trie.forks.cell(node.fork, 3))
-    fork_has_text(trie, node)
-    name_is_shared(trie.shelf.marks[divide], shared, goal.levels)
-    prove name.size <= shared
-    class_reaches(first, name)
-  }
+  if node.marks > 1 { fork_has_text(trie, node) }
 
   prove not (goal.keeps_to_class and is_past_class(name))
-  prove every mark in 0..trie.shelf.size {
-    if node.has(mark) { trie.reaches(mark, goal) }
-  } by {
-    class_has_name(trie.shelf.marks[mark], name, goal.levels)
-  }
 }
 
 proof fn search_starts(trie: Trie, top: Branch, best: Shortlist, goal: Goal) {
@@ -342,7 +331,6 @@ proof fn short_class_is_skipped(
   claim trie.is_searching(rest, best, goal)
 
   node = branch.node
-  head_of_queue(trie, branch, rest, best, goal)
   prove every mark in 0..trie.shelf.size {
     if node.has(mark) { not trie.reaches(mark, goal) }
   } by {
@@ -394,8 +382,6 @@ proof fn branch_goes_to_the_back(
 ) {
   require trie.is_searching([branch] + rest, best, goal)
   claim trie.is_searching(rest + [branch], best, goal)
-
-  head_of_queue(trie, branch, rest, best, goal)
 }
 
 proof fn branch_is_split(
