@@ -11,8 +11,8 @@ None. The owner has settled these:
   516's.
 - **Authors can be asked about on purpose.** A subject that itself has a space somewhere after a
   digit, such as "512 " or "512 L", is divided to the end of the mark.
-- **A subject is a plain beginning of a mark,** compared byte by byte. So qa isn't QA, and QA7 covers
-  QA76.
+- **A subject is a plain beginning of a mark,** compared byte by byte. So qa isn't QA, and QA7
+  covers QA76.
 - **`rank` takes no period.** `busiest` is the ranking within a period.
 - **A period includes both its dates.**
 
@@ -25,8 +25,8 @@ None. The owner has settled these:
 6. A loan that's out of date order is refused, and leaves the list as it was.
 7. A question that's properly asked always gets an answer, however unevenly the loans are spread.
 8. Nobody can stall the adding of loans by choosing their shelf marks.
-9. Nothing that comes after a mark's class shows up in a subdivision, unless the subject that I asked
-   about already goes past the class.
+9. Nothing that comes after a mark's class shows up in a subdivision, unless the subject that I
+   asked about already goes past the class.
 
 ## Other rules
 - Loans on the same day keep the order in which they were added.

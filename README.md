@@ -54,23 +54,23 @@ Positions and `n` count from 0. A period includes both its dates, and is all tim
 `Period(first, last)` fails if they're the wrong way round.
 
 ## Subjects, classes and subdivisions
-A subject is a plain beginning of a mark, compared byte by byte. So QA7 covers QA76, and qa isn't QA.
+A subject is a plain beginning of a mark, compared byte by byte. So QA7 covers QA76.
 
 A mark's class is all of it before the first space that comes anywhere after its first digit, or the
-whole mark if there's no such space. A digit is 0 to 9, and a space is the ordinary ASCII one. So the
-class of "516.3 HAR" is 516.3, and that of "QA 76.73 .P98 2019" is "QA 76.73".
+whole mark if there's no such space. A digit is 0 to 9, and a space is the ordinary ASCII one. So
+the class of "516.3 HAR" is 516.3, and that of "QA 76.73 .P98 2019" is "QA 76.73".
 
 A subdivision is the subject and one more character of the class, after any ASCII spaces or
 punctuation. So 51 has 512, and that has 512.5. A loan whose class has no such character is the
 subject's own, as "516 COX" is 516's. When `busiest` looks several levels down, a loan whose class
 ends before that level takes no place, and uses none of the limit.
 
-To ask about authors, give a subject that itself has a space after a digit. That's divided to the end
-of the mark, so "512 " has "512 A" and "512 L". The other calls always go by the whole mark.
+To ask about authors, give a subject that itself has a space after a digit. That's divided to the
+end of the mark, so "512 " has "512 A" and "512 L". The other calls always go by the whole mark.
 
 No rule can tell where every library's classes end, and this one has its limits:
-- A mark with no digit, such as "F SMI", or with no space after one, such as "516/COX", is all class.
-  So its author's letters are still subdivisions.
+- A mark with no digit, such as "F SMI", or with no space after one, such as "516/COX", is all
+  class. So its author's letters are still subdivisions.
 - A number with a space in it is cut there. The class of "621.381 5 HOR" is 621.381.
 
 ## Speed and size
