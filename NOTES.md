@@ -13,7 +13,7 @@ None. The owner has settled these:
   digit, such as "512 " or "512 L", is divided to the end of the mark.
 - **A subject is a plain beginning of a mark,** compared byte by byte. So qa isn't QA, and QA7
   covers QA76.
-- **`rank` takes no period.** `busiest` is the ranking within a period.
+- **`rank` takes no period or season.** `busiest` is the ranking within one.
 - **A period includes both its dates.**
 
 ## Rules that must always hold
@@ -27,6 +27,11 @@ None. The owner has settled these:
 8. Nobody can stall the adding of loans by choosing their shelf marks.
 9. Nothing that comes after a mark's class shows up in a subdivision, unless the subject that I
    asked about already goes past the class.
+10. A loan counts once in a season if its date is one of the season's days, and otherwise not at
+    all, however the season was put together.
+11. Every rule that holds of a period's answers holds of a season's.
+12. No subdivision that's left off the risers gained more than one that's on them.
+13. Only reading back may go through the loans.
 
 ## Other rules
 - Loans on the same day keep the order in which they were added.
@@ -37,3 +42,9 @@ None. The owner has settled these:
   What's left out doesn't use up the limit.
 - An ASCII control character counts as punctuation. Any character beyond ASCII is a level of its own.
 - Shelf order is the order of the marks' UTF-8 bytes.
+- A yearly season's refusal names the month and day, and which end it was given for. If neither end
+  exists, it names the first. Any numbers can be given, so month 13 and day 0 are refused likewise.
+- A yearly season that runs over New Year also has the first days of the year 0, and the last of
+  9999.
+- A count, nth loan, breakdown or busiest list over ten terms takes about as long as asking of each
+  term in turn, and a season's years before and after a history add next to nothing.
