@@ -1,21 +1,23 @@
-// Counts and ranks a library's loans by subject and period.
+// Counts and ranks a library's loans by subject, and by period or season.
 //
 // Add the loans to a Builder in date order, and finish it to get a History. A subject is any
 // beginning of a shelf mark, and "" is the whole library. Positions count from 0.
 
 pub module
 
-part proofs/borrowing
+part during, proofs/borrowing
 
 import time { Date }
 import ./calendar { Calendar, Span }
 import ./catalog { Catalog, MarkNumber, different }
 import ./levels { is_own, is_subdivision }
+import ./season as seasons
 import ./trie { Trie, has_or_outranks, loans_until, own_loans }
 
 // A loan and its position in the whole list. The mark is borrowed from the History.
 pub data Loan { position: Size, date: Date, mark: Str }
 
+pub type Season = seasons.Season
 pub type Subdivision = trie.Subdivision
 pub type Breakdown = trie.Breakdown
 

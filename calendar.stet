@@ -1,11 +1,23 @@
 // The dates of a time-ordered list. Each date is stored once, with the position of its first loan,
 // which is enough to turn any period into one run of positions.
 import time { Date, DayNumber }
+import ./season { Season, has_day }
 
 // The positions from `start` up to, but not including, `end`.
 pub data Span { start: Size, end: Size } where start <= end
 
 pub inline fn Span.size(self) -> Size { @end - @start }
+
+pub spec fn has_position(spans: [Span], position: Int) -> Bool {
+  any span in spans { span.start <= position < span.end }
+}
+
+// The spans are in a list of this size. None is empty, and each ends before the next starts.
+pub spec fn are_in_order(spans: [Span], size: Int) -> Bool {
+  every j in 0..spans.size {
+    spans[j].start < spans[j].end <= size and every i in 0..j { spans[i].end <= spans[j].start }
+  }
+}
 
 // A day on which something was borrowed, and the position of its first loan.
 type Day { number: DayNumber, start: Size }
@@ -59,6 +71,26 @@ pub fn Calendar.span(self, first: Date, last: Date) -> Span {
   }
 
   Span { start: @loans_before(first.day_number()), end: @loans_before(last.day_number() + 1) }
+}
+
+// Returns the positions of a season's loans. Its stretches before the first loan and after the last
+// aren't looked at.
+pub fn Calendar.spans(self, season: Season) -> List<Span> {
+  claim never panics
+  claim are_in_order(result, @size)
+  claim every position in 0..@size {
+    has_position(result, position) == season.has(@date_at(position))
+  }
+
+  if @days.is_empty() { return [] }
+  stretches = season.stretches_within(@days[0].number, @days[@days.size - 1].number)
+  var spans = List<Span>()
+  for stretch in stretches {
+    (start, end) = (@loans_before(stretch.start), @loans_before(stretch.end))
+    if start < end { spans.push(Span { start, end }) }
+  }
+
+  spans
 }
 
 inline fn Calendar.loans_before(self, number: Int) -> Size {

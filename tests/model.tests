@@ -1,6 +1,8 @@
 // Answers each question by reading through a plain list. It shares no code with the package.
-import borrowing { Period }
-import ./samples { Entry }
+import borrowing { Period, all_time }
+import time { Date }
+import ./recipes { Recipe }
+import ./samples { Entry, days }
 
 // The positions of the subject's loans in the period.
 pub fn positions(entries: [Entry], subject: Str, period: Period) -> List<Int> {
@@ -12,6 +14,17 @@ pub fn positions(entries: [Entry], subject: Str, period: Period) -> List<Int> {
   }
 
   found
+}
+
+fn is_in_season(date: Date, recipe: Recipe) -> Bool {
+  match recipe {
+    :periods(ends) => ends.any(((a, b)) => days(a, b).first <= date <= days(a, b).last)
+  }
+}
+
+// The positions of the subject's loans in the season.
+pub fn season_positions(entries: [Entry], subject: Str, recipe: Recipe) -> List<Int> {
+  positions(entries, subject, all_time).filter(at => is_in_season(entries[at].date, recipe))
 }
 
 // All of a mark before the first space that comes anywhere after its first digit.

@@ -1,0 +1,36 @@
+// The ways in which a season can be put together, and the ticket's lists of loans.
+import borrowing { Period, Season }
+import time { Date }
+import ./samples { DayNumber, Entry, days }
+
+pub type Recipe = periods(List<(DayNumber, DayNumber)>)
+
+pub fn Recipe.season(self) -> Season {
+  match self {
+    :periods(ends) => Season(ends.map(((a, b)) => days(a, b)))
+  }
+}
+
+pub fn date(text: Str) -> Date { Date.parse(text) else panic("{text} isn't a date") }
+
+pub fn period(first: Str, last: Str) -> Period { Period { first: date(first), last: date(last) } }
+
+// Each line has a date and a mark.
+pub fn entries_in(lines: Str) -> List<Entry> {
+  lines.lines().map(line => Entry { date: date(line[..10]), mark: line[11..] })
+}
+
+// The loans of cases 1 to 3.
+pub fn two_years() -> List<Entry> {
+  entries_in("""
+    2025-09-10 512.5 STR
+    2025-10-28 823.7 AUS
+    2025-12-15 516 COX
+    2025-12-16 512.7 HAR
+    2026-01-01 823.7 AUS
+    2026-08-31 516 COX
+    2026-09-01 512.7 HAR
+    2026-10-27 516.3 HAR
+    2026-11-05 512 LAN
+    """)
+}
