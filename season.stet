@@ -1,6 +1,6 @@
 // A set of days, kept as its unbroken stretches. It knows nothing of any history.
 import time { Date }
-import ./borrowing { Period }
+import ./borrowing { Period, all_time }
 
 // The days whose numbers are from `start` up to, but not including, `end`.
 pub data Stretch { start: Int, end: Int }
@@ -36,6 +36,48 @@ pub fn Season.new(periods: [Period]) -> Season {
   joined(periods.map(period => {
     Stretch { start: period.first.day_number(), end: period.last.day_number() + 1 }
   }))
+}
+
+// The days that are in either season.
+pub fn Season.union(self, other: Season) -> Season {
+  claim never panics
+  claim terminates
+  claim every date: Date { result.has(date) == (@has(date) or other.has(date)) }
+
+  joined(@stretches + other.stretches)
+}
+
+// The days that are in both seasons.
+pub fn Season.intersection(self, other: Season) -> Season {
+  claim never panics
+  claim terminates
+  claim every date: Date { result.has(date) == (@has(date) and other.has(date)) }
+
+  @difference(other.opposite())
+}
+
+// The days that are in this season, but not in the other.
+pub fn Season.difference(self, other: Season) -> Season {
+  claim never panics
+  claim terminates
+  claim every date: Date { result.has(date) == (@has(date) and not other.has(date)) }
+
+  @opposite().union(other).opposite()
+}
+
+// All the other days.
+fn Season.opposite(self) -> Season {
+  claim never panics
+  claim every date: Date { result.has(date) == not @has(date) }
+
+  var gaps = List<Stretch>(), start: Int = all_time.first.day_number()
+  for stretch in @stretches {
+    gaps.push(Stretch { start, end: stretch.start })
+    start = stretch.end
+  }
+
+  gaps.push(Stretch { start, end: all_time.last.day_number() + 1 })
+  joined(gaps)
 }
 
 // Returns the stretches that have any of the days from `first` to `last`.

@@ -19,6 +19,9 @@ pub fn positions(entries: [Entry], subject: Str, period: Period) -> List<Int> {
 fn is_in_season(date: Date, recipe: Recipe) -> Bool {
   match recipe {
     :periods(ends) => ends.any(((a, b)) => days(a, b).first <= date <= days(a, b).last)
+    :either(a, b) => is_in_season(date, a) or is_in_season(date, b)
+    :both(a, b) => is_in_season(date, a) and is_in_season(date, b)
+    :without(a, b) => is_in_season(date, a) and not is_in_season(date, b)
   }
 }
 

@@ -3,11 +3,18 @@ import borrowing { Period, Season }
 import time { Date }
 import ./samples { DayNumber, Entry, days }
 
-pub type Recipe = periods(List<(DayNumber, DayNumber)>)
+pub type Recipe =
+  | periods(List<(DayNumber, DayNumber)>)
+  | either(Recipe, Recipe)
+  | both(Recipe, Recipe)
+  | without(Recipe, Recipe)
 
 pub fn Recipe.season(self) -> Season {
   match self {
     :periods(ends) => Season(ends.map(((a, b)) => days(a, b)))
+    :either(a, b) => a.season().union(b.season())
+    :both(a, b) => a.season().intersection(b.season())
+    :without(a, b) => a.season().difference(b.season())
   }
 }
 

@@ -1,8 +1,8 @@
 // The questions that are asked of a season. The numbered cases are from "Seasons, and what rose
 // between them".
-import borrowing { Period, Season }
+import borrowing { Period, Season, all_time }
 import ./model
-import ./recipes { Recipe, date, period, two_years }
+import ./recipes { Recipe, date, entries_in, period, two_years }
 import ./samples { Draft, Entry, entries_of, history_of, long_list, subjects_near }
 
 test "case 2: periods may overlap, touch, repeat and come in any order" {
@@ -19,6 +19,15 @@ test "case 2: periods may overlap, touch, repeat and come in any order" {
 test "case 2: nothing was borrowed in the season of no periods" {
   (history, season, subject) = (history_of(two_years()), Season([]), each("", "51", "512 LAN"))
   expect history.count_during(subject, season) == 0
+}
+
+test "combining seasons keeps the first and last days that a date can have" {
+  history = history_of(entries_in("0000-01-01 1\n2027-01-01 2\n9999-12-31 3"))
+  (always, middle) = (Season([all_time]), Season([period("0000-01-02", "9999-12-30")]))
+  expect history.count_during("", always.difference(middle)) == 2
+  expect history.count_during("", always.intersection(always)) == 3
+  expect history.count_during("", always.intersection(middle)) == 1
+  expect history.count_during("", middle.union(always.difference(middle))) == 3
 }
 
 test "case 8: a season may have 50,000 periods" {
