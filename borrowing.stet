@@ -18,6 +18,8 @@ import ./trie { Trie, has_or_outranks, loans_until, own_loans }
 pub data Loan { position: Size, date: Date, mark: Str }
 
 pub type Season = seasons.Season
+pub type MonthDay = seasons.MonthDay
+pub type NoSuchDay = seasons.NoSuchDay
 pub type Subdivision = trie.Subdivision
 pub type Breakdown = trie.Breakdown
 

@@ -73,8 +73,8 @@ pub fn Calendar.span(self, first: Date, last: Date) -> Span {
   Span { start: @loans_before(first.day_number()), end: @loans_before(last.day_number() + 1) }
 }
 
-// Returns the positions of a season's loans. Its stretches before the first loan and after the last
-// aren't looked at.
+// Returns the positions of a season's loans. It skips from each stretch to the next day that has
+// loans, so years with none cost next to nothing, even if a stray date puts them inside the list.
 pub fn Calendar.spans(self, season: Season) -> List<Span> {
   claim never panics
   claim are_in_order(result, @size)
@@ -84,19 +84,30 @@ pub fn Calendar.spans(self, season: Season) -> List<Span> {
 
   if @days.is_empty() { return [] }
   stretches = season.stretches_within(@days[0].number, @days[@days.size - 1].number)
-  var spans = List<Span>()
-  for stretch in stretches {
-    (start, end) = (@loans_before(stretch.start), @loans_before(stretch.end))
-    if start < end { spans.push(Span { start, end }) }
+  var spans = List<Span>(), next = 0
+  while @days.get(next) is some(day) {
+    decreases @days.size - next
+
+    passed = stretches.partition_point(stretch => stretch.end <= day.number)
+    stretch = stretches.get(passed) else break
+    next = @days_before(stretch.end)
+    span = Span { start: @loans_before(stretch.start), end: @start_of(next) }
+    if span.size() > 0 { spans.push(span) }
   }
 
   spans
 }
 
-inline fn Calendar.loans_before(self, number: Int) -> Size {
+inline fn Calendar.loans_before(self, number: Int) -> Size { @start_of(@days_before(number)) }
+
+inline fn Calendar.days_before(self, number: Int) -> Size {
   (low, high) = @days_around(number)
-  next = low + @days[low..high].partition_point(day => day.number < number)
-  if next < @days.size { @days[next].start } else { @size }
+  low + @days[low..high].partition_point(day => day.number < number)
+}
+
+// The position of a day's first loan, or the end of the list if it comes after the last day.
+inline fn Calendar.start_of(self, day: Size) -> Size {
+  if day < @days.size { @days[day].start } else { @size }
 }
 
 // Narrows the search for a day. All those before the range are earlier, and none after it is. A

@@ -1,4 +1,6 @@
 // A set of days, kept as its unbroken stretches. It knows nothing of any history.
+part yearly
+
 import time { Date }
 import ./borrowing { Period, all_time }
 

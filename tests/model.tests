@@ -2,7 +2,7 @@
 import borrowing { Period, all_time }
 import time { Date }
 import ./recipes { Recipe }
-import ./samples { Entry, days }
+import ./samples { Entry, day, days }
 
 // The positions of the subject's loans in the period.
 pub fn positions(entries: [Entry], subject: Str, period: Period) -> List<Int> {
@@ -16,9 +16,18 @@ pub fn positions(entries: [Entry], subject: Str, period: Period) -> List<Int> {
   found
 }
 
+fn place_in_year(date: Date) -> Int { 100 * Int(date.month) + date.day }
+
+// Only the months and days matter.
+pub fn is_in_yearly(date: Date, first: Date, last: Date) -> Bool {
+  (at, start, end) = (place_in_year(date), place_in_year(first), place_in_year(last))
+  if start <= end { start <= at <= end } else { at >= start or at <= end }
+}
+
 fn is_in_season(date: Date, recipe: Recipe) -> Bool {
   match recipe {
     :periods(ends) => ends.any(((a, b)) => days(a, b).first <= date <= days(a, b).last)
+    :yearly(a, b) => is_in_yearly(date, day(a), day(b))
     :either(a, b) => is_in_season(date, a) or is_in_season(date, b)
     :both(a, b) => is_in_season(date, a) and is_in_season(date, b)
     :without(a, b) => is_in_season(date, a) and not is_in_season(date, b)

@@ -1,10 +1,12 @@
 // The ways in which a season can be put together, and the ticket's lists of loans.
-import borrowing { Period, Season }
+import borrowing { MonthDay, Period, Season }
 import time { Date }
-import ./samples { DayNumber, Entry, days }
+import ./samples { DayNumber, Entry, day, days }
 
 pub type Recipe =
   | periods(List<(DayNumber, DayNumber)>)
+  // From one of the sample days to another. Day 0 is New Year's Eve.
+  | yearly(DayNumber, DayNumber)
   | either(Recipe, Recipe)
   | both(Recipe, Recipe)
   | without(Recipe, Recipe)
@@ -12,11 +14,19 @@ pub type Recipe =
 pub fn Recipe.season(self) -> Season {
   match self {
     :periods(ends) => Season(ends.map(((a, b)) => days(a, b)))
+    :yearly(a, b) => yearly(day(a).month, day(a).day, day(b).month, day(b).day)
     :either(a, b) => a.season().union(b.season())
     :both(a, b) => a.season().intersection(b.season())
     :without(a, b) => a.season().difference(b.season())
   }
 }
+
+pub fn yearly(first_month: Int, first_day: Int, last_month: Int, last_day: Int) -> Season {
+  first = MonthDay { month: first_month, day: first_day }
+  Season.yearly(first, MonthDay { month: last_month, day: last_day })
+}
+
+pub fn autumn() -> Season { yearly(9, 1, 12, 15) }
 
 pub fn date(text: Str) -> Date { Date.parse(text) else panic("{text} isn't a date") }
 
