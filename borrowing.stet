@@ -8,7 +8,7 @@ pub module
 part during, proofs/borrowing
 
 import time { Date }
-import ./calendar { Calendar, Span }
+import ./calendar { Calendar, Span, positions_in }
 import ./catalog { Catalog, MarkNumber, different }
 import ./levels { is_own, is_subdivision }
 import ./season as seasons
@@ -269,9 +269,8 @@ pub fn History.busiest(
   @trie.busiest(subject, span, limit, levels)
 }
 
-// Reads back all of the period's loans in time order. This is the only question that unpacks any of
-// the list. It keeps four bytes for each of those loans, and at first takes two or three times
-// that.
+// Reads back all of the period's loans in time order. Only reading back unpacks any of the list. It
+// keeps four bytes for each of those loans, and at first takes two or three times that.
 pub fn History.loans(self, period: Period = all_time) -> Loans {
   from self
   claim never panics
@@ -294,13 +293,19 @@ fn History.span(self, period: Period) -> Span {
 // Go through these with `for`, or call `list()`.
 pub type Loans {
   history: read History,
+  // The marks of the span that's being read, and the position of the first.
   marks: List<MarkNumber>,
   start: Size,
   position: Size,
   // The last loan's date, and the position at which a later date takes over.
   date: Date = all_time.first,
   date_ends: Size = 0,
+  // A season's spans, and how many of them have been unpacked.
+  spans: List<Span> = [],
+  unpacked: Size = 0,
 }
+  claim @unpacked <= @spans.size
+  claim every span in @spans { span.start < span.end <= @history.entries.size }
   claim @start <= @position <= @start + @marks.size <= @history.entries.size
   claim @marks == @history.trie.sequence[@start..@start + @marks.size]
   claim every at in @position..min(@date_ends, @history.entries.size) {
@@ -310,7 +315,22 @@ pub type Loans {
 // The whole list, and the positions in it that are still to come.
 pub spec fn Loans.entries(self) -> List<Entry> { @history.entries }
 
-pub spec fn Loans.remaining(self) -> List<Int> { range_list(@position, @start + @marks.size) }
+pub spec fn Loans.remaining(self) -> List<Int> {
+  range_list(@position, @start + @marks.size) + positions_in(@spans[@unpacked..])
+}
+
+// Passes over a gap in the season.
+inline fn Loans.unpack_next_span(edit self) {
+  proved require @position == @start + @marks.size, @unpacked < @spans.size
+  claim never panics
+  claim @entries() == (old self).entries(), @remaining() == (old self).remaining()
+  claim @position < @start + @marks.size
+
+  span = @spans[@unpacked]
+  @marks = @history.trie.unpack(span)
+  (@start, @position, @date_ends) = (span.start, span.start, 0)
+  @unpacked += 1
+}
 
 pub Loans is Iterator {
   inline fn next(edit self) -> Loan? {
@@ -323,8 +343,12 @@ pub Loans is Iterator {
       (old self).remaining() == [] and @remaining() == []
     }
 
+    if @position - @start == @marks.size {
+      if @unpacked == @spans.size { return none }
+      @unpack_next_span()
+    }
+
     position = @position
-    if position - @start == @marks.size { return none }
     if position >= @date_ends {
       @date = @history.calendar.date_at(position)
       @date_ends = @history.calendar.span(@date, @date).end

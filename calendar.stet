@@ -12,6 +12,10 @@ pub spec fn has_position(spans: [Span], position: Int) -> Bool {
   any span in spans { span.start <= position < span.end }
 }
 
+pub spec fn positions_in(spans: [Span]) -> List<Int> {
+  spans.flat_map(span => range_list(span.start, span.end))
+}
+
 // The spans are in a list of this size. None is empty, and each ends before the next starts.
 pub spec fn are_in_order(spans: [Span], size: Int) -> Bool {
   every j in 0..spans.size {

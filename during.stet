@@ -20,3 +20,42 @@ pub fn History.count_during(self, subject: Str, season: Season) -> Size {
   for span in @calendar.spans(season) { loans += @trie.count(subject, span) }
   loans
 }
+
+// Returns the subject's nth loan in the season, counting from 0, or none if there's no such loan.
+pub fn History.nth_during(self, subject: Str, n: Int, season: Season) -> Loan? {
+  from self
+  claim never panics
+  claim terminates
+  claim (result is not none) == (0 <= n < season_count(@entries, subject, season))
+  claim if result is some(loan) {
+    loan.is_from(@entries)
+      and @entries[loan.position].is_during(subject, season)
+      and season_count(@entries[..loan.position], subject, season) == n
+  }
+
+  if n < 0 { return none }
+  var left = n
+  for span in @calendar.spans(season) {
+    loans = @trie.count(subject, span)
+    if left < loans {
+      (position, mark) = try @trie.nth(subject, span, left)
+      return Loan { position, date: @calendar.date_at(position), mark }
+    }
+
+    left -= loans
+  }
+
+  none
+}
+
+// Reads back all of the season's loans in time order. It unpacks one unbroken stretch at a time.
+pub fn History.loans_during(self, season: Season) -> Loans {
+  from self
+  claim never panics
+  claim terminates
+  claim result.entries() == @entries
+  claim result.remaining()
+    == range_list(0, @entries.size).filter(at => @entries[at].is_during("", season))
+
+  Loans { history: self, marks: [], start: 0, position: 0, spans: @calendar.spans(season) }
+}

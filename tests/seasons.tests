@@ -1,9 +1,22 @@
 // The questions that are asked of a season. The numbered cases are from "Seasons, and what rose
 // between them".
-import borrowing { Period, Season, all_time }
+import borrowing { History, Loan, Period, Season, all_time }
 import ./model
-import ./recipes { Recipe, date, entries_in, period, two_years }
+import ./recipes { Recipe, autumn, date, entries_in, period, two_years }
 import ./samples { Draft, Entry, entries_of, history_of, long_list, subjects_near }
+
+fn read_back(history: History, season: Season) -> List<Int> {
+  history.loans_during(season).map(loan => Int(loan.position))
+}
+
+test "case 1: every question can be asked of autumn" {
+  (history, season) = (history_of(two_years()), autumn())
+  expect read_back(history, season) == [0, 1, 2, 6, 7, 8]
+  expect history.count_during("51", season) == 5
+  expect history.nth_during("51", 2, season) == history.get(6)
+  expect history.nth_during("51", 4, season) == history.get(8)
+  expect history.nth_during("51", each(5, -1, Int.min_value(), Int.max_value()), season) is none
+}
 
 test "case 2: periods may overlap, touch, repeat and come in any order" {
   history = history_of(two_years())
@@ -13,12 +26,15 @@ test "case 2: periods may overlap, touch, repeat and come in any order" {
     period("2026-08-31", "2026-10-27"),
     period("2026-09-01", "2026-11-05"),
   ])
+  expect read_back(history, season) == [2, 3, 4, 5, 6, 7, 8]
   expect history.count_during("51", season) == 6
 }
 
 test "case 2: nothing was borrowed in the season of no periods" {
   (history, season, subject) = (history_of(two_years()), Season([]), each("", "51", "512 LAN"))
   expect history.count_during(subject, season) == 0
+  expect history.nth_during(subject, each(-1, 0, 1), season) is none
+  expect read_back(history, season) == []
 }
 
 test "combining seasons keeps the first and last days that a date can have" {
@@ -45,13 +61,25 @@ test "case 8: a season may have 50,000 periods" {
   }))
 
   expect history.count_during("51", season) == 50_000
+  expect history.nth_during("51", 49_999, season)?.position == 99_998
+  expect read_back(history, season) == List.filled_by(50_000, n => 2 * n)
+}
+
+fn loan_at(entries: [Entry], position: Size) -> Loan {
+  Loan { position, date: entries[position].date, mark: entries[position].mark }
 }
 
 fn expect_same_answers(entries: [Entry], recipe: Recipe) {
   (history, season) = (history_of(entries), recipe.season())
+  expect history.loans_during(season).list()
+    == model.season_positions(entries, "", recipe).map(at => loan_at(entries, at))
   for subject in subjects_near(entries) {
     positions = model.season_positions(entries, subject, recipe)
     expect history.count_during(subject, season) == positions.size
+    for n in -1..=positions.size {
+      expect history.nth_during(subject, n, season)
+        == positions.get(n).map(at => loan_at(entries, at))
+    }
   }
 }
 

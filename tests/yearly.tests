@@ -11,8 +11,13 @@ fn lent_on(dates: [Date]) -> History {
   history_of(List.filled_by(dates.size, at => Entry { date: dates[at], mark: "{at}." }))
 }
 
+// The loans that are read back, which have to be the ones that are counted.
 fn positions_in(history: History, season: Season) -> List<Int> {
-  List.filled_by(history.size(), at => at).filter(at => history.count_during("{at}.", season) == 1)
+  counted = List
+    .filled_by(history.size(), at => at)
+    .filter(at => history.count_during("{at}.", season) == 1)
+  expect history.loans_during(season).map(loan => Int(loan.position)) == counted
+  counted
 }
 
 test "case 3: a yearly season may run over New Year, and be combined with others" {
