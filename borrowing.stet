@@ -12,7 +12,7 @@ import ./calendar { Calendar, Span, positions_in }
 import ./catalog { Catalog, MarkNumber, different }
 import ./levels { is_own, is_subdivision }
 import ./season as seasons
-import ./trie { Trie, has_or_outranks, loans_until, own_loans }
+import ./trie { Trie, has_or_outranks, loans_until }
 
 // A loan and its position in the whole list. The mark is borrowed from the History.
 pub data Loan { position: Size, date: Date, mark: Str }
@@ -231,7 +231,6 @@ pub fn History.breakdown(self, subject: Str, period: Period = all_time) -> Break
 
   span = @span(period)
   proof every_subject_is_counted(self, period, span)
-  proof own_loans_are_counted(self, subject, period, span, @entries.size)
   @trie.breakdown(subject, span)
 }
 

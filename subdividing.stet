@@ -26,34 +26,85 @@ pub spec fn has_or_outranks(listed: [Subdivision], limit: Int, name: Text, loans
     or (listed.size == limit and every found in listed { found.is_ahead_of(name, loans) })
 }
 
-// These are the subject's busiest subdivisions in the span, in any order.
+// These are the subject's busiest subdivisions among some loans, in any order.
 pub spec fn Trie.are_busiest(
   self,
   listed: [Subdivision],
   subject: [u8],
   levels: Int,
   limit: Int,
-  span: Span,
+  lent: [MarkNumber],
 ) -> Bool {
   listed.size <= limit
     and (every found in listed {
       is_subdivision(found.subject, subject, levels)
-        and 0 < found.loans == @loans_in(found.subject, span)
+        and 0 < found.loans == @loans_among(found.subject, lent)
     })
     and every name: Text {
-      if is_subdivision(name, subject, levels) and @loans_in(name, span) > 0 {
-        has_or_outranks(listed, limit, name, @loans_in(name, span))
+      if is_subdivision(name, subject, levels) and @loans_among(name, lent) > 0 {
+        has_or_outranks(listed, limit, name, @loans_among(name, lent))
       }
     }
 }
 
-// The subject's own loans from `start` to `end`.
-pub spec fn own_loans(marks: [Text], subject: [u8], start: Int, end: Int) -> Int {
-  decreases end
+pub spec fn is_ranked(listed: [Subdivision]) -> Bool {
+  every j in 0..listed.size {
+    every i in 0..j { listed[i].is_ahead_of(listed[j].subject, listed[j].loans) }
+  }
+}
 
-  if not 0 <= start < end { return 0 }
-  own_loans(marks, subject, start, end - 1)
-    + Int(end <= marks.size and is_own(marks[end - 1], subject))
+// This is how the subject's share of some loans is divided.
+pub spec fn Trie.is_breakdown(self, parts: Breakdown, subject: [u8], lent: [MarkNumber]) -> Bool {
+  listed = parts.subdivisions
+  parts.own == @own_loans(subject, lent)
+    and parts.own + listed.sum(found => found.loans) == @loans_among(subject, lent)
+    and @are_busiest(listed, subject, 1, no_limit, lent)
+    and listed.size < no_limit
+    and every j in 0..listed.size {
+      every i in 0..j { listed[i].subject.bytes.less(listed[j].subject.bytes) }
+    }
+}
+
+pub spec fn Trie.own_loans(self, subject: [u8], lent: [MarkNumber]) -> Int {
+  lent.count(mark => mark < @shelf.size and is_own(@shelf.marks[mark], subject))
+}
+
+// What a search follows down the tree: a node, and where some loans are in it. A period has one
+// span there and a season has many, and each gets a search that's compiled for it.
+trait Searchable: Copy + Owned {
+  node(self) -> Node
+  loans(self) -> Size
+  children(self, trie: Trie, lent: ProofOnly<List<MarkNumber>>) -> (Self, Self)
+
+  // Starts loading the bits that `children` will count.
+  prefetch_bits(self, trie: Trie)
+
+  // It has the node's share of these loans.
+  spec follows(self, trie: Trie, lent: [MarkNumber]) -> Bool
+}
+
+// A branch, and the span of the list that it came from.
+type PeriodBranch { branch: Branch, whole: ProofOnly<Span> }
+
+PeriodBranch is Searchable {
+  inline fn node(self) -> Node { @branch.node }
+
+  inline fn loans(self) -> Size { @branch.span.size() }
+
+  inline fn children(
+    self,
+    trie: Trie,
+    _lent: ProofOnly<List<MarkNumber>>,
+  ) -> (PeriodBranch, PeriodBranch) {
+    (left, right) = trie.children(@branch, @whole)
+    (PeriodBranch { branch: left, whole: @whole }, PeriodBranch { branch: right, whole: @whole })
+  }
+
+  inline fn prefetch_bits(self, trie: Trie) { trie.prefetch_span(@branch.node, @branch.span) }
+
+  spec fn follows(self, trie: Trie, lent: [MarkNumber]) -> Bool {
+    trie.is_branch(@branch, @whole) and lent == trie.lent_in(@whole)
+  }
 }
 
 const scouted_forks = 24
@@ -63,39 +114,12 @@ pub fn Trie.breakdown(self, subject: Str, span: Span) -> Breakdown {
   from self
   proved require span.end <= @sequence.size
   claim never panics
-  claim result.own == own_loans(@marks(), subject, span.start, span.end)
-  claim result.own + result.subdivisions.sum(found => found.loans) == @loans_in(subject, span)
-  claim @are_busiest(result.subdivisions, subject, 1, no_limit, span),
-    result.subdivisions.size < no_limit
-  claim every j in 0..result.subdivisions.size {
-    every i in 0..j {
-      result.subdivisions[i].subject.bytes.less(result.subdivisions[j].subject.bytes)
-    }
-  }
+  claim @is_breakdown(result, subject, @lent_in(span))
 
-  proof own_loans_are_counted(@marks(), subject, span.start, span.end)
-  proof if @loans_in(subject, span) == 0 { nothing_is_listed(self, subject, 1, no_limit, span) }
-  top = @find(subject, span) else return Breakdown { own: 0, subdivisions: [] }
-  spec goal = goal_for(subject, 1, top.node, span)
-  proof subject_is_closed(self, top.node, subject, level_count(subject) + 1)
-  best = @search(top, levels_in(subject) + 1, is_all_class(subject), no_limit, proof_only(span))
-  spec found = best
-  var tallies = best.into_list()
-  tallies.sort_by(tally => tally.first_mark)
-  proof search_has_ended(self, found, tallies, goal)
-  proof own_loans_are_the_rest(self, goal, subject, span.start, span.end)
-  proof own_loans_are_counted(@marks(), subject, span.start, span.end)
-  own = top.span.size() - tallies.sum(tally => tally.loans)
-  prove every tally in tallies {
-    @begins(tally.first_mark, subject) and @is_deep(tally.first_mark, goal.levels)
-  } by {
-    tally_is_subdivision(self, tally, subject, 1, goal)
-  }
-
-  subdivisions = @named(tallies, subject, 1)
-
-  proof tallies_are_listed(self, tallies, subdivisions, subject, 1, no_limit, goal)
-  Breakdown { own, subdivisions }
+  branch = @find(subject, span) else return Breakdown { own: 0, subdivisions: [] }
+  @scout_below(branch, levels_in(subject) + 1)
+  top = PeriodBranch { branch, whole: proof_only(span) }
+  @breakdown_of(top, subject, proof_only(@lent_in(span)))
 }
 
 pub fn Trie.busiest(
@@ -108,16 +132,63 @@ pub fn Trie.busiest(
   from self
   proved require span.end <= @sequence.size, levels > 0
   claim never panics
-  claim @are_busiest(result, subject, levels, limit, span)
-  claim every j in 0..result.size {
-    every i in 0..j { result[i].is_ahead_of(result[j].subject, result[j].loans) }
-  }
+  claim @are_busiest(result, subject, levels, limit, @lent_in(span)), is_ranked(result)
 
   if limit == 0 { return [] }
-  top = @find(subject, span) else return []
-  spec goal = goal_for(subject, levels, top.node, span)
-  proof subject_is_closed(self, top.node, subject, level_count(subject) + levels)
-  best = @search(top, levels_in(subject) + levels, is_all_class(subject), limit, proof_only(span))
+  branch = @find(subject, span) else return []
+  @scout_below(branch, levels_in(subject) + levels)
+  top = PeriodBranch { branch, whole: proof_only(span) }
+  @busiest_of(top, subject, limit, levels, proof_only(@lent_in(span)))
+}
+
+inline fn Trie.breakdown_of<B: Searchable>(
+  self,
+  top: B,
+  subject: Str,
+  lent: ProofOnly<List<MarkNumber>>,
+) -> Breakdown {
+  from self
+  proved require top.follows(self, lent), @is_subject(top.node(), subject)
+  claim never panics
+  claim @is_breakdown(result, subject, lent)
+
+  spec goal = goal_for(subject, 1, top.node(), lent)
+  proof subject_is_closed(self, top.node(), subject, level_count(subject) + 1)
+  best = @search(top, levels_in(subject) + 1, is_all_class(subject), no_limit, lent)
+  spec found = best
+  var tallies = best.into_list()
+  tallies.sort_by(tally => tally.first_mark)
+  proof search_has_ended(self, found, tallies, goal)
+  proof own_loans_are_the_rest(self, goal, subject)
+  own = top.loans() - tallies.sum(tally => tally.loans)
+  prove every tally in tallies {
+    @begins(tally.first_mark, subject) and @is_deep(tally.first_mark, goal.levels)
+  } by {
+    tally_is_subdivision(self, tally, subject, 1, goal)
+  }
+
+  subdivisions = @named(tallies, subject, 1)
+
+  proof tallies_are_listed(self, tallies, subdivisions, subject, 1, no_limit, goal)
+  Breakdown { own, subdivisions }
+}
+
+inline fn Trie.busiest_of<B: Searchable>(
+  self,
+  top: B,
+  subject: Str,
+  limit: Size,
+  levels: Size,
+  lent: ProofOnly<List<MarkNumber>>,
+) -> List<Subdivision> {
+  from self
+  proved require top.follows(self, lent), @is_subject(top.node(), subject), limit > 0, levels > 0
+  claim never panics
+  claim @are_busiest(result, subject, levels, limit, lent), is_ranked(result)
+
+  spec goal = goal_for(subject, levels, top.node(), lent)
+  proof subject_is_closed(self, top.node(), subject, level_count(subject) + levels)
+  best = @search(top, levels_in(subject) + levels, is_all_class(subject), limit, lent)
   spec found = best
   var tallies = best.into_list()
   tallies.sort_by(tally => (-tally.loans, tally.first_mark))
@@ -136,89 +207,97 @@ pub fn Trie.busiest(
 //
 // It goes across the tree a row at a time, so that a whole row's bits are loaded together. Busy
 // subjects are near the root, so they also tend to be found first.
-inline fn Trie.search(
+inline fn Trie.search<B: Searchable>(
   self,
-  top: Branch,
+  top: B,
   levels: Int,
   keeps_to_class: Bool,
   limit: Size,
-  whole: ProofOnly<Span>,
+  lent: ProofOnly<List<MarkNumber>>,
 ) -> Shortlist {
-  spec goal = Goal { top: top.node, levels, keeps_to_class, whole }
+  spec goal = Goal { top: top.node(), levels, keeps_to_class, lent }
 
-  proved require @is_branch(top, whole), @is_closed(top.node, levels), levels > 0, limit > 0
+  proved require top.follows(self, lent), @is_closed(top.node(), levels), levels > 0, limit > 0
   claim never panics
   claim @is_searching([], result, goal), result.limit == limit
 
-  var best = Shortlist(limit), row = List<Branch>(), splitting = List<Branch>(), least = 1
+  var best = Shortlist(limit), row = List<B>(), splitting = List<B>(), least = 1
   row.reserve(64)
   splitting.reserve(32)
-  @scout_below(top, levels)
   row.push(top)
-  spec var widest = top.node.marks
-  proof search_starts(self, top, best, goal)
+  spec var widest = top.node().marks
+  proof search_starts(self, top.node(), best, goal)
   while not row.is_empty() {
-    invariant @is_searching(row, best, goal) and splitting == []
+    invariant @is_searching(nodes_of(row), best, goal) and splitting.size == 0
     invariant best.is_least(least) and best.limit == limit
-    invariant every branch in row { 0 < branch.node.marks <= widest }
+    invariant every branch in row {
+      branch.follows(self, lent) and 0 < branch.node().marks <= widest
+    }
+
     decreases widest
 
     for at, branch in row {
-      invariant @is_searching(row[at..] + splitting, best, goal)
+      invariant @is_searching(nodes_of(row)[at..] + nodes_of(splitting), best, goal)
       invariant best.is_least(least) and best.limit == limit
       invariant every fork in splitting {
-        1 < fork.node.marks <= widest and @agreed_levels(fork.node) < levels
+        fork.follows(self, lent)
+          and 1 < fork.node().marks <= widest
+          and @agreed_levels(fork.node()) < levels
       }
 
-      spec (rest, before) = (row[at + 1..] + splitting, best)
-      prove row[at..] + splitting == [branch] + rest
-      proof head_of_queue(self, branch, rest, best, goal)
-      Branch { node, span } = branch
-      if span.size() < least {
-        proof quiet_branch_is_skipped(self, branch, rest, best, goal, least)
+      node = branch.node()
+      spec (rest, before) = (nodes_of(row)[at + 1..] + nodes_of(splitting), best)
+      prove nodes_of(row)[at..] + nodes_of(splitting) == [node] + rest
+      proof head_of_queue(self, node, rest, best, goal)
+      if branch.loans() < least {
+        proof quiet_branch_is_skipped(self, node, rest, best, goal, least)
         continue
       }
 
       if keeps_to_class and @has_short_class(node, levels) {
-        proof short_class_is_skipped(self, branch, rest, best, goal)
+        proof short_class_is_skipped(self, node, rest, best, goal)
         continue
       }
 
       if @levels_of(node) >= levels {
         @shelf.prefetch_row(node.first_mark)
-        tally = Tally { first_mark: node.first_mark, loans: span.size() }
+        tally = Tally { first_mark: node.first_mark, loans: branch.loans() }
         best.offer(tally)
-        proof branch_is_tallied(self, branch, rest, before, best, tally, goal)
+        proof branch_is_tallied(self, node, rest, before, best, tally, goal)
         least = best.least()
       } else if node.is_fork() {
-        @prefetch_split(branch)
+        branch.prefetch_bits(self)
+        @prefetch_children(node)
         splitting.push(branch)
-        proof branch_goes_to_the_back(self, branch, rest, best, goal)
-        prove row[at + 1..] + splitting == rest + [branch]
+        proof branch_goes_to_the_back(self, node, rest, best, goal)
+        prove nodes_of(row)[at + 1..] + nodes_of(splitting) == rest + [node]
       } else {
-        proof short_mark_is_skipped(self, branch, rest, best, goal)
+        proof short_mark_is_skipped(self, node, rest, best, goal)
       }
     }
 
     row.clear()
     for at, branch in splitting {
-      invariant @is_searching(splitting[at..] + row, best, goal)
-      invariant every child in row { 0 < child.node.marks < widest }
+      invariant @is_searching(nodes_of(splitting)[at..] + nodes_of(row), best, goal)
+      invariant every child in row {
+        child.follows(self, lent) and 0 < child.node().marks < widest
+      }
 
-      spec rest = splitting[at + 1..] + row
-      prove splitting[at..] + row == [branch] + rest
-      proof head_of_queue(self, branch, rest, best, goal)
-      if branch.span.size() < least {
-        proof quiet_branch_is_skipped(self, branch, rest, best, goal, least)
+      spec (node, rest) = (branch.node(), nodes_of(splitting)[at + 1..] + nodes_of(row))
+      prove nodes_of(splitting)[at..] + nodes_of(row) == [node] + rest
+      proof head_of_queue(self, node, rest, best, goal)
+      if branch.loans() < least {
+        proof quiet_branch_is_skipped(self, node, rest, best, goal, least)
         continue
       }
 
-      proof fork_has_children(self, branch.node)
-      (left, right) = @children(branch, whole)
+      proof fork_has_children(self, node)
+      (left, right) = branch.children(self, lent)
+      spec sides = [left.node(), right.node()]
+      proof branch_is_split(self, node, left.node(), right.node(), rest, best, goal)
       row.push(left)
       row.push(right)
-      proof branch_is_split(self, branch, left, right, rest, best, goal)
-      prove splitting[at + 1..] + row == rest + [left, right]
+      prove nodes_of(splitting)[at + 1..] + nodes_of(row) == rest + sides
     }
 
     splitting.clear()
@@ -286,18 +365,24 @@ inline fn Trie.has_short_class(self, node: Node, levels: Int) -> Bool {
     and (not node.is_fork() or @shelf.class_size(node.first_mark) < @shared(node.fork))
 }
 
-// Starts loading what it takes to split a fork, and then to look at its children.
-inline fn Trie.prefetch_split(self, branch: Branch) {
-  proved require @has_node(branch.node), branch.node.marks > 1
+// Starts loading what it takes to follow a span through a fork.
+inline fn Trie.prefetch_span(self, node: Node, span: Span) {
+  proved require @has_node(node), node.marks > 1
   claim never panics
 
-  Branch { node, span } = branch
   proof fork_has_children(self, node)
   for place in [span.start, span.end] {
     @bits.prefetch(@shift(node.fork) + place)
     @bits.prefetch_count(@shift(node.fork) + place)
   }
+}
 
+// Starts loading what it takes to look at a fork's children.
+inline fn Trie.prefetch_children(self, node: Node) {
+  proved require @has_node(node), node.marks > 1
+  claim never panics
+
+  proof fork_has_children(self, node)
   right = node.child(@left_marks(node.fork), true)
   @forks.prefetch(node.fork + 1)
   @forks.prefetch(right.fork)

@@ -71,6 +71,16 @@ pub spec fn Trie.loans_in(self, subject: [u8], span: Span) -> Int {
   loans_until(@marks(), subject, span.end) - loans_until(@marks(), subject, span.start)
 }
 
+// The marks of a span's loans.
+pub spec fn Trie.lent_in(self, span: Span) -> List<MarkNumber> {
+  if span.end <= @sequence.size { @sequence[span.start..span.end] } else { [] }
+}
+
+// How many of some loans have marks that begin with the subject.
+pub spec fn Trie.loans_among(self, subject: [u8], lent: [MarkNumber]) -> Int {
+  lent.count(mark => @begins(mark, subject))
+}
+
 // A fork or a leaf, and the marks below it. A leaf has one mark, and its `fork` means nothing.
 type Node { fork: Int, first_mark: Int, marks: Int }
 

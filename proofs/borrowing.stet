@@ -30,27 +30,14 @@ proof fn span_is_listed(history: History, period: Period, span: Span, end: Int) 
 
 proof fn every_subject_is_counted(history: History, period: Period, span: Span) {
   require history.is_span_of(span, period)
+
+  spec lent = history.trie.lent_in(span)
   claim every subject: Text {
-    count_in(history.entries, subject, period) == history.trie.loans_in(subject, span)
-  } by {
-    period_is_counted(history, subject, period, span, history.entries.size)
+    count_in(history.entries, subject, period) == history.trie.loans_among(subject, lent)
   }
-}
 
-proof fn own_loans_are_counted(
-  history: History,
-  subject: [u8],
-  period: Period,
-  span: Span,
-  end: Int,
-) {
-  require history.is_span_of(span, period), 0 <= end <= history.entries.size
-  decreases end
-  claim history.entries[..end].count(
-    entry => entry.is_in(subject, period) and is_own(entry.mark, subject)
-  ) == own_loans(history.trie.marks(), subject, span.start, min(end, span.end))
-
-  if end > 0 {
-    own_loans_are_counted(history, subject, period, span, end - 1)
+  claim every subject: Text {
+    history.entries.count(entry => entry.is_in(subject, period) and is_own(entry.mark, subject))
+      == history.trie.own_loans(subject, lent)
   }
 }

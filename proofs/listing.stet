@@ -17,8 +17,8 @@ spec fn Trie.first_with(self, name: [u8], mark: Size) -> Size {
   if mark >= @shelf.size or @begins(mark, name) { mark } else { @first_with(name, mark + 1) }
 }
 
-spec fn Trie.tally_for(self, name: [u8], whole: Span) -> Tally {
-  Tally { first_mark: @first_with(name, 0), loans: @loans_in(name, whole).clamp(0, whole.end) }
+spec fn Trie.tally_for(self, name: [u8], lent: [MarkNumber]) -> Tally {
+  Tally { first_mark: @first_with(name, 0), loans: @loans_among(name, lent).clamp(0, no_limit) }
 }
 
 proof fn beginnings_keep_order(a: [u8], a_name: [u8], b: [u8], b_name: [u8]) {
@@ -51,10 +51,10 @@ proof fn names_are_in_order(trie: Trie, a: Tally, b: Tally, goal: Goal) {
 
 proof fn tally_is_subdivision(trie: Trie, tally: Tally, subject: [u8], levels: Int, goal: Goal) {
   require trie.is_wanted(tally, goal), trie.is_subject(goal.top, subject)
-  require levels > 0, goal == goal_for(subject, levels, goal.top, goal.whole)
+  require levels > 0, goal == goal_for(subject, levels, goal.top, goal.lent)
 
   spec name = trie.name(tally.first_mark, goal.levels)
-  claim is_subdivision(name, subject, levels), 0 < tally.loans == trie.loans_in(name, goal.whole)
+  claim is_subdivision(name, subject, levels), 0 < tally.loans == trie.loans_among(name, goal.lent)
   claim trie.begins(tally.first_mark, subject), trie.is_deep(tally.first_mark, goal.levels)
 
   mark_has_name(trie, tally.first_mark, goal.levels)
@@ -63,28 +63,14 @@ proof fn tally_is_subdivision(trie: Trie, tally: Tally, subject: [u8], levels: I
   class_has_name(trie.shelf.marks[tally.first_mark], name, goal.levels)
 }
 
-// A narrower subject has no more loans than a wider one.
-proof fn name_is_no_busier(marks: [Text], name: [u8], subject: [u8], start: Int, end: Int) {
-  require 0 <= start <= end, subject.is_prefix_of(name)
-  decreases end
-  claim 0
-    <= loans_until(marks, name, end) - loans_until(marks, name, start)
-    <= loans_until(marks, subject, end) - loans_until(marks, subject, start)
-    <= end - start
-
-  if start < end { name_is_no_busier(marks, name, subject, start, end - 1) }
-}
-
 proof fn subdivision_has_tally(trie: Trie, name: [u8], subject: [u8], levels: Int, goal: Goal) {
-  require is_subdivision(name, subject, levels), trie.loans_in(name, goal.whole) > 0
-  require trie.is_subject(goal.top, subject), goal.whole.end <= trie.sequence.size
-  require levels > 0, goal == goal_for(subject, levels, goal.top, goal.whole)
+  require is_subdivision(name, subject, levels), trie.loans_among(name, goal.lent) > 0
+  require trie.is_subject(goal.top, subject), goal.lent.size <= no_limit
+  require levels > 0, goal == goal_for(subject, levels, goal.top, goal.lent)
 
-  spec tally = trie.tally_for(name, goal.whole)
+  spec tally = trie.tally_for(name, goal.lent)
   claim trie.is_wanted(tally, goal), trie.name(tally.first_mark, goal.levels) == name
-  claim tally.loans == trie.loans_in(name, goal.whole)
-
-  name_is_no_busier(trie.marks(), name, subject, goal.whole.start, goal.whole.end)
+  claim tally.loans == trie.loans_among(name, goal.lent)
 
   mark_has_one_name(trie, tally.first_mark, name, goal.levels)
   class_has_name(trie.shelf.marks[tally.first_mark], name, goal.levels)
@@ -133,9 +119,9 @@ proof fn tallies_are_listed(
   goal: Goal,
 ) {
   require trie.are_found(tallies, limit, goal), trie.has_names(listed, tallies, goal.levels)
-  require trie.is_subject(goal.top, subject), goal.whole.end <= trie.sequence.size
-  require levels > 0, goal == goal_for(subject, levels, goal.top, goal.whole)
-  claim trie.are_busiest(listed, subject, levels, limit, goal.whole)
+  require trie.is_subject(goal.top, subject), goal.lent.size <= no_limit
+  require levels > 0, goal == goal_for(subject, levels, goal.top, goal.lent)
+  claim trie.are_busiest(listed, subject, levels, limit, goal.lent)
   claim every j in 0..listed.size {
     every i in 0..j {
       if tallies[i].first_mark < tallies[j].first_mark {
@@ -150,44 +136,22 @@ proof fn tallies_are_listed(
 
   prove every at in 0..listed.size {
     is_subdivision(listed[at].subject, subject, levels)
-      and 0 < listed[at].loans == trie.loans_in(listed[at].subject, goal.whole)
+      and 0 < listed[at].loans == trie.loans_among(listed[at].subject, goal.lent)
   } by {
     tally_is_subdivision(trie, tallies[at], subject, levels, goal)
   }
 
   prove every name: Text {
-    if is_subdivision(name, subject, levels) and trie.loans_in(name, goal.whole) > 0 {
-      has_or_outranks(listed, limit, name, trie.loans_in(name, goal.whole))
+    if is_subdivision(name, subject, levels) and trie.loans_among(name, goal.lent) > 0 {
+      has_or_outranks(listed, limit, name, trie.loans_among(name, goal.lent))
     }
   } by {
     subdivision_has_tally(trie, name, subject, levels, goal)
   }
 }
 
-proof fn nothing_is_listed(trie: Trie, subject: [u8], levels: Int, limit: Int, span: Span) {
-  require 0 <= limit, limit == 0 or trie.loans_in(subject, span) == 0
-  claim trie.are_busiest([], subject, levels, limit, span)
-}
-
-proof fn own_loans_are_the_rest(trie: Trie, goal: Goal, subject: [u8], start: Int, end: Int) {
-  require trie.is_subject(goal.top, subject), 0 <= start <= end <= trie.sequence.size
-  require goal == goal_for(subject, 1, goal.top, goal.whole)
-  decreases end
-  claim own_loans(trie.marks(), subject, start, end) + trie.deep_loans(goal.top, goal, start, end)
-    == loans_until(trie.marks(), subject, end) - loans_until(trie.marks(), subject, start)
-
-  if start < end {
-    own_loans_are_the_rest(trie, goal, subject, start, end - 1)
-    own_has_no_more_levels(trie.marks()[end - 1], subject)
-  }
-}
-
-proof fn own_loans_are_counted(marks: [Text], subject: [u8], start: Int, end: Int) {
-  require 0 <= start <= end
-  decreases end
-  claim 0
-    <= own_loans(marks, subject, start, end)
-    <= loans_until(marks, subject, end) - loans_until(marks, subject, start)
-
-  if start < end { own_loans_are_counted(marks, subject, start, end - 1) }
+proof fn own_loans_are_the_rest(trie: Trie, goal: Goal, subject: [u8]) {
+  require trie.is_subject(goal.top, subject), goal == goal_for(subject, 1, goal.top, goal.lent)
+  claim trie.own_loans(subject, goal.lent) + trie.deep_in(goal.top, goal)
+    == trie.loans_among(subject, goal.lent)
 }

@@ -14,14 +14,14 @@ spec fn Trie.begins(self, mark: Int, name: [u8]) -> Bool {
   0 <= mark < @shelf.size and name.is_prefix_of(@shelf.marks[mark].bytes)
 }
 
-// It has a subdivision's first mark, and all of its loans in the span, of which there are some.
-spec fn Trie.is_tally(self, tally: Tally, levels: Int, whole: Span) -> Bool {
+// It has a subdivision's first mark, and all of its loans, of which there are some.
+spec fn Trie.is_tally(self, tally: Tally, levels: Int, lent: [MarkNumber]) -> Bool {
   opaque
 
   name = @name(tally.first_mark, levels)
   @is_deep(tally.first_mark, levels)
     and (every earlier in 0..tally.first_mark { not @begins(earlier, name) })
-    and 0 < tally.loans == @loans_in(name, whole)
+    and 0 < tally.loans == @loans_among(name, lent)
 }
 
 // No subdivision is partly in the node and partly outside it.
@@ -54,55 +54,50 @@ spec fn Trie.reaches(self, mark: Int, goal: Goal) -> Bool {
     and (not goal.keeps_to_class or level_count(class_of(@shelf.marks[mark])) >= goal.levels)
 }
 
-// The node's loans, from `start` to `end`, that are in some subdivision.
-spec fn Trie.deep_loans(self, node: Node, goal: Goal, start: Int, end: Int) -> Int {
-  decreases end
-  claim result >= 0
-
-  if not 0 <= start < end <= @sequence.size { return 0 }
-  @deep_loans(node, goal, start, end - 1)
-    + Int(node.has(@sequence[end - 1]) and @reaches(@sequence[end - 1], goal))
-}
-
 // What a search is for.
-spec data Goal { top: Node, levels: Int, keeps_to_class: Bool, whole: Span }
+spec data Goal { top: Node, levels: Int, keeps_to_class: Bool, lent: List<MarkNumber> }
 
-spec fn goal_for(subject: [u8], levels: Int, top: Node, whole: Span) -> Goal {
+spec fn goal_for(subject: [u8], levels: Int, top: Node, lent: [MarkNumber]) -> Goal {
   keeps_to_class = not is_past_class(subject)
-  Goal { top, levels: level_count(subject) + levels, keeps_to_class, whole }
+  Goal { top, levels: level_count(subject) + levels, keeps_to_class, lent }
 }
 
+spec fn Node.share_of(self, lent: [MarkNumber]) -> Int { lent.count(mark => @has(mark)) }
+
+// The node's loans that are in some subdivision.
 spec fn Trie.deep_in(self, node: Node, goal: Goal) -> Int {
-  @deep_loans(node, goal, goal.whole.start, goal.whole.end)
+  goal.lent.count(mark => node.has(mark) and @reaches(mark, goal))
 }
 
 spec fn Trie.is_wanted(self, tally: Tally, goal: Goal) -> Bool {
-  @is_tally(tally, goal.levels, goal.whole)
+  @is_tally(tally, goal.levels, goal.lent)
     and goal.top.has(tally.first_mark)
     and @reaches(tally.first_mark, goal)
 }
 
-spec fn Trie.is_unsearched(self, branch: Branch, goal: Goal) -> Bool {
-  @is_branch(branch, goal.whole)
-    and @is_closed(branch.node, goal.levels)
-    and goal.top.first_mark <= branch.node.first_mark
-    and branch.node.first_mark + branch.node.marks <= goal.top.first_mark + goal.top.marks
+spec fn Trie.is_unsearched(self, node: Node, goal: Goal) -> Bool {
+  @has_node(node)
+    and @is_closed(node, goal.levels)
+    and goal.top.first_mark <= node.first_mark
+    and node.first_mark + node.marks <= goal.top.first_mark + goal.top.marks
 }
 
-spec fn holding(branches: [Branch], mark: Int) -> Int {
-  branches.count(branch => branch.node.has(mark))
+spec fn nodes_of<B: Searchable>(branches: [B]) -> List<Node> {
+  branches.map(branch => branch.node())
 }
 
-spec fn Trie.deep_in_all(self, branches: [Branch], goal: Goal) -> Int {
-  branches.sum(branch => @deep_in(branch.node, goal))
+spec fn holding(nodes: [Node], mark: Int) -> Int { nodes.count(node => node.has(mark)) }
+
+spec fn Trie.deep_in_all(self, nodes: [Node], goal: Goal) -> Int {
+  nodes.sum(node => @deep_in(node, goal))
 }
 
 // The shortlist accounts for every subdivision that isn't in one of the branches that are queued.
-spec fn Trie.is_searching(self, queue: [Branch], best: Shortlist, goal: Goal) -> Bool {
+spec fn Trie.is_searching(self, queue: [Node], best: Shortlist, goal: Goal) -> Bool {
   opaque
 
   goal.levels > 0
-    and (every branch in queue { @is_unsearched(branch, goal) })
+    and (every node in queue { @is_unsearched(node, goal) })
     and (every tally in best.tallies() { @is_wanted(tally, goal) })
     and (every mark: Size {
       holding(queue, mark) + best.tallies().count(kept => kept.first_mark == mark) <= 1
@@ -115,52 +110,6 @@ spec fn Trie.is_searching(self, queue: [Branch], best: Shortlist, goal: Goal) ->
     and (best.tallies().size == best.limit
       or best.tallies().sum(kept => kept.loans) + @deep_in_all(queue, goal)
         == @deep_in(goal.top, goal))
-}
-
-proof fn deep_loans_divide(trie: Trie, node: Node, goal: Goal, start: Int, end: Int) {
-  require trie.has_node(node), node.marks > 1
-  decreases end
-  claim trie.deep_loans(node, goal, start, end)
-    == trie.deep_loans(trie.side(node, false), goal, start, end)
-      + trie.deep_loans(trie.side(node, true), goal, start, end)
-
-  if 0 <= start < end { deep_loans_divide(trie, node, goal, start, end - 1) }
-}
-
-proof fn deep_loans_are_bounded(trie: Trie, node: Node, goal: Goal, start: Int, end: Int) {
-  require 0 <= start <= end <= trie.sequence.size
-  decreases end
-
-  spec (deep, all) =
-    (trie.deep_loans(node, goal, start, end), trie.rank(node, end) - trie.rank(node, start))
-  claim deep <= all
-  claim if every mark in 0..trie.shelf.size {
-    if node.has(mark) { trie.reaches(mark, goal) }
-  } {
-    deep == all
-  }
-
-  claim if every mark in 0..trie.shelf.size {
-    if node.has(mark) { not trie.reaches(mark, goal) }
-  } {
-    deep == 0
-  }
-
-  if start < end { deep_loans_are_bounded(trie, node, goal, start, end - 1) }
-}
-
-proof fn part_is_no_busier(trie: Trie, node: Node, name: [u8], start: Int, end: Int) {
-  require 0 <= start <= end <= trie.sequence.size
-  require every mark in 0..trie.shelf.size {
-    if trie.begins(mark, name) { node.has(mark) }
-  }
-
-  decreases end
-  claim 0
-    <= loans_until(trie.marks(), name, end) - loans_until(trie.marks(), name, start)
-    <= trie.rank(node, end) - trie.rank(node, start)
-
-  if start < end { part_is_no_busier(trie, node, name, start, end - 1) }
 }
 
 proof fn mark_has_name(trie: Trie, mark: Int, levels: Int) {
@@ -258,79 +207,54 @@ proof fn class_reaches_subdivision(trie: Trie, node: Node, goal: Goal) {
   prove not (goal.keeps_to_class and is_past_class(name))
 }
 
-proof fn search_starts(trie: Trie, top: Branch, best: Shortlist, goal: Goal) {
-  require goal.top == top.node, goal.levels > 0, best.tallies() == []
-  require trie.is_branch(top, goal.whole), trie.is_closed(top.node, goal.levels)
+proof fn search_starts(trie: Trie, top: Node, best: Shortlist, goal: Goal) {
+  require goal.top == top, goal.levels > 0, best.tallies() == []
+  require trie.has_node(top), trie.is_closed(top, goal.levels)
   claim trie.is_searching([top], best, goal)
 }
 
 // What's known of the branch at the head of the queue, and of the queue without it.
-proof fn head_of_queue(trie: Trie, branch: Branch, rest: [Branch], best: Shortlist, goal: Goal) {
-  require trie.is_searching([branch] + rest, best, goal)
+proof fn head_of_queue(trie: Trie, node: Node, rest: [Node], best: Shortlist, goal: Goal) {
+  require trie.is_searching([node] + rest, best, goal)
   claim goal.levels > 0,
-    trie.is_unsearched(branch, goal),
+    trie.is_unsearched(node, goal),
     every other in rest { trie.is_unsearched(other, goal) }
   claim every mark: Size {
-    holding([branch] + rest, mark) == Int(branch.node.has(mark)) + holding(rest, mark)
+    holding([node] + rest, mark) == Int(node.has(mark)) + holding(rest, mark)
   }
 
-  claim trie.deep_in_all([branch] + rest, goal)
-    == trie.deep_in(branch.node, goal) + trie.deep_in_all(rest, goal)
+  claim trie.deep_in_all([node] + rest, goal)
+    == trie.deep_in(node, goal) + trie.deep_in_all(rest, goal)
 }
 
 proof fn quiet_branch_is_skipped(
   trie: Trie,
-  branch: Branch,
-  rest: [Branch],
+  node: Node,
+  rest: [Node],
   best: Shortlist,
   goal: Goal,
   least: Int,
 ) {
-  require trie.is_searching([branch] + rest, best, goal),
-    branch.span.end - branch.span.start < least
+  require trie.is_searching([node] + rest, best, goal), node.share_of(goal.lent) < least
   require best.is_least(least)
   claim trie.is_searching(rest, best, goal)
 
-  deep_loans_are_bounded(trie, branch.node, goal, goal.whole.start, goal.whole.end)
   prove every tally: Tally {
-    if trie.is_wanted(tally, goal) and branch.node.has(tally.first_mark) { 0 < tally.loans < least }
-  } by {
-    part_is_no_busier(
-      trie,
-      branch.node,
-      trie.name(tally.first_mark, goal.levels),
-      goal.whole.start,
-      goal.whole.end,
-    )
+    if trie.is_wanted(tally, goal) and node.has(tally.first_mark) { 0 < tally.loans < least }
   }
 }
 
-proof fn short_mark_is_skipped(
-  trie: Trie,
-  branch: Branch,
-  rest: [Branch],
-  best: Shortlist,
-  goal: Goal,
-) {
-  require trie.is_searching([branch] + rest, best, goal)
-  require branch.node.marks <= 1, trie.agreed_levels(branch.node) < goal.levels
+proof fn short_mark_is_skipped(trie: Trie, node: Node, rest: [Node], best: Shortlist, goal: Goal) {
+  require trie.is_searching([node] + rest, best, goal)
+  require node.marks <= 1, trie.agreed_levels(node) < goal.levels
   claim trie.is_searching(rest, best, goal)
-
-  deep_loans_are_bounded(trie, branch.node, goal, goal.whole.start, goal.whole.end)
 }
 
-proof fn short_class_is_skipped(
-  trie: Trie,
-  branch: Branch,
-  rest: [Branch],
-  best: Shortlist,
-  goal: Goal,
-) {
-  require trie.is_searching([branch] + rest, best, goal)
-  require goal.keeps_to_class, trie.ends_early(branch.node, goal.levels)
+proof fn short_class_is_skipped(trie: Trie, node: Node, rest: [Node], best: Shortlist, goal: Goal) {
+  require trie.is_searching([node] + rest, best, goal)
+  require goal.keeps_to_class, trie.ends_early(node, goal.levels)
   claim trie.is_searching(rest, best, goal)
 
-  node = branch.node
   prove every mark in 0..trie.shelf.size {
     if node.has(mark) { not trie.reaches(mark, goal) }
   } by {
@@ -343,68 +267,60 @@ proof fn short_class_is_skipped(
       )
     }
   }
-
-  deep_loans_are_bounded(trie, node, goal, goal.whole.start, goal.whole.end)
 }
 
 proof fn branch_is_tallied(
   trie: Trie,
-  branch: Branch,
-  rest: [Branch],
+  node: Node,
+  rest: [Node],
   before: Shortlist,
   after: Shortlist,
   tally: Tally,
   goal: Goal,
 ) {
-  require trie.is_searching([branch] + rest, before, goal),
-    trie.agreed_levels(branch.node) >= goal.levels
-  require not (goal.keeps_to_class and trie.ends_early(branch.node, goal.levels))
-  require tally.first_mark == branch.node.first_mark,
-    0 < tally.loans == branch.span.end - branch.span.start
+  require trie.is_searching([node] + rest, before, goal), trie.agreed_levels(node) >= goal.levels
+  require not (goal.keeps_to_class and trie.ends_early(node, goal.levels))
+  require tally.first_mark == node.first_mark, 0 < tally.loans == node.share_of(goal.lent)
   require after.was_offered(tally, before)
   claim trie.is_searching(rest, after, goal)
 
-  (node, name) = (branch.node, trie.name(tally.first_mark, goal.levels))
-  head_of_queue(trie, branch, rest, before, goal)
+  head_of_queue(trie, node, rest, before, goal)
   node_is_subdivision(trie, node, goal.levels)
   class_reaches_subdivision(trie, node, goal)
-  deep_loans_are_bounded(trie, node, goal, goal.whole.start, goal.whole.end)
-  subject_is_counted(trie, node, name, goal.whole.start)
-  prove trie.is_tally(tally, goal.levels, goal.whole)
+  prove trie.is_tally(tally, goal.levels, goal.lent)
 }
 
 proof fn branch_goes_to_the_back(
   trie: Trie,
-  branch: Branch,
-  rest: [Branch],
+  node: Node,
+  rest: [Node],
   best: Shortlist,
   goal: Goal,
 ) {
-  require trie.is_searching([branch] + rest, best, goal)
-  claim trie.is_searching(rest + [branch], best, goal)
+  require trie.is_searching([node] + rest, best, goal)
+  claim trie.is_searching(rest + [node], best, goal)
 }
 
 proof fn branch_is_split(
   trie: Trie,
-  branch: Branch,
-  left: Branch,
-  right: Branch,
-  rest: [Branch],
+  node: Node,
+  left: Node,
+  right: Node,
+  rest: [Node],
   best: Shortlist,
   goal: Goal,
 ) {
-  require trie.is_searching([branch] + rest, best, goal)
-  require branch.node.marks > 1, trie.agreed_levels(branch.node) < goal.levels
-  require trie.is_branch(left, goal.whole), left.node == trie.side(branch.node, false)
-  require trie.is_branch(right, goal.whole), right.node == trie.side(branch.node, true)
+  require trie.is_searching([node] + rest, best, goal)
+  require node.marks > 1, trie.agreed_levels(node) < goal.levels
+  require left == trie.side(node, false)
+  require right == trie.side(node, true)
   claim trie.is_searching(rest + [left, right], best, goal)
 
-  head_of_queue(trie, branch, rest, best, goal)
-  fork_has_children(trie, branch.node)
-  side_is_closed(trie, branch.node, goal.levels, false)
-  deep_loans_divide(trie, branch.node, goal, goal.whole.start, goal.whole.end)
+  head_of_queue(trie, node, rest, best, goal)
+  fork_has_children(trie, node)
+  side_is_closed(trie, node, goal.levels, false)
   prove every mark: Size {
-    holding(rest + [left, right], mark) == holding([branch] + rest, mark)
+    holding(rest + [left, right], mark) == holding([node] + rest, mark)
   }
 }
 
