@@ -48,6 +48,69 @@ pub fn History.nth_during(self, subject: Str, n: Int, season: Season) -> Loan? {
   none
 }
 
+// Divides the subject's loans in the season into its own and those of each subdivision.
+pub fn History.breakdown_during(self, subject: Str, season: Season) -> Breakdown {
+  from self
+  claim never panics
+  claim terminates
+  claim result.own + result.subdivisions.sum(found => found.loans)
+    == season_count(@entries, subject, season)
+  claim result.own
+    == @entries.count(entry => entry.is_during(subject, season) and is_own(entry.mark, subject))
+  claim every found in result.subdivisions {
+    is_subdivision(found.subject, subject, 1)
+      and 0 < found.loans == season_count(@entries, found.subject, season)
+  }
+
+  claim every name: Text {
+    if is_subdivision(name, subject, 1) and season_count(@entries, name, season) > 0 {
+      any found in result.subdivisions { found.subject == name }
+    }
+  }
+
+  claim every j in 0..result.subdivisions.size {
+    every i in 0..j {
+      result.subdivisions[i].subject.bytes.less(result.subdivisions[j].subject.bytes)
+    }
+  }
+
+  spans = @calendar.spans(season)
+  @trie.breakdown_during(subject, spans)
+}
+
+// Lists up to `limit` of the subject's subdivisions that have loans in the season, busiest first,
+// with ties in shelf order. With `levels: 2` it lists their subdivisions instead, and so on.
+pub fn History.busiest_during(
+  self,
+  subject: Str,
+  limit: Size,
+  season: Season,
+  levels: Size = 1,
+) -> List<Subdivision> {
+  from self
+  require levels >= 1
+  claim never panics
+  claim terminates
+  claim result.size <= limit
+  claim every found in result {
+    is_subdivision(found.subject, subject, levels)
+      and 0 < found.loans == season_count(@entries, found.subject, season)
+  }
+
+  claim every name: Text {
+    if is_subdivision(name, subject, levels) and season_count(@entries, name, season) > 0 {
+      has_or_outranks(result, limit, name, season_count(@entries, name, season))
+    }
+  }
+
+  claim every j in 0..result.size {
+    every i in 0..j { result[i].is_ahead_of(result[j].subject, result[j].loans) }
+  }
+
+  spans = @calendar.spans(season)
+  @trie.busiest_during(subject, spans, limit, levels)
+}
+
 // Reads back all of the season's loans in time order. It unpacks one unbroken stretch at a time.
 pub fn History.loans_during(self, season: Season) -> Loans {
   from self

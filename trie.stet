@@ -6,14 +6,14 @@
 // among a child's.
 //
 // A trie can be as deep as its marks are long, so nothing here recurses, except to share out work.
-part building, fetching, subdividing, unpacking
+part building, bundles, fetching, subdividing, unpacking
 part proofs/dealing, proofs/fetching, proofs/growing, proofs/linking, proofs/nodes
 part proofs/listing, proofs/searching, proofs/unpacking, proofs/walking
 
 import masks
 import ./bit_lists { count_until, lowest_bits, ones_grow, ones_until, word_holds }
 import ./bit_vector { BitVector, BitWriter, block_bits }
-import ./calendar { Span }
+import ./calendar { Span, are_in_order }
 import ./catalog { MarkNumber, Shelved, is_in_shelf_order, loans_below }
 import ./levels {
   class_has_name, class_is_shared, class_of, class_reaches, is_past_class, is_all_class, is_name,

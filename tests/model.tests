@@ -39,6 +39,10 @@ pub fn season_positions(entries: [Entry], subject: Str, recipe: Recipe) -> List<
   positions(entries, subject, all_time).filter(at => is_in_season(entries[at].date, recipe))
 }
 
+pub fn during(entries: [Entry], recipe: Recipe) -> List<Entry> {
+  entries.filter(entry => is_in_season(entry.date, recipe))
+}
+
 // All of a mark before the first space that comes anywhere after its first digit.
 fn class_of(mark: Str) -> Text {
   var class = "", has_digit = false

@@ -37,6 +37,11 @@ pub fn entries_in(lines: Str) -> List<Entry> {
   lines.lines().map(line => Entry { date: date(line[..10]), mark: line[11..] })
 }
 
+// Each mark is lent so many times on one day.
+pub fn lent(day_text: Str, marks: [(Str, Size)]) -> List<Entry> {
+  marks.flat_map(((mark, times)) => List.filled(times, Entry { date: date(day_text), mark }))
+}
+
 // The loans of cases 1 to 3.
 pub fn two_years() -> List<Entry> {
   entries_in("""

@@ -1,18 +1,29 @@
 // The questions that are asked of a season. The numbered cases are from "Seasons, and what rose
 // between them".
-import borrowing { History, Loan, Period, Season, all_time }
+import borrowing { History, Loan, Period, Season, Subdivision, all_time }
 import ./model
-import ./recipes { Recipe, autumn, date, entries_in, period, two_years }
+import ./recipes { Recipe, autumn, date, entries_in, lent, period, two_years }
 import ./samples { Draft, Entry, entries_of, history_of, long_list, subjects_near }
 
 fn read_back(history: History, season: Season) -> List<Int> {
   history.loans_during(season).map(loan => Int(loan.position))
 }
 
+fn pairs(subdivisions: [Subdivision]) -> List<(Text, Int)> {
+  subdivisions.map(found => (Text(found.subject), Int(found.loans)))
+}
+
+fn parts(history: History, subject: Str, season: Season) -> (Int, List<(Text, Int)>) {
+  breakdown = history.breakdown_during(subject, season)
+  (breakdown.own, pairs(breakdown.subdivisions))
+}
+
 test "case 1: every question can be asked of autumn" {
   (history, season) = (history_of(two_years()), autumn())
   expect read_back(history, season) == [0, 1, 2, 6, 7, 8]
   expect history.count_during("51", season) == 5
+  expect parts(history, "51", season) == (0, [("512", 3), ("516", 2)])
+  expect parts(history, "512", season) == (1, [("512.5", 1), ("512.7", 1)])
   expect history.nth_during("51", 2, season) == history.get(6)
   expect history.nth_during("51", 4, season) == history.get(8)
   expect history.nth_during("51", each(5, -1, Int.min_value(), Int.max_value()), season) is none
@@ -28,6 +39,7 @@ test "case 2: periods may overlap, touch, repeat and come in any order" {
   ])
   expect read_back(history, season) == [2, 3, 4, 5, 6, 7, 8]
   expect history.count_during("51", season) == 6
+  expect pairs(history.busiest_during("51", 10, season)) == [("512", 3), ("516", 3)]
 }
 
 test "case 2: nothing was borrowed in the season of no periods" {
@@ -35,6 +47,8 @@ test "case 2: nothing was borrowed in the season of no periods" {
   expect history.count_during(subject, season) == 0
   expect history.nth_during(subject, each(-1, 0, 1), season) is none
   expect read_back(history, season) == []
+  expect parts(history, subject, season) == (0, [])
+  expect history.busiest_during(subject, 10, season) == []
 }
 
 test "combining seasons keeps the first and last days that a date can have" {
@@ -44,6 +58,16 @@ test "combining seasons keeps the first and last days that a date can have" {
   expect history.count_during("", always.intersection(always)) == 3
   expect history.count_during("", always.intersection(middle)) == 1
   expect history.count_during("", middle.union(always.difference(middle))) == 3
+}
+
+test "case 5: the busiest in a season need not lead in any of its years" {
+  history = history_of(
+    lent("2025-10-01", [("510", 3), ("512", 2)])
+      + lent("2026-06-01", [("510", 5)])
+      + lent("2026-10-01", [("516", 3), ("512", 2)])
+  )
+  expect pairs(history.busiest_during("51", 1, autumn())) == [("512", 4)]
+  expect pairs(history.busiest_during("51", 3, autumn())) == [("512", 4), ("510", 3), ("516", 3)]
 }
 
 test "case 8: a season may have 50,000 periods" {
@@ -62,6 +86,8 @@ test "case 8: a season may have 50,000 periods" {
 
   expect history.count_during("51", season) == 50_000
   expect history.nth_during("51", 49_999, season)?.position == 99_998
+  expect pairs(history.busiest_during("51", 10, season))
+    == [("510", 16_667), ("516", 16_667), ("512", 16_666)]
   expect read_back(history, season) == List.filled_by(50_000, n => 2 * n)
 }
 
@@ -89,4 +115,37 @@ test "a season's answers agree with a plain list" (drafts: List<Draft>, recipe: 
 
 test "a season's answers agree with a long list" (seed: u16, recipe: Recipe) {
   expect_same_answers(long_list(seed, 200), recipe)
+}
+
+type Limit = Int where 0 <= it <= 6
+type Levels = Int where 1 <= it <= 3
+
+fn expect_same_lists(entries: [Entry], recipe: Recipe, limit: Limit, levels: Levels) {
+  (history, season, kept) = (history_of(entries), recipe.season(), model.during(entries, recipe))
+  for subject in subjects_near(entries) {
+    expect parts(history, subject, season)
+      == (model.own_loans(kept, subject, all_time), model.subdivisions(kept, subject, all_time, 1))
+
+    all = model.subdivisions(kept, subject, all_time, levels)
+    expect pairs(history.busiest_during(subject, limit, season, levels))
+      == all.sorted_by(((_, loans)) => -loans).first_items(limit)
+  }
+}
+
+test "a season's subdivisions agree with a plain list" (
+  drafts: List<Draft>,
+  recipe: Recipe,
+  limit: Limit,
+  levels: Levels,
+) {
+  expect_same_lists(entries_of(drafts), recipe, limit, levels)
+}
+
+test "a season's subdivisions agree with a long list" (
+  seed: u16,
+  recipe: Recipe,
+  limit: Limit,
+  levels: Levels,
+) {
+  expect_same_lists(long_list(seed, 200), recipe, limit, levels)
 }

@@ -1,0 +1,125 @@
+// Follows all of a season's spans down the tree together. A subdivision may lead the season without
+// leading in any one span, so a search has to see their total at each node.
+part of trie
+
+// The places of a node's loans in one span of the list.
+type Strand { span: Span, whole: ProofOnly<Span> }
+
+// Those of a season. A span that has no loans at a node is dropped there, so a quiet branch is
+// cheap however many spans the season has.
+type Strands { list: List<Strand> = [], loans: Size = 0 }
+
+type Bundle { node: Node, strands: Strands }
+
+// The marks of some spans' loans.
+pub spec fn Trie.lent_during(self, spans: [Span]) -> List<MarkNumber> {
+  spans.flat_map(span => @lent_in(span))
+}
+
+pub fn Trie.breakdown_during(self, subject: Str, spans: [Span]) -> Breakdown {
+  from self
+  proved require are_in_order(spans, @sequence.size)
+  claim never panics
+  claim @is_breakdown(result, subject, @lent_during(spans))
+
+  top = @find_bundle(subject, spans) else return Breakdown { own: 0, subdivisions: [] }
+  @breakdown_of(top, subject, proof_only(@lent_during(spans)))
+}
+
+pub fn Trie.busiest_during(
+  self,
+  subject: Str,
+  spans: [Span],
+  limit: Size,
+  levels: Size,
+) -> List<Subdivision> {
+  from self
+  proved require are_in_order(spans, @sequence.size), levels > 0
+  claim never panics
+  claim @are_busiest(result, subject, levels, limit, @lent_during(spans)), is_ranked(result)
+
+  if limit == 0 { return [] }
+  top = @find_bundle(subject, spans) else return []
+  @busiest_of(top, subject, limit, levels, proof_only(@lent_during(spans)))
+}
+
+// Returns the bundle whose marks are exactly those that begin with the subject. It's only none if
+// the spans have no loans of it.
+fn Trie.find_bundle(self, subject: Str, spans: [Span]) -> Bundle? {
+  spec lent = @lent_during(spans)
+
+  proved require are_in_order(spans, @sequence.size)
+  claim never panics
+  claim if result is some(found) {
+    found.follows(self, lent) and @is_subject(found.node, subject)
+  } else {
+    @loans_among(subject, lent) == 0
+  }
+
+  target = @scout(subject, try spans.first())
+  if not @shelf.bytes(target.first_mark).starts_with(subject) { return none }
+
+  var bundle = Bundle { node: root_of(@shelf), strands: strands_at_root(spans) }
+  while bundle.node.marks > target.marks {
+    decreases bundle.node.marks
+
+    (left, right) = bundle.children(self, proof_only(lent))
+    bundle = if target.first_mark >= right.node.first_mark { right } else { left }
+  }
+
+  bundle
+}
+
+fn strands_at_root(spans: [Span]) -> Strands {
+  var strands = Strands {}
+  strands.list.reserve_exact(spans.size)
+  for span in spans { strands.add(span, proof_only(span)) }
+  strands
+}
+
+inline fn Strands.add(edit self, span: Span, whole: ProofOnly<Span>) {
+  if span.size() == 0 { return }
+  @list.push(Strand { span, whole })
+  @loans += span.size()
+}
+
+// Divides a fork's strands between its two sides.
+fn Trie.split(self, node: Node, strands: Strands) -> (Strands, Strands) {
+  var left = Strands {}, right = Strands {}
+  left.list.reserve_exact(strands.list.size)
+  right.list.reserve_exact(strands.list.size)
+  for strand in strands.list {
+    sides = @children(Branch { node, span: strand.span }, strand.whole)
+    left.add(sides.0.span, strand.whole)
+    right.add(sides.1.span, strand.whole)
+  }
+
+  (left, right)
+}
+
+Bundle is Searchable {
+  inline fn node(self) -> Node { @node }
+
+  inline fn loans(self) -> Size { @strands.loans }
+
+  fn children(self, trie: Trie, _lent: ProofOnly<List<MarkNumber>>) -> (Bundle, Bundle) {
+    (left, right) = trie.split(@node, @strands)
+    left_marks = trie.left_marks(@node.fork)
+    (
+      Bundle { node: @node.child(left_marks, false), strands: left },
+      Bundle { node: @node.child(left_marks, true), strands: right },
+    )
+  }
+
+  fn prefetch_bits(self, trie: Trie) {
+    for strand in @strands.list { trie.prefetch_span(@node, strand.span) }
+  }
+
+  spec fn follows(self, trie: Trie, lent: [MarkNumber]) -> Bool {
+    trie.has_node(@node)
+      and (every strand in @strands.list {
+        trie.is_branch(Branch { node: @node, span: strand.span }, strand.whole)
+      })
+      and @strands.loans == @node.share_of(lent)
+  }
+}
