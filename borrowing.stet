@@ -12,7 +12,7 @@ import ./calendar { Calendar, Span, positions_in }
 import ./catalog { Catalog, MarkNumber, different }
 import ./levels { is_own, is_subdivision }
 import ./season as seasons
-import ./trie { Trie, has_or_outranks, loans_until }
+import ./trie { Trie, has_or_outgains, has_or_outranks, loans_until }
 
 // A loan and its position in the whole list. The mark is borrowed from the History.
 pub data Loan { position: Size, date: Date, mark: Str }
@@ -22,6 +22,7 @@ pub type MonthDay = seasons.MonthDay
 pub type NoSuchDay = seasons.NoSuchDay
 pub type Subdivision = trie.Subdivision
 pub type Breakdown = trie.Breakdown
+pub type Riser = trie.Riser
 
 // The days from `first` to `last`, including both.
 pub data Period { first: Date, last: Date } where first <= last

@@ -9,7 +9,8 @@ type Strand { span: Span, whole: ProofOnly<Span> }
 // cheap however many spans the season has.
 type Strands { list: List<Strand> = [], loans: Size = 0 }
 
-type Bundle { node: Node, strands: Strands }
+// Only a search for risers has a baseline, which is its first season.
+type Bundle { node: Node, strands: Strands, baseline: Strands }
 
 // The marks of some spans' loans.
 pub spec fn Trie.lent_during(self, spans: [Span]) -> List<MarkNumber> {
@@ -22,7 +23,7 @@ pub fn Trie.breakdown_during(self, subject: Str, spans: [Span]) -> Breakdown {
   claim never panics
   claim @is_breakdown(result, subject, @lent_during(spans))
 
-  top = @find_bundle(subject, spans) else return Breakdown { own: 0, subdivisions: [] }
+  top = @find_bundle(subject, spans, []) else return Breakdown { own: 0, subdivisions: [] }
   @breakdown_of(top, subject, proof_only(@lent_during(spans)))
 }
 
@@ -36,34 +37,39 @@ pub fn Trie.busiest_during(
   from self
   proved require are_in_order(spans, @sequence.size), levels > 0
   claim never panics
-  claim @are_busiest(result, subject, levels, limit, @lent_during(spans)), is_ranked(result)
+  claim @are_busiest(result, subject, levels, limit, only(@lent_during(spans))), is_ranked(result)
 
   if limit == 0 { return [] }
-  top = @find_bundle(subject, spans) else return []
-  @busiest_of(top, subject, limit, levels, proof_only(@lent_during(spans)))
+  top = @find_bundle(subject, spans, []) else return []
+  @leaders(top, subject, limit, levels, proof_only(only(@lent_during(spans)))).0
 }
 
 // Returns the bundle whose marks are exactly those that begin with the subject. It's only none if
 // the spans have no loans of it.
-fn Trie.find_bundle(self, subject: Str, spans: [Span]) -> Bundle? {
-  spec lent = @lent_during(spans)
+fn Trie.find_bundle(self, subject: Str, spans: [Span], baseline: [Span]) -> Bundle? {
+  spec asked = Asked { lent: @lent_during(spans), baseline: @lent_during(baseline) }
 
-  proved require are_in_order(spans, @sequence.size)
+  proved require are_in_order(spans, @sequence.size), are_in_order(baseline, @sequence.size)
   claim never panics
   claim if result is some(found) {
-    found.follows(self, lent) and @is_subject(found.node, subject)
+    found.follows(self, asked) and @is_subject(found.node, subject)
   } else {
-    @loans_among(subject, lent) == 0
+    @loans_among(subject, asked.lent) == 0
   }
 
   target = @scout(subject, try spans.first())
   if not @shelf.bytes(target.first_mark).starts_with(subject) { return none }
 
-  var bundle = Bundle { node: root_of(@shelf), strands: strands_at_root(spans) }
+  var bundle = Bundle {
+    node: root_of(@shelf),
+    strands: strands_at_root(spans),
+    baseline: strands_at_root(baseline),
+  }
+
   while bundle.node.marks > target.marks {
     decreases bundle.node.marks
 
-    (left, right) = bundle.children(self, proof_only(lent))
+    (left, right) = bundle.children(self, proof_only(asked))
     bundle = if target.first_mark >= right.node.first_mark { right } else { left }
   }
 
@@ -102,24 +108,32 @@ Bundle is Searchable {
 
   inline fn loans(self) -> Size { @strands.loans }
 
-  fn children(self, trie: Trie, _lent: ProofOnly<List<MarkNumber>>) -> (Bundle, Bundle) {
+  inline fn baseline(self) -> Size { @baseline.loans }
+
+  fn children(self, trie: Trie, _asked: ProofOnly<Asked>) -> (Bundle, Bundle) {
     (left, right) = trie.split(@node, @strands)
+    (left_baseline, right_baseline) = trie.split(@node, @baseline)
     left_marks = trie.left_marks(@node.fork)
     (
-      Bundle { node: @node.child(left_marks, false), strands: left },
-      Bundle { node: @node.child(left_marks, true), strands: right },
+      Bundle { node: @node.child(left_marks, false), strands: left, baseline: left_baseline },
+      Bundle { node: @node.child(left_marks, true), strands: right, baseline: right_baseline },
     )
   }
 
   fn prefetch_bits(self, trie: Trie) {
     for strand in @strands.list { trie.prefetch_span(@node, strand.span) }
+    for strand in @baseline.list { trie.prefetch_span(@node, strand.span) }
   }
 
-  spec fn follows(self, trie: Trie, lent: [MarkNumber]) -> Bool {
+  spec fn follows(self, trie: Trie, asked: Asked) -> Bool {
     trie.has_node(@node)
-      and (every strand in @strands.list {
-        trie.is_branch(Branch { node: @node, span: strand.span }, strand.whole)
-      })
-      and @strands.loans == @node.share_of(lent)
+      and trie.are_strands(@strands, @node, asked.lent)
+      and trie.are_strands(@baseline, @node, asked.baseline)
+  }
+}
+
+spec fn Trie.are_strands(self, strands: Strands, node: Node, lent: [MarkNumber]) -> Bool {
+  strands.loans == node.share_of(lent) and every strand in strands.list {
+    @is_branch(Branch { node, span: strand.span }, strand.whole)
   }
 }

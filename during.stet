@@ -111,6 +111,45 @@ pub fn History.busiest_during(
   @trie.busiest_during(subject, spans, limit, levels)
 }
 
+// Lists up to `limit` of the subject's subdivisions that have more loans in the second season than
+// in the first, with the greatest gain first and ties in shelf order. `levels` is as for `busiest`.
+//
+// A gain is a plain number of loans, so seasons of different lengths aren't evened out.
+pub fn History.risers(
+  self,
+  subject: Str,
+  first: Season,
+  second: Season,
+  limit: Size,
+  levels: Size = 1,
+) -> List<Riser> {
+  from self
+  require levels >= 1
+  claim never panics
+  claim terminates
+  claim result.size <= limit
+  claim every found in result {
+    is_subdivision(found.subject, subject, levels)
+      and found.first == season_count(@entries, found.subject, first)
+      and found.second == season_count(@entries, found.subject, second)
+      and found.first < found.second
+  }
+
+  claim every name: Text {
+    gain = season_count(@entries, name, second) - season_count(@entries, name, first)
+    if is_subdivision(name, subject, levels) and gain > 0 {
+      has_or_outgains(result, limit, name, gain)
+    }
+  }
+
+  claim every j in 0..result.size {
+    every i in 0..j { result[i].is_ahead_of(result[j].subject, result[j].gain()) }
+  }
+
+  (first_spans, second_spans) = (@calendar.spans(first), @calendar.spans(second))
+  @trie.risers(subject, first_spans, second_spans, limit, levels)
+}
+
 // Reads back all of the season's loans in time order. It unpacks one unbroken stretch at a time.
 pub fn History.loans_during(self, season: Season) -> Loans {
   from self

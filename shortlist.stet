@@ -1,7 +1,8 @@
 // Keeps the busiest few of the subdivisions that it's offered.
 
-// A subdivision that hasn't been named yet.
-pub data Tally { first_mark: Size, loans: Size }
+// A subdivision that hasn't been named yet. A riser's `loans` are those beyond its `baseline`,
+// which is what it had in the first season. In any other list that's 0.
+pub data Tally { first_mark: Size, loans: Size, baseline: Size }
 
 // The tallies only go into a heap once there are `limit` of them, since until then all are kept.
 pub type Shortlist { pub readonly limit: Size, filling: List<Tally>, best: Heap<Tally> }

@@ -26,23 +26,33 @@ pub spec fn has_or_outranks(listed: [Subdivision], limit: Int, name: Text, loans
     or (listed.size == limit and every found in listed { found.is_ahead_of(name, loans) })
 }
 
-// These are the subject's busiest subdivisions among some loans, in any order.
+// The loans that a question is about. Risers are ranked by how many more of those they have than of
+// the baseline's, and the busiest are the risers from an empty baseline.
+pub spec data Asked { lent: List<MarkNumber>, baseline: List<MarkNumber> }
+
+pub spec fn only(lent: [MarkNumber]) -> Asked { Asked { lent, baseline: [] } }
+
+pub spec fn Trie.gain(self, name: [u8], asked: Asked) -> Int {
+  @loans_among(name, asked.lent) - @loans_among(name, asked.baseline)
+}
+
+// These are the subject's subdivisions that gained most, each with its gain, in any order.
 pub spec fn Trie.are_busiest(
   self,
   listed: [Subdivision],
   subject: [u8],
   levels: Int,
   limit: Int,
-  lent: [MarkNumber],
+  asked: Asked,
 ) -> Bool {
   listed.size <= limit
     and (every found in listed {
       is_subdivision(found.subject, subject, levels)
-        and 0 < found.loans == @loans_among(found.subject, lent)
+        and 0 < found.loans == @gain(found.subject, asked)
     })
     and every name: Text {
-      if is_subdivision(name, subject, levels) and @loans_among(name, lent) > 0 {
-        has_or_outranks(listed, limit, name, @loans_among(name, lent))
+      if is_subdivision(name, subject, levels) and @gain(name, asked) > 0 {
+        has_or_outranks(listed, limit, name, @gain(name, asked))
       }
     }
 }
@@ -58,7 +68,7 @@ pub spec fn Trie.is_breakdown(self, parts: Breakdown, subject: [u8], lent: [Mark
   listed = parts.subdivisions
   parts.own == @own_loans(subject, lent)
     and parts.own + listed.sum(found => found.loans) == @loans_among(subject, lent)
-    and @are_busiest(listed, subject, 1, no_limit, lent)
+    and @are_busiest(listed, subject, 1, no_limit, only(lent))
     and listed.size < no_limit
     and every j in 0..listed.size {
       every i in 0..j { listed[i].subject.bytes.less(listed[j].subject.bytes) }
@@ -74,13 +84,14 @@ pub spec fn Trie.own_loans(self, subject: [u8], lent: [MarkNumber]) -> Int {
 trait Searchable: Copy + Owned {
   node(self) -> Node
   loans(self) -> Size
-  children(self, trie: Trie, lent: ProofOnly<List<MarkNumber>>) -> (Self, Self)
+  baseline(self) -> Size
+  children(self, trie: Trie, asked: ProofOnly<Asked>) -> (Self, Self)
 
   // Starts loading the bits that `children` will count.
   prefetch_bits(self, trie: Trie)
 
   // It has the node's share of these loans.
-  spec follows(self, trie: Trie, lent: [MarkNumber]) -> Bool
+  spec follows(self, trie: Trie, asked: Asked) -> Bool
 }
 
 // A branch, and the span of the list that it came from.
@@ -91,19 +102,17 @@ PeriodBranch is Searchable {
 
   inline fn loans(self) -> Size { @branch.span.size() }
 
-  inline fn children(
-    self,
-    trie: Trie,
-    _lent: ProofOnly<List<MarkNumber>>,
-  ) -> (PeriodBranch, PeriodBranch) {
+  inline fn baseline(self) -> Size { 0 }
+
+  inline fn children(self, trie: Trie, _asked: ProofOnly<Asked>) -> (PeriodBranch, PeriodBranch) {
     (left, right) = trie.children(@branch, @whole)
     (PeriodBranch { branch: left, whole: @whole }, PeriodBranch { branch: right, whole: @whole })
   }
 
   inline fn prefetch_bits(self, trie: Trie) { trie.prefetch_span(@branch.node, @branch.span) }
 
-  spec fn follows(self, trie: Trie, lent: [MarkNumber]) -> Bool {
-    trie.is_branch(@branch, @whole) and lent == trie.lent_in(@whole)
+  spec fn follows(self, trie: Trie, asked: Asked) -> Bool {
+    trie.is_branch(@branch, @whole) and asked == only(trie.lent_in(@whole))
   }
 }
 
@@ -132,13 +141,13 @@ pub fn Trie.busiest(
   from self
   proved require span.end <= @sequence.size, levels > 0
   claim never panics
-  claim @are_busiest(result, subject, levels, limit, @lent_in(span)), is_ranked(result)
+  claim @are_busiest(result, subject, levels, limit, only(@lent_in(span))), is_ranked(result)
 
   if limit == 0 { return [] }
   branch = @find(subject, span) else return []
   @scout_below(branch, levels_in(subject) + levels)
   top = PeriodBranch { branch, whole: proof_only(span) }
-  @busiest_of(top, subject, limit, levels, proof_only(@lent_in(span)))
+  @leaders(top, subject, limit, levels, proof_only(only(@lent_in(span)))).0
 }
 
 inline fn Trie.breakdown_of<B: Searchable>(
@@ -148,13 +157,14 @@ inline fn Trie.breakdown_of<B: Searchable>(
   lent: ProofOnly<List<MarkNumber>>,
 ) -> Breakdown {
   from self
-  proved require top.follows(self, lent), @is_subject(top.node(), subject)
+  proved require top.follows(self, only(lent)), @is_subject(top.node(), subject)
   claim never panics
   claim @is_breakdown(result, subject, lent)
 
-  spec goal = goal_for(subject, 1, top.node(), lent)
+  spec goal = goal_for(subject, 1, top.node(), only(lent))
   proof subject_is_closed(self, top.node(), subject, level_count(subject) + 1)
-  best = @search(top, levels_in(subject) + 1, is_all_class(subject), no_limit, lent)
+  best =
+    @search(top, levels_in(subject) + 1, is_all_class(subject), no_limit, proof_only(only(lent)))
   spec found = best
   var tallies = best.into_list()
   tallies.sort_by(tally => tally.first_mark)
@@ -173,22 +183,27 @@ inline fn Trie.breakdown_of<B: Searchable>(
   Breakdown { own, subdivisions }
 }
 
-inline fn Trie.busiest_of<B: Searchable>(
+// Lists the subdivisions that gained most, in order, and then the tally that each came from.
+inline fn Trie.leaders<B: Searchable>(
   self,
   top: B,
   subject: Str,
   limit: Size,
   levels: Size,
-  lent: ProofOnly<List<MarkNumber>>,
-) -> List<Subdivision> {
+  asked: ProofOnly<Asked>,
+) -> (List<Subdivision>, List<Tally>) {
   from self
-  proved require top.follows(self, lent), @is_subject(top.node(), subject), limit > 0, levels > 0
+  proved require top.follows(self, asked), @is_subject(top.node(), subject), limit > 0, levels > 0
   claim never panics
-  claim @are_busiest(result, subject, levels, limit, lent), is_ranked(result)
+  claim @are_busiest(result.0, subject, levels, limit, asked), is_ranked(result.0)
+  claim result.1.size == result.0.size
+  claim every at, found in result.0 {
+    result.1[at].baseline == @loans_among(found.subject, asked.baseline)
+  }
 
-  spec goal = goal_for(subject, levels, top.node(), lent)
+  spec goal = goal_for(subject, levels, top.node(), asked)
   proof subject_is_closed(self, top.node(), subject, level_count(subject) + levels)
-  best = @search(top, levels_in(subject) + levels, is_all_class(subject), limit, lent)
+  best = @search(top, levels_in(subject) + levels, is_all_class(subject), limit, asked)
   spec found = best
   var tallies = best.into_list()
   tallies.sort_by(tally => (-tally.loans, tally.first_mark))
@@ -197,13 +212,14 @@ inline fn Trie.busiest_of<B: Searchable>(
   listed = @named(tallies, subject, levels)
 
   proof tallies_are_listed(self, tallies, listed, subject, levels, limit, goal)
-  listed
+  (listed, tallies)
 }
 
 // Finds the busiest subdivisions in a branch whose names have this many levels. The first node on
 // the way down whose marks agree on that many holds all of a subdivision's loans. No part of a
-// branch can be busier than the whole, so one that's too quiet for the list is never opened. Nor,
-// if the search keeps to the class, is one whose class has ended with too few levels.
+// branch can gain more than the whole has loans, so one that's too quiet for the list is never
+// opened. Nor, if the search keeps to the class, is one whose class has ended with too few levels.
+// A branch's own gain says nothing of its parts', since one may have risen while another fell.
 //
 // It goes across the tree a row at a time, so that a whole row's bits are loaded together. Busy
 // subjects are near the root, so they also tend to be found first.
@@ -213,11 +229,11 @@ inline fn Trie.search<B: Searchable>(
   levels: Int,
   keeps_to_class: Bool,
   limit: Size,
-  lent: ProofOnly<List<MarkNumber>>,
+  asked: ProofOnly<Asked>,
 ) -> Shortlist {
-  spec goal = Goal { top: top.node(), levels, keeps_to_class, lent }
+  spec goal = Goal { top: top.node(), levels, keeps_to_class, asked }
 
-  proved require top.follows(self, lent), @is_closed(top.node(), levels), levels > 0, limit > 0
+  proved require top.follows(self, asked), @is_closed(top.node(), levels), levels > 0, limit > 0
   claim never panics
   claim @is_searching([], result, goal), result.limit == limit
 
@@ -231,7 +247,7 @@ inline fn Trie.search<B: Searchable>(
     invariant @is_searching(nodes_of(row), best, goal) and splitting.size == 0
     invariant best.is_least(least) and best.limit == limit
     invariant every branch in row {
-      branch.follows(self, lent) and 0 < branch.node().marks <= widest
+      branch.follows(self, asked) and 0 < branch.node().marks <= widest
     }
 
     decreases widest
@@ -240,7 +256,7 @@ inline fn Trie.search<B: Searchable>(
       invariant @is_searching(nodes_of(row)[at..] + nodes_of(splitting), best, goal)
       invariant best.is_least(least) and best.limit == limit
       invariant every fork in splitting {
-        fork.follows(self, lent)
+        fork.follows(self, asked)
           and 1 < fork.node().marks <= widest
           and @agreed_levels(fork.node()) < levels
       }
@@ -260,8 +276,10 @@ inline fn Trie.search<B: Searchable>(
       }
 
       if @levels_of(node) >= levels {
+        baseline = branch.baseline()
+        if branch.loans() <= baseline { continue }
         @shelf.prefetch_row(node.first_mark)
-        tally = Tally { first_mark: node.first_mark, loans: branch.loans() }
+        tally = Tally { first_mark: node.first_mark, loans: branch.loans() - baseline, baseline }
         best.offer(tally)
         proof branch_is_tallied(self, node, rest, before, best, tally, goal)
         least = best.least()
@@ -280,7 +298,7 @@ inline fn Trie.search<B: Searchable>(
     for at, branch in splitting {
       invariant @is_searching(nodes_of(splitting)[at..] + nodes_of(row), best, goal)
       invariant every child in row {
-        child.follows(self, lent) and 0 < child.node().marks < widest
+        child.follows(self, asked) and 0 < child.node().marks < widest
       }
 
       spec (node, rest) = (branch.node(), nodes_of(splitting)[at + 1..] + nodes_of(row))
@@ -292,7 +310,7 @@ inline fn Trie.search<B: Searchable>(
       }
 
       proof fork_has_children(self, node)
-      (left, right) = branch.children(self, lent)
+      (left, right) = branch.children(self, asked)
       spec sides = [left.node(), right.node()]
       proof branch_is_split(self, node, left.node(), right.node(), rest, best, goal)
       row.push(left)

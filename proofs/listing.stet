@@ -17,8 +17,12 @@ spec fn Trie.first_with(self, name: [u8], mark: Size) -> Size {
   if mark >= @shelf.size or @begins(mark, name) { mark } else { @first_with(name, mark + 1) }
 }
 
-spec fn Trie.tally_for(self, name: [u8], lent: [MarkNumber]) -> Tally {
-  Tally { first_mark: @first_with(name, 0), loans: @loans_among(name, lent).clamp(0, no_limit) }
+spec fn Trie.tally_for(self, name: [u8], asked: Asked) -> Tally {
+  Tally {
+    first_mark: @first_with(name, 0),
+    loans: @gain(name, asked).clamp(0, no_limit),
+    baseline: @loans_among(name, asked.baseline).clamp(0, no_limit),
+  }
 }
 
 proof fn beginnings_keep_order(a: [u8], a_name: [u8], b: [u8], b_name: [u8]) {
@@ -51,10 +55,10 @@ proof fn names_are_in_order(trie: Trie, a: Tally, b: Tally, goal: Goal) {
 
 proof fn tally_is_subdivision(trie: Trie, tally: Tally, subject: [u8], levels: Int, goal: Goal) {
   require trie.is_wanted(tally, goal), trie.is_subject(goal.top, subject)
-  require levels > 0, goal == goal_for(subject, levels, goal.top, goal.lent)
+  require levels > 0, goal == goal_for(subject, levels, goal.top, goal.asked)
 
   spec name = trie.name(tally.first_mark, goal.levels)
-  claim is_subdivision(name, subject, levels), 0 < tally.loans == trie.loans_among(name, goal.lent)
+  claim is_subdivision(name, subject, levels), 0 < tally.loans == trie.gain(name, goal.asked)
   claim trie.begins(tally.first_mark, subject), trie.is_deep(tally.first_mark, goal.levels)
 
   mark_has_name(trie, tally.first_mark, goal.levels)
@@ -64,13 +68,13 @@ proof fn tally_is_subdivision(trie: Trie, tally: Tally, subject: [u8], levels: I
 }
 
 proof fn subdivision_has_tally(trie: Trie, name: [u8], subject: [u8], levels: Int, goal: Goal) {
-  require is_subdivision(name, subject, levels), trie.loans_among(name, goal.lent) > 0
-  require trie.is_subject(goal.top, subject), goal.lent.size <= no_limit
-  require levels > 0, goal == goal_for(subject, levels, goal.top, goal.lent)
+  require is_subdivision(name, subject, levels), trie.gain(name, goal.asked) > 0
+  require trie.is_subject(goal.top, subject), goal.asked.lent.size <= no_limit
+  require levels > 0, goal == goal_for(subject, levels, goal.top, goal.asked)
 
-  spec tally = trie.tally_for(name, goal.lent)
+  spec tally = trie.tally_for(name, goal.asked)
   claim trie.is_wanted(tally, goal), trie.name(tally.first_mark, goal.levels) == name
-  claim tally.loans == trie.loans_among(name, goal.lent)
+  claim tally.loans == trie.gain(name, goal.asked)
 
   mark_has_one_name(trie, tally.first_mark, name, goal.levels)
   class_has_name(trie.shelf.marks[tally.first_mark], name, goal.levels)
@@ -89,7 +93,9 @@ spec fn Trie.are_found(self, tallies: [Tally], limit: Int, goal: Goal) -> Bool {
           or (tallies.size == limit and every kept in tallies { not is_behind(kept, tally) })
       }
     })
-    and (tallies.size == limit or tallies.sum(tally => tally.loans) == @deep_in(goal.top, goal))
+    and (tallies.size == limit
+      or goal.asked.baseline != []
+      or tallies.sum(tally => tally.loans) == @deep_in(goal.top, goal))
 }
 
 proof fn counted_twice(tallies: [Tally], i: Int, j: Int, mark: Size) {
@@ -119,9 +125,9 @@ proof fn tallies_are_listed(
   goal: Goal,
 ) {
   require trie.are_found(tallies, limit, goal), trie.has_names(listed, tallies, goal.levels)
-  require trie.is_subject(goal.top, subject), goal.lent.size <= no_limit
-  require levels > 0, goal == goal_for(subject, levels, goal.top, goal.lent)
-  claim trie.are_busiest(listed, subject, levels, limit, goal.lent)
+  require trie.is_subject(goal.top, subject), goal.asked.lent.size <= no_limit
+  require levels > 0, goal == goal_for(subject, levels, goal.top, goal.asked)
+  claim trie.are_busiest(listed, subject, levels, limit, goal.asked)
   claim every j in 0..listed.size {
     every i in 0..j {
       if tallies[i].first_mark < tallies[j].first_mark {
@@ -136,14 +142,14 @@ proof fn tallies_are_listed(
 
   prove every at in 0..listed.size {
     is_subdivision(listed[at].subject, subject, levels)
-      and 0 < listed[at].loans == trie.loans_among(listed[at].subject, goal.lent)
+      and 0 < listed[at].loans == trie.gain(listed[at].subject, goal.asked)
   } by {
     tally_is_subdivision(trie, tallies[at], subject, levels, goal)
   }
 
   prove every name: Text {
-    if is_subdivision(name, subject, levels) and trie.loans_among(name, goal.lent) > 0 {
-      has_or_outranks(listed, limit, name, trie.loans_among(name, goal.lent))
+    if is_subdivision(name, subject, levels) and trie.gain(name, goal.asked) > 0 {
+      has_or_outranks(listed, limit, name, trie.gain(name, goal.asked))
     }
   } by {
     subdivision_has_tally(trie, name, subject, levels, goal)
@@ -151,7 +157,7 @@ proof fn tallies_are_listed(
 }
 
 proof fn own_loans_are_the_rest(trie: Trie, goal: Goal, subject: [u8]) {
-  require trie.is_subject(goal.top, subject), goal == goal_for(subject, 1, goal.top, goal.lent)
-  claim trie.own_loans(subject, goal.lent) + trie.deep_in(goal.top, goal)
-    == trie.loans_among(subject, goal.lent)
+  require trie.is_subject(goal.top, subject), goal == goal_for(subject, 1, goal.top, goal.asked)
+  claim trie.own_loans(subject, goal.asked.lent) + trie.deep_in(goal.top, goal)
+    == trie.loans_among(subject, goal.asked.lent)
 }

@@ -14,14 +14,15 @@ spec fn Trie.begins(self, mark: Int, name: [u8]) -> Bool {
   0 <= mark < @shelf.size and name.is_prefix_of(@shelf.marks[mark].bytes)
 }
 
-// It has a subdivision's first mark, and all of its loans, of which there are some.
-spec fn Trie.is_tally(self, tally: Tally, levels: Int, lent: [MarkNumber]) -> Bool {
+// It has a subdivision's first mark, its baseline, and its gain, of which there's some.
+spec fn Trie.is_tally(self, tally: Tally, levels: Int, asked: Asked) -> Bool {
   opaque
 
   name = @name(tally.first_mark, levels)
   @is_deep(tally.first_mark, levels)
     and (every earlier in 0..tally.first_mark { not @begins(earlier, name) })
-    and 0 < tally.loans == @loans_among(name, lent)
+    and 0 < tally.loans == @gain(name, asked)
+    and tally.baseline == @loans_among(name, asked.baseline)
 }
 
 // No subdivision is partly in the node and partly outside it.
@@ -55,22 +56,22 @@ spec fn Trie.reaches(self, mark: Int, goal: Goal) -> Bool {
 }
 
 // What a search is for.
-spec data Goal { top: Node, levels: Int, keeps_to_class: Bool, lent: List<MarkNumber> }
+spec data Goal { top: Node, levels: Int, keeps_to_class: Bool, asked: Asked }
 
-spec fn goal_for(subject: [u8], levels: Int, top: Node, lent: [MarkNumber]) -> Goal {
+spec fn goal_for(subject: [u8], levels: Int, top: Node, asked: Asked) -> Goal {
   keeps_to_class = not is_past_class(subject)
-  Goal { top, levels: level_count(subject) + levels, keeps_to_class, lent }
+  Goal { top, levels: level_count(subject) + levels, keeps_to_class, asked }
 }
 
 spec fn Node.share_of(self, lent: [MarkNumber]) -> Int { lent.count(mark => @has(mark)) }
 
 // The node's loans that are in some subdivision.
 spec fn Trie.deep_in(self, node: Node, goal: Goal) -> Int {
-  goal.lent.count(mark => node.has(mark) and @reaches(mark, goal))
+  goal.asked.lent.count(mark => node.has(mark) and @reaches(mark, goal))
 }
 
 spec fn Trie.is_wanted(self, tally: Tally, goal: Goal) -> Bool {
-  @is_tally(tally, goal.levels, goal.lent)
+  @is_tally(tally, goal.levels, goal.asked)
     and goal.top.has(tally.first_mark)
     and @reaches(tally.first_mark, goal)
 }
@@ -108,6 +109,7 @@ spec fn Trie.is_searching(self, queue: [Node], best: Shortlist, goal: Goal) -> B
       }
     })
     and (best.tallies().size == best.limit
+      or goal.asked.baseline != []
       or best.tallies().sum(kept => kept.loans) + @deep_in_all(queue, goal)
         == @deep_in(goal.top, goal))
 }
@@ -235,7 +237,7 @@ proof fn quiet_branch_is_skipped(
   goal: Goal,
   least: Int,
 ) {
-  require trie.is_searching([node] + rest, best, goal), node.share_of(goal.lent) < least
+  require trie.is_searching([node] + rest, best, goal), node.share_of(goal.asked.lent) < least
   require best.is_least(least)
   claim trie.is_searching(rest, best, goal)
 
@@ -280,14 +282,15 @@ proof fn branch_is_tallied(
 ) {
   require trie.is_searching([node] + rest, before, goal), trie.agreed_levels(node) >= goal.levels
   require not (goal.keeps_to_class and trie.ends_early(node, goal.levels))
-  require tally.first_mark == node.first_mark, 0 < tally.loans == node.share_of(goal.lent)
+  require tally.first_mark == node.first_mark, tally.baseline == node.share_of(goal.asked.baseline)
+  require 0 < tally.loans == node.share_of(goal.asked.lent) - tally.baseline
   require after.was_offered(tally, before)
   claim trie.is_searching(rest, after, goal)
 
   head_of_queue(trie, node, rest, before, goal)
   node_is_subdivision(trie, node, goal.levels)
   class_reaches_subdivision(trie, node, goal)
-  prove trie.is_tally(tally, goal.levels, goal.lent)
+  prove trie.is_tally(tally, goal.levels, goal.asked)
 }
 
 proof fn branch_goes_to_the_back(

@@ -89,3 +89,18 @@ pub fn own_loans(entries: [Entry], subject: Str, period: Period) -> Int {
   positions(entries, subject, period)
     .count(position => subdivision_of(entries[position].mark, subject, 1) is none)
 }
+
+// Each subdivision that has more loans in the second season, with both counts, greatest gain first.
+pub fn risers(
+  entries: [Entry],
+  subject: Str,
+  first: Recipe,
+  second: Recipe,
+  levels: Int,
+) -> List<(Text, Int, Int)> {
+  before = Map.of_pairs(subdivisions(during(entries, first), subject, all_time, levels))
+  subdivisions(during(entries, second), subject, all_time, levels)
+    .map(((name, loans)) => (name, before.get(name) else 0, loans))
+    .filter(((_, from, to)) => to > from)
+    .sorted_by(((name, from, to)) => (from - to, name[..]))
+}

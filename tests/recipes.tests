@@ -3,6 +3,9 @@ import borrowing { MonthDay, Period, Season }
 import time { Date }
 import ./samples { DayNumber, Entry, day, days }
 
+pub type Limit = Int where 0 <= it <= 6
+pub type Levels = Int where 1 <= it <= 3
+
 pub type Recipe =
   | periods(List<(DayNumber, DayNumber)>)
   // From one of the sample days to another. Day 0 is New Year's Eve.

@@ -2,7 +2,7 @@
 // between them".
 import borrowing { History, Loan, Period, Season, Subdivision, all_time }
 import ./model
-import ./recipes { Recipe, autumn, date, entries_in, lent, period, two_years }
+import ./recipes { Levels, Limit, Recipe, autumn, date, entries_in, lent, period, two_years }
 import ./samples { Draft, Entry, entries_of, history_of, long_list, subjects_near }
 
 fn read_back(history: History, season: Season) -> List<Int> {
@@ -116,9 +116,6 @@ test "a season's answers agree with a plain list" (drafts: List<Draft>, recipe: 
 test "a season's answers agree with a long list" (seed: u16, recipe: Recipe) {
   expect_same_answers(long_list(seed, 200), recipe)
 }
-
-type Limit = Int where 0 <= it <= 6
-type Levels = Int where 1 <= it <= 3
 
 fn expect_same_lists(entries: [Entry], recipe: Recipe, limit: Limit, levels: Levels) {
   (history, season, kept) = (history_of(entries), recipe.season(), model.during(entries, recipe))
