@@ -1,5 +1,5 @@
 // Checks the package at sizes that the generated tests don't reach.
-import borrowing { Builder, History, Loan, Period, all_time }
+import borrowing { Builder, History, Loan, MonthDay, Period, Season, all_time }
 import random
 import time { Date }
 import ../bench/made_up { Library }
@@ -7,6 +7,7 @@ import ../bench/made_up { Library }
 fn main() {
   check_a_large_library()
   check_a_deep_trie()
+  check_the_largest_season()
   Console.print("ok")
 }
 
@@ -38,6 +39,64 @@ fn check_a_large_library() {
   // A class that has loans of its own, and then its authors.
   class = library.marks[0].cut(' ').0
   for subject in [Text(class), "{class} "] { check_question(library, history, subject, all_time) }
+  check_autumns(library, history)
+}
+
+// Compares autumns with the rest of the year, at a level that has thousands of subdivisions.
+fn check_autumns(library: Library, history: History) {
+  autumn = Season.yearly(MonthDay { month: 9, day: 1 }, MonthDay { month: 12, day: 15 })
+  var loans = history.loans_during(autumn), n = 0, counts = Map<Text, (Int, Int)>()
+  for position in 0..library.loans.size {
+    loan = loan_at(library, position)
+    is_autumn = loan.date.month >= 9 and (loan.date.month < 12 or loan.date.day <= 15)
+    if is_autumn {
+      insist(loans.next() == loan, "loan {position} is read back in autumn")
+      insist(n % 97 != 0 or history.nth_during("", n, autumn) == loan, "it's found in autumn")
+      n += 1
+    }
+
+    if loan.mark[3] != '.' { continue }
+    edit both = counts.get_or_insert(loan.mark[..5], (0, 0))
+    if is_autumn { both.0 += 1 } else { both.1 += 1 }
+  }
+
+  insist(loans.next() is none and history.count_during("", autumn) == n, "autumn is counted")
+  rows = counts.map((name, both) => (name, both.0, both.1))
+  busiest = rows.map(row => (row.0, row.1)).sorted_by(row => (-row.1, row.0[..]))
+  listed = history.busiest_during("", 100, autumn, levels: 4)
+  insist(
+    listed.map(found => (Text(found.subject), Int(found.loans))) == busiest[..100],
+    "autumn's busiest are listed",
+  )
+
+  rose = rows.filter(row => row.2 > row.1).sorted_by(row => (row.1 - row.2, row.0[..]))
+  for limit in [100, rows.size] {
+    risers = history.risers("", autumn, Season([all_time]).difference(autumn), limit, levels: 4)
+    insist(
+      risers.map(found => (Text(found.subject), Int(found.first), Int(found.second)))
+        == rose.first_items(limit),
+      "the risers are listed",
+    )
+  }
+}
+
+// Every other day that a date can have, with a loan on each day, and many different marks.
+fn check_the_largest_season() {
+  dates = all_time.first.through(all_time.last)
+  var builder = Builder.new(), periods = List<Period>()
+  for at, date in dates {
+    builder.add(date, (at % 10_000).zero_pad(4))
+    if at % 2 == 0 { periods.push(Period { first: date, last: date }) }
+  }
+
+  (history, even) = (builder.finish(), Season(periods.reversed()))
+  odd = Season([all_time]).difference(even)
+  insist(history.count_during("", even) == periods.size, "every other day is counted")
+  insist(history.nth_during("", periods.size - 1, even)?.date == all_time.last, "the last is found")
+  insist(history.loans_during(odd).count() == dates.size / 2, "the others are read back")
+  insist(history.breakdown_during("000", odd).subdivisions.size == 5, "they're broken down")
+  insist(history.busiest_during("", 1, odd, levels: 4)[0].subject == "0001", "one is busiest")
+  insist(history.risers("", even, odd, 10_000, levels: 4).size == 5000, "the odd marks rose")
 }
 
 fn check_question(library: Library, history: History, subject: Str, period: Period) {
@@ -95,6 +154,10 @@ fn check_a_deep_trie() {
   insist(history.nth(longest, 0)?.position == depth - 1, "the deepest mark is found")
   insist(history.count(longest[..depth - 9]) == 10, "a deep subject is counted")
   insist(history.busiest("", 9, levels: depth).map(found => found.loans) == [1], "it's listed")
+
+  always = Season([all_time])
+  insist(history.breakdown_during(longest, always).own == 1, "it's broken down in a season")
+  insist(history.risers("", Season([]), always, 9, levels: depth).size == 1, "it rose")
 }
 
 fn loan_at(library: Library, position: Size) -> Loan {
