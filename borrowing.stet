@@ -5,14 +5,14 @@
 
 pub module
 
-part during, proofs/borrowing
+part during, proofs/borrowing, proofs/during
 
 import time { Date }
-import ./calendar { Calendar, Span, positions_in }
+import ./calendar { Calendar, Span, are_in_order, has_position, positions_in }
 import ./catalog { Catalog, MarkNumber, different }
 import ./levels { is_own, is_subdivision }
 import ./season as seasons
-import ./trie { Trie, has_or_outgains, has_or_outranks, loans_until }
+import ./trie { Trie, has_or_outgains, has_or_outranks, loans_until, span_is_lent }
 
 // A loan and its position in the whole list. The mark is borrowed from the History.
 pub data Loan { position: Size, date: Date, mark: Str }

@@ -57,18 +57,22 @@ fn Trie.find_bundle(self, subject: Str, spans: [Span], baseline: [Span]) -> Bund
     @loans_among(subject, asked.lent) == 0
   }
 
-  target = @scout(subject, try spans.first())
-  if not @shelf.bytes(target.first_mark).starts_with(subject) { return none }
+  first = try spans.first()
+  proof root_counts_all(self, 0)
+  target = @scout(subject, first)
+  if not @shelf.mark(target.first_mark).starts_with(subject) { return none }
 
   var bundle = Bundle {
     node: root_of(@shelf),
-    strands: strands_at_root(spans),
-    baseline: strands_at_root(baseline),
+    strands: @strands_at_root(spans),
+    baseline: @strands_at_root(baseline),
   }
 
   while bundle.node.marks > target.marks {
+    invariant bundle.follows(self, asked) and @leads_to(bundle.node, target)
     decreases bundle.node.marks
 
+    proof fork_has_children(self, bundle.node)
     (left, right) = bundle.children(self, proof_only(asked))
     bundle = if target.first_mark >= right.node.first_mark { right } else { left }
   }
@@ -76,30 +80,72 @@ fn Trie.find_bundle(self, subject: Str, spans: [Span], baseline: [Span]) -> Bund
   bundle
 }
 
-fn strands_at_root(spans: [Span]) -> Strands {
+fn Trie.strands_at_root(self, spans: [Span]) -> Strands {
+  spec root = root_of(@shelf)
+
+  proved require are_in_order(spans, @sequence.size)
+  claim never panics
+  claim @are_strands(result, root, @lent_during(spans)), @lent_during(spans).size <= no_limit
+
   var strands = Strands {}
   strands.list.reserve_exact(spans.size)
-  for span in spans { strands.add(span, proof_only(span)) }
+  for at, span in spans {
+    invariant @are_strands(strands, root, @lent_during(spans[..at]))
+    invariant @lent_during(spans[..at]).size <= if at == 0 { 0 } else { spans[at - 1].end }
+
+    spec (before, lent) = (strands, @lent_during(spans[..at]))
+    proof root_counts_all(self, span.start)
+    proof root_counts_all(self, span.end)
+    strands.add(span, proof_only(span))
+    proof strand_is_added(self, before, strands, Branch { node: root, span }, span, lent)
+    prove @lent_during(spans[..at + 1]) == lent + @lent_in(span)
+  }
+
   strands
 }
 
 inline fn Strands.add(edit self, span: Span, whole: ProofOnly<Span>) {
+  proved require @loans + span.size() <= no_limit
+  claim never panics
+  claim @were_given(span, whole, old self)
+
   if span.size() == 0 { return }
   @list.push(Strand { span, whole })
   @loans += span.size()
 }
 
 // Divides a fork's strands between its two sides.
-fn Trie.split(self, node: Node, strands: Strands) -> (Strands, Strands) {
+fn Trie.split(
+  self,
+  node: Node,
+  strands: Strands,
+  lent: ProofOnly<List<MarkNumber>>,
+) -> (Strands, Strands) {
+  proved require @has_node(node), node.marks > 1, @are_strands(strands, node, lent)
+  claim never panics
+  claim @are_strands(result.0, @side(node, false), lent)
+  claim @are_strands(result.1, @side(node, true), lent)
+
   var left = Strands {}, right = Strands {}
   left.list.reserve_exact(strands.list.size)
   right.list.reserve_exact(strands.list.size)
-  for strand in strands.list {
+  for at, strand in strands.list {
+    invariant @are_strands(left, @side(node, false), @lent_along(strands.list[..at]))
+    invariant @are_strands(right, @side(node, true), @lent_along(strands.list[..at]))
+
+    spec (before, done) = ((left, right), @lent_along(strands.list[..at]))
+    proof strand_is_counted(self, strands, node, lent, at)
     sides = @children(Branch { node, span: strand.span }, strand.whole)
+    proof branch_has_its_share(self, sides.0, strand.whole)
+    proof branch_has_its_share(self, sides.1, strand.whole)
     left.add(sides.0.span, strand.whole)
     right.add(sides.1.span, strand.whole)
+    proof strand_is_added(self, before.0, left, sides.0, strand.whole, done)
+    proof strand_is_added(self, before.1, right, sides.1, strand.whole, done)
   }
 
+  proof side_has_strands(self, node, false, strands, left, lent)
+  proof side_has_strands(self, node, true, strands, right, lent)
   (left, right)
 }
 
@@ -110,9 +156,10 @@ Bundle is Searchable {
 
   inline fn baseline(self) -> Size { @baseline.loans }
 
-  fn children(self, trie: Trie, _asked: ProofOnly<Asked>) -> (Bundle, Bundle) {
-    (left, right) = trie.split(@node, @strands)
-    (left_baseline, right_baseline) = trie.split(@node, @baseline)
+  fn children(self, trie: Trie, asked: ProofOnly<Asked>) -> (Bundle, Bundle) {
+    proof fork_has_children(trie, @node)
+    (left, right) = trie.split(@node, @strands, proof_only(asked.lent))
+    (left_baseline, right_baseline) = trie.split(@node, @baseline, proof_only(asked.baseline))
     left_marks = trie.left_marks(@node.fork)
     (
       Bundle { node: @node.child(left_marks, false), strands: left, baseline: left_baseline },
@@ -127,13 +174,8 @@ Bundle is Searchable {
 
   spec fn follows(self, trie: Trie, asked: Asked) -> Bool {
     trie.has_node(@node)
+      and asked.lent.size <= no_limit
       and trie.are_strands(@strands, @node, asked.lent)
       and trie.are_strands(@baseline, @node, asked.baseline)
-  }
-}
-
-spec fn Trie.are_strands(self, strands: Strands, node: Node, lent: [MarkNumber]) -> Bool {
-  strands.loans == node.share_of(lent) and every strand in strands.list {
-    @is_branch(Branch { node, span: strand.span }, strand.whole)
   }
 }

@@ -90,6 +90,17 @@ pub fn Calendar.spans(self, season: Season) -> List<Span> {
   stretches = season.stretches_within(@days[0].number, @days[@days.size - 1].number)
   var spans = List<Span>(), next = 0
   while @days.get(next) is some(day) {
+    invariant 0 <= next <= @days.size and are_in_order(spans, @start_of(next))
+    invariant every position in 0..@start_of(next) {
+      has_position(spans, position) == season.has(@date_at(position))
+    }
+
+    invariant every stretch in stretches {
+      if 0 < next < @days.size and @days[next].number < stretch.end {
+        @days[next - 1].number < stretch.start
+      }
+    }
+
     decreases @days.size - next
 
     passed = stretches.partition_point(stretch => stretch.end <= day.number)
@@ -105,6 +116,12 @@ pub fn Calendar.spans(self, season: Season) -> List<Span> {
 inline fn Calendar.loans_before(self, number: Int) -> Size { @start_of(@days_before(number)) }
 
 inline fn Calendar.days_before(self, number: Int) -> Size {
+  claim result <= @days.size
+  claim every at in 0..@days.size { (at < result) == (@days[at].number < number) }
+  claim every position in 0..@size {
+    (position < @start_of(result)) == (@date_at(position).day_number() < number)
+  }
+
   (low, high) = @days_around(number)
   low + @days[low..high].partition_point(day => day.number < number)
 }

@@ -16,8 +16,16 @@ pub fn History.count_during(self, subject: Str, season: Season) -> Size {
   claim terminates
   claim result == season_count(@entries, subject, season)
 
+  spans = @spans(season)
+  proof whole_season_is_counted(self, season, spans)
   var loans = 0
-  for span in @calendar.spans(season) { loans += @trie.count(subject, span) }
+  for at, span in spans {
+    invariant loans == @trie.loans_among(subject, @trie.lent_during(spans[..at]))
+
+    proof next_span_is_counted(self, subject, season, spans, at)
+    loans += @trie.count(subject, span)
+  }
+
   loans
 }
 
@@ -34,11 +42,17 @@ pub fn History.nth_during(self, subject: Str, n: Int, season: Season) -> Loan? {
   }
 
   if n < 0 { return none }
+  spans = @spans(season)
+  proof whole_season_is_counted(self, season, spans)
   var left = n
-  for span in @calendar.spans(season) {
+  for at, span in spans {
+    invariant 0 <= left == n - @trie.loans_among(subject, @trie.lent_during(spans[..at]))
+
+    proof next_span_is_counted(self, subject, season, spans, at)
     loans = @trie.count(subject, span)
     if left < loans {
       (position, mark) = try @trie.nth(subject, span, left)
+      proof inside_is_counted(self, subject, season, span.start, position)
       return Loan { position, date: @calendar.date_at(position), mark }
     }
 
@@ -74,7 +88,8 @@ pub fn History.breakdown_during(self, subject: Str, season: Season) -> Breakdown
     }
   }
 
-  spans = @calendar.spans(season)
+  spans = @spans(season)
+  proof whole_season_is_counted(self, season, spans)
   @trie.breakdown_during(subject, spans)
 }
 
@@ -107,7 +122,8 @@ pub fn History.busiest_during(
     every i in 0..j { result[i].is_ahead_of(result[j].subject, result[j].loans) }
   }
 
-  spans = @calendar.spans(season)
+  spans = @spans(season)
+  proof whole_season_is_counted(self, season, spans)
   @trie.busiest_during(subject, spans, limit, levels)
 }
 
@@ -146,7 +162,9 @@ pub fn History.risers(
     every i in 0..j { result[i].is_ahead_of(result[j].subject, result[j].gain()) }
   }
 
-  (first_spans, second_spans) = (@calendar.spans(first), @calendar.spans(second))
+  (first_spans, second_spans) = (@spans(first), @spans(second))
+  proof whole_season_is_counted(self, first, first_spans)
+  proof whole_season_is_counted(self, second, second_spans)
   @trie.risers(subject, first_spans, second_spans, limit, levels)
 }
 
@@ -159,5 +177,13 @@ pub fn History.loans_during(self, season: Season) -> Loans {
   claim result.remaining()
     == range_list(0, @entries.size).filter(at => @entries[at].is_during("", season))
 
-  Loans { history: self, marks: [], start: 0, position: 0, spans: @calendar.spans(season) }
+  spans = @spans(season)
+  proof season_is_listed(self, season, spans, spans.size, @entries.size)
+  Loans { history: self, marks: [], start: 0, position: 0, spans }
+}
+
+fn History.spans(self, season: Season) -> List<Span> {
+  claim @are_spans_of(result, season)
+
+  @calendar.spans(season)
 }

@@ -1,7 +1,7 @@
 // A set of days, kept as its unbroken stretches. It knows nothing of any history.
 part yearly
 
-import time { Date }
+import time { Date, DayNumber }
 import ./borrowing { Period, all_time }
 
 // The days whose numbers are from `start` up to, but not including, `end`.
@@ -73,7 +73,12 @@ fn Season.opposite(self) -> Season {
   claim every date: Date { result.has(date) == not @has(date) }
 
   var gaps = List<Stretch>(), start: Int = all_time.first.day_number()
-  for stretch in @stretches {
+  for at, stretch in @stretches {
+    invariant start == if at == 0 { all_time.first.day_number() } else { @stretches[at - 1].end }
+    invariant every day: DayNumber {
+      has_day(gaps, day) == (day < start and not has_day(@stretches, day))
+    }
+
     gaps.push(Stretch { start, end: stretch.start })
     start = stretch.end
   }

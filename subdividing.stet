@@ -85,13 +85,24 @@ trait Searchable: Copy + Owned {
   node(self) -> Node
   loans(self) -> Size
   baseline(self) -> Size
+
   children(self, trie: Trie, asked: ProofOnly<Asked>) -> (Self, Self)
+    proved require @follows(trie, asked), @node().marks > 1
+    claim result.0.follows(trie, asked), result.0.node() == trie.side(@node(), false)
+    claim result.1.follows(trie, asked), result.1.node() == trie.side(@node(), true)
 
   // Starts loading the bits that `children` will count.
   prefetch_bits(self, trie: Trie)
+    proved require trie.has_node(@node()), @node().marks > 1
 
   // It has the node's share of these loans.
   spec follows(self, trie: Trie, asked: Asked) -> Bool
+    claim if result {
+      trie.has_node(@node())
+        and asked.lent.size <= no_limit
+        and @loans() == @node().share_of(asked.lent)
+        and @baseline() == @node().share_of(asked.baseline)
+    }
 }
 
 // A branch, and the span of the list that it came from.
@@ -112,6 +123,8 @@ PeriodBranch is Searchable {
   inline fn prefetch_bits(self, trie: Trie) { trie.prefetch_span(@branch.node, @branch.span) }
 
   spec fn follows(self, trie: Trie, asked: Asked) -> Bool {
+    proof if trie.is_branch(@branch, @whole) { branch_has_its_share(trie, @branch, @whole) }
+
     trie.is_branch(@branch, @whole) and asked == only(trie.lent_in(@whole))
   }
 }
@@ -125,6 +138,7 @@ pub fn Trie.breakdown(self, subject: Str, span: Span) -> Breakdown {
   claim never panics
   claim @is_breakdown(result, subject, @lent_in(span))
 
+  proof span_is_lent(self, subject, span.start, span.end)
   branch = @find(subject, span) else return Breakdown { own: 0, subdivisions: [] }
   @scout_below(branch, levels_in(subject) + 1)
   top = PeriodBranch { branch, whole: proof_only(span) }
@@ -144,6 +158,7 @@ pub fn Trie.busiest(
   claim @are_busiest(result, subject, levels, limit, only(@lent_in(span))), is_ranked(result)
 
   if limit == 0 { return [] }
+  proof span_is_lent(self, subject, span.start, span.end)
   branch = @find(subject, span) else return []
   @scout_below(branch, levels_in(subject) + levels)
   top = PeriodBranch { branch, whole: proof_only(span) }
@@ -170,6 +185,7 @@ inline fn Trie.breakdown_of<B: Searchable>(
   tallies.sort_by(tally => tally.first_mark)
   proof search_has_ended(self, found, tallies, goal)
   proof own_loans_are_the_rest(self, goal, subject)
+  prove top.loans() == @loans_among(subject, lent)
   own = top.loans() - tallies.sum(tally => tally.loans)
   prove every tally in tallies {
     @begins(tally.first_mark, subject) and @is_deep(tally.first_mark, goal.levels)
@@ -250,6 +266,7 @@ inline fn Trie.search<B: Searchable>(
       branch.follows(self, asked) and 0 < branch.node().marks <= widest
     }
 
+    invariant widest >= 0
     decreases widest
 
     for at, branch in row {
@@ -277,7 +294,11 @@ inline fn Trie.search<B: Searchable>(
 
       if @levels_of(node) >= levels {
         baseline = branch.baseline()
-        if branch.loans() <= baseline { continue }
+        if branch.loans() <= baseline {
+          proof no_gain_is_skipped(self, node, rest, best, goal)
+          continue
+        }
+
         @shelf.prefetch_row(node.first_mark)
         tally = Tally { first_mark: node.first_mark, loans: branch.loans() - baseline, baseline }
         best.offer(tally)

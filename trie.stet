@@ -7,7 +7,7 @@
 //
 // A trie can be as deep as its marks are long, so nothing here recurses, except to share out work.
 part building, bundles, fetching, rising, subdividing, unpacking
-part proofs/dealing, proofs/fetching, proofs/growing, proofs/linking, proofs/nodes
+part proofs/bundles, proofs/dealing, proofs/fetching, proofs/growing, proofs/linking, proofs/nodes
 part proofs/listing, proofs/searching, proofs/unpacking, proofs/walking
 
 import masks

@@ -59,7 +59,12 @@ fn within_each_year(first: MonthDay, last: MonthDay) -> Season {
   claim every date: Date { result.has(date) == is_between(date, first, last) }
 
   var periods = List<Period>()
-  for year in all_time.first.year..=all_time.last.year {
+  for year in all_time.first.year..Int(all_time.last.year) + 1 {
+    invariant every date: Date {
+      (any period in periods { period.first <= date <= period.last })
+        == (date.year < year and is_between(date, first, last))
+    }
+
     // The only day that a year can lack is 29 February.
     start = first.in_year(year) else Date { year, month: 3, day: 1 }
     end = last.in_year(year) else Date { year, month: 2, day: 28 }

@@ -34,10 +34,36 @@ proof fn every_subject_is_counted(history: History, period: Period, span: Span) 
   spec lent = history.trie.lent_in(span)
   claim every subject: Text {
     count_in(history.entries, subject, period) == history.trie.loans_among(subject, lent)
+  } by {
+    period_is_counted(history, subject, period, span, history.entries.size)
+    span_is_lent(history.trie, subject, span.start, span.end)
   }
 
   claim every subject: Text {
     history.entries.count(entry => entry.is_in(subject, period) and is_own(entry.mark, subject))
       == history.trie.own_loans(subject, lent)
+  } by {
+    own_loans_are_counted(history, subject, period, span, history.entries.size)
+    span_is_lent(history.trie, subject, span.start, span.end)
+  }
+}
+
+proof fn own_loans_are_counted(
+  history: History,
+  subject: [u8],
+  period: Period,
+  span: Span,
+  end: Int,
+) {
+  require history.is_span_of(span, period), 0 <= end <= history.entries.size
+  decreases end
+
+  spec marks = history.trie.marks()[span.start..end.clamp(span.start, span.end)]
+  claim history.entries[..end].count(
+    entry => entry.is_in(subject, period) and is_own(entry.mark, subject)
+  ) == marks.count(mark => is_own(mark, subject))
+
+  if end > 0 {
+    own_loans_are_counted(history, subject, period, span, end - 1)
   }
 }

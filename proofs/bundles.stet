@@ -1,0 +1,136 @@
+// Why a bundle has all of a node's loans in a season, though it drops the spans that have none.
+part of trie
+
+spec fn Node.part_of(self, lent: [MarkNumber]) -> List<MarkNumber> {
+  lent.filter(mark => @has(mark))
+}
+
+// The marks of all the loans in the spans that some strands came from.
+spec fn Trie.lent_along(self, strands: [Strand]) -> List<MarkNumber> {
+  strands.flat_map(strand => @lent_in(strand.whole))
+}
+
+// The strands have the node's share of these loans.
+spec fn Trie.are_strands(self, strands: Strands, node: Node, lent: [MarkNumber]) -> Bool {
+  opaque
+
+  claim if result { strands.loans == node.share_of(lent) }
+
+  strands.loans == node.share_of(lent)
+    and node.part_of(@lent_along(strands.list)) == node.part_of(lent)
+    and every strand in strands.list {
+      @is_branch(Branch { node, span: strand.span }, strand.whole)
+    }
+}
+
+// This is what becomes of earlier strands when they're given a span.
+spec fn Strands.were_given(self, span: Span, whole: Span, earlier: Strands) -> Bool {
+  @loans == earlier.loans + span.size()
+    and identical(
+      @list,
+      if span.size() == 0 {
+        earlier.list
+      } else {
+        earlier.list + [Strand { span, whole: proof_only(whole) }]
+      },
+    )
+}
+
+proof fn span_is_ranked(trie: Trie, node: Node, start: Size, end: Size) {
+  require start <= end <= trie.sequence.size
+  decreases end
+  claim node.share_of(trie.lent_in(Span { start, end }))
+    == trie.rank(node, end) - trie.rank(node, start)
+
+  if start < end { span_is_ranked(trie, node, start, end - 1) }
+}
+
+proof fn branch_has_its_share(trie: Trie, branch: Branch, whole: Span) {
+  require trie.is_branch(branch, whole)
+  claim branch.span.size() == branch.node.share_of(trie.lent_in(whole))
+
+  span_is_ranked(trie, branch.node, whole.start, whole.end)
+}
+
+proof fn strand_is_added(
+  trie: Trie,
+  before: Strands,
+  after: Strands,
+  branch: Branch,
+  whole: Span,
+  lent: [MarkNumber],
+) {
+  require trie.are_strands(before, branch.node, lent), trie.is_branch(branch, whole)
+  require after.were_given(branch.span, whole, before)
+  claim trie.are_strands(after, branch.node, lent + trie.lent_in(whole))
+
+  branch_has_its_share(trie, branch, whole)
+}
+
+// Lists that have the same loans at a node have the same at each node below it.
+proof fn parts_agree(node: Node, child: Node, lent: [MarkNumber]) {
+  require node.first_mark <= child.first_mark
+  require child.first_mark + child.marks <= node.first_mark + node.marks
+  decreases lent.size
+  claim child.part_of(node.part_of(lent)) == child.part_of(lent)
+
+  if lent.size > 0 { parts_agree(node, child, lent[..lent.size - 1]) }
+}
+
+proof fn side_has_strands(
+  trie: Trie,
+  node: Node,
+  is_right: Bool,
+  above: Strands,
+  below: Strands,
+  lent: [MarkNumber],
+) {
+  spec (child, along) = (trie.side(node, is_right), trie.lent_along(above.list))
+
+  require trie.has_node(node), node.marks > 1
+  require trie.are_strands(above, node, lent), trie.are_strands(below, child, along)
+
+  claim trie.are_strands(below, child, lent)
+
+  parts_agree(node, child, lent)
+  parts_agree(node, child, along)
+}
+
+proof fn side_is_no_busier(trie: Trie, node: Node, is_right: Bool, lent: [MarkNumber]) {
+  claim trie.side(node, is_right).share_of(lent) <= node.share_of(lent)
+}
+
+// No strand's loans can make a side's total overflow.
+proof fn strand_is_counted(trie: Trie, strands: Strands, node: Node, lent: [MarkNumber], at: Int) {
+  require trie.are_strands(strands, node, lent), 0 <= at < strands.list.size
+
+  spec (strand, done) = (strands.list[at], trie.lent_along(strands.list[..at]))
+  claim trie.is_branch(Branch { node, span: strand.span }, strand.whole)
+  claim trie.lent_along(strands.list[..at + 1]) == done + trie.lent_in(strand.whole)
+  claim every is_right: Bool {
+    side = trie.side(node, is_right)
+    side.share_of(done) + side.share_of(trie.lent_in(strand.whole)) <= strands.loans
+  } by {
+    side_is_no_busier(trie, node, is_right, done + trie.lent_in(strand.whole))
+  }
+
+  (along, rest) = (trie.lent_along(strands.list), trie.lent_along(strands.list[at + 1..]))
+  prove along == trie.lent_along(strands.list[..at + 1]) + rest by {
+    flat_map_join(strands.list[..at + 1], strands.list[at + 1..], one => trie.lent_in(one.whole))
+  }
+
+  prove node.share_of(along) == node.part_of(along).size == node.part_of(lent).size == strands.loans
+}
+
+// The two ways of counting a span's loans agree.
+pub proof fn span_is_lent(trie: Trie, subject: [u8], start: Size, end: Size) {
+  require start <= end <= trie.sequence.size
+  decreases end
+
+  spec span = Span { start, end }
+  claim trie.loans_among(subject, trie.lent_in(span)) == trie.loans_in(subject, span)
+  claim trie.own_loans(subject, trie.lent_in(span))
+    == trie.marks()[start..end].count(mark => is_own(mark, subject))
+
+  if start < end { span_is_lent(trie, subject, start, end - 1) }
+}
