@@ -1,6 +1,8 @@
 // The rules that take several calls to state. Each is proved of the package's public calls alone.
-import ./borrowing { Builder, Entry, History, Period, Refusal }
+import time { Date }
+import ./borrowing { Builder, Entry, History, MonthDay, Period, Refusal, Season, season_count }
 import ./levels { class_of, is_own, is_subdivision }
+import ./season { is_between }
 
 // The loans are read back exactly as they were added, in the same order.
 pub fn read_back(entries: [Entry]) -> List<Entry> fails Refusal {
@@ -87,6 +89,83 @@ pub proof fn names_no_author(
   }
 }
 
+// The same goes for a season's lists, and for the risers.
+pub proof fn seasons_name_no_author(
+  history: History,
+  subject: Str,
+  limit: Size,
+  first: Season,
+  second: Season,
+  levels: Size,
+) {
+  require levels >= 1, has_no_author(subject)
+  claim every found in history.breakdown_during(subject, first).subdivisions {
+    has_no_author(found.subject)
+  }
+
+  claim every found in history.busiest_during(subject, limit, first, levels) {
+    has_no_author(found.subject)
+  }
+
+  claim every found in history.risers(subject, first, second, limit, levels) {
+    has_no_author(found.subject)
+  }
+}
+
+// A loan counts once if it's in any of a season's periods, however many of them it's in.
+pub proof fn periods_count_once(history: History, subject: Str, periods: [Period]) {
+  claim history.count_during(subject, Season(periods))
+    == history.entries.count(entry => periods.any(period => entry.is_in(subject, period)))
+}
+
+// Combining two seasons neither loses a loan nor counts one twice.
+pub proof fn combining_keeps_count(history: History, subject: Str, a: Season, b: Season) {
+  spec (in_a, in_b) = (history.count_during(subject, a), history.count_during(subject, b))
+  spec in_both = history.count_during(subject, a.intersection(b))
+  claim history.count_during(subject, a.union(b)) == in_a + in_b - in_both
+  claim history.count_during(subject, a.difference(b)) == in_a - in_both
+
+  each_loan_is_kept(history.entries, subject, a, b)
+}
+
+proof fn each_loan_is_kept(entries: [Entry], subject: [u8], a: Season, b: Season) {
+  decreases entries.size
+
+  spec (in_a, in_b) = (season_count(entries, subject, a), season_count(entries, subject, b))
+  spec in_both = season_count(entries, subject, a.intersection(b))
+  claim season_count(entries, subject, a.union(b)) == in_a + in_b - in_both
+  claim season_count(entries, subject, a.difference(b)) == in_a - in_both
+
+  if entries.size > 0 {
+    each_loan_is_kept(entries[..entries.size - 1], subject, a, b)
+  }
+}
+
+// No subdivision that's left off the risers gained more than one that's on them, and one that
+// gained is only left off a list that's full.
+pub fn omits_no_greater_gain(
+  history: History,
+  subject: Str,
+  first: Season,
+  second: Season,
+  limit: Size,
+  levels: Size,
+  name: Text,
+) -> Bool {
+  require levels >= 1
+  claim if is_subdivision(name, subject, levels) { result }
+
+  listed = history.risers(subject, first, second, limit, levels)
+  if listed.any(found => found.subject == name) { return true }
+  gain = history.count_during(name, second) - history.count_during(name, first)
+  for found in listed {
+    before = history.count_during(found.subject, first)
+    if gain > history.count_during(found.subject, second) - before { return false }
+  }
+
+  gain <= 0 or listed.size == limit
+}
+
 spec fn has_no_author(name: [u8]) -> Bool {
   every later in 0..name.size {
     every earlier in 0..later { not (name[earlier].is_digit() and name[later] == ' ') }
@@ -109,4 +188,16 @@ pub proof fn classes_by_example() {
   claim not is_subdivision("512 A", "512", 1), not is_subdivision("512 A", "51", 2)
   claim is_subdivision("512 A", "512 ", 1), is_subdivision("QA 7", "QA", 1)
   claim is_own("516 COX", "516"), not is_own("516 COX", "516 "), not is_own("516.3 HAR", "516")
+}
+
+// And by the days of a yearly season.
+pub proof fn yearly_days_by_example() {
+  spec (leap_day, march) = (MonthDay { month: 2, day: 29 }, MonthDay { month: 3, day: 1 })
+  spec (december, january) = (MonthDay { month: 12, day: 16 }, MonthDay { month: 1, day: 1 })
+  claim is_between(Date { year: 2028, month: 2, day: 29 }, leap_day, leap_day)
+  claim not is_between(Date { year: 2027, month: 2, day: 28 }, leap_day, march)
+  claim not is_between(Date { year: 2027, month: 3, day: 1 }, january, leap_day)
+  claim is_between(Date { year: 0, month: 1, day: 1 }, december, january)
+  claim is_between(Date { year: 9999, month: 12, day: 16 }, december, january)
+  claim not is_between(Date { year: 2027, month: 1, day: 2 }, december, january)
 }
