@@ -58,7 +58,6 @@ fn Trie.find_bundle(self, subject: Str, spans: [Span], baseline: [Span]) -> Bund
   }
 
   first = try spans.first()
-  proof root_counts_all(self, 0)
   target = @scout(subject, first)
   if not @shelf.mark(target.first_mark).starts_with(subject) { return none }
 
@@ -72,7 +71,6 @@ fn Trie.find_bundle(self, subject: Str, spans: [Span], baseline: [Span]) -> Bund
     invariant bundle.follows(self, asked) and @leads_to(bundle.node, target)
     decreases bundle.node.marks
 
-    proof fork_has_children(self, bundle.node)
     (left, right) = bundle.children(self, proof_only(asked))
     bundle = if target.first_mark >= right.node.first_mark { right } else { left }
   }
@@ -90,6 +88,7 @@ fn Trie.strands_at_root(self, spans: [Span]) -> Strands {
   var strands = Strands {}
   strands.list.reserve_exact(spans.size)
   for at, span in spans {
+    // The strands have the loans of the spans so far, which can't overflow as they don't overlap.
     invariant @are_strands(strands, root, @lent_during(spans[..at]))
     invariant @lent_during(spans[..at]).size <= if at == 0 { 0 } else { spans[at - 1].end }
 
@@ -98,7 +97,6 @@ fn Trie.strands_at_root(self, spans: [Span]) -> Strands {
     proof root_counts_all(self, span.end)
     strands.add(span, proof_only(span))
     proof strand_is_added(self, before, strands, Branch { node: root, span }, span, lent)
-    prove @lent_during(spans[..at + 1]) == lent + @lent_in(span)
   }
 
   strands

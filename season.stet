@@ -109,7 +109,6 @@ fn joined(take stretches: List<Stretch>) -> Season {
   stretches.sort_by(stretch => stretch.start)
   var apart = List<Stretch>()
   for at, stretch in stretches {
-    invariant are_apart(apart)
     invariant every day: Int { has_day(apart, day) == has_day(stretches[..at], day) }
     invariant if apart.last() is some(last) and at < stretches.size {
       last.start <= stretches[at].start

@@ -281,7 +281,6 @@ inline fn Trie.search<B: Searchable>(
       node = branch.node()
       spec (rest, before) = (nodes_of(row)[at + 1..] + nodes_of(splitting), best)
       prove nodes_of(row)[at..] + nodes_of(splitting) == [node] + rest
-      proof head_of_queue(self, node, rest, best, goal)
       if branch.loans() < least {
         proof quiet_branch_is_skipped(self, node, rest, best, goal, least)
         continue
@@ -324,7 +323,6 @@ inline fn Trie.search<B: Searchable>(
 
       spec (node, rest) = (branch.node(), nodes_of(splitting)[at + 1..] + nodes_of(row))
       prove nodes_of(splitting)[at..] + nodes_of(row) == [node] + rest
-      proof head_of_queue(self, node, rest, best, goal)
       if branch.loans() < least {
         proof quiet_branch_is_skipped(self, node, rest, best, goal, least)
         continue
@@ -409,7 +407,6 @@ inline fn Trie.prefetch_span(self, node: Node, span: Span) {
   proved require @has_node(node), node.marks > 1
   claim never panics
 
-  proof fork_has_children(self, node)
   for place in [span.start, span.end] {
     @bits.prefetch(@shift(node.fork) + place)
     @bits.prefetch_count(@shift(node.fork) + place)

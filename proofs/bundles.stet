@@ -115,9 +115,7 @@ proof fn strand_is_counted(trie: Trie, strands: Strands, node: Node, lent: [Mark
   }
 
   (along, rest) = (trie.lent_along(strands.list), trie.lent_along(strands.list[at + 1..]))
-  prove along == trie.lent_along(strands.list[..at + 1]) + rest by {
-    flat_map_join(strands.list[..at + 1], strands.list[at + 1..], one => trie.lent_in(one.whole))
-  }
+  prove along == trie.lent_along(strands.list[..at + 1]) + rest
 
   prove node.share_of(along) == node.part_of(along).size == node.part_of(lent).size == strands.loans
 }
