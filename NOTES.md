@@ -35,12 +35,15 @@ None. The owner has settled these:
 
 ## Other rules
 - Loans on the same day keep the order in which they were added.
-- A shelf mark is any text, and is kept as it's given. An empty one is an own loan of the subject "".
-- A subdivision with no loans in the period is never listed, so a list may be shorter than its limit.
+- A shelf mark is any text, and is kept as it's given. An empty one is an own loan of the subject
+  "".
+- A subdivision with no loans in the period is never listed, so a list may be shorter than its
+  limit.
 - A subject's own loans don't take a place on its busiest list. Nor, with `levels` above 1, do the
   loans whose classes end before that level, or whose marks do if the subject goes past the class.
   What's left out doesn't use up the limit.
-- An ASCII control character counts as punctuation. Any character beyond ASCII is a level of its own.
+- An ASCII control character counts as punctuation. Any character beyond ASCII is a level of its
+  own.
 - Shelf order is the order of the marks' UTF-8 bytes.
 - A yearly season's refusal names the month and day, and which end it was given for. If neither end
   exists, it names the first. Any numbers can be given, so month 13 and day 0 are refused likewise.

@@ -53,6 +53,70 @@ there would be more than 2^32 - 1 different marks. `finish` gives a `History`, w
 Positions and `n` count from 0. A period includes both its dates, and is all time if it's left out.
 `Period(first, last)` fails if they're the wrong way round.
 
+## Seasons
+A `Season` is a set of days, which needn't be unbroken. It belongs to no one history, so make it
+once and ask as many questions of it as you like.
+
+| To make one | Its days |
+|-|-|
+| `Season(periods)` | Those in any of the periods, which may overlap, repeat and come in any order. `Season([])` is empty. |
+| `Season.yearly(first, last)` | From one `MonthDay { month, day }` to another, including both, in every year from 0 to 9999. |
+| `a.union(b)` | Those in either season. |
+| `a.intersection(b)` | Those in both. |
+| `a.difference(b)` | Those in `a` but not in `b`. |
+
+A yearly season runs over New Year if `last` comes earlier in the year than `first`. A day is in it
+by its month and day alone, so either end may be 29 February. One that no year has, such as 31
+April, fails with a `NoSuchDay`, which you can catch. It's `:first(given)` or `:last(given)`.
+
+Each call that takes a period has a twin that takes a season in its place, and keeps the same rules:
+`count_during`, `nth_during`, `busiest_during`, `breakdown_during` and `loans_during`. The nth loan
+and reading back pass over the gaps, and a position is still a place in the whole list.
+
+## Risers
+`history.risers(subject, first, second, limit, levels)` lists the subdivisions that have more loans
+in the second season than in the first, each with both counts. The greatest gain comes first, with
+ties in shelf order. `levels` is as for `busiest`. The seasons may overlap, and either may be the
+earlier, so swap them to see what fell.
+
+**Seasons of different lengths aren't evened out.** A gain is a plain number of loans, so nearly
+everything rises from one autumn to two, or from a short term to a long one.
+
+This compares two autumns, without half-term:
+
+```stet
+import time { Date }
+import library/borrowing { Builder, MonthDay, Period, Season }
+
+fn whole_year(year: time.Year) -> Season {
+  Season([Period(Date { year, month: 1, day: 1 }, Date { year, month: 12, day: 31 })])
+}
+
+fn main() {
+  var builder = Builder.new()
+  builder.add(Date { year: 2025, month: 9, day: 10 }, "512.5 STR")
+  builder.add(Date { year: 2025, month: 11, day: 3 }, "519 FEL")
+  builder.add(Date { year: 2026, month: 9, day: 1 }, "512.7 HAR")
+  builder.add(Date { year: 2026, month: 9, day: 8 }, "516 COX")
+  builder.add(Date { year: 2026, month: 10, day: 27 }, "512 LAN")
+  builder.add(Date { year: 2026, month: 11, day: 5 }, "516.3 HAR")
+  builder.add(Date { year: 2026, month: 12, day: 1 }, "512 LAN")
+  history = builder.finish()
+
+  term = Season.yearly(MonthDay { month: 9, day: 1 }, MonthDay { month: 12, day: 15 })
+  half_term = Season.yearly(MonthDay { month: 10, day: 26 }, MonthDay { month: 10, day: 30 })
+  autumn = term.difference(half_term)
+  Console.print("{history.count_during("51", autumn)}")  // 6
+
+  before = autumn.intersection(whole_year(2025))
+  after = autumn.intersection(whole_year(2026))
+  for riser in history.risers("51", before, after, 10) {
+    // 516: 0 to 2, and then 512: 1 to 2
+    Console.print("{riser.subject}: {riser.first} to {riser.second}")
+  }
+}
+```
+
 ## Subjects, classes and subdivisions
 A subject is a plain beginning of a mark, compared byte by byte. So QA7 covers QA76.
 
@@ -89,19 +153,34 @@ miss takes nearly 200 ns. Most of a question's time is those misses.
 | `get`, `nth` or `breakdown` | 1.5 to 2.3 µs |
 | The `busiest` 10, one to three levels down | 4.3 µs |
 
-`finish` and `loans` use all the cores for a large list, and take about twice as long on one.
+`finish` and reading back use all the cores for a large list, and take about twice as long on one.
 Everything else stays on the caller's core. bench/unusual.stet times tiny and odd libraries.
 
+A season's question takes time for each of its unbroken stretches that has loans, and next to none
+for the rest. bench/seasons.stet asks about ten autumns of the same library, as a yearly season.
+
+| Question | Of the season | Of each autumn in turn |
+|-|-|-|
+| The count | 2.2 µs | 2.1 µs |
+| The nth loan | 3 µs | 13 µs |
+| The breakdown | 4 µs | 7.5 µs |
+| The busiest 10 | 16 µs | 27 µs |
+| The top 10 risers, from five autumns to ten | 25 µs | |
+
+A yearly season keeps a stretch for each of its 10,000 years, so making one takes about 0.2 ms.
+
 ## What's proved, and what's tested
-The claims in borrowing.stet describe each call by a plain list of the loans that were added, which
-only proofs keep. proved.stet states the spec's three rules in terms of those calls, and the rule
-that an author's letters are not a subject.
+The claims in borrowing.stet and during.stet describe each call by a plain list of the loans that
+were added, which only proofs keep. Those in season.stet and yearly.stet say which days a season
+has. proved.stet states the spec's three rules in terms of those calls, and the rules that an
+author's letters are not a subject, that no loan counts twice in a season, and that the risers omit
+no greater gain.
 
 Proved, for every list of loans:
 - `add` puts exactly that loan at the end of the list, and leaves the earlier ones alone. It refuses
-  a loan exactly when it's out of order, or its mark would be one too many, and then changes nothing.
-  A refusal gives a true reason, with the right dates. `add` never panics or runs forever, given
-  enough memory.
+  a loan exactly when it's out of order, or its mark would be one too many, and then changes
+  nothing. A refusal gives a true reason, with the right dates. `add` never panics or runs forever,
+  given enough memory.
 - A search for a mark in the builder's hash table ends within its 32 slots, even if the marks were
   made to collide. That says where a search stops, and not how long `add` takes.
 - `finish` keeps the list. `get` and `loans` give back its loans exactly, with their dates and
@@ -116,6 +195,15 @@ Proved, for every list of loans:
 - None of those questions panics or runs forever, given a `position` and `levels` that the table
   above allows, and enough memory. So a bad guess at where some bits are can only cost time.
 - `Period(first, last)` fails exactly when it ends before it starts, and names those dates.
+- A season has exactly the days that its table above gives, however it was put together.
+  `Season.yearly` fails exactly when no year has one of its ends, and names such an end.
+- All that's said here of a period's count, nth loan, breakdown, busiest list and reading back is
+  true of a season's, where a loan is in the season exactly if its date is.
+- `risers` lists real subdivisions that gained, with both their true counts, greatest gain first and
+  with ties in shelf order. It omits one that gained only if the list is full, and all those on it
+  gained more, or as much and are earlier on the shelf. It keeps to the class as `busiest` does.
+- Making a season and asking for its risers never panic or run forever, given `levels` of 1 or more
+  and enough memory.
 
 The proofs go down through the trie, its bit vector and packed rows, the hash table and the sort.
 They take the claims of Stet's standard library as given, and that work which is shared among cores
@@ -129,7 +217,9 @@ Only tested:
   column widths are checked at run time, so a slip there would panic. tests/odd.tests gives it odd
   lists, and test/large.stet gives it two million loans, and a trie that's 10,000 levels deep.
 - A refusal's wording, and that a period or `levels` that's left out means all time or one level.
+- That the first end is the one named if a yearly season has two that no year has.
 
-The tests also compare every answer with a plain list, on generated loans. The limit on different
-marks is tested on a catalog that holds at most 256. Speed and memory are otherwise only measured,
-by bench/.
+The tests also compare every answer with a plain list, on generated loans and seasons.
+test/large.stet asks about a season of every other day in 10,000 years. The limit on different marks
+is tested on a catalog that holds at most 256. Speed and memory are otherwise only measured, by
+bench/, and so is the rule that only reading back goes through the loans.
