@@ -11,8 +11,10 @@ None. The owner has settled these:
   516's.
 - **Authors can be asked about on purpose.** A subject that itself has a space somewhere after a
   digit, such as "512 " or "512 L", is divided to the end of the mark.
-- **A subject is a plain beginning of a mark,** compared byte by byte. So qa isn't QA, and QA7
-  covers QA76.
+- **A subject is a plain beginning of a mark,** compared byte by byte once the spaces at the front
+  of both are passed over. So qa isn't QA, and QA7 covers QA76.
+- **Only ASCII spaces at the very front are passed over.** Classes, subdivisions and shelf order are
+  found without them too. A subject of nothing but spaces is the whole library.
 - **`rank` takes no period or season.** `busiest` is the ranking within one.
 - **A period includes both its dates.**
 
@@ -32,11 +34,14 @@ None. The owner has settled these:
 11. Every rule that holds of a period's answers holds of a season's.
 12. No subdivision that's left off the risers gained more than one that's on them.
 13. Only reading back may go through the loans.
+14. Spaces at the front of a mark or a subject never change which subjects a loan is counted under.
+15. No subdivision's name begins with a space.
 
 ## Other rules
 - Loans on the same day keep the order in which they were added.
-- A shelf mark is any text, and is kept as it's given. An empty one is an own loan of the subject
-  "".
+- A shelf mark is any text, and is kept as it's given, so a loan that's fetched or read back still
+  has its spaces in front. One that's empty or all spaces is an own loan of the subject "".
+- Marks that differ only in their spaces in front are different marks for the limit of 2^32 - 1.
 - A subdivision with no loans in the period is never listed, so a list may be shorter than its
   limit.
 - A subject's own loans don't take a place on its busiest list. Nor, with `levels` above 1, do the
@@ -44,10 +49,11 @@ None. The owner has settled these:
   What's left out doesn't use up the limit.
 - An ASCII control character counts as punctuation. Any character beyond ASCII is a level of its
   own.
-- Shelf order is the order of the marks' UTF-8 bytes.
+- Shelf order is the order of the marks' UTF-8 bytes, after any spaces in front.
 - A yearly season's refusal names the month and day, and which end it was given for. If neither end
   exists, it names the first. Any numbers can be given, so month 13 and day 0 are refused likewise.
 - A yearly season that runs over New Year also has the first days of the year 0, and the last of
   9999.
 - A count, nth loan, breakdown or busiest list over ten terms takes about as long as asking of each
   term in turn, and a season's years before and after a history add next to nothing.
+- Questions are about as quick when every mark has spaces in front.
