@@ -1,6 +1,20 @@
 // The levels of a subject's name. Each ends with a character that isn't ASCII spacing or
-// punctuation, so 512.5 has four. A mark's class is the part before its author's letters.
+// punctuation, so 512.5 has four. A mark's class is the part before its author's letters, and its
+// indent is the spaces at its front.
 part proofs/levels
+
+// All of a mark or a subject but the ASCII spaces at its front.
+pub spec fn unindented(mark: [u8]) -> [u8] {
+  opaque
+
+  claim result.size <= mark.size, result == mark[mark.size - result.size..]
+  claim every at in 0..mark.size - result.size { mark[at] == ' ' }
+  claim not is_indented(result)
+
+  mark[mark.find_where(byte => byte != ' ') else mark.size..]
+}
+
+pub spec fn is_indented(name: [u8]) -> Bool { name.size > 0 and name[0] == ' ' }
 
 // The number of letters, digits and characters beyond ASCII.
 pub spec fn level_count(name: [u8]) -> Int {
@@ -69,6 +83,21 @@ pub spec fn whole_levels(mark: [u8], end: Int) -> Int {
   } else {
     whole_levels(mark, end - 1)
   }
+}
+
+// Counts the spaces at the front of a mark or a subject.
+pub inline fn indent_of(mark: [u8]) -> Size {
+  claim never panics
+  claim result == mark.size - unindented(mark).size
+
+  if mark.first() == ' ' { mark.skip(1, " ") } else { 0 }
+}
+
+pub inline fn without_indent(mark: Str) -> Str {
+  claim never panics
+  claim result.bytes == unindented(mark)
+
+  mark[indent_of(mark)..]
 }
 
 // Returns the bytes of a mark's class.

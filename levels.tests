@@ -18,3 +18,14 @@ test "only ASCII's digits and its ordinary space end a class" {
   expect class_text(mark) == mark
   expect class_text("{each(0..10)} COX").size == 1
 }
+
+test "an indent is any number of spaces at the front" {
+  (spaces, rest) = (each(0..70), each("", "5", "512.7 HAR ", "é"))
+  expect indent_of(" ".repeat(spaces) + rest) == spaces
+  expect without_indent(" ".repeat(spaces) + rest) == rest
+}
+
+test "only ASCII's ordinary space is part of an indent" {
+  mark = each("\t", "\n", "\r", "\u{0}", "\u{a0}", "\u{3000}", "-") + " 512"
+  expect without_indent(mark) == mark and without_indent(" {mark}") == mark
+}
