@@ -2,6 +2,9 @@
 //
 // Add the loans to a Builder in date order, and finish it to get a History. A subject is any
 // beginning of a shelf mark, and "" is the whole library. Positions count from 0.
+//
+// Questions pass over the ASCII spaces at the front of a mark or a subject. A loan that's returned
+// has its mark as it was given, with those spaces.
 
 pub module
 
@@ -10,7 +13,7 @@ part during, proofs/borrowing, proofs/during
 import time { Date }
 import ./calendar { Calendar, Span, are_in_order, has_position, positions_in }
 import ./catalog { Catalog, MarkNumber, different }
-import ./levels { is_own, is_subdivision }
+import ./levels { is_own, is_subdivision, unindented, without_indent }
 import ./season as seasons
 import ./trie { Trie, has_or_outgains, has_or_outranks, loans_until, span_is_lent }
 
@@ -124,10 +127,19 @@ pub fn Builder.finish(take self) -> History {
 // A list of loans in time order, which no longer changes.
 pub type History { calendar: Calendar, trie: Trie, pub readonly entries: ProofOnly<List<Entry>> }
   claim has_dates(@calendar, @entries), @trie.sequence.size == @entries.size
-  claim every position in 0..@entries.size { @trie.marks()[position] == @entries[position].mark }
+  claim every position in 0..@entries.size { @trie.given()[position] == @entries[position].mark }
+
+pub spec fn Entry.is_under(self, subject: [u8]) -> Bool {
+  unindented(subject).is_prefix_of(unindented(@mark))
+}
+
+// It's under the subject, and in none of its subdivisions.
+pub spec fn Entry.is_own(self, subject: [u8]) -> Bool {
+  is_own(unindented(@mark), unindented(subject))
+}
 
 pub spec fn Entry.is_in(self, subject: [u8], period: Period) -> Bool {
-  subject.is_prefix_of(@mark.bytes) and period.first <= @date <= period.last
+  @is_under(subject) and period.first <= @date <= period.last
 }
 
 // The list has this loan, with this date and mark, at this position.
@@ -166,7 +178,7 @@ pub fn History.count(self, subject: Str, period: Period = all_time) -> Size {
 
   span = @span(period)
   proof period_is_counted(self, subject, period, span, @entries.size)
-  @trie.count(subject, span)
+  @trie.count(without_indent(subject), span)
 }
 
 // Counts the subject's loans that come before a position, which may be the end of the list.
@@ -174,9 +186,9 @@ pub fn History.rank(self, subject: Str, position: Int) -> Size {
   require 0 <= position <= @size()
   claim never panics
   claim terminates
-  claim result == @entries[..position].count(entry => subject.bytes.is_prefix_of(entry.mark.bytes))
+  claim result == @entries[..position].count(entry => entry.is_under(subject))
 
-  @trie.count(subject, Span { start: 0, end: position })
+  @trie.count(without_indent(subject), Span { start: 0, end: position })
 }
 
 // Returns the subject's nth loan in the period, counting from 0, or none if there's no such loan.
@@ -193,7 +205,7 @@ pub fn History.nth(self, subject: Str, n: Int, period: Period = all_time) -> Loa
 
   span = @span(period)
   proof period_is_counted(self, subject, period, span, @entries.size)
-  (position, mark) = try @trie.nth(subject, span, n)
+  (position, mark) = try @trie.nth(without_indent(subject), span, n)
   proof period_is_counted(self, subject, period, span, position)
   Loan { position, date: @calendar.date_at(position), mark }
 }
@@ -212,14 +224,14 @@ pub fn History.breakdown(self, subject: Str, period: Period = all_time) -> Break
   claim result.own + result.subdivisions.sum(found => found.loans)
     == count_in(@entries, subject, period)
   claim result.own
-    == @entries.count(entry => entry.is_in(subject, period) and is_own(entry.mark, subject))
+    == @entries.count(entry => entry.is_in(subject, period) and entry.is_own(subject))
   claim every found in result.subdivisions {
-    is_subdivision(found.subject, subject, 1)
+    is_subdivision(found.subject, unindented(subject), 1)
       and 0 < found.loans == count_in(@entries, found.subject, period)
   }
 
   claim every name: Text {
-    if is_subdivision(name, subject, 1) and count_in(@entries, name, period) > 0 {
+    if is_subdivision(name, unindented(subject), 1) and count_in(@entries, name, period) > 0 {
       any found in result.subdivisions { found.subject == name }
     }
   }
@@ -232,7 +244,7 @@ pub fn History.breakdown(self, subject: Str, period: Period = all_time) -> Break
 
   span = @span(period)
   proof every_subject_is_counted(self, period, span)
-  @trie.breakdown(subject, span)
+  @trie.breakdown(without_indent(subject), span)
 }
 
 // Lists up to `limit` of the subject's subdivisions that have loans in the period, busiest first,
@@ -250,12 +262,12 @@ pub fn History.busiest(
   claim terminates
   claim result.size <= limit
   claim every found in result {
-    is_subdivision(found.subject, subject, levels)
+    is_subdivision(found.subject, unindented(subject), levels)
       and 0 < found.loans == count_in(@entries, found.subject, period)
   }
 
   claim every name: Text {
-    if is_subdivision(name, subject, levels) and count_in(@entries, name, period) > 0 {
+    if is_subdivision(name, unindented(subject), levels) and count_in(@entries, name, period) > 0 {
       has_or_outranks(result, limit, name, count_in(@entries, name, period))
     }
   }
@@ -266,7 +278,7 @@ pub fn History.busiest(
 
   span = @span(period)
   proof every_subject_is_counted(self, period, span)
-  @trie.busiest(subject, span, limit, levels)
+  @trie.busiest(without_indent(subject), span, limit, levels)
 }
 
 // Reads back all of the period's loans in time order. Only reading back unpacks any of the list. It

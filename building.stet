@@ -5,7 +5,8 @@ part of trie
 type Plan {
   // For each mark, the loans of all the marks before it, and then the total.
   loans_before: List<Size>,
-  // For each mark but the first, the number of bytes that it shares with the one before.
+  // For each mark but the first, the number of bytes that it shares with the one before, or
+  // `all_shared` if they're twins.
   shared: List<Size>,
   marks: ProofOnly<List<Text>>,
   sequence: ProofOnly<List<MarkNumber>>,
@@ -13,6 +14,9 @@ type Plan {
   claim @loans_before.size == @marks.size + 1, @shared.size == @marks.size <= u32.max_value()
   claim every mark in 0..@loans_before.size { @loans_before[mark] == loans_below(@sequence, mark) }
   claim every mark in 1..@marks.size { share(@marks[mark - 1], @marks[mark], @shared[mark]) }
+
+// It's more than any other marks can share, so a fork only parts twins if it has no other marks.
+const all_shared: Size = 1 << 56
 
 // Some forks that follow each other in the trie: their bits, and each one's marks on the left.
 type Run { bits: BitWriter, left_marks: List<u32> }
@@ -22,13 +26,14 @@ pub fn Trie.new(take shelved: Shelved, task_size: Size = 65_536) -> Trie {
   proved require shelved.is_valid()
   claim result.sequence == shelved.sequence
   claim every at in 0..shelved.sequence.size {
-    result.marks()[at] == shelved.marks[shelved.sequence[at]]
+    result.given()[at] == shelved.marks[shelved.sequence[at]]
   }
 
-  Shelved { text, starts, loans_before, sequence, marks } = take shelved
-  shelf = Shelf(text, take starts, marks)
+  Shelved { text, starts, loans_before, sequence, marks: given } = take shelved
+  shelf = Shelf(text, take starts, given)
+  marks = shelf.marks
   shared = spreading.sizes(shelf.size, mark => {
-    shelf.bytes(max(mark - 1, 0)).common_prefix(shelf.bytes(mark)).size
+    shared_by(shelf.bytes(max(mark - 1, 0)), shelf.bytes(mark))
   })
 
   plan = Plan { loans_before, shared, marks, sequence: proof_only(sequence) }
@@ -59,6 +64,13 @@ pub fn Trie.new(take shelved: Shelved, task_size: Size = 65_536) -> Trie {
     nodes: proof_only(plan.nodes()),
     starts: proof_only(plan.starts()),
   }
+}
+
+inline fn shared_by(a: [u8], b: [u8]) -> Size {
+  claim share(a, b, result)
+
+  shared = a.common_prefix(b).size
+  if shared == a.size == b.size { all_shared } else { shared }
 }
 
 fn joined_bits(runs: [Run], size: Size) -> BitVector {
@@ -412,6 +424,7 @@ fn Plan.row(self, shelf: Shelf, first_mark: MarkNumber, left_marks: u32, shift: 
 
   divide = Int(first_mark) + left_marks
   mark = shelf.bytes(divide)
-  shared = @shared[divide]
-  [mark[shared], shift, left_marks, shared, shared - levels_before(mark, shared)]
+  shared = min(@shared[divide], mark.size)
+  pivot = if @shared[divide] == all_shared { twins_pivot } else { mark[shared] }
+  [pivot, shift, left_marks, shared, shared - levels_before(mark, shared)]
 }

@@ -5,6 +5,7 @@
 part shelving, proofs/catalog, proofs/shelving
 
 import parallel
+import ./levels { all_unindented, indent_of, unindented }
 import ./spreading
 
 // Says which of the different marks a loan has.

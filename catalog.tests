@@ -1,13 +1,16 @@
 import random
 
-// Marks of every size up to well past the longest short one, which often differ only at the end.
+// Marks of every size up to well past the longest short one, which often differ only at the end,
+// or in their indents.
 fn similar_marks(edit rng: random.Rng, size: Size) -> List<Text> {
   List.filled_by(size, _ => {
-    var mark = "7".repeat(rng.below(28))
+    var mark = " ".repeat([0, 0, 1, 2, 13, 24][rng.below(6)]) + "7".repeat(rng.below(28))
     for _ in 0..rng.below(4) { mark.add(["7", "8", "\u{0}", "é"][rng.below(4)]) }
     mark
   })
 }
+
+fn bare(mark: Str) -> Text { mark.trim_start_chars(" ") }
 
 fn expect_shelved(marks: [Text]) {
   var catalog = Catalog.new()
@@ -18,12 +21,12 @@ fn expect_shelved(marks: [Text]) {
 
   Shelved { text, starts, loans_before, sequence, .. } = catalog.finish()
   shelf = List.filled_by(starts.size - 1, number => Text(text[starts[number]..starts[number + 1]]))
-  expect shelf == Set.of(marks).keys().sorted()
+  expect shelf == Set.of(marks).keys().sorted_by(mark => bare(mark))
   expect sequence.map(number => shelf[number]) == marks
 
-  in_order = marks.sorted()
-  for number, mark in shelf {
-    expect loans_before[number] == in_order.partition_point(other => other < mark)
+  in_order = sequence.sorted()
+  for number in 0..shelf.size {
+    expect loans_before[number] == in_order.partition_point(other => other < number)
   }
 
   expect loans_before.last() == marks.size

@@ -2,7 +2,7 @@
 part of borrowing
 
 pub spec fn Entry.is_during(self, subject: [u8], season: Season) -> Bool {
-  subject.is_prefix_of(@mark.bytes) and season.has(@date)
+  @is_under(subject) and season.has(@date)
 }
 
 // Counts a subject's loans in a season by hand.
@@ -18,12 +18,13 @@ pub fn History.count_during(self, subject: Str, season: Season) -> Size {
 
   spans = @spans(season)
   proof whole_season_is_counted(self, season, spans)
+  wanted = without_indent(subject)
   var loans = 0
   for at, span in spans {
-    invariant loans == @trie.loans_among(subject, @trie.lent_during(spans[..at]))
+    invariant loans == @trie.loans_among(wanted, @trie.lent_during(spans[..at]))
 
     proof next_span_is_counted(self, subject, season, spans, at)
-    loans += @trie.count(subject, span)
+    loans += @trie.count(wanted, span)
   }
 
   loans
@@ -44,14 +45,15 @@ pub fn History.nth_during(self, subject: Str, n: Int, season: Season) -> Loan? {
   if n < 0 { return none }
   spans = @spans(season)
   proof whole_season_is_counted(self, season, spans)
+  wanted = without_indent(subject)
   var left = n
   for at, span in spans {
-    invariant 0 <= left == n - @trie.loans_among(subject, @trie.lent_during(spans[..at]))
+    invariant 0 <= left == n - @trie.loans_among(wanted, @trie.lent_during(spans[..at]))
 
     proof next_span_is_counted(self, subject, season, spans, at)
-    loans = @trie.count(subject, span)
+    loans = @trie.count(wanted, span)
     if left < loans {
-      (position, mark) = try @trie.nth(subject, span, left)
+      (position, mark) = try @trie.nth(wanted, span, left)
       proof inside_is_counted(self, subject, season, span.start, position)
       return Loan { position, date: @calendar.date_at(position), mark }
     }
@@ -70,14 +72,14 @@ pub fn History.breakdown_during(self, subject: Str, season: Season) -> Breakdown
   claim result.own + result.subdivisions.sum(found => found.loans)
     == season_count(@entries, subject, season)
   claim result.own
-    == @entries.count(entry => entry.is_during(subject, season) and is_own(entry.mark, subject))
+    == @entries.count(entry => entry.is_during(subject, season) and entry.is_own(subject))
   claim every found in result.subdivisions {
-    is_subdivision(found.subject, subject, 1)
+    is_subdivision(found.subject, unindented(subject), 1)
       and 0 < found.loans == season_count(@entries, found.subject, season)
   }
 
   claim every name: Text {
-    if is_subdivision(name, subject, 1) and season_count(@entries, name, season) > 0 {
+    if is_subdivision(name, unindented(subject), 1) and season_count(@entries, name, season) > 0 {
       any found in result.subdivisions { found.subject == name }
     }
   }
@@ -90,7 +92,7 @@ pub fn History.breakdown_during(self, subject: Str, season: Season) -> Breakdown
 
   spans = @spans(season)
   proof whole_season_is_counted(self, season, spans)
-  @trie.breakdown_during(subject, spans)
+  @trie.breakdown_during(without_indent(subject), spans)
 }
 
 // Lists up to `limit` of the subject's subdivisions that have loans in the season, busiest first,
@@ -108,12 +110,13 @@ pub fn History.busiest_during(
   claim terminates
   claim result.size <= limit
   claim every found in result {
-    is_subdivision(found.subject, subject, levels)
+    is_subdivision(found.subject, unindented(subject), levels)
       and 0 < found.loans == season_count(@entries, found.subject, season)
   }
 
   claim every name: Text {
-    if is_subdivision(name, subject, levels) and season_count(@entries, name, season) > 0 {
+    if is_subdivision(name, unindented(subject), levels)
+        and season_count(@entries, name, season) > 0 {
       has_or_outranks(result, limit, name, season_count(@entries, name, season))
     }
   }
@@ -124,7 +127,7 @@ pub fn History.busiest_during(
 
   spans = @spans(season)
   proof whole_season_is_counted(self, season, spans)
-  @trie.busiest_during(subject, spans, limit, levels)
+  @trie.busiest_during(without_indent(subject), spans, limit, levels)
 }
 
 // Lists up to `limit` of the subject's subdivisions that have more loans in the second season than
@@ -145,7 +148,7 @@ pub fn History.risers(
   claim terminates
   claim result.size <= limit
   claim every found in result {
-    is_subdivision(found.subject, subject, levels)
+    is_subdivision(found.subject, unindented(subject), levels)
       and found.first == season_count(@entries, found.subject, first)
       and found.second == season_count(@entries, found.subject, second)
       and found.first < found.second
@@ -153,7 +156,7 @@ pub fn History.risers(
 
   claim every name: Text {
     gain = season_count(@entries, name, second) - season_count(@entries, name, first)
-    if is_subdivision(name, subject, levels) and gain > 0 {
+    if is_subdivision(name, unindented(subject), levels) and gain > 0 {
       has_or_outgains(result, limit, name, gain)
     }
   }
@@ -165,7 +168,7 @@ pub fn History.risers(
   (first_spans, second_spans) = (@spans(first), @spans(second))
   proof whole_season_is_counted(self, first, first_spans)
   proof whole_season_is_counted(self, second, second_spans)
-  @trie.risers(subject, first_spans, second_spans, limit, levels)
+  @trie.risers(without_indent(subject), first_spans, second_spans, limit, levels)
 }
 
 // Reads back all of the season's loans in time order. It unpacks one unbroken stretch at a time.

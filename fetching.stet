@@ -25,8 +25,8 @@ pub fn Trie.nth(self, subject: Str, span: Span, n: Int) -> (Size, Str)? {
   claim (result is not none) == (0 <= n < @loans_in(subject, span))
   claim if result is some((position, mark)) {
     span.start <= position < span.end
-      and mark == @marks()[position]
-      and subject.bytes.is_prefix_of(mark.bytes)
+      and mark == @given()[position]
+      and subject.bytes.is_prefix_of(@marks()[position].bytes)
       and loans_until(@marks(), subject, position) - loans_until(@marks(), subject, span.start) == n
   }
 
@@ -96,7 +96,7 @@ inline fn Trie.guess_climb(self, turns: [Turn], place: Size) -> [Int; levels_up]
 pub fn Trie.mark_at(self, position: Size) -> Str {
   proved require position < @sequence.size
   claim never panics
-  claim result == @marks()[position]
+  claim result == @given()[position]
 
   proof root_counts_all(self, position)
   @mark_below(Stop { node: root_of(@shelf), place: position }, proof_only(position))
@@ -105,7 +105,7 @@ pub fn Trie.mark_at(self, position: Size) -> Str {
 inline fn Trie.mark_below(self, top: Stop, position: ProofOnly<Int>) -> Str {
   proved require @is_stop(top, position)
   claim never panics
-  claim result == @marks()[position]
+  claim result == @given()[position]
 
   var stop = top
   while stop.node.is_fork() {
@@ -114,7 +114,7 @@ inline fn Trie.mark_below(self, top: Stop, position: ProofOnly<Int>) -> Str {
     stop = @follow_some(stop, position)
   }
 
-  @shelf.mark(stop.node.first_mark)
+  @shelf.as_given(stop.node.first_mark)
 }
 
 // Follows a loan down from a fork, as far as can be loaded at once.

@@ -14,6 +14,15 @@ pub spec fn unindented(mark: [u8]) -> [u8] {
   mark[mark.find_where(byte => byte != ' ') else mark.size..]
 }
 
+pub spec fn all_unindented(marks: [Text]) -> List<Text> {
+  opaque
+
+  claim result.size == marks.size
+  claim every at in 0..marks.size { result[at].bytes == unindented(marks[at]) }
+
+  marks.map(mark => Text(without_indent(mark)))
+}
+
 pub spec fn is_indented(name: [u8]) -> Bool { name.size > 0 and name[0] == ' ' }
 
 // The number of letters, digits and characters beyond ASCII.
@@ -50,8 +59,10 @@ pub spec fn class_of(mark: [u8]) -> [u8] {
 }
 
 // The name is the subject and this many more levels. It's only past the class if the subject is.
+// Here and in `is_own`, the subject and the mark have had their indents taken off.
 pub spec fn is_subdivision(name: [u8], subject: [u8], levels: Int) -> Bool {
   subject.is_prefix_of(name)
+    and not is_indented(name)
     and is_name(name, level_count(subject) + levels)
     and (is_past_class(subject) or not is_past_class(name))
 }
@@ -124,13 +135,13 @@ pub fn levels_in(name: [u8]) -> Size {
 
 // Counts the levels in a mark's first bytes. A character that's cut short isn't counted.
 pub inline fn levels_before(mark: [u8], end: Size) -> Size {
-  require end < mark.size
+  require end <= mark.size
   claim result == whole_levels(mark, end)
   claim never panics
   claim terminates
 
   var whole = end
-  while whole > 0 and mark[whole] is 0x80..=0xbf { whole -= 1 }
+  while 0 < whole < mark.size and mark[whole] is 0x80..=0xbf { whole -= 1 }
 
   levels_in(mark[..whole])
 }

@@ -1,7 +1,7 @@
 // The rules that take several calls to state. Each is proved of the package's public calls alone.
 import time { Date }
 import ./borrowing { Builder, Entry, History, MonthDay, Period, Refusal, Season, season_count }
-import ./levels { class_of, is_own, is_subdivision }
+import ./levels { class_of, is_own, is_subdivision, unindented }
 import ./season { is_between }
 
 // The loans are read back exactly as they were added, in the same order.
@@ -58,7 +58,7 @@ pub fn omits_none_busier(
   name: Text,
 ) -> Bool {
   require levels >= 1
-  claim if is_subdivision(name, subject, levels) { result }
+  claim if is_subdivision(name, unindented(subject), levels) { result }
 
   listed = history.busiest(subject, limit, period, levels)
   if listed.any(found => found.subject == name) { return true }
@@ -153,7 +153,7 @@ pub fn omits_no_greater_gain(
   name: Text,
 ) -> Bool {
   require levels >= 1
-  claim if is_subdivision(name, subject, levels) { result }
+  claim if is_subdivision(name, unindented(subject), levels) { result }
 
   listed = history.risers(subject, first, second, limit, levels)
   if listed.any(found => found.subject == name) { return true }

@@ -1,8 +1,9 @@
-// Puts a catalog's marks in shelf order, and numbers them again in that order.
+// Puts a catalog's marks in shelf order, and numbers them again in that order. The order passes
+// over indents, so twins, which are marks that differ only in those, end up side by side.
 part of catalog
 
 pub data Shelved {
-  // Each different mark once, in byte order.
+  // Each different mark once, as it was given, in shelf order.
   text: Text,
   // Where each mark starts in the text, and then where the last one ends.
   starts: List<Size>,
@@ -15,7 +16,7 @@ pub data Shelved {
 
 pub spec fn Shelved.is_valid(self) -> Bool {
   spells(@text, @starts, @marks)
-    and is_in_shelf_order(@marks)
+    and is_in_shelf_order(all_unindented(@marks))
     and @marks.size <= u32.max_value()
     and (every number in @sequence { number < @marks.size })
     and @loans_before.size == @marks.size + 1
@@ -29,20 +30,22 @@ pub spec fn spells(text: [u8], starts: [Size], marks: [Text]) -> Bool {
   }
 }
 
-// No mark comes twice, either.
+// Twins are the same without their indents, so a mark may come more than once.
 pub spec fn is_in_shelf_order(marks: [Text]) -> Bool {
   opaque
 
   every j in 0..marks.size {
-    every i in 0..j { marks[i].bytes.less(marks[j].bytes) }
+    every i in 0..j { not marks[j].bytes.less(marks[i].bytes) }
   }
 }
+
+spec fn is_shelved_before(a: [u8], b: [u8]) -> Bool { unindented(a).less(unindented(b)) }
 
 pub spec fn loans_below(sequence: [MarkNumber], mark: Int) -> Int {
   sequence.count(each => each < mark)
 }
 
-// A mark to be sorted. Its first twelve bytes settle most comparisons.
+// A mark to be sorted. The twelve bytes after its indent settle most comparisons.
 type Card { first: u64, second: u32, number: MarkNumber }
 
 pub fn Catalog.finish(take self) -> Shelved {
@@ -124,25 +127,24 @@ fn sorted_cards(
   marks: ProofOnly<List<Text>>,
 ) -> List<Card> {
   proved require are_keys_of(keys, marks, long_marks), keys.size <= u32.max_value()
-  proved require every j in 0..marks.size {
-    every i in 0..j { marks[i] != marks[j] }
-  }
-
-  claim result.size == keys.size, is_deck(result), is_in_shelf_order(marks_on(result, marks))
+  claim result.size == keys.size, is_deck(result)
+  claim is_in_shelf_order(all_unindented(marks_on(result, marks)))
 
   var cards = List.filled_by(keys.size, at => {
-    Card { first: keys[at].load_be64(0), second: keys[at].load_be32(8), number: MarkNumber(at) }
+    head = head_of(keys[at], long_marks)
+    Card { first: head.load_be64(0), second: head.load_be32(8), number: MarkNumber(at) }
   })
 
   spec unsorted = cards
   prove every card in cards { is_card_for(card, keys) }
   prove every a in cards {
     every b in cards {
-      is_before(a, b, keys, long_marks, marks) == marks[a.number].bytes.less(marks[b.number].bytes)
+      is_before(a, b, keys, long_marks, marks)
+        == is_shelved_before(marks[a.number], marks[b.number])
     }
   }
 
-  prove is_strict_weak_order(cards, (a, b) => marks[a.number].bytes.less(marks[b.number].bytes))
+  prove is_strict_weak_order(cards, (a, b) => is_shelved_before(marks[a.number], marks[b.number]))
   prove is_strict_weak_order(cards, (a, b) => is_before(a, b, keys, long_marks, marks))
   parallel.sort_with(edit cards, (a, b) => is_before(a, b, keys, long_marks, marks))
   proof permutation_has_same_items(cards, unsorted)
@@ -157,11 +159,20 @@ fn sorted_cards(
   prove is_deck(cards)
   prove every j in 0..cards.size {
     every i in 0..j {
-      not marks[cards[j].number].bytes.less(marks[cards[i].number].bytes)
+      not is_shelved_before(marks[cards[j].number], marks[cards[i].number])
     }
   }
 
   cards
+}
+
+// Returns a key that starts with the twelve bytes after a mark's indent, or zeros for any it lacks.
+inline fn head_of(key: Key, long_marks: Map<Text, ()>) -> Key {
+  if key[0] != ' ' { return key }
+  bytes = unindented_spelling(key, long_marks).first_items(12)
+  var head = blank_key
+  head[..bytes.size].copy_from(bytes)
+  head
 }
 
 inline fn is_before(
@@ -172,7 +183,7 @@ inline fn is_before(
   marks: ProofOnly<List<Text>>,
 ) -> Bool {
   claim if are_keys_of(keys, marks, long_marks) and is_card_for(a, keys) and is_card_for(b, keys) {
-    result == marks[a.number].bytes.less(marks[b.number].bytes)
+    result == is_shelved_before(marks[a.number], marks[b.number])
   }
 
   proof if are_keys_of(keys, marks, long_marks) and is_card_for(a, keys) and is_card_for(b, keys) {
@@ -180,7 +191,8 @@ inline fn is_before(
   }
 
   if (a.first == b.first) & (a.second == b.second) {
-    return spelling(keys[a.number], long_marks).less(spelling(keys[b.number], long_marks))
+    return unindented_spelling(keys[a.number], long_marks)
+      .less(unindented_spelling(keys[b.number], long_marks))
   }
 
   (a.first < b.first) | ((a.first == b.first) & (a.second < b.second))
@@ -244,4 +256,13 @@ inline fn spelling(key: read Key, long_marks: Map<Text, ()>) -> [u8] {
 
   if key[23] != long_tag { return key[..key[23]] }
   long_marks.key_at(Int(key.load_be64(16) >> 8)).bytes
+}
+
+inline fn unindented_spelling(key: read Key, long_marks: Map<Text, ()>) -> [u8] {
+  claim every mark: Text {
+    if is_key_of(key, mark, long_marks) { result == unindented(mark) }
+  }
+
+  bytes = spelling(key, long_marks)
+  bytes[indent_of(bytes)..]
 }

@@ -5,6 +5,10 @@
 // goes left or right. So counting a fork's ones turns a position among its loans into a position
 // among a child's.
 //
+// The forks go by the marks without their indents, and a subject has to come without its own. Twins
+// have a leaf each, so that they're read back as they were given, but they agree on every byte. So
+// they part only below all the other forks, where just fetching and reading back need to go.
+//
 // A trie can be as deep as its marks are long, so nothing here recurses, except to share out work.
 part building, bundles, fetching, rising, subdividing, unpacking
 part proofs/bundles, proofs/dealing, proofs/fetching, proofs/growing, proofs/linking, proofs/nodes
@@ -16,10 +20,10 @@ import ./bit_vector { BitVector, BitWriter, block_bits }
 import ./calendar { Span, are_in_order }
 import ./catalog { MarkNumber, Shelved, is_in_shelf_order, loans_below }
 import ./levels {
-  class_has_name, class_is_shared, class_of, class_reaches, is_past_class, is_all_class, is_name,
-  is_own, own_has_no_more_levels, is_subdivision, level_count, levels_before, levels_in, name_in,
-  name_in_is_name, name_is_not_shared, name_is_only_one, name_is_shared, whole_levels,
-  with_more_levels,
+  all_unindented, class_has_name, class_is_shared, class_of, class_reaches, is_past_class,
+  is_all_class, is_name, is_own, own_has_no_more_levels, is_subdivision, level_count, levels_before,
+  levels_in, name_in, name_in_is_name, name_is_not_shared, name_is_only_one, name_is_shared,
+  whole_levels, with_more_levels,
 }
 import ./packed { Table }
 import ./shelf { Shelf }
@@ -49,7 +53,15 @@ pub type Trie {
     is_stored(@shelf.marks, @sequence, @forks, @bits.list, @nodes, @starts, fork)
   }
 
-// Each loan's mark, in time order.
+// Each loan's mark as it was given, in time order.
+pub spec fn Trie.given(self) -> List<Text> {
+  claim result.size == @sequence.size
+  claim every at in 0..result.size { result[at] == @shelf.given[@sequence[at]] }
+
+  @sequence.map(mark => @shelf.given[mark])
+}
+
+// The same, without their indents.
 pub spec fn Trie.marks(self) -> List<Text> {
   claim result.size == @sequence.size
   claim every at in 0..result.size { result[at] == @shelf.marks[@sequence[at]] }
@@ -95,6 +107,9 @@ type Turn { is_right: Bool, shift: Int, before: Span, after: Span }
 // A mark goes right if the byte after the shared beginning is at least this. One with no such byte
 // goes left.
 inline fn Trie.pivot(self, fork: Int) -> Int { @forks.get(fork, 0) }
+
+// The pivot of a fork between twins, which have no such byte. UTF-8 never uses this one.
+const twins_pivot = 0xff
 
 // Adding this to a loan's place gives the position of its bit.
 inline fn Trie.shift(self, fork: Int) -> Int {

@@ -31,7 +31,7 @@ pub inline fn Trie.mark_in_turn(self, marks: [MarkNumber], at: Size) -> Str {
   from self
   proved require at < marks.size, every mark in marks { mark < @shelf.size }
   claim every position in 0..@sequence.size {
-    if marks.get(at) == @sequence[position] { result == @marks()[position] }
+    if marks.get(at) == @sequence[position] { result == @given()[position] }
   }
 
   if at + 2 * marks_ahead < marks.size {
@@ -39,7 +39,7 @@ pub inline fn Trie.mark_in_turn(self, marks: [MarkNumber], at: Size) -> Str {
     @shelf.prefetch_mark(marks[at + marks_ahead])
   }
 
-  @shelf.mark(marks[at])
+  @shelf.as_given(marks[at])
 }
 
 fn Trie.unpack_on_cores<depth>(

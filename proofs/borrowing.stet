@@ -40,7 +40,7 @@ proof fn every_subject_is_counted(history: History, period: Period, span: Span) 
   }
 
   claim every subject: Text {
-    history.entries.count(entry => entry.is_in(subject, period) and is_own(entry.mark, subject))
+    history.entries.count(entry => entry.is_in(subject, period) and entry.is_own(subject))
       == history.trie.own_loans(subject, lent)
   } by {
     own_loans_are_counted(history, subject, period, span, history.entries.size)
@@ -60,7 +60,7 @@ proof fn own_loans_are_counted(
 
   spec marks = history.trie.marks()[span.start..end.clamp(span.start, span.end)]
   claim history.entries[..end].count(
-    entry => entry.is_in(subject, period) and is_own(entry.mark, subject)
+    entry => entry.is_in(subject, period) and entry.is_own(subject)
   ) == marks.count(mark => is_own(mark, subject))
 
   if end > 0 {

@@ -8,7 +8,7 @@ spec fn History.are_spans_of(self, spans: [Span], season: Season) -> Bool {
 }
 
 spec fn own_count(entries: [Entry], subject: [u8], season: Season) -> Int {
-  entries.count(entry => entry.is_during(subject, season) and is_own(entry.mark, subject))
+  entries.count(entry => entry.is_during(subject, season) and entry.is_own(subject))
 }
 
 // The gap in the list that comes after some spans, and before the rest.

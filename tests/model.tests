@@ -4,11 +4,18 @@ import time { Date }
 import ./recipes { Recipe }
 import ./samples { Entry, day, days }
 
+// A mark or a subject, without the ordinary spaces at its very front.
+fn bare(text: Str) -> Str {
+  var rest = text
+  while rest.starts_with(" ") { rest = rest[1..] }
+  rest
+}
+
 // The positions of the subject's loans in the period.
 pub fn positions(entries: [Entry], subject: Str, period: Period) -> List<Int> {
   var found = List<Int>()
   for position, entry in entries {
-    if period.first <= entry.date <= period.last and entry.mark.starts_with(subject) {
+    if period.first <= entry.date <= period.last and bare(entry.mark).starts_with(bare(subject)) {
       found.push(position)
     }
   }
@@ -56,7 +63,8 @@ fn class_of(mark: Str) -> Text {
 }
 
 // The subdivision that a mark is in, some levels below a subject that it begins with.
-pub fn subdivision_of(mark: Str, subject: Str, levels: Int) -> Text? {
+pub fn subdivision_of(given: Str, asked: Str, levels: Int) -> Text? {
+  (mark, subject) = (bare(given), bare(asked))
   divided: Text = if class_of(subject) == subject { class_of(mark) } else { mark }
   var name: Text = subject, passed = 0
   for c in divided[subject.size..].chars {

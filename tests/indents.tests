@@ -1,0 +1,109 @@
+// The numbered cases are from "Spaces in front of a mark".
+import borrowing { History, Loan, Season, Subdivision }
+import ./recipes { entries_in, period, yearly }
+import ./samples { Entry, day, history_of }
+
+fn pairs(subdivisions: [Subdivision]) -> List<(Text, Int)> {
+  subdivisions.map(found => (Text(found.subject), Int(found.loans)))
+}
+
+fn parts(history: History, subject: Str) -> (Int, List<(Text, Int)>) {
+  breakdown = history.breakdown(subject)
+  (breakdown.own, pairs(breakdown.subdivisions))
+}
+
+fn lent(marks: [Text]) -> History { history_of(marks.map(mark => Entry { date: day(1), mark })) }
+
+// The loans of cases 1 to 5. A mark starts after the first space of its line.
+fn exported() -> List<Entry> {
+  entries_in("""
+    2025-10-01 512.5 STR
+    2025-10-02  512.7 HAR
+    2025-10-02 823.7 AUS
+    2026-10-01   516 COX
+    2026-10-01  823.7 AUS
+    2026-10-05 516 COX
+    2026-10-06    516.3 HAR
+    2026-10-06 512 LAN
+    """)
+}
+
+test "case 1: a loan is under the subjects that it would be under without its spaces" {
+  history = history_of(exported())
+  expect history.count("51") == 6 and history.count("823.7 AUS") == 2 and history.count("") == 8
+  expect history.count("51", period("2026-10-01", "2026-10-05")) == 2
+  expect history.rank("51", 4) == 3
+  expect history.nth("51", 3)?.position == 5
+}
+
+test "case 2: marks that differ in their spaces make one line of a breakdown" {
+  history = history_of(exported())
+  expect parts(history, "") == (0, [("5", 6), ("8", 2)])
+  expect parts(history, "516") == (2, [("516.3", 1)])
+  expect parts(history, "516 ") == (0, [("516 C", 2)])
+}
+
+test "case 3: and one line of the busiest" {
+  history = history_of(exported())
+  expect pairs(history.busiest("51", 1)) == [("512", 3)]
+  expect pairs(history.busiest("", 10, levels: 3)) == [("512", 3), ("516", 3), ("823", 2)]
+}
+
+test "case 4: the same goes for seasons and risers" {
+  (history, season) = (history_of(exported()), yearly(10, 1, 10, 2))
+  expect history.count_during("51", season) == 3
+  expect pairs(history.busiest_during("", 10, season)) == [("5", 3), ("8", 2)]
+
+  first = Season([period("2025-01-01", "2025-12-31")])
+  second = Season([period("2026-01-01", "2026-12-31")])
+  risers = history.risers("", first, second, 10, levels: 3)
+  expect risers.map(found => (Text(found.subject), Int(found.first), Int(found.second)))
+    == [("516", 0, 3)]
+}
+
+test "case 5: spaces in front of a subject are passed over" {
+  history = history_of(exported())
+  expect history.count("  51") == 6 and parts(history, "  51") == (0, [("512", 3), ("516", 3)])
+  expect history.count(" ") == 8 and parts(history, " ") == parts(history, "")
+}
+
+test "case 6: only the ordinary space is passed over, and only at the front" {
+  history = lent(["   ", "", "-512", "\u{a0}512", " QA 76", "QA  76"])
+  expect history.count("5") == 0 and history.count("QA") == 2 and history.count("QA 7") == 1
+  expect parts(history, "") == (2, [("-5", 1), ("Q", 2), ("\u{a0}", 1)])
+}
+
+test "case 7: there may be any number of spaces" {
+  marks = List.filled_by(100_000, n => " ".repeat(n % 100) + ["510", "512", "516"][n % 3])
+  history = lent(marks)
+  expect history.count("51") == 100_000
+  expect pairs(history.busiest("51", 10)) == [("510", 33_334), ("512", 33_333), ("516", 33_333)]
+  expect history.loans().map(loan => Text(loan.mark)) == marks
+}
+
+test "a loan comes back with its spaces, however it's fetched" {
+  (history, always) = (history_of(exported()), yearly(1, 1, 12, 31))
+  var loans = List<Loan>()
+  entries = exported()
+  for position, entry in entries {
+    loan = Loan { position, date: entry.date, mark: entry.mark }
+    expect history.get(position) == loan and history.nth("", position) == loan
+    expect history.nth_during(" ", position, always) == loan
+    loans.push(loan)
+  }
+
+  expect history.loans().list() == loans and history.loans_during(always).list() == loans
+  expect history.nth("516 COX", 0)?.mark == "  516 COX"
+  expect history.nth("516 COX", 1)?.mark == "516 COX"
+}
+
+test "a space after a tab isn't at the front" {
+  history = lent(["\t 512", " \t 512", "\t512", "512"])
+  expect parts(history, "") == (0, [("\t 5", 2), ("\t5", 1), ("5", 1)])
+}
+
+test "a longer mark never comes between marks that differ only in their spaces" {
+  longer = "51" + each("\u{0}", " ", "2", "\u{10ffff}")
+  history = lent([" 51", longer, "51", " {longer}", "  51"])
+  expect history.count("51") == 5 and history.count(longer) == 2 and history.count("51!") == 0
+}
