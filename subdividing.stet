@@ -303,7 +303,7 @@ inline fn Trie.search<B: Searchable>(
         best.offer(tally)
         proof branch_is_tallied(self, node, rest, before, best, tally, goal)
         least = best.least()
-      } else if node.is_fork() {
+      } else if @has_unlike_marks(node) {
         branch.prefetch_bits(self)
         @prefetch_children(node)
         splitting.push(branch)
@@ -390,6 +390,15 @@ inline fn Trie.levels_of(self, node: Node) -> Size {
   }
 
   if node.is_fork() { @shared_levels(node.fork) } else { @shelf.levels(node.first_mark) }
+}
+
+// Whether it's a fork whose marks differ in more than their indents.
+inline fn Trie.has_unlike_marks(self, node: Node) -> Bool {
+  proved require @has_node(node)
+  claim never panics
+  claim result == not @is_one_mark(node)
+
+  node.is_fork() and @pivot(node.fork) != twins_pivot
 }
 
 // Whether a node's marks agree past the end of their class, and it has fewer levels than this.

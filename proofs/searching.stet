@@ -42,6 +42,11 @@ spec fn Trie.agreed_levels(self, node: Node) -> Int {
   if 0 <= node.first_mark < @shelf.size { level_count(@shelf.marks[node.first_mark]) } else { 0 }
 }
 
+// It's a leaf, or all its marks are twins.
+spec fn Trie.is_one_mark(self, node: Node) -> Bool {
+  node.marks <= 1 or @forks.cell(node.fork, 0) == twins_pivot
+}
+
 // The node's first mark has a class with fewer levels than this, and the others agree past its end.
 spec fn Trie.ends_early(self, node: Node, levels: Int) -> Bool {
   if not 0 <= node.first_mark < @shelf.size { return false }
@@ -248,7 +253,7 @@ proof fn quiet_branch_is_skipped(
 
 proof fn short_mark_is_skipped(trie: Trie, node: Node, rest: [Node], best: Shortlist, goal: Goal) {
   require trie.is_searching([node] + rest, best, goal)
-  require node.marks <= 1, trie.agreed_levels(node) < goal.levels
+  require trie.is_one_mark(node), trie.agreed_levels(node) < goal.levels
   claim trie.is_searching(rest, best, goal)
 }
 

@@ -107,3 +107,10 @@ test "a longer mark never comes between marks that differ only in their spaces" 
   history = lent([" 51", longer, "51", " {longer}", "  51"])
   expect history.count("51") == 5 and history.count(longer) == 2 and history.count("51!") == 0
 }
+
+// If each list looked at every width, the test would run out of time.
+test "a list is as quick however many widths of spaces a subject's own loans have" {
+  (mark, subject) = each(("516", "516"), ("516 COX", "516"), ("516 COX", "516 COX"))
+  history = lent(List.filled_by(4000, width => " ".repeat(width) + mark))
+  for _ in 0..400_000 { expect history.breakdown(subject).own == 4000 }
+}
