@@ -8,6 +8,7 @@ fn main() {
   check_a_large_library()
   check_a_deep_trie()
   check_the_largest_season()
+  check_many_indents()
   Console.print("ok")
 }
 
@@ -158,6 +159,33 @@ fn check_a_deep_trie() {
   always = Season([all_time])
   insist(history.breakdown_during(longest, always).own == 1, "it's broken down in a season")
   insist(history.risers("", Season([]), always, 9, levels: depth).size == 1, "it rose")
+}
+
+// A mark at every width up to 10,000, and then with an indent that's far wider than any mark.
+fn check_many_indents() {
+  widths = List.filled_by(10_000, width => width) + [10_000_000]
+  spaces = " ".repeat(10_000_000)
+  var builder = Builder.new()
+  for width in widths {
+    for mark in ["", "516", "516.3 HAR"] {
+      builder.add(Date { year: 2027, month: 1, day: 9 }, "{spaces[..width]}{mark}")
+    }
+  }
+
+  (history, always) = (builder.finish(), Season([all_time]))
+  insist(
+    history.loans().all(loan => {
+      loan.mark.size == widths[loan.position / 3] + [0, 3, 9][loan.position % 3]
+        and history.get(loan.position) == loan
+    }),
+    "every indent is read back",
+  )
+  insist(history.count(spaces) == history.size(), "a subject of spaces is the whole library")
+  insist(history.nth("516.", 10_000)?.mark == "{spaces}516.3 HAR", "the widest is found")
+  insist(history.breakdown("").own == widths.size, "marks of spaces are the library's own")
+  insist(history.breakdown_during("{spaces}516", always).own == widths.size, "516 has its own")
+  risers = history.risers("", Season([]), always, 9, levels: 4)
+  insist(risers.map(found => found.second) == [widths.size], "the widths make one riser")
 }
 
 fn loan_at(library: Library, position: Size) -> Loan {

@@ -1,7 +1,8 @@
 // The numbered cases are from "Spaces in front of a mark".
 import borrowing { History, Loan, Season, Subdivision }
-import ./recipes { entries_in, period, yearly }
-import ./samples { Entry, day, history_of }
+import random
+import ./recipes { Levels, Recipe, entries_in, period, yearly }
+import ./samples { Entry, day, history_of, long_list, subjects_near }
 
 fn pairs(subdivisions: [Subdivision]) -> List<(Text, Int)> {
   subdivisions.map(found => (Text(found.subject), Int(found.loans)))
@@ -113,4 +114,38 @@ test "a list is as quick however many widths of spaces a subject's own loans hav
   (mark, subject) = each(("516", "516"), ("516 COX", "516"), ("516 COX", "516 COX"))
   history = lent(List.filled_by(4000, width => " ".repeat(width) + mark))
   for _ in 0..400_000 { expect history.breakdown(subject).own == 4000 }
+}
+
+// The ticket's two rules, with no model.
+test "more spaces in front change no answer, and begin no name" (
+  seed: u16,
+  first: Recipe,
+  second: Recipe,
+  levels: Levels,
+) {
+  var rng = random.new(seed)
+  entries = long_list(seed, 100)
+  moved = entries.map(entry => Entry { ..entry, mark: " ".repeat(rng.below(30)) + entry.mark })
+  (before, after) = (history_of(entries), history_of(moved))
+  (early, late) = (first.season(), second.season())
+  for subject in subjects_near(entries) {
+    spaced = " ".repeat(rng.below(3)) + subject
+    (position, n) = (rng.below(entries.size + 1), rng.below(3))
+    expect after.count(spaced) == before.count(subject)
+    expect after.rank(spaced, position) == before.rank(subject, position)
+    expect after.nth(spaced, n)?.position == before.nth(subject, n)?.position
+    expect after.breakdown(spaced) == before.breakdown(subject)
+    expect after.count_during(spaced, late) == before.count_during(subject, late)
+    expect after.nth_during(spaced, n, late)?.position
+      == before.nth_during(subject, n, late)?.position
+    expect after.breakdown_during(spaced, late) == before.breakdown_during(subject, late)
+    expect after.busiest_during(spaced, 3, late, levels)
+      == before.busiest_during(subject, 3, late, levels)
+    expect after.risers(spaced, early, late, 3, levels)
+      == before.risers(subject, early, late, 3, levels)
+
+    busiest = after.busiest(spaced, entries.size, levels: levels)
+    expect busiest == before.busiest(subject, entries.size, levels: levels)
+    expect not busiest.any(found => found.subject.starts_with(" "))
+  }
 }
