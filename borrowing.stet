@@ -128,6 +128,9 @@ pub fn Builder.finish(take self) -> History {
 pub type History { calendar: Calendar, trie: Trie, pub readonly entries: ProofOnly<List<Entry>> }
   claim has_dates(@calendar, @entries), @trie.sequence.size == @entries.size
   claim every position in 0..@entries.size { @trie.given()[position] == @entries[position].mark }
+  claim every position in 0..@entries.size {
+    @trie.marks()[position].bytes == unindented(@entries[position].mark)
+  }
 
 pub spec fn Entry.is_under(self, subject: [u8]) -> Bool {
   unindented(subject).is_prefix_of(unindented(@mark))

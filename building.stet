@@ -404,14 +404,10 @@ fn Plan.forks(self, shelf: Shelf, left_marks: [u32], bits: Size) -> Table<5> {
   // A shared beginning may end inside a character, which makes its first byte spare too.
   largest: [Size; 5] = [u8.max_value(), bits, shelf.size, shelf.longest, shelf.most_spare + 1]
   prove every fork in 0..left_marks.size {
-    first_marks[fork] + left_marks[fork] < @marks.size
-      and @shared[first_marks[fork] + left_marks[fork]]
-        < @marks[first_marks[fork] + left_marks[fork]].size
+    @can_divide_at(first_marks[fork] + left_marks[fork])
   } by {
-    node = @nodes()[fork]
     fork_is_in_tree(self, fork)
-    fork_divides_its_marks(self, node)
-    unfold node.divides(@marks, @divide(node), @shared[@divide(node)])
+    fork_divides_its_marks(self, @nodes()[fork])
   }
 
   Table<5>.filled_by(left_marks.size, largest, fork => {
@@ -424,7 +420,8 @@ fn Plan.row(self, shelf: Shelf, first_mark: MarkNumber, left_marks: u32, shift: 
 
   divide = Int(first_mark) + left_marks
   mark = shelf.bytes(divide)
-  shared = min(@shared[divide], mark.size)
-  pivot = if @shared[divide] == all_shared { twins_pivot } else { mark[shared] }
+  are_twins = @shared[divide] == all_shared
+  shared = if are_twins { mark.size } else { @shared[divide] }
+  pivot = if are_twins { twins_pivot } else { mark[shared] }
   [pivot, shift, left_marks, shared, shared - levels_before(mark, shared)]
 }

@@ -20,7 +20,13 @@ pub spec fn all_unindented(marks: [Text]) -> List<Text> {
   claim result.size == marks.size
   claim every at in 0..marks.size { result[at].bytes == unindented(marks[at]) }
 
-  marks.map(mark => Text(without_indent(mark)))
+  marks.map(mark => unindented_text(mark))
+}
+
+spec fn unindented_text(mark: Text) -> Text {
+  claim result.bytes == unindented(mark)
+
+  mark[mark.size - unindented(mark).size..]
 }
 
 pub spec fn is_indented(name: [u8]) -> Bool { name.size > 0 and name[0] == ' ' }

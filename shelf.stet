@@ -2,7 +2,8 @@
 // so twins look the same to the other calls.
 import ./catalog { spells }
 import ./levels {
-  all_unindented, class_in, class_of, indent_of, level_count, levels_in, unindented,
+  all_unindented, class_in, class_of, indent_has_no_levels, indent_of, level_count, levels_in,
+  unindented,
 }
 import ./packed { Table }
 import ./spreading
@@ -20,7 +21,7 @@ pub type Shelf {
   pub readonly marks: ProofOnly<List<Text>>,
 }
   claim @marks == all_unindented(@given)
-  claim @size == @marks.size, every row in 0..@size + 1 { @rows.has(row) }
+  claim @size == @marks.size == @given.size, every row in 0..@size + 1 { @rows.has(row) }
   claim every number in 0..@size { has_mark(@text, @rows, number, @given[number]) }
 
 spec fn has_mark(text: [u8], rows: Table<5>, number: Int, given: [u8]) -> Bool {
@@ -31,6 +32,7 @@ spec fn has_mark(text: [u8], rows: Table<5>, number: Int, given: [u8]) -> Bool {
   start <= end <= text.size
     and text[start..end] == given
     and text.is_boundary(start)
+    and text.is_boundary(end - mark.size)
     and text.is_boundary(end)
     and rows.cell(number, levels_column) == level_count(mark)
     and rows.cell(number, class_column) == class_of(mark).size
@@ -73,6 +75,14 @@ pub fn Shelf.new(take text: Text, starts: [Size], given: ProofOnly<List<Text>>) 
 
   prove every at in 0..size + 1 { text.is_boundary(starts[at]) }
 
+  prove every at in 0..size { has_mark(text, rows, at, given[at]) } by {
+    spec indent = given[at].size - unindented(given[at]).size
+    prove text.bytes[starts[at]..starts[at + 1]] == given[at].bytes
+    prove given[at].bytes[indent..] == unindented(given[at])
+    indent_has_no_levels(given[at])
+    prove text.is_boundary(starts[at] + indent)
+  }
+
   Shelf { text, rows, size, longest, most_spare, given, marks: proof_only(all_unindented(given)) }
 }
 
@@ -81,6 +91,7 @@ pub inline fn Shelf.as_given(self, number: Int) -> Str {
   claim never panics
   claim result == @given[number]
 
+  proof unfold has_mark(@text, @rows, number, @given[number])
   @text[@start(number)..@start(number + 1)]
 }
 
@@ -89,13 +100,17 @@ pub inline fn Shelf.mark(self, number: Int) -> Str {
   claim never panics
   claim result == @marks[number]
 
+  proof unfold has_mark(@text, @rows, number, @given[number])
   @text[@after_indent(number)..@start(number + 1)]
 }
 
 // The same as `mark`, without reading the text to see that it's cut between characters.
 pub inline fn Shelf.bytes(self, number: Int) -> [u8] {
-  claim if 0 <= number < @size { result == @marks[number].bytes }
+  require 0 <= number < @size
+  claim never panics
+  claim result == @marks[number].bytes
 
+  proof unfold has_mark(@text, @rows, number, @given[number])
   @text.bytes[@after_indent(number)..@start(number + 1)]
 }
 

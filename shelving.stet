@@ -136,7 +136,7 @@ fn sorted_cards(
   })
 
   spec unsorted = cards
-  prove every card in cards { is_card_for(card, keys) }
+  prove every card in cards { is_card_for(card, keys, long_marks) }
   prove every a in cards {
     every b in cards {
       is_before(a, b, keys, long_marks, marks)
@@ -149,7 +149,7 @@ fn sorted_cards(
   parallel.sort_with(edit cards, (a, b) => is_before(a, b, keys, long_marks, marks))
   proof permutation_has_same_items(cards, unsorted)
   proof permutation_distinct(cards, unsorted, card => card.number)
-  prove every card in cards { is_card_for(card, keys) }
+  prove every card in cards { is_card_for(card, keys, long_marks) }
   prove every number in 0..cards.size {
     any card in cards { card.number == number }
   } by {
@@ -168,6 +168,10 @@ fn sorted_cards(
 
 // Returns a key that starts with the twelve bytes after a mark's indent, or zeros for any it lacks.
 inline fn head_of(key: Key, long_marks: Map<Text, ()>) -> Key {
+  claim every mark: Text {
+    if is_key_of(key, mark, long_marks) { is_padded(result[..12], unindented(mark)) }
+  }
+
   if key[0] != ' ' { return key }
   bytes = unindented_spelling(key, long_marks).first_items(12)
   var head = blank_key
@@ -182,12 +186,21 @@ inline fn is_before(
   long_marks: Map<Text, ()>,
   marks: ProofOnly<List<Text>>,
 ) -> Bool {
-  claim if are_keys_of(keys, marks, long_marks) and is_card_for(a, keys) and is_card_for(b, keys) {
+  claim if are_keys_of(keys, marks, long_marks)
+      and is_card_for(a, keys, long_marks)
+      and is_card_for(b, keys, long_marks) {
     result == is_shelved_before(marks[a.number], marks[b.number])
   }
 
-  proof if are_keys_of(keys, marks, long_marks) and is_card_for(a, keys) and is_card_for(b, keys) {
-    cards_keep_order(keys[a.number], marks[a.number], keys[b.number], marks[b.number], long_marks)
+  proof if are_keys_of(keys, marks, long_marks)
+      and is_card_for(a, keys, long_marks)
+      and is_card_for(b, keys, long_marks) {
+    cards_keep_order(
+      head_of(keys[a.number], long_marks),
+      unindented(marks[a.number]),
+      head_of(keys[b.number], long_marks),
+      unindented(marks[b.number]),
+    )
   }
 
   if (a.first == b.first) & (a.second == b.second) {

@@ -13,8 +13,8 @@ proof fn period_is_counted(history: History, subject: [u8], period: Period, span
 
   spec marks = history.trie.marks()
   claim count_in(history.entries[..end], subject, period)
-    == loans_until(marks, subject, end.clamp(span.start, span.end))
-      - loans_until(marks, subject, span.start)
+    == loans_until(marks, unindented(subject), end.clamp(span.start, span.end))
+      - loans_until(marks, unindented(subject), span.start)
 
   if end > 0 { period_is_counted(history, subject, period, span, end - 1) }
 }
@@ -33,18 +33,19 @@ proof fn every_subject_is_counted(history: History, period: Period, span: Span) 
 
   spec lent = history.trie.lent_in(span)
   claim every subject: Text {
-    count_in(history.entries, subject, period) == history.trie.loans_among(subject, lent)
+    count_in(history.entries, subject, period)
+      == history.trie.loans_among(unindented(subject), lent)
   } by {
     period_is_counted(history, subject, period, span, history.entries.size)
-    span_is_lent(history.trie, subject, span.start, span.end)
+    span_is_lent(history.trie, unindented(subject), span.start, span.end)
   }
 
   claim every subject: Text {
     history.entries.count(entry => entry.is_in(subject, period) and entry.is_own(subject))
-      == history.trie.own_loans(subject, lent)
+      == history.trie.own_loans(unindented(subject), lent)
   } by {
     own_loans_are_counted(history, subject, period, span, history.entries.size)
-    span_is_lent(history.trie, subject, span.start, span.end)
+    span_is_lent(history.trie, unindented(subject), span.start, span.end)
   }
 }
 
@@ -61,7 +62,7 @@ proof fn own_loans_are_counted(
   spec marks = history.trie.marks()[span.start..end.clamp(span.start, span.end)]
   claim history.entries[..end].count(
     entry => entry.is_in(subject, period) and entry.is_own(subject)
-  ) == marks.count(mark => is_own(mark, subject))
+  ) == marks.count(mark => is_own(mark, unindented(subject)))
 
   if end > 0 {
     own_loans_are_counted(history, subject, period, span, end - 1)

@@ -28,11 +28,11 @@ proof fn inside_is_counted(history: History, subject: [u8], season: Season, star
 
   claim season_count(entries[..end], subject, season)
     == season_count(entries[..start], subject, season)
-      + loans_until(marks, subject, end)
-      - loans_until(marks, subject, start)
+      + loans_until(marks, unindented(subject), end)
+      - loans_until(marks, unindented(subject), start)
   claim own_count(entries[..end], subject, season)
     == own_count(entries[..start], subject, season)
-      + marks[start..end].count(mark => is_own(mark, subject))
+      + marks[start..end].count(mark => is_own(mark, unindented(subject)))
 
   if start < end { inside_is_counted(history, subject, season, start, end - 1) }
 }
@@ -50,14 +50,15 @@ proof fn season_is_counted(
   decreases end
 
   spec (entries, lent) = (history.entries[..end], history.trie.lent_during(spans[..done]))
-  claim season_count(entries, subject, season) == history.trie.loans_among(subject, lent)
-  claim own_count(entries, subject, season) == history.trie.own_loans(subject, lent)
+  claim season_count(entries, subject, season)
+    == history.trie.loans_among(unindented(subject), lent)
+  claim own_count(entries, subject, season) == history.trie.own_loans(unindented(subject), lent)
 
   if done > 0 and end == spans[done - 1].end {
     start = spans[done - 1].start
     season_is_counted(history, subject, season, spans, done - 1, start)
     inside_is_counted(history, subject, season, start, end)
-    span_is_lent(history.trie, subject, start, spans[done - 1].end)
+    span_is_lent(history.trie, unindented(subject), start, spans[done - 1].end)
     prove lent
       == history.trie.lent_during(spans[..done - 1]) + history.trie.lent_in(spans[done - 1])
   } else if end > 0 {
@@ -71,8 +72,8 @@ proof fn whole_season_is_counted(history: History, season: Season, spans: [Span]
 
   spec (entries, lent) = (history.entries, history.trie.lent_during(spans))
   claim every subject: Text {
-    season_count(entries, subject, season) == history.trie.loans_among(subject, lent)
-      and own_count(entries, subject, season) == history.trie.own_loans(subject, lent)
+    season_count(entries, subject, season) == history.trie.loans_among(unindented(subject), lent)
+      and own_count(entries, subject, season) == history.trie.own_loans(unindented(subject), lent)
   } by {
     season_is_counted(history, subject, season, spans, spans.size, entries.size)
   }
@@ -89,10 +90,10 @@ proof fn next_span_is_counted(
   require history.are_spans_of(spans, season), 0 <= at < spans.size
 
   spec (trie, entries, span) = (history.trie, history.entries, spans[at])
-  spec before = trie.loans_among(subject, trie.lent_during(spans[..at]))
-  spec after = trie.loans_among(subject, trie.lent_during(spans[..at + 1]))
+  spec before = trie.loans_among(unindented(subject), trie.lent_during(spans[..at]))
+  spec after = trie.loans_among(unindented(subject), trie.lent_during(spans[..at + 1]))
   claim before == season_count(entries[..span.start], subject, season)
-  claim after == before + trie.loans_in(subject, span)
+  claim after == before + trie.loans_in(unindented(subject), span)
   claim after <= season_count(entries, subject, season), after <= entries.size
   claim span.end <= entries.size
   claim every position in span.start..span.end { season.has(entries[position].date) }

@@ -63,11 +63,13 @@ spec fn Plan.is_ready(self, top: Node, node: Node, loans: [MarkNumber]) -> Bool 
   0 <= start <= end <= loans.size and loans[start..end] == node.all_loans(@sequence)
 }
 
-// The two marks have exactly this many bytes in common.
+// The two marks have exactly this many bytes in common, unless they are twins.
 spec fn share(a: [u8], b: [u8], shared: Int) -> Bool {
   opaque
 
+  if a == b { return shared == all_shared }
   0 <= shared <= min(a.size, b.size)
+    and shared < all_shared
     and a[..shared] == b[..shared]
     and (shared == min(a.size, b.size) or a[shared] != b[shared])
 }

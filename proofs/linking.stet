@@ -64,18 +64,29 @@ spec fn Plan.is_parent(self, node: Node, is_right: Bool) -> Bool {
     or (@nodes().get(child.fork) == child and @parent(child.fork) == (node.fork, is_right))
 }
 
+// The mark is a twin of the one before it, or has a byte that comes after what they share.
+spec fn Plan.can_divide_at(self, divide: Int) -> Bool {
+  0 <= divide < @marks.size
+    and (@shared[divide] == all_shared or @shared[divide] < @marks[divide].size)
+}
+
+// The bytes that the marks of a fork share, given the first on its right.
+spec fn Plan.shared_at(self, divide: Int) -> Int {
+  if not 0 <= divide < @marks.size { return 0 }
+  if @shared[divide] == all_shared { @marks[divide].size } else { @shared[divide] }
+}
+
 spec fn Plan.is_row(self, row: [Int], first_mark: Int, left_marks: Int, shift: Int) -> Bool {
   opaque
 
   divide = first_mark + left_marks
-  0 <= divide < @marks.size
-    and @shared[divide] < @marks[divide].size
+  @can_divide_at(divide)
     and row.size == 5
-    and row[0] == @marks[divide].bytes[@shared[divide]]
+    and row[0] == pivot_in(@marks[divide], @shared_at(divide))
     and row[1] == shift
     and row[2] == left_marks
-    and row[3] == @shared[divide]
-    and row[3] - row[4] == whole_levels(@marks[divide], @shared[divide])
+    and row[3] == @shared_at(divide)
+    and row[3] - row[4] == whole_levels(@marks[divide], @shared_at(divide))
 }
 
 proof fn children_follow(plan: Plan, top: Node, at: Int, is_right: Bool) {
@@ -216,43 +227,74 @@ proof fn fork_has_its_bits(plan: Plan, fork: Int) {
   )
 }
 
-proof fn neighbors_share(plan: Plan, first: Int, last: Int, shared: Int) {
-  require 0 <= first <= last < plan.marks.size, 0 <= shared
-  require every mark in first + 1..last + 1 { shared <= plan.shared[mark] }
+proof fn neighbors_share(plan: Plan, first: Int, last: Int, beginning: [u8]) {
+  require 0 <= first <= last < plan.marks.size
+  require every mark in first + 1..last + 1 { beginning.size <= plan.shared[mark] }
   decreases last - first
-  claim if first < last {
-    shared <= min(plan.marks[first].size, plan.marks[last].size)
-      and plan.marks[first].bytes[..shared] == plan.marks[last].bytes[..shared]
-  }
+  claim beginning.is_prefix_of(plan.marks[first].bytes)
+    == beginning.is_prefix_of(plan.marks[last].bytes)
 
-  if first < last { neighbors_share(plan, first, last - 1, shared) }
+  if first < last {
+    neighbors_share(plan, first, last - 1, beginning)
+    unfold share(plan.marks[last - 1], plan.marks[last], plan.shared[last])
+  }
+}
+
+proof fn neighbors_are_twins(plan: Plan, first: Int, last: Int) {
+  require 0 <= first <= last < plan.marks.size
+  require every mark in first + 1..last + 1 { plan.shared[mark] == all_shared }
+  decreases last - first
+  claim plan.marks[first] == plan.marks[last]
+
+  if first < last {
+    neighbors_are_twins(plan, first, last - 1)
+    unfold share(plan.marks[last - 1], plan.marks[last], plan.shared[last])
+  }
 }
 
 proof fn next_bytes_are_in_order(marks: [Text], first: Int, last: Int, shared: Int) {
-  require is_in_shelf_order(marks), 0 <= first < last < marks.size
+  require is_in_shelf_order(marks), 0 <= first <= last < marks.size
   require 0 <= shared <= min(marks[first].size, marks[last].size)
   require marks[first].bytes[..shared] == marks[last].bytes[..shared]
-  claim shared < marks[last].size, byte_at(marks[first], shared) <= byte_at(marks[last], shared)
+  claim byte_at(marks[first], shared) <= byte_at(marks[last], shared)
 
-  less_past(marks[first], marks[last], shared)
+  less_past(marks[last], marks[first], shared)
 }
 
 proof fn fork_divides_its_marks(plan: Plan, node: Node) {
   require plan.is_fork(node), is_in_shelf_order(plan.marks)
 
   spec divide = plan.divide(node)
-  spec shared = plan.shared[divide]
+  spec shared = plan.shared_at(divide)
   claim node.divides(plan.marks, divide, shared)
+  claim plan.can_divide_at(divide)
 
   marks = plan.marks
+  unfold share(marks[divide - 1], marks[divide], plan.shared[divide])
+  prove every mark in node.first_mark + 1..node.first_mark + node.marks {
+    plan.shared[divide] <= plan.shared[mark]
+  }
 
-  next_bytes_are_in_order(marks, divide - 1, divide, shared)
-  prove every mark in node.first_mark..node.first_mark + node.marks {
-    marks[divide].bytes[..shared].is_prefix_of(marks[mark].bytes)
-      and (mark >= divide) == (byte_at(marks[mark], shared) >= marks[divide].bytes[shared])
-  } by {
-    if mark > divide {} else if mark < divide - 1 {
-      neighbors_share(plan, mark, divide - 1, shared)
+  if plan.shared[divide] == all_shared {
+    prove shared == marks[divide].size
+    prove every mark in node.first_mark..node.first_mark + node.marks {
+      marks[mark] == marks[divide]
+    } by {
+      neighbors_are_twins(plan, min(mark, divide), max(mark, divide))
+    }
+  } else {
+    next_bytes_are_in_order(marks, divide - 1, divide, shared)
+    prove shared < marks[divide].size
+    prove every mark in node.first_mark..node.first_mark + node.marks {
+      marks[divide].bytes[..shared].is_prefix_of(marks[mark].bytes)
+        and (mark >= divide) == (byte_at(marks[mark], shared) >= marks[divide].bytes[shared])
+    } by {
+      neighbors_share(plan, min(mark, divide), max(mark, divide), marks[divide].bytes[..shared])
+      if mark >= divide {
+        next_bytes_are_in_order(marks, divide, mark, shared)
+      } else {
+        next_bytes_are_in_order(marks, mark, divide - 1, shared)
+      }
     }
   }
 }
@@ -285,8 +327,8 @@ spec fn is_stored(
     and node.fits(marks.size)
     and 0 < left_marks < node.marks
     and node.divides(marks, divide, shared)
-    and shared < marks[divide].size
-    and forks.cell(fork, 0) == marks[divide].bytes[shared]
+    and shared <= marks[divide].size
+    and forks.cell(fork, 0) == pivot_in(marks[divide], shared)
     and shared - forks.cell(fork, 4) == whole_levels(marks[divide], shared)
     and has_sides(bits, start, node.all_loans(sequence), divide)
     and is_linked(

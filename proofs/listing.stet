@@ -160,4 +160,11 @@ proof fn own_loans_are_the_rest(trie: Trie, goal: Goal, subject: [u8]) {
   require trie.is_subject(goal.top, subject), goal == goal_for(subject, 1, goal.top, goal.asked)
   claim trie.own_loans(subject, goal.asked.lent) + trie.deep_in(goal.top, goal)
     == trie.loans_among(subject, goal.asked.lent)
+
+  prove every mark in 0..trie.shelf.size {
+    is_own(trie.shelf.marks[mark], subject)
+      == (trie.begins(mark, subject) and not trie.reaches(mark, goal))
+  } by {
+    own_has_no_more_levels(trie.shelf.marks[mark], subject)
+  }
 }

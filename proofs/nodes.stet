@@ -41,20 +41,29 @@ spec fn Node.all_loans(self, sequence: [MarkNumber]) -> List<MarkNumber> {
 }
 
 // The node's marks begin with the same `shared` bytes, and the next one says which side they're on.
+// Or else they're twins, and have no more.
 spec fn Node.divides(self, marks: [Text], divide: Int, shared: Int) -> Bool {
   opaque
 
   0 <= @first_mark < divide < @first_mark + @marks <= marks.size
-    and 0 <= shared < marks[divide].size
+    and 0 <= shared <= marks[divide].size
     and every mark in @first_mark..@first_mark + @marks {
       marks[divide].bytes[..shared].is_prefix_of(marks[mark].bytes)
-        and (mark >= divide) == (byte_at(marks[mark], shared) >= marks[divide].bytes[shared])
+        and if shared < marks[divide].size {
+          (mark >= divide) == (byte_at(marks[mark], shared) >= marks[divide].bytes[shared])
+        } else {
+          marks[mark] == marks[divide]
+        }
     }
 }
 
 // A mark that has ended comes before any that goes on.
 spec fn byte_at(mark: [u8], at: Int) -> Int {
   if 0 <= at < mark.size { mark[at] } else { -1 }
+}
+
+spec fn pivot_in(mark: [u8], shared: Int) -> Int {
+  if 0 <= shared < mark.size { mark[shared] } else { twins_pivot }
 }
 
 proof fn loans_are_counted(node: Node, sequence: [MarkNumber], end: Int) {

@@ -255,6 +255,12 @@ proof fn short_mark_is_skipped(trie: Trie, node: Node, rest: [Node], best: Short
   require trie.is_searching([node] + rest, best, goal)
   require trie.is_one_mark(node), trie.agreed_levels(node) < goal.levels
   claim trie.is_searching(rest, best, goal)
+
+  head_of_queue(trie, node, rest, best, goal)
+  if node.marks > 1 { fork_has_text(trie, node) }
+  prove every mark in 0..trie.shelf.size {
+    if node.has(mark) { not trie.reaches(mark, goal) }
+  }
 }
 
 proof fn short_class_is_skipped(trie: Trie, node: Node, rest: [Node], best: Shortlist, goal: Goal) {

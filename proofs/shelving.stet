@@ -1,10 +1,10 @@
 // Why shelving puts the marks in order, and leaves each loan with the mark that it had.
 part of catalog
 
-spec fn is_card_for(card: Card, keys: [Key]) -> Bool {
+spec fn is_card_for(card: Card, keys: [Key], long_marks: Map<Text, ()>) -> Bool {
   card.number < keys.size
-    and card.first == keys[card.number].load_be64(0)
-    and card.second == keys[card.number].load_be32(8)
+    and card.first == head_of(keys[card.number], long_marks).load_be64(0)
+    and card.second == head_of(keys[card.number], long_marks).load_be32(8)
 }
 
 // There's one card for each number.
@@ -40,10 +40,10 @@ proof fn padding_keeps_order(a_key: [u8], a: [u8], b_key: [u8], b: [u8], same: I
   if same < 12 and a_key[same] == b_key[same] { padding_keeps_order(a_key, a, b_key, b, same + 1) }
 }
 
-proof fn cards_keep_order(a: Key, a_mark: Text, b: Key, b_mark: Text, long_marks: Map<Text, ()>) {
-  require is_key_of(a, a_mark, long_marks), is_key_of(b, b_mark, long_marks)
+proof fn cards_keep_order(a: Key, a_mark: [u8], b: Key, b_mark: [u8]) {
+  require is_padded(a[..12], a_mark), is_padded(b[..12], b_mark)
   claim if a.load_be64(0) != b.load_be64(0) or a.load_be32(8) != b.load_be32(8) {
-    a_mark.bytes.less(b_mark.bytes)
+    a_mark.less(b_mark)
       == (a.load_be64(0) < b.load_be64(0)
         or (a.load_be64(0) == b.load_be64(0) and a.load_be32(8) < b.load_be32(8)))
   }

@@ -93,16 +93,28 @@ proof fn fork_has_text(trie: Trie, node: Node) {
   spec marks = trie.shelf.marks
   spec divide = trie.side(node, true).first_mark
   spec shared = trie.forks.cell(node.fork, 3)
-  claim node.first_mark < divide < node.first_mark + node.marks, shared < marks[divide].size
+  claim node.first_mark < divide < node.first_mark + node.marks, shared <= marks[divide].size
+  claim (trie.forks.cell(node.fork, 0) == twins_pivot) == (shared == marks[divide].size)
   claim shared - trie.forks.cell(node.fork, 4) == whole_levels(marks[divide], shared)
   claim every mark in node.first_mark..node.first_mark + node.marks {
     marks[divide].bytes[..shared].is_prefix_of(marks[mark].bytes)
-      and (mark >= divide) == (byte_at(marks[mark], shared) >= trie.forks.cell(node.fork, 0))
+      and if shared < marks[divide].size {
+        (mark >= divide) == (byte_at(marks[mark], shared) >= trie.forks.cell(node.fork, 0))
+      } else {
+        marks[mark] == marks[divide]
+      }
   }
 
   unfold is_stored(
     marks, trie.sequence, trie.forks, trie.bits.list, trie.nodes, trie.starts, node.fork,
   )
+  text_lacks_twins_pivot(marks[divide])
+}
+
+proof fn text_lacks_twins_pivot(text: [u8]) {
+  require is_utf8(text)
+  decreases text.size
+  claim every byte in text { byte != twins_pivot }
 }
 
 proof fn loans_only_grow(node: Node, sequence: [MarkNumber], start: Int, end: Int) {
