@@ -112,6 +112,84 @@ pub proof fn seasons_name_no_author(
   }
 }
 
+// The text is some ASCII spaces and then the rest. The next rule goes by this, so that it doesn't
+// rest on the other claims' words for an indent.
+spec fn is_spaced(text: [u8], rest: [u8]) -> Bool {
+  spaces = text.size - rest.size
+  spaces >= 0 and text[spaces..] == rest and every at in 0..spaces { text[at] == ' ' }
+}
+
+// Putting spaces in front of any of the marks, or of the subject, changes no count.
+pub proof fn spaces_change_no_count(
+  before: History,
+  after: History,
+  subject: Str,
+  spaced_subject: Str,
+  period: Period,
+  season: Season,
+  position: Size,
+) {
+  require is_spaced(spaced_subject, subject), position <= before.size()
+  require after.size() == before.size()
+  require every at, entry in before.entries {
+    after.entries[at].date == entry.date and is_spaced(after.entries[at].mark, entry.mark)
+  }
+
+  claim after.count(spaced_subject, period) == before.count(subject, period)
+  claim after.count_during(spaced_subject, season) == before.count_during(subject, season)
+  claim after.rank(spaced_subject, position) == before.rank(subject, position)
+
+  spaces_are_passed_over(spaced_subject, subject)
+  prove every at, entry in before.entries {
+    after.entries[at].is_under(spaced_subject) == entry.is_under(subject)
+  } by {
+    spaces_are_passed_over(after.entries[at].mark, entry.mark)
+  }
+}
+
+proof fn spaces_are_passed_over(text: [u8], rest: [u8]) {
+  require is_spaced(text, rest)
+  claim unindented(text) == unindented(rest)
+}
+
+// No name on any list begins with a space.
+pub proof fn no_name_begins_with_a_space(
+  history: History,
+  subject: Str,
+  limit: Size,
+  period: Period,
+  first: Season,
+  second: Season,
+  levels: Size,
+) {
+  require levels >= 1
+  claim every found in history.breakdown(subject, period).subdivisions {
+    not found.subject.starts_with(" ")
+  }
+
+  claim every found in history.breakdown_during(subject, first).subdivisions {
+    not found.subject.starts_with(" ")
+  }
+
+  claim every found in history.busiest(subject, limit, period, levels) {
+    not found.subject.starts_with(" ")
+  }
+
+  claim every found in history.busiest_during(subject, limit, first, levels) {
+    not found.subject.starts_with(" ")
+  }
+
+  claim every found in history.risers(subject, first, second, limit, levels) {
+    not found.subject.starts_with(" ")
+  }
+}
+
+// Where nothing begins with a space, a subject is a plain beginning of a mark.
+pub proof fn nothing_else_is_passed_over(entry: Entry, subject: Str) {
+  require not entry.mark.starts_with(" "), not subject.starts_with(" ")
+  claim entry.is_under(subject) == entry.mark.starts_with(subject)
+}
+
 // A loan counts once if it's in any of a season's periods, however many of them it's in.
 pub proof fn periods_count_once(history: History, subject: Str, periods: [Period]) {
   claim history.count_during(subject, Season(periods))
@@ -179,6 +257,7 @@ pub proof fn subdivisions_by_example() {
     is_subdivision("512.5", "51", 2)
   claim not is_subdivision("512.", "512", 1), not is_subdivision("512.5 ", "512", 1)
   claim not is_subdivision("512.55", "512", 1), not is_subdivision("612", "51", 1)
+  claim is_subdivision("-5", "", 1), is_subdivision("\t 5", "", 1), not is_subdivision(" 5", "", 1)
 }
 
 // And likewise by a class, and by what's left out because it comes after one.
