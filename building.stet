@@ -373,14 +373,8 @@ fn Plan.forks(self, shelf: Shelf, left_marks: [u32], bits: Size) -> Table<5> {
     }
 
     node = Node { fork, first_mark: first_marks[fork], marks: marks[fork] }
-    prove node == planned
     shifts[fork] = start - shifts[fork]
     for side, is_right in [false, true] {
-      invariant every done in 0..fork + 1 {
-        first_marks[done] == @nodes()[done].first_mark
-          and shifts[done] == @start(done) - @base(done)
-      }
-
       invariant every later in fork + 1..left_marks.size {
         if @parent(later).0 < fork or (@parent(later).0 == fork and Int(@parent(later).1) < side) {
           first_marks[later] == @nodes()[later].first_mark
@@ -389,7 +383,6 @@ fn Plan.forks(self, shelf: Shelf, left_marks: [u32], bits: Size) -> Table<5> {
         }
       }
 
-      prove is_right == (side == 1) and @is_parent(node, is_right)
       child = node.child(on_left, is_right)
       if not child.is_fork() { continue }
       shifts[child.fork] = if is_right { ones } else { start - ones }
@@ -406,7 +399,6 @@ fn Plan.forks(self, shelf: Shelf, left_marks: [u32], bits: Size) -> Table<5> {
   prove every fork in 0..left_marks.size {
     @can_divide_at(first_marks[fork] + left_marks[fork])
   } by {
-    fork_is_in_tree(self, fork)
     fork_divides_its_marks(self, @nodes()[fork])
   }
 

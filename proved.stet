@@ -139,17 +139,9 @@ pub proof fn spaces_change_no_count(
   claim after.count_during(spaced_subject, season) == before.count_during(subject, season)
   claim after.rank(spaced_subject, position) == before.rank(subject, position)
 
-  spaces_are_passed_over(spaced_subject, subject)
   prove every at, entry in before.entries {
     after.entries[at].is_under(spaced_subject) == entry.is_under(subject)
-  } by {
-    spaces_are_passed_over(after.entries[at].mark, entry.mark)
   }
-}
-
-proof fn spaces_are_passed_over(text: [u8], rest: [u8]) {
-  require is_spaced(text, rest)
-  claim unindented(text) == unindented(rest)
 }
 
 // No name on any list begins with a space.

@@ -78,7 +78,6 @@ pub fn Shelf.new(take text: Text, starts: [Size], given: ProofOnly<List<Text>>) 
   prove every at in 0..size { has_mark(text, rows, at, given[at]) } by {
     spec indent = given[at].size - unindented(given[at]).size
     prove text.bytes[starts[at]..starts[at + 1]] == given[at].bytes
-    prove given[at].bytes[indent..] == unindented(given[at])
     indent_has_no_levels(given[at])
     prove text.is_boundary(starts[at] + indent)
   }

@@ -63,7 +63,7 @@ spec fn Plan.is_ready(self, top: Node, node: Node, loans: [MarkNumber]) -> Bool 
   0 <= start <= end <= loans.size and loans[start..end] == node.all_loans(@sequence)
 }
 
-// The two marks have exactly this many bytes in common, unless they are twins.
+// The two marks have exactly this many bytes in common, unless they're twins.
 spec fn share(a: [u8], b: [u8], shared: Int) -> Bool {
   opaque
 

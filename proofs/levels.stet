@@ -115,8 +115,4 @@ pub proof fn own_has_no_more_levels(mark: [u8], subject: [u8]) {
 
 pub proof fn indent_has_no_levels(mark: [u8]) {
   claim level_count(unindented(mark)) == level_count(mark)
-
-  indent = mark.size - unindented(mark).size
-  prove mark == mark[..indent] + unindented(mark)
-  prove level_count(mark[..indent]) == 0
 }

@@ -234,10 +234,7 @@ proof fn neighbors_share(plan: Plan, first: Int, last: Int, beginning: [u8]) {
   claim beginning.is_prefix_of(plan.marks[first].bytes)
     == beginning.is_prefix_of(plan.marks[last].bytes)
 
-  if first < last {
-    neighbors_share(plan, first, last - 1, beginning)
-    unfold share(plan.marks[last - 1], plan.marks[last], plan.shared[last])
-  }
+  if first < last { neighbors_share(plan, first, last - 1, beginning) }
 }
 
 proof fn neighbors_are_twins(plan: Plan, first: Int, last: Int) {
@@ -246,10 +243,7 @@ proof fn neighbors_are_twins(plan: Plan, first: Int, last: Int) {
   decreases last - first
   claim plan.marks[first] == plan.marks[last]
 
-  if first < last {
-    neighbors_are_twins(plan, first, last - 1)
-    unfold share(plan.marks[last - 1], plan.marks[last], plan.shared[last])
-  }
+  if first < last { neighbors_are_twins(plan, first, last - 1) }
 }
 
 proof fn next_bytes_are_in_order(marks: [Text], first: Int, last: Int, shared: Int) {
@@ -257,8 +251,6 @@ proof fn next_bytes_are_in_order(marks: [Text], first: Int, last: Int, shared: I
   require 0 <= shared <= min(marks[first].size, marks[last].size)
   require marks[first].bytes[..shared] == marks[last].bytes[..shared]
   claim byte_at(marks[first], shared) <= byte_at(marks[last], shared)
-
-  less_past(marks[last], marks[first], shared)
 }
 
 proof fn fork_divides_its_marks(plan: Plan, node: Node) {
@@ -270,13 +262,13 @@ proof fn fork_divides_its_marks(plan: Plan, node: Node) {
   claim plan.can_divide_at(divide)
 
   marks = plan.marks
-  unfold share(marks[divide - 1], marks[divide], plan.shared[divide])
+
+  // No neighbors share less than those at the divide. So if those are twins, all the marks are.
   prove every mark in node.first_mark + 1..node.first_mark + node.marks {
     plan.shared[divide] <= plan.shared[mark]
   }
 
   if plan.shared[divide] == all_shared {
-    prove shared == marks[divide].size
     prove every mark in node.first_mark..node.first_mark + node.marks {
       marks[mark] == marks[divide]
     } by {
@@ -284,17 +276,11 @@ proof fn fork_divides_its_marks(plan: Plan, node: Node) {
     }
   } else {
     next_bytes_are_in_order(marks, divide - 1, divide, shared)
-    prove shared < marks[divide].size
     prove every mark in node.first_mark..node.first_mark + node.marks {
       marks[divide].bytes[..shared].is_prefix_of(marks[mark].bytes)
         and (mark >= divide) == (byte_at(marks[mark], shared) >= marks[divide].bytes[shared])
     } by {
       neighbors_share(plan, min(mark, divide), max(mark, divide), marks[divide].bytes[..shared])
-      if mark >= divide {
-        next_bytes_are_in_order(marks, divide, mark, shared)
-      } else {
-        next_bytes_are_in_order(marks, mark, divide - 1, shared)
-      }
     }
   }
 }

@@ -287,12 +287,8 @@ proof fn no_gain_is_skipped(trie: Trie, node: Node, rest: [Node], best: Shortlis
   require node.share_of(goal.asked.lent) <= node.share_of(goal.asked.baseline)
   claim trie.is_searching(rest, best, goal)
 
-  head_of_queue(trie, node, rest, best, goal)
   node_is_subdivision(trie, node, goal.levels)
   prove trie.gain(trie.name(node.first_mark, goal.levels), goal.asked) <= 0
-  prove every tally: Tally {
-    not (trie.is_wanted(tally, goal) and node.has(tally.first_mark))
-  }
 }
 
 proof fn branch_is_tallied(

@@ -31,15 +31,6 @@ spec fn is_padded(key: [u8], mark: [u8]) -> Bool {
   key.size == 12 and every at in 0..12 { key[at] == (mark.get(at) else 0) }
 }
 
-proof fn padding_keeps_order(a_key: [u8], a: [u8], b_key: [u8], b: [u8], same: Int) {
-  require is_padded(a_key, a), is_padded(b_key, b), 0 <= same <= 12
-  require a_key[..same] == b_key[..same], a_key.less(b_key)
-  decreases 12 - same
-  claim a.less(b)
-
-  if same < 12 and a_key[same] == b_key[same] { padding_keeps_order(a_key, a, b_key, b, same + 1) }
-}
-
 proof fn cards_keep_order(a: Key, a_mark: [u8], b: Key, b_mark: [u8]) {
   require is_padded(a[..12], a_mark), is_padded(b[..12], b_mark)
   claim if a.load_be64(0) != b.load_be64(0) or a.load_be32(8) != b.load_be32(8) {
@@ -47,8 +38,6 @@ proof fn cards_keep_order(a: Key, a_mark: [u8], b: Key, b_mark: [u8]) {
       == (a.load_be64(0) < b.load_be64(0)
         or (a.load_be64(0) == b.load_be64(0) and a.load_be32(8) < b.load_be32(8)))
   }
-
-  if a[..12].less(b[..12]) { padding_keeps_order(a[..12], a_mark, b[..12], b_mark, 0) }
 }
 
 proof fn renumbering_keeps_counts(before: [MarkNumber], after: [MarkNumber], was: Int, now: Int) {
