@@ -120,6 +120,15 @@ fn main() {
 ## Subjects, classes and subdivisions
 A subject is a plain beginning of a mark, compared byte by byte. So QA7 covers QA76.
 
+Spaces at the front of a mark or a subject are passed over, however many there are, in every
+question about a period or a season. So " 512.7 HAR" is counted under 51, " 512" and "512" make one
+line of a list, and no subdivision's name begins with a space. Classes, subdivisions and shelf order
+are all found without them. A subject of nothing but spaces is the whole library, and such a mark is
+one of the whole library's own loans. That's only the ordinary ASCII space, and only at the very
+front. A tab, a no-break space or punctuation there still matters, as does a space anywhere else.
+
+A loan that you fetch or read back has its mark exactly as you gave it, with its spaces in front.
+
 A mark's class is all of it before the first space that comes anywhere after its first digit, or the
 whole mark if there's no such space. A digit is 0 to 9, and a space is the ordinary ASCII one. So
 the class of "516.3 HAR" is 516.3, and that of "QA 76.73 .P98 2019" is "QA 76.73".
@@ -156,6 +165,11 @@ miss takes nearly 200 ns. Most of a question's time is those misses.
 `finish` and reading back use all the cores for a large list, and take about twice as long on one.
 Everything else stays on the caller's core. bench/unusual.stet times tiny and odd libraries.
 
+bench/indents.stet asks the same questions with spaces in front of every mark, and they're about as
+quick. But each width of a mark is stored, and counts as a different mark. With 1 to 4 spaces that
+vary from loan to loan, the History takes 87 MB. With 1 to 100 it takes 381 MB, and `get` and `nth`
+take about a third longer.
+
 A season's question takes time for each of its unbroken stretches that has loans, and next to none
 for the rest. bench/seasons.stet asks about ten autumns of the same library, as a yearly season.
 
@@ -173,8 +187,8 @@ A yearly season keeps a stretch for each of its 10,000 years, so making one take
 The claims in borrowing.stet and during.stet describe each call by a plain list of the loans that
 were added, which only proofs keep. Those in season.stet and yearly.stet say which days a season
 has. proved.stet states the spec's three rules in terms of those calls, and the rules that an
-author's letters are not a subject, that no loan counts twice in a season, and that the risers omit
-no greater gain.
+author's letters are not a subject, that no loan counts twice in a season, that the risers omit no
+greater gain, and that spaces in front change no count and begin no name.
 
 Proved, for every list of loans:
 - `add` puts exactly that loan at the end of the list, and leaves the earlier ones alone. It refuses
@@ -192,6 +206,9 @@ Proved, for every list of loans:
   It omits one that has loans only if the list is full, and all those on it are busier, or as busy
   and earlier on the shelf.
 - Neither lists anything that comes after a mark's class, unless the subject goes past the class.
+- Every question goes by the marks and the subject without their spaces in front, so putting more
+  there changes no count or rank. No name on any list begins with a space. A loan that's returned
+  still has its own.
 - None of those questions panics or runs forever, given a `position` and `levels` that the table
   above allows, and enough memory. So a bad guess at where some bits are can only cost time.
 - `Period(first, last)` fails exactly when it ends before it starts, and names those dates.
@@ -220,6 +237,7 @@ Only tested:
 - That the first end is the one named if a yearly season has two that no year has.
 
 The tests also compare every answer with a plain list, on generated loans and seasons.
-test/large.stet asks about a season of every other day in 10,000 years. The limit on different marks
-is tested on a catalog that holds at most 256. Speed and memory are otherwise only measured, by
-bench/, and so is the rule that only reading back goes through the loans.
+test/large.stet asks about a season of every other day in 10,000 years, and about marks with up to
+ten million spaces in front. The limit on different marks is tested on a catalog that holds at most
+256. Speed and memory are otherwise only measured, by bench/, and so is the rule that only reading
+back goes through the loans.
