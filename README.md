@@ -184,60 +184,58 @@ for the rest. bench/seasons.stet asks about ten autumns of the same library, as 
 A yearly season keeps a stretch for each of its 10,000 years, so making one takes about 0.2 ms.
 
 ## What's proved, and what's tested
-The claims in borrowing.stet and during.stet describe each call by a plain list of the loans that
-were added, which only proofs keep. Those in season.stet and yearly.stet say which days a season
-has. proved.stet states the spec's three rules in terms of those calls, and the rules that an
-author's letters are not a subject, that no loan counts twice in a season, that the risers omit no
-greater gain, and that spaces in front change no count and begin no name.
-
 Proved, for every list of loans:
 - `add` puts exactly that loan at the end of the list, and leaves the earlier ones alone. It refuses
   a loan exactly when it's out of order, or its mark would be one too many, and then changes
-  nothing. A refusal gives a true reason, with the right dates. `add` never panics or runs forever,
-  given enough memory.
-- A search for a mark in the builder's hash table ends within its 32 slots, even if the marks were
-  made to collide. That says where a search stops, and not how long `add` takes.
-- `finish` keeps the list. `get` and `loans` give back its loans exactly, with their dates and
-  positions, and `loans` has all of the period's, in order, and no others.
+  nothing. A refusal gives a true reason, with the right dates.
+- The History that `finish` returns has the same list. That `finish` always returns is only tested.
+- `get` and `loans` give back the loans exactly, with their dates, positions and any spaces in
+  front. `loans` has all of the period's, in order, and no others.
 - `count`, `rank` and `nth` give what you'd get by counting through the list by hand.
 - `breakdown` lists each subdivision that has loans in the period, once, in shelf order and with its
-  true count. Its own loans are those in no subdivision, and the two add up to the subject's count.
+  true count. The subject's own loans are those in no subdivision, and with the subdivisions' they
+  add up to the subject's count.
 - `busiest` lists real subdivisions with their true counts, busiest first, with ties in shelf order.
   It omits one that has loans only if the list is full, and all those on it are busier, or as busy
   and earlier on the shelf.
-- Neither lists anything that comes after a mark's class, unless the subject goes past the class.
-- Every question goes by the marks and the subject without their spaces in front, so putting more
-  there changes no count or rank. No name on any list begins with a space. A loan that's returned
-  still has its own.
-- None of those questions panics or runs forever, given a `position` and `levels` that the table
-  above allows, and enough memory. So a bad guess at where some bits are can only cost time.
-- `Period(first, last)` fails exactly when it ends before it starts, and names those dates.
-- A season has exactly the days that its table above gives, however it was put together.
-  `Season.yearly` fails exactly when no year has one of its ends, and names such an end.
-- All that's said here of a period's count, nth loan, breakdown, busiest list and reading back is
-  true of a season's, where a loan is in the season exactly if its date is.
 - `risers` lists real subdivisions that gained, with both their true counts, greatest gain first and
   with ties in shelf order. It omits one that gained only if the list is full, and all those on it
-  gained more, or as much and are earlier on the shelf. It keeps to the class as `busiest` does.
-- Making a season and asking for its risers never panic or run forever, given `levels` of 1 or more
-  and enough memory.
+  gained more, or as much and are earlier on the shelf.
+- No list shows anything that comes after a mark's class, such as an author's letters, unless the
+  subject that you asked about goes past the class.
+- Spaces in front of a mark or a subject never change which subjects a loan is counted under, and no
+  name on any list begins with a space.
+- `Period(first, last)` fails exactly when it ends before it starts, and names those dates.
+- A season has exactly the days that the table under Seasons gives, however it was put together.
+  `Season.yearly` fails exactly when one of its ends is a day that no year has, and names that day.
+- Each rule about a period's answers holds of a season's. A loan counts once if its date is one of
+  the season's days, and otherwise not at all.
+- Adding a loan, making a season, asking a question and reading back never panic or run forever,
+  given enough memory and arguments that are in range. A `limit` has to be from 0 to 2^56, `levels`
+  from 1 to 2^56, and `rank`'s position from 0 to `size()`. Anything else panics, even
+  `Int.max_value()` as a limit.
 
+Those rules are the claims in borrowing.stet, during.stet, season.stet, yearly.stet and proved.stet.
 The proofs go down through the trie, its bit vector and packed rows, the hash table and the sort.
 They take the claims of Stet's standard library as given, and that work which is shared among cores
 gives the result that it would on one.
 
 Only tested:
+- That `finish` returns. Its indexes and sums are checked as it runs, so a slip there would panic,
+  and not give a wrong History. tests/odd.tests gives it odd lists, and test/large.stet gives it two
+  million loans, and a trie that's 10,000 levels deep.
 - That nobody can stall the adding of loans by choosing their marks. catalog.tests adds 200,000
-  marks that crowd one part of the table, within a test's time limit. A mark that finds no room in
-  its 32 slots goes in one of Stet's Maps, which is trusted to be quick whatever the keys.
-- That `finish` returns. What's proved of it is about the calls that do. Its indexes, sums and
-  column widths are checked at run time, so a slip there would panic. tests/odd.tests gives it odd
-  lists, and test/large.stet gives it two million loans, and a trie that's 10,000 levels deep.
+  marks that crowd one part of the builder's hash table, within a test's time limit. What's proved
+  is just that a search of that table ends within 32 slots. Marks that find no room there, and all
+  those over 23 bytes, go in one of Stet's Maps, which is trusted to be quick whatever the keys.
 - A refusal's wording, and that a period or `levels` that's left out means all time or one level.
-- That the first end is the one named if a yearly season has two that no year has.
+- That a yearly season's refusal names the first end, if neither end exists.
 
 The tests also compare every answer with a plain list, on generated loans and seasons.
 test/large.stet asks about a season of every other day in 10,000 years, and about marks with up to
 ten million spaces in front. The limit on different marks is tested on a catalog that holds at most
-256. Speed and memory are otherwise only measured, by bench/, and so is the rule that only reading
-back goes through the loans.
+256.
+
+Speed and memory are otherwise only measured, by bench/, and so is the rule that only reading back
+goes through the loans. A busiest list or the risers may have to look at every subdivision at that
+level, however small the limit.
