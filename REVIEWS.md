@@ -39,3 +39,52 @@ These follow the rules as they're written, but could hurt a user.
 Each sentence had claims behind it, but for one: "never panics" left out the range of `limit`, and
 the top of that of `levels` (5 above). README.md now gives those. It also says beside the rule on
 `finish` that it's only proved of calls that return, and that long marks rely on Stet's Map too.
+
+## 2027-01-09, a second review, at 53cbb5a
+**Two bugs found.** Neither gives a wrong answer.
+
+### Bugs
+1. **A program that imports the package can't be released, not even README.md's own examples.**
+   - Input: run `stet new app tool`, and in it `stet add PATH/TO/THIS/FOLDER library/borrowing`.
+     Remove the starter's files in src/ and test/, save README.md's first example as src/main.stet,
+     and run `stet release`.
+   - Right answer: it writes out/main. SPEC.md asks for "a package that other programs import", and
+     the last ticket says "Programs that use the package today must work unchanged". This same
+     program is released with the package as it was before that ticket, at dba8b00, and at 7cf0437.
+   - What it did: it exited with 1 and built nothing, saying "release: FAILED: the claim at
+     deps/library.borrowing/building.stet:331 isn't proved". The second example fails there and at
+     proofs/bundles.stet:65. That one also fails at dba8b00 and 7cf0437.
+   - Both fail with an empty STET_CACHE. For the first, `stet prove` and `stet prove --thorough`
+     fail as well, and neither `--fresh`, `--no-tests` nor running `stet prove deps` first helps.
+     It's easy to miss, since `stet run`, `stet build` and `stet prove deps` pass in that project,
+     and so does `stet release --no-tests` in this one.
+2. **One mark with many spaces in front can stall `finish` for minutes.** It takes chosen marks, and
+   isn't likely to happen by accident.
+   - Input: on one day, add 30 million spaces followed by "Main Library 999". Then add the two
+     million marks "Main Library 512.{n.zero_pad(6)}", for n from 0 upward, and call `finish`.
+   - Right answer: under a second. It takes 0.16 s if the first mark ends in 1 in place of 999, and
+     took 0.16 s on the same input at dba8b00. NOTES.md's rule 8 says that nobody can stall the
+     adding of loans by choosing their marks. `add` itself stays quick, but its loans are of no use
+     until `finish` returns, and the rule's own test includes that call.
+   - What it did: `finish` took 271 s. The time grows with the spaces times the marks. With a
+     million marks, it was 0.1 s for 10,000 spaces, 2.6 s for a million, and 24 to 27 s for ten
+     million, which is the width that README.md says is tested. With those marks in a scrambled
+     order, it was 0.14 s.
+
+### What else I tried
+All of it was from separate projects, and every answer that I checked was right.
+- Building and asking inside `tasks.isolated` and `cores.compute`, past a deadline, under limits on
+  memory and time, and with a builder on each core. Also a History that's copied out or frozen, and
+  copies of a builder and of a half-read `Loans`.
+- A caller built with `--dev`, `--js` and `--wasm`, and as a Python library, on small stacks and
+  after a fork.
+- 2.2 billion loans of three marks, 300 million loans of a million marks, and 4.6 GB of marks' text.
+  I didn't try 2^32 loans, which would need more memory than I had.
+- Seasons of weekends and of odd days over ten million loans, and seasons built up by thousands of
+  unions, or hundreds of differences.
+
+### For the owner to decide
+1. **Reading back a season of short stretches is slower than reading back everything.** In
+   bench/main.stet's library, `loans_during` took 1.2 to 1.6 s for the weekends, and 2 to 3.3 s for
+   every other day. Reading all the loans and picking out the weekends took 0.2 s. With a million
+   titles that are lent evenly, every other day took 8 s. README.md gives no time for this call.
