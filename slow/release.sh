@@ -1,0 +1,42 @@
+#!/bin/sh
+# Fails unless programs that import the package can be released, and print what they should.
+#
+# A release proves the package's claims again, for just the code that the program uses, and without
+# proofs/found/. So a proof can pass in this folder, and still fail there.
+set -eu
+
+package=$(cd "$(dirname "$0")/.." && pwd)
+scratch=$(mktemp -d)
+trap 'rm -rf "$scratch"' EXIT
+status=0
+
+# Prints the nth example in README.md.
+example() {
+  awk -v wanted="$1" '/^```/ { n += /stet/; inside = /stet/; next } inside && n == wanted' \
+    "$package/README.md"
+}
+
+# Takes a name, a program and its lines of output. It does what a new user would, so each program
+# gets a project of its own and an empty cache.
+check() {
+  name=$1 program=$2
+  shift 2
+  if (
+    export STET_CACHE="$scratch/$name.cache"
+    stet new "$scratch/$name" tool && cd "$scratch/$name" &&
+      stet add "$package" library/borrowing &&
+      rm src/* test/* && printf '%s\n' "$program" > src/main.stet &&
+      stet release &&
+      out/main > "$scratch/printed" && printf '%s\n' "$@" | diff - "$scratch/printed"
+  ) > "$scratch/log" 2>&1; then
+    echo "$name: released"
+  else
+    cat "$scratch/log"
+    echo "$name: FAILED"
+    status=1
+  fi
+}
+
+check first_example "$(example 1)" "3" "2027-01-05 516 COX" "512: 2" "516: 1"
+check second_example "$(example 2)" "6" "516: 0 to 2" "512: 1 to 2"
+exit $status
