@@ -36,6 +36,7 @@ None. The owner has settled these:
 13. Only reading back may go through the loans.
 14. Spaces at the front of a mark or a subject never change which subjects a loan is counted under.
 15. No subdivision's name begins with a space.
+16. A program that imports the package can be released.
 
 ## Other rules
 - Loans on the same day keep the order in which they were added.

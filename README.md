@@ -239,3 +239,11 @@ ten million spaces in front. The limit on different marks is tested on a catalog
 Speed and memory are otherwise only measured, by bench/, and so is the rule that only reading back
 goes through the loans. A busiest list or the risers may have to look at every subdivision at that
 level, however small the limit.
+
+## Checking that importers can be released
+Run `slow/release.sh` after any change, and after `stet prove --prune` or an upgrade of Stet. It
+takes about five minutes, and exits with 1 if a program can't be released or prints a wrong answer.
+
+It releases this page's two examples, a program that uses every call, and one with claims of its
+own, each in a new project with an empty cache. `stet prove` in this folder doesn't show that they
+can be, since a program's release proves the package again, for just the code that it uses.

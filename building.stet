@@ -32,6 +32,12 @@ pub fn Trie.new(take shelved: Shelved, task_size: Size = 65_536) -> Trie {
   Shelved { text, starts, loans_before, sequence, marks: given } = take shelved
   shelf = Shelf(text, take starts, given)
   marks = shelf.marks
+
+  // This saves an importer's release a long search. See `bytes_returns`.
+  prove every mark in 0..shelf.size { shelf.bytes(mark) returns _ } by {
+    bytes_returns(shelf, mark)
+  }
+
   shared = spreading.sizes(shelf.size, mark => {
     shared_by(shelf.bytes(max(mark - 1, 0)), shelf.bytes(mark))
   })
@@ -399,7 +405,16 @@ fn Plan.forks(self, shelf: Shelf, left_marks: [u32], bits: Size) -> Table<5> {
   prove every fork in 0..left_marks.size {
     @can_divide_at(first_marks[fork] + left_marks[fork])
   } by {
+    // This says that the node is a fork, which saves the next lemma a long search.
+    fork_is_in_tree(self, fork)
     fork_divides_its_marks(self, @nodes()[fork])
+  }
+
+  // An importer's release needs this step. See `bytes_returns`.
+  prove every fork in 0..left_marks.size {
+    @row(shelf, first_marks[fork], left_marks[fork], shifts[fork]) returns _
+  } by {
+    row_returns(self, shelf, first_marks[fork], left_marks[fork], shifts[fork])
   }
 
   Table<5>.filled_by(left_marks.size, largest, fork => {

@@ -113,6 +113,16 @@ pub inline fn Shelf.bytes(self, number: Int) -> [u8] {
   @text.bytes[@after_indent(number)..@start(number + 1)]
 }
 
+// A claim about a closure only covers the calls that are known to return. In this package's own
+// folder `never panics` shows that they do, but an importer's release leaves those claims out.
+pub proof fn bytes_returns(shelf: Shelf, number: Int) {
+  require 0 <= number < shelf.size
+  claim shelf.bytes(number) returns _
+
+  // This says that the mark is inside the text.
+  unfold has_mark(shelf.text, shelf.rows, number, shelf.given[number])
+}
+
 pub inline fn Shelf.levels(self, number: Int) -> Int {
   proved require 0 <= number < @size
   claim never panics

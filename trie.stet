@@ -26,7 +26,7 @@ import ./levels {
   whole_levels, with_more_levels,
 }
 import ./packed { Table }
-import ./shelf { Shelf }
+import ./shelf { Shelf, bytes_returns }
 import ./shortlist { Shortlist, Tally, is_behind }
 import ./spreading
 

@@ -65,6 +65,17 @@ proof fn strand_is_added(
   claim trie.are_strands(after, branch.node, lent + trie.lent_in(whole))
 
   branch_has_its_share(trie, branch, whole)
+
+  // The prover can find these steps, but not always within an importer's release.
+  (node, along, more) = (branch.node, trie.lent_along(before.list), trie.lent_in(whole))
+  unfold trie.are_strands(before, node, lent)
+  prove node.part_of(lent + more) == node.part_of(lent) + node.part_of(more)
+  if branch.span.size() == 0 {
+    prove node.part_of(more).size == node.share_of(more) == 0
+  } else {
+    prove trie.lent_along(after.list) == along + more
+    prove node.part_of(along + more) == node.part_of(along) + node.part_of(more)
+  }
 }
 
 // Lists that have the same loans at a node have the same at each node below it.

@@ -384,3 +384,17 @@ proof fn fork_is_stored(plan: Plan, forks: Table<5>, fork: Int) {
     count_until(plan.bits(), true, plan.start(fork)),
   )
 }
+
+proof fn row_returns(
+  plan: Plan,
+  shelf: Shelf,
+  first_mark: MarkNumber,
+  left_marks: u32,
+  shift: Size,
+) {
+  require shelf.marks == plan.marks, plan.can_divide_at(first_mark + left_marks)
+  claim plan.row(shelf, first_mark, left_marks, shift) returns _
+
+  // Only an importer's release needs this step.
+  bytes_returns(shelf, first_mark + left_marks)
+}
