@@ -1,12 +1,62 @@
 // Times the building of histories whose marks were chosen to be slow, and panics if one stalls.
 import borrowing { Builder, History }
+import random
 import time { Date }
 
 const wide = 10_000_000
 
+// Where a huge mark has its bulk, and the order in which a library's other marks come.
+type Bulk = indent | all_spaces | beginning | middle | end
+type Order = rising | falling | from_both_ends | shuffled
+
 fn main() {
+  var rng = random.new(1)
+  for bulk in Bulk.all {
+    for order in Order.all {
+      for _ in 0..4 {
+        marks = any_marks(edit rng, bulk, order)
+        history = built_quickly("{bulk.name}, {order.name}", marks)
+        insist(history.loans().all(loan => loan.mark == marks[loan.position]), "all are read back")
+      }
+    }
+  }
+
   check_a_wide_indent()
   check_a_wide_indent_past_the_class()
+}
+
+// Many small marks that begin alike, and a few huge ones that may belong anywhere among them. The
+// text takes a few hundredths of a second to read, but seconds if each small mark rereads a huge
+// one.
+fn any_marks(edit rng: random.Rng, bulk: Bulk, order: Order) -> List<Text> {
+  count = 100_000
+  beginning = " ".repeat([0, 1, 30][rng.below(3)]) + "7".repeat([0, 12, 17, 40][rng.below(4)])
+  var marks = List.filled_by(count, n => {
+    number = match order {
+      :rising | :shuffled => n
+      :falling => count - 1 - n
+      :from_both_ends => if n % 2 == 0 { n / 2 } else { count - 1 - n / 2 }
+    }
+
+    beginning + number.zero_pad(6)
+  })
+
+  if order is :shuffled { rng.shuffle(edit marks) }
+  for _ in 0..rng.between(1, 3) {
+    size = wide + rng.below(2)
+    number = [0, rng.below(count), count][rng.below(3)].zero_pad(6)
+    huge = match bulk {
+      :indent => " ".repeat(size) + beginning + number
+      :all_spaces => " ".repeat(size)
+      :beginning => "7".repeat(size) + number
+      :middle => beginning + "9".repeat(size) + number
+      :end => beginning + number + " ".repeat(size)
+    }
+
+    marks.insert([0, rng.below(marks.size), marks.size][rng.below(3)], huge)
+  }
+
+  marks
 }
 
 // Cases 3 and 4 of "Programs that can't be released, a stalled build, and slow weekdays".
