@@ -26,7 +26,8 @@ None. The owner has settled these:
 5. The nth loan of a subject is the one that I'd reach by counting through the list by hand.
 6. A loan that's out of date order is refused, and leaves the list as it was.
 7. A question that's properly asked always gets an answer, however unevenly the loans are spread.
-8. Nobody can stall the adding of loans by choosing their shelf marks.
+8. Nobody can stall the adding of loans, or the finishing of a history, by choosing their shelf
+   marks or their order.
 9. Nothing that comes after a mark's class shows up in a subdivision, unless the subject that I
    asked about already goes past the class.
 10. A loan counts once in a season if its date is one of the season's days, and otherwise not at
@@ -57,4 +58,5 @@ None. The owner has settled these:
   9999.
 - A count, nth loan, breakdown or busiest list over ten terms takes about as long as asking of each
   term in turn, and a season's years before and after a history add next to nothing.
-- Questions are about as quick when every mark has spaces in front.
+- Questions are about as quick when every mark has spaces in front. In building a history, those
+  spaces cost about what it takes to read them, however many other marks there are.

@@ -168,7 +168,8 @@ Everything else stays on the caller's core. bench/unusual.stet times tiny and od
 bench/indents.stet asks the same questions with spaces in front of every mark, and they're about as
 quick. But each width of a mark is stored, and counts as a different mark. With 1 to 4 spaces that
 vary from loan to loan, the History takes 87 MB. With 1 to 100 it takes 381 MB, and `get` and `nth`
-take about a third longer.
+take about a third longer. A mark with ten million spaces in front, among a million others, adds a
+few hundredths of a second to building.
 
 A season's question takes time for each of its unbroken stretches that has loans, and next to none
 for the rest. bench/seasons.stet asks about ten autumns of the same library, as a yearly season.
@@ -224,10 +225,12 @@ Only tested:
 - That `finish` returns. Its indexes and sums are checked as it runs, so a slip there would panic,
   and not give a wrong History. tests/odd.tests gives it odd lists, and test/large.stet gives it two
   million loans, and a trie that's 10,000 levels deep.
-- That nobody can stall the adding of loans by choosing their marks. catalog.tests adds 200,000
-  marks that crowd one part of the builder's hash table, within a test's time limit. What's proved
-  is just that a search of that table ends within 32 slots. Marks that find no room there, and all
-  those over 23 bytes, go in one of Stet's Maps, which is trusted to be quick whatever the keys.
+- That nobody can stall the adding of loans, or `finish`, by choosing their marks or their order.
+  test/timed.sh runs bench/stalls.stet, which puts marks of ten million bytes among many small ones,
+  in several orders, and allows a second for each job. catalog.tests adds 200,000 marks that crowd
+  one part of the builder's hash table, within a test's time limit. What's proved is just that a
+  search of that table ends within 32 slots. Marks that find no room there, and all those over 23
+  bytes, go in one of Stet's Maps, which is trusted to be quick whatever the keys.
 - A refusal's wording, and that a period or `levels` that's left out means all time or one level.
 - That a yearly season's refusal names the first end, if neither end exists.
 

@@ -135,18 +135,21 @@ fn sorted_cards(
     Card { first: head.load_be64(0), second: head.load_be32(8), number: MarkNumber(at) }
   })
 
+  // A sort may compare one mark with all the others, so an indent that can be of any width is
+  // measured just once. A comparison then reads no more than the shorter of its two marks.
+  indents = List.filled_by(long_marks.size, at => indent_of(long_marks.key_at(at)))
   spec unsorted = cards
   prove every card in cards { is_card_for(card, keys, long_marks) }
   prove every a in cards {
     every b in cards {
-      is_before(a, b, keys, long_marks, marks)
+      is_before(a, b, keys, long_marks, indents, marks)
         == is_shelved_before(marks[a.number], marks[b.number])
     }
   }
 
   prove is_strict_weak_order(cards, (a, b) => is_shelved_before(marks[a.number], marks[b.number]))
-  prove is_strict_weak_order(cards, (a, b) => is_before(a, b, keys, long_marks, marks))
-  parallel.sort_with(edit cards, (a, b) => is_before(a, b, keys, long_marks, marks))
+  prove is_strict_weak_order(cards, (a, b) => is_before(a, b, keys, long_marks, indents, marks))
+  parallel.sort_with(edit cards, (a, b) => is_before(a, b, keys, long_marks, indents, marks))
   proof permutation_has_same_items(cards, unsorted)
   proof permutation_distinct(cards, unsorted, card => card.number)
   prove every card in cards { is_card_for(card, keys, long_marks) }
@@ -173,7 +176,8 @@ inline fn head_of(key: Key, long_marks: Map<Text, ()>) -> Key {
   }
 
   if key[0] != ' ' { return key }
-  bytes = unindented_spelling(key, long_marks).first_items(12)
+  given = spelling(key, long_marks)
+  bytes = given[indent_of(given)..].first_items(12)
   var head = blank_key
   head[..bytes.size].copy_from(bytes)
   head
@@ -184,9 +188,11 @@ inline fn is_before(
   b: Card,
   keys: [Key],
   long_marks: Map<Text, ()>,
+  indents: [Size],
   marks: ProofOnly<List<Text>>,
 ) -> Bool {
   claim if are_keys_of(keys, marks, long_marks)
+      and are_indents_of(indents, long_marks)
       and is_card_for(a, keys, long_marks)
       and is_card_for(b, keys, long_marks) {
     result == is_shelved_before(marks[a.number], marks[b.number])
@@ -204,8 +210,8 @@ inline fn is_before(
   }
 
   if (a.first == b.first) & (a.second == b.second) {
-    return unindented_spelling(keys[a.number], long_marks)
-      .less(unindented_spelling(keys[b.number], long_marks))
+    return unindented_spelling(keys[a.number], long_marks, indents)
+      .less(unindented_spelling(keys[b.number], long_marks, indents))
   }
 
   (a.first < b.first) | ((a.first == b.first) & (a.second < b.second))
@@ -268,14 +274,20 @@ inline fn spelling(key: read Key, long_marks: Map<Text, ()>) -> [u8] {
   }
 
   if key[23] != long_tag { return key[..key[23]] }
-  long_marks.key_at(Int(key.load_be64(16) >> 8)).bytes
+  long_marks.key_at(long_position(key)).bytes
 }
 
-inline fn unindented_spelling(key: read Key, long_marks: Map<Text, ()>) -> [u8] {
+// `indents` has those of the long marks.
+inline fn unindented_spelling(key: read Key, long_marks: Map<Text, ()>, indents: [Size]) -> [u8] {
   claim every mark: Text {
-    if is_key_of(key, mark, long_marks) { result == unindented(mark) }
+    if is_key_of(key, mark, long_marks) and are_indents_of(indents, long_marks) {
+      result == unindented(mark)
+    }
   }
 
   bytes = spelling(key, long_marks)
-  bytes[indent_of(bytes)..]
+  indent = if key[23] == long_tag { indents[long_position(key)] } else { indent_of(bytes) }
+  bytes[indent..]
 }
+
+inline fn long_position(key: Key) -> Size { Int(key.load_be64(16) >> 8) }

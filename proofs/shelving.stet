@@ -7,6 +7,12 @@ spec fn is_card_for(card: Card, keys: [Key], long_marks: Map<Text, ()>) -> Bool 
     and card.second == head_of(keys[card.number], long_marks).load_be32(8)
 }
 
+spec fn are_indents_of(indents: [Size], long_marks: Map<Text, ()>) -> Bool {
+  indents.size == long_marks.size and every at in 0..indents.size {
+    indents[at] == long_marks.key_at(at).size - unindented(long_marks.key_at(at)).size
+  }
+}
+
 // There's one card for each number.
 spec fn is_deck(cards: [Card]) -> Bool {
   (every card in cards { card.number < cards.size })
