@@ -3,7 +3,7 @@ import borrowing { Builder, History, Period }
 import random
 import time { Date }
 
-const days = 3652
+pub const days = 3652
 
 pub data Entry { date: Date, title: Size }
 
@@ -66,6 +66,6 @@ fn dewey_mark(edit rng: random.Rng, class: Int) -> Text {
   mark
 }
 
-fn day(number: Int) -> Date {
+pub fn day(number: Int) -> Date {
   Date { year: 2017, month: 1, day: 1 }.plus_days(number) else panic("that's within ten years")
 }

@@ -2,5 +2,7 @@
 # Checks the rules about time, which only mean something of an optimized build.
 set -eu
 
-stet build bench/stalls.stet -o tmp/stalls
-tmp/stalls
+for name in stalls reading; do
+  stet build "bench/$name.stet" -o "tmp/$name"
+  "tmp/$name"
+done

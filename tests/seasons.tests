@@ -95,6 +95,28 @@ fn loan_at(entries: [Entry], position: Size) -> Loan {
   Loan { position, date: entries[position].date, mark: entries[position].mark }
 }
 
+test "reading back weekends passes over the weekdays between them" {
+  entries = entries_in("""
+    2027-01-08 512 LAN
+    2027-01-09 516 COX
+    2027-01-10 823.7 AUS
+    2027-01-11 519 FEL
+    2027-01-16   512.7 HAR
+    2027-01-18 516 COX
+    """)
+  weekends = Season([
+    period("2027-01-02", "2027-01-03"),
+    period("2027-01-09", "2027-01-10"),
+    period("2027-01-16", "2027-01-17"),
+    period("2027-01-23", "2027-01-24"),
+  ])
+
+  history = history_of(entries)
+  loans = history.loans_during(weekends).list()
+  expect loans == [1, 2, 4].map(at => loan_at(entries, at))
+  expect loans[2].mark == "  512.7 HAR"
+}
+
 fn expect_same_answers(entries: [Entry], recipe: Recipe) {
   (history, season) = (history_of(entries), recipe.season())
   expect history.loans_during(season).list()
