@@ -38,6 +38,7 @@ None. The owner has settled these:
 14. Spaces at the front of a mark or a subject never change which subjects a loan is counted under.
 15. No subdivision's name begins with a space.
 16. A program that imports the package can be released.
+17. Reading back a season never takes much longer than reading back everything.
 
 ## Other rules
 - Loans on the same day keep the order in which they were added.

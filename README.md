@@ -184,6 +184,20 @@ for the rest. bench/seasons.stet asks about ten autumns of the same library, as 
 
 A yearly season keeps a stretch for each of its 10,000 years, so making one takes about 0.2 ms.
 
+Reading back a season takes at most about twice as long as reading back everything, and needs about
+as much memory at most. A season of a few stretches is unpacked one stretch at a time. If that looks
+like being slower than reading everything, the rest are unpacked together, along with their gaps.
+bench/reading.stet times this in the same library, and in one whose million titles are lent evenly.
+
+| Reading back | In the same library | With titles lent evenly |
+|-|-|-|
+| Everything | 0.2 s | 0.2 s |
+| Weekdays | 0.2 s | 0.2 s |
+| Every other day | 0.2 s | 0.2 s |
+| Saturdays | 0.13 s | 0.11 s |
+| Ten autumns | 0.11 s | 0.12 s |
+| One day a year | 0.02 s | 0.04 s |
+
 ## What's proved, and what's tested
 Proved, for every list of loans:
 - `add` puts exactly that loan at the end of the list, and leaves the earlier ones alone. It refuses
@@ -231,6 +245,8 @@ Only tested:
   one part of the builder's hash table, within a test's time limit. What's proved is just that a
   search of that table ends within 32 slots. Marks that find no room there, and all those over 23
   bytes, go in one of Stet's Maps, which is trusted to be quick whatever the keys.
+- That reading back a season never takes much longer than reading back everything. test/timed.sh
+  runs bench/reading.stet, which allows twice as long for everyday and generated seasons.
 - A refusal's wording, and that a period or `levels` that's left out means all time or one level.
 - That a yearly season's refusal names the first end, if neither end exists.
 

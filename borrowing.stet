@@ -13,6 +13,7 @@ part during, proofs/borrowing, proofs/during
 import time { Date }
 import ./calendar { Calendar, Span, are_in_order, has_position, positions_in }
 import ./catalog { Catalog, MarkNumber, different }
+import ./forecast { Forecast }
 import ./levels { is_own, is_subdivision, unindented, without_indent }
 import ./season as seasons
 import ./trie { Trie, has_or_outgains, has_or_outranks, loans_until, span_is_lent }
@@ -296,7 +297,14 @@ pub fn History.loans(self, period: Period = all_time) -> Loans {
 
   span = @span(period)
   proof span_is_listed(self, period, span, @entries.size)
-  Loans { history: self, marks: @trie.unpack(span), start: span.start, position: span.start }
+  Loans {
+    history: self,
+    marks: @trie.unpack(span).0,
+    start: span.start,
+    position: span.start,
+    end: span.end,
+    forecast: @trie.forecast([], @size()),
+  }
 }
 
 fn History.span(self, period: Period) -> Span {
@@ -308,20 +316,23 @@ fn History.span(self, period: Period) -> Span {
 // Go through these with `for`, or call `list()`.
 pub type Loans {
   history: read History,
-  // The marks of the span that's being read, and the position of the first.
+  // The marks that were last unpacked, and the position of the first.
   marks: List<MarkNumber>,
   start: Size,
+  // What's left of the span that's being read. The marks may go on past it.
   position: Size,
+  end: Size,
   // The last loan's date, and the position at which a later date takes over.
   date: Date = all_time.first,
   date_ends: Size = 0,
-  // A season's spans, and how many of them have been unpacked.
+  // A season's spans, and how many of them have been begun.
   spans: List<Span> = [],
-  unpacked: Size = 0,
+  begun: Size = 0,
+  forecast: Forecast,
 }
-  claim @unpacked <= @spans.size
-  claim every span in @spans { span.start < span.end <= @history.entries.size }
-  claim @start <= @position <= @start + @marks.size <= @history.entries.size
+  claim @begun <= @spans.size, are_in_order(@spans, @history.entries.size)
+  claim @begun == @spans.size or @end <= @spans[@begun].start
+  claim @start <= @position <= @end <= @start + @marks.size <= @history.entries.size
   claim @marks == @history.trie.sequence[@start..@start + @marks.size]
   claim every at in @position..min(@date_ends, @history.entries.size) {
     @history.entries[at].date == @date
@@ -331,20 +342,27 @@ pub type Loans {
 pub spec fn Loans.entries(self) -> List<Entry> { @history.entries }
 
 pub spec fn Loans.remaining(self) -> List<Int> {
-  range_list(@position, @start + @marks.size) + positions_in(@spans[@unpacked..])
+  range_list(@position, @end) + positions_in(@spans[@begun..])
 }
 
 // Passes over a gap in the season.
-inline fn Loans.unpack_next_span(edit self) {
-  proved require @position == @start + @marks.size, @unpacked < @spans.size
+inline fn Loans.begin_next_span(edit self) {
+  proved require @position == @end, @begun < @spans.size
   claim never panics
   claim @entries() == (old self).entries(), @remaining() == (old self).remaining()
-  claim @position < @start + @marks.size
+  claim @position < @end
 
-  span = @spans[@unpacked]
-  @marks = @history.trie.unpack(span)
-  (@start, @position, @date_ends) = (span.start, span.start, 0)
-  @unpacked += 1
+  span = @spans[@begun]
+  if span.end > @start + @marks.size {
+    // Unpacking all the rest at once, gaps and all, is never more work than the whole list is.
+    end = if @forecast.is_too_slow { @spans[@spans.size - 1].end } else { span.end }
+    (marks, work) = @history.trie.unpack(Span { start: span.start, end })
+    (@marks, @start) = (marks, span.start)
+    @forecast.note(span, work)
+  }
+
+  (@position, @end) = (span.start, span.end)
+  @begun += 1
 }
 
 pub Loans is Iterator {
@@ -358,9 +376,9 @@ pub Loans is Iterator {
       (old self).remaining() == [] and @remaining() == []
     }
 
-    if @position - @start == @marks.size {
-      if @unpacked == @spans.size { return none }
-      @unpack_next_span()
+    if @position == @end {
+      if @begun == @spans.size { return none }
+      @begin_next_span()
     }
 
     position = @position

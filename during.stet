@@ -171,7 +171,9 @@ pub fn History.risers(
   @trie.risers(without_indent(subject), first_spans, second_spans, limit, levels)
 }
 
-// Reads back all of the season's loans in time order. It unpacks one unbroken stretch at a time.
+// Reads back all of the season's loans in time order. It unpacks one unbroken stretch at a time, or
+// all the rest at once if that would be too slow, so it never takes much more time or memory than
+// reading back the whole list.
 pub fn History.loans_during(self, season: Season) -> Loans {
   from self
   claim never panics
@@ -182,7 +184,15 @@ pub fn History.loans_during(self, season: Season) -> Loans {
 
   spans = @spans(season)
   proof season_is_listed(self, season, spans, spans.size, @entries.size)
-  Loans { history: self, marks: [], start: 0, position: 0, spans }
+  Loans {
+    history: self,
+    marks: [],
+    start: 0,
+    position: 0,
+    end: 0,
+    forecast: @trie.forecast(spans, @size()),
+    spans,
+  }
 }
 
 fn History.spans(self, season: Season) -> List<Span> {

@@ -19,6 +19,7 @@ import ./bit_lists { count_until, lowest_bits, ones_grow, ones_until, word_holds
 import ./bit_vector { BitVector, BitWriter, block_bits }
 import ./calendar { Span, are_in_order }
 import ./catalog { MarkNumber, Shelved, is_in_shelf_order, loans_below }
+import ./forecast { Forecast, Work, loans_per_task }
 import ./levels {
   all_unindented, class_has_name, class_is_shared, class_of, class_reaches, is_past_class,
   is_all_class, is_name, is_own, own_has_no_more_levels, is_subdivision, level_count, levels_before,

@@ -28,5 +28,16 @@ test "a span is read back however its unpacking is shared out" (
 ) {
   shelved = any_loans(seed, 800)
   span = Span { start, end: start + 2 * Int(size) }
-  expect Trie(shelved).unpack(span, task_size) == shelved.sequence[span.start..span.end]
+  expect Trie(shelved).unpack(span, task_size).0 == shelved.sequence[span.start..span.end]
+}
+
+test "the work of unpacking counts each branch that has loans, however it's shared out" (
+  seed: u32,
+  size: u8,
+  task_size: u8,
+) {
+  loans = 1 + 3 * Int(size)
+  trie = Trie(any_loans(seed, loans))
+  expect trie.unpack(Span { start: 0, end: loans }, task_size).1
+    == Work { branches: 2 * trie.shelf.size - 1, passes: trie.bits.size + loans }
 }

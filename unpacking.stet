@@ -11,19 +11,26 @@ type Merge { first_bit: Size, start: Size, left_loans: Size, loans: Size }
 // A caller that reads marks in turn has the text loaded this far ahead, and the rows twice as far.
 const marks_ahead = 24
 
-// Returns the number of each mark in a span of the list. A branch with over `task_size` loans may
-// have its two sides unpacked on different cores.
-pub fn Trie.unpack(self, span: Span, task_size: Size = 65_536) -> List<MarkNumber> {
+// Returns the number of each mark in a span of the list, and the work that it took. A branch with
+// over `task_size` loans may have its two sides unpacked on different cores.
+pub fn Trie.unpack(self, span: Span, task_size: Size = loans_per_task) -> (List<MarkNumber>, Work) {
   proved require span.end <= @sequence.size
   claim never panics
-  claim result == @sequence[span.start..span.end]
+  claim result.0 == @sequence[span.start..span.end]
 
-  if span.size() == 0 { return [] }
+  if span.size() == 0 { return ([], Work {}) }
   proof root_is_the_list(self, span)
   var marks = List.filled(span.size(), MarkNumber(0))
   root = Branch { node: root_of(@shelf), span }
-  @unpack_on_cores<parallel_levels>(root, edit marks, task_size, proof_only(span))
-  marks
+  work = @unpack_on_cores<parallel_levels>(root, edit marks, task_size, proof_only(span))
+  (marks, work)
+}
+
+// Starts a forecast for some spans of a list of this many loans. Unpacking the whole list reaches
+// every fork and leaf, and each loan passes through a fork for each of its bits, and then a leaf.
+pub fn Trie.forecast(self, spans: [Span], loans: Size) -> Forecast {
+  whole = Work { branches: 2 * @shelf.size - 1, passes: @bits.size + loans }
+  Forecast(spans, loans, @shelf.size, whole)
 }
 
 // Returns one of the marks that were unpacked, and starts loading those that come soon after it.
@@ -48,7 +55,7 @@ fn Trie.unpack_on_cores<depth>(
   edit marks: [MarkNumber],
   task_size: Size,
   whole: ProofOnly<Span>,
-) {
+) -> Work {
   proved require @is_branch(branch, whole), marks.size == branch.span.size()
   claim never panics
   claim marks == @loans_of(branch.node, whole)
@@ -67,7 +74,7 @@ fn Trie.unpack_on_cores<depth>(
   }
 
   middle = left.span.size()
-  _ = spreading.both_parts(
+  (left_work, right_work) = spreading.both_parts(
     edit marks[..middle],
     edit marks[middle..],
     (edit its_marks) => @unpack_on_cores<depth - 1>(left, edit its_marks, task_size, whole),
@@ -75,9 +82,10 @@ fn Trie.unpack_on_cores<depth>(
   )
   var spare = List<MarkNumber>()
   @merge(@first_bit(branch), middle, edit marks, edit spare, proof_only(branch.node), whole)
+  left_work.plus(right_work).plus(Work { branches: 1, passes: marks.size })
 }
 
-fn Trie.unpack_branch(self, top: Branch, edit marks: [MarkNumber], whole: ProofOnly<Span>) {
+fn Trie.unpack_branch(self, top: Branch, edit marks: [MarkNumber], whole: ProofOnly<Span>) -> Work {
   spec goal = @loans_of(top.node, whole)
 
   proved require @is_branch(top, whole), marks.size == top.span.size()
@@ -86,7 +94,7 @@ fn Trie.unpack_branch(self, top: Branch, edit marks: [MarkNumber], whole: ProofO
 
   proof branch_has_its_loans(self, top, whole)
   spec var forks = List<Node>()
-  var waiting = List<Job>(), merges = List<Merge>(), spare = List<MarkNumber>()
+  var waiting = List<Job>(), merges = List<Merge>(), spare = List<MarkNumber>(), work = Work {}
   if not marks.is_empty() { waiting.push(Job { branch: top, start: 0 }) }
   while waiting.pop() is some(job) {
     invariant marks.size == goal.size
@@ -120,6 +128,7 @@ fn Trie.unpack_branch(self, top: Branch, edit marks: [MarkNumber], whole: ProofO
       goal,
     )
     loans = branch.span.size()
+    work = work.plus(Work { branches: 1, passes: loans })
     if branch.node.is_fork() {
       (left, right) = @children(branch, whole)
       proof {
@@ -192,6 +201,8 @@ fn Trie.unpack_branch(self, top: Branch, edit marks: [MarkNumber], whole: ProofO
 
     proof right_side_is_next(self, waiting, merges, forks, marks, done, end, whole, goal)
   }
+
+  work
 }
 
 inline fn Trie.first_bit(self, branch: Branch) -> Size {

@@ -1,6 +1,7 @@
 // The questions that are asked of a season. The numbered cases are from "Seasons, and what rose
 // between them".
 import borrowing { History, Loan, Period, Season, Subdivision, all_time }
+import random
 import ./model
 import ./recipes { Levels, Limit, Recipe, autumn, date, entries_in, lent, period, two_years }
 import ./samples { Draft, Entry, entries_of, history_of, long_list, subjects_near }
@@ -115,6 +116,28 @@ test "reading back weekends passes over the weekdays between them" {
   loans = history.loans_during(weekends).list()
   expect loans == [1, 2, 4].map(at => loan_at(entries, at))
   expect loans[2].mark == "  512.7 HAR"
+}
+
+// The stretches get closer or further apart now and then, so the reader may change from unpacking
+// them one by one to unpacking the rest together at any of them.
+test "a season of any days is read back exactly, however many stretches it has" (
+  seed: u32,
+  marks: u8,
+) {
+  var rng = random.new(seed), entries = List<Entry>(), periods = List<Period>()
+  var wanted = List<Size>(), chance = rng.float()
+  for today in date("2027-01-01").through(date("2027-04-30")) {
+    if rng.chance(0.03) { chance = rng.float().powi(3) }
+    is_wanted = rng.chance(chance)
+    if is_wanted { periods.push(Period(today, today)) }
+    for _ in 0..rng.below(12) {
+      if is_wanted { wanted.push(entries.size) }
+      entries.push(Entry { date: today, mark: "{rng.below(1 + Int(marks))}" })
+    }
+  }
+
+  history = history_of(entries)
+  expect history.loans_during(Season(periods)).list() == wanted.map(at => loan_at(entries, at))
 }
 
 fn expect_same_answers(entries: [Entry], recipe: Recipe) {
