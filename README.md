@@ -145,6 +145,9 @@ No rule can tell where every library's classes end, and this one has its limits:
 - A mark with no digit, such as "F SMI", or with no space after one, such as "516/COX", is all
   class. So its author's letters are still subdivisions.
 - A number with a space in it is cut there. The class of "621.381 5 HOR" is 621.381.
+- A location with a digit in it is taken for the whole class, since a mark can't say which part of
+  it is a location. So "2F 512.7 HAR" and "2F 823 AUS" are both the own loans of "2F", which has no
+  subdivisions. The cure is to leave the location off the marks that you add.
 
 ## Speed and size
 bench/main.stet makes up ten million loans of a million titles, over ten years, and asks a million

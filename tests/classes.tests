@@ -91,3 +91,9 @@ test "authors don't use up the limit, however many there are" {
   expect pairs(history.busiest("823", 1)) == [("823.7", 1)]
   expect pairs(history.busiest("", 3, levels: 4)) == [("823.7", 1)]
 }
+
+test "a location with a digit in it is the whole class, unless it's left off" {
+  history = lent(["2F 512.7 HAR", "2F 823 AUS"])
+  expect parts(history, "2F") == (2, []) and history.count("2F 51") == 1
+  expect parts(lent(["512.7 HAR", "823 AUS"]), "") == (0, [("5", 1), ("8", 1)])
+}
