@@ -39,6 +39,11 @@ demo/main.stet is a longer example. Build it with `stet build demo/main.stet -o 
 Loans go into a `Builder` in date order. `add` fails on one that's dated before the last, or if
 there would be more than 2^32 - 1 different marks. `finish` gives a `History`, which never changes.
 
+**A loan can't be taken back,** so one mistyped year can shut out the rest of a file. After a loan
+dated 2207-01-01, one on 2027-01-02 is refused, and so is every other before 2207. An import should
+stop at a refusal, and not skip it. Look at both the dates in its `:out_of_order(date, latest)`,
+since the wrong one may be the loan's that was already added. Then mend the file, and start again.
+
 | Call on a History | What it returns |
 |-|-|
 | `count(subject, period)` | The number of loans whose marks begin with the subject. `""` is everything. |

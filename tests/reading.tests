@@ -1,4 +1,5 @@
 import borrowing { Builder, Loan, Period }
+import time { Date }
 import ./model
 import ./samples { DayNumber, Draft, Entry, day, days, january, entries_of, history_of, long_list }
 
@@ -54,4 +55,18 @@ test "a refusal names both dates" {
   builder.add(day(5), "512")
   builder.add(day(3), "823") catch e { message = "{e}" }
   expect message == "a loan on 2027-01-03 can't follow one on 2027-01-05"
+}
+
+test "after a mistyped year, each later loan is refused with both dates" {
+  var builder = Builder.new(), messages = List<Text>()
+  builder.add(Date { year: 2207, month: 1, day: 1 }, "512")
+  for number in [2, 3] {
+    builder.add(day(number), "823") catch e { messages.push("{e}") }
+  }
+
+  expect messages == [
+    "a loan on 2027-01-02 can't follow one on 2207-01-01",
+    "a loan on 2027-01-03 can't follow one on 2207-01-01",
+  ]
+  expect builder.finish().size() == 1
 }
