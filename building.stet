@@ -33,8 +33,9 @@ pub fn Trie.new(take shelved: Shelved, task_size: Size = 65_536) -> Trie {
   shelf = Shelf(text, take starts, given)
   marks = shelf.marks
 
-  // This saves an importer's release a long search. See `bytes_returns`.
+  // The claim about the sizes only covers the calls that return.
   prove every mark in 0..shelf.size { shelf.bytes(mark) returns _ } by {
+    // This saves an importer's release a long search.
     bytes_returns(shelf, mark)
   }
 
@@ -410,10 +411,11 @@ fn Plan.forks(self, shelf: Shelf, left_marks: [u32], bits: Size) -> Table<5> {
     fork_divides_its_marks(self, @nodes()[fork])
   }
 
-  // An importer's release needs this step. See `bytes_returns`.
+  // The table's claim only covers the calls that return.
   prove every fork in 0..left_marks.size {
     @row(shelf, first_marks[fork], left_marks[fork], shifts[fork]) returns _
   } by {
+    // Only an importer's release needs this step. See `bytes_returns`.
     row_returns(self, shelf, first_marks[fork], left_marks[fork], shifts[fork])
   }
 

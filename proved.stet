@@ -14,14 +14,12 @@ pub fn read_back(entries: [Entry]) -> List<Entry> fails Refusal {
   var builder = Builder.new()
   for at, entry in entries {
     invariant builder.entries == entries[..at]
-    invariant every done in 1..at { entries[done - 1].date <= entries[done].date }
 
     builder.add(entry.date, entry.mark)
   }
 
   history = builder.finish()
   var loans = history.loans(), found = List<Entry>()
-  prove loans.remaining() == range_list(0, entries.size)
   while loans.next() is some(loan) {
     invariant loans.entries() == entries
     invariant found.is_prefix_of(entries)

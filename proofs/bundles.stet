@@ -66,15 +66,13 @@ proof fn strand_is_added(
 
   branch_has_its_share(trie, branch, whole)
 
-  // The prover can find these steps, but not always within an importer's release.
   (node, along, more) = (branch.node, trie.lent_along(before.list), trie.lent_in(whole))
-  unfold trie.are_strands(before, node, lent)
-  prove node.part_of(lent + more) == node.part_of(lent) + node.part_of(more)
   if branch.span.size() == 0 {
+    // A span that's dropped has none of the node's loans. An importer's release needs to be told.
     prove node.part_of(more).size == node.share_of(more) == 0
   } else {
-    prove trie.lent_along(after.list) == along + more
-    prove node.part_of(along + more) == node.part_of(along) + node.part_of(more)
+    // One that's kept adds the same loans to the strands as to the season.
+    prove node.part_of(trie.lent_along(after.list)) == node.part_of(along) + node.part_of(more)
   }
 }
 

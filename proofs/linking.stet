@@ -272,6 +272,7 @@ proof fn fork_divides_its_marks(plan: Plan, node: Node) {
     prove every mark in node.first_mark..node.first_mark + node.marks {
       marks[mark] == marks[divide]
     } by {
+      // A twin of a twin is a twin.
       neighbors_are_twins(plan, min(mark, divide), max(mark, divide))
     }
   } else {
