@@ -80,6 +80,19 @@ pub inline fn Table.filled_by(
 
       pack(row_at(first + row), largest, edit chunk.chunk(row, row_size))
     }
+
+    // A chunk holds whole rows. Saying so saves each release a long search.
+    prove start == first * row_size and chunk.size == chunk.size / row_size * row_size
+    prove every done in 0..rows {
+      if start <= done * row_size < start + chunk.size {
+        done * row_size + row_size <= start + chunk.size
+          and has_row(chunk, row_size, done - first, row_at(done), largest)
+      }
+    }
+
+    prove every done in 0..rows {
+      if done * row_size < start { done * row_size + row_size <= start }
+    }
   })
 
   prove every at in 0..n { columns[at].byte <= row_size } by { column_in_row([], largest, at, n) }
