@@ -138,6 +138,9 @@ fn sorted_cards(
   // A sort may compare one mark with all the others, so an indent that can be of any width is
   // measured just once. A comparison then reads no more than the shorter of its two marks.
   indents = List.filled_by(long_marks.size, at => indent_of(long_marks.key_at(at)))
+
+  // These are what `is_before` needs.
+  prove are_indents_of(indents, long_marks)
   spec unsorted = cards
   prove every card in cards { is_card_for(card, keys, long_marks) }
   prove every a in cards {
@@ -164,6 +167,13 @@ fn sorted_cards(
     every i in 0..j {
       not is_shelved_before(marks[cards[j].number], marks[cards[i].number])
     }
+  } by {
+    // The sort went by `is_before`. An importer's release needs this step and the next.
+    prove not is_before(cards[j], cards[i], keys, long_marks, indents, marks)
+
+    // That agrees with shelf order on any two of the cards.
+    prove is_before(cards[j], cards[i], keys, long_marks, indents, marks)
+      == is_shelved_before(marks[cards[j].number], marks[cards[i].number])
   }
 
   cards
