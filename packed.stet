@@ -83,6 +83,8 @@ pub inline fn Table.filled_by(
 
     // A chunk holds whole rows. Saying so saves each release a long search.
     prove start == first * row_size and chunk.size == chunk.size / row_size * row_size
+
+    // So each row that starts in this chunk has been packed.
     prove every done in 0..rows {
       if start <= done * row_size < start + chunk.size {
         done * row_size + row_size <= start + chunk.size
@@ -90,6 +92,7 @@ pub inline fn Table.filled_by(
       }
     }
 
+    // And the earlier rows end before it.
     prove every done in 0..rows {
       if done * row_size < start { done * row_size + row_size <= start }
     }
