@@ -1,70 +1,51 @@
 // An author's letters are not a subject.
-import borrowing { History, Period, Subdivision, all_time }
-import ./samples { Entry, day, days, history_of }
-
-fn pairs(subdivisions: [Subdivision]) -> List<(Text, Int)> {
-  subdivisions.map(found => (Text(found.subject), Int(found.loans)))
-}
-
-fn lent(marks: [Text]) -> History { history_of(marks.map(mark => Entry { date: day(1), mark })) }
-
-// The subject's own loans, and its subdivisions'.
-fn parts(history: History, subject: Str, period: Period = all_time) -> (Int, List<(Text, Int)>) {
-  breakdown = history.breakdown(subject, period)
-  (breakdown.own, pairs(breakdown.subdivisions))
-}
-
-fn algebra() -> History {
-  lent([
-    "512 ART", "512 ART", "512 ART", "512 LAN", "512 LAN", "512.7 HAR", "512.7 HAR", "512.5 STR",
-    "512",
-  ])
-}
+import ./answers { pairs, parts }
+import ./samples { Entry, algebra, day, days, history_of, on_one_day }
 
 test "a loan whose class ends at the subject is its own" {
-  history = algebra()
+  history = history_of(algebra())
   expect history.count("512") == 9
-  expect parts(history, "512") == (6, [("512.5", 1), ("512.7", 2)])
+  expect parts(history.breakdown("512")) == (6, [("512.5", 1), ("512.7", 2)])
   expect pairs(history.busiest("512", 2)) == [("512.7", 2), ("512.5", 1)]
-  expect parts(history, "512.7") == (2, [])
+  expect parts(history.breakdown("512.7")) == (2, [])
 }
 
 test "a class that ends before the level takes no place on the list" {
-  history = algebra()
+  history = history_of(algebra())
   expect pairs(history.busiest("5", 5, levels: 2)) == [("512", 9)]
   expect pairs(history.busiest("5", 5, levels: 3)) == [("512.7", 2), ("512.5", 1)]
   expect history.busiest("5", 5, levels: 4) == []
 }
 
 test "a subject that goes past the class is divided to the end of the mark" {
-  history = algebra()
+  history = history_of(algebra())
   expect history.count("512 ") == 5
-  expect parts(history, "512 ") == (0, [("512 A", 3), ("512 L", 2)])
+  expect parts(history.breakdown("512 ")) == (0, [("512 A", 3), ("512 L", 2)])
   expect pairs(history.busiest("512 ", 5, levels: 3)) == [("512 ART", 3), ("512 LAN", 2)]
-  expect parts(history, "512 L") == (0, [("512 LA", 2)])
+  expect parts(history.breakdown("512 L")) == (0, [("512 LA", 2)])
   expect history.nth("512 L", 0)?.position == 3 and history.nth("512 L", 0)?.mark == "512 LAN"
 }
 
 test "a space before the first digit is part of the class" {
-  history = lent(["QA 76 KNU", "QA 76.73 .P98 2019", "QA 9 END", "REF 516 COX"])
-  expect parts(history, "QA") == (0, [("QA 7", 2), ("QA 9", 1)])
-  expect parts(history, "QA 76") == (1, [("QA 76.7", 1)])
-  expect parts(history, "QA 76.73") == (1, [])
+  history = history_of(on_one_day(["QA 76 KNU", "QA 76.73 .P98 2019", "QA 9 END", "REF 516 COX"]))
+  expect parts(history.breakdown("QA")) == (0, [("QA 7", 2), ("QA 9", 1)])
+  expect parts(history.breakdown("QA 76")) == (1, [("QA 76.7", 1)])
+  expect parts(history.breakdown("QA 76.73")) == (1, [])
   expect pairs(history.busiest("QA ", 5, levels: 3)) == [("QA 76.7", 1)]
   expect pairs(history.busiest("REF", 5, levels: 3)) == [("REF 516", 1)]
   expect history.busiest("REF", 5, levels: 4) == []
 }
 
 test "only a space ends a class, whatever comes before or after it" {
-  history = lent(["516. COX", "516 2019", "516 ÉLU", "516 ", "516/COX", "516COX"])
-  expect parts(history, "516") == (4, [("516/C", 1), ("516C", 1)])
-  expect parts(history, "516.") == (1, [])
+  history = history_of(on_one_day(["516. COX", "516 2019", "516 ÉLU", "516 ", "516/COX", "516COX"]))
+  expect parts(history.breakdown("516")) == (4, [("516/C", 1), ("516C", 1)])
+  expect parts(history.breakdown("516.")) == (1, [])
 }
 
 test "a mark with no digit is all class, and a number is cut at its first space" {
-  history = lent(["F SMI", "F SMI", "F AUS", "621.381 5 HOR"])
-  expect parts(history, "F") == (0, [("F A", 1), ("F S", 2)])
-  expect parts(history, "621.381") == (1, [])
+  history = history_of(on_one_day(["F SMI", "F SMI", "F AUS", "621.381 5 HOR"]))
+  expect parts(history.breakdown("F")) == (0, [("F A", 1), ("F S", 2)])
+  expect parts(history.breakdown("621.381")) == (1, [])
 }
 
 test "a class's own loans are those in the period" {
@@ -78,7 +59,7 @@ test "a class's own loans are those in the period" {
   ]
 
   history = history_of(loans.map(((number, mark)) => Entry { date: day(number), mark }))
-  expect parts(history, "516", days(4, 10)) == (2, [("516.3", 1)])
+  expect parts(history.breakdown("516", days(4, 10))) == (2, [("516.3", 1)])
   expect pairs(history.busiest("516", 1, days(4, 10))) == [("516.3", 1)]
   expect pairs(history.busiest("516", 1)) == [("516.9", 2)]
 }
@@ -86,14 +67,15 @@ test "a class's own loans are those in the period" {
 test "authors don't use up the limit, however many there are" {
   var marks = List.filled_by(1000, n => "823 A{n.zero_pad(3)}")
   marks.push("823.7 AUS")
-  history = lent(marks)
-  expect parts(history, "823") == (1000, [("823.7", 1)])
+  history = history_of(on_one_day(marks))
+  expect parts(history.breakdown("823")) == (1000, [("823.7", 1)])
   expect pairs(history.busiest("823", 1)) == [("823.7", 1)]
   expect pairs(history.busiest("", 3, levels: 4)) == [("823.7", 1)]
 }
 
 test "a location with a digit in it is the whole class, unless it's left off" {
-  history = lent(["2F 512.7 HAR", "2F 823 AUS"])
-  expect parts(history, "2F") == (2, []) and history.count("2F 51") == 1
-  expect parts(lent(["512.7 HAR", "823 AUS"]), "") == (0, [("5", 1), ("8", 1)])
+  history = history_of(on_one_day(["2F 512.7 HAR", "2F 823 AUS"]))
+  expect parts(history.breakdown("2F")) == (2, []) and history.count("2F 51") == 1
+  expect parts(history_of(on_one_day(["512.7 HAR", "823 AUS"])).breakdown(""))
+    == (0, [("5", 1), ("8", 1)])
 }

@@ -1,32 +1,10 @@
 // The numbered cases are from "Spaces in front of a mark".
-import borrowing { History, Loan, Season, Subdivision }
+import borrowing { Loan, Season }
 import random
-import ./recipes { Levels, Recipe, entries_in, period, yearly }
-import ./samples { Entry, day, history_of, long_list, subjects_near }
-
-fn pairs(subdivisions: [Subdivision]) -> List<(Text, Int)> {
-  subdivisions.map(found => (Text(found.subject), Int(found.loans)))
-}
-
-fn parts(history: History, subject: Str) -> (Int, List<(Text, Int)>) {
-  breakdown = history.breakdown(subject)
-  (breakdown.own, pairs(breakdown.subdivisions))
-}
-
-fn lent(marks: [Text]) -> History { history_of(marks.map(mark => Entry { date: day(1), mark })) }
-
-// The loans of cases 1 to 5. A mark starts after the first space of its line.
-fn exported() -> List<Entry> {
-  entries_in("""
-    2025-10-01 512.5 STR
-    2025-10-02  512.7 HAR
-    2025-10-02 823.7 AUS
-    2026-10-01   516 COX
-    2026-10-01  823.7 AUS
-    2026-10-05 516 COX
-    2026-10-06    516.3 HAR
-    2026-10-06 512 LAN
-    """)
+import ./answers { pairs, parts, rows }
+import ./recipes { Recipe, yearly }
+import ./samples {
+  Entry, Levels, exported, history_of, long_list, on_one_day, period, subjects_near,
 }
 
 test "case 1: a loan is under the subjects that it would be under without its spaces" {
@@ -39,9 +17,9 @@ test "case 1: a loan is under the subjects that it would be under without its sp
 
 test "case 2: marks that differ in their spaces make one line of a breakdown" {
   history = history_of(exported())
-  expect parts(history, "") == (0, [("5", 6), ("8", 2)])
-  expect parts(history, "516") == (2, [("516.3", 1)])
-  expect parts(history, "516 ") == (0, [("516 C", 2)])
+  expect parts(history.breakdown("")) == (0, [("5", 6), ("8", 2)])
+  expect parts(history.breakdown("516")) == (2, [("516.3", 1)])
+  expect parts(history.breakdown("516 ")) == (0, [("516 C", 2)])
 }
 
 test "case 3: and one line of the busiest" {
@@ -57,26 +35,25 @@ test "case 4: the same goes for seasons and risers" {
 
   first = Season([period("2025-01-01", "2025-12-31")])
   second = Season([period("2026-01-01", "2026-12-31")])
-  risers = history.risers("", first, second, 10, levels: 3)
-  expect risers.map(found => (Text(found.subject), Int(found.first), Int(found.second)))
-    == [("516", 0, 3)]
+  expect rows(history.risers("", first, second, 10, levels: 3)) == [("516", 0, 3)]
 }
 
 test "case 5: spaces in front of a subject are passed over" {
   history = history_of(exported())
-  expect history.count("  51") == 6 and parts(history, "  51") == (0, [("512", 3), ("516", 3)])
-  expect history.count(" ") == 8 and parts(history, " ") == parts(history, "")
+  expect history.count("  51") == 6
+    and parts(history.breakdown("  51")) == (0, [("512", 3), ("516", 3)])
+  expect history.count(" ") == 8 and parts(history.breakdown(" ")) == parts(history.breakdown(""))
 }
 
 test "case 6: only the ordinary space is passed over, and only at the front" {
-  history = lent(["   ", "", "-512", "\u{a0}512", " QA 76", "QA  76"])
+  history = history_of(on_one_day(["   ", "", "-512", "\u{a0}512", " QA 76", "QA  76"]))
   expect history.count("5") == 0 and history.count("QA") == 2 and history.count("QA 7") == 1
-  expect parts(history, "") == (2, [("-5", 1), ("Q", 2), ("\u{a0}", 1)])
+  expect parts(history.breakdown("")) == (2, [("-5", 1), ("Q", 2), ("\u{a0}", 1)])
 }
 
 test "case 7: there may be any number of spaces" {
   marks = List.filled_by(100_000, n => " ".repeat(n % 100) + ["510", "512", "516"][n % 3])
-  history = lent(marks)
+  history = history_of(on_one_day(marks))
   expect history.count("51") == 100_000
   expect pairs(history.busiest("51", 10)) == [("510", 33_334), ("512", 33_333), ("516", 33_333)]
   expect history.loans().map(loan => Text(loan.mark)) == marks
@@ -99,20 +76,20 @@ test "a loan comes back with its spaces, however it's fetched" {
 }
 
 test "a space after a tab isn't at the front" {
-  history = lent(["\t 512", " \t 512", "\t512", "512"])
-  expect parts(history, "") == (0, [("\t 5", 2), ("\t5", 1), ("5", 1)])
+  history = history_of(on_one_day(["\t 512", " \t 512", "\t512", "512"]))
+  expect parts(history.breakdown("")) == (0, [("\t 5", 2), ("\t5", 1), ("5", 1)])
 }
 
 test "a longer mark never comes between marks that differ only in their spaces" {
   longer = "51" + each("\u{0}", " ", "2", "\u{10ffff}")
-  history = lent([" 51", longer, "51", " {longer}", "  51"])
+  history = history_of(on_one_day([" 51", longer, "51", " {longer}", "  51"]))
   expect history.count("51") == 5 and history.count(longer) == 2 and history.count("51!") == 0
 }
 
 // If each list looked at every width, the test would run out of time.
 test "a list is as quick however many widths of spaces a subject's own loans have" {
   (mark, subject) = each(("516", "516"), ("516 COX", "516"), ("516 COX", "516 COX"))
-  history = lent(List.filled_by(4000, width => " ".repeat(width) + mark))
+  history = history_of(on_one_day(List.filled_by(4000, width => " ".repeat(width) + mark)))
   for _ in 0..400_000 { expect history.breakdown(subject).own == 4000 }
 }
 

@@ -3,7 +3,7 @@
 import borrowing { Loan, all_time }
 import time { Date }
 import ./model
-import ./samples { Entry, day, history_of }
+import ./samples { Entry, history_of, on_one_day }
 
 fn expect_same_answers(entries: [Entry]) {
   history = history_of(entries)
@@ -19,8 +19,6 @@ fn expect_same_answers(entries: [Entry]) {
     }
   }
 }
-
-fn on_one_day(marks: [Text]) -> List<Entry> { marks.map(mark => Entry { date: day(1), mark }) }
 
 test "any text can be a mark, on any date" (loans: List<(Date, Text)>) {
   entries = loans.map(((date, mark)) => Entry { date, mark }).sorted_by(entry => entry.date)

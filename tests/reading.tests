@@ -1,7 +1,7 @@
 import borrowing { Builder, Loan, Period }
 import time { Date }
 import ./model
-import ./samples { DayNumber, Draft, Entry, day, days, january, entries_of, history_of, long_list }
+import ./samples { DayNumber, Draft, Entry, day, days, entries_of, history_of, january, long_list }
 
 fn expect_read_back(entries: [Entry]) {
   history = history_of(entries)

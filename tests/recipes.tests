@@ -1,10 +1,7 @@
-// The ways in which a season can be put together, and the ticket's lists of loans.
-import borrowing { MonthDay, Period, Season }
-import time { Date }
-import ./samples { DayNumber, Entry, day, days }
-
-pub type Limit = Int where 0 <= it <= 6
-pub type Levels = Int where 1 <= it <= 3
+// Seasons for the tests. A recipe says how one is put together, so that the model can follow it
+// too.
+import borrowing { MonthDay, Season }
+import ./samples { DayNumber, day, days, period }
 
 pub type Recipe =
   | periods(List<(DayNumber, DayNumber)>)
@@ -31,31 +28,4 @@ pub fn yearly(first_month: Int, first_day: Int, last_month: Int, last_day: Int) 
 
 pub fn autumn() -> Season { yearly(9, 1, 12, 15) }
 
-pub fn date(text: Str) -> Date { Date.parse(text) else panic("{text} isn't a date") }
-
-pub fn period(first: Str, last: Str) -> Period { Period { first: date(first), last: date(last) } }
-
-// Each line has a date and a mark.
-pub fn entries_in(lines: Str) -> List<Entry> {
-  lines.lines().map(line => Entry { date: date(line[..10]), mark: line[11..] })
-}
-
-// Each mark is lent so many times on one day.
-pub fn lent(day_text: Str, marks: [(Str, Size)]) -> List<Entry> {
-  marks.flat_map(((mark, times)) => List.filled(times, Entry { date: date(day_text), mark }))
-}
-
-// The loans of cases 1 to 3.
-pub fn two_years() -> List<Entry> {
-  entries_in("""
-    2025-09-10 512.5 STR
-    2025-10-28 823.7 AUS
-    2025-12-15 516 COX
-    2025-12-16 512.7 HAR
-    2026-01-01 823.7 AUS
-    2026-08-31 516 COX
-    2026-09-01 512.7 HAR
-    2026-10-27 516.3 HAR
-    2026-11-05 512 LAN
-    """)
-}
+pub fn autumn_of(year: Int) -> Season { Season([period("{year}-09-01", "{year}-12-15")]) }

@@ -1,26 +1,16 @@
 // What rose from one season to another. The numbered cases are from "Seasons, and what rose between
 // them".
-import borrowing { History, Riser, Season }
+import borrowing { Season }
+import ./answers { rows }
 import ./model
-import ./recipes { Levels, Limit, Recipe, autumn, lent, period }
-import ./samples { DayNumber, Draft, Entry, entries_of, history_of, long_list, subjects_near }
-
-fn rows(risers: [Riser]) -> List<(Text, Int, Int)> {
-  risers.map(found => (Text(found.subject), Int(found.first), Int(found.second)))
-}
-
-fn autumn_of(year: Int) -> Season { Season([period("{year}-09-01", "{year}-12-15")]) }
-
-fn two_autumns() -> History {
-  history_of(
-    lent("2025-10-01", [("510", 9), ("512 LAN", 1), ("515", 2), ("519", 4)])
-      + lent("2026-10-01", [("510", 10), ("512.7 HAR", 2), ("512 LAN", 2), ("515", 2)])
-      + lent("2026-10-01", [("516 COX", 3), ("519", 1), ("51", 5)])
-  )
+import ./recipes { Recipe, autumn, autumn_of }
+import ./samples {
+  DayNumber, Draft, Entry, Levels, Limit, entries_of, history_of, long_list, repeated,
+  subjects_near, two_autumns,
 }
 
 test "case 6: the greatest gain comes first, and what didn't rise isn't listed" {
-  (history, first, second) = (two_autumns(), autumn_of(2025), autumn_of(2026))
+  (history, first, second) = (history_of(two_autumns()), autumn_of(2025), autumn_of(2026))
   expect rows(history.risers("51", first, second, 10))
     == [("512", 1, 4), ("516", 0, 3), ("510", 9, 10)]
   expect rows(history.risers("51", first, second, 1)) == [("512", 1, 4)]
@@ -31,7 +21,7 @@ test "case 6: the greatest gain comes first, and what didn't rise isn't listed" 
 }
 
 test "case 7: the seasons may overlap, be the same or be empty" {
-  (history, latest) = (two_autumns(), autumn_of(2026))
+  (history, latest) = (history_of(two_autumns()), autumn_of(2026))
   expect rows(history.risers("51", latest, autumn(), 10))
     == [("510", 10, 19), ("519", 1, 5), ("515", 2, 4), ("512", 4, 5)]
   expect history.risers("51", latest, latest, 10) == []
@@ -42,7 +32,8 @@ test "case 7: the seasons may overlap, be the same or be empty" {
 
 test "a riser is found beside a subdivision that fell by more" {
   history = history_of(
-    lent("2025-10-01", [("511", 50)]) + lent("2026-10-01", [("510", 3), ("519", 2), ("530", 1)])
+    repeated("2025-10-01", [("511", 50)])
+      + repeated("2026-10-01", [("510", 3), ("519", 2), ("530", 1)])
   )
   expect rows(history.risers("5", autumn_of(2025), autumn_of(2026), 1, levels: 2))
     == [("510", 0, 3)]
@@ -51,7 +42,7 @@ test "a riser is found beside a subdivision that fell by more" {
 test "there are no risers in an empty history, or past the last level" {
   (first, second) = (autumn_of(2025), autumn_of(2026))
   expect history_of([]).risers("", first, second, 10) == []
-  expect two_autumns().risers("", first, second, 1 << 56, levels: 1 << 56) == []
+  expect history_of(two_autumns()).risers("", first, second, 1 << 56, levels: 1 << 56) == []
 }
 
 data Question { first: Recipe, second: Recipe, limit: Limit, levels: Levels }

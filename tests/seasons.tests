@@ -1,30 +1,21 @@
 // The questions that are asked of a season. The numbered cases are from "Seasons, and what rose
 // between them".
-import borrowing { History, Loan, Period, Season, Subdivision, all_time }
+import borrowing { Loan, Period, Season, all_time }
 import random
+import ./answers { pairs, parts, positions_of }
 import ./model
-import ./recipes { Levels, Limit, Recipe, autumn, date, entries_in, lent, period, two_years }
-import ./samples { Draft, Entry, entries_of, history_of, long_list, subjects_near }
-
-fn read_back(history: History, season: Season) -> List<Int> {
-  history.loans_during(season).map(loan => Int(loan.position))
-}
-
-fn pairs(subdivisions: [Subdivision]) -> List<(Text, Int)> {
-  subdivisions.map(found => (Text(found.subject), Int(found.loans)))
-}
-
-fn parts(history: History, subject: Str, season: Season) -> (Int, List<(Text, Int)>) {
-  breakdown = history.breakdown_during(subject, season)
-  (breakdown.own, pairs(breakdown.subdivisions))
+import ./recipes { Recipe, autumn }
+import ./samples {
+  Draft, Entry, Levels, Limit, date, entries_in, entries_of, history_of, long_list, period,
+  repeated, subjects_near, two_years,
 }
 
 test "case 1: every question can be asked of autumn" {
   (history, season) = (history_of(two_years()), autumn())
-  expect read_back(history, season) == [0, 1, 2, 6, 7, 8]
+  expect positions_of(history.loans_during(season)) == [0, 1, 2, 6, 7, 8]
   expect history.count_during("51", season) == 5
-  expect parts(history, "51", season) == (0, [("512", 3), ("516", 2)])
-  expect parts(history, "512", season) == (1, [("512.5", 1), ("512.7", 1)])
+  expect parts(history.breakdown_during("51", season)) == (0, [("512", 3), ("516", 2)])
+  expect parts(history.breakdown_during("512", season)) == (1, [("512.5", 1), ("512.7", 1)])
   expect history.nth_during("51", 2, season) == history.get(6)
   expect history.nth_during("51", 4, season) == history.get(8)
   expect history.nth_during("51", each(5, -1, Int.min_value(), Int.max_value()), season) is none
@@ -38,7 +29,7 @@ test "case 2: periods may overlap, touch, repeat and come in any order" {
     period("2026-08-31", "2026-10-27"),
     period("2026-09-01", "2026-11-05"),
   ])
-  expect read_back(history, season) == [2, 3, 4, 5, 6, 7, 8]
+  expect positions_of(history.loans_during(season)) == [2, 3, 4, 5, 6, 7, 8]
   expect history.count_during("51", season) == 6
   expect pairs(history.busiest_during("51", 10, season)) == [("512", 3), ("516", 3)]
 }
@@ -47,8 +38,8 @@ test "case 2: nothing was borrowed in the season of no periods" {
   (history, season, subject) = (history_of(two_years()), Season([]), each("", "51", "512 LAN"))
   expect history.count_during(subject, season) == 0
   expect history.nth_during(subject, each(-1, 0, 1), season) is none
-  expect read_back(history, season) == []
-  expect parts(history, subject, season) == (0, [])
+  expect positions_of(history.loans_during(season)) == []
+  expect parts(history.breakdown_during(subject, season)) == (0, [])
   expect history.busiest_during(subject, 10, season) == []
 }
 
@@ -63,9 +54,9 @@ test "combining seasons keeps the first and last days that a date can have" {
 
 test "case 5: the busiest in a season need not lead in any of its years" {
   history = history_of(
-    lent("2025-10-01", [("510", 3), ("512", 2)])
-      + lent("2026-06-01", [("510", 5)])
-      + lent("2026-10-01", [("516", 3), ("512", 2)])
+    repeated("2025-10-01", [("510", 3), ("512", 2)])
+      + repeated("2026-06-01", [("510", 5)])
+      + repeated("2026-10-01", [("516", 3), ("512", 2)])
   )
   expect pairs(history.busiest_during("51", 1, autumn())) == [("512", 4)]
   expect pairs(history.busiest_during("51", 3, autumn())) == [("512", 4), ("510", 3), ("516", 3)]
@@ -89,7 +80,7 @@ test "case 8: a season may have 50,000 periods" {
   expect history.nth_during("51", 49_999, season)?.position == 99_998
   expect pairs(history.busiest_during("51", 10, season))
     == [("510", 16_667), ("516", 16_667), ("512", 16_666)]
-  expect read_back(history, season) == List.filled_by(50_000, n => 2 * n)
+  expect positions_of(history.loans_during(season)) == List.filled_by(50_000, n => 2 * n)
 }
 
 fn loan_at(entries: [Entry], position: Size) -> Loan {
@@ -165,7 +156,7 @@ test "a season's answers agree with a long list" (seed: u16, recipe: Recipe) {
 fn expect_same_lists(entries: [Entry], recipe: Recipe, limit: Limit, levels: Levels) {
   (history, season, kept) = (history_of(entries), recipe.season(), model.during(entries, recipe))
   for subject in subjects_near(entries) {
-    expect parts(history, subject, season)
+    expect parts(history.breakdown_during(subject, season))
       == (model.own_loans(kept, subject, all_time), model.subdivisions(kept, subject, all_time, 1))
 
     all = model.subdivisions(kept, subject, all_time, levels)

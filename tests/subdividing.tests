@@ -1,14 +1,10 @@
-import borrowing { Period, Subdivision }
+import borrowing { Period }
+import ./answers { pairs }
 import ./model
 import ./samples {
-  DayNumber, Draft, Entry, day, days, entries_of, history_of, january, long_list, subjects_near,
+  DayNumber, Draft, Entry, Levels, Limit, days, entries_of, history_of, january, long_list,
+  on_one_day, subjects_near,
 }
-
-fn pairs(subdivisions: [Subdivision]) -> List<(Text, Int)> {
-  subdivisions.map(each_one => (Text(each_one.subject), Int(each_one.loans)))
-}
-
-fn on_one_day(marks: [Str]) -> List<Entry> { marks.map(mark => Entry { date: day(1), mark }) }
 
 test "a subdivision is one character longer, and has loans in the period" {
   history = history_of(january())
@@ -79,8 +75,6 @@ test "a busy subdivision is found on the quieter side of a fork" {
 }
 
 data Question { first: DayNumber, last: DayNumber, limit: Limit, levels: Levels }
-type Limit = Int where 0 <= it <= 6
-type Levels = Int where 1 <= it <= 3
 
 fn expect_busiest(entries: [Entry], question: Question) {
   history = history_of(entries)

@@ -1,7 +1,8 @@
 // The package guesses where things are, as if loans were spread evenly, and has a short way with
 // short marks. These lists are neither even nor short, and have to give the same answers.
-import borrowing { Loan, Subdivision, all_time }
+import borrowing { Loan, all_time }
 import random
+import ./answers { pairs }
 import ./model
 import ./samples { Entry, day, days, history_of }
 
@@ -18,10 +19,6 @@ fn bursts(edit rng: random.Rng, size: Size) -> List<Entry> {
   }
 
   entries
-}
-
-fn pairs(subdivisions: [Subdivision]) -> List<(Text, Int)> {
-  subdivisions.map(found => (Text(found.subject), Int(found.loans)))
 }
 
 test "every answer agrees with a plain list when subjects come in bursts" (seed: u16) {

@@ -2,9 +2,10 @@
 // them".
 import borrowing { History, MonthDay, NoSuchDay, Season }
 import time { Date }
+import ./answers { positions_of }
 import ./model
-import ./recipes { autumn, date, period, two_years, yearly }
-import ./samples { Entry, history_of }
+import ./recipes { autumn, yearly }
+import ./samples { Entry, date, history_of, period, two_years }
 
 // A loan on each date, with its position as its mark.
 fn lent_on(dates: [Date]) -> History {
@@ -16,7 +17,7 @@ fn positions_in(history: History, season: Season) -> List<Int> {
   counted = List
     .filled_by(history.size(), at => at)
     .filter(at => history.count_during("{at}.", season) == 1)
-  expect history.loans_during(season).map(loan => Int(loan.position)) == counted
+  expect positions_of(history.loans_during(season)) == counted
   counted
 }
 
