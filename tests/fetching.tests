@@ -22,9 +22,7 @@ fn expect_same_loans(entries: [Entry], period: Period) {
   for subject in subjects_near(entries) {
     positions = model.positions(entries, subject, period)
     for n, position in positions {
-      entry = entries[position]
-      expect history.nth(subject, n, period)
-        == Loan { position, date: entry.date, mark: entry.mark }
+      expect history.nth(subject, n, period) == model.loan_at(entries, position)
     }
 
     expect history.nth(subject, -1, period) is none

@@ -1,7 +1,8 @@
 // The numbered cases are from "Spaces in front of a mark".
-import borrowing { Loan, Season }
+import borrowing { Season }
 import random
 import ./answers { pairs, parts, rows }
+import ./model
 import ./recipes { Recipe, yearly }
 import ./samples {
   Entry, Levels, exported, history_of, long_list, on_one_day, period, subjects_near,
@@ -61,13 +62,11 @@ test "case 7: there may be any number of spaces" {
 
 test "a loan comes back with its spaces, however it's fetched" {
   (history, always) = (history_of(exported()), yearly(1, 1, 12, 31))
-  var loans = List<Loan>()
   entries = exported()
-  for position, entry in entries {
-    loan = Loan { position, date: entry.date, mark: entry.mark }
+  loans = model.all_loans(entries)
+  for position, loan in loans {
     expect history.get(position) == loan and history.nth("", position) == loan
     expect history.nth_during(" ", position, always) == loan
-    loans.push(loan)
   }
 
   expect history.loans().list() == loans and history.loans_during(always).list() == loans

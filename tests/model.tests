@@ -1,5 +1,5 @@
 // Answers each question by reading through a plain list. It shares no code with the package.
-import borrowing { Period, all_time }
+import borrowing { Loan, Period, all_time }
 import time { Date }
 import ./recipes { Recipe }
 import ./samples { Entry, day, days }
@@ -21,6 +21,20 @@ pub fn positions(entries: [Entry], subject: Str, period: Period) -> List<Int> {
   }
 
   found
+}
+
+pub fn loan_at(entries: [Entry], position: Size) -> Loan {
+  Loan { position, date: entries[position].date, mark: entries[position].mark }
+}
+
+pub fn loans_at(entries: [Entry], places: [Int]) -> List<Loan> {
+  from entries
+
+  places.map(position => loan_at(entries, position))
+}
+
+pub fn all_loans(entries: [Entry]) -> List<Loan> {
+  List.filled_by(entries.size, position => loan_at(entries, position))
 }
 
 fn place_in_year(date: Date) -> Int { 100 * Int(date.month) + date.day }
@@ -96,6 +110,24 @@ pub fn subdivisions(
 pub fn own_loans(entries: [Entry], subject: Str, period: Period) -> Int {
   positions(entries, subject, period)
     .count(position => subdivision_of(entries[position].mark, subject, 1) is none)
+}
+
+// The subject's own loans, and its subdivisions'.
+pub fn breakdown(entries: [Entry], subject: Str, period: Period) -> (Int, List<(Text, Int)>) {
+  (own_loans(entries, subject, period), subdivisions(entries, subject, period, 1))
+}
+
+// The first few subdivisions, busiest first and with ties in shelf order.
+pub fn busiest(
+  entries: [Entry],
+  subject: Str,
+  limit: Size,
+  period: Period,
+  levels: Int,
+) -> List<(Text, Int)> {
+  ranked =
+    subdivisions(entries, subject, period, levels).sorted_by(((name, loans)) => (-loans, name[..]))
+  ranked.first_items(limit).list()
 }
 
 // Each subdivision that has more loans in the second season, with both counts, greatest gain first.

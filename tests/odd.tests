@@ -1,21 +1,21 @@
 // That `finish` doesn't panic is only tested, so these give it odd lists. They also hold the
 // claims' idea of a subdivision to the model's, on more kinds of character than the samples have.
-import borrowing { Loan, all_time }
+import borrowing { all_time }
 import time { Date }
+import ./answers { pairs }
 import ./model
 import ./samples { Entry, history_of, on_one_day }
 
 fn expect_same_answers(entries: [Entry]) {
   history = history_of(entries)
-  expect history.loans().map(loan => Entry { date: loan.date, mark: loan.mark }) == entries
+  expect history.loans().list() == model.all_loans(entries)
   for position, entry in entries {
-    expect history.get(position) == Loan { position, date: entry.date, mark: entry.mark }
+    expect history.get(position) == model.loan_at(entries, position)
     subject = entry.mark.first_chars(position % 3)
     expect history.breakdown(subject).own == model.own_loans(entries, subject, all_time)
     for levels in 1..=2 {
-      listed = history.busiest(subject, entries.size, levels: levels)
-      expect listed.map(found => (Text(found.subject), Int(found.loans))).sorted()
-        == model.subdivisions(entries, subject, all_time, levels)
+      expect pairs(history.busiest(subject, entries.size, levels: levels))
+        == model.busiest(entries, subject, entries.size, all_time, levels)
     }
   }
 }

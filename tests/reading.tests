@@ -1,4 +1,4 @@
-import borrowing { Builder, Loan, Period }
+import borrowing { Builder, Period }
 import time { Date }
 import ./model
 import ./samples { DayNumber, Draft, Entry, day, days, entries_of, history_of, january, long_list }
@@ -6,11 +6,9 @@ import ./samples { DayNumber, Draft, Entry, day, days, entries_of, history_of, j
 fn expect_read_back(entries: [Entry]) {
   history = history_of(entries)
   expect history.size() == entries.size
-  for position, entry in entries {
-    expect history.get(position) == Loan { position, date: entry.date, mark: entry.mark }
-  }
-
-  expect history.loans().map(loan => Entry { date: loan.date, mark: loan.mark }) == entries
+  loans = model.all_loans(entries)
+  for position, loan in loans { expect history.get(position) == loan }
+  expect history.loans().list() == loans
   expect history.get(-1) is none and history.get(entries.size) is none
 }
 
@@ -28,8 +26,7 @@ test "a list with no loans, one mark or an empty mark is read back" {
 
 fn expect_period_read_back(entries: [Entry], period: Period) {
   history = history_of(entries)
-  expected = model.positions(entries, "", period)
-    .map(position => Loan { position, date: entries[position].date, mark: entries[position].mark })
+  expected = model.loans_at(entries, model.positions(entries, "", period))
   expect history.loans(period).list() == expected
 }
 

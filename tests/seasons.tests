@@ -1,6 +1,6 @@
 // The questions that are asked of a season. The numbered cases are from "Seasons, and what rose
 // between them".
-import borrowing { Loan, Period, Season, all_time }
+import borrowing { Period, Season, all_time }
 import random
 import ./answers { pairs, parts, positions_of }
 import ./model
@@ -83,10 +83,6 @@ test "case 8: a season may have 50,000 periods" {
   expect positions_of(history.loans_during(season)) == List.filled_by(50_000, n => 2 * n)
 }
 
-fn loan_at(entries: [Entry], position: Size) -> Loan {
-  Loan { position, date: entries[position].date, mark: entries[position].mark }
-}
-
 test "reading back weekends passes over the weekdays between them" {
   entries = entries_in("""
     2027-01-08 512 LAN
@@ -105,7 +101,7 @@ test "reading back weekends passes over the weekdays between them" {
 
   history = history_of(entries)
   loans = history.loans_during(weekends).list()
-  expect loans == [1, 2, 4].map(at => loan_at(entries, at))
+  expect loans == model.loans_at(entries, [1, 2, 4])
   expect loans[2].mark == "  512.7 HAR"
 }
 
@@ -116,7 +112,7 @@ test "a season of any days is read back exactly, however many stretches it has" 
   marks: u8,
 ) {
   var rng = random.new(seed), entries = List<Entry>(), periods = List<Period>()
-  var wanted = List<Size>(), chance = rng.float()
+  var wanted = List<Int>(), chance = rng.float()
   for today in date("2027-01-01").through(date("2027-04-30")) {
     if rng.chance(0.03) { chance = rng.float().powi(3) }
     is_wanted = rng.chance(chance)
@@ -128,19 +124,19 @@ test "a season of any days is read back exactly, however many stretches it has" 
   }
 
   history = history_of(entries)
-  expect history.loans_during(Season(periods)).list() == wanted.map(at => loan_at(entries, at))
+  expect history.loans_during(Season(periods)).list() == model.loans_at(entries, wanted)
 }
 
 fn expect_same_answers(entries: [Entry], recipe: Recipe) {
   (history, season) = (history_of(entries), recipe.season())
   expect history.loans_during(season).list()
-    == model.season_positions(entries, "", recipe).map(at => loan_at(entries, at))
+    == model.loans_at(entries, model.season_positions(entries, "", recipe))
   for subject in subjects_near(entries) {
     positions = model.season_positions(entries, subject, recipe)
     expect history.count_during(subject, season) == positions.size
     for n in -1..=positions.size {
       expect history.nth_during(subject, n, season)
-        == positions.get(n).map(at => loan_at(entries, at))
+        == positions.get(n).map(at => model.loan_at(entries, at))
     }
   }
 }
@@ -157,11 +153,9 @@ fn expect_same_lists(entries: [Entry], recipe: Recipe, limit: Limit, levels: Lev
   (history, season, kept) = (history_of(entries), recipe.season(), model.during(entries, recipe))
   for subject in subjects_near(entries) {
     expect parts(history.breakdown_during(subject, season))
-      == (model.own_loans(kept, subject, all_time), model.subdivisions(kept, subject, all_time, 1))
-
-    all = model.subdivisions(kept, subject, all_time, levels)
+      == model.breakdown(kept, subject, all_time)
     expect pairs(history.busiest_during(subject, limit, season, levels))
-      == all.sorted_by(((_, loans)) => -loans).first_items(limit)
+      == model.busiest(kept, subject, limit, all_time, levels)
   }
 }
 

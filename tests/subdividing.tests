@@ -1,5 +1,5 @@
 import borrowing { Period }
-import ./answers { pairs }
+import ./answers { pairs, parts }
 import ./model
 import ./samples {
   DayNumber, Draft, Entry, Levels, Limit, days, entries_of, history_of, january, long_list,
@@ -32,8 +32,7 @@ fn expect_same_breakdowns(entries: [Entry], period: Period) {
   history = history_of(entries)
   for subject in subjects_near(entries) {
     breakdown = history.breakdown(subject, period)
-    expect breakdown.own == model.own_loans(entries, subject, period)
-    expect pairs(breakdown.subdivisions) == model.subdivisions(entries, subject, period, 1)
+    expect parts(breakdown) == model.breakdown(entries, subject, period)
 
     // The spec's rule, with no model: each part is counted again as a subject in its own right.
     in_subdivisions =
@@ -81,12 +80,11 @@ fn expect_busiest(entries: [Entry], question: Question) {
   period = days(question.first, question.last)
   for subject in subjects_near(entries) {
     listed = pairs(history.busiest(subject, question.limit, period, question.levels))
-    all = model.subdivisions(entries, subject, period, question.levels)
-    expect listed == all.sorted_by(((_, loans)) => -loans).first_items(question.limit)
+    expect listed == model.busiest(entries, subject, question.limit, period, question.levels)
 
     // The spec's rule, by the package's own counts and with no sorting.
     for (name, loans) in listed { expect history.count(name, period) == loans }
-    for (name, loans) in all {
+    for (name, loans) in model.subdivisions(entries, subject, period, question.levels) {
       if not listed.has((name, loans)) {
         expect listed.all(((_, least)) => history.count(name, period) <= least)
       }

@@ -1,8 +1,8 @@
 // The package guesses where things are, as if loans were spread evenly, and has a short way with
 // short marks. These lists are neither even nor short, and have to give the same answers.
-import borrowing { Loan, all_time }
+import borrowing { all_time }
 import random
-import ./answers { pairs }
+import ./answers { pairs, parts }
 import ./model
 import ./samples { Entry, day, days, history_of }
 
@@ -25,10 +25,7 @@ test "every answer agrees with a plain list when subjects come in bursts" (seed:
   var rng = random.new(seed)
   entries = bursts(edit rng, 3000)
   history = history_of(entries)
-  loans = List.filled_by(entries.size, position => {
-    Loan { position, date: entries[position].date, mark: entries[position].mark }
-  })
-
+  loans = model.all_loans(entries)
   expect history.loans().list() == loans
   for _ in 0..10 {
     position = rng.below(entries.size)
@@ -45,13 +42,10 @@ test "every answer agrees with a plain list when subjects come in bursts" (seed:
       expect history.nth(subject, n, period) == loans[positions[n]]
     }
 
-    breakdown = history.breakdown(subject, period)
-    expect breakdown.own == model.own_loans(entries, subject, period)
-    expect pairs(breakdown.subdivisions) == model.subdivisions(entries, subject, period, 1)
+    expect parts(history.breakdown(subject, period)) == model.breakdown(entries, subject, period)
 
     levels = rng.between(1, 4)
-    all = model.subdivisions(entries, subject, period, levels)
     expect pairs(history.busiest(subject, 10, period, levels))
-      == all.sorted_by(((_, count)) => -count).first_items(10)
+      == model.busiest(entries, subject, 10, period, levels)
   }
 }
