@@ -1,4 +1,4 @@
-// An author's letters are not a subject.
+// Where a mark's class ends, so that an author's letters are not a subject.
 import ./answers { pairs, parts }
 import ./samples { Entry, algebra, day, days, history_of, on_one_day }
 

@@ -1,7 +1,9 @@
-import borrowing { BackwardPeriod, Period, all_time }
+// A subject's count in a period or a season, and its rank.
+import borrowing { Period, all_time }
 import ./model
+import ./recipes { Recipe }
 import ./samples {
-  DayNumber, Draft, Entry, day, days, entries_of, history_of, january, long_list, subjects_near,
+  DayNumber, Draft, Entry, days, entries_of, history_of, january, long_list, subjects_near,
 }
 
 test "a count covers a subject's subdivisions, and both days of its period" {
@@ -19,13 +21,6 @@ test "a subject that only agrees with a mark at the forks has no loans" {
 test "an empty history has no loans of anything" {
   history = history_of([])
   expect history.count(each("", "5")) == 0 and history.rank("", 0) == 0
-}
-
-test "a period can't end before it starts" {
-  expect Period(day(2), day(1)) fails BackwardPeriod { .. }
-  expect Period(day(2), day(2)) == days(2, 2)
-  expect "{BackwardPeriod { first: day(2), last: day(1) }}"
-    == "a period can't start on 2027-01-02 and end on 2027-01-01"
 }
 
 fn expect_same_counts(entries: [Entry], period: Period) {
@@ -52,4 +47,20 @@ test "a rank counts the subject's loans before a position" (drafts: List<Draft>)
       expect history.rank(subject, end) == positions.count(position => position < end)
     }
   }
+}
+
+fn expect_same_season_counts(entries: [Entry], recipe: Recipe) {
+  (history, season) = (history_of(entries), recipe.season())
+  for subject in subjects_near(entries) {
+    expect history.count_during(subject, season)
+      == model.season_positions(entries, subject, recipe).size
+  }
+}
+
+test "a season's counts agree with a plain list" (drafts: List<Draft>, recipe: Recipe) {
+  expect_same_season_counts(entries_of(drafts), recipe)
+}
+
+test "a season's counts agree with a long list" (seed: u16, recipe: Recipe) {
+  expect_same_season_counts(long_list(seed, 200), recipe)
 }

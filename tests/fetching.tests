@@ -1,5 +1,7 @@
+// A subject's nth loan in a period or a season.
 import borrowing { Loan, Period }
 import ./model
+import ./recipes { Recipe }
 import ./samples {
   DayNumber, Draft, Entry, day, days, entries_of, history_of, january, long_list, subjects_near,
 }
@@ -36,4 +38,22 @@ test "the nth loan agrees with a plain list" (drafts: List<Draft>, a: DayNumber,
 
 test "the nth loan agrees with a long list" (seed: u16, a: DayNumber, b: DayNumber) {
   expect_same_loans(long_list(seed, 300), days(a, b))
+}
+
+fn expect_same_season_loans(entries: [Entry], recipe: Recipe) {
+  (history, season) = (history_of(entries), recipe.season())
+  for subject in subjects_near(entries) {
+    loans = model.loans_at(entries, model.season_positions(entries, subject, recipe))
+    for n in -1..=loans.size {
+      expect history.nth_during(subject, n, season) == loans.get(n)
+    }
+  }
+}
+
+test "a season's nth loan agrees with a plain list" (drafts: List<Draft>, recipe: Recipe) {
+  expect_same_season_loans(entries_of(drafts), recipe)
+}
+
+test "a season's nth loan agrees with a long list" (seed: u16, recipe: Recipe) {
+  expect_same_season_loans(long_list(seed, 200), recipe)
 }

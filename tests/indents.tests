@@ -1,4 +1,4 @@
-// The numbered cases are from "Spaces in front of a mark".
+// Every question passes over the spaces at the front of a mark or a subject.
 import borrowing { Season }
 import random
 import ./answers { pairs, parts, rows }
@@ -8,7 +8,7 @@ import ./samples {
   Entry, Levels, exported, history_of, long_list, on_one_day, period, subjects_near,
 }
 
-test "case 1: a loan is under the subjects that it would be under without its spaces" {
+test "a loan is under the subjects that it would be under without its spaces" {
   history = history_of(exported())
   expect history.count("51") == 6 and history.count("823.7 AUS") == 2 and history.count("") == 8
   expect history.count("51", period("2026-10-01", "2026-10-05")) == 2
@@ -16,20 +16,20 @@ test "case 1: a loan is under the subjects that it would be under without its sp
   expect history.nth("51", 3)?.position == 5
 }
 
-test "case 2: marks that differ in their spaces make one line of a breakdown" {
+test "marks that differ in their spaces make one line of a breakdown" {
   history = history_of(exported())
   expect parts(history.breakdown("")) == (0, [("5", 6), ("8", 2)])
   expect parts(history.breakdown("516")) == (2, [("516.3", 1)])
   expect parts(history.breakdown("516 ")) == (0, [("516 C", 2)])
 }
 
-test "case 3: and one line of the busiest" {
+test "marks that differ in their spaces make one line of the busiest" {
   history = history_of(exported())
   expect pairs(history.busiest("51", 1)) == [("512", 3)]
   expect pairs(history.busiest("", 10, levels: 3)) == [("512", 3), ("516", 3), ("823", 2)]
 }
 
-test "case 4: the same goes for seasons and risers" {
+test "a season's questions and the risers pass over spaces in front" {
   (history, season) = (history_of(exported()), yearly(10, 1, 10, 2))
   expect history.count_during("51", season) == 3
   expect pairs(history.busiest_during("", 10, season)) == [("5", 3), ("8", 2)]
@@ -39,20 +39,20 @@ test "case 4: the same goes for seasons and risers" {
   expect rows(history.risers("", first, second, 10, levels: 3)) == [("516", 0, 3)]
 }
 
-test "case 5: spaces in front of a subject are passed over" {
+test "spaces in front of a subject are passed over" {
   history = history_of(exported())
   expect history.count("  51") == 6
     and parts(history.breakdown("  51")) == (0, [("512", 3), ("516", 3)])
   expect history.count(" ") == 8 and parts(history.breakdown(" ")) == parts(history.breakdown(""))
 }
 
-test "case 6: only the ordinary space is passed over, and only at the front" {
+test "only the ordinary space is passed over, and only at the front" {
   history = history_of(on_one_day(["   ", "", "-512", "\u{a0}512", " QA 76", "QA  76"]))
   expect history.count("5") == 0 and history.count("QA") == 2 and history.count("QA 7") == 1
   expect parts(history.breakdown("")) == (2, [("-5", 1), ("Q", 2), ("\u{a0}", 1)])
 }
 
-test "case 7: there may be any number of spaces" {
+test "there may be any number of spaces" {
   marks = List.filled_by(100_000, n => " ".repeat(n % 100) + ["510", "512", "516"][n % 3])
   history = history_of(on_one_day(marks))
   expect history.count("51") == 100_000
@@ -92,7 +92,7 @@ test "a list is as quick however many widths of spaces a subject's own loans hav
   for _ in 0..400_000 { expect history.breakdown(subject).own == 4000 }
 }
 
-// The ticket's two rules, with no model.
+// This compares the package with itself, so it doesn't rest on the model's idea of an indent.
 test "more spaces in front change no answer, and begin no name" (
   seed: u16,
   first: Recipe,

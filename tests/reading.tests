@@ -1,7 +1,12 @@
-import borrowing { Builder, Period }
-import time { Date }
+// Reading back the whole list, a period or a season.
+import borrowing { Period, Season }
+import random
 import ./model
-import ./samples { DayNumber, Draft, Entry, day, days, entries_of, history_of, january, long_list }
+import ./recipes { Recipe }
+import ./samples {
+  DayNumber, Draft, Entry, date, day, days, entries_in, entries_of, history_of, january, long_list,
+  period,
+}
 
 fn expect_read_back(entries: [Entry]) {
   history = history_of(entries)
@@ -38,32 +43,60 @@ test "a period of a long list is read back" (seed: u16, a: DayNumber, b: DayNumb
   expect_period_read_back(long_list(seed, 1000), days(a, b))
 }
 
-test "a loan that's out of order is refused, and leaves no trace" {
-  var builder = Builder.new()
-  builder.add(day(5), "512")
-  expect builder.add(day(4), "823") fails :out_of_order(_, _)
-  builder.add(day(5), "516")
-  history = builder.finish()
-  expect history.size() == 2 and history.get(0)?.mark == "512" and history.get(1)?.mark == "516"
+test "reading back weekends passes over the weekdays between them" {
+  entries = entries_in("""
+    2027-01-08 512 LAN
+    2027-01-09 516 COX
+    2027-01-10 823.7 AUS
+    2027-01-11 519 FEL
+    2027-01-16   512.7 HAR
+    2027-01-18 516 COX
+    """)
+  weekends = Season([
+    period("2027-01-02", "2027-01-03"),
+    period("2027-01-09", "2027-01-10"),
+    period("2027-01-16", "2027-01-17"),
+    period("2027-01-23", "2027-01-24"),
+  ])
+
+  history = history_of(entries)
+  loans = history.loans_during(weekends).list()
+  expect loans == model.loans_at(entries, [1, 2, 4])
+  expect loans[2].mark == "  512.7 HAR"
 }
 
-test "a refusal names both dates" {
-  var builder = Builder.new(), message = ""
-  builder.add(day(5), "512")
-  builder.add(day(3), "823") catch e { message = "{e}" }
-  expect message == "a loan on 2027-01-03 can't follow one on 2027-01-05"
-}
-
-test "after a mistyped year, each later loan is refused with both dates" {
-  var builder = Builder.new(), messages = List<Text>()
-  builder.add(Date { year: 2207, month: 1, day: 1 }, "512")
-  for number in [2, 3] {
-    builder.add(day(number), "823") catch e { messages.push("{e}") }
+// The stretches get closer or further apart now and then, so the reader may change from unpacking
+// them one by one to unpacking the rest together at any of them.
+test "a season of any days is read back exactly, however many stretches it has" (
+  seed: u32,
+  marks: u8,
+) {
+  var rng = random.new(seed), entries = List<Entry>(), periods = List<Period>()
+  var wanted = List<Int>(), chance = rng.float()
+  for today in date("2027-01-01").through(date("2027-04-30")) {
+    if rng.chance(0.03) { chance = rng.float().powi(3) }
+    is_wanted = rng.chance(chance)
+    if is_wanted { periods.push(Period(today, today)) }
+    for _ in 0..rng.below(12) {
+      if is_wanted { wanted.push(entries.size) }
+      entries.push(Entry { date: today, mark: "{rng.below(1 + Int(marks))}" })
+    }
   }
 
-  expect messages == [
-    "a loan on 2027-01-02 can't follow one on 2207-01-01",
-    "a loan on 2027-01-03 can't follow one on 2207-01-01",
-  ]
-  expect builder.finish().size() == 1
+  history = history_of(entries)
+  expect history.loans_during(Season(periods)).list() == model.loans_at(entries, wanted)
+}
+
+fn expect_season_read_back(entries: [Entry], recipe: Recipe) {
+  history = history_of(entries)
+  expected = model.loans_at(entries, model.season_positions(entries, "", recipe))
+  expect history.loans_during(recipe.season()).list() == expected
+}
+
+test "a season's loans agree with a plain list" (drafts: List<Draft>, recipe: Recipe) {
+  expect_season_read_back(entries_of(drafts), recipe)
+}
+
+test "a season's loans agree with a long list" (seed: u16, recipe: Recipe) {
+  expect_season_read_back(long_list(seed, 200), recipe)
 }

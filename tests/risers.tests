@@ -1,5 +1,4 @@
-// What rose from one season to another. The numbered cases are from "Seasons, and what rose between
-// them".
+// What rose from one season to another.
 import borrowing { Season }
 import ./answers { rows }
 import ./model
@@ -9,7 +8,7 @@ import ./samples {
   subjects_near, two_autumns,
 }
 
-test "case 6: the greatest gain comes first, and what didn't rise isn't listed" {
+test "the greatest gain comes first, and what didn't rise isn't listed" {
   (history, first, second) = (history_of(two_autumns()), autumn_of(2025), autumn_of(2026))
   expect rows(history.risers("51", first, second, 10))
     == [("512", 1, 4), ("516", 0, 3), ("510", 9, 10)]
@@ -20,7 +19,7 @@ test "case 6: the greatest gain comes first, and what didn't rise isn't listed" 
   expect rows(history.risers("51", second, first, 10)) == [("519", 1, 4)]
 }
 
-test "case 7: the seasons may overlap, be the same or be empty" {
+test "the seasons may overlap, be the same or be empty" {
   (history, latest) = (history_of(two_autumns()), autumn_of(2026))
   expect rows(history.risers("51", latest, autumn(), 10))
     == [("510", 10, 19), ("519", 1, 5), ("515", 2, 4), ("512", 4, 5)]

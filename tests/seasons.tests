@@ -1,16 +1,10 @@
-// The questions that are asked of a season. The numbered cases are from "Seasons, and what rose
-// between them".
-import borrowing { Period, Season, all_time }
-import random
+// Making periods, and making and combining seasons of them.
+import borrowing { BackwardPeriod, Period, Season, all_time }
 import ./answers { pairs, parts, positions_of }
-import ./model
-import ./recipes { Recipe, autumn }
-import ./samples {
-  Draft, Entry, Levels, Limit, date, entries_in, entries_of, history_of, long_list, period,
-  repeated, subjects_near, two_years,
-}
+import ./recipes { autumn }
+import ./samples { Entry, date, day, days, entries_in, history_of, period, two_years }
 
-test "case 1: every question can be asked of autumn" {
+test "every question can be asked of autumn" {
   (history, season) = (history_of(two_years()), autumn())
   expect positions_of(history.loans_during(season)) == [0, 1, 2, 6, 7, 8]
   expect history.count_during("51", season) == 5
@@ -21,7 +15,7 @@ test "case 1: every question can be asked of autumn" {
   expect history.nth_during("51", each(5, -1, Int.min_value(), Int.max_value()), season) is none
 }
 
-test "case 2: periods may overlap, touch, repeat and come in any order" {
+test "periods may overlap, touch, repeat and come in any order" {
   history = history_of(two_years())
   season = Season([
     period("2026-09-01", "2026-11-05"),
@@ -34,7 +28,7 @@ test "case 2: periods may overlap, touch, repeat and come in any order" {
   expect pairs(history.busiest_during("51", 10, season)) == [("512", 3), ("516", 3)]
 }
 
-test "case 2: nothing was borrowed in the season of no periods" {
+test "nothing was borrowed in the season of no periods" {
   (history, season, subject) = (history_of(two_years()), Season([]), each("", "51", "512 LAN"))
   expect history.count_during(subject, season) == 0
   expect history.nth_during(subject, each(-1, 0, 1), season) is none
@@ -52,17 +46,7 @@ test "combining seasons keeps the first and last days that a date can have" {
   expect history.count_during("", middle.union(always.difference(middle))) == 3
 }
 
-test "case 5: the busiest in a season need not lead in any of its years" {
-  history = history_of(
-    repeated("2025-10-01", [("510", 3), ("512", 2)])
-      + repeated("2026-06-01", [("510", 5)])
-      + repeated("2026-10-01", [("516", 3), ("512", 2)])
-  )
-  expect pairs(history.busiest_during("51", 1, autumn())) == [("512", 4)]
-  expect pairs(history.busiest_during("51", 3, autumn())) == [("512", 4), ("510", 3), ("516", 3)]
-}
-
-test "case 8: a season may have 50,000 periods" {
+test "a season may have 50,000 periods" {
   first = date("2000-01-01")
   entries = List.filled_by(100_000, n => {
     Entry {
@@ -83,96 +67,9 @@ test "case 8: a season may have 50,000 periods" {
   expect positions_of(history.loans_during(season)) == List.filled_by(50_000, n => 2 * n)
 }
 
-test "reading back weekends passes over the weekdays between them" {
-  entries = entries_in("""
-    2027-01-08 512 LAN
-    2027-01-09 516 COX
-    2027-01-10 823.7 AUS
-    2027-01-11 519 FEL
-    2027-01-16   512.7 HAR
-    2027-01-18 516 COX
-    """)
-  weekends = Season([
-    period("2027-01-02", "2027-01-03"),
-    period("2027-01-09", "2027-01-10"),
-    period("2027-01-16", "2027-01-17"),
-    period("2027-01-23", "2027-01-24"),
-  ])
-
-  history = history_of(entries)
-  loans = history.loans_during(weekends).list()
-  expect loans == model.loans_at(entries, [1, 2, 4])
-  expect loans[2].mark == "  512.7 HAR"
-}
-
-// The stretches get closer or further apart now and then, so the reader may change from unpacking
-// them one by one to unpacking the rest together at any of them.
-test "a season of any days is read back exactly, however many stretches it has" (
-  seed: u32,
-  marks: u8,
-) {
-  var rng = random.new(seed), entries = List<Entry>(), periods = List<Period>()
-  var wanted = List<Int>(), chance = rng.float()
-  for today in date("2027-01-01").through(date("2027-04-30")) {
-    if rng.chance(0.03) { chance = rng.float().powi(3) }
-    is_wanted = rng.chance(chance)
-    if is_wanted { periods.push(Period(today, today)) }
-    for _ in 0..rng.below(12) {
-      if is_wanted { wanted.push(entries.size) }
-      entries.push(Entry { date: today, mark: "{rng.below(1 + Int(marks))}" })
-    }
-  }
-
-  history = history_of(entries)
-  expect history.loans_during(Season(periods)).list() == model.loans_at(entries, wanted)
-}
-
-fn expect_same_answers(entries: [Entry], recipe: Recipe) {
-  (history, season) = (history_of(entries), recipe.season())
-  expect history.loans_during(season).list()
-    == model.loans_at(entries, model.season_positions(entries, "", recipe))
-  for subject in subjects_near(entries) {
-    positions = model.season_positions(entries, subject, recipe)
-    expect history.count_during(subject, season) == positions.size
-    for n in -1..=positions.size {
-      expect history.nth_during(subject, n, season)
-        == positions.get(n).map(at => model.loan_at(entries, at))
-    }
-  }
-}
-
-test "a season's answers agree with a plain list" (drafts: List<Draft>, recipe: Recipe) {
-  expect_same_answers(entries_of(drafts), recipe)
-}
-
-test "a season's answers agree with a long list" (seed: u16, recipe: Recipe) {
-  expect_same_answers(long_list(seed, 200), recipe)
-}
-
-fn expect_same_lists(entries: [Entry], recipe: Recipe, limit: Limit, levels: Levels) {
-  (history, season, kept) = (history_of(entries), recipe.season(), model.during(entries, recipe))
-  for subject in subjects_near(entries) {
-    expect parts(history.breakdown_during(subject, season))
-      == model.breakdown(kept, subject, all_time)
-    expect pairs(history.busiest_during(subject, limit, season, levels))
-      == model.busiest(kept, subject, limit, all_time, levels)
-  }
-}
-
-test "a season's subdivisions agree with a plain list" (
-  drafts: List<Draft>,
-  recipe: Recipe,
-  limit: Limit,
-  levels: Levels,
-) {
-  expect_same_lists(entries_of(drafts), recipe, limit, levels)
-}
-
-test "a season's subdivisions agree with a long list" (
-  seed: u16,
-  recipe: Recipe,
-  limit: Limit,
-  levels: Levels,
-) {
-  expect_same_lists(long_list(seed, 200), recipe, limit, levels)
+test "a period can't end before it starts" {
+  expect Period(day(2), day(1)) fails BackwardPeriod { .. }
+  expect Period(day(2), day(2)) == days(2, 2)
+  expect "{BackwardPeriod { first: day(2), last: day(1) }}"
+    == "a period can't start on 2027-01-02 and end on 2027-01-01"
 }

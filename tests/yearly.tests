@@ -1,5 +1,4 @@
-// Seasons that come round every year. The numbered cases are from "Seasons, and what rose between
-// them".
+// Seasons that come round every year.
 import borrowing { History, MonthDay, NoSuchDay, Season }
 import time { Date }
 import ./answers { positions_of }
@@ -21,7 +20,7 @@ fn positions_in(history: History, season: Season) -> List<Int> {
   counted
 }
 
-test "case 3: a yearly season may run over New Year, and be combined with others" {
+test "a yearly season may run over New Year, and be combined with others" {
   history = lent_on(two_years().map(entry => entry.date))
   christmas = yearly(12, 16, 1, 1)
   expect positions_in(history, christmas) == [3, 4]
@@ -34,7 +33,7 @@ test "case 3: a yearly season may run over New Year, and be combined with others
   expect positions_in(history, autumn().difference(autumn())) == []
 }
 
-test "case 4: 29 February may be at either end, and the first and last years count" {
+test "29 February may be at either end, and the first and last years count" {
   dates = "0000-01-01 2027-02-28 2027-03-01 2028-02-28 2028-02-29 2028-03-01 9999-12-31"
   history = lent_on(dates.words().map(date))
   expect positions_in(history, yearly(2, 29, 2, 29)) == [4]
@@ -44,7 +43,7 @@ test "case 4: 29 February may be at either end, and the first and last years cou
   expect positions_in(history, yearly(12, 16, 1, 1)) == [0, 6]
 }
 
-test "case 4: a day that no year has is refused, and the refusal says which" {
+test "a day that no year has is refused, and the refusal says which" {
   expect yearly(2, 30, 12, 15) fails :first(MonthDay { month: 2, day: 30 })
   expect yearly(9, 1, 4, 31) fails :last(MonthDay { month: 4, day: 31 })
   expect yearly(2, 30, 4, 31) fails :first(MonthDay { month: 2, day: 30 })
@@ -78,7 +77,7 @@ test "a day is in a yearly season by its month and day alone" (a: DayOfYear, b: 
   expect_same_days(year[a], year[b])
 }
 
-test "so it is when the season ends near a leap day or New Year" {
+test "a yearly season has the right days when it ends near a leap day or New Year" {
   edges = ["01-01", "02-28", "02-29", "03-01", "12-31"].map(edge => date("2028-{edge}"))
   expect_same_days(each(edges), each(edges))
 }

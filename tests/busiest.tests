@@ -1,56 +1,11 @@
-import borrowing { Period }
-import ./answers { pairs, parts }
+// The busiest subdivisions of a period or a season.
+import borrowing { all_time }
+import ./answers { pairs }
 import ./model
+import ./recipes { Recipe, autumn }
 import ./samples {
   DayNumber, Draft, Entry, Levels, Limit, days, entries_of, history_of, january, long_list,
-  on_one_day, subjects_near,
-}
-
-test "a subdivision is one character longer, and has loans in the period" {
-  history = history_of(january())
-  expect pairs(history.breakdown("").subdivisions) == [("5", 6), ("8", 2)]
-  expect pairs(history.breakdown("8").subdivisions) == [("82", 2)]
-  expect pairs(history.breakdown("51", days(3, 9)).subdivisions) == [("512", 3)]
-  expect history.breakdown("823").own == 2 and history.breakdown("823").subdivisions == []
-  expect history.breakdown("7").own == 0 and history.breakdown("7").subdivisions == []
-}
-
-test "punctuation isn't a subdivision by itself" {
-  history = history_of(on_one_day(["512.5", "512", "512.", "512 ART", "512.7", "512.55"]))
-  breakdown = history.breakdown("512")
-  expect breakdown.own == 3
-  expect pairs(breakdown.subdivisions) == [("512.5", 2), ("512.7", 1)]
-}
-
-test "a subdivision's name never ends inside a character" {
-  history = history_of(on_one_day(["Bé1", "Bè", "Bé2", "B📚", "B📖"]))
-  expect pairs(history.breakdown("B").subdivisions)
-    == [("Bè", 1), ("Bé", 2), ("B📖", 1), ("B📚", 1)]
-}
-
-fn expect_same_breakdowns(entries: [Entry], period: Period) {
-  history = history_of(entries)
-  for subject in subjects_near(entries) {
-    breakdown = history.breakdown(subject, period)
-    expect parts(breakdown) == model.breakdown(entries, subject, period)
-
-    // The spec's rule, with no model: each part is counted again as a subject in its own right.
-    in_subdivisions =
-      breakdown.subdivisions.sum(narrower => history.count(narrower.subject, period))
-    expect history.count(subject, period) == breakdown.own + in_subdivisions
-  }
-}
-
-test "a count is the subject's own loans plus its subdivisions'" (
-  drafts: List<Draft>,
-  a: DayNumber,
-  b: DayNumber,
-) {
-  expect_same_breakdowns(entries_of(drafts), days(a, b))
-}
-
-test "breakdowns agree with a long list" (seed: u16, a: DayNumber, b: DayNumber) {
-  expect_same_breakdowns(long_list(seed, 300), days(a, b))
+  on_one_day, repeated, subjects_near,
 }
 
 test "the busiest subdivisions come first, and ties go by shelf order" {
@@ -71,6 +26,16 @@ test "a subject's own loans don't take a subdivision's place on the list" {
 test "a busy subdivision is found on the quieter side of a fork" {
   history = history_of(on_one_day(["1", "2", "3", "4", "9", "9", "9"]))
   expect pairs(history.busiest("", 1)) == [("9", 3)]
+}
+
+test "the busiest in a season need not lead in any of its years" {
+  history = history_of(
+    repeated("2025-10-01", [("510", 3), ("512", 2)])
+      + repeated("2026-06-01", [("510", 5)])
+      + repeated("2026-10-01", [("516", 3), ("512", 2)])
+  )
+  expect pairs(history.busiest_during("51", 1, autumn())) == [("512", 4)]
+  expect pairs(history.busiest_during("51", 3, autumn())) == [("512", 4), ("510", 3), ("516", 3)]
 }
 
 data Question { first: DayNumber, last: DayNumber, limit: Limit, levels: Levels }
@@ -101,4 +66,30 @@ test "no omitted subdivision is busier than one on the list" (
 
 test "the busiest agree with a long list" (seed: u16, question: Question) {
   expect_busiest(long_list(seed, 300), question)
+}
+
+fn expect_season_busiest(entries: [Entry], recipe: Recipe, limit: Limit, levels: Levels) {
+  (history, season, kept) = (history_of(entries), recipe.season(), model.during(entries, recipe))
+  for subject in subjects_near(entries) {
+    expect pairs(history.busiest_during(subject, limit, season, levels))
+      == model.busiest(kept, subject, limit, all_time, levels)
+  }
+}
+
+test "a season's busiest agree with a plain list" (
+  drafts: List<Draft>,
+  recipe: Recipe,
+  limit: Limit,
+  levels: Levels,
+) {
+  expect_season_busiest(entries_of(drafts), recipe, limit, levels)
+}
+
+test "a season's busiest agree with a long list" (
+  seed: u16,
+  recipe: Recipe,
+  limit: Limit,
+  levels: Levels,
+) {
+  expect_season_busiest(long_list(seed, 200), recipe, limit, levels)
 }

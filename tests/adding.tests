@@ -1,0 +1,34 @@
+// Adding loans to a Builder, and the ones that it refuses.
+import borrowing { Builder }
+import time { Date }
+import ./samples { day }
+
+test "a loan that's out of order is refused, and leaves no trace" {
+  var builder = Builder.new()
+  builder.add(day(5), "512")
+  expect builder.add(day(4), "823") fails :out_of_order(_, _)
+  builder.add(day(5), "516")
+  history = builder.finish()
+  expect history.size() == 2 and history.get(0)?.mark == "512" and history.get(1)?.mark == "516"
+}
+
+test "a refusal names both dates" {
+  var builder = Builder.new(), message = ""
+  builder.add(day(5), "512")
+  builder.add(day(3), "823") catch e { message = "{e}" }
+  expect message == "a loan on 2027-01-03 can't follow one on 2027-01-05"
+}
+
+test "after a mistyped year, each later loan is refused with both dates" {
+  var builder = Builder.new(), messages = List<Text>()
+  builder.add(Date { year: 2207, month: 1, day: 1 }, "512")
+  for number in [2, 3] {
+    builder.add(day(number), "823") catch e { messages.push("{e}") }
+  }
+
+  expect messages == [
+    "a loan on 2027-01-02 can't follow one on 2207-01-01",
+    "a loan on 2027-01-03 can't follow one on 2207-01-01",
+  ]
+  expect builder.finish().size() == 1
+}
