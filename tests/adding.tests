@@ -32,3 +32,17 @@ test "after a mistyped year, each later loan is refused with both dates" {
   ]
   expect builder.finish().size() == 1
 }
+
+test "finishing a copy of a builder leaves the original free to go on" {
+  var builder = Builder.new()
+  builder.add(day(4), "516 COX")
+  builder.add(day(5), "512 LAN")
+  first = (copy builder).finish()
+  builder.add(day(6), "510 HAR")
+  builder.add(day(7), "516 COX")
+  second = builder.finish()
+
+  expect first.size() == 2 and first.count("516") == 1 and first.count("510") == 0
+  expect first.get(0)?.mark == "516 COX"
+  expect second.size() == 4 and second.count("516") == 2 and second.count("510") == 1
+}

@@ -24,6 +24,14 @@ test "punctuation isn't a subdivision by itself" {
   expect pairs(breakdown.subdivisions) == [("512.5", 2), ("512.7", 1)]
 }
 
+test "capitals and spaces inside a mark make different subjects" {
+  history = history_of(on_one_day(["QA76 KNU", "qa76 KNU", "QA7 BEL", "QA 76 KNU"]))
+  expect history.count("QA7") == 2 and history.count("qa") == 1
+  expect parts(history.breakdown("")) == (0, [("Q", 3), ("q", 1)])
+  expect parts(history.breakdown("QA")) == (0, [("QA 7", 1), ("QA7", 2)])
+  expect parts(history.breakdown("QA7")) == (1, [("QA76", 1)])
+}
+
 test "a subdivision's name never ends inside a character" {
   history = history_of(on_one_day(["Bé1", "Bè", "Bé2", "B📚", "B📖"]))
   expect pairs(history.breakdown("B").subdivisions)

@@ -4,8 +4,8 @@ import ./answers { pairs }
 import ./model
 import ./recipes { Recipe, autumn }
 import ./samples {
-  DayNumber, Draft, Entry, Levels, Limit, days, entries_of, history_of, january, long_list,
-  on_one_day, repeated, subjects_near,
+  DayNumber, Draft, Entry, Levels, Limit, days, entries_of, four_days, history_of, january,
+  long_list, on_one_day, repeated, subjects_near,
 }
 
 test "the busiest subdivisions come first, and ties go by shelf order" {
@@ -16,6 +16,11 @@ test "the busiest subdivisions come first, and ties go by shelf order" {
   expect pairs(history.busiest("", 2, days(7, 9))) == [("5", 1), ("8", 1)]
   expect history.busiest("", 0) == [] and history.busiest("7", 9) == []
   expect history.busiest("", 9, levels: 1 << 56) == []
+}
+
+test "the largest Size serves as no limit" {
+  history = history_of(four_days())
+  expect pairs(history.busiest("51", Size.largest())) == [("516", 2), ("510", 1), ("512", 1)]
 }
 
 test "a subject's own loans don't take a subdivision's place on the list" {

@@ -1,6 +1,6 @@
 // Where a mark's class ends, so that an author's letters are not a subject.
 import ./answers { pairs, parts }
-import ./samples { Entry, algebra, day, days, history_of, on_one_day }
+import ./samples { algebra, days, history_of, on_days, on_one_day }
 
 test "a loan whose class ends at the subject is its own" {
   history = history_of(algebra())
@@ -58,7 +58,7 @@ test "a class's own loans are those in the period" {
     (20, "516 COX"),
   ]
 
-  history = history_of(loans.map(((number, mark)) => Entry { date: day(number), mark }))
+  history = history_of(on_days(loans))
   expect parts(history.breakdown("516", days(4, 10))) == (2, [("516.3", 1)])
   expect pairs(history.busiest("516", 1, days(4, 10))) == [("516.3", 1)]
   expect pairs(history.busiest("516", 1)) == [("516.9", 2)]

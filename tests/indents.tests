@@ -79,6 +79,13 @@ test "a space after a tab isn't at the front" {
   expect parts(history.breakdown("")) == (0, [("\t 5", 2), ("\t5", 1), ("5", 1)])
 }
 
+test "a byte-order mark at the front isn't passed over" {
+  history = history_of(on_one_day(["\u{feff}512 LAN", "512 LAN"]))
+  expect history.count("51") == 1 and history.nth("51", 0)?.position == 1
+  expect parts(history.breakdown("")) == (0, [("5", 1), ("\u{feff}", 1)])
+  expect history.get(0)?.mark == "\u{feff}512 LAN"
+}
+
 test "a longer mark never comes between marks that differ only in their spaces" {
   longer = "51" + each("\u{0}", " ", "2", "\u{10ffff}")
   history = history_of(on_one_day([" 51", longer, "51", " {longer}", "  51"]))

@@ -4,8 +4,8 @@ import random
 import ./model
 import ./recipes { Recipe }
 import ./samples {
-  DayNumber, Draft, Entry, date, day, days, entries_in, entries_of, history_of, january, long_list,
-  period,
+  DayNumber, Draft, Entry, date, day, days, entries_in, entries_of, four_days, history_of, january,
+  long_list, period,
 }
 
 fn expect_read_back(entries: [Entry]) {
@@ -63,6 +63,17 @@ test "reading back weekends passes over the weekdays between them" {
   loans = history.loans_during(weekends).list()
   expect loans == model.loans_at(entries, [1, 2, 4])
   expect loans[2].mark == "  512.7 HAR"
+}
+
+test "a copy of half-read loans goes on from the same place, and both stay at the end" {
+  history = history_of(four_days())
+  var loans = history.loans_during(Season([days(4, 4), days(6, 7)]))
+  expect loans.next()?.position == 0
+
+  var copied = copy loans
+  rest: List<Size?> = [2, 3, none, none]
+  for position in rest { expect loans.next()?.position == position }
+  for position in rest { expect copied.next()?.position == position }
 }
 
 // The stretches get closer or further apart now and then, so the reader may change from unpacking

@@ -4,8 +4,8 @@ import ./answers { rows }
 import ./model
 import ./recipes { Recipe, autumn, autumn_of }
 import ./samples {
-  DayNumber, Draft, Entry, Levels, Limit, entries_of, history_of, long_list, repeated,
-  subjects_near, two_autumns,
+  DayNumber, Draft, Entry, Levels, Limit, days, entries_of, history_of, long_list, on_days,
+  repeated, subjects_near, two_autumns,
 }
 
 test "the greatest gain comes first, and what didn't rise isn't listed" {
@@ -36,6 +36,21 @@ test "a riser is found beside a subdivision that fell by more" {
   )
   expect rows(history.risers("5", autumn_of(2025), autumn_of(2026), 1, levels: 2))
     == [("510", 0, 3)]
+}
+
+test "seasons of different lengths aren't evened out" {
+  history = history_of(on_days([
+    (4, "512 LAN"),
+    (4, "516 COX"),
+    (11, "512 LAN"),
+    (11, "516 COX"),
+    (12, "512 LAN"),
+    (12, "516 COX"),
+    (13, "516 COX"),
+  ]))
+  (short, long) = (Season([days(4, 4)]), Season([days(11, 13)]))
+  expect rows(history.risers("51", short, long, 10)) == [("516", 1, 3), ("512", 1, 2)]
+  expect history.risers("51", long, short, 10) == []
 }
 
 test "there are no risers in an empty history, or past the last level" {

@@ -39,17 +39,26 @@ pub fn repeated(day_text: Str, marks: [(Str, Size)]) -> List<Entry> {
   marks.flat_map(((mark, times)) => List.filled(times, Entry { date: date(day_text), mark }))
 }
 
+// Each loan has its day's number.
+pub fn on_days(loans: [(Int, Text)]) -> List<Entry> {
+  loans.map(((number, mark)) => Entry { date: day(number), mark })
+}
+
 pub fn january() -> List<Entry> {
-  [
-    Entry { date: day(1), mark: "512.5" },
-    Entry { date: day(1), mark: "823" },
-    Entry { date: day(2), mark: "516" },
-    Entry { date: day(4), mark: "512" },
-    Entry { date: day(4), mark: "512.7" },
-    Entry { date: day(4), mark: "512.5" },
-    Entry { date: day(7), mark: "530" },
-    Entry { date: day(9), mark: "823" },
-  ]
+  on_days([
+    (1, "512.5"),
+    (1, "823"),
+    (2, "516"),
+    (4, "512"),
+    (4, "512.7"),
+    (4, "512.5"),
+    (7, "530"),
+    (9, "823"),
+  ])
+}
+
+pub fn four_days() -> List<Entry> {
+  on_days([(4, "516 COX"), (5, "512 LAN"), (6, "510 HAR"), (7, "516 COX")])
 }
 
 // Some fall on the first or last day of an autumn, and some just outside one.

@@ -1,8 +1,9 @@
 // Making periods, and making and combining seasons of them.
 import borrowing { BackwardPeriod, Period, Season, all_time }
-import ./answers { pairs, parts, positions_of }
+import ./answers { pairs, parts, positions_of, rows }
+import ./model
 import ./recipes { autumn }
-import ./samples { Entry, date, day, days, entries_in, history_of, period, two_years }
+import ./samples { Entry, date, day, days, entries_in, history_of, on_days, period, two_years }
 
 test "every question can be asked of autumn" {
   (history, season) = (history_of(two_years()), autumn())
@@ -35,6 +36,18 @@ test "nothing was borrowed in the season of no periods" {
   expect positions_of(history.loans_during(season)) == []
   expect parts(history.breakdown_during(subject, season)) == (0, [])
   expect history.busiest_during(subject, 10, season) == []
+}
+
+test "some or all of a season's stretches may have no loans" {
+  entries = on_days([(4, "512 LAN"), (8, " 516 COX"), (12, "823 AUS")])
+  history = history_of(entries)
+  patchy = Season([days(1, 2), days(4, 4), days(6, 6), days(8, 8), days(10, 10), days(20, 21)])
+  expect history.loans_during(patchy).list() == model.loans_at(entries, [0, 1])
+
+  quiet = Season([days(1, 31)]).difference(Season([days(4, 4), days(8, 8), days(12, 12)]))
+  expect history.loans_during(quiet).list() == [] and history.count_during("", quiet) == 0
+  expect parts(history.breakdown_during("", quiet)) == (0, [])
+  expect rows(history.risers("51", quiet, patchy, 10)) == [("512", 0, 1), ("516", 0, 1)]
 }
 
 test "combining seasons keeps the first and last days that a date can have" {
