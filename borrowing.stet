@@ -15,8 +15,9 @@ import ./calendar { Calendar, Span, are_in_order, has_position, positions_in }
 import ./catalog { Catalog, MarkNumber, different }
 import ./forecast { Forecast }
 import ./levels { is_own, is_subdivision, unindented, without_indent }
+import ./results { has_or_outgains, has_or_outranks }
 import ./season as seasons
-import ./trie { Trie, has_or_outgains, has_or_outranks, loans_until, span_is_lent }
+import ./trie { Trie, loans_until, span_is_lent }
 
 // A loan and its position in the whole list. The mark is borrowed from the History.
 pub data Loan { position: Size, date: Date, mark: Str }
@@ -24,9 +25,9 @@ pub data Loan { position: Size, date: Date, mark: Str }
 pub type Season = seasons.Season
 pub type MonthDay = seasons.MonthDay
 pub type NoSuchDay = seasons.NoSuchDay
-pub type Subdivision = trie.Subdivision
-pub type Breakdown = trie.Breakdown
-pub type Riser = trie.Riser
+pub type Subdivision = results.Subdivision
+pub type Breakdown = results.Breakdown
+pub type Riser = results.Riser
 
 // The days from `first` to `last`, including both.
 pub data Period { first: Date, last: Date } where first <= last

@@ -17,33 +17,6 @@ pub spec fn Trie.lent_during(self, spans: [Span]) -> List<MarkNumber> {
   spans.flat_map(span => @lent_in(span))
 }
 
-pub fn Trie.breakdown_during(self, subject: Str, spans: [Span]) -> Breakdown {
-  from self
-  proved require are_in_order(spans, @sequence.size)
-  claim never panics
-  claim @is_breakdown(result, subject, @lent_during(spans))
-
-  top = @find_bundle(subject, spans, []) else return Breakdown { own: 0, subdivisions: [] }
-  @breakdown_of(top, subject, proof_only(@lent_during(spans)))
-}
-
-pub fn Trie.busiest_during(
-  self,
-  subject: Str,
-  spans: [Span],
-  limit: Size,
-  levels: Size,
-) -> List<Subdivision> {
-  from self
-  proved require are_in_order(spans, @sequence.size), levels > 0
-  claim never panics
-  claim @are_busiest(result, subject, levels, limit, only(@lent_during(spans))), is_ranked(result)
-
-  if limit == 0 { return [] }
-  top = @find_bundle(subject, spans, []) else return []
-  @leaders(top, subject, limit, levels, proof_only(only(@lent_during(spans)))).0
-}
-
 // Returns the bundle whose marks are exactly those that begin with the subject. It's only none if
 // the spans have no loans of it.
 fn Trie.find_bundle(self, subject: Str, spans: [Span], baseline: [Span]) -> Bundle? {

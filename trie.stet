@@ -10,9 +10,9 @@
 // they part only below all the other forks, where just fetching and reading back need to go.
 //
 // A trie can be as deep as its marks are long, so nothing here recurses, except to share out work.
-part building, bundles, fetching, rising, subdividing, unpacking
-part proofs/bundles, proofs/dealing, proofs/fetching, proofs/growing, proofs/linking, proofs/nodes
-part proofs/listing, proofs/searching, proofs/unpacking, proofs/walking
+part building, bundles, fetching, scouting, searching, subdividing, unpacking
+part proofs/asking, proofs/bundles, proofs/dealing, proofs/fetching, proofs/growing, proofs/linking
+part proofs/listing, proofs/nodes, proofs/searching, proofs/unpacking, proofs/walking
 
 import masks
 import ./bit_lists { count_until, lowest_bits, ones_grow, ones_until, word_holds }
@@ -27,6 +27,7 @@ import ./levels {
   whole_levels, with_more_levels,
 }
 import ./packed { Table }
+import ./results { Breakdown, Riser, Subdivision, has_or_outgains, has_or_outranks }
 import ./shelf { Shelf, bytes_returns }
 import ./shortlist { Shortlist, Tally, is_behind }
 import ./spreading
