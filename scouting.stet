@@ -59,3 +59,11 @@ inline fn Trie.prefetch_children(self, node: Node) {
   @forks.prefetch(right.fork)
   @shelf.prefetch_row(right.first_mark)
 }
+
+// Starts loading the marks that some tallies' names are cut from.
+inline fn Trie.prefetch_names(self, tallies: [Tally]) {
+  proved require every tally in tallies { tally.first_mark < @shelf.size }
+  claim never panics
+
+  for tally in tallies { @shelf.prefetch_mark(tally.first_mark) }
+}

@@ -55,11 +55,14 @@ PeriodBranch is Searchable {
   }
 }
 
-// Finds the busiest subdivisions in a branch whose names have this many levels. The first node on
-// the way down whose marks agree on that many holds all of a subdivision's loans. No part of a
-// branch can gain more than the whole has loans, so one that's too quiet for the list is never
-// opened. Nor, if the search keeps to the class, is one whose class has ended with too few levels.
-// A branch's own gain says nothing of its parts', since one may have risen while another fell.
+// Finds the subdivisions in a branch that gained most, among those whose names have this many
+// levels. The first node on the way down whose marks agree on that many holds all of a
+// subdivision's loans.
+//
+// No part of a branch can gain more than the whole has loans, so one that's too quiet for the list
+// is never opened. Nor, if the search keeps to the class, is one whose class has ended with too few
+// levels. A branch's own gain says nothing of its parts', since one may have risen while another
+// fell.
 //
 // It goes across the tree a row at a time, so that a whole row's bits are loaded together. Busy
 // subjects are near the root, so they also tend to be found first.
@@ -116,14 +119,18 @@ inline fn Trie.search<B: Searchable>(
       }
 
       if @levels_of(node) >= levels {
-        baseline = branch.baseline()
-        if branch.loans() <= baseline {
+        tally = Tally {
+          first_mark: node.first_mark,
+          loans: branch.loans(),
+          baseline: branch.baseline(),
+        }
+
+        if tally.gain() <= 0 {
           proof no_gain_is_skipped(self, node, rest, best, goal)
           continue
         }
 
         @shelf.prefetch_row(node.first_mark)
-        tally = Tally { first_mark: node.first_mark, loans: branch.loans() - baseline, baseline }
         best.offer(tally)
         proof branch_is_tallied(self, node, rest, before, best, tally, goal)
         least = best.least()

@@ -1,8 +1,10 @@
-// Keeps the busiest few of the subdivisions that it's offered.
+// Keeps the few that gained most, of the subdivisions that it's offered.
 
-// A subdivision that hasn't been named yet. A riser's `loans` are those beyond its `baseline`,
-// which is what it had in the first season. In any other list that's 0.
+// A subdivision that hasn't been named yet, with its loans and those that they're compared with.
+// A riser's baseline is what it had in the first season. In any other list it's 0.
 pub data Tally { first_mark: Size, loans: Size, baseline: Size }
+
+pub inline fn Tally.gain(self) -> Int { @loans - @baseline }
 
 // The tallies only go into a heap once there are `limit` of them, since until then all are kept.
 pub type Shortlist { pub readonly limit: Size, filling: List<Tally>, best: Heap<Tally> }
@@ -37,10 +39,10 @@ pub spec fn Shortlist.was_offered(self, tally: Tally, earlier: Shortlist) -> Boo
       or after.sum(kept => kept.loans) == before.sum(kept => kept.loans) + tally.loans)
 }
 
-// A tally with fewer loans than this would be left off.
-pub spec fn Shortlist.is_least(self, loans: Int) -> Bool {
-  loans >= 1 and (@tallies().size == @limit or loans == 1) and every tally: Tally {
-    if 0 < tally.loans < loans { @accounts_for(tally) }
+// A tally that gained less than this would be left off.
+pub spec fn Shortlist.is_least(self, gain: Int) -> Bool {
+  gain >= 1 and (@tallies().size == @limit or gain == 1) and every tally: Tally {
+    if 0 < tally.gain() < gain { @accounts_for(tally) }
   }
 }
 
@@ -64,11 +66,11 @@ pub inline fn Shortlist.offer(edit self, tally: Tally) {
   }
 }
 
-// The fewest loans that could still earn a place.
+// The least gain that could still earn a place.
 pub inline fn Shortlist.least(self) -> Size {
   claim @is_least(result)
 
-  if @best.peek() is some(last) { max(last.loans, 1) } else { 1 }
+  if @best.peek() is some(last) { max(last.gain(), 1) } else { 1 }
 }
 
 pub inline fn Shortlist.into_list(take self) -> List<Tally> {
@@ -79,5 +81,5 @@ pub inline fn Shortlist.into_list(take self) -> List<Tally> {
 
 // Ties go by shelf order.
 pub inline fn is_behind(a: Tally, b: Tally) -> Bool {
-  (a.loans < b.loans) | ((a.loans == b.loans) & (a.first_mark > b.first_mark))
+  (a.gain() < b.gain()) | ((a.gain() == b.gain()) & (a.first_mark > b.first_mark))
 }

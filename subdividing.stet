@@ -37,14 +37,14 @@ pub fn Trie.busiest(
   from self
   proved require span.end <= @sequence.size, levels > 0
   claim never panics
-  claim @are_busiest(result, subject, levels, limit, only(@lent_in(span))), is_ranked(result)
+  claim @are_busiest(result, subject, levels, limit, @lent_in(span)), is_ranked(result)
 
   if limit == 0 { return [] }
   proof span_is_lent(self, subject, span.start, span.end)
   branch = @find(subject, span) else return []
   @scout_below(branch, levels_in(subject) + levels)
   top = PeriodBranch { branch, whole: proof_only(span) }
-  @leaders(top, subject, limit, levels, proof_only(only(@lent_in(span)))).0
+  @busiest_of(top, subject, limit, levels, proof_only(@lent_in(span)))
 }
 
 pub fn Trie.busiest_during(
@@ -57,11 +57,11 @@ pub fn Trie.busiest_during(
   from self
   proved require are_in_order(spans, @sequence.size), levels > 0
   claim never panics
-  claim @are_busiest(result, subject, levels, limit, only(@lent_during(spans))), is_ranked(result)
+  claim @are_busiest(result, subject, levels, limit, @lent_during(spans)), is_ranked(result)
 
   if limit == 0 { return [] }
   top = @find_bundle(subject, spans, []) else return []
-  @leaders(top, subject, limit, levels, proof_only(only(@lent_during(spans)))).0
+  @busiest_of(top, subject, limit, levels, proof_only(@lent_during(spans)))
 }
 
 pub fn Trie.risers(
@@ -98,10 +98,10 @@ pub fn Trie.risers(
 
   if limit == 0 { return [] }
   top = @find_bundle(subject, second, first) else return []
-  (gains, tallies) = @leaders(top, subject, limit, levels, proof_only(asked))
-  List.filled_by(gains.size, at => {
-    baseline = tallies[at].baseline
-    Riser { subject: gains[at].subject, first: baseline, second: baseline + gains[at].loans }
+  tallies = @leaders(top, subject, limit, levels, proof_only(asked))
+  @prefetch_names(tallies)
+  tallies.map(tally => {
+    Riser { subject: @name_of(tally, subject, levels), first: tally.baseline, second: tally.loans }
   })
 }
 
@@ -127,19 +127,33 @@ inline fn Trie.breakdown_of<B: Searchable>(
   proof own_loans_are_the_rest(self, goal, subject)
   prove top.loans() == @loans_among(subject, lent)
   own = top.loans() - tallies.sum(tally => tally.loans)
-  prove every tally in tallies {
-    @begins(tally.first_mark, subject) and @is_deep(tally.first_mark, goal.levels)
-  } by {
-    tally_is_subdivision(self, tally, subject, 1, goal)
-  }
-
+  proof tallies_are_leaders(self, tallies, subject, 1, no_limit, goal)
   subdivisions = @named(tallies, subject, 1)
-
-  proof tallies_are_listed(self, tallies, subdivisions, subject, 1, no_limit, goal)
+  proof leaders_are_busiest(self, tallies, subdivisions, subject, 1, no_limit, lent)
   Breakdown { own, subdivisions }
 }
 
-// Lists the subdivisions that gained most, in order, and then the tally that each came from.
+inline fn Trie.busiest_of<B: Searchable>(
+  self,
+  top: B,
+  subject: Str,
+  limit: Size,
+  levels: Size,
+  lent: ProofOnly<List<MarkNumber>>,
+) -> List<Subdivision> {
+  from self
+  proved require top.follows(self, only(lent)), @is_subject(top.node(), subject)
+  proved require limit > 0, levels > 0
+  claim never panics
+  claim @are_busiest(result, subject, levels, limit, lent), is_ranked(result)
+
+  tallies = @leaders(top, subject, limit, levels, proof_only(only(lent)))
+  listed = @named(tallies, subject, levels)
+  proof leaders_are_busiest(self, tallies, listed, subject, levels, limit, lent)
+  listed
+}
+
+// Tallies the subdivisions that gained most, greatest gain first and with ties in shelf order.
 inline fn Trie.leaders<B: Searchable>(
   self,
   top: B,
@@ -147,49 +161,41 @@ inline fn Trie.leaders<B: Searchable>(
   limit: Size,
   levels: Size,
   asked: ProofOnly<Asked>,
-) -> (List<Subdivision>, List<Tally>) {
-  from self
+) -> List<Tally> {
   proved require top.follows(self, asked), @is_subject(top.node(), subject), limit > 0, levels > 0
   claim never panics
-  claim @are_busiest(result.0, subject, levels, limit, asked), is_ranked(result.0)
-  claim result.1.size == result.0.size
-  claim every at, found in result.0 {
-    result.1[at].baseline == @loans_among(found.subject, asked.baseline)
-  }
+  claim @are_leaders(result, subject, levels, limit, asked)
+  claim @are_ranked(result, level_count(subject) + levels)
 
   spec goal = goal_for(subject, levels, top.node(), asked)
   proof subject_is_closed(self, top.node(), subject, level_count(subject) + levels)
   best = @search(top, levels_in(subject) + levels, is_all_class(subject), limit, asked)
   spec found = best
   var tallies = best.into_list()
-  tallies.sort_by(tally => (-tally.loans, tally.first_mark))
+  tallies.sort_by(tally => (-tally.gain(), tally.first_mark))
   proof search_has_ended(self, found, tallies, goal)
-
-  listed = @named(tallies, subject, levels)
-
-  proof tallies_are_listed(self, tallies, listed, subject, levels, limit, goal)
-  (listed, tallies)
+  proof tallies_are_leaders(self, tallies, subject, levels, limit, goal)
+  tallies
 }
 
 fn Trie.named(self, tallies: [Tally], subject: Str, levels: Size) -> List<Subdivision> {
   from self
-  proved require levels > 0
-  proved require every tally in tallies {
-    @begins(tally.first_mark, subject) and @is_deep(tally.first_mark, level_count(subject) + levels)
-  }
-
+  proved require levels > 0, every tally in tallies { @can_name(tally, subject, levels) }
   claim never panics
   claim @has_names(result, tallies, level_count(subject) + levels)
 
-  for tally in tallies { @shelf.prefetch_mark(tally.first_mark) }
-  var listed = List<Subdivision>()
-  listed.reserve_exact(tallies.size)
-  for at, tally in tallies {
-    invariant @has_names(listed, tallies[..at], level_count(subject) + levels)
+  @prefetch_names(tallies)
+  tallies.map(tally => Subdivision {
+    subject: @name_of(tally, subject, levels),
+    loans: tally.loans,
+  })
+}
 
-    name = with_more_levels(@shelf.mark(tally.first_mark), subject.size, levels)
-    listed.push(Subdivision { subject: name, loans: tally.loans })
-  }
+inline fn Trie.name_of(self, tally: Tally, subject: Str, levels: Size) -> Str {
+  from self
+  proved require levels > 0, @can_name(tally, subject, levels)
+  claim never panics
+  claim result.bytes == @name(tally.first_mark, level_count(subject) + levels)
 
-  listed
+  with_more_levels(@shelf.mark(tally.first_mark), subject.size, levels)
 }

@@ -20,7 +20,7 @@ spec fn Trie.first_with(self, name: [u8], mark: Size) -> Size {
 spec fn Trie.tally_for(self, name: [u8], asked: Asked) -> Tally {
   Tally {
     first_mark: @first_with(name, 0),
-    loans: @gain(name, asked).clamp(0, no_limit),
+    loans: @loans_among(name, asked.lent).clamp(0, no_limit),
     baseline: @loans_among(name, asked.baseline).clamp(0, no_limit),
   }
 }
@@ -58,8 +58,9 @@ proof fn tally_is_subdivision(trie: Trie, tally: Tally, subject: [u8], levels: I
   require levels > 0, goal == goal_for(subject, levels, goal.top, goal.asked)
 
   spec name = trie.name(tally.first_mark, goal.levels)
-  claim is_subdivision(name, subject, levels), 0 < tally.loans == trie.gain(name, goal.asked)
-  claim trie.begins(tally.first_mark, subject), trie.is_deep(tally.first_mark, goal.levels)
+  claim trie.can_name(tally, subject, levels), is_subdivision(name, subject, levels)
+  claim tally.loans == trie.loans_among(name, goal.asked.lent)
+  claim tally.baseline == trie.loans_among(name, goal.asked.baseline), tally.gain() > 0
 
   mark_has_name(trie, tally.first_mark, goal.levels)
 
@@ -74,7 +75,7 @@ proof fn subdivision_has_tally(trie: Trie, name: [u8], subject: [u8], levels: In
 
   spec tally = trie.tally_for(name, goal.asked)
   claim trie.is_wanted(tally, goal), trie.name(tally.first_mark, goal.levels) == name
-  claim tally.loans == trie.gain(name, goal.asked)
+  claim tally.gain() == trie.gain(name, goal.asked)
 
   mark_has_one_name(trie, tally.first_mark, name, goal.levels)
   class_has_name(trie.shelf.marks[tally.first_mark], name, goal.levels)
@@ -115,45 +116,67 @@ proof fn search_has_ended(trie: Trie, best: Shortlist, tallies: [Tally], goal: G
   }
 }
 
-proof fn tallies_are_listed(
+proof fn tallies_are_leaders(
   trie: Trie,
   tallies: [Tally],
-  listed: [Subdivision],
   subject: [u8],
   levels: Int,
   limit: Int,
   goal: Goal,
 ) {
-  require trie.are_found(tallies, limit, goal), trie.has_names(listed, tallies, goal.levels)
+  require trie.are_found(tallies, limit, goal)
   require trie.is_subject(goal.top, subject), goal.asked.lent.size <= no_limit
   require levels > 0, goal == goal_for(subject, levels, goal.top, goal.asked)
-  claim trie.are_busiest(listed, subject, levels, limit, goal.asked)
-  claim every j in 0..listed.size {
+  claim trie.are_leaders(tallies, subject, levels, limit, goal.asked)
+  claim every j in 0..tallies.size {
     every i in 0..j {
       if tallies[i].first_mark < tallies[j].first_mark {
-        listed[i].subject.bytes.less(listed[j].subject.bytes)
+        trie.name(tallies[i].first_mark, goal.levels)
+          .less(trie.name(tallies[j].first_mark, goal.levels))
       }
     }
   } by {
     names_are_in_order(trie, tallies[i], tallies[j], goal)
   }
 
-  claim listed.sum(found => found.loans) == tallies.sum(tally => tally.loans)
-
-  prove every at in 0..listed.size {
-    is_subdivision(listed[at].subject, subject, levels)
-      and 0 < listed[at].loans == trie.gain(listed[at].subject, goal.asked)
+  prove every tally in tallies {
+    name = trie.name(tally.first_mark, goal.levels)
+    trie.can_name(tally, subject, levels)
+      and is_subdivision(name, subject, levels)
+      and tally.loans == trie.loans_among(name, goal.asked.lent)
+      and tally.baseline == trie.loans_among(name, goal.asked.baseline)
+      and tally.gain() > 0
   } by {
-    tally_is_subdivision(trie, tallies[at], subject, levels, goal)
+    tally_is_subdivision(trie, tally, subject, levels, goal)
   }
 
   prove every name: Text {
     if is_subdivision(name, subject, levels) and trie.gain(name, goal.asked) > 0 {
-      has_or_outranks(listed, limit, name, trie.gain(name, goal.asked))
+      (any tally in tallies { trie.name(tally.first_mark, goal.levels) == name.bytes })
+        or (tallies.size == limit and every tally in tallies {
+          trie.is_ahead(tally, goal.levels, name, trie.gain(name, goal.asked))
+        })
     }
   } by {
     subdivision_has_tally(trie, name, subject, levels, goal)
   }
+}
+
+// With no baseline, those that gained most are the busiest.
+proof fn leaders_are_busiest(
+  trie: Trie,
+  tallies: [Tally],
+  listed: [Subdivision],
+  subject: [u8],
+  levels: Int,
+  limit: Int,
+  lent: [MarkNumber],
+) {
+  require trie.are_leaders(tallies, subject, levels, limit, only(lent))
+  require trie.has_names(listed, tallies, level_count(subject) + levels)
+  claim trie.are_busiest(listed, subject, levels, limit, lent)
+  claim if trie.are_ranked(tallies, level_count(subject) + levels) { is_ranked(listed) }
+  claim listed.sum(found => found.loans) == tallies.sum(tally => tally.loans)
 }
 
 proof fn own_loans_are_the_rest(trie: Trie, goal: Goal, subject: [u8]) {

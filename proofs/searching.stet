@@ -14,15 +14,16 @@ spec fn Trie.begins(self, mark: Int, name: [u8]) -> Bool {
   0 <= mark < @shelf.size and name.is_prefix_of(@shelf.marks[mark].bytes)
 }
 
-// It has a subdivision's first mark, its baseline, and its gain, of which there's some.
+// It has the first mark, the loans and the baseline of a subdivision that gained.
 spec fn Trie.is_tally(self, tally: Tally, levels: Int, asked: Asked) -> Bool {
   opaque
 
   name = @name(tally.first_mark, levels)
   @is_deep(tally.first_mark, levels)
     and (every earlier in 0..tally.first_mark { not @begins(earlier, name) })
-    and 0 < tally.loans == @gain(name, asked)
+    and tally.loans == @loans_among(name, asked.lent)
     and tally.baseline == @loans_among(name, asked.baseline)
+    and tally.gain() > 0
 }
 
 // No subdivision is partly in the node and partly outside it.
@@ -247,7 +248,7 @@ proof fn quiet_branch_is_skipped(
   claim trie.is_searching(rest, best, goal)
 
   prove every tally: Tally {
-    if trie.is_wanted(tally, goal) and node.has(tally.first_mark) { 0 < tally.loans < least }
+    if trie.is_wanted(tally, goal) and node.has(tally.first_mark) { 0 < tally.gain() < least }
   }
 }
 
@@ -303,7 +304,7 @@ proof fn branch_is_tallied(
   require trie.is_searching([node] + rest, before, goal), trie.agreed_levels(node) >= goal.levels
   require not (goal.keeps_to_class and trie.ends_early(node, goal.levels))
   require tally.first_mark == node.first_mark, tally.baseline == node.share_of(goal.asked.baseline)
-  require 0 < tally.loans == node.share_of(goal.asked.lent) - tally.baseline
+  require tally.loans == node.share_of(goal.asked.lent), tally.gain() > 0
   require after.was_offered(tally, before)
   claim trie.is_searching(rest, after, goal)
 
