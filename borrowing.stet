@@ -8,16 +8,16 @@
 
 pub module
 
-part during, proofs/borrowing, proofs/during
+part during, reading, proofs/borrowing, proofs/during
 
 import time { Date }
 import ./calendar { Calendar, Span, are_in_order, has_position, positions_in }
-import ./catalog { Catalog, MarkNumber, different }
-import ./forecast { Forecast }
+import ./catalog { Catalog, different }
 import ./levels { is_own, is_subdivision, unindented, without_indent }
 import ./results { has_or_outgains, has_or_outranks }
 import ./season as seasons
 import ./trie { Trie, loans_until, span_is_lent }
+import ./unpacker { Unpacker }
 
 // A loan and its position in the whole list. The mark is borrowed from the History.
 pub data Loan { position: Size, date: Date, mark: Str }
@@ -286,109 +286,8 @@ pub fn History.busiest(
   @trie.busiest(without_indent(subject), span, limit, levels)
 }
 
-// Reads back all of the period's loans in time order. Only reading back unpacks any of the list. It
-// keeps four bytes for each of those loans, and at first takes two or three times that.
-pub fn History.loans(self, period: Period = all_time) -> Loans {
-  from self
-  claim never panics
-  claim terminates
-  claim result.entries() == @entries
-  claim result.remaining()
-    == range_list(0, @entries.size).filter(at => @entries[at].is_in("", period))
-
-  span = @span(period)
-  proof span_is_listed(self, period, span, @entries.size)
-  Loans {
-    history: self,
-    marks: @trie.unpack(span).0,
-    start: span.start,
-    position: span.start,
-    end: span.end,
-    forecast: @trie.forecast([], @size()),
-  }
-}
-
 fn History.span(self, period: Period) -> Span {
   claim @is_span_of(result, period)
 
   @calendar.span(period.first, period.last)
-}
-
-// Go through these with `for`, or call `list()`.
-pub type Loans {
-  history: read History,
-  // The marks that were last unpacked, and the position of the first.
-  marks: List<MarkNumber>,
-  start: Size,
-  // What's left of the span that's being read. The marks may go on past it.
-  position: Size,
-  end: Size,
-  // The last loan's date, and the position at which a later date takes over.
-  date: Date = all_time.first,
-  date_ends: Size = 0,
-  // A season's spans, and how many of them have been begun.
-  spans: List<Span> = [],
-  begun: Size = 0,
-  forecast: Forecast,
-}
-  claim @begun <= @spans.size, are_in_order(@spans, @history.entries.size)
-  claim @begun == @spans.size or @end <= @spans[@begun].start
-  claim @start <= @position <= @end <= @start + @marks.size <= @history.entries.size
-  claim @marks == @history.trie.sequence[@start..@start + @marks.size]
-  claim every at in @position..min(@date_ends, @history.entries.size) {
-    @history.entries[at].date == @date
-  }
-
-// The whole list, and the positions in it that are still to come.
-pub spec fn Loans.entries(self) -> List<Entry> { @history.entries }
-
-pub spec fn Loans.remaining(self) -> List<Int> {
-  range_list(@position, @end) + positions_in(@spans[@begun..])
-}
-
-// Passes over a gap in the season.
-inline fn Loans.begin_next_span(edit self) {
-  proved require @position == @end, @begun < @spans.size
-  claim never panics
-  claim @entries() == (old self).entries(), @remaining() == (old self).remaining()
-  claim @position < @end
-
-  span = @spans[@begun]
-  if span.end > @start + @marks.size {
-    // Unpacking all the rest at once, gaps and all, is never more work than the whole list is.
-    end = if @forecast.is_too_slow { @spans[@spans.size - 1].end } else { span.end }
-    (marks, work) = @history.trie.unpack(Span { start: span.start, end })
-    (@marks, @start) = (marks, span.start)
-    @forecast.note(span, work)
-  }
-
-  (@position, @end) = (span.start, span.end)
-  @begun += 1
-}
-
-pub Loans is Iterator {
-  inline fn next(edit self) -> Loan? {
-    claim never panics
-    claim terminates
-    claim @entries() == (old self).entries()
-    claim if result is some(loan) {
-      (old self).remaining() == [loan.position] + @remaining() and loan.is_from(@entries())
-    } else {
-      (old self).remaining() == [] and @remaining() == []
-    }
-
-    if @position == @end {
-      if @begun == @spans.size { return none }
-      @begin_next_span()
-    }
-
-    position = @position
-    if position >= @date_ends {
-      @date = @history.calendar.date_at(position)
-      @date_ends = @history.calendar.span(@date, @date).end
-    }
-
-    @position += 1
-    Loan { position, date: @date, mark: @history.trie.mark_in_turn(@marks, position - @start) }
-  }
 }

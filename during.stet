@@ -1,4 +1,5 @@
-// The questions that are asked of a season. Each keeps the rules that it has for a period.
+// The questions that are asked of a season. Each keeps the rules that it has for a period. Reading
+// one back is in reading.stet.
 part of borrowing
 
 pub spec fn Entry.is_during(self, subject: [u8], season: Season) -> Bool {
@@ -169,30 +170,6 @@ pub fn History.risers(
   proof whole_season_is_counted(self, first, first_spans)
   proof whole_season_is_counted(self, second, second_spans)
   @trie.risers(without_indent(subject), first_spans, second_spans, limit, levels)
-}
-
-// Reads back all of the season's loans in time order. It unpacks one unbroken stretch at a time, or
-// all the rest at once if that would be too slow, so it never takes much more time or memory than
-// reading back the whole list.
-pub fn History.loans_during(self, season: Season) -> Loans {
-  from self
-  claim never panics
-  claim terminates
-  claim result.entries() == @entries
-  claim result.remaining()
-    == range_list(0, @entries.size).filter(at => @entries[at].is_during("", season))
-
-  spans = @spans(season)
-  proof season_is_listed(self, season, spans, spans.size, @entries.size)
-  Loans {
-    history: self,
-    marks: [],
-    start: 0,
-    position: 0,
-    end: 0,
-    forecast: @trie.forecast(spans, @size()),
-    spans,
-  }
 }
 
 fn History.spans(self, season: Season) -> List<Span> {

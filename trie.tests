@@ -28,7 +28,7 @@ test "a span is read back however its unpacking is shared out" (
 ) {
   shelved = any_loans(seed, 800)
   span = Span { start, end: start + 2 * Int(size) }
-  expect Trie(shelved).unpack(span, task_size).0 == shelved.sequence[span.start..span.end]
+  expect Trie(shelved).unpack(span, task_size).marks == shelved.sequence[span.start..span.end]
 }
 
 test "the work of unpacking counts each branch that has loans, however it's shared out" (
@@ -38,6 +38,6 @@ test "the work of unpacking counts each branch that has loans, however it's shar
 ) {
   loans = 1 + 3 * Int(size)
   trie = Trie(any_loans(seed, loans))
-  expect trie.unpack(Span { start: 0, end: loans }, task_size).1
+  expect trie.unpack(Span { start: 0, end: loans }, task_size).work
     == Work { branches: 2 * trie.shelf.size - 1, passes: trie.bits.size + loans }
 }

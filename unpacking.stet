@@ -2,6 +2,15 @@
 // goes through memory in order, so it's much faster than walking down the tree for each loan.
 part of trie
 
+// The marks of the loans from a position on, and the work that it took to unpack them.
+pub data Unpacked { start: Size, marks: List<MarkNumber>, work: Work }
+
+pub inline fn Unpacked.end(self) -> Int { @start + @marks.size }
+
+pub spec fn Unpacked.is_from(self, trie: Trie) -> Bool {
+  @end() <= trie.sequence.size and @marks == trie.sequence[@start..@end()]
+}
+
 // A branch, and where its marks go in the list.
 type Job { branch: Branch, start: Size }
 
@@ -11,19 +20,22 @@ type Merge { first_bit: Size, start: Size, left_loans: Size, loans: Size }
 // A caller that reads marks in turn has the text loaded this far ahead, and the rows twice as far.
 const marks_ahead = 24
 
-// Returns the number of each mark in a span of the list, and the work that it took. A branch with
-// over `task_size` loans may have its two sides unpacked on different cores.
-pub fn Trie.unpack(self, span: Span, task_size: Size = loans_per_task) -> (List<MarkNumber>, Work) {
+// Returns the number of each mark in a span of the list. A branch with over `task_size` loans may
+// have its two sides unpacked on different cores.
+pub fn Trie.unpack(self, span: Span, task_size: Size = loans_per_task) -> Unpacked {
   proved require span.end <= @sequence.size
   claim never panics
-  claim result.0 == @sequence[span.start..span.end]
+  claim result.start == span.start, result.marks == @sequence[span.start..span.end]
 
-  if span.size() == 0 { return ([], Work {}) }
+  if span.size() == 0 {
+    return Unpacked { start: span.start, marks: [], work: Work {} }
+  }
+
   proof root_is_the_list(self, span)
   var marks = List.filled(span.size(), MarkNumber(0))
   root = Branch { node: root_of(@shelf), span }
   work = @unpack_on_cores<parallel_levels>(root, edit marks, task_size, proof_only(span))
-  (marks, work)
+  Unpacked { start: span.start, marks, work }
 }
 
 // Starts a forecast for some spans of a list of this many loans. Unpacking the whole list reaches
@@ -33,20 +45,20 @@ pub fn Trie.forecast(self, spans: [Span], loans: Size) -> Forecast {
   Forecast(spans, loans, @shelf.size, whole)
 }
 
-// Returns one of the marks that were unpacked, and starts loading those that come soon after it.
-pub inline fn Trie.mark_in_turn(self, marks: [MarkNumber], at: Size) -> Str {
+// Returns the mark of a loan that was unpacked, and starts loading those that come soon after it.
+pub inline fn Trie.mark_in_turn(self, unpacked: Unpacked, position: Size) -> Str {
   from self
-  proved require at < marks.size, every mark in marks { mark < @shelf.size }
-  claim every position in 0..@sequence.size {
-    if marks.get(at) == @sequence[position] { result == @given()[position] }
-  }
+  proved require unpacked.is_from(self), unpacked.start <= position < unpacked.end()
+  claim result == @given()[position]
 
+  (marks, at) = (unpacked.marks[..], position - unpacked.start)
+  number = marks[at]
   if at + 2 * marks_ahead < marks.size {
     @shelf.prefetch_row(marks[at + 2 * marks_ahead])
     @shelf.prefetch_mark(marks[at + marks_ahead])
   }
 
-  @shelf.as_given(marks[at])
+  @shelf.as_given(number)
 }
 
 fn Trie.unpack_on_cores<depth>(
