@@ -331,8 +331,7 @@ inline fn deal(
 }
 
 // Makes the table of forks, given the marks on the left of each, and the size of all their bits.
-// Its columns are read by `Trie.pivot` and the functions after that.
-fn Plan.forks(self, shelf: Shelf, left_marks: [u32], bits: Size) -> Table<5> {
+fn Plan.forks(self, shelf: Shelf, left_marks: [u32], bits: Size) -> Table<fork_columns> {
   proved require shelf.marks == @marks, is_in_shelf_order(@marks), left_marks.size == @nodes().size
   proved require every fork in 0..left_marks.size { left_marks[fork] == @on_left(@nodes()[fork]) }
   claim @has_rows(result)
@@ -401,8 +400,15 @@ fn Plan.forks(self, shelf: Shelf, left_marks: [u32], bits: Size) -> Table<5> {
     ones += @loans_of(node.child(on_left, true))
   }
 
-  // A shared beginning may end inside a character, which makes its first byte spare too.
-  largest: [Size; 5] = [u8.max_value(), bits, shelf.size, shelf.longest, shelf.most_spare + 1]
+  largest = Fork {
+    pivot: u8.max_value(),
+    shift: bits,
+    left_marks: shelf.size,
+    shared: shelf.longest,
+    // A shared beginning may end inside a character, which makes its first byte spare too.
+    spare: shelf.most_spare + 1,
+  }
+
   prove every fork in 0..left_marks.size {
     @can_divide_at(first_marks[fork] + left_marks[fork])
   } by {
@@ -419,12 +425,18 @@ fn Plan.forks(self, shelf: Shelf, left_marks: [u32], bits: Size) -> Table<5> {
     row_returns(self, shelf, first_marks[fork], left_marks[fork], shifts[fork])
   }
 
-  Table<5>.filled_by(left_marks.size, largest, fork => {
+  Table<fork_columns>.filled_by(left_marks.size, largest.row(), fork => {
     @row(shelf, first_marks[fork], left_marks[fork], shifts[fork])
   })
 }
 
-fn Plan.row(self, shelf: Shelf, first_mark: MarkNumber, left_marks: u32, shift: Size) -> [Size; 5] {
+fn Plan.row(
+  self,
+  shelf: Shelf,
+  first_mark: MarkNumber,
+  left_marks: u32,
+  shift: Size,
+) -> [Size; fork_columns] {
   claim if shelf.marks == @marks { @is_row(result, first_mark, left_marks, shift) }
 
   divide = Int(first_mark) + left_marks
@@ -432,5 +444,5 @@ fn Plan.row(self, shelf: Shelf, first_mark: MarkNumber, left_marks: u32, shift: 
   are_twins = @shared[divide] == all_shared
   shared = if are_twins { mark.size } else { @shared[divide] }
   pivot = if are_twins { twins_pivot } else { mark[shared] }
-  [pivot, shift, left_marks, shared, shared - levels_before(mark, shared)]
+  Fork { pivot, shift, left_marks, shared, spare: shared - levels_before(mark, shared) }.row()
 }

@@ -137,7 +137,7 @@ fn Trie.follow_some(self, top: Stop, position: ProofOnly<Int>) -> Stop {
     }
 
     prove @forks.has(stop.node.fork)
-      and 0 <= @forks.cell(stop.node.fork, 1) + stop.place < @bits.size
+      and 0 <= @forks.cell(stop.node.fork, shift_column) + stop.place < @bits.size
     at = @shift(stop.node.fork) + stop.place
     is_right = @bits.is_one(at)
     node = stop.node.child(@left_marks(stop.node.fork), is_right)

@@ -10,7 +10,7 @@
 // they part only below all the other forks, where just fetching and reading back need to go.
 //
 // A trie can be as deep as its marks are long, so nothing here recurses, except to share out work.
-part building, bundles, fetching, scouting, searching, subdividing, unpacking
+part building, bundles, fetching, forks, scouting, searching, subdividing, unpacking
 part proofs/asking, proofs/bundles, proofs/dealing, proofs/fetching, proofs/growing, proofs/linking
 part proofs/listing, proofs/nodes, proofs/searching, proofs/unpacking, proofs/walking
 
@@ -40,7 +40,7 @@ pub type Trie {
   shelf: Shelf,
   // Each fork is followed by all those on its left and then all those on its right. A tree of n
   // marks has n - 1 forks, so a child is found by arithmetic.
-  forks: Table<5>,
+  forks: Table<fork_columns>,
   // The bits of all the forks, end to end.
   bits: BitVector,
   // Each loan's mark, in time order. Then each fork, and the position of its first bit.
@@ -106,34 +106,6 @@ type Branch { node: Node, span: Span }
 // One step down the tree: the side taken, the fork's shift, and the places in it and in the child.
 type Turn { is_right: Bool, shift: Int, before: Span, after: Span }
 
-// A mark goes right if the byte after the shared beginning is at least this. One with no such byte
-// goes left.
-inline fn Trie.pivot(self, fork: Int) -> Int { @forks.get(fork, 0) }
-
-// The pivot of a fork between twins, which have no such byte. UTF-8 never uses this one.
-const twins_pivot = 0xff
-
-// Adding this to a loan's place gives the position of its bit.
-inline fn Trie.shift(self, fork: Int) -> Int {
-  proved require @forks.has(fork)
-  claim never panics
-
-  @forks.get(fork, 1)
-}
-
-inline fn Trie.left_marks(self, fork: Int) -> Int {
-  proved require @forks.has(fork)
-  claim never panics
-
-  @forks.get(fork, 2)
-}
-
-// The number of bytes that all of a fork's marks begin with.
-inline fn Trie.shared(self, fork: Int) -> Int { @forks.get(fork, 3) }
-
-// The number of levels in that beginning. What's stored is the spare bytes, which are fewer.
-inline fn Trie.shared_levels(self, fork: Int) -> Int { @shared(fork) - @forks.get(fork, 4) }
-
 fn root_of(shelf: Shelf) -> Node { Node { fork: 0, first_mark: 0, marks: shelf.size } }
 
 inline fn Node.is_fork(self) -> Bool { @marks > 1 }
@@ -150,8 +122,11 @@ inline fn Trie.descend(self, branch: Branch, is_right: Bool, whole: ProofOnly<Sp
   proved require @is_branch(branch, whole), branch.node.marks > 1
   claim never panics
   claim @is_branch(result, whole), result.node == @side(branch.node, is_right)
-  claim result.span.start
-    == count_until(@bits.list, is_right, @forks.cell(branch.node.fork, 1) + branch.span.start)
+  claim result.span.start == count_until(
+    @bits.list,
+    is_right,
+    @forks.cell(branch.node.fork, shift_column) + branch.span.start,
+  )
 
   proof branch_divides(self, branch, whole, is_right)
   Branch { node, span } = branch

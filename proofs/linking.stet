@@ -81,12 +81,12 @@ spec fn Plan.is_row(self, row: [Int], first_mark: Int, left_marks: Int, shift: I
 
   divide = first_mark + left_marks
   @can_divide_at(divide)
-    and row.size == 5
-    and row[0] == pivot_in(@marks[divide], @shared_at(divide))
-    and row[1] == shift
-    and row[2] == left_marks
-    and row[3] == @shared_at(divide)
-    and row[3] - row[4] == whole_levels(@marks[divide], @shared_at(divide))
+    and row.size == fork_columns
+    and row[pivot_column] == pivot_in(@marks[divide], @shared_at(divide))
+    and row[shift_column] == shift
+    and row[left_marks_column] == left_marks
+    and row[shared_column] == @shared_at(divide)
+    and row[shared_column] - row[spare_column] == whole_levels(@marks[divide], @shared_at(divide))
 }
 
 proof fn children_follow(plan: Plan, top: Node, at: Int, is_right: Bool) {
@@ -287,17 +287,23 @@ proof fn fork_divides_its_marks(plan: Plan, node: Node) {
 }
 
 // A child that's a fork is where its parent expects, and its first loan has this place.
-spec fn is_linked(forks: Table<5>, nodes: [Node], starts: [Int], child: Node, base: Int) -> Bool {
+spec fn is_linked(
+  forks: Table<fork_columns>,
+  nodes: [Node],
+  starts: [Int],
+  child: Node,
+  base: Int,
+) -> Bool {
   child.marks <= 1
     or (nodes.get(child.fork) == child
-      and starts.get(child.fork) == forks.cell(child.fork, 1) + base)
+      and starts.get(child.fork) == forks.cell(child.fork, shift_column) + base)
 }
 
 // All that a fork's row and its bits have to say.
 spec fn is_stored(
   marks: [Text],
   sequence: [MarkNumber],
-  forks: Table<5>,
+  forks: Table<fork_columns>,
   bits: [Bool],
   nodes: [Node],
   starts: [Int],
@@ -307,7 +313,7 @@ spec fn is_stored(
 
   node = nodes.get(fork) else return false
   start = starts.get(fork) else return false
-  (left_marks, shared) = (forks.cell(fork, 2), forks.cell(fork, 3))
+  (left_marks, shared) = (forks.cell(fork, left_marks_column), forks.cell(fork, shared_column))
   divide = node.first_mark + left_marks
   node.fork == fork
     and forks.has(fork)
@@ -315,8 +321,8 @@ spec fn is_stored(
     and 0 < left_marks < node.marks
     and node.divides(marks, divide, shared)
     and shared <= marks[divide].size
-    and forks.cell(fork, 0) == pivot_in(marks[divide], shared)
-    and shared - forks.cell(fork, 4) == whole_levels(marks[divide], shared)
+    and forks.cell(fork, pivot_column) == pivot_in(marks[divide], shared)
+    and shared - forks.cell(fork, spare_column) == whole_levels(marks[divide], shared)
     and has_sides(bits, start, node.all_loans(sequence), divide)
     and is_linked(
       forks,
@@ -334,7 +340,7 @@ spec fn Plan.starts(self) -> List<Int> {
   range_list(0, @nodes().size).map(fork => @start(fork))
 }
 
-spec fn Plan.has_rows(self, forks: Table<5>) -> Bool {
+spec fn Plan.has_rows(self, forks: Table<fork_columns>) -> Bool {
   every fork in 0..@nodes().size {
     forks.has(fork)
       and @is_row(
@@ -346,7 +352,7 @@ spec fn Plan.has_rows(self, forks: Table<5>) -> Bool {
   }
 }
 
-proof fn fork_is_stored(plan: Plan, forks: Table<5>, fork: Int) {
+proof fn fork_is_stored(plan: Plan, forks: Table<fork_columns>, fork: Int) {
   require 0 <= fork < plan.nodes().size, plan.has_rows(forks), is_in_shelf_order(plan.marks)
   claim is_stored(plan.marks, plan.sequence, forks, plan.bits(), plan.nodes(), plan.starts(), fork)
   claim if fork == 0 {

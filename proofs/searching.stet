@@ -39,20 +39,24 @@ spec fn Trie.is_closed(self, node: Node, levels: Int) -> Bool {
 
 // The levels that all of the node's marks agree on.
 spec fn Trie.agreed_levels(self, node: Node) -> Int {
-  if node.marks > 1 { return @forks.cell(node.fork, 3) - @forks.cell(node.fork, 4) }
+  if node.marks > 1 {
+    return @forks.cell(node.fork, shared_column) - @forks.cell(node.fork, spare_column)
+  }
+
   if 0 <= node.first_mark < @shelf.size { level_count(@shelf.marks[node.first_mark]) } else { 0 }
 }
 
 // It's a leaf, or all its marks are twins.
 spec fn Trie.is_one_mark(self, node: Node) -> Bool {
-  node.marks <= 1 or @forks.cell(node.fork, 0) == twins_pivot
+  node.marks <= 1 or @forks.cell(node.fork, pivot_column) == twins_pivot
 }
 
 // The node's first mark has a class with fewer levels than this, and the others agree past its end.
 spec fn Trie.ends_early(self, node: Node, levels: Int) -> Bool {
   if not 0 <= node.first_mark < @shelf.size { return false }
   class = class_of(@shelf.marks[node.first_mark])
-  level_count(class) < levels and (node.marks <= 1 or class.size < @forks.cell(node.fork, 3))
+  level_count(class) < levels
+    and (node.marks <= 1 or class.size < @forks.cell(node.fork, shared_column))
 }
 
 // The mark is in some subdivision.
@@ -143,7 +147,7 @@ proof fn name_stays_on_one_side(trie: Trie, node: Node, levels: Int, mark: Int, 
     trie.begins(other, trie.name(mark, levels))
   claim trie.side(node, true).has(mark) == trie.side(node, true).has(other)
 
-  (name, shared) = (trie.name(mark, levels), trie.forks.cell(node.fork, 3))
+  (name, shared) = (trie.name(mark, levels), trie.forks.cell(node.fork, shared_column))
   middle = trie.shelf.marks[trie.side(node, true).first_mark].bytes
   fork_has_text(trie, node)
   mark_has_name(trie, mark, levels)
@@ -182,7 +186,7 @@ proof fn node_is_subdivision(trie: Trie, node: Node, levels: Int) {
   divide = if node.marks > 1 { trie.side(node, true).first_mark } else { node.first_mark }
   if node.marks > 1 {
     fork_has_text(trie, node)
-    name_is_shared(trie.shelf.marks[divide], trie.forks.cell(node.fork, 3), levels)
+    name_is_shared(trie.shelf.marks[divide], trie.forks.cell(node.fork, shared_column), levels)
   }
 
   mark_has_name(trie, divide, levels)
@@ -277,7 +281,7 @@ proof fn short_class_is_skipped(trie: Trie, node: Node, rest: [Node], best: Shor
       class_is_shared(
         trie.shelf.marks[node.first_mark],
         trie.shelf.marks[mark],
-        trie.forks.cell(node.fork, 3),
+        trie.forks.cell(node.fork, shared_column),
       )
     }
   }

@@ -95,7 +95,7 @@ proof fn fork_can_merge(trie: Trie, branch: Branch, whole: Span) {
   claim trie.can_merge(
     node,
     whole,
-    trie.forks.cell(node.fork, 1) + branch.span.start,
+    trie.forks.cell(node.fork, shift_column) + branch.span.start,
     trie.loans_of(trie.side(node, false), whole).size,
   )
 

@@ -6,7 +6,7 @@ spec fn Trie.has_node(self, node: Node) -> Bool {
 }
 
 spec fn Trie.side(self, node: Node, is_right: Bool) -> Node {
-  node.side(@forks.cell(node.fork, 2), is_right)
+  node.side(@forks.cell(node.fork, left_marks_column), is_right)
 }
 
 // The node's loans before a position in the list.
@@ -21,7 +21,8 @@ spec fn Trie.start(self, node: Node) -> Int { @starts.get(node.fork) else 0 }
 
 // The place leads to the fork's bit for the first of its loans from this position on.
 spec fn Trie.is_place(self, node: Node, position: Int, place: Int) -> Bool {
-  node.marks <= 1 or @forks.cell(node.fork, 1) + place == @start(node) + @rank(node, position)
+  node.marks <= 1
+    or @forks.cell(node.fork, shift_column) + place == @start(node) + @rank(node, position)
 }
 
 spec fn Trie.is_branch(self, branch: Branch, span: Span) -> Bool {
@@ -79,7 +80,7 @@ spec fn Trie.is_path(self, path: [Turn], branch: Branch, span: Span) -> Bool {
 
 proof fn fork_has_children(trie: Trie, node: Node) {
   require trie.has_node(node), node.marks > 1
-  claim trie.forks.has(node.fork), 0 < trie.forks.cell(node.fork, 2) < node.marks
+  claim trie.forks.has(node.fork), 0 < trie.forks.cell(node.fork, left_marks_column) < node.marks
   claim trie.has_node(trie.side(node, false)), trie.has_node(trie.side(node, true))
 
   unfold is_stored(
@@ -92,14 +93,15 @@ proof fn fork_has_text(trie: Trie, node: Node) {
 
   spec marks = trie.shelf.marks
   spec divide = trie.side(node, true).first_mark
-  spec shared = trie.forks.cell(node.fork, 3)
+  spec shared = trie.forks.cell(node.fork, shared_column)
   claim node.first_mark < divide < node.first_mark + node.marks, shared <= marks[divide].size
-  claim (trie.forks.cell(node.fork, 0) == twins_pivot) == (shared == marks[divide].size)
-  claim shared - trie.forks.cell(node.fork, 4) == whole_levels(marks[divide], shared)
+  claim (trie.forks.cell(node.fork, pivot_column) == twins_pivot) == (shared == marks[divide].size)
+  claim shared - trie.forks.cell(node.fork, spare_column) == whole_levels(marks[divide], shared)
   claim every mark in node.first_mark..node.first_mark + node.marks {
     marks[divide].bytes[..shared].is_prefix_of(marks[mark].bytes)
       and if shared < marks[divide].size {
-        (mark >= divide) == (byte_at(marks[mark], shared) >= trie.forks.cell(node.fork, 0))
+        (mark >= divide)
+          == (byte_at(marks[mark], shared) >= trie.forks.cell(node.fork, pivot_column))
       } else {
         marks[mark] == marks[divide]
       }
@@ -182,7 +184,7 @@ proof fn path_goes_on(
   span: Span,
 ) {
   require trie.is_path(path, branch, span), trie.is_branch(branch, span), branch.node.marks > 1
-  require turn.shift == trie.forks.cell(branch.node.fork, 1),
+  require turn.shift == trie.forks.cell(branch.node.fork, shift_column),
     child.node == trie.side(branch.node, turn.is_right)
   require child.span.start
     == count_until(trie.bits.list, turn.is_right, turn.shift + branch.span.start)
@@ -212,19 +214,20 @@ proof fn subject_is_counted(trie: Trie, node: Node, subject: [u8], position: Int
 
 // A mark of the subject goes the way that the subject does, at a fork inside the subject.
 proof fn subject_goes_one_way(trie: Trie, node: Node, subject: [u8], mark: Int) {
-  spec shared = trie.forks.cell(node.fork, 3)
+  spec shared = trie.forks.cell(node.fork, shared_column)
 
   require trie.has_node(node), node.marks > 1, shared < subject.size
   require node.has(mark), subject.is_prefix_of(trie.shelf.marks[mark].bytes)
 
-  claim trie.side(node, subject[shared] >= trie.forks.cell(node.fork, 0)).has(mark)
+  claim trie.side(node, subject[shared] >= trie.forks.cell(node.fork, pivot_column)).has(mark)
 
   fork_has_text(trie, node)
 }
 
 // Past the end of the subject, one of a node's marks speaks for them all.
 proof fn marks_agree(trie: Trie, node: Node, subject: [u8], a: Int, b: Int) {
-  require trie.has_node(node), node.marks == 1 or trie.forks.cell(node.fork, 3) >= subject.size
+  require trie.has_node(node),
+    node.marks == 1 or trie.forks.cell(node.fork, shared_column) >= subject.size
   require node.has(a), node.has(b)
   claim subject.is_prefix_of(trie.shelf.marks[a].bytes)
     == subject.is_prefix_of(trie.shelf.marks[b].bytes)
@@ -239,10 +242,11 @@ proof fn branch_divides(trie: Trie, branch: Branch, whole: Span, is_right: Bool)
 
   spec (bits, child) = (trie.bits.list, trie.side(branch.node, is_right))
   spec (first, last) = (
-    trie.forks.cell(branch.node.fork, 1) + branch.span.start,
-    trie.forks.cell(branch.node.fork, 1) + branch.span.end,
+    trie.forks.cell(branch.node.fork, shift_column) + branch.span.start,
+    trie.forks.cell(branch.node.fork, shift_column) + branch.span.end,
   )
-  claim trie.has_node(child), 0 < trie.forks.cell(branch.node.fork, 2) < branch.node.marks
+  claim trie.has_node(child),
+    0 < trie.forks.cell(branch.node.fork, left_marks_column) < branch.node.marks
   claim trie.forks.has(branch.node.fork), last <= bits.size
   claim count_until(bits, is_right, first) <= count_until(bits, is_right, last)
   claim trie.is_place(child, whole.start, count_until(bits, is_right, first))
