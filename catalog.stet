@@ -6,6 +6,10 @@ part shelving, proofs/catalog, proofs/shelving
 
 import parallel
 import ./levels { all_unindented, indent_of, unindented }
+import ./mark_keys {
+  Head, Key, are_indents_of, blank_key, hash_of, head_of, is_key_of, is_padded, is_same, long_key,
+  longest_short, spelling, unindented_spelling, write_short_key,
+}
 import ./spreading
 
 // Says which of the different marks a loan has.
@@ -19,15 +23,6 @@ const largest_batch = 128
 
 // A search of the table looks at no more slots than this, however the marks collide.
 const longest_search = 32
-
-// A mark in a form that's compared and hashed without a loop. A short one has its bytes, then
-// zeros, and its size in the last byte. A long one has its first 16 bytes, its position among the
-// long marks, and then `long_tag`.
-type Key = [u8; 24]
-
-const blank_key: Key = [0; 24]
-const longest_short = 23
-const long_tag: u8 = 255
 
 pub type Catalog {
   pub readonly capacity: Capacity,
@@ -297,44 +292,4 @@ inline fn Index.number_at(self, place: Size) -> MarkNumber {
   claim place < @slots.size and result == number_in(@slots[place], @homes())
 
   (@slots[place] & @number_mask()) -% 1
-}
-
-inline fn write_short_key(mark: [u8], edit key: Key) {
-  require mark.size <= longest_short
-  proved require key == blank_key
-  claim is_short_key(key, mark)
-
-  key[..mark.size].copy_from(mark)
-  key[23] = u8(mark.size)
-}
-
-fn long_key(mark: [u8], position: Size) -> Key {
-  claim if position < 1 << 56 { is_long_key(result, mark, position) }
-
-  var key = blank_key
-  key[..16].copy_from(mark[..16])
-  key.store_be64(16, (u64(position) << 8) | long_tag)
-  key
-}
-
-inline fn is_same(a: Key, b: Key) -> Bool {
-  claim result == (a == b)
-
-  proof { loads_same(a, 0, b, 0) }
-
-  var differences: u64 = 0
-  for word in 0..3 { differences |= a.load_le64(8 * word) ^ b.load_le64(8 * word) }
-  differences == 0
-}
-
-// It has no secret seed, since that would take a port that callers have to grant.
-inline fn hash_of(key: Key) -> u64 {
-  var hash: u64 = 0
-  for word in 0..3 { hash = scrambled(hash ^ key.load_le64(8 * word)) }
-  hash
-}
-
-inline fn scrambled(n: u64) -> u64 {
-  multiplier: u64 = 0x9e37_79b9_7f4a_7c15
-  (n *% multiplier) ^ n.mul_high(multiplier)
 }

@@ -1,4 +1,5 @@
 import random
+import ./mark_keys { scrambled }
 
 // Marks of every size up to well past the longest short one, which often differ only at the end,
 // or in their indents.

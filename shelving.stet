@@ -45,7 +45,7 @@ pub spec fn loans_below(sequence: [MarkNumber], mark: Int) -> Int {
   sequence.count(each => each < mark)
 }
 
-// A mark to be sorted. The twelve bytes after its indent settle most comparisons.
+// A mark to be sorted. Its head, which is kept here as two numbers, settles most comparisons.
 type Card { first: u64, second: u32, number: MarkNumber }
 
 pub fn Catalog.finish(take self) -> Shelved {
@@ -179,20 +179,6 @@ fn sorted_cards(
   cards
 }
 
-// Returns a key that starts with the twelve bytes after a mark's indent, or zeros for any it lacks.
-inline fn head_of(key: Key, long_marks: Map<Text, ()>) -> Key {
-  claim every mark: Text {
-    if is_key_of(key, mark, long_marks) { is_padded(result[..12], unindented(mark)) }
-  }
-
-  if key[0] != ' ' { return key }
-  given = spelling(key, long_marks)
-  bytes = given[indent_of(given)..].first_items(12)
-  var head = blank_key
-  head[..bytes.size].copy_from(bytes)
-  head
-}
-
 inline fn is_before(
   a: Card,
   b: Card,
@@ -277,27 +263,3 @@ fn running_totals(cards: [Card], loans: [Size]) -> List<Size> {
   for place, card in cards { totals[place + 1] = totals[place] + loans[card.number] }
   totals
 }
-
-inline fn spelling(key: read Key, long_marks: Map<Text, ()>) -> [u8] {
-  claim every mark: Text {
-    if is_key_of(key, mark, long_marks) { result == mark.bytes }
-  }
-
-  if key[23] != long_tag { return key[..key[23]] }
-  long_marks.key_at(long_position(key)).bytes
-}
-
-// `indents` has those of the long marks.
-inline fn unindented_spelling(key: read Key, long_marks: Map<Text, ()>, indents: [Size]) -> [u8] {
-  claim every mark: Text {
-    if is_key_of(key, mark, long_marks) and are_indents_of(indents, long_marks) {
-      result == unindented(mark)
-    }
-  }
-
-  bytes = spelling(key, long_marks)
-  indent = if key[23] == long_tag { indents[long_position(key)] } else { indent_of(bytes) }
-  bytes[indent..]
-}
-
-inline fn long_position(key: Key) -> Size { Int(key.load_be64(16) >> 8) }

@@ -1,35 +1,6 @@
 // Why a catalog gives each different mark one number, and loses none of the loans.
 part of catalog
 
-spec fn is_key_of(key: Key, mark: [u8], long_marks: Map<Text, ()>) -> Bool {
-  opaque
-
-  if mark.size <= longest_short {
-    is_short_key(key, mark)
-  } else {
-    is_long_key(key, mark, position_in(key))
-      and position_in(key) < long_marks.size
-      and long_marks.entry_list()[position_in(key)].key == mark
-  }
-}
-
-spec fn is_short_key(key: Key, mark: [u8]) -> Bool {
-  key[23] == mark.size and every at in 0..longest_short { key[at] == (mark.get(at) else 0) }
-}
-
-spec fn is_long_key(key: Key, mark: [u8], position: Int) -> Bool {
-  16 <= mark.size
-    and (every at in 0..16 { key[at] == mark[at] })
-    and key[23] == long_tag
-    and position_in(key) == position
-}
-
-spec fn position_in(key: Key) -> Int {
-  claim 0 <= result
-
-  big_endian(key[16..23])
-}
-
 spec fn are_keys_of(keys: [Key], marks: [Text], long_marks: Map<Text, ()>) -> Bool {
   keys.size == marks.size
     and every at in 0..keys.size { is_key_of(keys[at], marks[at], long_marks) }

@@ -7,12 +7,6 @@ spec fn is_card_for(card: Card, keys: [Key], long_marks: Map<Text, ()>) -> Bool 
     and card.second == head_of(keys[card.number], long_marks).load_be32(8)
 }
 
-spec fn are_indents_of(indents: [Size], long_marks: Map<Text, ()>) -> Bool {
-  indents.size == long_marks.size and every at in 0..indents.size {
-    indents[at] == long_marks.key_at(at).size - unindented(long_marks.key_at(at)).size
-  }
-}
-
 // There's one card for each number.
 spec fn is_deck(cards: [Card]) -> Bool {
   (every card in cards { card.number < cards.size })
@@ -32,13 +26,8 @@ spec fn marks_on(cards: [Card], marks: [Text]) -> List<Text> {
   cards.map(card => marks[card.number])
 }
 
-// The bytes are the mark's first twelve, with zeros for any that it lacks.
-spec fn is_padded(key: [u8], mark: [u8]) -> Bool {
-  key.size == 12 and every at in 0..12 { key[at] == (mark.get(at) else 0) }
-}
-
-proof fn cards_keep_order(a: Key, a_mark: [u8], b: Key, b_mark: [u8]) {
-  require is_padded(a[..12], a_mark), is_padded(b[..12], b_mark)
+proof fn cards_keep_order(a: Head, a_mark: [u8], b: Head, b_mark: [u8]) {
+  require is_padded(a, a_mark), is_padded(b, b_mark)
   claim if a.load_be64(0) != b.load_be64(0) or a.load_be32(8) != b.load_be32(8) {
     a_mark.less(b_mark)
       == (a.load_be64(0) < b.load_be64(0)
