@@ -22,7 +22,7 @@ const all_shared: Size = 1 << 56
 type Run { bits: BitWriter, left_marks: List<u32> }
 
 // A node with over `task_size` loans may have its two sides built on different cores.
-pub fn Trie.new(take shelved: Shelved, task_size: Size = 65_536) -> Trie {
+pub fn Trie.new(take shelved: Shelved, task_size: Size = loans_per_task) -> Trie {
   proved require shelved.is_valid()
   claim result.sequence == shelved.sequence
   claim every at in 0..shelved.sequence.size {

@@ -56,7 +56,7 @@ fn Trie.strands_at_root(self, spans: [Span]) -> Strands {
 
   proved require are_in_order(spans, @sequence.size)
   claim never panics
-  claim @are_strands(result, root, @lent_during(spans)), @lent_during(spans).size <= no_limit
+  claim @are_strands(result, root, @lent_during(spans)), @lent_during(spans).size <= most_loans
 
   var strands = Strands {}
   strands.list.reserve_exact(spans.size)
@@ -76,7 +76,7 @@ fn Trie.strands_at_root(self, spans: [Span]) -> Strands {
 }
 
 inline fn Strands.add(edit self, span: Span, whole: ProofOnly<Span>) {
-  proved require @loans + span.size() <= no_limit
+  proved require @loans + span.size() <= most_loans
   claim never panics
   claim @were_given(span, whole, old self)
 
@@ -145,7 +145,7 @@ Bundle is Searchable {
 
   spec fn follows(self, trie: Trie, asked: Asked) -> Bool {
     trie.has_node(@node)
-      and asked.lent.size <= no_limit
+      and asked.lent.size <= most_loans
       and trie.are_strands(@strands, @node, asked.lent)
       and trie.are_strands(@baseline, @node, asked.baseline)
   }

@@ -4,6 +4,7 @@
 //
 // Times are rough nanoseconds, and bench/reading.stet checks them. A bad guess only costs time.
 import ./calendar { Span }
+import ./spreading { loans_per_task }
 
 // The branches that unpacking reached, and the loans that passed through them.
 pub data Work { branches: Int = 0, passes: Int = 0 }
@@ -22,8 +23,7 @@ const far_branch_time = 100.0
 const cached_marks = 65_536
 const near_marks = 128
 
-// Unpacking shares out more loans than this among the cores, whose number a package can't ask.
-pub const loans_per_task = 65_536
+// Unpacking shares out a large span among the cores, whose number a package can't ask.
 const likely_cores = 4.0
 
 // The time to unpack some loans, in a trie that has this many marks.

@@ -25,7 +25,7 @@ trait Searchable: Copy + Owned {
   spec follows(self, trie: Trie, asked: Asked) -> Bool
     claim if result {
       trie.has_node(@node())
-        and asked.lent.size <= no_limit
+        and asked.lent.size <= most_loans
         and @loans() == @node().share_of(asked.lent)
         and @baseline() == @node().share_of(asked.baseline)
     }

@@ -104,7 +104,7 @@ fn renumbered(take numbers: List<MarkNumber>, places: [MarkNumber]) -> List<Mark
   claim every at in 0..numbers.size { places.get(numbers[at]) == result[at] }
 
   var sequence = numbers
-  sequence.parallel_chunks(65_536, (_, edit chunk) => {
+  sequence.parallel_chunks(spreading.loans_per_task, (_, edit chunk) => {
     for edit number in chunk { number = places[number] }
   })
 

@@ -4,6 +4,9 @@ import parallel
 
 const items_per_task = 8192
 
+// Building and unpacking do only a few instructions for each loan, so a task needs more of those.
+pub const loans_per_task = 65_536
+
 // Returns the list of `size_at(0)` to `size_at(count - 1)`.
 pub inline fn sizes(count: Size, size_at: pure fn(Size) -> Size) -> List<Size> {
   claim result.size == count, every at in 0..count { result[at] == size_at(at) }

@@ -2,7 +2,8 @@
 // finds the subject, searches below it for tallies, and then puts those in order and names them.
 part of trie
 
-pub const no_limit = 1 << 56
+// A breakdown is searched for as a busiest list that can never fill up.
+const no_limit = Size.largest()
 
 pub fn Trie.breakdown(self, subject: Str, span: Span) -> Breakdown {
   from self

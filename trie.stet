@@ -19,7 +19,7 @@ import ./bit_lists { count_until, lowest_bits, ones_grow, ones_until, word_holds
 import ./bit_vector { BitVector, BitWriter, block_bits }
 import ./calendar { Span, are_in_order }
 import ./catalog { MarkNumber, Shelved, is_in_shelf_order, loans_below }
-import ./forecast { Forecast, Work, loans_per_task }
+import ./forecast { Forecast, Work }
 import ./levels {
   all_unindented, class_has_name, class_is_shared, class_of, class_reaches, is_past_class,
   is_all_class, is_name, is_own, own_has_no_more_levels, is_subdivision, level_count, levels_before,
@@ -30,11 +30,14 @@ import ./packed { Table }
 import ./results { Breakdown, Riser, Subdivision, has_or_outgains, has_or_outranks }
 import ./shelf { Shelf, bytes_returns }
 import ./shortlist { Shortlist, Tally, is_behind }
-import ./spreading
+import ./spreading { loans_per_task }
 
 // Building hands the two sides of a fork to different cores, down to this level. Each level
 // is its own instance of a generic function, since proofs can't follow a recursion across cores.
 const parallel_levels = 7
+
+// No list can be longer, so a total of different loans always fits in a Size.
+const most_loans = Size.largest()
 
 pub type Trie {
   shelf: Shelf,

@@ -20,8 +20,8 @@ spec fn Trie.first_with(self, name: [u8], mark: Size) -> Size {
 spec fn Trie.tally_for(self, name: [u8], asked: Asked) -> Tally {
   Tally {
     first_mark: @first_with(name, 0),
-    loans: @loans_among(name, asked.lent).clamp(0, no_limit),
-    baseline: @loans_among(name, asked.baseline).clamp(0, no_limit),
+    loans: @loans_among(name, asked.lent).clamp(0, most_loans),
+    baseline: @loans_among(name, asked.baseline).clamp(0, most_loans),
   }
 }
 
@@ -70,7 +70,7 @@ proof fn tally_is_subdivision(trie: Trie, tally: Tally, subject: [u8], levels: I
 
 proof fn subdivision_has_tally(trie: Trie, name: [u8], subject: [u8], levels: Int, goal: Goal) {
   require is_subdivision(name, subject, levels), trie.gain(name, goal.asked) > 0
-  require trie.is_subject(goal.top, subject), goal.asked.lent.size <= no_limit
+  require trie.is_subject(goal.top, subject), goal.asked.lent.size <= most_loans
   require levels > 0, goal == goal_for(subject, levels, goal.top, goal.asked)
 
   spec tally = trie.tally_for(name, goal.asked)
@@ -125,7 +125,7 @@ proof fn tallies_are_leaders(
   goal: Goal,
 ) {
   require trie.are_found(tallies, limit, goal)
-  require trie.is_subject(goal.top, subject), goal.asked.lent.size <= no_limit
+  require trie.is_subject(goal.top, subject), goal.asked.lent.size <= most_loans
   require levels > 0, goal == goal_for(subject, levels, goal.top, goal.asked)
   claim trie.are_leaders(tallies, subject, levels, limit, goal.asked)
   claim every j in 0..tallies.size {
