@@ -117,7 +117,7 @@ simd fn Plan.grow_on_cores<depth>(
   (left, right) = @add_fork(node, edit loans, edit spare, edit run)
   proof loans_are_counted(left, @sequence, @sequence.size)
   _ = take spare  // The sides need the memory.
-  middle = @loans_of(left)
+  middle = @loan_count(left)
   (on_left, on_right) = spreading.both_parts(
     edit loans[..middle],
     edit loans[middle..],
@@ -162,7 +162,7 @@ simd fn Plan.grow(self, top: Node, edit loans: [MarkNumber]) -> Run {
     proof unfold @is_ready(top, node, loans)
     start = @loans_before[node.first_mark] - @loans_before[top.first_mark]
     (left, right) =
-      @add_fork(node, edit loans[start..start + @loans_of(node)], edit spare, edit run)
+      @add_fork(node, edit loans[start..start + @loan_count(node)], edit spare, edit run)
     proof {
       runs_join(
         self,
@@ -211,13 +211,13 @@ inline fn Plan.add_fork(
   }
 
   right = node.child(left_marks, true)
-  spare.grow_to(@loans_of(right) + 1, 0)
+  spare.grow_to(@loan_count(right) + 1, 0)
   deal(edit loans, MarkNumber(right.first_mark), edit spare, edit run.bits)
   run.left_marks.push(u32(left_marks))
   (node.child(left_marks, false), right)
 }
 
-inline fn Plan.loans_of(self, node: Node) -> Size {
+inline fn Plan.loan_count(self, node: Node) -> Size {
   @loans_before[node.first_mark + node.marks] - @loans_before[node.first_mark]
 }
 
@@ -396,8 +396,8 @@ fn Plan.forks(self, shelf: Shelf, left_marks: [u32], bits: Size) -> Table<fork_c
       marks[child.fork] = u32(child.marks)
     }
 
-    start += @loans_of(node)
-    ones += @loans_of(node.child(on_left, true))
+    start += @loan_count(node)
+    ones += @loan_count(node.child(on_left, true))
   }
 
   largest = Fork {

@@ -12,7 +12,7 @@
 // A trie can be as deep as its marks are long, so nothing here recurses, except to share out work.
 part building, bundles, fetching, forks, scouting, searching, subdividing, unpacking
 part proofs/asking, proofs/bundles, proofs/dealing, proofs/fetching, proofs/growing, proofs/linking
-part proofs/listing, proofs/nodes, proofs/searching, proofs/unpacking, proofs/walking
+part proofs/listing, proofs/nodes, proofs/searching, proofs/spans, proofs/unpacking, proofs/walking
 
 import masks
 import ./bit_lists { count_until, lowest_bits, ones_grow, ones_until, word_holds }

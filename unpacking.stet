@@ -70,7 +70,7 @@ fn Trie.unpack_on_cores<depth>(
 ) -> Work {
   proved require @is_branch(branch, whole), marks.size == branch.span.size()
   claim never panics
-  claim marks == @loans_of(branch.node, whole)
+  claim marks == @lent_below(branch.node, whole)
 
   if depth == 0 { return @unpack_branch(branch, edit marks, whole) }
   if marks.size <= task_size or not branch.node.is_fork() {
@@ -98,7 +98,7 @@ fn Trie.unpack_on_cores<depth>(
 }
 
 fn Trie.unpack_branch(self, top: Branch, edit marks: [MarkNumber], whole: ProofOnly<Span>) -> Work {
-  spec goal = @loans_of(top.node, whole)
+  spec goal = @lent_below(top.node, whole)
 
   proved require @is_branch(top, whole), marks.size == top.span.size()
   claim never panics
@@ -114,13 +114,13 @@ fn Trie.unpack_branch(self, top: Branch, edit marks: [MarkNumber], whole: ProofO
     invariant if waiting.last() is some(next) {
       next.start <= marks.size
         and @is_branch(next.branch, whole)
-        and @loans_of(next.branch.node, whole).size > 0
+        and @lent_below(next.branch.node, whole).size > 0
         and @will_unpack(
           waiting[..waiting.size - 1],
           merges,
           forks,
           marks[..next.start],
-          @loans_of(next.branch.node, whole),
+          @lent_below(next.branch.node, whole),
           whole,
           goal,
         )
@@ -135,7 +135,7 @@ fn Trie.unpack_branch(self, top: Branch, edit marks: [MarkNumber], whole: ProofO
       merges,
       forks,
       marks[..start],
-      @loans_of(branch.node, whole),
+      @lent_below(branch.node, whole),
       whole,
       goal,
     )
@@ -148,7 +148,7 @@ fn Trie.unpack_branch(self, top: Branch, edit marks: [MarkNumber], whole: ProofO
         fork_can_merge(self, branch, whole)
         branch_has_its_loans(self, left, whole)
         branch_has_its_loans(self, right, whole)
-        one_side_has_all(@loans_of(branch.node, whole), right.node.first_mark, loans)
+        one_side_has_all(@lent_below(branch.node, whole), right.node.first_mark, loans)
       }
 
       left_loans = left.span.size()
@@ -165,7 +165,7 @@ fn Trie.unpack_branch(self, top: Branch, edit marks: [MarkNumber], whole: ProofO
           merges,
           forks,
           marks[..start],
-          @loans_of(left.node, whole),
+          @lent_below(left.node, whole),
           whole,
           goal,
         )
@@ -178,7 +178,7 @@ fn Trie.unpack_branch(self, top: Branch, edit marks: [MarkNumber], whole: ProofO
     end = start + loans
     spec before = marks[..start]
     marks[start..end].fill(MarkNumber(branch.node.first_mark))
-    prove marks[..start] == before and marks[start..end] == @loans_of(branch.node, whole)
+    prove marks[..start] == before and marks[start..end] == @lent_below(branch.node, whole)
     spec var done = Int(start)
     while merges.last() is some(merge) and merge.start + merge.loans == end {
       invariant 0 <= done <= end <= marks.size == goal.size
@@ -205,7 +205,7 @@ fn Trie.unpack_branch(self, top: Branch, edit marks: [MarkNumber], whole: ProofO
         node,
         whole,
       )
-      prove marks[..merge.start] == earlier and marks[merge.start..end] == @loans_of(node, whole)
+      prove marks[..merge.start] == earlier and marks[merge.start..end] == @lent_below(node, whole)
       spec done = merge.start
       spec forks = forks[..forks.size - 1]
       merges.pop()
@@ -231,7 +231,7 @@ inline fn Trie.merge(
   node: ProofOnly<Node>,
   whole: ProofOnly<Span>,
 ) {
-  spec loans = @loans_of(node, whole)
+  spec loans = @lent_below(node, whole)
   spec divide = @side(node, true).first_mark
 
   proved require @can_merge(node, whole, first_bit, left_loans), marks == parted(loans, divide)

@@ -36,22 +36,6 @@ spec fn Strands.were_given(self, span: Span, whole: Span, earlier: Strands) -> B
     )
 }
 
-proof fn span_is_ranked(trie: Trie, node: Node, start: Size, end: Size) {
-  require start <= end <= trie.sequence.size
-  decreases end
-  claim node.share_of(trie.lent_in(Span { start, end }))
-    == trie.rank(node, end) - trie.rank(node, start)
-
-  if start < end { span_is_ranked(trie, node, start, end - 1) }
-}
-
-proof fn branch_has_its_share(trie: Trie, branch: Branch, whole: Span) {
-  require trie.is_branch(branch, whole)
-  claim branch.span.size() == branch.node.share_of(trie.lent_in(whole))
-
-  span_is_ranked(trie, branch.node, whole.start, whole.end)
-}
-
 proof fn strand_is_added(
   trie: Trie,
   before: Strands,
@@ -127,17 +111,4 @@ proof fn strand_is_counted(trie: Trie, strands: Strands, node: Node, lent: [Mark
   prove along == trie.lent_along(strands.list[..at + 1]) + rest
 
   prove node.share_of(along) == node.part_of(along).size == node.part_of(lent).size == strands.loans
-}
-
-// The two ways of counting a span's loans agree.
-pub proof fn span_is_lent(trie: Trie, subject: [u8], start: Size, end: Size) {
-  require start <= end <= trie.sequence.size
-  decreases end
-
-  spec span = Span { start, end }
-  claim trie.loans_among(subject, trie.lent_in(span)) == trie.loans_in(subject, span)
-  claim trie.own_loans(subject, trie.lent_in(span))
-    == trie.marks()[start..end].count(mark => is_own(mark, subject))
-
-  if start < end { span_is_lent(trie, subject, start, end - 1) }
 }

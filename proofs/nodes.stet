@@ -3,6 +3,9 @@ part of trie
 
 spec fn Node.has(self, mark: Int) -> Bool { @first_mark <= mark < @first_mark + @marks }
 
+// How many of some loans are below the node.
+spec fn Node.share_of(self, lent: [MarkNumber]) -> Int { lent.count(mark => @has(mark)) }
+
 // It could be in a tree with this many marks.
 spec fn Node.fits(self, marks: Int) -> Bool {
   0 <= @fork

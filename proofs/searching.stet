@@ -73,8 +73,6 @@ spec fn goal_for(subject: [u8], levels: Int, top: Node, asked: Asked) -> Goal {
   Goal { top, levels: level_count(subject) + levels, keeps_to_class, asked }
 }
 
-spec fn Node.share_of(self, lent: [MarkNumber]) -> Int { lent.count(mark => @has(mark)) }
-
 // The node's loans that are in some subdivision.
 spec fn Trie.deep_in(self, node: Node, goal: Goal) -> Int {
   goal.asked.lent.count(mark => node.has(mark) and @reaches(mark, goal))

@@ -1,8 +1,8 @@
 // Why merging each fork's sides gives back the list.
 part of trie
 
-// The node's loans in a span of the list.
-spec fn Trie.loans_of(self, node: Node, whole: Span) -> List<MarkNumber> {
+// The marks of the node's loans in a span of the list.
+spec fn Trie.lent_below(self, node: Node, whole: Span) -> List<MarkNumber> {
   opaque
 
   if whole.end > @sequence.size { [] } else { node.all_loans(@sequence[whole.start..whole.end]) }
@@ -10,8 +10,8 @@ spec fn Trie.loans_of(self, node: Node, whole: Span) -> List<MarkNumber> {
 
 // These are the fork's first bit in the span, and the sizes of its sides there.
 spec fn Trie.can_merge(self, node: Node, whole: Span, first_bit: Int, left_loans: Int) -> Bool {
-  (loans, divide) = (@loans_of(node, whole), @side(node, true).first_mark)
-  (left, right) = (@loans_of(@side(node, false), whole), @loans_of(@side(node, true), whole))
+  (loans, divide) = (@lent_below(node, whole), @side(node, true).first_mark)
+  (left, right) = (@lent_below(@side(node, false), whole), @lent_below(@side(node, true), whole))
   has_sides(@bits.list, first_bit, loans, divide)
     and left == dealt(loans, divide, false, loans.size)
     and right == dealt(loans, divide, true, loans.size)
@@ -38,9 +38,9 @@ spec fn Trie.will_unpack(
 
   merge = merges.last() else return waiting.size == 0 and done.size == 0 and loans == goal
   node = forks.last() else return false
-  (left, right) = (@loans_of(@side(node, false), whole), @loans_of(@side(node, true), whole))
+  (left, right) = (@lent_below(@side(node, false), whole), @lent_below(@side(node, true), whole))
   (outer_merges, outer_forks, all) =
-    (merges[..merges.size - 1], forks[..forks.size - 1], @loans_of(node, whole))
+    (merges[..merges.size - 1], forks[..forks.size - 1], @lent_below(node, whole))
   if not @can_merge(node, whole, merge.first_bit, merge.left_loans)
       or not 0 < merge.left_loans < merge.loans
       or merge.loans != all.size {
@@ -81,8 +81,8 @@ proof fn loans_are_below(node: Node, sequence: [MarkNumber], end: Int) {
 
 proof fn branch_has_its_loans(trie: Trie, branch: Branch, whole: Span) {
   require trie.is_branch(branch, whole)
-  claim trie.loans_of(branch.node, whole).size == branch.span.end - branch.span.start
-  claim every mark in trie.loans_of(branch.node, whole) { branch.node.has(mark) }
+  claim trie.lent_below(branch.node, whole).size == branch.span.end - branch.span.start
+  claim every mark in trie.lent_below(branch.node, whole) { branch.node.has(mark) }
 
   loans_split(branch.node, trie.sequence, whole.start, whole.end, whole.end - whole.start)
   loans_are_below(branch.node, trie.sequence[whole.start..whole.end], whole.end - whole.start)
@@ -96,16 +96,16 @@ proof fn fork_can_merge(trie: Trie, branch: Branch, whole: Span) {
     node,
     whole,
     trie.forks.cell(node.fork, shift_column) + branch.span.start,
-    trie.loans_of(trie.side(node, false), whole).size,
+    trie.lent_below(trie.side(node, false), whole).size,
   )
 
   (sequence, divide, size) =
     (trie.sequence, trie.side(node, true).first_mark, whole.end - whole.start)
-  (some_loans, loans) = (sequence[whole.start..whole.end], trie.loans_of(node, whole))
+  (some_loans, loans) = (sequence[whole.start..whole.end], trie.lent_below(node, whole))
   unfold is_stored(
     trie.shelf.marks, sequence, trie.forks, trie.bits.list, trie.nodes, trie.starts, node.fork,
   )
-  unfold trie.loans_of(node, whole)
+  unfold trie.lent_below(node, whole)
   child_is_dealt(node, trie.side(node, false), divide, false, some_loans, size)
   child_is_dealt(node, trie.side(node, true), divide, true, some_loans, size)
   all_are_dealt(loans, divide, loans.size)
@@ -180,7 +180,7 @@ proof fn word_has_sides(
 proof fn root_is_the_list(trie: Trie, span: Span) {
   require span.start < span.end <= trie.sequence.size
   claim trie.is_branch(Branch { node: root_of(trie.shelf), span }, span)
-  claim trie.loans_of(root_of(trie.shelf), span) == trie.sequence[span.start..span.end]
+  claim trie.lent_below(root_of(trie.shelf), span) == trie.sequence[span.start..span.end]
 
   root_has_all_loans(
     root_of(trie.shelf),
@@ -221,13 +221,13 @@ proof fn right_side_is_next(
   claim if waiting.last() is some(next) {
     next.start == end
       and trie.is_branch(next.branch, whole)
-      and trie.loans_of(next.branch.node, whole).size > 0
+      and trie.lent_below(next.branch.node, whole).size > 0
       and trie.will_unpack(
         waiting[..waiting.size - 1],
         merges,
         forks,
         marks[..end],
-        trie.loans_of(next.branch.node, whole),
+        trie.lent_below(next.branch.node, whole),
         whole,
         goal,
       )
