@@ -2,7 +2,7 @@
 import borrowing { Builder, History }
 import bytes
 import random
-import ./made_up { Library }
+import ../support/made_up { Library }
 import ./questions { Checksum, Kind, Question }
 
 fn main() {

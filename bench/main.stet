@@ -3,7 +3,8 @@
 import borrowing { Builder }
 import bytes
 import random
-import ./made_up { Library }
+import ../support/checking { timed }
+import ../support/made_up { Library }
 import ./questions { Checksum, Kind }
 
 fn main() {
@@ -44,10 +45,4 @@ fn main() {
 
   size = bytes.memory_size(history) else panic("it's plain data")
   Console.print("the history takes {size.with_commas()} bytes, and the checksum is {checksum.sum}")
-}
-
-fn timed<E>(work: fn() fails E) -> Duration fails E {
-  started = Clock.monotonic()
-  work()
-  Clock.monotonic() - started
 }

@@ -1,7 +1,7 @@
 // A mix of questions to put to a history, and a checksum of their answers.
 import borrowing { History, Loan, Period, Subdivision }
 import random
-import ./made_up { Library }
+import ../support/made_up { Library }
 
 pub table Kind | tenths: Int {
   count        | 5

@@ -2,7 +2,7 @@
 import borrowing { History, MonthDay, Period, Season }
 import random
 import time { Date }
-import ./made_up { Library }
+import ../support/made_up { Library }
 
 type Kind = count | nth | breakdown | busiest | risers
 

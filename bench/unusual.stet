@@ -1,7 +1,7 @@
 // Times libraries that are nothing like the one in main.stet, to show that tuning hasn't cost them.
 import random
 import time { Date }
-import ./made_up { Entry, Library }
+import ../support/made_up { Entry, Library }
 import ./questions { Checksum }
 
 fn main() {

@@ -2,7 +2,8 @@
 import borrowing { Builder, History, Loan, MonthDay, Period, Season, all_time }
 import random
 import time { Date }
-import ../bench/made_up { Library }
+import ../support/checking { insist }
+import ../support/made_up { Library }
 
 fn main() {
   check_a_large_library()
@@ -191,8 +192,4 @@ fn check_many_indents() {
 fn loan_at(library: Library, position: Size) -> Loan {
   entry = library.loans[position]
   Loan { position, date: entry.date, mark: library.marks[entry.title] }
-}
-
-fn insist(holds: Bool, what: Str) {
-  if not holds { panic("expected that {what}") }
 }

@@ -1,7 +1,8 @@
-// Times the building of histories whose marks were chosen to be slow, and panics if one stalls.
+// Checks that building a history doesn't stall, on marks that were chosen to be slow.
 import borrowing { Builder, History }
 import random
 import time { Date }
+import ../support/checking { insist }
 
 const wide = 10_000_000
 
@@ -13,10 +14,11 @@ fn main() {
   var rng = random.new(1)
   for bulk in Bulk.all {
     for order in Order.all {
-      for _ in 0..4 {
-        marks = any_marks(edit rng, bulk, order)
-        history = built_quickly("{bulk.name}, {order.name}", marks)
-        insist(history.loans().all(loan => loan.mark == marks[loan.position]), "all are read back")
+      for run in 1..=4 {
+        (name, marks) = ("{bulk.name}, {order.name}, run {run}", any_marks(edit rng, bulk, order))
+        history = built_quickly(name, marks)
+        is_exact = history.loans().all(loan => loan.mark == marks[loan.position])
+        insist(is_exact, "all are read back ({name})")
       }
     }
   }
@@ -59,7 +61,8 @@ fn any_marks(edit rng: random.Rng, bulk: Bulk, order: Order) -> List<Text> {
   marks
 }
 
-// Cases 3 and 4 of "Programs that can't be released, a stalled build, and slow weekdays".
+// The first mark begins as all the others do and is shelved after them, so a sort may compare it
+// with each one.
 fn check_a_wide_indent() {
   first = " ".repeat(wide) + "Main Library 999"
   others = List.filled_by(1_000_000, n => "Main Library 512.{n.zero_pad(6)}")
@@ -87,10 +90,6 @@ fn built_quickly(name: Str, marks: [Text]) -> History {
   history = builder.finish()
   (adding, finishing) = (added - started, Clock.monotonic() - added)
   Console.print("{name}: add {adding.ms()} ms, finish {finishing.ms()} ms")
-  insist(adding < 1s and finishing < 1s, "each takes under a second")
+  insist(adding < 1s and finishing < 1s, "adding and finishing each take under a second ({name})")
   history
-}
-
-fn insist(holds: Bool, what: Str) {
-  if not holds { panic("expected that {what}") }
 }

@@ -1,17 +1,18 @@
-// Times reading seasons back, and panics if one is too slow.
+// Checks that reading back a season never takes much longer than reading back everything.
 import borrowing { Builder, History, Loan, Loans, Period, Season }
 import random
-import ./made_up { Library, day, days }
+import ../support/checking { insist, timed }
+import ../support/made_up { Library, day, days }
 
 fn main() {
   var rng = random.new(1)
   time_everyday_seasons(
-    "main.stet's library",
+    "bench/main.stet's library",
     Library.new(edit rng, 1_000_000, 10_000_000).history(),
   )
 
   even = lent(10_000_000, n => (n * 7919 % 1_000_000).zero_pad(6))
-  check_the_cases(even)
+  check_everyday_answers(even)
   time_everyday_seasons("a million titles, lent evenly", even)
 
   time_any_seasons(
@@ -59,8 +60,8 @@ fn any_pattern(edit rng: random.Rng) -> Season {
   days_where(n => first <= n < first + end and (n + shift) % cycle < length)
 }
 
-// Cases 5 and 6 of "Programs that can't be released, a stalled build, and slow weekdays".
-fn check_the_cases(history: History) {
+// The seasons that are timed have to be read back rightly, in the library that's lent evenly.
+fn check_everyday_answers(history: History) {
   for (season, expected) in [
     (weekdays(), "7144030, from 2739 2017-01-02 690141 to 9999999 2026-12-31 992081"),
     (every_other_day(), "5000000, from 0 2017-01-01 000000 to 9997261 2026-12-30 309859"),
@@ -69,7 +70,7 @@ fn check_the_cases(history: History) {
   ] {
     loans = history.loans_during(season).list()
     found = "{loans.size}, from {shown(loans[0])} to {shown(loans[loans.size - 1])}"
-    if found != expected { panic("the wrong loans were read back") }
+    insist(found == expected, "the loans read back are {expected}, and not {found}")
   }
 }
 
@@ -102,33 +103,26 @@ fn check_a_quick_season(name: Str, history: History, periods: [Period]) {
   )
 
   Console.print("  {name}: {of_season.ms()} ms, and each period in turn {in_turn.ms()} ms")
-  if of_season > in_turn * 2 { panic("a season took over twice as long as its periods") }
+  insist(of_season <= in_turn * 2, "reading {name} takes at most twice as long as its periods")
 }
 
 fn check_time(name: Str, history: History, season: Season) {
   (of_season, of_all) =
     race(() => add_up(history.loans_during(season)), () => add_up(history.loans()))
   Console.print("  {name}: {of_season.ms()} ms, and everything {of_all.ms()} ms")
-  if of_season > of_all * 2 { panic("a season took over twice as long as everything") }
+  insist(of_season <= of_all * 2, "reading {name} takes at most twice as long as everything")
 }
 
 // Returns the best time of each job. They take turns, so that a busy machine slows them alike.
+// Their sums are only used so that the work can't be left out.
 fn race(first: fn() -> Int, second: fn() -> Int) -> (Duration, Duration) {
   var best = (1h, 1h)
   for _ in 0..3 {
-    best = (min(best.0, timed(first)), min(best.1, timed(second)))
+    best.0 = min(best.0, timed(() => insist(first() >= 0, "a sum isn't negative")))
+    best.1 = min(best.1, timed(() => insist(second() >= 0, "a sum isn't negative")))
   }
 
   best
-}
-
-fn timed(work: fn() -> Int) -> Duration {
-  started = Clock.monotonic()
-  if work() < 0 {
-    panic("the sum is only used so that the work can't be left out")
-  }
-
-  Clock.monotonic() - started
 }
 
 fn add_up(take loans: Loans) -> Int {
