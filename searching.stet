@@ -148,6 +148,8 @@ inline fn Trie.search<B: Searchable>(
     row.clear()
     for at, branch in splitting {
       invariant @is_searching(nodes_of(splitting)[at..] + nodes_of(row), best, goal)
+
+      // Each row's branches have fewer marks than the last one's widest, so the search ends.
       invariant every child in row {
         child.follows(self, asked) and 0 < child.node().marks < widest
       }
