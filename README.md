@@ -1,10 +1,25 @@
 # borrowing
 
-A Stet package that says which subjects a library lent in any stretch of time. A loan is a date and
-a shelf mark, and a subject is any beginning of a mark. The list is stored as a wavelet trie, so a
-question takes only a walk through a tree, however many loans the period has.
+This Stet package tells a library which subjects it lent in any stretch of time. You give it the
+loans, each of which is a date and a shelf mark, such as "512.5 STR". A subject is any beginning of
+a mark, such as "51". The package can then count a subject's loans, fetch the nth of them, list its
+busiest subdivisions, and say which of those rose from one season to another.
 
-Add it with `stet add PATH/TO/THIS/FOLDER library/borrowing`, and then:
+The loans are stored as a wavelet trie, which is a tree of the marks' shared beginnings. So a
+question takes only a walk through that tree, however many loans the period has.
+
+## Getting started
+You need `stet` on your PATH. In a folder outside this one, make a project and add the package to
+it, putting the path of this folder in place of PATH/TO/THIS/FOLDER:
+
+```sh
+stet new loans tool empty
+cd loans
+stet add PATH/TO/THIS/FOLDER library/borrowing
+```
+
+Save this program as src/main.stet, in place of the one that's there. It adds five loans, and asks
+about the subject 51 in one week.
 
 ```stet
 import time { Date }
@@ -22,18 +37,29 @@ fn main() {
   history = builder.finish()
 
   week = Period(january(4), january(10))
-  Console.print("{history.count("51", week)}")  // 3
+  Console.print("{history.count("51", week)}")
   if history.nth("51", 1, week) is some(loan) {
-    Console.print("{loan.date} {loan.mark}")  // 2027-01-05 516 COX
+    Console.print("{loan.date} {loan.mark}")
   }
 
   for found in history.busiest("51", 5, week) {
-    Console.print("{found.subject}: {found.loans}")  // 512: 2, and then 516: 1
+    Console.print("{found.subject}: {found.loans}")
   }
 }
 ```
 
-demo/main.stet is a longer example. Build it with `stet build demo/main.stet -o tmp/demo`.
+Run it with `stet run`. It prints the week's count, the second of those loans, and the busiest
+subdivisions:
+
+```text
+3
+2027-01-05 516 COX
+512: 2
+516: 1
+```
+
+When your program is ready, `stet release` proves it and builds it as out/main. That takes a minute
+or two the first time. For a longer example, run `stet run demo/main.stet` in this package's folder.
 
 ## Calls
 Loans go into a `Builder` in date order. `add` fails on one that's dated before the last, or if
@@ -58,6 +84,9 @@ since the wrong one may be the loan's that was already added. Then mend the file
 Positions and `n` count from 0. A period includes both its dates, and is all time if it's left out.
 `Period(first, last)` fails if they're the wrong way round.
 
+For a list with no limit, give `Size.largest()` as the `limit`. That's 2^56, and anything larger
+panics, so `Int.max_value()` won't do.
+
 ## Seasons
 A `Season` is a set of days, which needn't be unbroken. It belongs to no one history, so make it
 once and ask as many questions of it as you like.
@@ -81,13 +110,13 @@ and reading back pass over the gaps, and a position is still a place in the whol
 ## Risers
 `history.risers(subject, first, second, limit, levels)` lists the subdivisions that have more loans
 in the second season than in the first, each with both counts. The greatest gain comes first, with
-ties in shelf order. `levels` is as for `busiest`. The seasons may overlap, and either may be the
-earlier, so swap them to see what fell.
+ties in shelf order. `limit` and `levels` are as for `busiest`. The seasons may overlap, and either
+may be the earlier, so swap them to see what fell.
 
 **Seasons of different lengths aren't evened out.** A gain is a plain number of loans, so nearly
 everything rises from one autumn to two, or from a short term to a long one.
 
-This compares two autumns, without half-term:
+This program compares two autumns, without half-term. You can run it as you did the first.
 
 ```stet
 import time { Date }
@@ -130,7 +159,9 @@ question about a period or a season. So " 512.7 HAR" is counted under 51, " 512"
 line of a list, and no subdivision's name begins with a space. Classes, subdivisions and shelf order
 are all found without them. A subject of nothing but spaces is the whole library, and such a mark is
 one of the whole library's own loans. That's only the ordinary ASCII space, and only at the very
-front. A tab, a no-break space or punctuation there still matters, as does a space anywhere else.
+front. A tab, a no-break space, a byte-order mark (U+FEFF) or punctuation there still matters, as
+does a space anywhere else. An exported file may begin with a byte-order mark, so take that off, or
+its first loan may not be counted under its subject.
 
 A loan that you fetch or read back has its mark exactly as you gave it, with its spaces in front.
 
@@ -153,6 +184,68 @@ No rule can tell where every library's classes end, and this one has its limits:
 - A location with a digit in it is taken for the whole class, since a mark can't say which part of
   it is a location. So "2F 512.7 HAR" and "2F 823 AUS" are both the own loans of "2F", which has no
   subdivisions. The cure is to leave the location off the marks that you add.
+
+## What's proved, and what's tested
+These rules are proved, for every list of loans:
+- `add` puts exactly that loan at the end of the list, and leaves the earlier ones alone. It refuses
+  a loan exactly when it's out of order, or its mark would be one too many, and then changes
+  nothing. A refusal gives a true reason, with the right dates.
+- The History that `finish` returns has the same list. That `finish` always returns is only tested.
+- `get` and `loans` give back the loans exactly, with their dates, positions and any spaces in
+  front. `loans` has all of the period's, in order, and no others.
+- `count`, `rank` and `nth` give what you'd get by counting through the list by hand.
+- `breakdown` lists each subdivision that has loans in the period, once, in shelf order and with its
+  true count. The subject's own loans are those in no subdivision, and with the subdivisions' they
+  add up to the subject's count.
+- `busiest` lists real subdivisions with their true counts, busiest first, with ties in shelf order.
+  It omits one that has loans only if the list is full, and all those on it are busier, or as busy
+  and earlier on the shelf.
+- `risers` lists real subdivisions that gained, with both their true counts, greatest gain first and
+  with ties in shelf order. It omits one that gained only if the list is full, and all those on it
+  gained more, or as much and are earlier on the shelf.
+- No list shows anything that comes after a mark's class, such as an author's letters, unless the
+  subject that you asked about goes past the class.
+- Spaces in front of a mark or a subject never change which subjects a loan is counted under, and no
+  name on any list begins with a space.
+- `Period(first, last)` fails exactly when it ends before it starts, and names those dates.
+- A season has exactly the days that the table under Seasons gives, however it was put together.
+  `Season.yearly` fails exactly when one of its ends is a day that no year has, and names that day.
+- Each rule about a period's answers holds of a season's. A loan counts once if its date is one of
+  the season's days, and otherwise not at all.
+- Adding a loan, making a season, asking a question and reading back never panic or run forever,
+  given enough memory and arguments that are in range. A `limit` has to be from 0 to 2^56, `levels`
+  from 1 to 2^56, and `rank`'s position from 0 to `size()`. Anything else panics, even
+  `Int.max_value()` as a limit.
+
+Those rules are the claims in borrowing.stet, during.stet, reading.stet, season.stet, yearly.stet
+and proved.stet. The proofs go down through the trie, its bit vector and packed rows, the hash table
+and the sort. They take the claims of Stet's standard library as given, and that work which is
+shared among cores gives the result that it would on one.
+
+These rules are only tested:
+- `finish` always returns. Its indexes and sums are checked as it runs, so a slip there would panic,
+  and not give a wrong History. tests/odd.tests gives it odd lists, and test/large.stet gives it two
+  million loans, and a trie that's 10,000 levels deep.
+- Nobody can stall the adding of loans, or `finish`, by choosing their marks or their order.
+  test/timed.sh runs timed/stalls.stet, which puts marks of ten million bytes among many small ones,
+  in several orders, and allows a second for each job. catalog.tests adds 200,000 marks that crowd
+  one part of the builder's hash table, within a test's time limit. What's proved is just that a
+  search of that table ends within 32 slots. Marks that find no room there, and all those over 23
+  bytes, go in one of Stet's Maps, which is trusted to be quick whatever the keys.
+- Reading back a season never takes much longer than reading back everything. test/timed.sh runs
+  timed/reading.stet, which allows twice as long for everyday and generated seasons.
+- A refusal has the right wording.
+- A period or `levels` that's left out means all time or one level.
+- A yearly season's refusal names the first end, if neither end exists.
+
+The tests also compare every answer with a plain list, on generated loans and seasons.
+test/large.stet asks about a season of every other day in 10,000 years, and about marks with up to
+ten million spaces in front. The limit on different marks is tested on a catalog that holds at most
+256.
+
+Speed and memory are otherwise only measured, by bench/, and so is the rule that only reading back
+goes through the loans. A busiest list or the risers may have to look at every subdivision at that
+level, however small the limit.
 
 ## Speed and size
 bench/main.stet makes up ten million loans of a million titles, over ten years, and asks a million
@@ -192,10 +285,11 @@ for the rest. bench/seasons.stet asks about ten autumns of the same library, as 
 
 A yearly season keeps a stretch for each of its 10,000 years, so making one takes about 0.2 ms.
 
+A call that reads back unpacks the period's loans, or the season's first stretch, before it returns.
 Reading back a season takes at most about twice as long as reading back everything, and needs about
 as much memory at most. A season of a few stretches is unpacked one stretch at a time. If that looks
 like being slower than reading everything, the rest are unpacked together, along with their gaps.
-bench/reading.stet times this in the same library, and in one whose million titles are lent evenly.
+timed/reading.stet times this in the same library, and in one whose million titles are lent evenly.
 
 | Reading back | In the same library | With titles lent evenly |
 |-|-|-|
@@ -206,71 +300,30 @@ bench/reading.stet times this in the same library, and in one whose million titl
 | Ten autumns | 0.11 s | 0.12 s |
 | One day a year | 0.02 s | 0.04 s |
 
-## What's proved, and what's tested
-Proved, for every list of loans:
-- `add` puts exactly that loan at the end of the list, and leaves the earlier ones alone. It refuses
-  a loan exactly when it's out of order, or its mark would be one too many, and then changes
-  nothing. A refusal gives a true reason, with the right dates.
-- The History that `finish` returns has the same list. That `finish` always returns is only tested.
-- `get` and `loans` give back the loans exactly, with their dates, positions and any spaces in
-  front. `loans` has all of the period's, in order, and no others.
-- `count`, `rank` and `nth` give what you'd get by counting through the list by hand.
-- `breakdown` lists each subdivision that has loans in the period, once, in shelf order and with its
-  true count. The subject's own loans are those in no subdivision, and with the subdivisions' they
-  add up to the subject's count.
-- `busiest` lists real subdivisions with their true counts, busiest first, with ties in shelf order.
-  It omits one that has loans only if the list is full, and all those on it are busier, or as busy
-  and earlier on the shelf.
-- `risers` lists real subdivisions that gained, with both their true counts, greatest gain first and
-  with ties in shelf order. It omits one that gained only if the list is full, and all those on it
-  gained more, or as much and are earlier on the shelf.
-- No list shows anything that comes after a mark's class, such as an author's letters, unless the
-  subject that you asked about goes past the class.
-- Spaces in front of a mark or a subject never change which subjects a loan is counted under, and no
-  name on any list begins with a space.
-- `Period(first, last)` fails exactly when it ends before it starts, and names those dates.
-- A season has exactly the days that the table under Seasons gives, however it was put together.
-  `Season.yearly` fails exactly when one of its ends is a day that no year has, and names that day.
-- Each rule about a period's answers holds of a season's. A loan counts once if its date is one of
-  the season's days, and otherwise not at all.
-- Adding a loan, making a season, asking a question and reading back never panic or run forever,
-  given enough memory and arguments that are in range. A `limit` has to be from 0 to 2^56, `levels`
-  from 1 to 2^56, and `rank`'s position from 0 to `size()`. Anything else panics, even
-  `Int.max_value()` as a limit.
+## Working on the package
+The rest of this page is for someone who changes the package. AGENTS.md says which file does what,
+and NOTES.md has the rules that must always hold. Every change has to pass these two commands:
 
-Those rules are the claims in borrowing.stet, during.stet, season.stet, yearly.stet and proved.stet.
-The proofs go down through the trie, its bit vector and packed rows, the hash table and the sort.
-They take the claims of Stet's standard library as given, and that work which is shared among cores
-gives the result that it would on one.
+```sh
+stet prove --thorough
+stet test --thorough --scripts
+```
 
-Only tested:
-- That `finish` returns. Its indexes and sums are checked as it runs, so a slip there would panic,
-  and not give a wrong History. tests/odd.tests gives it odd lists, and test/large.stet gives it two
-  million loans, and a trie that's 10,000 levels deep.
-- That nobody can stall the adding of loans, or `finish`, by choosing their marks or their order.
-  test/timed.sh runs bench/stalls.stet, which puts marks of ten million bytes among many small ones,
-  in several orders, and allows a second for each job. catalog.tests adds 200,000 marks that crowd
-  one part of the builder's hash table, within a test's time limit. What's proved is just that a
-  search of that table ends within 32 slots. Marks that find no room there, and all those over 23
-  bytes, go in one of Stet's Maps, which is trusted to be quick whatever the keys.
-- That reading back a season never takes much longer than reading back everything. test/timed.sh
-  runs bench/reading.stet, which allows twice as long for everyday and generated seasons.
-- A refusal's wording, and that a period or `levels` that's left out means all time or one level.
-- That a yearly season's refusal names the first end, if neither end exists.
+| Folder | What it holds | How to run it |
+|-|-|-|
+| tests/ | These tests compare the public calls with a plain list. A private module's own tests are beside it. | `stet test` |
+| test/ | These are scripts, which check what needs a built program. Stet only looks for scripts in a folder of this name. | `stet test --scripts` |
+| timed/ | These programs check the rules about time by a real clock, and pass or fail. | test/timed.sh runs them. |
+| slow/ | This checks that importers can be released, which takes too long for the commands above. | `slow/release.sh` |
+| bench/ | These programs only measure, and never fail. | `stet build bench/main.stet -o tmp/bench`, and then `tmp/bench` |
 
-The tests also compare every answer with a plain list, on generated loans and seasons.
-test/large.stet asks about a season of every other day in 10,000 years, and about marks with up to
-ten million spaces in front. The limit on different marks is tested on a catalog that holds at most
-256.
+support/ has the made-up library and the helpers that test/, timed/ and bench/ share.
 
-Speed and memory are otherwise only measured, by bench/, and so is the rule that only reading back
-goes through the loans. A busiest list or the risers may have to look at every subdivision at that
-level, however small the limit.
-
-## Checking that importers can be released
+### Checking that importers can be released
 Run `slow/release.sh` after any change, and after `stet prove --prune` or an upgrade of Stet. It
 takes about five minutes, and exits with 1 if a program can't be released or prints a wrong answer.
 
-It releases this page's two examples, a program that uses every call, and one with claims of its
-own, each in a new project with an empty cache. `stet prove` in this folder doesn't show that they
-can be, since a program's release proves the package again, for just the code that it uses.
+It follows the steps under Getting started to release this page's two examples, a program that uses
+every call, and one with claims of its own, each in a new project with an empty cache. `stet prove`
+in this folder doesn't show that they can be released, since a program's release proves the package
+again, for just the code that it uses.

@@ -2,7 +2,7 @@
 // through the trie, so many short ones can cost far more than the whole list does. How much depends
 // on their marks, so the guess goes by the spans that have been unpacked.
 //
-// Times are rough nanoseconds, and bench/reading.stet checks them. A bad guess only costs time.
+// Times are rough nanoseconds, and timed/reading.stet checks them. A bad guess only costs time.
 import ./calendar { Span }
 import ./spreading { loans_per_task }
 

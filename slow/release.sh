@@ -26,9 +26,9 @@ check() {
   shift 2
   if (
     export STET_CACHE="$scratch/$name.cache"
-    stet new "$scratch/$name" tool && cd "$scratch/$name" &&
+    stet new "$scratch/$name" tool empty && cd "$scratch/$name" &&
       stet add "$package" library/borrowing &&
-      rm src/* test/* && printf '%s\n' "$program" > src/main.stet &&
+      printf '%s\n' "$program" > src/main.stet &&
       stet release &&
       out/main > "$scratch/printed" && printf '%s\n' "$@" | diff - "$scratch/printed"
   ) > "$scratch/log" 2>&1; then
