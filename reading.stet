@@ -77,13 +77,7 @@ pub Loans is Iterator {
       (old self).remaining() == [] and @remaining() == []
     }
 
-    // No span is empty, so this goes round at most once. As a loop, it saves a guard on each loan.
-    while @unread.size() == 0 {
-      decreases Int(@unread.size() == 0)
-
-      @unread = try @unpacker.next_span(@history.trie)
-    }
-
+    if @unread.size() == 0 { @unread = try @unpacker.next_span(@history.trie) }
     position = @unread.start
     @unread.start += 1
     if position >= @date_ends {

@@ -4,6 +4,9 @@ import ./calendar { Span, are_in_order, positions_in }
 import ./forecast { Forecast, Work }
 import ./trie { Trie, Unpacked }
 
+// Saying this in a type saves the reader a guard on each loan.
+pub type NonEmptySpan = Span where it.start < it.end
+
 pub type Unpacker {
   spans: List<Span>,
   // The index of the first span that hasn't been handed out.
@@ -40,14 +43,12 @@ pub inline fn Unpacker.new(trie: Trie, take spans: List<Span>, loans: Size) -> U
 }
 
 // Returns the next span with its marks unpacked, or none if there are no more.
-pub inline fn Unpacker.next_span(edit self, trie: Trie) -> Span? {
+pub inline fn Unpacker.next_span(edit self, trie: Trie) -> NonEmptySpan? {
   proved require @is_for(trie)
   claim never panics
   claim @is_for(trie)
   claim if result is some(span) {
-    span.start < span.end
-      and @is_at(span)
-      and (old self).remaining() == range_list(span.start, span.end) + @remaining()
+    @is_at(span) and (old self).remaining() == range_list(span.start, span.end) + @remaining()
   } else {
     @remaining() == [] and identical(self, old self)
   }
@@ -61,5 +62,5 @@ pub inline fn Unpacker.next_span(edit self, trie: Trie) -> Span? {
   }
 
   @next += 1
-  span
+  NonEmptySpan(span)
 }
