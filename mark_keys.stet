@@ -21,8 +21,9 @@ pub const longest_short = tag_at
 const position_at = key_size - 8
 const tag_bits = 8
 
-// The first bytes of a mark after its indent, with zeros for any that it lacks.
-pub type Head = [u8; head_size]
+// It starts with the `head_size` bytes after a mark's indent, or zeros for any that the mark lacks.
+// The rest means nothing, and is there so that a key with no indent can serve as its own head.
+pub type Head = [u8; key_size]
 
 const head_size = 12
 
@@ -79,14 +80,10 @@ pub inline fn head_of(key: Key, long_marks: Map<Text, ()>) -> Head {
     if is_key_of(key, mark, long_marks) { is_padded(result, unindented(mark)) }
   }
 
-  var head: Head = [0; head_size]
-  if key[0] != ' ' {
-    head[..].copy_from(key[..head_size])
-    return head
-  }
-
+  if key[0] != ' ' { return key }
   given = spelling(key, long_marks)
   bytes = given[indent_of(given)..].first_items(head_size)
+  var head: Head = [0; key_size]
   head[..bytes.size].copy_from(bytes)
   head
 }

@@ -36,7 +36,7 @@ pub spec fn are_indents_of(indents: [Size], long_marks: Map<Text, ()>) -> Bool {
   }
 }
 
-// The head is the mark's first bytes, with zeros for any that it lacks.
+// The head starts with the mark's first bytes, with zeros for any that it lacks.
 pub spec fn is_padded(head: Head, mark: [u8]) -> Bool {
   every at in 0..head_size { head[at] == (mark.get(at) else 0) }
 }
