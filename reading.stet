@@ -13,7 +13,7 @@ pub fn History.loans(self, period: Period = all_time) -> Loans {
 
   span = @span(period)
   proof span_is_listed(self, period, span, @entries.size)
-  @loans_in(if span.size() > 0 { [span] } else { [] })
+  @start_reading(if span.size() > 0 { [span] } else { [] })
 }
 
 // Reads back all of the season's loans in time order. It unpacks one unbroken stretch at a time, or
@@ -29,11 +29,11 @@ pub fn History.loans_during(self, season: Season) -> Loans {
 
   spans = @spans(season)
   proof season_is_listed(self, season, spans, spans.size, @entries.size)
-  @loans_in(spans)
+  @start_reading(spans)
 }
 
 // The first span is unpacked straight away, so that copies of the Loans don't each unpack it again.
-inline fn History.loans_in(self, take spans: List<Span>) -> Loans {
+inline fn History.start_reading(self, take spans: List<Span>) -> Loans {
   from self
   proved require are_in_order(spans, @entries.size)
   claim never panics
